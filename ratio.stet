@@ -1,0 +1,231 @@
+// Exact fractions of any size, for times, speeds and weights.
+//
+// A few dozen tempo changes are enough to take a common denominator past 64 bits, so a fraction
+// that outgrows an Int moves to big integers, and moves back when it fits again.
+
+import big { Integer }
+
+// A fraction in lowest terms. Each value has only one form, so `==` compares values.
+pub type Ratio { form: Form }
+
+Ratio is Equal
+
+type Form = small(Small) | large(Frozen<Large>)
+
+// The least Int is left to Large, because it can't be negated.
+data Small { top: Int, bottom: Int } where top > Int.min_value() and bottom > 0
+
+type Large { top: Integer, bottom: Integer }
+  claim @bottom.value() > 0
+
+Large is Equal
+
+// The numerator and the denominator, as claims see them.
+pub spec fn Ratio.top(self) -> Int {
+  match @form {
+    :small(small) => small.top
+    :large(large) => large.top.value()
+  }
+}
+
+pub spec fn Ratio.bottom(self) -> Int {
+  claim result > 0
+
+  match @form {
+    :small(small) => small.bottom
+    :large(large) => large.bottom.value()
+  }
+}
+
+// Whether this has the value of top / bottom, which needn't be in lowest terms.
+pub spec fn Ratio.is_exactly(self, top: Int, bottom: Int) -> Bool {
+  @top() * bottom == top * @bottom()
+}
+
+// `Ratio(3, 2)` is three halves, and `Ratio(3)` is three.
+pub fn Ratio.new(numerator: Int, denominator: Int = 1) -> Ratio {
+  require denominator != 0
+  claim result.is_exactly(numerator, denominator)
+
+  if denominator > 0 {
+    reduce(numerator, denominator)
+  } else {
+    reduce(-i128(numerator), -i128(denominator))
+  }
+}
+
+pub fn Ratio.numerator(self) -> Integer {
+  claim result.value() == @top()
+
+  match @form {
+    :small(small) => Integer.from_int(small.top)
+    :large(large) => large.top
+  }
+}
+
+// This is always positive.
+pub fn Ratio.denominator(self) -> Integer {
+  claim result.value() == @bottom()
+
+  match @form {
+    :small(small) => Integer.from_int(small.bottom)
+    :large(large) => large.bottom
+  }
+}
+
+// Returns -1, 0 or 1, as this is negative, zero or positive.
+pub fn Ratio.sign(self) -> Int {
+  claim result == sign_of(@top())
+
+  match @form {
+    :small(small) => small.top.sign()
+    :large(large) => large.top.sign()
+  }
+}
+
+// Returns -1, 0 or 1, as this is less than, equal to or greater than `other`.
+pub fn Ratio.compare(self, other: Ratio) -> Int {
+  claim result == sign_of(@top() * other.bottom() - other.top() * @bottom())
+
+  if @form is :small(a) and other.form is :small(b) {
+    return Int((i128(a.top) * b.bottom - i128(b.top) * a.bottom).sign())
+  }
+
+  @numerator().mul(other.denominator()).compare(other.numerator().mul(@denominator()))
+}
+
+pub fn Ratio.min(self, other: Ratio) -> Ratio {
+  if @compare(other) <= 0 { self } else { other }
+}
+
+pub fn Ratio.max(self, other: Ratio) -> Ratio {
+  if @compare(other) >= 0 { self } else { other }
+}
+
+pub fn Ratio.neg(self) -> Ratio {
+  claim result.top() == -@top() and result.bottom() == @bottom()
+
+  match @form {
+    :small(small) => Ratio { form: :small(Small { ..small, top: -small.top }) }
+    :large(large) => from_lowest_terms(large.top.neg(), @denominator())
+  }
+}
+
+pub fn Ratio.add(self, other: Ratio) -> Ratio {
+  claim result.is_exactly(
+    @top() * other.bottom() + other.top() * @bottom(),
+    @bottom() * other.bottom(),
+  )
+
+  if @form is :small(a) and other.form is :small(b) {
+    return reduce(i128(a.top) * b.bottom + i128(b.top) * a.bottom, i128(a.bottom) * b.bottom)
+  }
+
+  top = @numerator().mul(other.denominator()).add(other.numerator().mul(@denominator()))
+  reduce_large(top, @denominator().mul(other.denominator()))
+}
+
+pub fn Ratio.sub(self, other: Ratio) -> Ratio {
+  claim result.is_exactly(
+    @top() * other.bottom() - other.top() * @bottom(),
+    @bottom() * other.bottom(),
+  )
+
+  @add(other.neg())
+}
+
+pub fn Ratio.mul(self, other: Ratio) -> Ratio {
+  claim result.is_exactly(@top() * other.top(), @bottom() * other.bottom())
+
+  if @form is :small(a) and other.form is :small(b) {
+    return reduce(i128(a.top) * b.top, i128(a.bottom) * b.bottom)
+  }
+
+  reduce_large(@numerator().mul(other.numerator()), @denominator().mul(other.denominator()))
+}
+
+pub fn Ratio.div(self, divisor: Ratio) -> Ratio {
+  require divisor.sign() != 0
+  claim result.is_exactly(@top() * divisor.bottom(), @bottom() * divisor.top())
+
+  @mul(divisor.reciprocal())
+}
+
+fn Ratio.reciprocal(self) -> Ratio {
+  require @sign() != 0
+  claim result.top() == sign_of(@top()) * @bottom() and result.bottom() == sign_of(@top()) * @top()
+
+  match @form {
+    :small(Small { top, bottom }) => Ratio {
+      form: :small(Small { top: top.sign() * bottom, bottom: top.abs() }),
+    }
+    :large(large) => from_lowest_terms(large.bottom.mul_int(@sign()), large.top.abs())
+  }
+}
+
+// Rounds down to a whole number. Returns none if that doesn't fit in an Int.
+pub fn Ratio.floor(self) -> Int? {
+  claim if result is some(whole) { whole * @bottom() <= @top() < (whole + 1) * @bottom() }
+  claim (result is not none)
+    == (Int.min_value() * @bottom() <= @top() < (Int.max_value() + 1) * @bottom())
+
+  match @form {
+    :small(small) => small.top.floor_div(small.bottom)
+    :large(large) => {
+      division = large.top.div_rem_floor(large.bottom) else panic("a denominator is never 0")
+      division.quotient.to_int()
+    }
+  }
+}
+
+fn reduce(top: i128, bottom: i128) -> Ratio {
+  require bottom > 0
+  claim result.is_exactly(top, bottom)
+
+  if not (Int.min_value() < top <= Int.max_value() and bottom <= Int.max_value()) {
+    return reduce_large(Integer.from_i128(top), Integer.from_i128(bottom))
+  }
+
+  if bottom == 1 {
+    return Ratio { form: :small(Small { top: Int(top), bottom: 1 }) }
+  }
+
+  common = Int(top).gcd(Int(bottom))
+  Ratio { form: :small(Small { top: Int(top) / common, bottom: Int(bottom) / common }) }
+}
+
+fn reduce_large(top: Integer, bottom: Integer) -> Ratio {
+  require bottom.sign() > 0
+  claim result.is_exactly(top.value(), bottom.value())
+
+  common = top.magnitude.gcd(bottom.magnitude).to_integer()
+  from_lowest_terms(divide_exactly(top, common), divide_exactly(bottom, common))
+}
+
+// The big package's gcd isn't proved, so this checks that it really is a factor.
+fn divide_exactly(number: Integer, factor: Integer) -> Integer {
+  claim result.value() * factor.value() == number.value()
+
+  if number.div_rem_floor(factor) is some(division) and division.remainder.is_zero() {
+    return division.quotient
+  }
+
+  panic("a common factor leaves no remainder")
+}
+
+fn from_lowest_terms(take top: Integer, take bottom: Integer) -> Ratio {
+  require bottom.sign() > 0
+  claim result.top() == top.value() and result.bottom() == bottom.value()
+
+  if top.to_int() is some(small_top)
+      and small_top > Int.min_value()
+      and bottom.to_int() is some(small_bottom) {
+    return Ratio { form: :small(Small { top: small_top, bottom: small_bottom }) }
+  }
+
+  Ratio { form: :large(Frozen.of(Large { top, bottom })) }
+}
+
+pub spec fn sign_of(number: Int) -> Int {
+  if number < 0 { -1 } else if number == 0 { 0 } else { 1 }
+}
