@@ -3,7 +3,8 @@
 // A few dozen tempo changes are enough to take a common denominator past 64 bits, so a fraction
 // that outgrows an Int moves to big integers, and moves back when it fits again.
 
-import big { Integer }
+import big { Integer, Nat }
+import type_parts { Nothing }
 
 // A fraction in lowest terms. Each value has only one form, so `==` compares values.
 pub type Ratio { form: Form }
@@ -175,6 +176,51 @@ pub fn Ratio.floor(self) -> Int? {
       division = large.top.div_rem_floor(large.bottom) else panic("a denominator is never 0")
       division.quotient.to_int()
     }
+  }
+}
+
+// Returns the nearest float, or none if that would be infinite.
+pub fn Ratio.to_float(self) -> F64? { @numerator().divide_to_float(@denominator()) }
+
+// Reads a whole number, a fraction or a decimal, such as "3", "-7/2" or "0.125". Returns none for
+// anything else, or for a run of more digits than big.max_decimal_digits, which is slow to read.
+pub fn Ratio.parse(text: Str) -> Ratio? {
+  if text.strip_prefix("-") is some(rest) { return (try parse_unsigned(rest)).neg() }
+  parse_unsigned(text.trim_prefix("+"))
+}
+
+fn parse_unsigned(text: Str) -> Ratio? {
+  if text.cut('/') is (top, some(bottom)) {
+    divisor = try parse_digits(bottom)
+    if divisor.is_zero() { return none }
+    return reduce_large(try parse_digits(top), divisor)
+  }
+
+  (whole, after_point) = text.cut('.')
+  places = after_point else ""
+  reduce_large(try parse_digits(whole + places), Integer.from_int(10).pow(places.size))
+}
+
+fn parse_digits(digits: Str) -> Integer? { (try Nat.parse_decimal(digits)).to_integer() }
+
+pub Ratio is Shown {
+  fn text(self) -> Text {
+    if @denominator().to_int() == 1 { "{@numerator()}" } else { "{@numerator()}/{@denominator()}" }
+  }
+}
+
+// Where a Ratio is expected, a literal such as "3/2" is one. It's read when the program is built.
+pub Ratio is FromLiteral<()> {
+  fn plan(pieces: [Str], _known: [Nothing?]) -> Str fails Refused {
+    if Ratio.parse(pieces[0]) is none {
+      fail Refused { message: `a Ratio is written like "3", "7/2" or "0.125"` }
+    }
+
+    pieces[0]
+  }
+
+  fn fill(plan: Str, .._holes: ()) -> Ratio {
+    Ratio.parse(plan) else panic("the literal was checked")
   }
 }
 

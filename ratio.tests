@@ -29,3 +29,28 @@ test "comparing agrees with subtracting" (a: Int, b: NonZero, c: Int, d: NonZero
   expect x.compare(y) == x.sub(y).sign()
   expect x.min(y).compare(x.max(y)) <= 0 and x.min(y).add(x.max(y)) == x.add(y)
 }
+
+test "whole numbers, fractions and decimals are read exactly" {
+  expect Ratio.parse("+3") == Ratio(3)
+  expect Ratio.parse("-14/4") == Ratio(-7, 2)
+  expect Ratio.parse("-0.125") == Ratio(-1, 8)
+  expect Ratio.parse(".5") == Ratio(1, 2)
+}
+
+test "other text is refused" {
+  text =
+    each("", "-", ".", "1/0", "1/-2", "--1", "-+1", "++1", "1/2/3", "1.5/2", "1.2.3", " 1", "1e3")
+  expect Ratio.parse(text) is none
+}
+
+test "a literal is a Ratio" {
+  tenth: Ratio = "0.1"
+  expect tenth.add("0.2") == Ratio(3, 10)
+  expect "{tenth} {tenth.mul("-20")}" == "1/10 -2"
+  expect tenth.to_float() == 0.1
+}
+
+test "what's printed reads back" (a: Int, b: NonZero) {
+  square = Ratio(a, b).mul(Ratio(a, b))
+  expect Ratio.parse("{square}") == square and Ratio.parse("{square.neg()}") == square.neg()
+}
