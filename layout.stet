@@ -1,0 +1,76 @@
+// Turns a tree of Parts into Nodes, whose lengths and offsets are all on the timeline's clock.
+//
+// A tree that's built by a loop can be as deep as it is long, so nothing here recurses.
+
+import ./ratio { Ratio }
+import ./timelines { Part }
+
+// Nodes refer to each other by their positions in one list, which starts with the root.
+pub const root = 0
+
+pub data Node<T: Owned + Copy> {
+  kind: Kind<T>,
+  length: Ratio,
+
+  // Its children are next to each other in the list, in the order in which they were written.
+  first_child: Int,
+  child_count: Int,
+}
+
+// Times in a Kind count from the start of its node.
+pub type Kind<T: Owned + Copy> =
+  | leaf(T)
+  | gap
+  | sequence(List<Ratio>)  // Where each child starts, and then where the last one ends.
+  | parallel
+
+pub fn Node.child(self, position: Int) -> Int? {
+  if 0 <= position < @child_count { @first_child + position } else { none }
+}
+
+// A part, together with all that its ancestors decide about it.
+type Placed<T: Owned + Copy> { part: Part<T> }
+
+pub fn lay_out<T: Owned + Copy>(whole: Part<T>) -> List<Node<T>> {
+  var nodes = List<Node<T>>(), waiting = Deque<Placed<T>>()
+  waiting.push_back(Placed { part: whole })
+  while waiting.pop_front() is some(placed) {
+    children = placed.children()
+    nodes.push(Node {
+      kind: placed.kind(children),
+      length: placed.length(),
+      first_child: nodes.size + 1 + waiting.size,
+      child_count: children.size,
+    })
+
+    for child in take children { waiting.push_back(child) }
+  }
+
+  nodes
+}
+
+fn Placed.length(self) -> Ratio { @part.natural_length }
+
+fn Placed.children(self) -> List<Placed<T>> {
+  match @part.shape {
+    :leaf(_) | :gap => []
+    :sequence(parts) | :parallel(parts) => parts.map(part => Placed { part })
+  }
+}
+
+fn Placed.kind(self, children: [Placed<T>]) -> Kind<T> {
+  match @part.shape {
+    :leaf(payload) => :leaf(payload)
+    :gap => :gap
+    :sequence(_) => :sequence(boundaries(children.map(child => child.length())))
+    :parallel(_) => :parallel
+  }
+}
+
+// Lays these lengths end to end, from 0.
+fn boundaries(lengths: [Ratio]) -> List<Ratio> {
+  var times: List<Ratio> = [Ratio(0)]
+  for at, length in lengths { times.push(times[at].add(length)) }
+
+  times
+}
