@@ -5,18 +5,23 @@
 
 pub module
 
+import ./event
 import ./layout { Node }
 import ./ratio
+import ./search
+import ./span { Span }
 
 pub type Ratio = ratio.Ratio
+pub type Event<T: Owned + Copy> = event.Event<T>
 
 // Why a part or a question was refused.
-pub type Problem = negative_length(Ratio)
+pub type Problem = negative_length(Ratio) | ends_before_start(Ratio, Ratio)
 
 pub Problem is Shown {
   fn text(self) -> Text {
     match self {
       :negative_length(length) => "a length can't be negative, but this one is {length}"
+      :ends_before_start(from, to) => "the time from {from} to {to} ends before it starts"
     }
   }
 }
@@ -68,6 +73,10 @@ fn check_length(length: Ratio) fails Problem {
   if length.sign() < 0 { fail :negative_length(length) }
 }
 
+fn check_order(from: Ratio, to: Ratio) fails Problem {
+  if from.compare(to) > 0 { fail :ends_before_start(from, to) }
+}
+
 // A tree whose parts all have their final lengths and places. It starts at time 0.
 pub type Timeline<T: Owned + Copy> { nodes: List<Node<T>> }
 
@@ -83,4 +92,17 @@ pub fn Timeline.length_of(self, path: [Int]) -> Ratio? {
   for position in path { id = try @nodes[id].child(position) }
 
   @nodes[id].length
+}
+
+// Lists every event, in order of their starts. Those that start together are in a sequence's order
+// of play, and a parallel group's order of writing.
+pub fn Timeline.events(self) -> List<Event<T>> {
+  search.events_in(@nodes, Span.closed(Ratio(0), @length()))
+}
+
+// Lists those of `events()` that play at some time from `from` until just before `to`. They aren't
+// cut to fit the window.
+pub fn Timeline.events_in(self, from: Ratio, to: Ratio) -> List<Event<T>> fails Problem {
+  check_order(from, to)
+  search.events_in(@nodes, Span.half_open(from, to))
 }

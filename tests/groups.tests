@@ -1,4 +1,5 @@
 import timelines { Ratio, gap, leaf, parallel, sequence }
+import ./helpers { outline }
 
 test "a sequence adds up its parts, and a parallel group lasts as long as its longest" {
   chord = parallel([leaf('b', "1/2"), leaf('c', "2")])
@@ -24,4 +25,33 @@ test "an empty group takes no time" {
 test "a negative length is refused" {
   expect leaf('a', "-1/2") fails :negative_length(_)
   expect gap<Char>("-1") fails :negative_length(_)
+}
+
+test "events are listed by their starts, and then as they were written" {
+  melody = sequence<Char>([leaf('a', "1/3"), gap("1/6"), leaf('b', "1/2")])
+  timeline = parallel([melody, leaf('c', "2")]).resolve()
+  expect outline(timeline.events()) == "a 0..1/3, c 0..2, b 1/2..1"
+}
+
+test "a window lists whole events, and not those that only touch it" {
+  timeline = sequence([leaf('a', "1"), leaf('b', "1"), leaf('c', "1")]).resolve()
+  expect outline(timeline.events_in("1", "2")) == "b 1..2"
+  expect outline(timeline.events_in("-5", "3/2")) == "a 0..1, b 1..2"
+  expect timeline.events_in("3", "9").is_empty()
+  expect timeline.events_in("1/2", "1/2").is_empty()
+  expect timeline.events_in("2", "1") fails :ends_before_start(_, _)
+}
+
+test "a marker on the boundary of two windows is in the later one" {
+  timeline = sequence([leaf('a', "1"), leaf('!', "0")]).resolve()
+  expect outline(timeline.events()) == "a 0..1, ! 1..1"
+  expect outline(timeline.events_in("0", "1")) == "a 0..1"
+  expect outline(timeline.events_in("1", "2")) == "! 1..1"
+}
+
+test "a tree can be as deep as it is long" {
+  var part = leaf('a', "1")
+  for _ in 0..100_000 { part = sequence<Char>([gap("1"), part]) }
+
+  expect outline(part.resolve().events()) == "a 100000..100001"
 }

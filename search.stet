@@ -1,0 +1,84 @@
+// Finds the events in a span of time, by going down only into the nodes that the span touches.
+
+import ./event { Event }
+import ./layout { Node }
+import ./ratio { Ratio }
+import ./span { Positions, Span }
+
+// One playing of a node.
+type Visit {
+  id: Int,
+  start: Ratio,
+
+  // As much of the node as can be seen, on the timeline's clock.
+  visible: Span,
+}
+
+// A visit that's under way. Its *turns* are the playings of its children, in order of play.
+type Frame { visit: Visit, turns_left: Positions }
+
+// The stack is a list, and not a recursion, so that a tree can have any depth.
+type Search<T: Owned + Copy> {
+  nodes: [Node<T>],
+  window: Span,
+  stack: List<Frame> = [],
+  found: List<Event<T>> = [],
+}
+
+// Returns the events that `window` catches, in order of their starts.
+pub fn events_in<T: Owned + Copy>(nodes: [Node<T>], window: Span) -> List<Event<T>> {
+  var search = Search { nodes, window }
+  search.enter(layout.root, Ratio(0), Span.closed(Ratio(0), nodes[layout.root].length))
+  while search.stack.pop() is some(frame) { search.resume(frame) }
+
+  search.found.sort_with((a, b) => a.start.compare(b.start) < 0)
+  search.found
+}
+
+// Starts to visit a node, of which only what's within `clip` can be seen.
+fn Search.enter(edit self, id: Int, start: Ratio, clip: Span) {
+  node = @nodes[id]
+  visible = clip.intersection(Span.closed(start, start.add(node.length)))
+  wanted = visible.intersection(@window)
+  if wanted.is_empty() { return }
+
+  visit = Visit { id, start, visible }
+  turns_left = match node.kind {
+    :leaf(payload) => return @offer(payload, visit)
+    :gap => return
+    :sequence(boundaries) => wanted.shifted(start.neg()).parts_touched(boundaries)
+    :parallel => Positions { start: 0, stop: node.child_count }
+  }
+
+  @stack.push(Frame { visit, turns_left })
+}
+
+// Takes a frame's next turn, if it has one.
+fn Search.resume(edit self, frame: Frame) {
+  Positions { start: turn, stop } = frame.turns_left
+  if turn >= stop { return }
+
+  @stack.push(Frame { ..frame, turns_left: Positions { start: turn + 1, stop } })
+  Visit { id, start, visible } = frame.visit
+  node = @nodes[id]
+  match node.kind {
+    :leaf(_) | :gap => panic("a node without children has no frame")
+    :sequence(boundaries) => @enter(node.first_child + turn, start.add(boundaries[turn]), visible)
+    :parallel => @enter(node.first_child + turn, start, visible)
+  }
+}
+
+// Lists a leaf's event, if the window catches it.
+fn Search.offer(edit self, payload: T, visit: Visit) {
+  (start, end) = (visit.visible.first.time, visit.visible.last.time)
+  if not @window.catches(start, end) { return }
+
+  @found.push(Event {
+    payload,
+    start,
+    end,
+    local_start: start.sub(visit.start),
+    local_end: end.sub(visit.start),
+    duration: @nodes[visit.id].length,
+  })
+}
