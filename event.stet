@@ -15,3 +15,17 @@ pub data Event<T: Owned + Copy> {
   local_end: Ratio,
   duration: Ratio,
 }
+
+// A leaf that's playing at some instant, and what its own clock shows then.
+pub data Active<T: Owned + Copy> { event: Event<T>, local_time: Ratio }
+
+// Returns the local time as a share of the leaf's duration, from 0 to 1.
+pub fn Active.progress(self) -> Ratio { @local_time.div(@event.duration) }
+
+internal fn Event.active_at(take self, time: Ratio) -> Active<T> {
+  require @start.compare(time) <= 0, time.compare(@end) < 0
+
+  rate = @local_end.sub(@local_start).div(@end.sub(@start))
+  local_time = @local_start.add(time.sub(@start).mul(rate))
+  Active { event: self, local_time }
+}

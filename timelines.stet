@@ -13,6 +13,7 @@ import ./span { Span }
 
 pub type Ratio = ratio.Ratio
 pub type Event<T: Owned + Copy> = event.Event<T>
+pub type Active<T: Owned + Copy> = event.Active<T>
 
 // Why a part or a question was refused.
 pub type Problem = negative_length(Ratio) | ends_before_start(Ratio, Ratio)
@@ -105,4 +106,15 @@ pub fn Timeline.events(self) -> List<Event<T>> {
 pub fn Timeline.events_in(self, from: Ratio, to: Ratio) -> List<Event<T>> fails Problem {
   check_order(from, to)
   search.events_in(@nodes, Span.half_open(from, to))
+}
+
+// Returns the leaves that are playing at `time`, in the order of `events()`. An instant on the
+// boundary of two parts belongs to the later one, so nothing is active at the timeline's end.
+pub fn Timeline.at(self, time: Ratio) -> List<Active<T>> {
+  var active = List<Active<T>>()
+  for found in take search.events_in(@nodes, Span.instant(time)) {
+    active.push(found.active_at(time))
+  }
+
+  active
 }

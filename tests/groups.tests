@@ -1,5 +1,5 @@
 import timelines { Ratio, gap, leaf, parallel, sequence }
-import ./helpers { outline }
+import ./helpers { outline, playing }
 
 test "a sequence adds up its parts, and a parallel group lasts as long as its longest" {
   chord = parallel([leaf('b', "1/2"), leaf('c', "2")])
@@ -54,4 +54,20 @@ test "a tree can be as deep as it is long" {
   for _ in 0..100_000 { part = sequence<Char>([gap("1"), part]) }
 
   expect outline(part.resolve().events()) == "a 100000..100001"
+}
+
+test "an instant finds each active leaf, with its own local time" {
+  melody = sequence([leaf('a', "1/3"), leaf('b', "2/3")])
+  active = parallel([melody, leaf('c', "2")]).resolve().at("1/2")
+  expect active.map(one => "{one.event.payload} {one.local_time} {one.progress()}")
+    == ["c 1/2 1/4", "b 1/6 1/4"]
+}
+
+test "an instant on a boundary belongs to the later part" {
+  timeline =
+    sequence([leaf('a', "0.1"), leaf('b', "0.2"), leaf('!', "0"), leaf('c', "1")]).resolve()
+  expect playing(timeline, "0") == "a at 0"
+  expect playing(timeline, "0.299") == "b at 199/1000"
+  expect playing(timeline, "0.3") == "c at 0"
+  expect playing(timeline, "1.3") == "" and playing(timeline, "-0.001") == ""
 }
