@@ -1,0 +1,70 @@
+// Compares the package with the model, on random trees.
+
+import random { Rng }
+import timelines { Event }
+
+import ./model { Played }
+import ./plain_fraction { Fraction, earlier, later }
+import ./random_trees { build, random_tree, to_ratio }
+
+fn describe(event: Event<Int>) -> Text {
+  local = "{event.local_start}..{event.local_end} of {event.duration}"
+  "{event.payload} {event.start}..{event.end} {local}"
+}
+
+fn describe_played(played: Played) -> Text {
+  local = "{played.local_start}..{played.local_time(played.end)} of {played.duration}"
+  "{played.label} {played.start}..{played.end} {local}"
+}
+
+// Picks a time that's on an event's edge, or near one.
+fn random_time(edit rng: Rng, all: [Played]) -> Fraction {
+  played = rng.choice(all) else return Fraction(rng.below(3))
+  edge = if rng.below(2) == 0 { played.start } else { played.end }
+  if rng.below(2) == 0 { edge } else { edge.plus(Fraction(rng.below(15) - 7, 14)) }
+}
+
+// Whether `some_events` can be made by leaving events out of `all`.
+fn keeps_order(some_events: [Event<Int>], all: [Event<Int>]) -> Bool {
+  some_events == all.filter(event => some_events.has(event))
+}
+
+test "the full list has the model's events, in order of their starts" (seed: u64) {
+  var rng = random.new(seed)
+  tree = random_tree(edit rng)
+  timeline = build(tree).resolve()
+  events = timeline.events()
+  expect timeline.length() == to_ratio(tree.length())
+  expect events.map(describe).sorted() == tree.unroll().map(describe_played).sorted()
+  for at in 1..events.size { expect events[at - 1].start.compare(events[at].start) <= 0 }
+}
+
+test "a window has the events that overlap it" (seed: u64) {
+  var rng = random.new(seed)
+  tree = random_tree(edit rng)
+  (timeline, all) = (build(tree).resolve(), tree.unroll())
+  full_list = timeline.events()
+  for _ in 0..10 {
+    (a, b) = (random_time(edit rng, all), random_time(edit rng, all))
+    (from, to) = (earlier(a, b), later(a, b))
+    events = timeline.events_in(to_ratio(from), to_ratio(to))
+    expected = all.filter(played => played.is_within(from, to))
+    expect events.map(describe).sorted() == expected.map(describe_played).sorted()
+    expect keeps_order(events, full_list)
+  }
+}
+
+test "an instant has the events that cover it, at their local times" (seed: u64) {
+  var rng = random.new(seed)
+  tree = random_tree(edit rng)
+  (timeline, all) = (build(tree).resolve(), tree.unroll())
+  full_list = timeline.events()
+  for _ in 0..10 {
+    time = random_time(edit rng, all)
+    active = timeline.at(to_ratio(time))
+    expected = all.filter(played => played.is_active(time))
+    expect active.map(one => "{describe(one.event)} at {one.local_time}").sorted()
+      == expected.map(one => "{describe_played(one)} at {one.local_time(time)}").sorted()
+    expect keeps_order(active.map(one => one.event), full_list)
+  }
+}

@@ -1,0 +1,65 @@
+// A slow, plain timeline. It unrolls everything into a list, and calls none of the package's code.
+
+import ./plain_fraction { Fraction, earlier, greatest, later, total }
+
+pub type Tree = leaf(Int, Fraction) | gap(Fraction) | sequence(List<Tree>) | parallel(List<Tree>)
+
+pub data Played {
+  label: Int,
+  duration: Fraction,
+  start: Fraction,
+  end: Fraction,
+
+  // The leaf's own clock starts at `local_start`, and moves at `rate`.
+  local_start: Fraction,
+  rate: Fraction,
+}
+
+pub fn Played.local_time(self, time: Fraction) -> Fraction {
+  @local_start.plus(time.minus(@start).times(@rate))
+}
+
+pub fn Played.is_active(self, time: Fraction) -> Bool {
+  not time.is_below(@start) and time.is_below(@end)
+}
+
+pub fn Played.is_within(self, from: Fraction, to: Fraction) -> Bool {
+  if @start == @end { return not @start.is_below(from) and @start.is_below(to) }
+  later(@start, from).is_below(earlier(@end, to))
+}
+
+fn Played.delayed(self, delay: Fraction) -> Played {
+  Played { ..self, start: @start.plus(delay), end: @end.plus(delay) }
+}
+
+pub fn Tree.length(self) -> Fraction {
+  match self {
+    :leaf(_, length) | :gap(length) => length
+    :sequence(trees) => total(trees.map(tree => tree.length()))
+    :parallel(trees) => greatest(trees.map(tree => tree.length()))
+  }
+}
+
+// Returns every event, in no particular order.
+pub fn Tree.unroll(self) -> List<Played> {
+  zero = Fraction(0)
+  match self {
+    :leaf(label, duration) => [
+      Played { label, duration, start: zero, end: duration, local_start: zero, rate: Fraction(1) },
+    ]
+    :gap(_) => []
+    :sequence(trees) => unroll_in_turn(trees).flat_map(events => events)
+    :parallel(trees) => trees.flat_map(tree => tree.unroll())
+  }
+}
+
+// Returns each tree's events, when they play one after another.
+fn unroll_in_turn(trees: [Tree]) -> List<List<Played>> {
+  var turns = List<List<Played>>(), now = Fraction(0)
+  for tree in trees {
+    turns.push(tree.unroll().map(played => played.delayed(now)))
+    now = now.plus(tree.length())
+  }
+
+  turns
+}

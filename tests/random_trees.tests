@@ -1,0 +1,44 @@
+// Makes random trees for the model, and builds the same ones with the package.
+
+import random { Rng }
+import timelines { Part, Ratio }
+
+import ./model { Tree }
+import ./plain_fraction { Fraction }
+
+// Its numbers are few, so that edges often coincide.
+pub fn random_tree(edit rng: Rng, depth: Int = 4) -> Tree {
+  if depth == 0 or rng.below(8) == 0 { return random_end(edit rng) }
+  match rng.below(2) {
+    0 => :sequence(random_trees(edit rng, depth - 1))
+    else => :parallel(random_trees(edit rng, depth - 1))
+  }
+}
+
+fn random_end(edit rng: Rng) -> Tree {
+  length = random_length(edit rng)
+  match rng.below(6) {
+    0 => :gap(length)
+    else => :leaf(rng.below(1000), length)
+  }
+}
+
+fn random_trees(edit rng: Rng, depth: Int) -> List<Tree> {
+  count = [0, 1, 2, 2, 2, 3, 3, 3][rng.below(8)]
+  List.filled_by(count, _ => random_tree(edit rng, depth))
+}
+
+fn random_length(edit rng: Rng) -> Fraction { Fraction(rng.below(4), 1 + rng.below(3)) }
+
+pub fn to_ratio(fraction: Fraction) -> Ratio {
+  Ratio.parse("{fraction}") else panic("both print the same way")
+}
+
+pub fn build(tree: Tree) -> Part<Int> {
+  match tree {
+    :leaf(label, duration) => timelines.leaf(label, to_ratio(duration))
+    :gap(length) => timelines.gap(to_ratio(length))
+    :sequence(trees) => timelines.sequence(trees.map(build))
+    :parallel(trees) => timelines.parallel(trees.map(build))
+  }
+}
