@@ -14,7 +14,13 @@ pub data Event<T: Owned + Copy> {
   local_start: Ratio,
   local_end: Ratio,
   duration: Ratio,
+
+  // There's one for each repeat around the leaf, from the outermost inward.
+  passes: List<Pass>,
 }
+
+// One time through a repeat of `count` passes. The first has index 0.
+pub data Pass { index: Int, count: Int }
 
 // A leaf that's playing at some instant, and what its own clock shows then.
 pub data Active<T: Owned + Copy> { event: Event<T>, local_time: Ratio }

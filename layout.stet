@@ -23,9 +23,21 @@ pub type Kind<T: Owned + Copy> =
   | gap
   | sequence(List<Ratio>)  // Where each child starts, and then where the last one ends.
   | parallel
+  | repeat(Int)
 
 pub fn Node.child(self, position: Int) -> Int? {
   if 0 <= position < @child_count { @first_child + position } else { none }
+}
+
+// Returns which child plays in a node's `turn`th turn, and how long after the node it starts.
+pub fn place_of_turn<T: Owned + Copy>(nodes: [Node<T>], id: Int, turn: Int) -> (Int, Ratio) {
+  node = nodes[id]
+  match node.kind {
+    :leaf(_) | :gap => panic("a node without children has no turns")
+    :sequence(times) => (node.first_child + turn, times[turn])
+    :parallel => (node.first_child + turn, Ratio(0))
+    :repeat(_) => (node.first_child, nodes[node.first_child].length.mul(Ratio(turn)))
+  }
 }
 
 // A part, together with all that its ancestors decide about it.
@@ -55,6 +67,7 @@ fn Placed.children(self) -> List<Placed<T>> {
   match @part.shape {
     :leaf(_) | :gap => []
     :sequence(parts) | :parallel(parts) => parts.map(part => Placed { part })
+    :repeat(part, _) => [Placed { part }]
   }
 }
 
@@ -64,6 +77,7 @@ fn Placed.kind(self, children: [Placed<T>]) -> Kind<T> {
     :gap => :gap
     :sequence(_) => :sequence(boundaries(children.map(child => child.length())))
     :parallel(_) => :parallel
+    :repeat(_, count) => :repeat(count)
   }
 }
 

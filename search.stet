@@ -1,6 +1,6 @@
 // Finds the events in a span of time, by going down only into the nodes that the span touches.
 
-import ./event { Event }
+import ./event { Event, Pass }
 import ./layout { Node }
 import ./ratio { Ratio }
 import ./span { Positions, Span }
@@ -15,13 +15,21 @@ type Visit {
 }
 
 // A visit that's under way. Its *turns* are the playings of its children, in order of play.
-type Frame { visit: Visit, turns_left: Positions }
+type Frame {
+  visit: Visit,
+  turns_left: Positions,
+  repeats_above: Size,
+
+  // If the last turn was a whole pass of a repeat, how many events had been found before it.
+  found_before_pass: Size? = none,
+}
 
 // The stack is a list, and not a recursion, so that a tree can have any depth.
 type Search<T: Owned + Copy> {
   nodes: [Node<T>],
   window: Span,
   stack: List<Frame> = [],
+  passes: List<Pass> = [],
   found: List<Event<T>> = [],
 }
 
@@ -48,24 +56,35 @@ fn Search.enter(edit self, id: Int, start: Ratio, clip: Span) {
     :gap => return
     :sequence(boundaries) => wanted.shifted(start.neg()).parts_touched(boundaries)
     :parallel => Positions { start: 0, stop: node.child_count }
+    :repeat(count) =>
+      wanted.shifted(start.neg()).passes_touched(@nodes[node.first_child].length, count)
   }
 
-  @stack.push(Frame { visit, turns_left })
+  @stack.push(Frame { visit, turns_left, repeats_above: @passes.size })
 }
 
 // Takes a frame's next turn, if it has one.
-fn Search.resume(edit self, frame: Frame) {
-  Positions { start: turn, stop } = frame.turns_left
-  if turn >= stop { return }
+fn Search.resume(edit self, take frame: Frame) {
+  turn = frame.turns_left.start
+  if turn >= frame.turns_left.stop { return }
 
-  @stack.push(Frame { ..frame, turns_left: Positions { start: turn + 1, stop } })
+  // If a whole pass had no events then nor do the rest, and there may be billions of them.
+  if frame.found_before_pass == @found.size { return }
+
   Visit { id, start, visible } = frame.visit
-  node = @nodes[id]
-  match node.kind {
-    :leaf(_) | :gap => panic("a node without children has no frame")
-    :sequence(boundaries) => @enter(node.first_child + turn, start.add(boundaries[turn]), visible)
-    :parallel => @enter(node.first_child + turn, start, visible)
+  (child, offset) = layout.place_of_turn(@nodes, id, turn)
+  child_start = start.add(offset)
+  @passes.truncate(frame.repeats_above)
+  if @nodes[id].kind is :repeat(count) {
+    @passes.push(Pass { index: turn, count })
+    pass = Span.closed(child_start, child_start.add(@nodes[child].length))
+    is_whole = visible.covers(pass) and @window.covers(pass)
+    frame.found_before_pass = if is_whole { @found.size } else { none }
   }
+
+  frame.turns_left.start += 1
+  @stack.push(frame)
+  @enter(child, child_start, visible)
 }
 
 // Lists a leaf's event, if the window catches it.
@@ -80,5 +99,6 @@ fn Search.offer(edit self, payload: T, visit: Visit) {
     local_start: start.sub(visit.start),
     local_end: end.sub(visit.start),
     duration: @nodes[visit.id].length,
+    passes: @passes,
   })
 }

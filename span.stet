@@ -40,6 +40,10 @@ pub fn Span.intersection(self, other: Span) -> Span {
 
 pub fn Span.meets(self, other: Span) -> Bool { not @intersection(other).is_empty() }
 
+pub fn Span.covers(self, other: Span) -> Bool {
+  not other.first.is_before(@first) and not @last.is_before(other.last)
+}
+
 pub fn Span.shifted(self, offset: Ratio) -> Span {
   between(@first.time.add(offset), @first.side, @last.time.add(offset), @last.side)
 }
@@ -63,4 +67,33 @@ pub fn Span.parts_touched(self, boundaries: [Ratio]) -> Positions {
     start: ends.partition_point(time => Point { time, side: :on }.is_before(@first)),
     stop: starts.partition_point(time => not @last.is_before(Point { time, side: :on })),
   }
+}
+
+// Does the same by division, for `count` passes that each last `period`.
+pub fn Span.passes_touched(self, period: Ratio, count: Int) -> Positions {
+  require count >= 0, period.sign() >= 0
+  require not @is_empty(), Span.closed(Ratio(0), period.mul(Ratio(count))).covers(self)
+
+  if period.sign() == 0 { return Positions { start: 0, stop: count } }
+  (first, is_first_on_edge) = divide(@first.time, period)
+  (last, is_last_on_edge) = divide(@last.time, period)
+  Positions {
+    start: if first > 0 and is_first_on_edge and @first.side is not :after {
+      first - 1
+    } else {
+      first
+    },
+    stop: if last == count or (is_last_on_edge and @last.side is :before) {
+      last
+    } else {
+      last + 1
+    },
+  }
+}
+
+// Returns how many whole periods fit in `time`, and whether they fill it.
+fn divide(time: Ratio, period: Ratio) -> (Int, Bool) {
+  periods = time.div(period)
+  whole = periods.floor() else panic("the time is within a repeat, whose count is an Int")
+  (whole, periods.compare(Ratio(whole)) == 0)
 }

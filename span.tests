@@ -17,3 +17,12 @@ test "an instant touches one part, and a window also those that end where it sta
   expect Span.half_open("1", "2").parts_touched(boundaries) == Positions { start: 0, stop: 3 }
   expect Span.closed("3/2", "2").parts_touched(boundaries) == Positions { start: 2, stop: 4 }
 }
+
+test "passes are found as if they were the parts of a sequence" {
+  (period, count) = (Ratio(each(0, 2), 3), each(0..=2))
+  first = Point { time: Ratio(each(0..=4), 3), side: each(Side.all) }
+  last = Point { time: Ratio(each(0..=4), 3), side: each(Side.all) }
+  boundaries = List.filled_by(count + 1, pass => period.mul(Ratio(pass)))
+  span = Span { first, last }.intersection(Span.closed("0", boundaries[count]))
+  expect span.is_empty() or span.passes_touched(period, count) == span.parts_touched(boundaries)
+}

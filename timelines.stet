@@ -14,14 +14,16 @@ import ./span { Span }
 pub type Ratio = ratio.Ratio
 pub type Event<T: Owned + Copy> = event.Event<T>
 pub type Active<T: Owned + Copy> = event.Active<T>
+pub type Pass = event.Pass
 
 // Why a part or a question was refused.
-pub type Problem = negative_length(Ratio) | ends_before_start(Ratio, Ratio)
+pub type Problem = negative_length(Ratio) | negative_count(Int) | ends_before_start(Ratio, Ratio)
 
 pub Problem is Shown {
   fn text(self) -> Text {
     match self {
       :negative_length(length) => "a length can't be negative, but this one is {length}"
+      :negative_count(count) => "a part can't be repeated {count} times"
       :ends_before_start(from, to) => "the time from {from} to {to} ends before it starts"
     }
   }
@@ -40,6 +42,7 @@ internal type Shape<T: Owned + Copy> =
   | gap
   | sequence(List<Part<T>>)
   | parallel(List<Part<T>>)
+  | repeat(Part<T>, Int)
 
 // Plays `payload` for `duration`. If that's 0, it's a *marker*, such as a click or a snap cue,
 // which is listed among the events but is never active.
@@ -70,6 +73,12 @@ pub fn parallel<T: Owned + Copy>(take parts: List<Part<T>>) -> Part<T> {
   Part { shape: Frozen.of(:parallel(parts)), natural_length }
 }
 
+// Plays this `count` times in a row, and takes the same memory for any count.
+pub fn Part.repeated(self, count: Int) -> Part<T> fails Problem {
+  if count < 0 { fail :negative_count(count) }
+  Part { shape: Frozen.of(:repeat(self, count)), natural_length: @natural_length.mul(Ratio(count)) }
+}
+
 fn check_length(length: Ratio) fails Problem {
   if length.sign() < 0 { fail :negative_length(length) }
 }
@@ -87,7 +96,7 @@ pub fn Part.resolve(self) -> Timeline<T> { Timeline { nodes: layout.lay_out(self
 pub fn Timeline.length(self) -> Ratio { @nodes[layout.root].length }
 
 // Returns how long a part plays, or none if there's no such part. Each step of `path` is a position
-// among a group's parts as they were written.
+// among a group's parts as they were written, or 0 for what's inside a repeat.
 pub fn Timeline.length_of(self, path: [Int]) -> Ratio? {
   var id = layout.root
   for position in path { id = try @nodes[id].child(position) }

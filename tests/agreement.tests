@@ -9,12 +9,12 @@ import ./random_trees { build, random_tree, to_ratio }
 
 fn describe(event: Event<Int>) -> Text {
   local = "{event.local_start}..{event.local_end} of {event.duration}"
-  "{event.payload} {event.start}..{event.end} {local}"
+  "{event.payload} {event.start}..{event.end} {local} {event.passes.map(pass => (pass.index, pass.count))}"
 }
 
 fn describe_played(played: Played) -> Text {
   local = "{played.local_start}..{played.local_time(played.end)} of {played.duration}"
-  "{played.label} {played.start}..{played.end} {local}"
+  "{played.label} {played.start}..{played.end} {local} {played.passes}"
 }
 
 // Picks a time that's on an event's edge, or near one.

@@ -2,7 +2,12 @@
 
 import ./plain_fraction { Fraction, earlier, greatest, later, total }
 
-pub type Tree = leaf(Int, Fraction) | gap(Fraction) | sequence(List<Tree>) | parallel(List<Tree>)
+pub type Tree =
+  | leaf(Int, Fraction)
+  | gap(Fraction)
+  | sequence(List<Tree>)
+  | parallel(List<Tree>)
+  | repeat(Tree, Size)
 
 pub data Played {
   label: Int,
@@ -13,6 +18,9 @@ pub data Played {
   // The leaf's own clock starts at `local_start`, and moves at `rate`.
   local_start: Fraction,
   rate: Fraction,
+
+  // An index and a count for each repeat.
+  passes: List<(Int, Int)> = [],
 }
 
 pub fn Played.local_time(self, time: Fraction) -> Fraction {
@@ -37,6 +45,7 @@ pub fn Tree.length(self) -> Fraction {
     :leaf(_, length) | :gap(length) => length
     :sequence(trees) => total(trees.map(tree => tree.length()))
     :parallel(trees) => greatest(trees.map(tree => tree.length()))
+    :repeat(tree, count) => total(List.filled(count, tree.length()))
   }
 }
 
@@ -50,6 +59,7 @@ pub fn Tree.unroll(self) -> List<Played> {
     :gap(_) => []
     :sequence(trees) => unroll_in_turn(trees).flat_map(events => events)
     :parallel(trees) => trees.flat_map(tree => tree.unroll())
+    :repeat(tree, count) => numbered(unroll_in_turn(List.filled(count, tree)))
   }
 }
 
@@ -62,4 +72,15 @@ fn unroll_in_turn(trees: [Tree]) -> List<List<Played>> {
   }
 
   turns
+}
+
+fn numbered(passes: [List<Played>]) -> List<Played> {
+  var all = List<Played>()
+  for index, events in passes {
+    for played in events {
+      all.push(Played { ..played, passes: [(index, passes.size)] + played.passes })
+    }
+  }
+
+  all
 }

@@ -9,8 +9,9 @@ import ./plain_fraction { Fraction }
 // Its numbers are few, so that edges often coincide.
 pub fn random_tree(edit rng: Rng, depth: Int = 4) -> Tree {
   if depth == 0 or rng.below(8) == 0 { return random_end(edit rng) }
-  match rng.below(2) {
-    0 => :sequence(random_trees(edit rng, depth - 1))
+  match rng.below(4) {
+    0 => :repeat(random_tree(edit rng, depth - 1), rng.below(5))
+    1 | 2 => :sequence(random_trees(edit rng, depth - 1))
     else => :parallel(random_trees(edit rng, depth - 1))
   }
 }
@@ -40,5 +41,6 @@ pub fn build(tree: Tree) -> Part<Int> {
     :gap(length) => timelines.gap(to_ratio(length))
     :sequence(trees) => timelines.sequence(trees.map(build))
     :parallel(trees) => timelines.parallel(trees.map(build))
+    :repeat(inner, count) => build(inner).repeated(count)
   }
 }
