@@ -19,11 +19,17 @@ pub data Node<T: Owned + Copy> {
 
 // Times in a Kind count from the start of its node.
 pub type Kind<T: Owned + Copy> =
-  | leaf(T)
+  | leaf(Leaf<T>)
   | gap
   | sequence(List<Ratio>)  // Where each child starts, and then where the last one ends.
   | parallel
   | repeat(Int)
+
+// `speed` is how fast the leaf's own clock runs against the timeline's.
+pub data Leaf<T: Owned + Copy> { payload: T, duration: Ratio, speed: Ratio }
+
+// Returns what the leaf's own clock shows, `elapsed` after its node starts.
+pub fn Leaf.local_time(self, elapsed: Ratio) -> Ratio { elapsed.mul(@speed) }
 
 pub fn Node.child(self, position: Int) -> Int? {
   if 0 <= position < @child_count { @first_child + position } else { none }
@@ -41,11 +47,11 @@ pub fn place_of_turn<T: Owned + Copy>(nodes: [Node<T>], id: Int, turn: Int) -> (
 }
 
 // A part, together with all that its ancestors decide about it.
-type Placed<T: Owned + Copy> { part: Part<T> }
+type Placed<T: Owned + Copy> { part: Part<T>, outer_speed: Ratio }
 
 pub fn lay_out<T: Owned + Copy>(whole: Part<T>) -> List<Node<T>> {
   var nodes = List<Node<T>>(), waiting = Deque<Placed<T>>()
-  waiting.push_back(Placed { part: whole })
+  waiting.push_back(Placed { part: whole, outer_speed: Ratio(1) })
   while waiting.pop_front() is some(placed) {
     children = placed.children()
     nodes.push(Node {
@@ -61,19 +67,22 @@ pub fn lay_out<T: Owned + Copy>(whole: Part<T>) -> List<Node<T>> {
   nodes
 }
 
-fn Placed.length(self) -> Ratio { @part.natural_length }
+fn Placed.length(self) -> Ratio { @part.natural_length.div(@outer_speed) }
+fn Placed.speed(self) -> Ratio { @outer_speed.mul(@part.speed) }
+
+fn Placed.child(self, part: Part<T>) -> Placed<T> { Placed { part, outer_speed: @speed() } }
 
 fn Placed.children(self) -> List<Placed<T>> {
   match @part.shape {
-    :leaf(_) | :gap => []
-    :sequence(parts) | :parallel(parts) => parts.map(part => Placed { part })
-    :repeat(part, _) => [Placed { part }]
+    :leaf(_, _) | :gap => []
+    :sequence(parts) | :parallel(parts) => parts.map(part => @child(part))
+    :repeat(part, _) => [@child(part)]
   }
 }
 
 fn Placed.kind(self, children: [Placed<T>]) -> Kind<T> {
   match @part.shape {
-    :leaf(payload) => :leaf(payload)
+    :leaf(payload, duration) => :leaf(Leaf { payload, duration, speed: @speed() })
     :gap => :gap
     :sequence(_) => :sequence(boundaries(children.map(child => child.length())))
     :parallel(_) => :parallel

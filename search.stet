@@ -1,7 +1,7 @@
 // Finds the events in a span of time, by going down only into the nodes that the span touches.
 
 import ./event { Event, Pass }
-import ./layout { Node }
+import ./layout { Leaf, Node }
 import ./ratio { Ratio }
 import ./span { Positions, Span }
 
@@ -52,7 +52,7 @@ fn Search.enter(edit self, id: Int, start: Ratio, clip: Span) {
 
   visit = Visit { id, start, visible }
   turns_left = match node.kind {
-    :leaf(payload) => return @offer(payload, visit)
+    :leaf(leaf) => return @offer(leaf, visit)
     :gap => return
     :sequence(boundaries) => wanted.shifted(start.neg()).parts_touched(boundaries)
     :parallel => Positions { start: 0, stop: node.child_count }
@@ -88,17 +88,17 @@ fn Search.resume(edit self, take frame: Frame) {
 }
 
 // Lists a leaf's event, if the window catches it.
-fn Search.offer(edit self, payload: T, visit: Visit) {
+fn Search.offer(edit self, leaf: Leaf<T>, visit: Visit) {
   (start, end) = (visit.visible.first.time, visit.visible.last.time)
   if not @window.catches(start, end) { return }
 
   @found.push(Event {
-    payload,
+    payload: leaf.payload,
     start,
     end,
-    local_start: start.sub(visit.start),
-    local_end: end.sub(visit.start),
-    duration: @nodes[visit.id].length,
+    local_start: leaf.local_time(start.sub(visit.start)),
+    local_end: leaf.local_time(end.sub(visit.start)),
+    duration: leaf.duration,
     passes: @passes,
   })
 }

@@ -17,13 +17,18 @@ pub type Active<T: Owned + Copy> = event.Active<T>
 pub type Pass = event.Pass
 
 // Why a part or a question was refused.
-pub type Problem = negative_length(Ratio) | negative_count(Int) | ends_before_start(Ratio, Ratio)
+pub type Problem =
+  | negative_length(Ratio)
+  | negative_count(Int)
+  | speed_not_positive(Ratio)
+  | ends_before_start(Ratio, Ratio)
 
 pub Problem is Shown {
   fn text(self) -> Text {
     match self {
       :negative_length(length) => "a length can't be negative, but this one is {length}"
       :negative_count(count) => "a part can't be repeated {count} times"
+      :speed_not_positive(speed) => "a speed has to be above 0, but this one is {speed}"
       :ends_before_start(from, to) => "the time from {from} to {to} ends before it starts"
     }
   }
@@ -32,13 +37,14 @@ pub Problem is Shown {
 // A piece of a timeline, whose leaves hold Ts. Copies share what's inside, so they're cheap.
 pub type Part<T: Owned + Copy> {
   internal shape: Frozen<Shape<T>>,
+  internal speed: Ratio = Ratio(1),
 
-  // How long it plays by itself.
+  // How long it plays by itself, at its speed.
   pub readonly natural_length: Ratio,
 }
 
 internal type Shape<T: Owned + Copy> =
-  | leaf(T)
+  | leaf(T, Ratio)
   | gap
   | sequence(List<Part<T>>)
   | parallel(List<Part<T>>)
@@ -48,7 +54,7 @@ internal type Shape<T: Owned + Copy> =
 // which is listed among the events but is never active.
 pub fn leaf<T: Owned + Copy>(take payload: T, duration: Ratio) -> Part<T> fails Problem {
   check_length(duration)
-  Part { shape: Frozen.of(:leaf(payload)), natural_length: duration }
+  Part { shape: Frozen.of(:leaf(payload, duration)), natural_length: duration }
 }
 
 // Plays nothing for `length`.
@@ -79,6 +85,12 @@ pub fn Part.repeated(self, count: Int) -> Part<T> fails Problem {
   Part { shape: Frozen.of(:repeat(self, count)), natural_length: @natural_length.mul(Ratio(count)) }
 }
 
+// Plays this `factor` times as fast, so at 2 it takes half as long. Local times aren't changed.
+pub fn Part.at_speed(self, factor: Ratio) -> Part<T> fails Problem {
+  if factor.sign() <= 0 { fail :speed_not_positive(factor) }
+  Part { ..self, speed: @speed.mul(factor), natural_length: @natural_length.div(factor) }
+}
+
 fn check_length(length: Ratio) fails Problem {
   if length.sign() < 0 { fail :negative_length(length) }
 }
@@ -95,8 +107,9 @@ pub fn Part.resolve(self) -> Timeline<T> { Timeline { nodes: layout.lay_out(self
 
 pub fn Timeline.length(self) -> Ratio { @nodes[layout.root].length }
 
-// Returns how long a part plays, or none if there's no such part. Each step of `path` is a position
-// among a group's parts as they were written, or 0 for what's inside a repeat.
+// Returns how long a part plays on the timeline's clock, or none if there's no such part. Each step
+// of `path` is a position among a group's parts as they were written, or 0 for what's inside a
+// repeat.
 pub fn Timeline.length_of(self, path: [Int]) -> Ratio? {
   var id = layout.root
   for position in path { id = try @nodes[id].child(position) }

@@ -8,6 +8,7 @@ pub type Tree =
   | sequence(List<Tree>)
   | parallel(List<Tree>)
   | repeat(Tree, Size)
+  | speed(Tree, Fraction)
 
 pub data Played {
   label: Int,
@@ -40,12 +41,17 @@ fn Played.delayed(self, delay: Fraction) -> Played {
   Played { ..self, start: @start.plus(delay), end: @end.plus(delay) }
 }
 
+fn Played.sped_up(self, factor: Fraction) -> Played {
+  Played { ..self, start: @start.over(factor), end: @end.over(factor), rate: @rate.times(factor) }
+}
+
 pub fn Tree.length(self) -> Fraction {
   match self {
     :leaf(_, length) | :gap(length) => length
     :sequence(trees) => total(trees.map(tree => tree.length()))
     :parallel(trees) => greatest(trees.map(tree => tree.length()))
     :repeat(tree, count) => total(List.filled(count, tree.length()))
+    :speed(tree, factor) => tree.length().over(factor)
   }
 }
 
@@ -60,6 +66,7 @@ pub fn Tree.unroll(self) -> List<Played> {
     :sequence(trees) => unroll_in_turn(trees).flat_map(events => events)
     :parallel(trees) => trees.flat_map(tree => tree.unroll())
     :repeat(tree, count) => numbered(unroll_in_turn(List.filled(count, tree)))
+    :speed(tree, factor) => tree.unroll().map(played => played.sped_up(factor))
   }
 }
 

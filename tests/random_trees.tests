@@ -9,9 +9,10 @@ import ./plain_fraction { Fraction }
 // Its numbers are few, so that edges often coincide.
 pub fn random_tree(edit rng: Rng, depth: Int = 4) -> Tree {
   if depth == 0 or rng.below(8) == 0 { return random_end(edit rng) }
-  match rng.below(4) {
+  match rng.below(5) {
     0 => :repeat(random_tree(edit rng, depth - 1), rng.below(5))
-    1 | 2 => :sequence(random_trees(edit rng, depth - 1))
+    1 => :speed(random_tree(edit rng, depth - 1), random_factor(edit rng))
+    2 | 3 => :sequence(random_trees(edit rng, depth - 1))
     else => :parallel(random_trees(edit rng, depth - 1))
   }
 }
@@ -30,6 +31,7 @@ fn random_trees(edit rng: Rng, depth: Int) -> List<Tree> {
 }
 
 fn random_length(edit rng: Rng) -> Fraction { Fraction(rng.below(4), 1 + rng.below(3)) }
+fn random_factor(edit rng: Rng) -> Fraction { Fraction(1 + rng.below(3), 1 + rng.below(3)) }
 
 pub fn to_ratio(fraction: Fraction) -> Ratio {
   Ratio.parse("{fraction}") else panic("both print the same way")
@@ -42,5 +44,6 @@ pub fn build(tree: Tree) -> Part<Int> {
     :sequence(trees) => timelines.sequence(trees.map(build))
     :parallel(trees) => timelines.parallel(trees.map(build))
     :repeat(inner, count) => build(inner).repeated(count)
+    :speed(inner, factor) => build(inner).at_speed(to_ratio(factor))
   }
 }
