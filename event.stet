@@ -10,7 +10,8 @@ pub data Event<T: Owned + Copy> {
   start: Ratio,
   end: Ratio,
 
-  // What the leaf's own clock shows at `start` and `end`. It goes from 0 to `duration`.
+  // What the leaf's own clock shows at `start` and `end`. It goes from 0 to `duration`, or the
+  // other way in reverse.
   local_start: Ratio,
   local_end: Ratio,
   duration: Ratio,

@@ -11,6 +11,7 @@ pub const root = 0
 pub data Node<T: Owned + Copy> {
   kind: Kind<T>,
   length: Ratio,
+  is_backward: Bool,
 
   // Its children are next to each other in the list, in the order in which they were written.
   first_child: Int,
@@ -21,15 +22,18 @@ pub data Node<T: Owned + Copy> {
 pub type Kind<T: Owned + Copy> =
   | leaf(Leaf<T>)
   | gap
-  | sequence(List<Ratio>)  // Where each child starts, and then where the last one ends.
+  | sequence(List<Ratio>)  // Where each turn starts, and then where the last one ends.
   | parallel
   | repeat(Int)
 
-// `speed` is how fast the leaf's own clock runs against the timeline's.
-pub data Leaf<T: Owned + Copy> { payload: T, duration: Ratio, speed: Ratio }
+// `rate` is how fast the leaf's own clock runs against the timeline's. In reverse it's negative.
+pub data Leaf<T: Owned + Copy> { payload: T, duration: Ratio, rate: Ratio }
 
 // Returns what the leaf's own clock shows, `elapsed` after its node starts.
-pub fn Leaf.local_time(self, elapsed: Ratio) -> Ratio { elapsed.mul(@speed) }
+pub fn Leaf.local_time(self, elapsed: Ratio) -> Ratio {
+  moved = elapsed.mul(@rate)
+  if @rate.sign() < 0 { @duration.add(moved) } else { moved }
+}
 
 pub fn Node.child(self, position: Int) -> Int? {
   if 0 <= position < @child_count { @first_child + position } else { none }
@@ -40,23 +44,30 @@ pub fn place_of_turn<T: Owned + Copy>(nodes: [Node<T>], id: Int, turn: Int) -> (
   node = nodes[id]
   match node.kind {
     :leaf(_) | :gap => panic("a node without children has no turns")
-    :sequence(times) => (node.first_child + turn, times[turn])
-    :parallel => (node.first_child + turn, Ratio(0))
+    :sequence(times) => {
+      position = if node.is_backward { node.child_count - 1 - turn } else { turn }
+      (node.first_child + position, times[turn])
+    }
+    :parallel => {
+      child = node.first_child + turn
+      (child, if node.is_backward { node.length.sub(nodes[child].length) } else { Ratio(0) })
+    }
     :repeat(_) => (node.first_child, nodes[node.first_child].length.mul(Ratio(turn)))
   }
 }
 
 // A part, together with all that its ancestors decide about it.
-type Placed<T: Owned + Copy> { part: Part<T>, outer_speed: Ratio }
+type Placed<T: Owned + Copy> { part: Part<T>, outer_speed: Ratio, is_backward: Bool }
 
 pub fn lay_out<T: Owned + Copy>(whole: Part<T>) -> List<Node<T>> {
   var nodes = List<Node<T>>(), waiting = Deque<Placed<T>>()
-  waiting.push_back(Placed { part: whole, outer_speed: Ratio(1) })
+  waiting.push_back(Placed { part: whole, outer_speed: Ratio(1), is_backward: whole.is_reversed })
   while waiting.pop_front() is some(placed) {
     children = placed.children()
     nodes.push(Node {
       kind: placed.kind(children),
       length: placed.length(),
+      is_backward: placed.is_backward,
       first_child: nodes.size + 1 + waiting.size,
       child_count: children.size,
     })
@@ -70,7 +81,9 @@ pub fn lay_out<T: Owned + Copy>(whole: Part<T>) -> List<Node<T>> {
 fn Placed.length(self) -> Ratio { @part.natural_length.div(@outer_speed) }
 fn Placed.speed(self) -> Ratio { @outer_speed.mul(@part.speed) }
 
-fn Placed.child(self, part: Part<T>) -> Placed<T> { Placed { part, outer_speed: @speed() } }
+fn Placed.child(self, part: Part<T>) -> Placed<T> {
+  Placed { part, outer_speed: @speed(), is_backward: @is_backward != part.is_reversed }
+}
 
 fn Placed.children(self) -> List<Placed<T>> {
   match @part.shape {
@@ -82,9 +95,15 @@ fn Placed.children(self) -> List<Placed<T>> {
 
 fn Placed.kind(self, children: [Placed<T>]) -> Kind<T> {
   match @part.shape {
-    :leaf(payload, duration) => :leaf(Leaf { payload, duration, speed: @speed() })
+    :leaf(payload, duration) => {
+      rate = if @is_backward { @speed().neg() } else { @speed() }
+      :leaf(Leaf { payload, duration, rate })
+    }
     :gap => :gap
-    :sequence(_) => :sequence(boundaries(children.map(child => child.length())))
+    :sequence(_) => {
+      lengths = children.map(child => child.length())
+      :sequence(boundaries(if @is_backward { lengths.reversed() } else { lengths }))
+    }
     :parallel(_) => :parallel
     :repeat(_, count) => :repeat(count)
   }

@@ -38,6 +38,7 @@ pub Problem is Shown {
 pub type Part<T: Owned + Copy> {
   internal shape: Frozen<Shape<T>>,
   internal speed: Ratio = Ratio(1),
+  internal is_reversed: Bool = false,
 
   // How long it plays by itself, at its speed.
   pub readonly natural_length: Ratio,
@@ -90,6 +91,9 @@ pub fn Part.at_speed(self, factor: Ratio) -> Part<T> fails Problem {
   if factor.sign() <= 0 { fail :speed_not_positive(factor) }
   Part { ..self, speed: @speed.mul(factor), natural_length: @natural_length.div(factor) }
 }
+
+// Plays this backward. Local times and passes count down, and parallel parts end together.
+pub fn Part.reversed(self) -> Part<T> { Part { ..self, is_reversed: not @is_reversed } }
 
 fn check_length(length: Ratio) fails Problem {
   if length.sign() < 0 { fail :negative_length(length) }

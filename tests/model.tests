@@ -9,6 +9,7 @@ pub type Tree =
   | parallel(List<Tree>)
   | repeat(Tree, Size)
   | speed(Tree, Fraction)
+  | reverse(Tree)
 
 pub data Played {
   label: Int,
@@ -45,6 +46,16 @@ fn Played.sped_up(self, factor: Fraction) -> Played {
   Played { ..self, start: @start.over(factor), end: @end.over(factor), rate: @rate.times(factor) }
 }
 
+fn Played.mirrored(self, length: Fraction) -> Played {
+  Played {
+    ..self,
+    start: length.minus(@end),
+    end: length.minus(@start),
+    local_start: @local_time(@end),
+    rate: @rate.times(Fraction(-1)),
+  }
+}
+
 pub fn Tree.length(self) -> Fraction {
   match self {
     :leaf(_, length) | :gap(length) => length
@@ -52,6 +63,7 @@ pub fn Tree.length(self) -> Fraction {
     :parallel(trees) => greatest(trees.map(tree => tree.length()))
     :repeat(tree, count) => total(List.filled(count, tree.length()))
     :speed(tree, factor) => tree.length().over(factor)
+    :reverse(tree) => tree.length()
   }
 }
 
@@ -67,6 +79,7 @@ pub fn Tree.unroll(self) -> List<Played> {
     :parallel(trees) => trees.flat_map(tree => tree.unroll())
     :repeat(tree, count) => numbered(unroll_in_turn(List.filled(count, tree)))
     :speed(tree, factor) => tree.unroll().map(played => played.sped_up(factor))
+    :reverse(tree) => tree.unroll().map(played => played.mirrored(tree.length()))
   }
 }
 

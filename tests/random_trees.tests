@@ -9,10 +9,11 @@ import ./plain_fraction { Fraction }
 // Its numbers are few, so that edges often coincide.
 pub fn random_tree(edit rng: Rng, depth: Int = 4) -> Tree {
   if depth == 0 or rng.below(8) == 0 { return random_end(edit rng) }
-  match rng.below(5) {
+  match rng.below(6) {
     0 => :repeat(random_tree(edit rng, depth - 1), rng.below(5))
     1 => :speed(random_tree(edit rng, depth - 1), random_factor(edit rng))
-    2 | 3 => :sequence(random_trees(edit rng, depth - 1))
+    2 => :reverse(random_tree(edit rng, depth - 1))
+    3 | 4 => :sequence(random_trees(edit rng, depth - 1))
     else => :parallel(random_trees(edit rng, depth - 1))
   }
 }
@@ -45,5 +46,6 @@ pub fn build(tree: Tree) -> Part<Int> {
     :parallel(trees) => timelines.parallel(trees.map(build))
     :repeat(inner, count) => build(inner).repeated(count)
     :speed(inner, factor) => build(inner).at_speed(to_ratio(factor))
+    :reverse(inner) => build(inner).reversed()
   }
 }
