@@ -6,12 +6,12 @@ import ./ratio { Ratio }
 pub data Event<T: Owned + Copy> {
   payload: T,
 
-  // These are on the timeline's clock.
+  // These are on the timeline's clock, after any trims.
   start: Ratio,
   end: Ratio,
 
-  // What the leaf's own clock shows at `start` and `end`. It goes from 0 to `duration`, or the
-  // other way in reverse.
+  // What the leaf's own clock shows at `start` and `end`. Untrimmed, it goes from 0 to `duration`,
+  // or the other way in reverse.
   local_start: Ratio,
   local_end: Ratio,
   duration: Ratio,

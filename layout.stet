@@ -3,6 +3,7 @@
 // A tree that's built by a loop can be as deep as it is long, so nothing here recurses.
 
 import ./ratio { Ratio }
+import ./span { Span }
 import ./timelines { Part }
 
 // Nodes refer to each other by their positions in one list, which starts with the root.
@@ -18,13 +19,13 @@ pub data Node<T: Owned + Copy> {
   child_count: Int,
 }
 
-// Times in a Kind count from the start of its node.
 pub type Kind<T: Owned + Copy> =
   | leaf(Leaf<T>)
   | gap
-  | sequence(List<Ratio>)  // Where each turn starts, and then where the last one ends.
+  | sequence(List<Ratio>)  // Where in the node each turn starts, and then where the last ends.
   | parallel
   | repeat(Int)
+  | trim(Span)  // What's kept, counting from the child's start.
 
 // `rate` is how fast the leaf's own clock runs against the timeline's. In reverse it's negative.
 pub data Leaf<T: Owned + Copy> { payload: T, duration: Ratio, rate: Ratio }
@@ -33,6 +34,12 @@ pub data Leaf<T: Owned + Copy> { payload: T, duration: Ratio, rate: Ratio }
 pub fn Leaf.local_time(self, elapsed: Ratio) -> Ratio {
   moved = elapsed.mul(@rate)
   if @rate.sign() < 0 { @duration.add(moved) } else { moved }
+}
+
+// Returns where this node's events can be, if it starts at `start`.
+pub fn Node.extent(self, start: Ratio) -> Span {
+  if @kind is :trim(kept) { return kept.shifted(start.sub(kept.first.time)) }
+  Span.closed(start, start.add(@length))
 }
 
 pub fn Node.child(self, position: Int) -> Int? {
@@ -53,6 +60,7 @@ pub fn place_of_turn<T: Owned + Copy>(nodes: [Node<T>], id: Int, turn: Int) -> (
       (child, if node.is_backward { node.length.sub(nodes[child].length) } else { Ratio(0) })
     }
     :repeat(_) => (node.first_child, nodes[node.first_child].length.mul(Ratio(turn)))
+    :trim(kept) => (node.first_child, kept.first.time.neg())
   }
 }
 
@@ -89,7 +97,7 @@ fn Placed.children(self) -> List<Placed<T>> {
   match @part.shape {
     :leaf(_, _) | :gap => []
     :sequence(parts) | :parallel(parts) => parts.map(part => @child(part))
-    :repeat(part, _) => [@child(part)]
+    :repeat(part, _) | :trim(part, _) => [@child(part)]
   }
 }
 
@@ -106,6 +114,10 @@ fn Placed.kind(self, children: [Placed<T>]) -> Kind<T> {
     }
     :parallel(_) => :parallel
     :repeat(_, count) => :repeat(count)
+    :trim(part, kept) => {
+      as_played = if @is_backward { kept.mirrored(part.natural_length) } else { kept }
+      :trim(as_played.at_speed(@speed()))
+    }
   }
 }
 

@@ -10,7 +10,7 @@ type Visit {
   id: Int,
   start: Ratio,
 
-  // As much of the node as can be seen, on the timeline's clock.
+  // As much of the node as the trims leave, on the timeline's clock.
   visible: Span,
 }
 
@@ -46,7 +46,7 @@ pub fn events_in<T: Owned + Copy>(nodes: [Node<T>], window: Span) -> List<Event<
 // Starts to visit a node, of which only what's within `clip` can be seen.
 fn Search.enter(edit self, id: Int, start: Ratio, clip: Span) {
   node = @nodes[id]
-  visible = clip.intersection(Span.closed(start, start.add(node.length)))
+  visible = clip.intersection(node.extent(start))
   wanted = visible.intersection(@window)
   if wanted.is_empty() { return }
 
@@ -55,7 +55,7 @@ fn Search.enter(edit self, id: Int, start: Ratio, clip: Span) {
     :leaf(leaf) => return @offer(leaf, visit)
     :gap => return
     :sequence(boundaries) => wanted.shifted(start.neg()).parts_touched(boundaries)
-    :parallel => Positions { start: 0, stop: node.child_count }
+    :parallel | :trim(_) => Positions { start: 0, stop: node.child_count }
     :repeat(count) =>
       wanted.shifted(start.neg()).passes_touched(@nodes[node.first_child].length, count)
   }
@@ -91,7 +91,8 @@ fn Search.resume(edit self, take frame: Frame) {
 // Lists a leaf's event, if the window catches it.
 fn Search.offer(edit self, leaf: Leaf<T>, visit: Visit) {
   (start, end) = (visit.visible.first.time, visit.visible.last.time)
-  if not @window.catches(start, end) { return }
+  is_trimmed_away = start == end and leaf.duration.sign() > 0
+  if is_trimmed_away or not @window.catches(start, end) { return }
 
   @found.push(Event {
     payload: leaf.payload,

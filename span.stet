@@ -6,6 +6,12 @@ import ./ratio { Ratio }
 // `before` and `after` are closer to their time than any other time is.
 pub type Side = before | on | after
 
+table opposite(side: Side) -> Side {
+  :before => :after
+  :on     => :on
+  :after  => :before
+}
+
 pub data Point { time: Ratio, side: Side }
 
 pub fn Point.is_before(self, other: Point) -> Bool {
@@ -46,6 +52,22 @@ pub fn Span.covers(self, other: Span) -> Bool {
 
 pub fn Span.shifted(self, offset: Ratio) -> Span {
   between(@first.time.add(offset), @first.side, @last.time.add(offset), @last.side)
+}
+
+// Returns where this is when the time from 0 to `length` is played backward.
+pub fn Span.mirrored(self, length: Ratio) -> Span {
+  between(
+    length.sub(@last.time),
+    opposite(@last.side),
+    length.sub(@first.time),
+    opposite(@first.side),
+  )
+}
+
+pub fn Span.at_speed(self, speed: Ratio) -> Span {
+  require speed.sign() > 0
+
+  between(@first.time.div(speed), @first.side, @last.time.div(speed), @last.side)
 }
 
 // Whether this has any of an event. Touching its edge isn't enough, unless the event is a marker.

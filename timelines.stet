@@ -22,6 +22,7 @@ pub type Problem =
   | negative_count(Int)
   | speed_not_positive(Ratio)
   | ends_before_start(Ratio, Ratio)
+  | outside_part(Ratio, Ratio)
 
 pub Problem is Shown {
   fn text(self) -> Text {
@@ -30,6 +31,7 @@ pub Problem is Shown {
       :negative_count(count) => "a part can't be repeated {count} times"
       :speed_not_positive(speed) => "a speed has to be above 0, but this one is {speed}"
       :ends_before_start(from, to) => "the time from {from} to {to} ends before it starts"
+      :outside_part(time, length) => "a part that lasts {length} can't be trimmed at {time}"
     }
   }
 }
@@ -50,6 +52,7 @@ internal type Shape<T: Owned + Copy> =
   | sequence(List<Part<T>>)
   | parallel(List<Part<T>>)
   | repeat(Part<T>, Int)
+  | trim(Part<T>, Span)
 
 // Plays `payload` for `duration`. If that's 0, it's a *marker*, such as a click or a snap cue,
 // which is listed among the events but is never active.
@@ -86,6 +89,17 @@ pub fn Part.repeated(self, count: Int) -> Part<T> fails Problem {
   Part { shape: Frozen.of(:repeat(self, count)), natural_length: @natural_length.mul(Ratio(count)) }
 }
 
+// Plays only what's from `from` until just before `to`. A marker at `to` is left for the trim that
+// starts there, unless that's the part's end.
+pub fn Part.trimmed(self, from: Ratio, to: Ratio) -> Part<T> fails Problem {
+  check_order(from, to)
+  if from.sign() < 0 { fail :outside_part(from, @natural_length) }
+  if to.compare(@natural_length) > 0 { fail :outside_part(to, @natural_length) }
+
+  kept = if to == @natural_length { Span.closed(from, to) } else { Span.half_open(from, to) }
+  Part { shape: Frozen.of(:trim(self, kept)), natural_length: to.sub(from) }
+}
+
 // Plays this `factor` times as fast, so at 2 it takes half as long. Local times aren't changed.
 pub fn Part.at_speed(self, factor: Ratio) -> Part<T> fails Problem {
   if factor.sign() <= 0 { fail :speed_not_positive(factor) }
@@ -113,7 +127,7 @@ pub fn Timeline.length(self) -> Ratio { @nodes[layout.root].length }
 
 // Returns how long a part plays on the timeline's clock, or none if there's no such part. Each step
 // of `path` is a position among a group's parts as they were written, or 0 for what's inside a
-// repeat.
+// repeat or a trim. Trims around the part don't shorten the answer.
 pub fn Timeline.length_of(self, path: [Int]) -> Ratio? {
   var id = layout.root
   for position in path { id = try @nodes[id].child(position) }

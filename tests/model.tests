@@ -10,6 +10,7 @@ pub type Tree =
   | repeat(Tree, Size)
   | speed(Tree, Fraction)
   | reverse(Tree)
+  | trim(Tree, Fraction, Fraction)
 
 pub data Played {
   label: Int,
@@ -56,6 +57,19 @@ fn Played.mirrored(self, length: Fraction) -> Played {
   }
 }
 
+fn Played.cut(self, from: Fraction, to: Fraction, length: Fraction) -> Played? {
+  is_final_marker = @start == length and to == length
+  if not @is_within(from, to) and not is_final_marker { return none }
+
+  start = later(@start, from)
+  Played {
+    ..self,
+    start: start.minus(from),
+    end: earlier(@end, to).minus(from),
+    local_start: @local_time(start),
+  }
+}
+
 pub fn Tree.length(self) -> Fraction {
   match self {
     :leaf(_, length) | :gap(length) => length
@@ -64,6 +78,7 @@ pub fn Tree.length(self) -> Fraction {
     :repeat(tree, count) => total(List.filled(count, tree.length()))
     :speed(tree, factor) => tree.length().over(factor)
     :reverse(tree) => tree.length()
+    :trim(_, from, to) => to.minus(from)
   }
 }
 
@@ -80,6 +95,7 @@ pub fn Tree.unroll(self) -> List<Played> {
     :repeat(tree, count) => numbered(unroll_in_turn(List.filled(count, tree)))
     :speed(tree, factor) => tree.unroll().map(played => played.sped_up(factor))
     :reverse(tree) => tree.unroll().map(played => played.mirrored(tree.length()))
+    :trim(tree, from, to) => tree.unroll().filter_map(played => played.cut(from, to, tree.length()))
   }
 }
 

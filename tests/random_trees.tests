@@ -9,11 +9,12 @@ import ./plain_fraction { Fraction }
 // Its numbers are few, so that edges often coincide.
 pub fn random_tree(edit rng: Rng, depth: Int = 4) -> Tree {
   if depth == 0 or rng.below(8) == 0 { return random_end(edit rng) }
-  match rng.below(6) {
+  match rng.below(9) {
     0 => :repeat(random_tree(edit rng, depth - 1), rng.below(5))
     1 => :speed(random_tree(edit rng, depth - 1), random_factor(edit rng))
     2 => :reverse(random_tree(edit rng, depth - 1))
-    3 | 4 => :sequence(random_trees(edit rng, depth - 1))
+    3 => random_trim(edit rng, depth - 1)
+    4..=6 => :sequence(random_trees(edit rng, depth - 1))
     else => :parallel(random_trees(edit rng, depth - 1))
   }
 }
@@ -24,6 +25,14 @@ fn random_end(edit rng: Rng) -> Tree {
     0 => :gap(length)
     else => :leaf(rng.below(1000), length)
   }
+}
+
+fn random_trim(edit rng: Rng, depth: Int) -> Tree {
+  tree = random_tree(edit rng, depth)
+  slices = 1 + rng.below(6)
+  (a, b) = (rng.below(slices + 1), rng.below(slices + 1))
+  length = tree.length()
+  :trim(tree, length.times(Fraction(min(a, b), slices)), length.times(Fraction(max(a, b), slices)))
 }
 
 fn random_trees(edit rng: Rng, depth: Int) -> List<Tree> {
@@ -47,5 +56,6 @@ pub fn build(tree: Tree) -> Part<Int> {
     :repeat(inner, count) => build(inner).repeated(count)
     :speed(inner, factor) => build(inner).at_speed(to_ratio(factor))
     :reverse(inner) => build(inner).reversed()
+    :trim(inner, from, to) => build(inner).trimmed(to_ratio(from), to_ratio(to))
   }
 }

@@ -1,0 +1,40 @@
+import timelines { gap, leaf, sequence }
+
+import ./helpers { outline, playing }
+
+test "a trim cuts the leaves at its edges, which keep their own clocks and passes" {
+  timeline = leaf('a', "2").repeated(5).trimmed("3", "13/2").resolve()
+  events = timeline.events()
+  expect outline(events) == "a 0..1, a 1..3, a 3..7/2"
+  expect events.map(event => event.passes[0].index) == [1, 2, 3]
+  expect playing(timeline, "0") == "a at 1" and events[2].local_end == "1/2"
+  expect timeline.length() == "7/2" and timeline.length_of([0]) == "10"
+}
+
+test "cutting a part in two neither loses a marker nor doubles it" {
+  part = sequence<Char>([leaf('x', "0"), gap("1"), leaf('y', "0"), gap("1"), leaf('z', "0")])
+  rejoined = sequence([part.trimmed("0", "1"), part.trimmed("1", "2")])
+  expect outline(rejoined.resolve().events()) == "x 0..0, y 1..1, z 2..2"
+  expect outline(rejoined.reversed().resolve().events()) == "z 0..0, y 1..1, x 2..2"
+}
+
+test "a leaf that's trimmed to nothing doesn't become a marker" {
+  part = sequence([leaf('a', "1"), leaf('b', "1")])
+  expect outline(part.trimmed("1", "2").resolve().events()) == "b 0..1"
+  expect part.trimmed("1/2", "1/2").resolve().events().is_empty()
+  expect part.trimmed("2", "2").resolve().events().is_empty()
+}
+
+test "a trim has to lie within its part" {
+  part = leaf('a', "2")
+  expect part.trimmed("-1", "1") fails :outside_part(_, _)
+  expect part.trimmed("1", "3") fails :outside_part(_, _)
+  expect part.trimmed("2", "1") fails :ends_before_start(_, _)
+}
+
+test "what a trim leaves out is never expanded" {
+  most = Int.max_value()
+  blinks = sequence<Char>([leaf('a', "1"), gap("1")]).repeated(most)
+  expect outline(blinks.trimmed("1000001", "1000003").resolve().events()) == "a 1..2"
+  expect blinks.trimmed("1", "2").repeated(most).resolve().events().is_empty()
+}
