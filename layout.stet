@@ -65,11 +65,25 @@ pub fn place_of_turn<T: Owned + Copy>(nodes: [Node<T>], id: Int, turn: Int) -> (
 }
 
 // A part, together with all that its ancestors decide about it.
-type Placed<T: Owned + Copy> { part: Part<T>, outer_speed: Ratio, is_backward: Bool }
+type Placed<T: Owned + Copy> {
+  part: Part<T>,
+  outer_speed: Ratio,
+  is_backward: Bool,
+
+  // The spare time for each unit of weight. A speed scales times and weights alike, so this is the
+  // same on every clock.
+  stretch: Ratio,
+}
 
 pub fn lay_out<T: Owned + Copy>(whole: Part<T>) -> List<Node<T>> {
   var nodes = List<Node<T>>(), waiting = Deque<Placed<T>>()
-  waiting.push_back(Placed { part: whole, outer_speed: Ratio(1), is_backward: whole.is_reversed })
+  waiting.push_back(Placed {
+    part: whole,
+    outer_speed: Ratio(1),
+    is_backward: whole.is_reversed,
+    stretch: Ratio(0),
+  })
+
   while waiting.pop_front() is some(placed) {
     children = placed.children()
     nodes.push(Node {
@@ -86,19 +100,32 @@ pub fn lay_out<T: Owned + Copy>(whole: Part<T>) -> List<Node<T>> {
   nodes
 }
 
-fn Placed.length(self) -> Ratio { @part.natural_length.div(@outer_speed) }
+fn Placed.length(self) -> Ratio {
+  @part.natural_length.add(@stretch.mul(@part.weight)).div(@outer_speed)
+}
+
 fn Placed.speed(self) -> Ratio { @outer_speed.mul(@part.speed) }
 
-fn Placed.child(self, part: Part<T>) -> Placed<T> {
-  Placed { part, outer_speed: @speed(), is_backward: @is_backward != part.is_reversed }
+fn Placed.child(self, part: Part<T>, stretch: Ratio) -> Placed<T> {
+  Placed { part, outer_speed: @speed(), is_backward: @is_backward != part.is_reversed, stretch }
 }
 
 fn Placed.children(self) -> List<Placed<T>> {
   match @part.shape {
     :leaf(_, _) | :gap => []
-    :sequence(parts) | :parallel(parts) => parts.map(part => @child(part))
-    :repeat(part, _) | :trim(part, _) => [@child(part)]
+    :sequence(parts) => parts.map(part => @child(part, @stretch))
+    :parallel(parts) => {
+      available = @length().mul(@speed())
+      parts.map(part => @child(part, stretch_to_fill(part, available)))
+    }
+    :repeat(part, 0) | :trim(part, _) => [@child(part, Ratio(0))]
+    :repeat(part, _) => [@child(part, @stretch)]
   }
+}
+
+fn stretch_to_fill<T: Owned + Copy>(part: Part<T>, available: Ratio) -> Ratio {
+  if part.weight.sign() == 0 { return Ratio(0) }
+  available.sub(part.natural_length).div(part.weight)
 }
 
 fn Placed.kind(self, children: [Placed<T>]) -> Kind<T> {

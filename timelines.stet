@@ -21,8 +21,10 @@ pub type Problem =
   | negative_length(Ratio)
   | negative_count(Int)
   | speed_not_positive(Ratio)
+  | weight_not_positive(Ratio)
   | ends_before_start(Ratio, Ratio)
   | outside_part(Ratio, Ratio)
+  | too_long(Ratio, Ratio)
 
 pub Problem is Shown {
   fn text(self) -> Text {
@@ -30,8 +32,10 @@ pub Problem is Shown {
       :negative_length(length) => "a length can't be negative, but this one is {length}"
       :negative_count(count) => "a part can't be repeated {count} times"
       :speed_not_positive(speed) => "a speed has to be above 0, but this one is {speed}"
+      :weight_not_positive(weight) => "a weight has to be above 0, but this one is {weight}"
       :ends_before_start(from, to) => "the time from {from} to {to} ends before it starts"
       :outside_part(time, length) => "a part that lasts {length} can't be trimmed at {time}"
+      :too_long(length, available) => "a part that lasts {length} doesn't fit in {available}"
     }
   }
 }
@@ -42,7 +46,10 @@ pub type Part<T: Owned + Copy> {
   internal speed: Ratio = Ratio(1),
   internal is_reversed: Bool = false,
 
-  // How long it plays by itself, at its speed.
+  // Its share of any spare time, which is 0 if it can't stretch.
+  internal weight: Ratio = Ratio(0),
+
+  // How long it plays by itself, when nothing gives it spare time.
   pub readonly natural_length: Ratio,
 }
 
@@ -67,30 +74,47 @@ pub fn gap<T: Owned + Copy>(length: Ratio) -> Part<T> fails Problem {
   Part { shape: Frozen.of(:gap), natural_length: length }
 }
 
+// Plays nothing, and stretches to fill the time that `fitted` or a parallel group makes available.
+// Gaps that follow one another share that time in proportion to their weights.
+pub fn flexible_gap<T: Owned + Copy>(weight: Ratio = Ratio(1)) -> Part<T> fails Problem {
+  if weight.sign() <= 0 { fail :weight_not_positive(weight) }
+  Part { shape: Frozen.of(:gap), weight, natural_length: Ratio(0) }
+}
+
 // Plays the parts one after another.
 pub fn sequence<T: Owned + Copy>(take parts: List<Part<T>>) -> Part<T> {
-  var natural_length = Ratio(0)
-  for part in parts { natural_length = natural_length.add(part.natural_length) }
+  var weight = Ratio(0), natural_length = Ratio(0)
+  for part in parts {
+    weight = weight.add(part.weight)
+    natural_length = natural_length.add(part.natural_length)
+  }
 
-  Part { shape: Frozen.of(:sequence(parts)), natural_length }
+  Part { shape: Frozen.of(:sequence(parts)), weight, natural_length }
 }
 
 // Starts the parts together, and lasts as long as the longest.
 pub fn parallel<T: Owned + Copy>(take parts: List<Part<T>>) -> Part<T> {
-  var natural_length = Ratio(0)
-  for part in parts { natural_length = natural_length.max(part.natural_length) }
+  var weight = Ratio(0), natural_length = Ratio(0)
+  for part in parts {
+    weight = weight.max(part.weight)
+    natural_length = natural_length.max(part.natural_length)
+  }
 
-  Part { shape: Frozen.of(:parallel(parts)), natural_length }
+  Part { shape: Frozen.of(:parallel(parts)), weight, natural_length }
 }
 
 // Plays this `count` times in a row, and takes the same memory for any count.
 pub fn Part.repeated(self, count: Int) -> Part<T> fails Problem {
   if count < 0 { fail :negative_count(count) }
-  Part { shape: Frozen.of(:repeat(self, count)), natural_length: @natural_length.mul(Ratio(count)) }
+  Part {
+    shape: Frozen.of(:repeat(self, count)),
+    weight: @weight.mul(Ratio(count)),
+    natural_length: @natural_length.mul(Ratio(count)),
+  }
 }
 
 // Plays only what's from `from` until just before `to`. A marker at `to` is left for the trim that
-// starts there, unless that's the part's end.
+// starts there, unless that's the part's end. It's cut at its natural length, and won't stretch.
 pub fn Part.trimmed(self, from: Ratio, to: Ratio) -> Part<T> fails Problem {
   check_order(from, to)
   if from.sign() < 0 { fail :outside_part(from, @natural_length) }
@@ -100,10 +124,24 @@ pub fn Part.trimmed(self, from: Ratio, to: Ratio) -> Part<T> fails Problem {
   Part { shape: Frozen.of(:trim(self, kept)), natural_length: to.sub(from) }
 }
 
+// Makes this last exactly `length`, by stretching its flexible gaps, or else by silence at its end.
+// It won't stretch any further, whatever it's put in.
+pub fn Part.fitted(self, length: Ratio) -> Part<T> fails Problem {
+  if @natural_length.compare(length) > 0 { fail :too_long(@natural_length, length) }
+
+  // A parallel group already offers its whole length to each of its parts.
+  Part { shape: Frozen.of(:parallel([self])), natural_length: length }
+}
+
 // Plays this `factor` times as fast, so at 2 it takes half as long. Local times aren't changed.
 pub fn Part.at_speed(self, factor: Ratio) -> Part<T> fails Problem {
   if factor.sign() <= 0 { fail :speed_not_positive(factor) }
-  Part { ..self, speed: @speed.mul(factor), natural_length: @natural_length.div(factor) }
+  Part {
+    ..self,
+    speed: @speed.mul(factor),
+    weight: @weight.div(factor),
+    natural_length: @natural_length.div(factor),
+  }
 }
 
 // Plays this backward. Local times and passes count down, and parallel parts end together.
@@ -127,7 +165,7 @@ pub fn Timeline.length(self) -> Ratio { @nodes[layout.root].length }
 
 // Returns how long a part plays on the timeline's clock, or none if there's no such part. Each step
 // of `path` is a position among a group's parts as they were written, or 0 for what's inside a
-// repeat or a trim. Trims around the part don't shorten the answer.
+// repeat, a trim or a fit. Trims around the part don't shorten the answer.
 pub fn Timeline.length_of(self, path: [Int]) -> Ratio? {
   var id = layout.root
   for position in path { id = try @nodes[id].child(position) }

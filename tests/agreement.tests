@@ -35,14 +35,14 @@ test "the full list has the model's events, in order of their starts" (seed: u64
   timeline = build(tree).resolve()
   events = timeline.events()
   expect timeline.length() == to_ratio(tree.length())
-  expect events.map(describe).sorted() == tree.unroll().map(describe_played).sorted()
+  expect events.map(describe).sorted() == tree.unroll(tree.length()).map(describe_played).sorted()
   for at in 1..events.size { expect events[at - 1].start.compare(events[at].start) <= 0 }
 }
 
 test "a window has the events that overlap it" (seed: u64) {
   var rng = random.new(seed)
   tree = random_tree(edit rng)
-  (timeline, all) = (build(tree).resolve(), tree.unroll())
+  (timeline, all) = (build(tree).resolve(), tree.unroll(tree.length()))
   full_list = timeline.events()
   for _ in 0..10 {
     (a, b) = (random_time(edit rng, all), random_time(edit rng, all))
@@ -57,7 +57,7 @@ test "a window has the events that overlap it" (seed: u64) {
 test "an instant has the events that cover it, at their local times" (seed: u64) {
   var rng = random.new(seed)
   tree = random_tree(edit rng)
-  (timeline, all) = (build(tree).resolve(), tree.unroll())
+  (timeline, all) = (build(tree).resolve(), tree.unroll(tree.length()))
   full_list = timeline.events()
   for _ in 0..10 {
     time = random_time(edit rng, all)
@@ -66,5 +66,14 @@ test "an instant has the events that cover it, at their local times" (seed: u64)
     expect active.map(one => "{describe(one.event)} at {one.local_time}").sorted()
       == expected.map(one => "{describe_played(one)} at {one.local_time(time)}").sorted()
     expect keeps_order(active.map(one => one.event), full_list)
+  }
+}
+
+test "every part has the model's length" (seed: u64) {
+  var rng = random.new(seed)
+  tree = random_tree(edit rng)
+  timeline = build(tree).resolve()
+  for (path, length) in tree.measure(tree.length()) {
+    expect timeline.length_of(path) == to_ratio(length)
   }
 }

@@ -5,11 +5,13 @@ import ./plain_fraction { Fraction, earlier, greatest, later, total }
 pub type Tree =
   | leaf(Int, Fraction)
   | gap(Fraction)
+  | flexible_gap(Fraction)
   | sequence(List<Tree>)
   | parallel(List<Tree>)
   | repeat(Tree, Size)
   | speed(Tree, Fraction)
   | reverse(Tree)
+  | fit(Tree, Fraction)
   | trim(Tree, Fraction, Fraction)
 
 pub data Played {
@@ -70,9 +72,11 @@ fn Played.cut(self, from: Fraction, to: Fraction, length: Fraction) -> Played? {
   }
 }
 
+// How long it plays by itself.
 pub fn Tree.length(self) -> Fraction {
   match self {
-    :leaf(_, length) | :gap(length) => length
+    :leaf(_, length) | :gap(length) | :fit(_, length) => length
+    :flexible_gap(_) => Fraction(0)
     :sequence(trees) => total(trees.map(tree => tree.length()))
     :parallel(trees) => greatest(trees.map(tree => tree.length()))
     :repeat(tree, count) => total(List.filled(count, tree.length()))
@@ -82,29 +86,56 @@ pub fn Tree.length(self) -> Fraction {
   }
 }
 
-// Returns every event, in no particular order.
-pub fn Tree.unroll(self) -> List<Played> {
+fn Tree.weight(self) -> Fraction {
+  match self {
+    :leaf(_, _) | :gap(_) | :fit(_, _) | :trim(_, _, _) => Fraction(0)
+    :flexible_gap(weight) => weight
+    :sequence(trees) => total(trees.map(tree => tree.weight()))
+    :parallel(trees) => greatest(trees.map(tree => tree.weight()))
+    :repeat(tree, count) => total(List.filled(count, tree.weight()))
+    :speed(tree, factor) => tree.weight().over(factor)
+    :reverse(tree) => tree.weight()
+  }
+}
+
+fn Tree.length_within(self, available: Fraction) -> Fraction {
+  if @weight() == Fraction(0) { @length() } else { available }
+}
+
+// Returns how long each tree plays, when together they last `length`.
+fn share_out(trees: [Tree], length: Fraction) -> List<Fraction> {
+  spare = length.minus(total(trees.map(tree => tree.length())))
+  if spare == Fraction(0) { return trees.map(tree => tree.length()) }
+
+  weight = total(trees.map(tree => tree.weight()))
+  trees.map(tree => tree.length().plus(spare.times(tree.weight()).over(weight)))
+}
+
+// Returns every event, in no particular order, when this lasts `length`.
+pub fn Tree.unroll(self, length: Fraction) -> List<Played> {
   zero = Fraction(0)
   match self {
     :leaf(label, duration) => [
       Played { label, duration, start: zero, end: duration, local_start: zero, rate: Fraction(1) },
     ]
-    :gap(_) => []
-    :sequence(trees) => unroll_in_turn(trees).flat_map(events => events)
-    :parallel(trees) => trees.flat_map(tree => tree.unroll())
-    :repeat(tree, count) => numbered(unroll_in_turn(List.filled(count, tree)))
-    :speed(tree, factor) => tree.unroll().map(played => played.sped_up(factor))
-    :reverse(tree) => tree.unroll().map(played => played.mirrored(tree.length()))
-    :trim(tree, from, to) => tree.unroll().filter_map(played => played.cut(from, to, tree.length()))
+    :gap(_) | :flexible_gap(_) => []
+    :sequence(trees) => unroll_in_turn(trees, length).flat_map(events => events)
+    :parallel(trees) => trees.flat_map(tree => tree.unroll(tree.length_within(length)))
+    :fit(tree, _) => tree.unroll(tree.length_within(length))
+    :repeat(tree, count) => numbered(unroll_in_turn(List.filled(count, tree), length))
+    :speed(tree, factor) => tree.unroll(length.times(factor)).map(played => played.sped_up(factor))
+    :reverse(tree) => tree.unroll(length).map(played => played.mirrored(length))
+    :trim(tree, from, to) =>
+      tree.unroll(tree.length()).filter_map(played => played.cut(from, to, tree.length()))
   }
 }
 
 // Returns each tree's events, when they play one after another.
-fn unroll_in_turn(trees: [Tree]) -> List<List<Played>> {
+fn unroll_in_turn(trees: [Tree], length: Fraction) -> List<List<Played>> {
   var turns = List<List<Played>>(), now = Fraction(0)
-  for tree in trees {
-    turns.push(tree.unroll().map(played => played.delayed(now)))
-    now = now.plus(tree.length())
+  for at, share in share_out(trees, length) {
+    turns.push(trees[at].unroll(share).map(played => played.delayed(now)))
+    now = now.plus(share)
   }
 
   turns
@@ -116,6 +147,28 @@ fn numbered(passes: [List<Played>]) -> List<Played> {
     for played in events {
       all.push(Played { ..played, passes: [(index, passes.size)] + played.passes })
     }
+  }
+
+  all
+}
+
+// Returns the path and the length of this and of every part in it, when this lasts `length`.
+pub fn Tree.measure(self, length: Fraction) -> List<(List<Int>, Fraction)> {
+  inside: List<(Tree, Fraction)> = match self {
+    :speed(tree, factor) =>
+      return tree.measure(length.times(factor)).map(part => (part.0, part.1.over(factor)))
+    :reverse(tree) => return tree.measure(length)
+    :leaf(_, _) | :gap(_) | :flexible_gap(_) => []
+    :sequence(trees) => List.filled_by(trees.size, at => (trees[at], share_out(trees, length)[at]))
+    :parallel(trees) => trees.map(tree => (tree, tree.length_within(length)))
+    :fit(tree, _) => [(tree, tree.length_within(length))]
+    :repeat(tree, 0) | :trim(tree, _, _) => [(tree, tree.length())]
+    :repeat(tree, count) => [(tree, length.over(Fraction(count)))]
+  }
+
+  var all: List<(List<Int>, Fraction)> = [([], length)]
+  for position, (tree, share) in inside {
+    for (path, part_length) in tree.measure(share) { all.push(([position] + path, part_length)) }
   }
 
   all

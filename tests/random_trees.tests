@@ -9,20 +9,25 @@ import ./plain_fraction { Fraction }
 // Its numbers are few, so that edges often coincide.
 pub fn random_tree(edit rng: Rng, depth: Int = 4) -> Tree {
   if depth == 0 or rng.below(8) == 0 { return random_end(edit rng) }
-  match rng.below(9) {
+  match rng.below(10) {
     0 => :repeat(random_tree(edit rng, depth - 1), rng.below(5))
     1 => :speed(random_tree(edit rng, depth - 1), random_factor(edit rng))
     2 => :reverse(random_tree(edit rng, depth - 1))
     3 => random_trim(edit rng, depth - 1)
-    4..=6 => :sequence(random_trees(edit rng, depth - 1))
+    4 => {
+      tree = random_tree(edit rng, depth - 1)
+      :fit(tree, tree.length().plus(random_length(edit rng)))
+    }
+    5..=7 => :sequence(random_trees(edit rng, depth - 1))
     else => :parallel(random_trees(edit rng, depth - 1))
   }
 }
 
 fn random_end(edit rng: Rng) -> Tree {
   length = random_length(edit rng)
-  match rng.below(6) {
+  match rng.below(8) {
     0 => :gap(length)
+    1 | 2 => :flexible_gap(random_factor(edit rng))
     else => :leaf(rng.below(1000), length)
   }
 }
@@ -51,11 +56,13 @@ pub fn build(tree: Tree) -> Part<Int> {
   match tree {
     :leaf(label, duration) => timelines.leaf(label, to_ratio(duration))
     :gap(length) => timelines.gap(to_ratio(length))
+    :flexible_gap(weight) => timelines.flexible_gap(to_ratio(weight))
     :sequence(trees) => timelines.sequence(trees.map(build))
     :parallel(trees) => timelines.parallel(trees.map(build))
     :repeat(inner, count) => build(inner).repeated(count)
     :speed(inner, factor) => build(inner).at_speed(to_ratio(factor))
     :reverse(inner) => build(inner).reversed()
+    :fit(inner, length) => build(inner).fitted(to_ratio(length))
     :trim(inner, from, to) => build(inner).trimmed(to_ratio(from), to_ratio(to))
   }
 }
