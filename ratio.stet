@@ -211,17 +211,11 @@ pub Ratio is Shown {
 
 // Where a Ratio is expected, a literal such as "3/2" is one. It's read when the program is built.
 pub Ratio is FromLiteral<()> {
-  fn plan(pieces: [Str], _known: [Nothing?]) -> Str fails Refused {
-    if Ratio.parse(pieces[0]) is none {
-      fail Refused { message: `a Ratio is written like "3", "7/2" or "0.125"` }
-    }
-
-    pieces[0]
+  fn plan(pieces: [Str], _known: [Nothing?]) -> Ratio fails Refused {
+    Ratio.parse(pieces[0]) else fail Refused { message: `a Ratio looks like "3", "7/2" or "0.125"` }
   }
 
-  fn fill(plan: Str, .._holes: ()) -> Ratio {
-    Ratio.parse(plan) else panic("the literal was checked")
-  }
+  fn fill(plan: Ratio, .._holes: ()) -> Ratio { plan }
 }
 
 fn reduce(top: i128, bottom: i128) -> Ratio {
