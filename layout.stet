@@ -150,8 +150,20 @@ fn Placed.kind(self, children: [Placed<T>]) -> Kind<T> {
 
 // Lays these lengths end to end, from 0.
 fn boundaries(lengths: [Ratio]) -> List<Ratio> {
+  claim result.size == lengths.size + 1 and result[0].top() == 0
+  claim every at, length in lengths { result[at + 1].is_sum_of(result[at], length) }
+  claim if every length in lengths { length.top() >= 0 } { span.is_rising(result) }
+
   var times: List<Ratio> = [Ratio(0)]
-  for at, length in lengths { times.push(times[at].add(length)) }
+  for at, length in lengths {
+    invariant times.size == at + 1 and times[0].top() == 0
+    invariant every i in 0..at { times[i + 1].is_sum_of(times[i], lengths[i]) }
+    invariant every i in 1..=at {
+      times[i].is_below(times[i - 1]) == (lengths[i - 1].top() < 0)
+    }
+
+    times.push(times[at].add(length))
+  }
 
   times
 }

@@ -43,6 +43,16 @@ pub spec fn Ratio.is_exactly(self, top: Int, bottom: Int) -> Bool {
   @top() * bottom == top * @bottom()
 }
 
+pub spec fn Ratio.is_below(self, other: Ratio) -> Bool {
+  opaque
+
+  @top() * other.bottom() < other.top() * @bottom()
+}
+
+pub spec fn Ratio.is_sum_of(self, a: Ratio, b: Ratio) -> Bool {
+  @is_exactly(a.top() * b.bottom() + b.top() * a.bottom(), a.bottom() * b.bottom())
+}
+
 // `Ratio(3, 2)` is three halves, and `Ratio(3)` is three.
 pub fn Ratio.new(numerator: Int, denominator: Int = 1) -> Ratio {
   require denominator != 0
@@ -87,6 +97,7 @@ pub fn Ratio.sign(self) -> Int {
 // Returns -1, 0 or 1, as this is less than, equal to or greater than `other`.
 pub fn Ratio.compare(self, other: Ratio) -> Int {
   claim result == sign_of(@top() * other.bottom() - other.top() * @bottom())
+  claim (result < 0) == @is_below(other) and (result > 0) == other.is_below(self)
 
   if @form is :small(a) and other.form is :small(b) {
     return Int((i128(a.top) * b.bottom - i128(b.top) * a.bottom).sign())
@@ -113,10 +124,8 @@ pub fn Ratio.neg(self) -> Ratio {
 }
 
 pub fn Ratio.add(self, other: Ratio) -> Ratio {
-  claim result.is_exactly(
-    @top() * other.bottom() + other.top() * @bottom(),
-    @bottom() * other.bottom(),
-  )
+  claim result.is_sum_of(self, other)
+  claim result.is_below(self) == (other.top() < 0)
 
   if @form is :small(a) and other.form is :small(b) {
     return reduce(i128(a.top) * b.bottom + i128(b.top) * a.bottom, i128(a.bottom) * b.bottom)
@@ -268,4 +277,24 @@ fn from_lowest_terms(take top: Integer, take bottom: Integer) -> Ratio {
 
 pub spec fn sign_of(number: Int) -> Int {
   if number < 0 { -1 } else if number == 0 { 0 } else { 1 }
+}
+
+pub proof fn order_is_one_way(a: Ratio, b: Ratio) {
+  about a.is_below(b)
+  claim not (a.is_below(b) and b.is_below(a))
+}
+
+pub proof fn order_is_transitive(a: Ratio, b: Ratio, c: Ratio) {
+  claim if not b.is_below(a) and not c.is_below(b) { not c.is_below(a) }
+  claim if a.is_below(b) and not c.is_below(b) { a.is_below(c) }
+  claim if not b.is_below(a) and b.is_below(c) { a.is_below(c) }
+}
+
+// A fraction compares with a whole number in the same way, whether or not it's in lowest terms.
+pub proof fn reducing_keeps_order(reduced: Ratio, top: Int, bottom: Int, whole: Int) {
+  require bottom > 0, reduced.is_exactly(top, bottom)
+  claim sign_of(reduced.top() - whole * reduced.bottom()) == sign_of(top - whole * bottom)
+
+  prove (reduced.top() - whole * reduced.bottom()) * bottom
+    == (top - whole * bottom) * reduced.bottom()
 }

@@ -14,7 +14,15 @@ table opposite(side: Side) -> Side {
 
 pub data Point { time: Ratio, side: Side }
 
+spec fn Point.on(time: Ratio) -> Point { Point { time, side: :on } }
+
+pub spec fn Point.precedes(self, other: Point) -> Bool {
+  @time.is_below(other.time) or (not other.time.is_below(@time) and Int(@side) < Int(other.side))
+}
+
 pub fn Point.is_before(self, other: Point) -> Bool {
+  claim result == @precedes(other)
+
   order = @time.compare(other.time)
   order < 0 or (order == 0 and Int(@side) < Int(other.side))
 }
@@ -78,44 +86,128 @@ pub fn Span.catches(self, start: Ratio, end: Ratio) -> Bool {
 // The positions from `start` up to `stop`, which isn't included.
 pub data Positions { start: Int, stop: Int }
 
+pub spec fn Positions.has(self, position: Int) -> Bool { @start <= position < @stop }
+
+pub spec fn is_rising(times: [Ratio]) -> Bool {
+  every i in 1..times.size { not times[i].is_below(times[i - 1]) }
+}
+
+pub spec fn Span.touches(self, start: Ratio, end: Ratio) -> Bool {
+  not Point.on(end).precedes(@first) and not @last.precedes(Point.on(start))
+}
+
 // Finds the parts of a sequence that this touches, where part i runs from boundary i to the next.
 // A part's edges count, since it may have a marker on either.
 pub fn Span.parts_touched(self, boundaries: [Ratio]) -> Positions {
   require not boundaries.is_empty()
+  claim if is_rising(boundaries) {
+    every i in 0..boundaries.size - 1 {
+      result.has(i) == @touches(boundaries[i], boundaries[i + 1])
+    }
+  }
 
-  starts = boundaries[..boundaries.size - 1]
-  ends = boundaries[1..]
   Positions {
-    start: ends.partition_point(time => Point { time, side: :on }.is_before(@first)),
-    stop: starts.partition_point(time => not @last.is_before(Point { time, side: :on })),
+    start: count_until(boundaries[1..], @first.time, includes_limit: @first.side is :after),
+    stop: count_until(
+      boundaries[..boundaries.size - 1],
+      @last.time,
+      includes_limit: @last.side is not :before,
+    ),
   }
 }
 
-// Does the same by division, for `count` passes that each last `period`.
+spec fn is_until(time: Ratio, limit: Ratio, includes_limit: Bool) -> Bool {
+  if includes_limit { not limit.is_below(time) } else { time.is_below(limit) }
+}
+
+fn count_until(times: [Ratio], limit: Ratio, includes_limit: Bool) -> Int {
+  claim 0 <= result <= times.size
+  claim if is_rising(times) {
+    every i in 0..times.size { (i < result) == is_until(times[i], limit, includes_limit) }
+  }
+
+  // With partition_point, the proof would have to show that comparing big integers always returns.
+  var low = 0, high = times.size
+  while low < high {
+    invariant low == 0 or is_until(times[low - 1], limit, includes_limit)
+    invariant high == times.size or not is_until(times[high], limit, includes_limit)
+
+    middle = (low + high) / 2
+    order = times[middle].compare(limit)
+    if order < 0 or (order == 0 and includes_limit) { low = middle + 1 } else { high = middle }
+  }
+
+  proof if is_rising(times) { neighbors_decide(times, limit, includes_limit, low) }
+  low
+}
+
+// Is -1, 0 or 1, as this is before, on or after the start of a repeat's `pass`.
+spec fn Point.versus_pass(self, period: Ratio, pass: Int) -> Int {
+  distance = @time.top() * period.bottom() - pass * (period.top() * @time.bottom())
+  if distance == 0 { Int(@side) - Int(Side.on) } else { ratio.sign_of(distance) }
+}
+
+// Finds the passes of a repeat that this touches, by division. There are `count` of them, which
+// each last `period`, and this has to lie within them.
 pub fn Span.passes_touched(self, period: Ratio, count: Int) -> Positions {
   require count >= 0, period.sign() >= 0
-  require not @is_empty(), Span.closed(Ratio(0), period.mul(Ratio(count))).covers(self)
+  claim if period.top() > 0 {
+    every pass in 0..count {
+      result.has(pass)
+        == (@first.versus_pass(period, pass + 1) <= 0 and @last.versus_pass(period, pass) >= 0)
+    }
+  }
 
   if period.sign() == 0 { return Positions { start: 0, stop: count } }
   (first, is_first_on_edge) = divide(@first.time, period)
   (last, is_last_on_edge) = divide(@last.time, period)
+  touches_earlier_pass = first > 0 and is_first_on_edge and @first.side is not :after
+  misses_last_pass = last == count or (is_last_on_edge and @last.side is :before)
   Positions {
-    start: if first > 0 and is_first_on_edge and @first.side is not :after {
-      first - 1
-    } else {
-      first
-    },
-    stop: if last == count or (is_last_on_edge and @last.side is :before) {
-      last
-    } else {
-      last + 1
-    },
+    start: if touches_earlier_pass { first - 1 } else { first },
+    stop: if misses_last_pass { last } else { last + 1 },
   }
 }
 
 // Returns how many whole periods fit in `time`, and whether they fill it.
 fn divide(time: Ratio, period: Ratio) -> (Int, Bool) {
+  // These are the time and the period over a common denominator.
+  spec ticks = time.top() * period.bottom()
+  spec ticks_per_period = period.top() * time.bottom()
+
+  require period.sign() > 0
+  claim result.0 * ticks_per_period <= ticks < (result.0 + 1) * ticks_per_period
+  claim result.1 == (result.0 * ticks_per_period == ticks)
+
   periods = time.div(period)
   whole = periods.floor() else panic("the time is within a repeat, whose count is an Int")
+  proof ratio.reducing_keeps_order(periods, ticks, ticks_per_period, whole)
+  proof ratio.reducing_keeps_order(periods, ticks, ticks_per_period, whole + 1)
   (whole, periods.compare(Ratio(whole)) == 0)
+}
+
+// In a rising list, the two times beside a split speak for all the others.
+proof fn neighbors_decide(times: [Ratio], limit: Ratio, includes_limit: Bool, split: Int) {
+  require is_rising(times), 0 <= split <= times.size
+  require split == 0 or is_until(times[split - 1], limit, includes_limit)
+  require split == times.size or not is_until(times[split], limit, includes_limit)
+  claim every i in 0..times.size { (i < split) == is_until(times[i], limit, includes_limit) } by {
+    if i < split {
+      later_is_not_below(times, i, split - 1)
+      ratio.order_is_transitive(times[i], times[split - 1], limit)
+    } else {
+      later_is_not_below(times, split, i)
+      ratio.order_is_transitive(limit, times[split], times[i])
+    }
+  }
+}
+
+proof fn later_is_not_below(times: [Ratio], i: Int, j: Int) {
+  require is_rising(times), 0 <= i <= j < times.size
+  claim not times[j].is_below(times[i])
+
+  if i < j {
+    later_is_not_below(times, i, j - 1)
+    ratio.order_is_transitive(times[i], times[j - 1], times[j])
+  }
 }

@@ -42,16 +42,17 @@ pub Problem is Shown {
 
 // A piece of a timeline, whose leaves hold Ts. Copies share what's inside, so they're cheap.
 pub type Part<T: Owned + Copy> {
-  internal shape: Frozen<Shape<T>>,
-  internal speed: Ratio = Ratio(1),
-  internal is_reversed: Bool = false,
+  internal readonly shape: Frozen<Shape<T>>,
+  internal readonly speed: Ratio = Ratio(1),
+  internal readonly is_reversed: Bool = false,
 
   // Its share of any spare time, which is 0 if it can't stretch.
-  internal weight: Ratio = Ratio(0),
+  internal readonly weight: Ratio = Ratio(0),
 
   // How long it plays by itself, when nothing gives it spare time.
   pub readonly natural_length: Ratio,
 }
+  claim @speed.top() > 0 and @weight.top() >= 0 and @natural_length.top() >= 0
 
 internal type Shape<T: Owned + Copy> =
   | leaf(T, Ratio)
@@ -191,6 +192,7 @@ pub fn Timeline.events_in(self, from: Ratio, to: Ratio) -> List<Event<T>> fails 
 pub fn Timeline.at(self, time: Ratio) -> List<Active<T>> {
   var active = List<Active<T>>()
   for found in take search.events_in(@nodes, Span.instant(time)) {
+    // allow(slow-guard): it's two comparisons, which check that the event covers the instant.
     active.push(found.active_at(time))
   }
 
