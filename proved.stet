@@ -23,6 +23,19 @@ pub proof fn an_event_owns_its_start_but_not_its_end(start: Ratio, end: Ratio, t
   order_is_transitive(end, time, start)
 }
 
+pub proof fn a_window_catches_what_overlaps_it(start: Ratio, end: Ratio, from: Ratio, to: Ratio) {
+  require start.is_below(end), from.is_below(to)
+  claim Span.half_open(from, to).catches(start, end) == (start.is_below(to) and from.is_below(end))
+}
+
+pub proof fn a_window_catches_the_markers_in_it(time: Ratio, from: Ratio, to: Ratio) {
+  claim Span.half_open(from, to).catches(time, time) == is_from_until(time, from, to)
+
+  order_is_transitive(from, time, to)
+  order_is_transitive(time, from, to)
+  order_is_transitive(to, time, from)
+}
+
 pub proof fn an_instant_finds_its_part(boundaries: [Ratio], time: Ratio, part: Int) {
   require is_rising(boundaries), 0 <= part < boundaries.size - 1
   claim Span.instant(time).parts_touched(boundaries).has(part)

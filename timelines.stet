@@ -65,12 +65,16 @@ internal type Shape<T: Owned + Copy> =
 // Plays `payload` for `duration`. If that's 0, it's a *marker*, such as a click or a snap cue,
 // which is listed among the events but is never active.
 pub fn leaf<T: Owned + Copy>(take payload: T, duration: Ratio) -> Part<T> fails Problem {
+  claim fails == (duration.top() < 0)
+
   check_length(duration)
   Part { shape: Frozen.of(:leaf(payload, duration)), natural_length: duration }
 }
 
 // Plays nothing for `length`.
 pub fn gap<T: Owned + Copy>(length: Ratio) -> Part<T> fails Problem {
+  claim fails == (length.top() < 0)
+
   check_length(length)
   Part { shape: Frozen.of(:gap), natural_length: length }
 }
@@ -78,6 +82,8 @@ pub fn gap<T: Owned + Copy>(length: Ratio) -> Part<T> fails Problem {
 // Plays nothing, and stretches to fill the time that `fitted` or a parallel group makes available.
 // Gaps that follow one another share that time in proportion to their weights.
 pub fn flexible_gap<T: Owned + Copy>(weight: Ratio = Ratio(1)) -> Part<T> fails Problem {
+  claim fails == (weight.top() <= 0)
+
   if weight.sign() <= 0 { fail :weight_not_positive(weight) }
   Part { shape: Frozen.of(:gap), weight, natural_length: Ratio(0) }
 }
@@ -106,6 +112,8 @@ pub fn parallel<T: Owned + Copy>(take parts: List<Part<T>>) -> Part<T> {
 
 // Plays this `count` times in a row, and takes the same memory for any count.
 pub fn Part.repeated(self, count: Int) -> Part<T> fails Problem {
+  claim fails == (count < 0)
+
   if count < 0 { fail :negative_count(count) }
   Part {
     shape: Frozen.of(:repeat(self, count)),
@@ -117,6 +125,8 @@ pub fn Part.repeated(self, count: Int) -> Part<T> fails Problem {
 // Plays only what's from `from` until just before `to`. A marker at `to` is left for the trim that
 // starts there, unless that's the part's end. It's cut at its natural length, and won't stretch.
 pub fn Part.trimmed(self, from: Ratio, to: Ratio) -> Part<T> fails Problem {
+  claim fails == (from.top() < 0 or to.is_below(from) or @natural_length.is_below(to))
+
   check_order(from, to)
   if from.sign() < 0 { fail :outside_part(from, @natural_length) }
   if to.compare(@natural_length) > 0 { fail :outside_part(to, @natural_length) }
@@ -128,6 +138,8 @@ pub fn Part.trimmed(self, from: Ratio, to: Ratio) -> Part<T> fails Problem {
 // Makes this last exactly `length`, by stretching its flexible gaps, or else by silence at its end.
 // It won't stretch any further, whatever it's put in.
 pub fn Part.fitted(self, length: Ratio) -> Part<T> fails Problem {
+  claim fails == length.is_below(@natural_length)
+
   if @natural_length.compare(length) > 0 { fail :too_long(@natural_length, length) }
 
   // A parallel group already offers its whole length to each of its parts.
@@ -136,6 +148,8 @@ pub fn Part.fitted(self, length: Ratio) -> Part<T> fails Problem {
 
 // Plays this `factor` times as fast, so at 2 it takes half as long. Local times aren't changed.
 pub fn Part.at_speed(self, factor: Ratio) -> Part<T> fails Problem {
+  claim fails == (factor.top() <= 0)
+
   if factor.sign() <= 0 { fail :speed_not_positive(factor) }
   Part {
     ..self,
@@ -183,6 +197,8 @@ pub fn Timeline.events(self) -> List<Event<T>> {
 // Lists those of `events()` that play at some time from `from` until just before `to`. They aren't
 // cut to fit the window.
 pub fn Timeline.events_in(self, from: Ratio, to: Ratio) -> List<Event<T>> fails Problem {
+  claim fails == to.is_below(from)
+
   check_order(from, to)
   search.events_in(@nodes, Span.half_open(from, to))
 }
