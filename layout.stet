@@ -157,10 +157,6 @@ fn boundaries(lengths: [Ratio]) -> List<Ratio> {
   var times: List<Ratio> = [Ratio(0)]
   for at, length in lengths {
     invariant times.size == at + 1 and times[0].top() == 0
-    invariant every i in 0..at { times[i + 1].is_sum_of(times[i], lengths[i]) }
-    invariant every i in 1..=at {
-      times[i].is_below(times[i - 1]) == (lengths[i - 1].top() < 0)
-    }
 
     times.push(times[at].add(length))
   }

@@ -15,12 +15,6 @@ pub proof fn reversing_twice_changes_nothing(part: Part<Int>) {
 
 pub proof fn an_event_owns_its_start_but_not_its_end(start: Ratio, end: Ratio, time: Ratio) {
   claim Span.instant(time).catches(start, end) == is_from_until(time, start, end)
-
-  order_is_transitive(start, time, end)
-  order_is_transitive(end, start, time)
-  order_is_transitive(time, start, end)
-  order_is_transitive(time, end, start)
-  order_is_transitive(end, time, start)
 }
 
 pub proof fn a_window_catches_what_overlaps_it(start: Ratio, end: Ratio, from: Ratio, to: Ratio) {
@@ -30,10 +24,6 @@ pub proof fn a_window_catches_what_overlaps_it(start: Ratio, end: Ratio, from: R
 
 pub proof fn a_window_catches_the_markers_in_it(time: Ratio, from: Ratio, to: Ratio) {
   claim Span.half_open(from, to).catches(time, time) == is_from_until(time, from, to)
-
-  order_is_transitive(from, time, to)
-  order_is_transitive(time, from, to)
-  order_is_transitive(to, time, from)
 }
 
 pub proof fn an_instant_finds_its_part(boundaries: [Ratio], time: Ratio, part: Int) {

@@ -294,7 +294,4 @@ pub proof fn order_is_transitive(a: Ratio, b: Ratio, c: Ratio) {
 pub proof fn reducing_keeps_order(reduced: Ratio, top: Int, bottom: Int, whole: Int) {
   require bottom > 0, reduced.is_exactly(top, bottom)
   claim sign_of(reduced.top() - whole * reduced.bottom()) == sign_of(top - whole * bottom)
-
-  prove (reduced.top() - whole * reduced.bottom()) * bottom
-    == (top - whole * bottom) * reduced.bottom()
 }

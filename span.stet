@@ -192,13 +192,7 @@ proof fn neighbors_decide(times: [Ratio], limit: Ratio, includes_limit: Bool, sp
   require split == 0 or is_until(times[split - 1], limit, includes_limit)
   require split == times.size or not is_until(times[split], limit, includes_limit)
   claim every i in 0..times.size { (i < split) == is_until(times[i], limit, includes_limit) } by {
-    if i < split {
-      later_is_not_below(times, i, split - 1)
-      ratio.order_is_transitive(times[i], times[split - 1], limit)
-    } else {
-      later_is_not_below(times, split, i)
-      ratio.order_is_transitive(limit, times[split], times[i])
-    }
+    if i < split { later_is_not_below(times, i, split - 1) }
   }
 }
 
@@ -206,8 +200,5 @@ proof fn later_is_not_below(times: [Ratio], i: Int, j: Int) {
   require is_rising(times), 0 <= i <= j < times.size
   claim not times[j].is_below(times[i])
 
-  if i < j {
-    later_is_not_below(times, i, j - 1)
-    ratio.order_is_transitive(times[i], times[j - 1], times[j])
-  }
+  if i < j { later_is_not_below(times, i, j - 1) }
 }
