@@ -1,9 +1,36 @@
 # Notes
 
+## Open questions
+- What's a leaf's "repeat count"? Here it's an index from 0 and a count, for each repeat around the
+  leaf. In a reversed repeat the index counts down, as the local time does.
+- Where does "the available time" come from? Here it's from `fitted`, or from a parallel group's
+  length. Where there's neither, a flexible gap takes no time.
+- May a leaf take no time? Here it may. It's listed as an event, but it's never active, because its
+  instant belongs to the part after it.
+
 ## Rules that must always hold
 1. Times are exact. Nothing is rounded and nothing overflows, however long the timeline is.
 2. Consecutive parts meet exactly, and an instant on their boundary belongs to the later one.
 3. Asking about an instant or a window gives just what the full event list has there.
-4. A question never expands a repeat: the billionth pass is found as quickly as the first.
+4. A question never expands the passes that it isn't about: the billionth pass of a repeat is found
+   as quickly as the first.
 5. Reversing a timeline twice gives the same events as before.
 6. Flexible gaps fill the available time exactly, and nothing else is stretched or squeezed.
+
+## Other rules
+- "Later" means later as it's played. So a reversed leaf's local time starts at its duration, and
+  the leaf has ended by the time that would reach 0.
+- Nothing is active before 0, or from the timeline's end on.
+- Events that start together are in a sequence's order of play, and a parallel group's order of
+  writing.
+- A window that starts where it ends has no events.
+- A marker at the end of a window or a trim is left out, so that the next one has it. But a trim
+  that runs to its part's end keeps the markers there.
+- A leaf that's trimmed to nothing has no event.
+- `length_of` is on the timeline's clock. It gives one pass of what's in a repeat, and the whole of
+  what's in a trim.
+- When spare time is shared, a sequence weighs as much as all its parts, a repeat as all its passes,
+  and a parallel group as its heaviest part. A speed divides a weight, as it does a length.
+- A repeat may have 0 passes, and a group no parts. Neither then takes any time.
+- A denominator or a divisor of 0 panics, as it does for an Int. `Ratio.parse` returns none for one,
+  and for a number of more than 5,000 digits.

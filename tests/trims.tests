@@ -38,3 +38,12 @@ test "what a trim leaves out is never expanded" {
   expect outline(blinks.trimmed("1000001", "1000003").resolve().events()) == "a 1..2"
   expect blinks.trimmed("1", "2").repeated(most).resolve().events().is_empty()
 }
+
+test "a refusal says what was wrong" {
+  _ = leaf('a', "2").trimmed("1", "5/2") catch problem {
+    expect "{problem}" == "a part that lasts 2 can't be trimmed at 5/2"
+    return
+  }
+
+  panic("the trim should have been refused")
+}
