@@ -29,8 +29,7 @@ fn main() {
 ```
 
 A gap has no payload to infer a type from, so name the type on the group around it, as in
-`sequence<Text>`. [demo/main.stet](demo/main.stet) is a longer example, which plans a workout. Run
-it with `stet run demo/main.stet`.
+`sequence<Text>`. [demo/main.stet](demo/main.stet) is a longer example, which plans a workout.
 
 ## Times
 A time is a `Ratio`, an exact fraction of any size, in whatever unit you like. Write one as a
@@ -78,16 +77,15 @@ about 0.1 microseconds each. Resolving takes about a microsecond for each part, 
 again for each place where it's written. There's no limit on depth.
 
 ## What's proved, and what's tested
-These are proved, for calls that return:
-- Adding, subtracting, multiplying, dividing and comparing Ratios is exact. Past 64 bits, that rests
-  on a check in every call that a common factor leaves no remainder.
+These are proved for calls that return. Where a payload is involved, the proof uses one such as Int.
+- A Ratio's `add`, `sub`, `mul`, `div`, `compare` and `floor` are exact. Past 64 bits, that rests on
+  a check in every call that a common factor leaves no remainder.
 - A sequence's boundaries are exactly the running totals of the lengths that it's laid out from.
 - Among one sequence's boundaries, or one repeat's passes of some length, an instant finds just the
   part that has started and not yet ended. So a boundary belongs to the later part.
 - The test that's applied to each event accepts an instant from its start until just before its end,
   and a window that isn't empty exactly if they overlap.
-- Reversing a part twice gives back the same part, and so the same events. The proof uses Int
-  payloads.
+- Reversing a part twice gives back the same part, and so the same events.
 - Only these are refused: a negative length or count, a speed or weight that isn't positive, a
   window or trim that ends before it starts, a trim outside its part, and a fit that's too short.
 
@@ -95,4 +93,4 @@ How those steps combine over a whole tree is only tested. That covers each part'
 gaps, speeds, trims, local times, passes, and that instants and windows agree with the full list.
 The tests compare random trees with a plain model that unrolls everything and shares no code with
 the package. That repeats aren't expanded is tested with 2^126 passes. Reading and printing Ratios,
-and keeping them in lowest terms, are only tested too.
+and keeping them in lowest terms (which `==` relies on), are only tested too.
