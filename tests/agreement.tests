@@ -1,7 +1,7 @@
 // Compares the package with the model, on random trees.
 
 import random { Rng }
-import timelines { Event }
+import timelines { Active, Event }
 
 import ./model { Played }
 import ./plain_fraction { Fraction, earlier, later }
@@ -15,6 +15,15 @@ fn describe(event: Event<Int>) -> Text {
 fn describe_played(played: Played) -> Text {
   local = "{played.local_start}..{played.local_time(played.end)} of {played.duration}"
   "{played.label} {played.start}..{played.end} {local} {played.passes}"
+}
+
+fn describe_active(active: Active<Int>) -> Text {
+  "{describe(active.event)} at {active.local_time}, which is {active.progress()}"
+}
+
+fn describe_played_at(played: Played, time: Fraction) -> Text {
+  local_time = played.local_time(time)
+  "{describe_played(played)} at {local_time}, which is {local_time.over(played.duration)}"
 }
 
 // Picks a time that's on an event's edge, or near one.
@@ -63,8 +72,8 @@ test "an instant has the events that cover it, at their local times" (seed: u64)
     time = random_time(edit rng, all)
     active = timeline.at(to_ratio(time))
     expected = all.filter(played => played.is_active(time))
-    expect active.map(one => "{describe(one.event)} at {one.local_time}").sorted()
-      == expected.map(one => "{describe_played(one)} at {one.local_time(time)}").sorted()
+    expect active.map(describe_active).sorted()
+      == expected.map(one => describe_played_at(one, time)).sorted()
     expect keeps_order(active.map(one => one.event), full_list)
   }
 }

@@ -42,3 +42,8 @@ test "a pile of markers isn't expanded by a question that leaves them out" {
   expect playing(timeline, "1") == "b at 0"
   expect outline(timeline.events_in("0", "1")) == "a 0..1"
 }
+
+test "a pass that's silent within a window doesn't hide the passes after it" {
+  timeline = sequence<Char>([leaf('a', "1"), gap("1")]).repeated(3).resolve()
+  expect outline(timeline.events_in("3/2", "6")) == "a 2..3, a 4..5"
+}

@@ -47,3 +47,17 @@ test "a refusal says what was wrong" {
 
   panic("the trim should have been refused")
 }
+
+test "a pass that a trim leaves silent doesn't hide the passes after it" {
+  blinks = sequence<Char>([leaf('a', "1"), gap("1")]).repeated(3)
+  timeline = sequence<Char>([gap("2"), blinks.trimmed("3/2", "6")]).resolve()
+  expect outline(timeline.events()) == "a 5/2..7/2, a 9/2..11/2"
+  expect outline(timeline.events_in("0", "5")) == "a 5/2..7/2, a 9/2..11/2"
+}
+
+test "progress is a share of the whole leaf, however it's trimmed" {
+  fade = leaf('a', "4")
+  expect fade.trimmed("0", "2").resolve().at("1")[0].progress() == "1/4"
+  expect fade.trimmed("1", "3").resolve().at("1")[0].progress() == "1/2"
+  expect fade.trimmed("0", "2").reversed().resolve().at("1/2")[0].progress() == "3/8"
+}
