@@ -33,48 +33,38 @@ fn random_time(edit rng: Rng, all: [Played]) -> Fraction {
   if rng.below(2) == 0 { edge } else { edge.plus(Fraction(rng.below(15) - 7, 14)) }
 }
 
-// Whether `some_events` can be made by leaving events out of `all`.
-fn keeps_order(some_events: [Event<Int>], all: [Event<Int>]) -> Bool {
-  some_events == all.filter(event => some_events.has(event))
-}
-
-test "the full list has the model's events, in order of their starts" (seed: u64) {
+test "the full list has the model's events, in the same order" (seed: u64) {
   var rng = random.new(seed)
   tree = random_tree(edit rng)
   timeline = build(tree).resolve()
   events = timeline.events()
   expect timeline.length() == to_ratio(tree.length())
-  expect events.map(describe).sorted() == tree.unroll(tree.length()).map(describe_played).sorted()
+  expect events.map(describe) == tree.events().map(describe_played)
   for at in 1..events.size { expect events[at - 1].start.compare(events[at].start) <= 0 }
 }
 
 test "a window has the events that overlap it" (seed: u64) {
   var rng = random.new(seed)
   tree = random_tree(edit rng)
-  (timeline, all) = (build(tree).resolve(), tree.unroll(tree.length()))
-  full_list = timeline.events()
+  (timeline, all) = (build(tree).resolve(), tree.events())
   for _ in 0..10 {
     (a, b) = (random_time(edit rng, all), random_time(edit rng, all))
     (from, to) = (earlier(a, b), later(a, b))
     events = timeline.events_in(to_ratio(from), to_ratio(to))
     expected = all.filter(played => played.is_within(from, to))
-    expect events.map(describe).sorted() == expected.map(describe_played).sorted()
-    expect keeps_order(events, full_list)
+    expect events.map(describe) == expected.map(describe_played)
   }
 }
 
 test "an instant has the events that cover it, at their local times" (seed: u64) {
   var rng = random.new(seed)
   tree = random_tree(edit rng)
-  (timeline, all) = (build(tree).resolve(), tree.unroll(tree.length()))
-  full_list = timeline.events()
+  (timeline, all) = (build(tree).resolve(), tree.events())
   for _ in 0..10 {
     time = random_time(edit rng, all)
     active = timeline.at(to_ratio(time))
     expected = all.filter(played => played.is_active(time))
-    expect active.map(describe_active).sorted()
-      == expected.map(one => describe_played_at(one, time)).sorted()
-    expect keeps_order(active.map(one => one.event), full_list)
+    expect active.map(describe_active) == expected.map(one => describe_played_at(one, time))
   }
 }
 

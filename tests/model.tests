@@ -26,6 +26,29 @@ pub data Played {
 
   // An index and a count for each repeat.
   passes: List<(Int, Int)> = [],
+
+  // Its place in each group or repeat around it, from the outermost inward.
+  route: List<Place> = [],
+}
+
+// Reversal changes the order of turns, but not that of a parallel group's tracks.
+pub type Place = turn(Int) | track(Int)
+
+fn Place.mirrored(self) -> Place {
+  if self is :turn(rank) { :turn(-rank) } else { self }
+}
+
+fn Place.rank(self) -> Int {
+  match self {
+    :turn(rank) | :track(rank) => rank
+  }
+}
+
+fn Played.inside(self, place: Place) -> Played { Played { ..self, route: [place] + @route } }
+
+fn Played.is_listed_before(self, other: Played) -> Bool {
+  if @start != other.start { return @start.is_below(other.start) }
+  @route.map(place => place.rank()) < other.route.map(place => place.rank())
 }
 
 pub fn Played.local_time(self, time: Fraction) -> Fraction {
@@ -56,6 +79,7 @@ fn Played.mirrored(self, length: Fraction) -> Played {
     end: length.minus(@start),
     local_start: @local_time(@end),
     rate: @rate.times(Fraction(-1)),
+    route: @route.map(place => place.mirrored()),
   }
 }
 
@@ -111,8 +135,15 @@ fn share_out(trees: [Tree], length: Fraction) -> List<Fraction> {
   trees.map(tree => tree.length().plus(spare.times(tree.weight()).over(weight)))
 }
 
+// Returns every event, in the order that the package has to list them in.
+pub fn Tree.events(self) -> List<Played> {
+  var all = @unroll(@length())
+  all.sort_with((a, b) => a.is_listed_before(b))
+  all
+}
+
 // Returns every event, in no particular order, when this lasts `length`.
-pub fn Tree.unroll(self, length: Fraction) -> List<Played> {
+fn Tree.unroll(self, length: Fraction) -> List<Played> {
   zero = Fraction(0)
   match self {
     :leaf(label, duration) => [
@@ -120,7 +151,7 @@ pub fn Tree.unroll(self, length: Fraction) -> List<Played> {
     ]
     :gap(_) | :flexible_gap(_) => []
     :sequence(trees) => unroll_in_turn(trees, length).flat_map(events => events)
-    :parallel(trees) => trees.flat_map(tree => tree.unroll(tree.length_within(length)))
+    :parallel(trees) => unroll_together(trees, length)
     :fit(tree, _) => tree.unroll(tree.length_within(length))
     :repeat(tree, count) => numbered(unroll_in_turn(List.filled(count, tree), length))
     :speed(tree, factor) => tree.unroll(length.times(factor)).map(played => played.sped_up(factor))
@@ -134,11 +165,20 @@ pub fn Tree.unroll(self, length: Fraction) -> List<Played> {
 fn unroll_in_turn(trees: [Tree], length: Fraction) -> List<List<Played>> {
   var turns = List<List<Played>>(), now = Fraction(0)
   for at, share in share_out(trees, length) {
-    turns.push(trees[at].unroll(share).map(played => played.delayed(now)))
+    turns.push(trees[at].unroll(share).map(played => played.delayed(now).inside(:turn(at))))
     now = now.plus(share)
   }
 
   turns
+}
+
+fn unroll_together(trees: [Tree], length: Fraction) -> List<Played> {
+  var all = List<Played>()
+  for at, tree in trees {
+    all += tree.unroll(tree.length_within(length)).map(played => played.inside(:track(at)))
+  }
+
+  all
 }
 
 fn numbered(passes: [List<Played>]) -> List<Played> {
