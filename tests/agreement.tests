@@ -1,11 +1,11 @@
 // Compares the package with the model, on random trees.
 
 import random { Rng }
-import timelines { Active, Event }
+import timelines { Active, Event, Ratio }
 
-import ./model { Played }
+import ./model { Played, Tree }
 import ./plain_fraction { Fraction, earlier, later }
-import ./random_trees { build, random_tree, to_ratio }
+import ./random_trees { Numbers, build, random_scale, random_tree, to_ratio }
 
 fn describe(event: Event<Int>) -> Text {
   local = "{event.local_start}..{event.local_end} of {event.duration}"
@@ -27,15 +27,17 @@ fn describe_played_at(played: Played, time: Fraction) -> Text {
 }
 
 // Picks a time that's on an event's edge, or near one.
-fn random_time(edit rng: Rng, all: [Played]) -> Fraction {
+fn random_time(edit rng: Rng, numbers: Numbers, all: [Played]) -> Fraction {
   played = rng.choice(all) else return Fraction(rng.below(3))
   edge = if rng.below(2) == 0 { played.start } else { played.end }
-  if rng.below(2) == 0 { edge } else { edge.plus(Fraction(rng.below(15) - 7, 14)) }
+  if rng.below(2) == 0 { return edge }
+  edge.plus(Fraction(rng.below(15) - 7, 14).times(random_scale(edit rng, numbers)))
 }
 
 test "the full list has the model's events, in the same order" (seed: u64) {
+  numbers = each(Numbers.all)
   var rng = random.new(seed)
-  tree = random_tree(edit rng)
+  tree = random_tree(edit rng, numbers)
   timeline = build(tree).resolve()
   events = timeline.events()
   expect timeline.length() == to_ratio(tree.length())
@@ -44,11 +46,12 @@ test "the full list has the model's events, in the same order" (seed: u64) {
 }
 
 test "a window has the events that overlap it" (seed: u64) {
+  numbers = each(Numbers.all)
   var rng = random.new(seed)
-  tree = random_tree(edit rng)
+  tree = random_tree(edit rng, numbers)
   (timeline, all) = (build(tree).resolve(), tree.events())
   for _ in 0..10 {
-    (a, b) = (random_time(edit rng, all), random_time(edit rng, all))
+    (a, b) = (random_time(edit rng, numbers, all), random_time(edit rng, numbers, all))
     (from, to) = (earlier(a, b), later(a, b))
     events = timeline.events_in(to_ratio(from), to_ratio(to))
     expected = all.filter(played => played.is_within(from, to))
@@ -57,11 +60,12 @@ test "a window has the events that overlap it" (seed: u64) {
 }
 
 test "an instant has the events that cover it, at their local times" (seed: u64) {
+  numbers = each(Numbers.all)
   var rng = random.new(seed)
-  tree = random_tree(edit rng)
+  tree = random_tree(edit rng, numbers)
   (timeline, all) = (build(tree).resolve(), tree.events())
   for _ in 0..10 {
-    time = random_time(edit rng, all)
+    time = random_time(edit rng, numbers, all)
     active = timeline.at(to_ratio(time))
     expected = all.filter(played => played.is_active(time))
     expect active.map(describe_active) == expected.map(one => describe_played_at(one, time))
@@ -69,10 +73,40 @@ test "an instant has the events that cover it, at their local times" (seed: u64)
 }
 
 test "every part has the model's length" (seed: u64) {
+  numbers = each(Numbers.all)
   var rng = random.new(seed)
-  tree = random_tree(edit rng)
+  tree = random_tree(edit rng, numbers)
   timeline = build(tree).resolve()
   for (path, length) in tree.measure(tree.length()) {
     expect timeline.length_of(path) == to_ratio(length)
+  }
+}
+
+test "random trees do have times past 64 bits" {
+  var rng = random.new(1)
+  starts = List
+    .filled_by(50, _ => random_tree(edit rng, :past_64_bits))
+    .flat_map(tree => tree.events().map(played => played.start))
+  expect starts.any(start => start.top.to_int() is none and start.bottom.to_int() is not none)
+  expect starts.any(start => start.bottom.to_int() is none)
+}
+
+test "trims and windows cut a repeat in the model's way, wherever they fall" {
+  (one, half) = (Fraction(1), Fraction(1, 2))
+  pass: Tree = :sequence([each(Tree.leaf(0, one), :leaf(0, Fraction(0))), :gap(one)])
+  repeat: Tree = :repeat(each(pass, :reverse(pass)), 3)
+  halves = repeat.length().over(half).top.to_int() else panic("it's a small number")
+  for from in 0..=halves {
+    for to in from..=halves {
+      // The gaps keep the ends of the timeline from cutting the passes as the trim does.
+      trim: Tree = :trim(repeat, Fraction(from, 2), Fraction(to, 2))
+      tree: Tree = :sequence([:gap(Fraction(2)), trim, :gap(Fraction(2))])
+      expect build(tree).resolve().events().map(describe) == tree.events().map(describe_played)
+
+      within =
+        repeat.events().filter(played => played.is_within(Fraction(from, 2), Fraction(to, 2)))
+      expect build(repeat).resolve().events_in(Ratio(from, 2), Ratio(to, 2)).map(describe)
+        == within.map(describe_played)
+    }
   }
 }

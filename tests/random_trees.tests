@@ -6,47 +6,62 @@ import timelines { Part, Ratio }
 import ./model { Tree }
 import ./plain_fraction { Fraction }
 
-// Its numbers are few, so that edges often coincide.
-pub fn random_tree(edit rng: Rng, depth: Int = 4) -> Tree {
-  if depth == 0 or rng.below(8) == 0 { return random_end(edit rng) }
+// Either way there are few numbers, so that edges often coincide.
+pub type Numbers = small | past_64_bits
+
+pub fn random_tree(edit rng: Rng, numbers: Numbers, depth: Int = 4) -> Tree {
+  if depth == 0 or rng.below(8) == 0 { return random_end(edit rng, numbers) }
   match rng.below(10) {
-    0 => :repeat(random_tree(edit rng, depth - 1), rng.below(5))
-    1 => :speed(random_tree(edit rng, depth - 1), random_factor(edit rng))
-    2 => :reverse(random_tree(edit rng, depth - 1))
-    3 => random_trim(edit rng, depth - 1)
+    0 => :repeat(random_tree(edit rng, numbers, depth - 1), rng.below(5))
+    1 => :speed(random_tree(edit rng, numbers, depth - 1), random_factor(edit rng, numbers))
+    2 => :reverse(random_tree(edit rng, numbers, depth - 1))
+    3 => random_trim(edit rng, random_tree(edit rng, numbers, depth - 1))
     4 => {
-      tree = random_tree(edit rng, depth - 1)
-      :fit(tree, tree.length().plus(random_length(edit rng)))
+      tree = random_tree(edit rng, numbers, depth - 1)
+      :fit(tree, tree.length().plus(random_length(edit rng, numbers)))
     }
-    5..=7 => :sequence(random_trees(edit rng, depth - 1))
-    else => :parallel(random_trees(edit rng, depth - 1))
+    5..=7 => :sequence(random_trees(edit rng, numbers, depth - 1))
+    else => :parallel(random_trees(edit rng, numbers, depth - 1))
   }
 }
 
-fn random_end(edit rng: Rng) -> Tree {
-  length = random_length(edit rng)
+fn random_end(edit rng: Rng, numbers: Numbers) -> Tree {
+  length = random_length(edit rng, numbers)
   match rng.below(8) {
     0 => :gap(length)
-    1 | 2 => :flexible_gap(random_factor(edit rng))
+    1 | 2 => :flexible_gap(random_factor(edit rng, numbers))
     else => :leaf(rng.below(1000), length)
   }
 }
 
-fn random_trim(edit rng: Rng, depth: Int) -> Tree {
-  tree = random_tree(edit rng, depth)
+fn random_trim(edit rng: Rng, tree: Tree) -> Tree {
   slices = 1 + rng.below(6)
   (a, b) = (rng.below(slices + 1), rng.below(slices + 1))
   length = tree.length()
   :trim(tree, length.times(Fraction(min(a, b), slices)), length.times(Fraction(max(a, b), slices)))
 }
 
-fn random_trees(edit rng: Rng, depth: Int) -> List<Tree> {
+fn random_trees(edit rng: Rng, numbers: Numbers, depth: Int) -> List<Tree> {
   count = [0, 1, 2, 2, 2, 3, 3, 3][rng.below(8)]
-  List.filled_by(count, _ => random_tree(edit rng, depth))
+  List.filled_by(count, _ => random_tree(edit rng, numbers, depth))
 }
 
-fn random_length(edit rng: Rng) -> Fraction { Fraction(rng.below(4), 1 + rng.below(3)) }
-fn random_factor(edit rng: Rng) -> Fraction { Fraction(1 + rng.below(3), 1 + rng.below(3)) }
+fn random_length(edit rng: Rng, numbers: Numbers) -> Fraction {
+  Fraction(rng.below(4), 1 + rng.below(3)).times(random_scale(edit rng, numbers))
+}
+
+fn random_factor(edit rng: Rng, numbers: Numbers) -> Fraction {
+  Fraction(1 + rng.below(3), 1 + rng.below(3)).times(random_scale(edit rng, numbers))
+}
+
+// These give times on both sides of an Int's limit, and times that no float tells apart.
+pub fn random_scale(edit rng: Rng, numbers: Numbers) -> Fraction {
+  (one, most) = (Fraction(1), Fraction(Int.max_value()))
+  if numbers is :small { return one }
+
+  hair = one.over(most).over(most)
+  [one, one, one.plus(hair), one.minus(hair), most, most.plus(one), one.over(most)][rng.below(7)]
+}
 
 pub fn to_ratio(fraction: Fraction) -> Ratio {
   Ratio.parse("{fraction}") else panic("both print the same way")

@@ -2,7 +2,7 @@ import random
 import timelines { leaf, parallel, sequence }
 
 import ./helpers { outline, playing }
-import ./random_trees { build, random_tree }
+import ./random_trees { Numbers, build, random_tree }
 
 test "a reversed sequence plays backward, and a boundary still belongs to what plays later" {
   timeline = sequence([leaf('a', "1"), leaf('b', "2")]).reversed().resolve()
@@ -26,7 +26,7 @@ test "passes count down in a reversed repeat, and up in a repeat of something re
 
 test "reversing twice gives the same events, even with a group in between" (seed: u64) {
   var rng = random.new(seed)
-  part = build(random_tree(edit rng))
+  part = build(random_tree(edit rng, each(Numbers.all)))
   expect part.reversed().reversed().resolve().events() == part.resolve().events()
   expect sequence([part.reversed()]).reversed().resolve().events() == part.resolve().events()
 }
