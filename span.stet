@@ -126,9 +126,14 @@ fn count_until(times: [Ratio], limit: Ratio, includes_limit: Bool) -> Int {
     every i in 0..times.size { (i < result) == is_until(times[i], limit, includes_limit) }
   }
 
+  // It bisects.
+  claim 1 << Ratio.compare.calls.size <= max(2 * times.size, 1)
+
   // With partition_point, the proof would have to show that comparing big integers always returns.
   var low = 0, high = times.size
   while low < high {
+    invariant (high - low) << Ratio.compare.calls.size <= times.size
+    invariant 1 << Ratio.compare.calls.size <= max(2 * times.size, 1)
     invariant low == 0 or is_until(times[low - 1], limit, includes_limit)
     invariant high == times.size or not is_until(times[high], limit, includes_limit)
 

@@ -71,3 +71,14 @@ test "an instant on a boundary belongs to the later part" {
   expect playing(timeline, "0.3") == "c at 0"
   expect playing(timeline, "1.3") == "" and playing(timeline, "-0.001") == ""
 }
+
+// Bisecting takes well under a second. Scanning would look at billions of parts, even to find the
+// first or the last, and the test would run out of time.
+test "a question bisects a sequence" {
+  size = 100_000
+  timeline = sequence(List.filled_by(size, at => leaf(at, "1"))).resolve()
+  for at in 0..size by 5 {
+    expect timeline.at(Ratio(at)).map(active => active.event.payload) == [at]
+    expect timeline.events_in(Ratio(at), Ratio(at + 1)).map(event => event.payload) == [at]
+  }
+}
