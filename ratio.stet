@@ -6,6 +6,8 @@
 import big { Integer, Nat }
 import type_parts { Nothing }
 
+import ./rational { Rational }
+
 // A fraction in lowest terms. Each value has only one form, so `==` compares values.
 pub type Ratio { form: Form }
 
@@ -38,6 +40,15 @@ pub spec fn Ratio.bottom(self) -> Int {
   }
 }
 
+// The number that this stands for.
+internal spec fn Ratio.value(self) -> Rational {
+  opaque
+
+  claim (result.top < 0) == (@top() < 0) and (result.top > 0) == (@top() > 0)
+
+  Rational(@top(), @bottom())
+}
+
 // Whether this has the value of top / bottom, which needn't be in lowest terms.
 pub spec fn Ratio.is_exactly(self, top: Int, bottom: Int) -> Bool {
   @top() * bottom == top * @bottom()
@@ -57,6 +68,9 @@ pub spec fn Ratio.is_sum_of(self, a: Ratio, b: Ratio) -> Bool {
 pub fn Ratio.new(numerator: Int, denominator: Int = 1) -> Ratio {
   require denominator != 0
   claim result.is_exactly(numerator, denominator)
+  claim if denominator > 0 { result.value() == Rational(numerator, denominator) } by {
+    has_value(result, numerator, denominator)
+  }
 
   if denominator > 0 {
     reduce(numerator, denominator)
@@ -116,6 +130,7 @@ pub fn Ratio.max(self, other: Ratio) -> Ratio {
 
 pub fn Ratio.neg(self) -> Ratio {
   claim result.top() == -@top() and result.bottom() == @bottom()
+  claim result.value() == @value().negated() by { rational.negating_a_fraction(@top(), @bottom()) }
 
   match @form {
     :small(small) => Ratio { form: :small(Small { ..small, top: -small.top }) }
@@ -126,6 +141,7 @@ pub fn Ratio.neg(self) -> Ratio {
 pub fn Ratio.add(self, other: Ratio) -> Ratio {
   claim result.is_sum_of(self, other)
   claim result.is_below(self) == (other.top() < 0)
+  claim result.value() == @value().plus(other.value()) by { sum_has_value(result, self, other) }
 
   if @form is :small(a) and other.form is :small(b) {
     return reduce(i128(a.top) * b.bottom + i128(b.top) * a.bottom, i128(a.bottom) * b.bottom)
@@ -140,12 +156,16 @@ pub fn Ratio.sub(self, other: Ratio) -> Ratio {
     @top() * other.bottom() - other.top() * @bottom(),
     @bottom() * other.bottom(),
   )
+  claim result.value() == @value().minus(other.value())
 
   @add(other.neg())
 }
 
 pub fn Ratio.mul(self, other: Ratio) -> Ratio {
   claim result.is_exactly(@top() * other.top(), @bottom() * other.bottom())
+  claim result.value() == @value().times(other.value()) by {
+    product_has_value(result, self, other)
+  }
 
   if @form is :small(a) and other.form is :small(b) {
     return reduce(i128(a.top) * b.top, i128(a.bottom) * b.bottom)
@@ -157,6 +177,7 @@ pub fn Ratio.mul(self, other: Ratio) -> Ratio {
 pub fn Ratio.div(self, divisor: Ratio) -> Ratio {
   require divisor.sign() != 0
   claim result.is_exactly(@top() * divisor.bottom(), @bottom() * divisor.top())
+  claim result.value() == @value().over(divisor.value())
 
   @mul(divisor.reciprocal())
 }
@@ -164,6 +185,7 @@ pub fn Ratio.div(self, divisor: Ratio) -> Ratio {
 fn Ratio.reciprocal(self) -> Ratio {
   require @sign() != 0
   claim result.top() == sign_of(@top()) * @bottom() and result.bottom() == sign_of(@top()) * @top()
+  claim result.value() == @value().inverse() by { rational.inverting_a_fraction(@top(), @bottom()) }
 
   match @form {
     :small(Small { top, bottom }) => Ratio {
@@ -294,4 +316,34 @@ pub proof fn order_is_transitive(a: Ratio, b: Ratio, c: Ratio) {
 pub proof fn reducing_keeps_order(reduced: Ratio, top: Int, bottom: Int, whole: Int) {
   require bottom > 0, reduced.is_exactly(top, bottom)
   claim sign_of(reduced.top() - whole * reduced.bottom()) == sign_of(top - whole * bottom)
+}
+
+pub proof fn order_is_by_value(a: Ratio, b: Ratio) {
+  about a.is_below(b)
+  claim a.is_below(b) == a.value().is_below(b.value())
+
+  rational.comparing_fractions(a.top(), a.bottom(), b.top(), b.bottom())
+}
+
+proof fn has_value(number: Ratio, top: Int, bottom: Int) {
+  require bottom > 0, number.is_exactly(top, bottom)
+  claim number.value() == Rational(top, bottom)
+
+  rational.equal_fractions(number.top(), number.bottom(), top, bottom)
+}
+
+proof fn sum_has_value(sum: Ratio, a: Ratio, b: Ratio) {
+  require sum.is_sum_of(a, b)
+  claim sum.value() == a.value().plus(b.value())
+
+  has_value(sum, a.top() * b.bottom() + b.top() * a.bottom(), a.bottom() * b.bottom())
+  rational.adding_fractions(a.top(), a.bottom(), b.top(), b.bottom())
+}
+
+proof fn product_has_value(product: Ratio, a: Ratio, b: Ratio) {
+  require product.is_exactly(a.top() * b.top(), a.bottom() * b.bottom())
+  claim product.value() == a.value().times(b.value())
+
+  has_value(product, a.top() * b.top(), a.bottom() * b.bottom())
+  rational.multiplying_fractions(a.top(), a.bottom(), b.top(), b.bottom())
 }
