@@ -2,9 +2,12 @@
 //
 // A tree that's built by a loop can be as deep as it is long, so nothing here recurses.
 
+part proofs/layout
+
 import ./ratio { Ratio }
+import ./rational { Rational, integer, total }
 import ./span { Span }
-import ./timelines { Part }
+import ./timelines { Part, lengths_of, weights_of }
 
 // Nodes refer to each other by their positions in one list, which starts with the root.
 pub const root = 0
@@ -29,6 +32,51 @@ pub type Kind<T: Owned + Copy> =
 
 // `rate` is how fast the leaf's own clock runs against the timeline's. In reverse it's negative.
 pub data Leaf<T: Owned + Copy> { payload: T, duration: Ratio, rate: Ratio }
+
+// Whether every node is exactly as long as what's in it.
+pub spec fn is_laid_out<T: Owned + Copy>(nodes: [Node<T>]) -> Bool {
+  opaque
+
+  nodes.size > 0
+    and every id, node in nodes { node.fits(id, nodes.map(each => each.length.value())) }
+}
+
+// `lengths` has the length of each node, and this is node `id`.
+pub spec fn Node.fits(self, id: Int, lengths: [Rational]) -> Bool {
+  opaque
+
+  stop = @first_child + @child_count
+  id < @first_child <= stop <= lengths.size
+    and @length.top() >= 0
+    and @kind.fills(@length.value(), @is_backward, lengths[@first_child..stop])
+}
+
+// Whether a node of this kind takes just `length`, if its children have the lengths `inside`.
+pub spec fn Kind.fills(self, length: Rational, is_backward: Bool, inside: [Rational]) -> Bool {
+  opaque
+
+  match self {
+    :leaf(leaf) => length.times(leaf.speed()) == leaf.duration.value() and leaf.speed().top > 0
+    :gap => true
+    :sequence(times) => are_end_to_end(times, if is_backward { inside.reversed() } else { inside })
+      and span.is_rising(times)
+      and times[inside.size].value() == length
+    :parallel => every child in inside { child.is_at_most(length) }
+    :repeat(count) => inside.size == 1 and count >= 0 and inside[0].times(integer(count)) == length
+    :trim(kept) => inside.size == 1 and kept.lies_within(inside[0]) and kept.length() == length
+  }
+}
+
+// Whether the times start at 0, and each is a length after the one before.
+pub spec fn are_end_to_end(times: [Ratio], lengths: [Rational]) -> Bool {
+  times.size == lengths.size + 1
+    and times[0].top() == 0
+    and every at, length in lengths { times[at + 1].value() == times[at].value().plus(length) }
+}
+
+pub spec fn Leaf.speed(self) -> Rational {
+  if @rate.top() < 0 { @rate.value().negated() } else { @rate.value() }
+}
 
 // Returns what the leaf's own clock shows, `elapsed` after its node starts.
 pub fn Leaf.local_time(self, elapsed: Ratio) -> Ratio {
@@ -74,8 +122,12 @@ type Placed<T: Owned + Copy> {
   // same on every clock.
   stretch: Ratio,
 }
+  claim @outer_speed.top() > 0 and @stretch.top() >= 0
 
 pub fn lay_out<T: Owned + Copy>(whole: Part<T>) -> List<Node<T>> {
+  claim is_laid_out(result)
+  claim result.size > 0 and result[root].length.value() == whole.natural_length.value()
+
   var nodes = List<Node<T>>(), waiting = Deque<Placed<T>>()
   waiting.push_back(Placed {
     part: whole,
@@ -84,8 +136,23 @@ pub fn lay_out<T: Owned + Copy>(whole: Part<T>) -> List<Node<T>> {
     stretch: Ratio(0),
   })
 
+  // The length of each node, followed by those of the parts that are waiting.
+  spec var lengths: [Rational] = [whole.natural_length.value()]
+  proof unstretched(waiting.items()[0])
+
   while waiting.pop_front() is some(placed) {
+    invariant lengths == nodes.map(node => node.length.value()) + final_lengths(waiting.items())
+    invariant lengths.size > 0 and lengths[root] == whole.natural_length.value()
+    invariant every id, node in nodes { node.fits(id, lengths) }
+
     children = placed.children()
+    spec more = final_lengths(children)
+    prove every id, node in nodes { node.fits(id, lengths + more) } by {
+      still_fits(node, id, lengths, more)
+    }
+
+    prove (lengths + more)[lengths.size..lengths.size + more.size] == more
+    spec lengths = lengths + more
     nodes.push(Node {
       kind: placed.kind(children),
       length: placed.length(),
@@ -94,69 +161,184 @@ pub fn lay_out<T: Owned + Copy>(whole: Part<T>) -> List<Node<T>> {
       child_count: children.size,
     })
 
-    for child in take children { waiting.push_back(child) }
+    prove nodes[nodes.size - 1].fits(nodes.size - 1, lengths)
+    spec (earlier, all) = (waiting.items(), children)
+    prove lengths == nodes.map(node => node.length.value()) + final_lengths(earlier + all)
+    for at, child in take children {
+      invariant identical(waiting.items(), earlier + all[..at])
+
+      waiting.push_back(child)
+    }
   }
 
   nodes
 }
 
+spec fn stretched(length: Rational, weight: Rational, stretch: Rational) -> Rational {
+  length.plus(stretch.times(weight))
+}
+
+// How long the part plays, on the timeline's clock.
+spec fn Placed.final_length(self) -> Rational {
+  opaque
+
+  claim result.top >= 0
+
+  stretched(@part.natural_length.value(), @part.weight.value(), @stretch.value())
+    .over(@outer_speed.value())
+}
+
+spec fn final_lengths<T: Owned + Copy>(all: [Placed<T>]) -> [Rational] {
+  all.map(placed => placed.final_length())
+}
+
+spec fn Placed.inner_speed(self) -> Rational { @outer_speed.value().times(@part.speed.value()) }
+
+// Whether these are the part's children, with lengths that account for all of its own.
+spec fn Placed.is_filled_by(self, children: [Placed<T>]) -> Bool {
+  length = @final_length()
+  match @part.shape {
+    :leaf(_, _) | :gap => children.size == 0
+    :sequence(_) => total(final_lengths(children)) == length
+    :parallel(_) => every child in children { child.fills_group(length) }
+    :repeat(_, count) =>
+      children.size == 1 and children[0].final_length().times(integer(count)) == length
+    :trim(part, _) => children.size == 1
+      and children[0].final_length() == part.natural_length.value().over(@inner_speed())
+  }
+}
+
+// A part in a parallel group is never longer than the group, and if it can stretch, never shorter.
+spec fn Placed.fills_group(self, length: Rational) -> Bool {
+  if @part.weight.top() == 0 {
+    @final_length().is_at_most(length)
+  } else {
+    @final_length() == length
+  }
+}
+
 fn Placed.length(self) -> Ratio {
+  spec natural = @part.natural_length.value().over(@outer_speed.value())
+
+  claim result.value() == @final_length()
+
+  // Nothing is squeezed, and only what has a flexible gap is stretched.
+  claim natural.is_at_most(result.value()) by { never_squeezed(self) }
+  claim if @part.weight.top() == 0 { result.value() == natural } by { unstretched(self) }
+
   @part.natural_length.add(@stretch.mul(@part.weight)).div(@outer_speed)
 }
 
 fn Placed.speed(self) -> Ratio { @outer_speed.mul(@part.speed) }
 
 fn Placed.child(self, part: Part<T>, stretch: Ratio) -> Placed<T> {
+  proved require stretch.top() >= 0
+
   Placed { part, outer_speed: @speed(), is_backward: @is_backward != part.is_reversed, stretch }
 }
 
 fn Placed.children(self) -> List<Placed<T>> {
+  claim @is_filled_by(result)
+  claim every child in result { child.outer_speed.value() == @inner_speed() }
+
   match @part.shape {
     :leaf(_, _) | :gap => []
-    :sequence(parts) => parts.map(part => @child(part, @stretch))
+    :sequence(parts) => {
+      children = parts.map(part => @child(part, @stretch))
+      proof sequence_is_filled(self, parts, children)
+      children
+    }
     :parallel(parts) => {
       available = @length().mul(@speed())
-      parts.map(part => @child(part, stretch_to_fill(part, available)))
+      prove every part in parts { not available.is_below(part.natural_length) } by {
+        has_room(self, part)
+      }
+
+      children = parts.map(part => @child(part, stretch_to_fill(part, available)))
+      prove every child in children { child.fills_group(@final_length()) } by {
+        track_is_filled(self, child)
+      }
+
+      children
     }
-    :repeat(part, 0) | :trim(part, _) => [@child(part, Ratio(0))]
-    :repeat(part, _) => [@child(part, @stretch)]
+    :repeat(part, 0) | :trim(part, _) => {
+      child = @child(part, Ratio(0))
+      proof {
+        unstretched(child)
+        on_own_clock(self)
+      }
+
+      [child]
+    }
+    :repeat(part, count) => {
+      child = @child(part, @stretch)
+      proof repeat_is_filled(self, child, count)
+      [child]
+    }
   }
 }
 
 fn stretch_to_fill<T: Owned + Copy>(part: Part<T>, available: Ratio) -> Ratio {
+  claim if not available.is_below(part.natural_length) { result.top() >= 0 }
+  claim part.weight.top() == 0
+    or stretched(part.natural_length.value(), part.weight.value(), result.value())
+      == available.value()
+
   if part.weight.sign() == 0 { return Ratio(0) }
+  proof stretch_fills(part.natural_length.value(), part.weight.value(), available.value())
   available.sub(part.natural_length).div(part.weight)
 }
 
 fn Placed.kind(self, children: [Placed<T>]) -> Kind<T> {
+  proved require @is_filled_by(children)
+  claim result.fills(@final_length(), @is_backward, final_lengths(children))
+
   match @part.shape {
     :leaf(payload, duration) => {
       rate = if @is_backward { @speed().neg() } else { @speed() }
+      proof {
+        on_own_clock(self)
+        rational.negating_twice(@inner_speed())
+      }
+
       :leaf(Leaf { payload, duration, rate })
     }
     :gap => :gap
     :sequence(_) => {
       lengths = children.map(child => child.length())
+      prove values(lengths) == final_lengths(children)
+      prove values(lengths.reversed()) == final_lengths(children).reversed()
+      proof rational.reversing_keeps_the_total(final_lengths(children))
       :sequence(boundaries(if @is_backward { lengths.reversed() } else { lengths }))
     }
     :parallel(_) => :parallel
     :repeat(_, count) => :repeat(count)
     :trim(part, kept) => {
       as_played = if @is_backward { kept.mirrored(part.natural_length) } else { kept }
+      proof {
+        on_own_clock(self)
+        rational.over_undoes_times(@final_length(), @inner_speed())
+      }
+
       :trim(as_played.at_speed(@speed()))
     }
   }
 }
+
+spec fn values(ratios: [Ratio]) -> [Rational] { ratios.map(each => each.value()) }
 
 // Lays these lengths end to end, from 0.
 fn boundaries(lengths: [Ratio]) -> List<Ratio> {
   claim result.size == lengths.size + 1 and result[0].top() == 0
   claim every at, length in lengths { result[at + 1].is_sum_of(result[at], length) }
   claim if every length in lengths { length.top() >= 0 } { span.is_rising(result) }
+  claim are_end_to_end(result, values(lengths))
+  claim result[lengths.size].value() == total(values(lengths))
 
   var times: List<Ratio> = [Ratio(0)]
   for at, length in lengths {
     invariant times.size == at + 1 and times[0].top() == 0
+    invariant times[at].value() == total(values(lengths)[..at])
 
     times.push(times[at].add(length))
   }

@@ -20,7 +20,7 @@ pub spec fn Rational.new(top: Int, bottom: Int) -> Rational {
   Rational { top: least_top, bottom: least_bottom }
 }
 
-pub spec fn whole(number: Int) -> Rational { Rational(number, 1) }
+pub spec fn integer(number: Int) -> Rational { Rational(number, 1) }
 
 pub spec fn Rational.plus(self, other: Rational) -> Rational {
   opaque
@@ -73,6 +73,11 @@ pub spec fn Rational.is_below(self, other: Rational) -> Bool {
 }
 
 pub inline spec fn Rational.is_at_most(self, other: Rational) -> Bool { not other.is_below(self) }
+
+pub spec fn total(numbers: [Rational]) -> Rational {
+  last = numbers.last() else return integer(0)
+  total(numbers[..numbers.size - 1]).plus(last)
+}
 
 spec fn is_in_lowest_terms(top: Int, bottom: Int) -> Bool {
   opaque
@@ -216,7 +221,7 @@ pub proof fn order_is_transitive(a: Rational, b: Rational, c: Rational) {
 
 pub proof fn zero_is_neutral(a: Rational, zero: Rational) {
   require zero.top == 0
-  claim zero == whole(0) and a.plus(zero) == a and zero.plus(a) == a
+  claim zero == integer(0) and a.plus(zero) == a and zero.plus(a) == a
   claim a.is_below(zero) == (a.top < 0) and zero.is_below(a) == (a.top > 0)
 
   is_a_fraction(a)
@@ -226,11 +231,19 @@ pub proof fn zero_is_neutral(a: Rational, zero: Rational) {
 }
 
 pub proof fn one_is_neutral(a: Rational) {
-  claim a.times(whole(1)) == a and a.over(whole(1)) == a
+  claim a.times(integer(1)) == a and a.over(integer(1)) == a
 
   is_a_fraction(a)
   inverting_a_fraction(1, 1)
   multiplying_fractions(a.top, a.bottom, 1, 1)
+}
+
+// A part's speed is usually 1, so this is tried on every product.
+proof fn one_changes_no_product(a: Rational, b: Rational) {
+  about a.times(b)
+  claim if b == integer(1) { a.times(b) == a }
+
+  one_is_neutral(a)
 }
 
 pub proof fn plus_commutes(a: Rational, b: Rational) { claim a.plus(b) == b.plus(a) }
@@ -287,7 +300,7 @@ pub proof fn over_undoes_times(a: Rational, b: Rational) {
   is_a_fraction(b)
   multiplying_fractions(b.top, b.bottom, b.bottom, b.top)
   equal_fractions(b.top * b.bottom, b.bottom * b.top, 1, 1)
-  prove b.over(b) == whole(1)
+  prove b.over(b) == integer(1)
   one_is_neutral(a)
   times_commutes(b, b.inverse())
   times_associates(a, b, b.inverse())
@@ -310,4 +323,88 @@ pub proof fn times_keeps_order(a: Rational, b: Rational, c: Rational) {
   claim a.times(c).is_below(b.times(c)) == a.is_below(b)
 
   comparing_fractions(a.top * c.top, a.bottom * c.bottom, b.top * c.top, b.bottom * c.bottom)
+}
+
+pub proof fn totals_join(a: [Rational], b: [Rational]) {
+  claim total(a + b) == total(a).plus(total(b))
+
+  if b.last() is some(last) {
+    totals_join(a, b[..b.size - 1])
+    plus_associates(total(a), total(b[..b.size - 1]), last)
+    prove (a + b)[..a.size + b.size - 1] == a + b[..b.size - 1]
+  } else {
+    zero_is_neutral(total(a), integer(0))
+  }
+}
+
+pub proof fn reversing_keeps_the_total(numbers: [Rational]) {
+  claim total(numbers.reversed()) == total(numbers)
+
+  if numbers.last() is some(last) {
+    earlier = numbers[..numbers.size - 1]
+    reversing_keeps_the_total(earlier)
+    prove numbers.reversed() == [last] + earlier.reversed()
+    totals_join([last], earlier.reversed())
+    zero_is_neutral(last, integer(0))
+    plus_commutes(last, total(earlier))
+  }
+}
+
+pub proof fn factors_swap(a: Rational, b: Rational, c: Rational) {
+  claim a.times(b).times(c) == a.times(c).times(b)
+
+  times_associates(a, b, c)
+  times_associates(a, c, b)
+  times_commutes(b, c)
+}
+
+pub proof fn terms_swap(a: Rational, b: Rational, c: Rational) {
+  claim a.plus(b).plus(c) == a.plus(c).plus(b)
+
+  plus_associates(a, b, c)
+  plus_associates(a, c, b)
+  plus_commutes(b, c)
+}
+
+pub proof fn difference_has_sign(a: Rational, b: Rational) {
+  claim (a.minus(b).top < 0) == a.is_below(b)
+
+  minus_undoes_plus(a, b)
+  plus_keeps_order(a.minus(b), integer(0), b)
+  zero_is_neutral(b, integer(0))
+  zero_is_neutral(a.minus(b), integer(0))
+}
+
+pub proof fn adding_never_lowers(a: Rational, b: Rational) {
+  require b.top >= 0
+  claim a.is_at_most(a.plus(b))
+
+  plus_commutes(a, b)
+  plus_keeps_order(b, integer(0), a)
+  zero_is_neutral(a, integer(0))
+  zero_is_neutral(b, integer(0))
+}
+
+pub proof fn speeds_cancel(a: Rational, speed: Rational, factor: Rational) {
+  require factor.top > 0
+  claim a.over(factor).times(speed.times(factor)) == a.times(speed)
+
+  times_commutes(speed, factor)
+  times_associates(a.over(factor), factor, speed)
+  over_undoes_times(a, factor)
+}
+
+pub proof fn negating_twice(a: Rational) {
+  claim a.negated().negated() == a
+
+  is_a_fraction(a)
+  negating_a_fraction(-a.top, a.bottom)
+}
+
+pub proof fn times_distributes_over_minus(a: Rational, b: Rational, c: Rational) {
+  claim a.minus(b).times(c) == a.times(c).minus(b.times(c))
+
+  minus_undoes_plus(a, b)
+  times_distributes(a.minus(b), b, c)
+  minus_undoes_plus(a.minus(b).times(c), b.times(c))
 }

@@ -2,6 +2,7 @@
 // made here, so windows and instants can't disagree about one.
 
 import ./ratio { Ratio }
+import ./rational { Rational }
 
 // `before` and `after` are closer to their time than any other time is.
 pub type Side = before | on | after
@@ -29,6 +30,13 @@ pub fn Point.is_before(self, other: Point) -> Bool {
 
 // All the points from `first` to `last`, including both.
 pub data Span { first: Point, last: Point }
+
+pub spec fn Span.length(self) -> Rational { @last.time.value().minus(@first.time.value()) }
+
+// Whether this is within the time from 0 to `length`.
+pub spec fn Span.lies_within(self, length: Rational) -> Bool {
+  @first.time.top() >= 0 and @last.time.value().is_at_most(length)
+}
 
 fn between(from: Ratio, from_side: Side, to: Ratio, to_side: Side) -> Span {
   Span { first: Point { time: from, side: from_side }, last: Point { time: to, side: to_side } }
@@ -64,6 +72,10 @@ pub fn Span.shifted(self, offset: Ratio) -> Span {
 
 // Returns where this is when the time from 0 to `length` is played backward.
 pub fn Span.mirrored(self, length: Ratio) -> Span {
+  claim result.length() == @length()
+  claim if @lies_within(length.value()) { result.lies_within(length.value()) }
+
+  proof mirroring_keeps_the_length(self, length.value())
   between(
     length.sub(@last.time),
     opposite(@last.side),
@@ -74,7 +86,18 @@ pub fn Span.mirrored(self, length: Ratio) -> Span {
 
 pub fn Span.at_speed(self, speed: Ratio) -> Span {
   require speed.sign() > 0
+  claim result.length() == @length().over(speed.value())
+  claim every length: Rational {
+    if @lies_within(length) { result.lies_within(length.over(speed.value())) }
+  } by {
+    rational.times_keeps_order(length, @last.time.value(), speed.value().inverse())
+  }
 
+  proof rational.times_distributes_over_minus(
+    @last.time.value(),
+    @first.time.value(),
+    speed.value().inverse(),
+  )
   between(@first.time.div(speed), @first.side, @last.time.div(speed), @last.side)
 }
 
@@ -206,4 +229,21 @@ proof fn later_is_not_below(times: [Ratio], i: Int, j: Int) {
   claim not times[j].is_below(times[i])
 
   if i < j { later_is_not_below(times, i, j - 1) }
+}
+
+proof fn mirroring_keeps_the_length(span: Span, length: Rational) {
+  spec (first, last) = (span.first.time.value(), span.last.time.value())
+
+  claim length.minus(first).minus(length.minus(last)) == span.length()
+  claim if span.lies_within(length) {
+    length.minus(last).top >= 0 and length.minus(first).is_at_most(length)
+  }
+
+  rational.difference_has_sign(length, last)
+  rational.minus_undoes_plus(length, first)
+  if first.top >= 0 { rational.adding_never_lowers(length.minus(first), first) }
+  rational.minus_undoes_plus(length, last)
+  rational.plus_associates(length.minus(last), last, first.negated())
+  rational.plus_commutes(length.minus(last), last.minus(first))
+  rational.minus_undoes_plus(last.minus(first), length.minus(last))
 }

@@ -8,6 +8,7 @@ pub module
 import ./event
 import ./layout { Node }
 import ./ratio
+import ./rational { Rational, integer, total }
 import ./search
 import ./span { Span }
 
@@ -54,6 +55,13 @@ pub type Part<T: Owned + Copy> {
 }
   claim @speed.top() > 0 and @weight.top() >= 0 and @natural_length.top() >= 0
 
+  // With its speed taken out, its length and its weight are those of what's inside it.
+  claim measures(
+    @shape,
+    @natural_length.value().times(@speed.value()),
+    @weight.value().times(@speed.value()),
+  )
+
 internal type Shape<T: Owned + Copy> =
   | leaf(T, Ratio)
   | gap
@@ -62,10 +70,39 @@ internal type Shape<T: Owned + Copy> =
   | repeat(Part<T>, Int)
   | trim(Part<T>, Span)
 
+internal spec fn measures<T: Owned + Copy>(
+  shape: Shape<T>,
+  length: Rational,
+  weight: Rational,
+) -> Bool {
+  match shape {
+    :leaf(_, duration) => length == duration.value() and weight.top == 0
+    :gap => true
+    :sequence(parts) => length == total(lengths_of(parts)) and weight == total(weights_of(parts))
+    :parallel(parts) => every part in parts { part.natural_length.value().is_at_most(length) }
+    :repeat(part, count) => count >= 0
+      and length == part.natural_length.value().times(integer(count))
+      and weight == part.weight.value().times(integer(count))
+    :trim(part, kept) =>
+      kept.lies_within(part.natural_length.value()) and length == kept.length() and weight.top == 0
+  }
+}
+
+internal spec fn lengths_of<T: Owned + Copy>(parts: [Part<T>]) -> [Rational] {
+  parts.map(part => part.natural_length.value())
+}
+
+internal spec fn weights_of<T: Owned + Copy>(parts: [Part<T>]) -> [Rational] {
+  parts.map(part => part.weight.value())
+}
+
 // Plays `payload` for `duration`. If that's 0, it's a *marker*, such as a click or a snap cue,
 // which is listed among the events but is never active.
 pub fn leaf<T: Owned + Copy>(take payload: T, duration: Ratio) -> Part<T> fails Problem {
   claim fails == (duration.top() < 0)
+  claim if succeeds {
+    result.natural_length.value() == duration.value() and result.weight.top() == 0
+  }
 
   check_length(duration)
   Part { shape: Frozen.of(:leaf(payload, duration)), natural_length: duration }
@@ -74,6 +111,9 @@ pub fn leaf<T: Owned + Copy>(take payload: T, duration: Ratio) -> Part<T> fails 
 // Plays nothing for `length`.
 pub fn gap<T: Owned + Copy>(length: Ratio) -> Part<T> fails Problem {
   claim fails == (length.top() < 0)
+  claim if succeeds {
+    result.natural_length.value() == length.value() and result.weight.top() == 0
+  }
 
   check_length(length)
   Part { shape: Frozen.of(:gap), natural_length: length }
@@ -83,6 +123,9 @@ pub fn gap<T: Owned + Copy>(length: Ratio) -> Part<T> fails Problem {
 // Gaps that follow one another share that time in proportion to their weights.
 pub fn flexible_gap<T: Owned + Copy>(weight: Ratio = Ratio(1)) -> Part<T> fails Problem {
   claim fails == (weight.top() <= 0)
+  claim if succeeds {
+    result.natural_length.top() == 0 and result.weight.value() == weight.value()
+  }
 
   if weight.sign() <= 0 { fail :weight_not_positive(weight) }
   Part { shape: Frozen.of(:gap), weight, natural_length: Ratio(0) }
@@ -90,8 +133,13 @@ pub fn flexible_gap<T: Owned + Copy>(weight: Ratio = Ratio(1)) -> Part<T> fails 
 
 // Plays the parts one after another.
 pub fn sequence<T: Owned + Copy>(take parts: List<Part<T>>) -> Part<T> {
+  claim result.natural_length.value() == total(lengths_of(parts))
+
   var weight = Ratio(0), natural_length = Ratio(0)
-  for part in parts {
+  for at, part in parts {
+    invariant natural_length.value() == total(lengths_of(parts)[..at])
+    invariant weight.value() == total(weights_of(parts)[..at])
+
     weight = weight.add(part.weight)
     natural_length = natural_length.add(part.natural_length)
   }
@@ -101,8 +149,14 @@ pub fn sequence<T: Owned + Copy>(take parts: List<Part<T>>) -> Part<T> {
 
 // Starts the parts together, and lasts as long as the longest.
 pub fn parallel<T: Owned + Copy>(take parts: List<Part<T>>) -> Part<T> {
+  claim every part in parts { not result.natural_length.is_below(part.natural_length) }
+  claim result.natural_length.top() == 0
+    or any part in parts { part.natural_length.value() == result.natural_length.value() }
+
   var weight = Ratio(0), natural_length = Ratio(0)
-  for part in parts {
+  for at, part in parts {
+    invariant every earlier in parts[..at] { not natural_length.is_below(earlier.natural_length) }
+
     weight = weight.max(part.weight)
     natural_length = natural_length.max(part.natural_length)
   }
@@ -113,6 +167,9 @@ pub fn parallel<T: Owned + Copy>(take parts: List<Part<T>>) -> Part<T> {
 // Plays this `count` times in a row, and takes the same memory for any count.
 pub fn Part.repeated(self, count: Int) -> Part<T> fails Problem {
   claim fails == (count < 0)
+  claim if succeeds {
+    result.natural_length.value() == @natural_length.value().times(integer(count))
+  }
 
   if count < 0 { fail :negative_count(count) }
   Part {
@@ -126,6 +183,9 @@ pub fn Part.repeated(self, count: Int) -> Part<T> fails Problem {
 // starts there, unless that's the part's end. It's cut at its natural length, and won't stretch.
 pub fn Part.trimmed(self, from: Ratio, to: Ratio) -> Part<T> fails Problem {
   claim fails == (from.top() < 0 or to.is_below(from) or @natural_length.is_below(to))
+  claim if succeeds {
+    result.natural_length.value() == to.value().minus(from.value()) and result.weight.top() == 0
+  }
 
   check_order(from, to)
   if from.sign() < 0 { fail :outside_part(from, @natural_length) }
@@ -139,6 +199,9 @@ pub fn Part.trimmed(self, from: Ratio, to: Ratio) -> Part<T> fails Problem {
 // It won't stretch any further, whatever it's put in.
 pub fn Part.fitted(self, length: Ratio) -> Part<T> fails Problem {
   claim fails == length.is_below(@natural_length)
+  claim if succeeds {
+    result.natural_length.value() == length.value() and result.weight.top() == 0
+  }
 
   if @natural_length.compare(length) > 0 { fail :too_long(@natural_length, length) }
 
@@ -149,8 +212,13 @@ pub fn Part.fitted(self, length: Ratio) -> Part<T> fails Problem {
 // Plays this `factor` times as fast, so at 2 it takes half as long. Local times aren't changed.
 pub fn Part.at_speed(self, factor: Ratio) -> Part<T> fails Problem {
   claim fails == (factor.top() <= 0)
+  claim if succeeds {
+    result.natural_length.value() == @natural_length.value().over(factor.value())
+  }
 
   if factor.sign() <= 0 { fail :speed_not_positive(factor) }
+  proof rational.speeds_cancel(@natural_length.value(), @speed.value(), factor.value())
+  proof rational.speeds_cancel(@weight.value(), @speed.value(), factor.value())
   Part {
     ..self,
     speed: @speed.mul(factor),
@@ -160,7 +228,11 @@ pub fn Part.at_speed(self, factor: Ratio) -> Part<T> fails Problem {
 }
 
 // Plays this backward. Local times and passes count down, and parallel parts end together.
-pub fn Part.reversed(self) -> Part<T> { Part { ..self, is_reversed: not @is_reversed } }
+pub fn Part.reversed(self) -> Part<T> {
+  claim result.natural_length.value() == @natural_length.value()
+
+  Part { ..self, is_reversed: not @is_reversed }
+}
 
 fn check_length(length: Ratio) fails Problem {
   if length.sign() < 0 { fail :negative_length(length) }
@@ -172,9 +244,14 @@ fn check_order(from: Ratio, to: Ratio) fails Problem {
 
 // A tree whose parts all have their final lengths and places. It starts at time 0.
 pub type Timeline<T: Owned + Copy> { nodes: List<Node<T>> }
+  claim layout.is_laid_out(@nodes)
 
 // Works out where everything goes. It visits each part once for each place where it's used.
-pub fn Part.resolve(self) -> Timeline<T> { Timeline { nodes: layout.lay_out(self) } }
+pub fn Part.resolve(self) -> Timeline<T> {
+  claim result.length().value() == @natural_length.value()
+
+  Timeline { nodes: layout.lay_out(self) }
+}
 
 pub fn Timeline.length(self) -> Ratio { @nodes[layout.root].length }
 
@@ -182,6 +259,8 @@ pub fn Timeline.length(self) -> Ratio { @nodes[layout.root].length }
 // of `path` is a position among a group's parts as they were written, or 0 for what's inside a
 // repeat, a trim or a fit. Trims around the part don't shorten the answer.
 pub fn Timeline.length_of(self, path: [Int]) -> Ratio? {
+  claim if result is some(length) { length.top() >= 0 }
+
   var id = layout.root
   for position in path { id = try @nodes[id].child(position) }
 

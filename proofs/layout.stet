@@ -1,0 +1,226 @@
+// Why the lengths that are laid out add up.
+
+part of layout
+
+proof fn still_fits<T: Owned + Copy>(
+  node: Node<T>,
+  id: Int,
+  lengths: [Rational],
+  more: [Rational],
+) {
+  require id >= 0, node.fits(id, lengths)
+  claim node.fits(id, lengths + more)
+
+  stop = node.first_child + node.child_count
+  prove (lengths + more)[node.first_child..stop] == lengths[node.first_child..stop]
+}
+
+// A part that has no weight, or is given no spare time, is only changed by the speeds around it.
+proof fn unstretched<T: Owned + Copy>(placed: Placed<T>) {
+  spec natural = placed.part.natural_length.value()
+
+  require placed.stretch.top() == 0 or placed.part.weight.top() == 0
+
+  claim placed.final_length() == natural.over(placed.outer_speed.value())
+  claim if placed.outer_speed.value() == integer(1) { placed.final_length() == natural }
+
+  rational.zero_is_neutral(natural, placed.stretch.value().times(placed.part.weight.value()))
+  rational.one_is_neutral(natural)
+}
+
+proof fn never_squeezed<T: Owned + Copy>(placed: Placed<T>) {
+  spec natural = placed.part.natural_length.value()
+
+  claim natural.over(placed.outer_speed.value()).is_at_most(placed.final_length())
+
+  extra = placed.stretch.value().times(placed.part.weight.value())
+  rational.adding_never_lowers(natural, extra)
+  rational.times_keeps_order(natural.plus(extra), natural, placed.outer_speed.value().inverse())
+}
+
+proof fn stretching_scales(
+  length: Rational,
+  weight: Rational,
+  stretch: Rational,
+  factor: Rational,
+) {
+  claim stretched(length, weight, stretch).times(factor)
+    == stretched(length.times(factor), weight.times(factor), stretch)
+
+  rational.times_distributes(length, stretch.times(weight), factor)
+  rational.times_associates(stretch, weight, factor)
+}
+
+// A part's length on the clock of what's inside it.
+proof fn on_own_clock<T: Owned + Copy>(placed: Placed<T>) {
+  spec speed = placed.part.speed.value()
+  spec (natural, weight) = (placed.part.natural_length.value(), placed.part.weight.value())
+  spec own = stretched(natural.times(speed), weight.times(speed), placed.stretch.value())
+
+  claim placed.final_length().times(placed.inner_speed()) == own
+  claim placed.final_length() == own.over(placed.inner_speed())
+  claim if weight.top == 0 { own == natural.times(speed) }
+  claim if placed.final_length().top == 0 { placed.final_length() == integer(0) }
+
+  rational.times_commutes(speed, placed.outer_speed.value())
+  rational.speeds_cancel(
+    stretched(natural, weight, placed.stretch.value()),
+    speed,
+    placed.outer_speed.value(),
+  )
+  stretching_scales(natural, weight, placed.stretch.value(), speed)
+  rational.over_undoes_times(placed.final_length(), placed.inner_speed())
+  if weight.top == 0 {
+    rational.zero_is_neutral(
+      natural.times(speed),
+      placed.stretch.value().times(weight.times(speed)),
+    )
+  }
+
+  if placed.final_length().top == 0 { rational.zero_is_neutral(speed, placed.final_length()) }
+}
+
+spec fn Placed.is_inside(self, parent: Placed<T>) -> Bool {
+  @outer_speed.value() == parent.inner_speed()
+}
+
+// Whether this has the part's measures, and shares its parent's spare time.
+spec fn Placed.is_turn_of(self, parent: Placed<T>, part: Part<T>) -> Bool {
+  @is_inside(parent)
+    and @stretch.value() == parent.stretch.value()
+    and @part.natural_length.value() == part.natural_length.value()
+    and @part.weight.value() == part.weight.value()
+}
+
+proof fn sequence_is_filled<T: Owned + Copy>(
+  parent: Placed<T>,
+  parts: [Part<T>],
+  children: [Placed<T>],
+) {
+  require parent.part.shape is :sequence(written) and identical(written, parts)
+  require children.size == parts.size,
+    every at, child in children { child.is_turn_of(parent, parts[at]) }
+  claim total(final_lengths(children)) == parent.final_length()
+
+  on_own_clock(parent)
+  stretched_lengths_add_up(
+    final_lengths(children),
+    lengths_of(parts),
+    weights_of(parts),
+    parent.stretch.value(),
+    parent.inner_speed(),
+  )
+}
+
+proof fn stretched_lengths_add_up(
+  finals: [Rational],
+  lengths: [Rational],
+  weights: [Rational],
+  stretch: Rational,
+  speed: Rational,
+) {
+  require finals.size == lengths.size == weights.size
+  require every at, final in finals {
+    final == stretched(lengths[at], weights[at], stretch).over(speed)
+  }
+
+  claim total(finals) == stretched(total(lengths), total(weights), stretch).over(speed)
+
+  if finals.size == 0 {
+    rational.zero_is_neutral(speed, stretched(integer(0), integer(0), stretch).over(speed))
+  } else {
+    last = finals.size - 1
+    stretched_lengths_add_up(finals[..last], lengths[..last], weights[..last], stretch, speed)
+    (length, weight) = (total(lengths[..last]), total(weights[..last]))
+    stretching_adds(length, weight, lengths[last], weights[last], stretch)
+    rational.times_distributes(
+      stretched(length, weight, stretch),
+      stretched(lengths[last], weights[last], stretch),
+      speed.inverse(),
+    )
+  }
+}
+
+proof fn stretching_adds(
+  a: Rational,
+  a_weight: Rational,
+  b: Rational,
+  b_weight: Rational,
+  stretch: Rational,
+) {
+  claim stretched(a, a_weight, stretch).plus(stretched(b, b_weight, stretch))
+    == stretched(a.plus(b), a_weight.plus(b_weight), stretch)
+
+  (a_extra, b_extra) = (stretch.times(a_weight), stretch.times(b_weight))
+  rational.times_distributes(a_weight, b_weight, stretch)
+  rational.times_commutes(stretch, a_weight)
+  rational.times_commutes(stretch, b_weight)
+  rational.times_commutes(stretch, a_weight.plus(b_weight))
+  rational.plus_associates(a.plus(a_extra), b, b_extra)
+  rational.terms_swap(a, a_extra, b)
+  rational.plus_associates(a.plus(b), a_extra, b_extra)
+}
+
+proof fn repeat_is_filled<T: Owned + Copy>(parent: Placed<T>, child: Placed<T>, count: Int) {
+  require parent.part.shape is :repeat(part, passes)
+    and passes == count
+    and child.is_turn_of(parent, part)
+  claim child.final_length().times(integer(count)) == parent.final_length()
+
+  (natural, weight, stretch) =
+    (child.part.natural_length.value(), child.part.weight.value(), child.stretch.value())
+  on_own_clock(parent)
+  stretching_scales(natural, weight, stretch, integer(count))
+  rational.factors_swap(
+    stretched(natural, weight, stretch),
+    integer(count),
+    parent.inner_speed().inverse(),
+  )
+}
+
+// A parallel group's length on its own clock is all that it has to offer.
+spec fn Placed.available(self) -> Rational { @final_length().times(@inner_speed()) }
+
+proof fn has_room<T: Owned + Copy>(parent: Placed<T>, part: Part<T>) {
+  spec own = parent.part.natural_length.value().times(parent.part.speed.value())
+
+  require part.natural_length.value().is_at_most(own)
+
+  claim part.natural_length.value().is_at_most(parent.available())
+
+  on_own_clock(parent)
+  rational.adding_never_lowers(
+    own,
+    parent.stretch.value().times(parent.part.weight.value().times(parent.part.speed.value())),
+  )
+  rational.order_is_transitive(parent.available(), own, part.natural_length.value())
+}
+
+proof fn stretch_fills(length: Rational, weight: Rational, available: Rational) {
+  spec stretch = available.minus(length).over(weight)
+
+  require weight.top > 0
+
+  claim stretched(length, weight, stretch) == available
+  claim if length.is_at_most(available) { stretch.top >= 0 }
+
+  rational.over_undoes_times(available.minus(length), weight)
+  rational.plus_commutes(length, available.minus(length))
+  rational.minus_undoes_plus(available, length)
+  rational.difference_has_sign(available, length)
+}
+
+proof fn track_is_filled<T: Owned + Copy>(parent: Placed<T>, child: Placed<T>) {
+  spec (natural, weight) = (child.part.natural_length.value(), child.part.weight.value())
+
+  require child.is_inside(parent), natural.is_at_most(parent.available())
+  require weight.top == 0 or stretched(natural, weight, child.stretch.value()) == parent.available()
+
+  claim child.fills_group(parent.final_length())
+
+  rational.over_undoes_times(parent.final_length(), parent.inner_speed())
+  if weight.top == 0 {
+    unstretched(child)
+    rational.times_keeps_order(parent.available(), natural, parent.inner_speed().inverse())
+  }
+}
