@@ -2,7 +2,8 @@
 // made here, so windows and instants can't disagree about one.
 
 import ./ratio { Ratio }
-import ./rational { Rational }
+import ./rational { Rational, integer }
+import ./span_value { PointValue, SpanValue }
 
 // `before` and `after` are closer to their time than any other time is.
 pub type Side = before | on | after
@@ -15,6 +16,8 @@ table opposite(side: Side) -> Side {
 
 pub data Point { time: Ratio, side: Side }
 
+pub spec fn Point.value(self) -> PointValue { PointValue { time: @time.value(), side: @side } }
+
 spec fn Point.on(time: Ratio) -> Point { Point { time, side: :on } }
 
 pub spec fn Point.precedes(self, other: Point) -> Bool {
@@ -23,6 +26,7 @@ pub spec fn Point.precedes(self, other: Point) -> Bool {
 
 pub fn Point.is_before(self, other: Point) -> Bool {
   claim result == @precedes(other)
+  claim result == @value().precedes(other.value())
 
   order = @time.compare(other.time)
   order < 0 or (order == 0 and Int(@side) < Int(other.side))
@@ -30,6 +34,10 @@ pub fn Point.is_before(self, other: Point) -> Bool {
 
 // All the points from `first` to `last`, including both.
 pub data Span { first: Point, last: Point }
+
+pub spec fn Span.value(self) -> SpanValue {
+  SpanValue { first: @first.value(), last: @last.value() }
+}
 
 pub spec fn Span.length(self) -> Rational { @last.time.value().minus(@first.time.value()) }
 
@@ -54,6 +62,8 @@ pub fn Span.instant(time: Ratio) -> Span { between(time, :after, time, :after) }
 pub fn Span.is_empty(self) -> Bool { @last.is_before(@first) }
 
 pub fn Span.intersection(self, other: Span) -> Span {
+  claim result.value() == @value().intersection(other.value())
+
   Span {
     first: if @first.is_before(other.first) { other.first } else { @first },
     last: if other.last.is_before(@last) { other.last } else { @last },
@@ -63,10 +73,14 @@ pub fn Span.intersection(self, other: Span) -> Span {
 pub fn Span.meets(self, other: Span) -> Bool { not @intersection(other).is_empty() }
 
 pub fn Span.covers(self, other: Span) -> Bool {
+  claim result == @value().covers(other.value())
+
   not other.first.is_before(@first) and not @last.is_before(other.last)
 }
 
 pub fn Span.shifted(self, offset: Ratio) -> Span {
+  claim result.value() == @value().shifted(offset.value())
+
   between(@first.time.add(offset), @first.side, @last.time.add(offset), @last.side)
 }
 
@@ -103,6 +117,8 @@ pub fn Span.at_speed(self, speed: Ratio) -> Span {
 
 // Whether this has any of an event. Touching its edge isn't enough, unless the event is a marker.
 pub fn Span.catches(self, start: Ratio, end: Ratio) -> Bool {
+  claim result == @value().catches(start.value(), end.value())
+
   @meets(if start.compare(end) == 0 { Span.closed(start, end) } else { Span.open(start, end) })
 }
 
@@ -123,6 +139,7 @@ pub spec fn Span.touches(self, start: Ratio, end: Ratio) -> Bool {
 // A part's edges count, since it may have a marker on either.
 pub fn Span.parts_touched(self, boundaries: [Ratio]) -> Positions {
   require not boundaries.is_empty()
+  claim 0 <= result.start and 0 <= result.stop < boundaries.size
   claim if is_rising(boundaries) {
     every i in 0..boundaries.size - 1 {
       result.has(i) == @touches(boundaries[i], boundaries[i + 1])
@@ -186,6 +203,18 @@ pub fn Span.passes_touched(self, period: Ratio, count: Int) -> Positions {
     }
   }
 
+  claim if @first.time.top() >= 0 and @last.time.top() >= 0 {
+    0 <= result.start and 0 <= result.stop
+  }
+
+  claim if @last.time.value().is_at_most(period.value().times(integer(count))) {
+    result.stop <= count
+  } by {
+    pass_edges_by_value(@last, period, count)
+  }
+
+  claim if period.top() == 0 { result == Positions { start: 0, stop: count } }
+
   if period.sign() == 0 { return Positions { start: 0, stop: count } }
   (first, is_first_on_edge) = divide(@first.time, period)
   (last, is_last_on_edge) = divide(@last.time, period)
@@ -246,4 +275,33 @@ proof fn mirroring_keeps_the_length(span: Span, length: Rational) {
   rational.plus_associates(length.minus(last), last, first.negated())
   rational.plus_commutes(length.minus(last), last.minus(first))
   rational.minus_undoes_plus(last.minus(first), length.minus(last))
+}
+
+pub proof fn touching_is_by_value(span: Span, start: Ratio, end: Ratio) {
+  about span.touches(start, end)
+  claim span.touches(start, end) == span.value().touches(start.value(), end.value())
+}
+
+pub proof fn pass_edges_by_value(point: Point, period: Ratio, pass: Int) {
+  spec edge = PointValue.on(period.value().times(integer(pass)))
+
+  about point.versus_pass(period, pass)
+  claim (point.versus_pass(period, pass) < 0) == point.value().precedes(edge)
+  claim (point.versus_pass(period, pass) > 0) == edge.precedes(point.value())
+  claim edge.time.is_below(point.time.value())
+    == (point.time.top() * period.bottom() > pass * (period.top() * point.time.bottom()))
+
+  rational.multiplying_fractions(period.top(), period.bottom(), pass, 1)
+  rational.comparing_fractions(
+    point.time.top(),
+    point.time.bottom(),
+    period.top() * pass,
+    period.bottom(),
+  )
+  rational.comparing_fractions(
+    period.top() * pass,
+    period.bottom(),
+    point.time.top(),
+    point.time.bottom(),
+  )
 }

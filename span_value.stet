@@ -1,0 +1,161 @@
+// Points and spans whose times are Rationals, and their laws. This file is only here for claims.
+
+import ./rational { Rational }
+import ./span { Side }
+
+pub spec data PointValue { time: Rational, side: Side }
+pub spec data SpanValue { first: PointValue, last: PointValue }
+
+pub spec fn PointValue.on(time: Rational) -> PointValue { PointValue { time, side: :on } }
+
+pub spec fn PointValue.precedes(self, other: PointValue) -> Bool {
+  opaque
+
+  @time.is_below(other.time) or (@time == other.time and Int(@side) < Int(other.side))
+}
+
+pub spec fn PointValue.shifted(self, offset: Rational) -> PointValue {
+  PointValue { time: @time.plus(offset), side: @side }
+}
+
+pub spec fn SpanValue.closed(from: Rational, to: Rational) -> SpanValue {
+  SpanValue { first: PointValue.on(from), last: PointValue.on(to) }
+}
+
+// The time that an event takes up. It includes its edges only if it's a marker.
+pub spec fn SpanValue.of_event(start: Rational, end: Rational) -> SpanValue {
+  if start == end { return SpanValue.closed(start, end) }
+  SpanValue {
+    first: PointValue { time: start, side: :after },
+    last: PointValue { time: end, side: :before },
+  }
+}
+
+pub spec fn SpanValue.is_empty(self) -> Bool { @last.precedes(@first) }
+
+pub spec fn SpanValue.intersection(self, other: SpanValue) -> SpanValue {
+  opaque
+
+  SpanValue {
+    first: if @first.precedes(other.first) { other.first } else { @first },
+    last: if other.last.precedes(@last) { other.last } else { @last },
+  }
+}
+
+pub spec fn SpanValue.meets(self, other: SpanValue) -> Bool { not @intersection(other).is_empty() }
+
+pub spec fn SpanValue.covers(self, other: SpanValue) -> Bool {
+  not other.first.precedes(@first) and not @last.precedes(other.last)
+}
+
+pub spec fn SpanValue.shifted(self, offset: Rational) -> SpanValue {
+  SpanValue { first: @first.shifted(offset), last: @last.shifted(offset) }
+}
+
+pub spec fn SpanValue.catches(self, start: Rational, end: Rational) -> Bool {
+  @meets(SpanValue.of_event(start, end))
+}
+
+pub spec fn SpanValue.touches(self, start: Rational, end: Rational) -> Bool {
+  not PointValue.on(end).precedes(@first) and not @last.precedes(PointValue.on(start))
+}
+
+pub proof fn order_is_total(a: PointValue, b: PointValue) {
+  about a.precedes(b)
+  claim not (a.precedes(b) and b.precedes(a))
+  claim a.precedes(b) or b.precedes(a) or a == b
+}
+
+pub proof fn order_is_transitive(a: PointValue, b: PointValue, c: PointValue) {
+  claim if a.precedes(c) { a.precedes(b) or b.precedes(c) }
+
+  rational.order_is_transitive(a.time, b.time, c.time)
+}
+
+pub proof fn shifting_keeps_order(a: PointValue, b: PointValue, offset: Rational) {
+  claim a.shifted(offset).precedes(b.shifted(offset)) == a.precedes(b)
+
+  rational.plus_keeps_order(a.time, b.time, offset)
+  rational.plus_keeps_order(b.time, a.time, offset)
+}
+
+pub proof fn intersection_is_covered(a: SpanValue, b: SpanValue) {
+  about a.intersection(b)
+  claim a.covers(a.intersection(b)) and b.covers(a.intersection(b))
+}
+
+pub proof fn intersection_is_greatest(a: SpanValue, b: SpanValue, inner: SpanValue) {
+  require a.covers(inner), b.covers(inner)
+  claim a.intersection(b).covers(inner)
+}
+
+pub proof fn covering_is_transitive(a: SpanValue, b: SpanValue, c: SpanValue) {
+  require a.covers(b), b.covers(c)
+  claim a.covers(c)
+
+  order_is_transitive(c.first, b.first, a.first)
+  order_is_transitive(a.last, b.last, c.last)
+}
+
+pub proof fn cover_is_not_empty(outer: SpanValue, inner: SpanValue) {
+  require outer.covers(inner), not inner.is_empty()
+  claim not outer.is_empty()
+
+  order_is_transitive(outer.last, inner.last, outer.first)
+  order_is_transitive(inner.last, inner.first, outer.first)
+}
+
+pub proof fn meeting_goes_both_ways(a: SpanValue, b: SpanValue) { claim a.meets(b) == b.meets(a) }
+
+// Wider spans have a wider intersection.
+pub proof fn intersection_grows(
+  a: SpanValue,
+  b: SpanValue,
+  small_a: SpanValue,
+  small_b: SpanValue,
+) {
+  require a.covers(small_a), b.covers(small_b)
+  claim a.intersection(b).covers(small_a.intersection(small_b))
+  claim if small_a.meets(small_b) { a.meets(b) }
+
+  small = small_a.intersection(small_b)
+  covering_is_transitive(a, small_a, small)
+  covering_is_transitive(b, small_b, small)
+  intersection_is_greatest(a, b, small)
+  if not small.is_empty() { cover_is_not_empty(a.intersection(b), small) }
+}
+
+pub proof fn shifting_keeps_spans_alike(a: SpanValue, b: SpanValue, offset: Rational) {
+  claim a.shifted(offset).covers(b.shifted(offset)) == a.covers(b)
+  claim a.shifted(offset).intersection(b.shifted(offset)) == a.intersection(b).shifted(offset)
+  claim a.shifted(offset).is_empty() == a.is_empty()
+
+  shifting_keeps_order(b.first, a.first, offset)
+  shifting_keeps_order(a.first, b.first, offset)
+  shifting_keeps_order(a.last, b.last, offset)
+  shifting_keeps_order(b.last, a.last, offset)
+  shifting_keeps_order(a.last, a.first, offset)
+}
+
+pub proof fn shifts_add_up(span: SpanValue, a: Rational, b: Rational) {
+  claim span.shifted(a).shifted(b) == span.shifted(a.plus(b))
+
+  rational.plus_associates(span.first.time, a, b)
+  rational.plus_associates(span.last.time, a, b)
+}
+
+pub proof fn shifting_back(span: SpanValue, offset: Rational) {
+  claim span.shifted(offset).shifted(offset.negated()) == span
+
+  rational.minus_undoes_plus(span.first.time, offset)
+  rational.minus_undoes_plus(span.last.time, offset)
+}
+
+// Two spans touch if they have some point in common.
+pub proof fn sharing_is_touching(span: SpanValue, from: Rational, to: Rational, common: SpanValue) {
+  require span.covers(common), SpanValue.closed(from, to).covers(common), not common.is_empty()
+  claim span.touches(from, to)
+
+  cover_is_not_empty(SpanValue { first: span.first, last: PointValue.on(to) }, common)
+  cover_is_not_empty(SpanValue { first: PointValue.on(from), last: span.last }, common)
+}
