@@ -1,6 +1,7 @@
 // What a timeline answers with.
 
 import ./ratio { Ratio }
+import ./rational { Rational }
 
 // One playing of a leaf. It's active from `start` until just before `end`.
 pub data Event<T: Owned + Copy> {
@@ -18,6 +19,29 @@ pub data Event<T: Owned + Copy> {
 
   // There's one for each repeat around the leaf, from the outermost inward.
   passes: List<Pass>,
+}
+
+// An event as claims see it, with numbers in place of Ratios.
+internal spec data EventValue<T: Owned + Copy> {
+  payload: T,
+  start: Rational,
+  end: Rational,
+  local_start: Rational,
+  local_end: Rational,
+  duration: Rational,
+  passes: List<Pass>,
+}
+
+internal spec fn Event.value(self) -> EventValue<T> {
+  EventValue {
+    payload: @payload,
+    start: @start.value(),
+    end: @end.value(),
+    local_start: @local_start.value(),
+    local_end: @local_end.value(),
+    duration: @duration.value(),
+    passes: @passes,
+  }
 }
 
 // One time through a repeat of `count` passes. The first has index 0.

@@ -7,6 +7,7 @@ part proofs/layout
 import ./ratio { Ratio }
 import ./rational { Rational, integer, total }
 import ./span { Span }
+import ./span_value { SpanValue }
 import ./timelines { Part, lengths_of, weights_of }
 
 // Nodes refer to each other by their positions in one list, which starts with the root.
@@ -78,14 +79,35 @@ pub spec fn Leaf.speed(self) -> Rational {
   if @rate.top() < 0 { @rate.value().negated() } else { @rate.value() }
 }
 
+pub spec fn Leaf.local_time_at(self, elapsed: Rational) -> Rational {
+  opaque
+
+  moved = elapsed.times(@rate.value())
+  if @rate.top() < 0 { @duration.value().plus(moved) } else { moved }
+}
+
 // Returns what the leaf's own clock shows, `elapsed` after its node starts.
 pub fn Leaf.local_time(self, elapsed: Ratio) -> Ratio {
+  claim result.value() == @local_time_at(elapsed.value())
+
   moved = elapsed.mul(@rate)
   if @rate.sign() < 0 { @duration.add(moved) } else { moved }
 }
 
+pub spec fn Node.extent_at(self, start: Rational) -> SpanValue {
+  opaque
+
+  if @kind is :trim(kept) {
+    return kept.value().shifted(start.minus(kept.first.time.value()))
+  }
+
+  SpanValue.closed(start, start.plus(@length.value()))
+}
+
 // Returns where this node's events can be, if it starts at `start`.
 pub fn Node.extent(self, start: Ratio) -> Span {
+  claim result.value() == @extent_at(start.value())
+
   if @kind is :trim(kept) { return kept.shifted(start.sub(kept.first.time)) }
   Span.closed(start, start.add(@length))
 }
@@ -94,8 +116,40 @@ pub fn Node.child(self, position: Int) -> Int? {
   if 0 <= position < @child_count { @first_child + position } else { none }
 }
 
+// A node's *turns* are the playings of its children, in order of play.
+pub spec fn Node.turn_count(self) -> Int {
+  match @kind {
+    :leaf(_) | :gap => 0
+    :sequence(_) | :parallel | :trim(_) => @child_count
+    :repeat(count) => count
+  }
+}
+
+pub spec fn Node.child_of_turn(self, turn: Int) -> Int {
+  match @kind {
+    :sequence(_) if @is_backward => @first_child + @child_count - 1 - turn
+    :sequence(_) | :parallel => @first_child + turn
+    else => @first_child
+  }
+}
+
+pub spec fn Node.offset_of_turn(self, child: Node<T>, turn: Int) -> Rational {
+  match @kind {
+    :sequence(times) if 0 <= turn < times.size => times[turn].value()
+    :parallel if @is_backward => @length.value().minus(child.length.value())
+    :repeat(_) => child.length.value().times(integer(turn))
+    :trim(kept) => kept.first.time.value().negated()
+    else => integer(0)
+  }
+}
+
 // Returns which child plays in a node's `turn`th turn, and how long after the node it starts.
 pub fn place_of_turn<T: Owned + Copy>(nodes: [Node<T>], id: Int, turn: Int) -> (Int, Ratio) {
+  claim 0 <= id < nodes.size and result.0 == nodes[id].child_of_turn(turn)
+  claim if 0 <= result.0 < nodes.size {
+    result.1.value() == nodes[id].offset_of_turn(nodes[result.0], turn)
+  }
+
   node = nodes[id]
   match node.kind {
     :leaf(_) | :gap => panic("a node without children has no turns")

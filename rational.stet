@@ -408,3 +408,13 @@ pub proof fn times_distributes_over_minus(a: Rational, b: Rational, c: Rational)
   times_distributes(a.minus(b), b, c)
   minus_undoes_plus(a.minus(b).times(c), b.times(c))
 }
+
+pub proof fn one_more_time(a: Rational, count: Int) {
+  claim a.times(integer(count)).plus(a) == a.times(integer(count + 1))
+
+  adding_fractions(count, 1, 1, 1)
+  times_distributes(integer(count), integer(1), a)
+  times_commutes(a, integer(count))
+  times_commutes(a, integer(1))
+  times_commutes(a, integer(count + 1))
+}

@@ -41,9 +41,12 @@ pub spec fn Span.value(self) -> SpanValue {
 
 pub spec fn Span.length(self) -> Rational { @last.time.value().minus(@first.time.value()) }
 
-// Whether this is within the time from 0 to `length`.
+// Whether this is within the time from 0 to `length`, and doesn't reach past its own two times.
 pub spec fn Span.lies_within(self, length: Rational) -> Bool {
-  @first.time.top() >= 0 and @last.time.value().is_at_most(length)
+  @first.time.top() >= 0
+    and @last.time.value().is_at_most(length)
+    and @first.side is not :before
+    and @last.side is not :after
 }
 
 fn between(from: Ratio, from_side: Side, to: Ratio, to_side: Side) -> Span {

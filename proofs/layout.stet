@@ -2,6 +2,94 @@
 
 part of layout
 
+pub proof fn node_fits<T: Owned + Copy>(nodes: [Node<T>], id: Int) {
+  spec node = nodes[id]
+
+  require is_laid_out(nodes), 0 <= id < nodes.size
+
+  claim id < node.first_child and node.child_count >= 0
+  claim node.first_child + node.child_count <= nodes.size and node.length.top() >= 0
+  claim if node.kind is :leaf(leaf) { (leaf.duration.top() <= 0) == (node.length.top() == 0) }
+  claim if node.kind is :sequence(times) {
+    times.size == node.child_count + 1 and span.is_rising(times)
+  }
+
+  claim if node.kind is :repeat(count) {
+    node.child_count == 1
+      and count >= 0
+      and nodes[node.first_child].length.value().times(integer(count)) == node.length.value()
+  }
+
+  claim if node.kind is :trim(kept) {
+    node.child_count == 1
+      and kept.length() == node.length.value()
+      and kept.lies_within(nodes[node.first_child].length.value())
+  }
+
+  lengths = nodes.map(each => each.length.value())
+  prove node.fits(id, lengths)
+  unfold node.fits(id, lengths)
+  unfold node.kind.fills(
+    node.length.value(),
+    node.is_backward,
+    lengths[node.first_child..node.first_child + node.child_count],
+  )
+}
+
+// Each turn is a later node's, and in a sequence or a repeat it ends just as the next one starts.
+pub proof fn turns_fit<T: Owned + Copy>(nodes: [Node<T>], id: Int, turn: Int) {
+  spec node = nodes[id]
+  spec child = nodes[node.child_of_turn(turn)]
+
+  require is_laid_out(nodes), 0 <= id < nodes.size, 0 <= turn < node.turn_count()
+
+  claim id < node.child_of_turn(turn) < nodes.size
+  claim if node.kind is :sequence(_) | :repeat(_) {
+    node.offset_of_turn(child, turn).plus(child.length.value())
+      == node.offset_of_turn(child, turn + 1)
+  }
+
+  node_fits(nodes, id)
+  lengths = nodes.map(each => each.length.value())
+  prove node.fits(id, lengths)
+  unfold node.fits(id, lengths)
+  unfold node.kind.fills(
+    node.length.value(),
+    node.is_backward,
+    lengths[node.first_child..node.first_child + node.child_count],
+  )
+  rational.one_more_time(child.length.value(), turn)
+}
+
+pub proof fn extent_is_within<T: Owned + Copy>(nodes: [Node<T>], id: Int, start: Rational) {
+  require is_laid_out(nodes), 0 <= id < nodes.size
+  claim SpanValue.closed(start, start.plus(nodes[id].length.value()))
+    .covers(nodes[id].extent_at(start))
+
+  node_fits(nodes, id)
+  unfold nodes[id].extent_at(start)
+  if nodes[id].kind is :trim(kept) {
+    (first, last) = (kept.first.time.value(), kept.last.time.value())
+    rational.plus_commutes(first, start.minus(first))
+    rational.minus_undoes_plus(start, first)
+    rational.plus_commutes(last, start.minus(first))
+    rational.terms_swap(start, first.negated(), last)
+    rational.plus_associates(start, last, first.negated())
+  }
+}
+
+pub proof fn extent_moves<T: Owned + Copy>(node: Node<T>, start: Rational, delay: Rational) {
+  claim node.extent_at(start.plus(delay)) == node.extent_at(start).shifted(delay)
+
+  unfold node.extent_at(start)
+  unfold node.extent_at(start.plus(delay))
+  rational.terms_swap(start, node.length.value(), delay)
+  if node.kind is :trim(kept) {
+    rational.terms_swap(start, delay, kept.first.time.value().negated())
+    span_value.shifts_add_up(kept.value(), start.minus(kept.first.time.value()), delay)
+  }
+}
+
 proof fn still_fits<T: Owned + Copy>(
   node: Node<T>,
   id: Int,

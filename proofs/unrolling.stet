@@ -1,0 +1,308 @@
+// Which turns a search may skip, and how one window's events relate to another's.
+
+part of unrolling
+
+// A window has just those events of the full list that it catches.
+pub proof fn a_window_filters<T: Owned + Copy>(
+  nodes: [Node<T>],
+  window: SpanValue,
+  wide: SpanValue,
+  playing: Playing,
+  turn: Int,
+) {
+  require is_laid_out(nodes), playing.is_in(nodes), turn >= 0, wide.covers(playing.visible)
+  decreases (nodes.size - playing.id, max(nodes[playing.id].turn_count() - turn, 0))
+  claim identical(
+    caught(nodes, window, playing, turn),
+    caught(nodes, wide, playing, turn).filter(event => window.catches(event.start, event.end)),
+  )
+
+  unfold caught(nodes, window, playing, turn)
+  unfold caught(nodes, wide, playing, turn)
+  if nodes[playing.id].kind is :leaf(leaf) {
+    if is_played(leaf, playing.visible) { event_is_visible(nodes, wide, playing, leaf) }
+  } else {
+    if turn < nodes[playing.id].turn_count() {
+      inner = playing.inner(nodes, turn)
+      span_value.covering_is_transitive(wide, playing.visible, inner.visible)
+      a_window_filters(nodes, window, wide, inner, 0)
+      a_window_filters(nodes, window, wide, playing, turn + 1)
+    }
+  }
+}
+
+// A window that covers a leaf's visible time catches its event, and one that misses it doesn't.
+proof fn event_is_visible<T: Owned + Copy>(
+  nodes: [Node<T>],
+  window: SpanValue,
+  playing: Playing,
+  leaf: Leaf<T>,
+) {
+  spec (start, end) = (playing.visible.first.time, playing.visible.last.time)
+
+  require is_laid_out(nodes), playing.is_in(nodes), is_played(leaf, playing.visible)
+  require nodes[playing.id].kind is :leaf(own) and identical(own, leaf)
+
+  claim if window.covers(playing.visible) { window.catches(start, end) }
+  claim if window.catches(start, end) { playing.visible.meets(window) }
+
+  (taken, length) = (SpanValue.of_event(start, end), nodes[playing.id].length.value())
+  layout.node_fits(nodes, playing.id)
+  if start == end {
+    prove length.top == 0
+    rational.zero_is_neutral(playing.start, length)
+  }
+
+  prove playing.visible.covers(taken) and not taken.is_empty()
+  span_value.intersection_grows(window, playing.visible, window, taken)
+  span_value.meeting_goes_both_ways(window, playing.visible)
+  if window.covers(playing.visible) {
+    span_value.covering_is_transitive(window, playing.visible, taken)
+  }
+}
+
+// There's nothing to find in a node that the window misses.
+pub proof fn missed_is_silent<T: Owned + Copy>(
+  nodes: [Node<T>],
+  window: SpanValue,
+  playing: Playing,
+  turn: Int,
+) {
+  require is_laid_out(nodes), playing.is_in(nodes), turn >= 0, not playing.visible.meets(window)
+  decreases (nodes.size - playing.id, max(nodes[playing.id].turn_count() - turn, 0))
+  claim caught(nodes, window, playing, turn).size == 0
+
+  unfold caught(nodes, window, playing, turn)
+  if nodes[playing.id].kind is :leaf(leaf) {
+    if is_played(leaf, playing.visible) { event_is_visible(nodes, window, playing, leaf) }
+  } else {
+    if turn < nodes[playing.id].turn_count() {
+      inner = playing.inner(nodes, turn)
+      span_value.intersection_grows(playing.visible, window, inner.visible, window)
+      missed_is_silent(nodes, window, inner, 0)
+      missed_is_silent(nodes, window, playing, turn + 1)
+    }
+  }
+}
+
+// Whether the part of the window that's visible touches a turn.
+pub spec fn Playing.wants<T: Owned + Copy>(
+  self,
+  nodes: [Node<T>],
+  window: SpanValue,
+  turn: Int,
+) -> Bool {
+  opaque
+
+  require is_laid_out(nodes), 0 <= @id < nodes.size, 0 <= turn < nodes[@id].turn_count()
+
+  layout.turns_fit(nodes, @id, turn)
+  child = nodes[nodes[@id].child_of_turn(turn)]
+  offset = nodes[@id].offset_of_turn(child, turn)
+  @visible.intersection(window)
+    .shifted(@start.negated())
+    .touches(offset, offset.plus(child.length.value()))
+}
+
+// A playing's visible time, counting from `origin`, is between its start and its end.
+pub proof fn stays_in_its_time<T: Owned + Copy>(
+  nodes: [Node<T>],
+  playing: Playing,
+  seen: SpanValue,
+  origin: Rational,
+) {
+  spec from = playing.start.minus(origin)
+
+  require is_laid_out(nodes), playing.is_in(nodes), playing.visible.covers(seen)
+
+  claim SpanValue.closed(from, from.plus(nodes[playing.id].length.value()))
+    .covers(seen.shifted(origin.negated()))
+
+  node = nodes[playing.id]
+  own = SpanValue.closed(playing.start, playing.start.plus(node.length.value()))
+  layout.extent_is_within(nodes, playing.id, playing.start)
+  span_value.covering_is_transitive(own, node.extent_at(playing.start), playing.visible)
+  span_value.covering_is_transitive(own, playing.visible, seen)
+  span_value.shifting_keeps_spans_alike(own, seen, origin.negated())
+  rational.terms_swap(playing.start, node.length.value(), origin.negated())
+}
+
+// There's nothing to find in turns that aren't wanted.
+pub proof fn unwanted_turns_are_silent<T: Owned + Copy>(
+  nodes: [Node<T>],
+  window: SpanValue,
+  playing: Playing,
+  from: Int,
+  to: Int,
+) {
+  require is_laid_out(nodes), playing.is_in(nodes), 0 <= from <= to
+  require every turn in from..min(to, nodes[playing.id].turn_count()) {
+    not playing.wants(nodes, window, turn)
+  }
+
+  decreases to - from
+  claim identical(caught(nodes, window, playing, from), caught(nodes, window, playing, to))
+
+  if from < to {
+    unwanted_turns_are_silent(nodes, window, playing, from + 1, to)
+    unfold caught(nodes, window, playing, from)
+    unfold caught(nodes, window, playing, from + 1)
+    if from < nodes[playing.id].turn_count() {
+      unwanted_turn_is_missed(nodes, window, playing, from)
+      missed_is_silent(nodes, window, playing.inner(nodes, from), 0)
+    }
+  }
+}
+
+proof fn unwanted_turn_is_missed<T: Owned + Copy>(
+  nodes: [Node<T>],
+  window: SpanValue,
+  playing: Playing,
+  turn: Int,
+) {
+  require is_laid_out(nodes), playing.is_in(nodes), 0 <= turn < nodes[playing.id].turn_count()
+  claim if playing.inner(nodes, turn).visible.meets(window) { playing.wants(nodes, window, turn) }
+
+  layout.turns_fit(nodes, playing.id, turn)
+  inner = playing.inner(nodes, turn)
+  unfold playing.inner(nodes, turn)
+  unfold playing.wants(nodes, window, turn)
+  offset = nodes[playing.id].offset_of_turn(nodes[inner.id], turn)
+  (wanted, common, back) = (
+    playing.visible.intersection(window),
+    inner.visible.intersection(window),
+    playing.start.negated(),
+  )
+  span_value.intersection_grows(playing.visible, window, inner.visible, window)
+  span_value.shifting_keeps_spans_alike(wanted, common, back)
+  span_value.shifting_keeps_spans_alike(common, common, back)
+  stays_in_its_time(nodes, inner, common, playing.start)
+  rational.plus_commutes(playing.start, offset)
+  rational.minus_undoes_plus(offset, playing.start)
+  if not common.is_empty() {
+    span_value.sharing_is_touching(
+      wanted.shifted(back),
+      offset,
+      offset.plus(nodes[inner.id].length.value()),
+      common.shifted(back),
+    )
+  }
+}
+
+// If a playing is all within the window and has no events, then nor has another playing of the same
+// node, `delay` later, of which no more is visible.
+proof fn silence_repeats<T: Owned + Copy>(
+  nodes: [Node<T>],
+  window: SpanValue,
+  seen: Playing,
+  other: Playing,
+  delay: Rational,
+  turn: Int,
+) {
+  require is_laid_out(nodes), seen.is_in(nodes), turn >= 0, window.covers(seen.visible)
+  require other.id == seen.id, other.start == seen.start.plus(delay)
+  require seen.visible.shifted(delay).covers(other.visible)
+  require caught(nodes, window, seen, turn).size == 0
+  decreases (nodes.size - seen.id, max(nodes[seen.id].turn_count() - turn, 0))
+  claim caught(nodes, window, other, turn).size == 0
+
+  unfold caught(nodes, window, seen, turn)
+  unfold caught(nodes, window, other, turn)
+  if nodes[seen.id].kind is :leaf(leaf) {
+    if is_played(leaf, other.visible) {
+      span_value.cover_is_not_empty(seen.visible.shifted(delay), other.visible)
+      span_value.shifting_keeps_spans_alike(seen.visible, seen.visible, delay)
+      prove is_played(leaf, seen.visible)
+      event_is_visible(nodes, window, seen, leaf)
+    }
+  } else {
+    if turn < nodes[seen.id].turn_count() {
+      inner = seen.inner(nodes, turn)
+      inner_is_delayed(nodes, seen, other, delay, turn)
+      span_value.covering_is_transitive(window, seen.visible, inner.visible)
+      silence_repeats(nodes, window, inner, other.inner(nodes, turn), delay, 0)
+      silence_repeats(nodes, window, seen, other, delay, turn + 1)
+    }
+  }
+}
+
+proof fn inner_is_delayed<T: Owned + Copy>(
+  nodes: [Node<T>],
+  seen: Playing,
+  other: Playing,
+  delay: Rational,
+  turn: Int,
+) {
+  spec (inner, other_inner) = (seen.inner(nodes, turn), other.inner(nodes, turn))
+
+  require is_laid_out(nodes), seen.is_in(nodes), 0 <= turn < nodes[seen.id].turn_count()
+  require other.id == seen.id, other.start == seen.start.plus(delay)
+  require seen.visible.shifted(delay).covers(other.visible)
+
+  claim other_inner.id == inner.id and other_inner.start == inner.start.plus(delay)
+  claim inner.visible.shifted(delay).covers(other_inner.visible)
+
+  layout.turns_fit(nodes, seen.id, turn)
+  unfold seen.inner(nodes, turn)
+  unfold other.inner(nodes, turn)
+  child = nodes[inner.id]
+  extent = child.extent_at(inner.start)
+  rational.terms_swap(seen.start, nodes[seen.id].offset_of_turn(child, turn), delay)
+  layout.extent_moves(child, inner.start, delay)
+  span_value.shifting_keeps_spans_alike(seen.visible, extent, delay)
+  span_value.intersection_grows(
+    seen.visible.shifted(delay),
+    extent.shifted(delay),
+    other.visible,
+    extent.shifted(delay),
+  )
+}
+
+// Whether a turn is neither trimmed nor cut by the window.
+pub spec fn Playing.shows_all_of<T: Owned + Copy>(
+  self,
+  nodes: [Node<T>],
+  window: SpanValue,
+  turn: Int,
+) -> Bool {
+  require is_laid_out(nodes), 0 <= @id < nodes.size, 0 <= turn < nodes[@id].turn_count()
+
+  inner = @inner(nodes, turn)
+  time = SpanValue.closed(inner.start, inner.start.plus(nodes[inner.id].length.value()))
+  @visible.covers(time) and window.covers(time)
+}
+
+// If a whole pass of a repeat has no events, then nor have any of its passes.
+pub proof fn one_silent_pass_speaks_for_all<T: Owned + Copy>(
+  nodes: [Node<T>],
+  window: SpanValue,
+  repeat: Playing,
+  silent: Int,
+  turn: Int,
+) {
+  require is_laid_out(nodes), repeat.is_in(nodes), nodes[repeat.id].kind is :repeat(_)
+  require 0 <= silent < nodes[repeat.id].turn_count(), turn >= 0
+  require repeat.shows_all_of(nodes, window, silent)
+  require caught(nodes, window, repeat.inner(nodes, silent), 0).size == 0
+  decreases max(nodes[repeat.id].turn_count() - turn, 0)
+  claim caught(nodes, window, repeat, turn).size == 0
+
+  unfold caught(nodes, window, repeat, turn)
+  if turn < nodes[repeat.id].turn_count() {
+    one_silent_pass_speaks_for_all(nodes, window, repeat, silent, turn + 1)
+    (seen, other) = (repeat.inner(nodes, silent), repeat.inner(nodes, turn))
+    unfold repeat.inner(nodes, silent)
+    unfold repeat.inner(nodes, turn)
+    child = nodes[seen.id]
+    (extent, delay) = (child.extent_at(seen.start), other.start.minus(seen.start))
+    time = SpanValue.closed(seen.start, seen.start.plus(child.length.value()))
+    layout.extent_is_within(nodes, seen.id, seen.start)
+    span_value.covering_is_transitive(repeat.visible, time, extent)
+    span_value.covering_is_transitive(window, time, extent)
+    prove seen.visible == extent
+    rational.plus_commutes(seen.start, delay)
+    rational.minus_undoes_plus(other.start, seen.start)
+    layout.extent_moves(child, seen.start, delay)
+    silence_repeats(nodes, window, seen, other, delay, 0)
+  }
+}
