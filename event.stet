@@ -44,17 +44,38 @@ internal spec fn Event.value(self) -> EventValue<T> {
   }
 }
 
+// The leaf's own clock moves evenly from `local_start` to `local_end`.
+internal spec fn EventValue.local_time_at(self, time: Rational) -> Rational {
+  rate = @local_end.minus(@local_start).over(@end.minus(@start))
+  @local_start.plus(time.minus(@start).times(rate))
+}
+
+internal spec fn values<T: Owned + Copy>(events: [Event<T>]) -> [EventValue<T>] {
+  events.map(event => event.value())
+}
+
 // One time through a repeat of `count` passes. The first has index 0.
 pub data Pass { index: Int, count: Int }
 
 // A leaf that's playing at some instant, and what its own clock shows then.
 pub data Active<T: Owned + Copy> { event: Event<T>, local_time: Ratio }
 
+internal spec fn events_of<T: Owned + Copy>(active: [Active<T>]) -> [Event<T>] {
+  active.map(one => one.event)
+}
+
 // Returns the local time as a share of the leaf's duration, from 0 to 1.
-pub fn Active.progress(self) -> Ratio { @local_time.div(@event.duration) }
+pub fn Active.progress(self) -> Ratio {
+  claim result.value() == @local_time.value().over(@event.duration.value())
+
+  @local_time.div(@event.duration)
+}
 
 internal fn Event.active_at(take self, time: Ratio) -> Active<T> {
   require @start.compare(time) <= 0, time.compare(@end) < 0
+  proved require not time.is_below(@start), time.is_below(@end)
+  claim identical(result.event, self)
+  claim result.local_time.value() == @value().local_time_at(time.value())
 
   rate = @local_end.sub(@local_start).div(@end.sub(@start))
   local_time = @local_start.add(time.sub(@start).mul(rate))

@@ -1,8 +1,11 @@
 // Laws about several calls. This file is only here for its proofs.
 
+import ./event { EventValue, events_of, values }
 import ./ratio { Ratio, order_is_transitive }
+import ./rational { Rational }
 import ./span { Span, is_rising }
-import ./timelines { Part }
+import ./span_value { SpanValue }
+import ./timelines { Part, Timeline }
 
 spec fn is_from_until(time: Ratio, start: Ratio, end: Ratio) -> Bool {
   not time.is_below(start) and time.is_below(end)
@@ -11,6 +14,75 @@ spec fn is_from_until(time: Ratio, start: Ratio, end: Ratio) -> Bool {
 pub proof fn reversing_twice_changes_nothing(part: Part<Int>) {
   claim identical(part.reversed().reversed(), part)
   claim part.reversed().reversed().resolve().events() == part.resolve().events()
+}
+
+// An event is active from its start until just before its end.
+spec fn is_active(event: EventValue<Int>, time: Rational) -> Bool {
+  event.start.is_at_most(time) and time.is_below(event.end)
+}
+
+// A window has the events that share some time with it, and the markers that are in it.
+spec fn is_in_window(event: EventValue<Int>, from: Rational, to: Rational) -> Bool {
+  if event.start == event.end {
+    return from.is_at_most(event.start) and event.start.is_below(to)
+  }
+
+  event.start.is_below(event.end)
+    and from.is_below(to)
+    and event.start.is_below(to)
+    and from.is_below(event.end)
+}
+
+pub proof fn an_instant_agrees_with_the_full_list(timeline: Timeline<Int>, time: Ratio) {
+  claim if timeline.events() returns all and timeline.at(time) returns active {
+    is_permutation(
+      values(events_of(active)),
+      values(all).filter(event => is_active(event, time.value())),
+    )
+  }
+
+  window = SpanValue.instant(time.value())
+  unrolled = timeline.unrolled(timeline.all_time())
+  timelines.a_window_filters(timeline, window)
+  filter_same(
+    unrolled,
+    event => window.catches(event.start, event.end),
+    event => is_active(event, time.value()),
+  )
+  if timeline.events() returns all {
+    permutation_filter(values(all), unrolled, event => is_active(event, time.value()))
+  }
+}
+
+pub proof fn a_window_agrees_with_the_full_list(timeline: Timeline<Int>, from: Ratio, to: Ratio) {
+  claim if timeline.events() returns all and timeline.events_in(from, to) returns within {
+    is_permutation(
+      values(within),
+      values(all).filter(event => is_in_window(event, from.value(), to.value())),
+    )
+  }
+
+  window = SpanValue.half_open(from.value(), to.value())
+  unrolled = timeline.unrolled(timeline.all_time())
+  prove every event in unrolled {
+    window.catches(event.start, event.end) == is_in_window(event, from.value(), to.value())
+  } by {
+    span_value.what_a_window_catches(from.value(), to.value(), event.start, event.end)
+  }
+
+  timelines.a_window_filters(timeline, window)
+  filter_same(
+    unrolled,
+    event => window.catches(event.start, event.end),
+    event => is_in_window(event, from.value(), to.value()),
+  )
+  if timeline.events() returns all {
+    permutation_filter(
+      values(all),
+      unrolled,
+      event => is_in_window(event, from.value(), to.value()),
+    )
+  }
 }
 
 pub proof fn an_event_owns_its_start_but_not_its_end(start: Ratio, end: Ratio, time: Ratio) {

@@ -418,3 +418,10 @@ pub proof fn one_more_time(a: Rational, count: Int) {
   times_commutes(a, integer(1))
   times_commutes(a, integer(count + 1))
 }
+
+pub proof fn minus_itself(a: Rational) {
+  claim a.minus(a).top == 0
+
+  is_a_fraction(a)
+  adding_fractions(a.top, a.bottom, -a.top, a.bottom)
+}

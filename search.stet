@@ -1,9 +1,14 @@
 // Finds the events in a span of time, by going down only into the nodes that the span touches.
 
-import ./event { Event, Pass }
-import ./layout { Leaf, Node }
+part proofs/search
+
+import ./event { Event, EventValue, Pass, values }
+import ./layout { Leaf, Node, is_laid_out }
 import ./ratio { Ratio }
+import ./rational
 import ./span { Positions, Span }
+import ./span_value { SpanValue }
+import ./unrolling { Playing, all_caught, caught, leaf_events }
 
 // One playing of a node.
 type Visit {
@@ -35,22 +40,57 @@ type Search<T: Owned + Copy> {
 
 // Returns the events that `window` catches, in order of their starts.
 pub fn events_in<T: Owned + Copy>(nodes: [Node<T>], window: Span) -> List<Event<T>> {
+  proved require is_laid_out(nodes), nodes.size > 0
+  claim is_permutation(values(result), all_caught(nodes, window.value()))
+
   var search = Search { nodes, window }
   search.enter(layout.root, Ratio(0), Span.closed(Ratio(0), nodes[layout.root].length))
-  while search.stack.pop() is some(frame) { search.resume(frame) }
+  while search.stack.pop() is some(frame) {
+    invariant identical(search.nodes, nodes) and identical(search.window, window)
+    invariant search.is_sound(search.stack, 0)
+    invariant identical(
+      values(search.found) + search.pending(search.stack),
+      all_caught(nodes, window.value()),
+    )
 
+    search.resume(frame)
+  }
+
+  spec unsorted = search.found
+  prove identical(values(unsorted), all_caught(nodes, window.value()))
   search.found.sort_with((a, b) => a.start.compare(b.start) < 0)
+  proof permutation_map(search.found, unsorted, event => event.value())
   search.found
 }
 
 // Starts to visit a node, of which only what's within `clip` can be seen.
 fn Search.enter(edit self, id: Int, start: Ratio, clip: Span) {
+  spec playing = unrolling.playing(old @nodes, id, start.value(), clip.value(), old @passes)
+  spec events = caught(old @nodes, (old @window).value(), playing, 0)
+
+  proved require is_laid_out(@nodes), 0 <= id < @nodes.size
+  proved require @is_sound(@stack, events.size)
+  claim @is_sound(@stack, 0)
+  claim identical(
+    values(@found) + @pending(@stack),
+    values(old @found) + events + (old self).pending(old @stack),
+  )
+
   node = @nodes[id]
   visible = clip.intersection(node.extent(start))
   wanted = visible.intersection(@window)
-  if wanted.is_empty() { return }
+  if wanted.is_empty() {
+    proof unrolling.missed_is_silent(@nodes, @window.value(), playing, 0)
+    return
+  }
 
   visit = Visit { id, start, visible }
+  proof {
+    layout.node_fits(@nodes, id)
+    unfold caught(@nodes, @window.value(), playing, 0)
+  }
+
+  proof wanted_is_within(@nodes, @window.value(), playing)
   turns_left = match node.kind {
     :leaf(leaf) => return @offer(leaf, visit)
     :gap => return
@@ -60,18 +100,54 @@ fn Search.enter(edit self, id: Int, start: Ratio, clip: Span) {
       wanted.shifted(start.neg()).passes_touched(@nodes[node.first_child].length, count)
   }
 
-  @stack.push(Frame { visit, turns_left, repeats_above: @passes.size })
+  frame = Frame { visit, turns_left, repeats_above: @passes.size }
+  prove every turn in 0..node.turn_count() {
+    if playing.wants(@nodes, @window.value(), turn) { turns_left.has(turn) }
+  } by {
+    layout.turns_fit(@nodes, id, turn)
+    unfold playing.wants(@nodes, @window.value(), turn)
+  }
+
+  proof {
+    skips_only_silence(@nodes, @window.value(), playing, turns_left)
+    pushing(@nodes, @window.value(), @stack, frame, @passes, @found.size)
+  }
+
+  @stack.push(frame)
 }
 
 // Takes a frame's next turn, if it has one.
 fn Search.resume(edit self, take frame: Frame) {
+  proved require is_laid_out(@nodes), @is_sound(@stack + [frame], 0)
+  claim @is_sound(@stack, 0)
+  claim identical(
+    values(@found) + @pending(@stack),
+    values(old @found) + (old self).pending(old @stack + [frame]),
+  )
+
+  spec (window, outer_passes) = (@window.value(), @passes[..min(frame.repeats_above, @passes.size)])
+  spec playing = frame.playing(@passes)
+  proof pushing(@nodes, window, @stack, frame, @passes, @found.size)
+  proof keeps_outer_passes(
+    @nodes,
+    window,
+    @stack,
+    outer_passes,
+    @passes,
+    @found.size + frame.rest(@nodes, window, @passes).size,
+  )
+
   turn = frame.turns_left.start
-  if turn >= frame.turns_left.stop { return }
+  if turn >= frame.turns_left.stop {
+    proof unrolling.silence_lasts(@nodes, window, playing, frame.turns_left.stop, turn)
+    return
+  }
 
   // If a whole pass had no events then nor do the rest, and there may be billions of them.
   if frame.found_before_pass == @found.size { return }
 
   Visit { id, start, visible } = frame.visit
+  proof layout.turns_fit(@nodes, id, turn)
   (child, offset) = layout.place_of_turn(@nodes, id, turn)
   child_start = start.add(offset)
   @passes.truncate(frame.repeats_above)
@@ -84,14 +160,42 @@ fn Search.resume(edit self, take frame: Frame) {
   }
 
   frame.turns_left.start += 1
+  spec inner = playing.inner(@nodes, turn)
+  spec events = caught(@nodes, window, inner, 0)
+  prove @passes == outer_passes + unrolling.passes_of_turn(@nodes[id], turn)
+  prove inner
+      == unrolling.playing(@nodes, child, child_start.value(), visible.value(), @passes) by {
+    unfold playing.inner(@nodes, turn)
+  }
+
+  prove frame.playing(@passes) == playing
+  prove identical(
+    caught(@nodes, window, playing, turn),
+    events + frame.rest(@nodes, window, @passes),
+  ) by {
+    unfold caught(@nodes, window, playing, turn)
+  }
+
+  prove if frame.found_before_pass is some(count) and count == @found.size + events.size {
+    frame.rest(@nodes, window, @passes).size == 0
+  } by {
+    unrolling.one_silent_pass_speaks_for_all(@nodes, window, playing, turn, turn + 1)
+  }
+
+  proof pushing(@nodes, window, @stack, frame, @passes, @found.size + events.size)
   @stack.push(frame)
   @enter(child, child_start, visible)
 }
 
 // Lists a leaf's event, if the window catches it.
 fn Search.offer(edit self, leaf: Leaf<T>, visit: Visit) {
+  spec playing = visit.playing(old @passes)
+
+  proved require not visit.visible.value().is_empty()
+  claim identical(values(@found), values(old @found) + leaf_events(leaf, @window.value(), playing))
+
   (start, end) = (visit.visible.first.time, visit.visible.last.time)
-  is_trimmed_away = start == end and leaf.duration.sign() > 0
+  is_trimmed_away = start.compare(end) == 0 and leaf.duration.sign() > 0
   if is_trimmed_away or not @window.catches(start, end) { return }
 
   @found.push(Event {

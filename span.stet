@@ -149,6 +149,12 @@ pub fn Span.parts_touched(self, boundaries: [Ratio]) -> Positions {
     }
   }
 
+  claim if is_rising(boundaries) {
+    every i in 0..boundaries.size - 1 {
+      result.has(i) == @value().touches(boundaries[i].value(), boundaries[i + 1].value())
+    }
+  }
+
   Positions {
     start: count_until(boundaries[1..], @first.time, includes_limit: @first.side is :after),
     stop: count_until(
@@ -216,7 +222,15 @@ pub fn Span.passes_touched(self, period: Ratio, count: Int) -> Positions {
     pass_edges_by_value(@last, period, count)
   }
 
-  claim if period.top() == 0 { result == Positions { start: 0, stop: count } }
+  claim every pass in 0..count {
+    if @value()
+        .touches(period.value().times(integer(pass)), period.value().times(integer(pass + 1))) {
+      result.has(pass)
+    }
+  } by {
+    pass_edges_by_value(@first, period, pass + 1)
+    pass_edges_by_value(@last, period, pass)
+  }
 
   if period.sign() == 0 { return Positions { start: 0, stop: count } }
   (first, is_first_on_edge) = divide(@first.time, period)

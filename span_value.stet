@@ -22,6 +22,14 @@ pub spec fn SpanValue.closed(from: Rational, to: Rational) -> SpanValue {
   SpanValue { first: PointValue.on(from), last: PointValue.on(to) }
 }
 
+pub spec fn SpanValue.half_open(from: Rational, to: Rational) -> SpanValue {
+  SpanValue { first: PointValue.on(from), last: PointValue { time: to, side: :before } }
+}
+
+pub spec fn SpanValue.instant(time: Rational) -> SpanValue {
+  SpanValue { first: PointValue { time, side: :after }, last: PointValue { time, side: :after } }
+}
+
 // The time that an event takes up. It includes its edges only if it's a marker.
 pub spec fn SpanValue.of_event(start: Rational, end: Rational) -> SpanValue {
   if start == end { return SpanValue.closed(start, end) }
@@ -158,4 +166,33 @@ pub proof fn sharing_is_touching(span: SpanValue, from: Rational, to: Rational, 
 
   cover_is_not_empty(SpanValue { first: span.first, last: PointValue.on(to) }, common)
   cover_is_not_empty(SpanValue { first: PointValue.on(from), last: span.last }, common)
+}
+
+pub proof fn what_an_instant_catches(time: Rational, start: Rational, end: Rational) {
+  claim SpanValue.instant(time).catches(start, end)
+    == (start.is_at_most(time) and time.is_below(end))
+
+  rational.order_is_transitive(end, time, start)
+}
+
+pub proof fn what_a_window_catches(from: Rational, to: Rational, start: Rational, end: Rational) {
+  claim SpanValue.half_open(from, to).catches(start, end)
+    == if start == end {
+      from.is_at_most(start) and start.is_below(to)
+    } else {
+      start.is_below(end) and from.is_below(to) and start.is_below(to) and from.is_below(end)
+    }
+
+  taken = SpanValue.of_event(start, end)
+  if SpanValue.half_open(from, to).meets(taken) {
+    cover_is_not_empty(taken, SpanValue.half_open(from, to).intersection(taken))
+    cover_is_not_empty(
+      SpanValue.half_open(from, to),
+      SpanValue.half_open(from, to).intersection(taken),
+    )
+    rational.order_is_transitive(start, from, end)
+    rational.order_is_transitive(start, to, end)
+    rational.order_is_transitive(from, start, to)
+    rational.order_is_transitive(from, end, to)
+  }
 }

@@ -5,12 +5,14 @@
 
 pub module
 
-import ./event
+import ./event { EventValue, events_of, values }
 import ./layout { Node }
 import ./ratio
 import ./rational { Rational, integer, total }
 import ./search
 import ./span { Span }
+import ./span_value { SpanValue }
+import ./unrolling
 
 pub type Ratio = ratio.Ratio
 pub type Event<T: Owned + Copy> = event.Event<T>
@@ -244,7 +246,32 @@ fn check_order(from: Ratio, to: Ratio) fails Problem {
 
 // A tree whose parts all have their final lengths and places. It starts at time 0.
 pub type Timeline<T: Owned + Copy> { nodes: List<Node<T>> }
-  claim layout.is_laid_out(@nodes)
+  claim @nodes.size > 0 and layout.is_laid_out(@nodes)
+
+// The events that `window` catches when everything is unrolled, before they're sorted.
+internal spec fn Timeline.unrolled(self, window: SpanValue) -> [EventValue<T>] {
+  unrolling.all_caught(@nodes, window)
+}
+
+internal spec fn Timeline.all_time(self) -> SpanValue { unrolling.all_time(@nodes) }
+
+// A narrower window only leaves events out.
+internal proof fn a_window_filters<T: Owned + Copy>(timeline: Timeline<T>, window: SpanValue) {
+  spec (nodes, all_time) = (timeline.nodes, timeline.all_time())
+
+  claim identical(
+    timeline.unrolled(window),
+    timeline.unrolled(all_time).filter(event => window.catches(event.start, event.end)),
+  )
+
+  unrolling.a_window_filters(
+    nodes,
+    window,
+    all_time,
+    unrolling.playing(nodes, layout.root, integer(0), all_time, []),
+    0,
+  )
+}
 
 // Works out where everything goes. It visits each part once for each place where it's used.
 pub fn Part.resolve(self) -> Timeline<T> {
@@ -270,6 +297,8 @@ pub fn Timeline.length_of(self, path: [Int]) -> Ratio? {
 // Lists every event, in order of their starts. Those that start together are in a sequence's order
 // of play, and a parallel group's order of writing.
 pub fn Timeline.events(self) -> List<Event<T>> {
+  claim is_permutation(values(result), @unrolled(@all_time()))
+
   search.events_in(@nodes, Span.closed(Ratio(0), @length()))
 }
 
@@ -277,6 +306,9 @@ pub fn Timeline.events(self) -> List<Event<T>> {
 // cut to fit the window.
 pub fn Timeline.events_in(self, from: Ratio, to: Ratio) -> List<Event<T>> fails Problem {
   claim fails == to.is_below(from)
+  claim if succeeds {
+    is_permutation(values(result), @unrolled(SpanValue.half_open(from.value(), to.value())))
+  }
 
   check_order(from, to)
   search.events_in(@nodes, Span.half_open(from, to))
@@ -285,8 +317,27 @@ pub fn Timeline.events_in(self, from: Ratio, to: Ratio) -> List<Event<T>> fails 
 // Returns the leaves that are playing at `time`, in the order of `events()`. An instant on the
 // boundary of two parts belongs to the later one, so nothing is active at the timeline's end.
 pub fn Timeline.at(self, time: Ratio) -> List<Active<T>> {
+  claim is_permutation(values(events_of(result)), @unrolled(SpanValue.instant(time.value())))
+  claim every one in result {
+    one.local_time.value() == one.event.value().local_time_at(time.value())
+  }
+
   var active = List<Active<T>>()
-  for found in take search.events_in(@nodes, Span.instant(time)) {
+  covering = search.events_in(@nodes, Span.instant(time))
+  spec (all, instant) = (covering, SpanValue.instant(time.value()))
+  proof a_window_filters(self, instant)
+  proof permutation_all(
+    values(all),
+    @unrolled(instant),
+    event => instant.catches(event.start, event.end),
+  )
+  prove every found in all { instant.catches(found.start.value(), found.end.value()) }
+  for at, found in take covering {
+    invariant identical(events_of(active), all[..at])
+
+    prove instant.catches(values(all)[at].start, values(all)[at].end)
+    proof span_value.what_an_instant_catches(time.value(), found.start.value(), found.end.value())
+
     // allow(slow-guard): it's two comparisons, which check that the event covers the instant.
     active.push(found.active_at(time))
   }

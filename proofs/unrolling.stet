@@ -306,3 +306,23 @@ pub proof fn one_silent_pass_speaks_for_all<T: Owned + Copy>(
     silence_repeats(nodes, window, seen, other, delay, 0)
   }
 }
+
+// If there's nothing from one turn on, there's nothing from a later one on.
+pub proof fn silence_lasts<T: Owned + Copy>(
+  nodes: [Node<T>],
+  window: SpanValue,
+  playing: Playing,
+  from: Int,
+  later: Int,
+) {
+  require is_laid_out(nodes), playing.is_in(nodes), 0 <= from <= later
+  require caught(nodes, window, playing, from).size == 0
+  decreases later - from
+  claim caught(nodes, window, playing, later).size == 0
+
+  if from < later {
+    unfold caught(nodes, window, playing, from)
+    unfold caught(nodes, window, playing, from + 1)
+    silence_lasts(nodes, window, playing, from + 1, later)
+  }
+}

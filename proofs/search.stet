@@ -1,0 +1,173 @@
+// What a search still owes at each step: the events that it has found, followed by those that are
+// pending on its stack, are always the ones that unrolling would give.
+
+part of search
+
+spec fn Visit.playing(self, passes: [Pass]) -> Playing {
+  Playing { id: @id, start: @start.value(), visible: @visible.value(), passes }
+}
+
+// Of a search's `passes`, a frame has only those of the repeats above it.
+spec fn Frame.outer(self, passes: [Pass]) -> [Pass] { passes[..min(@repeats_above, passes.size)] }
+
+spec fn Frame.playing(self, passes: [Pass]) -> Playing { @visit.playing(@outer(passes)) }
+
+// The events of the turns that a frame hasn't taken yet.
+spec fn Frame.rest<T: Owned + Copy>(
+  self,
+  nodes: [Node<T>],
+  window: SpanValue,
+  passes: [Pass],
+) -> [EventValue<T>] {
+  if not (is_laid_out(nodes) and 0 <= @visit.id < nodes.size and @turns_left.start >= 0) {
+    return []
+  }
+
+  caught(nodes, window, @playing(passes), @turns_left.start)
+}
+
+// Whether `resume` may take this frame's word for what's left, once `found` events have been found.
+spec fn Frame.is_sound<T: Owned + Copy>(
+  self,
+  nodes: [Node<T>],
+  window: SpanValue,
+  passes: [Pass],
+  found: Int,
+) -> Bool {
+  is_laid_out(nodes)
+    and @repeats_above <= passes.size
+    and @playing(passes).is_in(nodes)
+    and nodes[@visit.id].kind is not :leaf(_)
+    and 0 <= @turns_left.start
+    and 0 <= @turns_left.stop <= nodes[@visit.id].turn_count()
+    and caught(nodes, window, @playing(passes), @turns_left.stop).size == 0
+    and if @found_before_pass is some(count) {
+      nodes[@visit.id].kind is :repeat(_)
+        and (count != found or @rest(nodes, window, passes).size == 0)
+    } else {
+      true
+    }
+}
+
+spec fn pending<T: Owned + Copy>(
+  nodes: [Node<T>],
+  window: SpanValue,
+  stack: [Frame],
+  passes: [Pass],
+) -> [EventValue<T>] {
+  opaque
+
+  top = stack.last() else return []
+  top.rest(nodes, window, passes)
+    + pending(nodes, window, stack[..stack.size - 1], top.outer(passes))
+}
+
+spec fn are_sound<T: Owned + Copy>(
+  nodes: [Node<T>],
+  window: SpanValue,
+  stack: [Frame],
+  passes: [Pass],
+  found: Int,
+) -> Bool {
+  opaque
+
+  top = stack.last() else return true
+  found_later = found + top.rest(nodes, window, passes).size
+  top.is_sound(nodes, window, passes, found)
+    and are_sound(nodes, window, stack[..stack.size - 1], top.outer(passes), found_later)
+}
+
+spec fn Search.pending(self, stack: [Frame]) -> [EventValue<T>] {
+  pending(@nodes, @window.value(), stack, @passes)
+}
+
+// `coming` is how many more events will be found before the top frame is resumed.
+spec fn Search.is_sound(self, stack: [Frame], coming: Int) -> Bool {
+  are_sound(@nodes, @window.value(), stack, @passes, @found.size + coming)
+}
+
+proof fn pushing<T: Owned + Copy>(
+  nodes: [Node<T>],
+  window: SpanValue,
+  stack: [Frame],
+  top: Frame,
+  passes: [Pass],
+  found: Int,
+) {
+  spec rest = top.rest(nodes, window, passes)
+
+  claim identical(
+    pending(nodes, window, stack + [top], passes),
+    rest + pending(nodes, window, stack, top.outer(passes)),
+  )
+  claim are_sound(nodes, window, stack + [top], passes, found)
+    == (top.is_sound(nodes, window, passes, found)
+      and are_sound(nodes, window, stack, top.outer(passes), found + rest.size))
+
+  prove identical((stack + [top])[..stack.size], stack)
+  unfold pending(nodes, window, stack + [top], passes)
+  unfold are_sound(nodes, window, stack + [top], passes, found)
+}
+
+// The passes that a finished frame leaves behind don't matter to the frames below it.
+proof fn keeps_outer_passes<T: Owned + Copy>(
+  nodes: [Node<T>],
+  window: SpanValue,
+  stack: [Frame],
+  outer: [Pass],
+  passes: [Pass],
+  found: Int,
+) {
+  require outer.is_prefix_of(passes), are_sound(nodes, window, stack, outer, found)
+  claim are_sound(nodes, window, stack, passes, found)
+  claim identical(pending(nodes, window, stack, passes), pending(nodes, window, stack, outer))
+
+  unfold are_sound(nodes, window, stack, outer, found)
+  unfold are_sound(nodes, window, stack, passes, found)
+  unfold pending(nodes, window, stack, outer)
+  unfold pending(nodes, window, stack, passes)
+  if stack.last() is some(top) { prove top.outer(passes) == top.outer(outer) }
+}
+
+// What's wanted of a node, counting from its start, is between 0 and its length.
+proof fn wanted_is_within<T: Owned + Copy>(nodes: [Node<T>], window: SpanValue, playing: Playing) {
+  spec wanted = playing.visible.intersection(window).shifted(playing.start.negated())
+
+  require is_laid_out(nodes), playing.is_in(nodes), playing.visible.meets(window)
+
+  claim not playing.visible.is_empty()
+  claim wanted.first.time.top >= 0 and wanted.last.time.top >= 0
+  claim wanted.last.time.is_at_most(nodes[playing.id].length.value())
+
+  (common, zero) = (playing.visible.intersection(window), playing.start.minus(playing.start))
+  span_value.cover_is_not_empty(playing.visible, common)
+  span_value.shifting_keeps_spans_alike(common, common, playing.start.negated())
+  unrolling.stays_in_its_time(nodes, playing, common, playing.start)
+  rational.minus_itself(playing.start)
+  rational.zero_is_neutral(nodes[playing.id].length.value(), zero)
+  rational.zero_is_neutral(wanted.first.time, zero)
+  rational.zero_is_neutral(wanted.last.time, zero)
+  rational.order_is_transitive(wanted.last.time, wanted.first.time, zero)
+}
+
+// It's enough to take some turns that include all those that are wanted.
+proof fn skips_only_silence<T: Owned + Copy>(
+  nodes: [Node<T>],
+  window: SpanValue,
+  playing: Playing,
+  taken: Positions,
+) {
+  require is_laid_out(nodes), playing.is_in(nodes), nodes[playing.id].kind is not :leaf(_)
+  require 0 <= taken.start, 0 <= taken.stop <= nodes[playing.id].turn_count()
+  require every turn in 0..nodes[playing.id].turn_count() {
+    if playing.wants(nodes, window, turn) { taken.has(turn) }
+  }
+
+  claim identical(caught(nodes, window, playing, taken.start), caught(nodes, window, playing, 0))
+  claim caught(nodes, window, playing, taken.stop).size == 0
+
+  count = nodes[playing.id].turn_count()
+  unrolling.unwanted_turns_are_silent(nodes, window, playing, 0, taken.start)
+  unrolling.unwanted_turns_are_silent(nodes, window, playing, taken.stop, count)
+  unfold caught(nodes, window, playing, count)
+}
