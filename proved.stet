@@ -1,6 +1,7 @@
 // Laws about several calls. This file is only here for its proofs.
 
-import ./event { EventValue, events_of, values }
+import ./event { Event, EventValue, events_of, values }
+import ./listing { can_sort, lists }
 import ./ratio { Ratio, order_is_transitive }
 import ./rational { Rational }
 import ./span { Span, is_rising }
@@ -33,56 +34,76 @@ spec fn is_in_window(event: EventValue<Int>, from: Rational, to: Rational) -> Bo
     and from.is_below(event.end)
 }
 
+// Whether `answer` has just the events of `all` that `keep` accepts, and in the same order.
+spec fn agrees(answer: [Event<Int>], all: [Event<Int>], keep: fn(EventValue<Int>) -> Bool) -> Bool {
+  expected = values(all).filter(keep)
+  is_permutation(values(answer), expected)
+    and (not (can_sort(answer) and can_sort(all)) or identical(values(answer), expected))
+}
+
+pub proof fn events_are_in_order_of_their_starts(timeline: Timeline<Int>) {
+  claim if timeline.events() returns all and can_sort(all) { listing.is_in_order(values(all)) }
+
+  listing.by_start_is_in_order(timeline.unrolled(timeline.all_time()))
+}
+
 pub proof fn an_instant_agrees_with_the_full_list(timeline: Timeline<Int>, time: Ratio) {
   claim if timeline.events() returns all and timeline.at(time) returns active {
-    is_permutation(
-      values(events_of(active)),
-      values(all).filter(event => is_active(event, time.value())),
-    )
+    agrees(events_of(active), all, event => is_active(event, time.value()))
   }
 
-  window = SpanValue.instant(time.value())
-  unrolled = timeline.unrolled(timeline.all_time())
-  timelines.a_window_filters(timeline, window)
-  filter_same(
-    unrolled,
-    event => window.catches(event.start, event.end),
-    event => is_active(event, time.value()),
-  )
-  if timeline.events() returns all {
-    permutation_filter(values(all), unrolled, event => is_active(event, time.value()))
+  if timeline.events() returns all and timeline.at(time) returns active {
+    answers_agree(
+      timeline,
+      SpanValue.instant(time.value()),
+      events_of(active),
+      all,
+      event => is_active(event, time.value()),
+    )
   }
 }
 
 pub proof fn a_window_agrees_with_the_full_list(timeline: Timeline<Int>, from: Ratio, to: Ratio) {
   claim if timeline.events() returns all and timeline.events_in(from, to) returns within {
-    is_permutation(
-      values(within),
-      values(all).filter(event => is_in_window(event, from.value(), to.value())),
-    )
+    agrees(within, all, event => is_in_window(event, from.value(), to.value()))
   }
 
   window = SpanValue.half_open(from.value(), to.value())
-  unrolled = timeline.unrolled(timeline.all_time())
-  prove every event in unrolled {
+  prove every event in timeline.unrolled(timeline.all_time()) {
     window.catches(event.start, event.end) == is_in_window(event, from.value(), to.value())
   } by {
     span_value.what_a_window_catches(from.value(), to.value(), event.start, event.end)
   }
 
-  timelines.a_window_filters(timeline, window)
-  filter_same(
-    unrolled,
-    event => window.catches(event.start, event.end),
-    event => is_in_window(event, from.value(), to.value()),
-  )
-  if timeline.events() returns all {
-    permutation_filter(
-      values(all),
-      unrolled,
+  if timeline.events() returns all and timeline.events_in(from, to) returns within {
+    answers_agree(
+      timeline,
+      window,
+      within,
+      all,
       event => is_in_window(event, from.value(), to.value()),
     )
   }
+}
+
+proof fn answers_agree(
+  timeline: Timeline<Int>,
+  window: SpanValue,
+  answer: [Event<Int>],
+  all: [Event<Int>],
+  keep: fn(EventValue<Int>) -> Bool,
+) {
+  spec unrolled = timeline.unrolled(timeline.all_time())
+
+  require lists(all, unrolled), lists(answer, timeline.unrolled(window))
+  require every event in unrolled { window.catches(event.start, event.end) == keep(event) }
+
+  claim agrees(answer, all, keep)
+
+  timelines.a_window_filters(timeline, window)
+  filter_same(unrolled, event => window.catches(event.start, event.end), keep)
+  permutation_filter(values(all), unrolled, keep)
+  listing.filtering_keeps_the_order(unrolled, keep)
 }
 
 pub proof fn an_event_owns_its_start_but_not_its_end(start: Ratio, end: Ratio, time: Ratio) {

@@ -4,6 +4,7 @@ part proofs/search
 
 import ./event { Event, EventValue, Pass, values }
 import ./layout { Leaf, Node, is_laid_out }
+import ./listing { can_sort, lists, starts_before }
 import ./ratio { Ratio }
 import ./rational
 import ./span { Positions, Span }
@@ -41,7 +42,7 @@ type Search<T: Owned + Copy> {
 // Returns the events that `window` catches, in order of their starts.
 pub fn events_in<T: Owned + Copy>(nodes: [Node<T>], window: Span) -> List<Event<T>> {
   proved require is_laid_out(nodes), nodes.size > 0
-  claim is_permutation(values(result), all_caught(nodes, window.value()))
+  claim lists(result, all_caught(nodes, window.value()))
 
   var search = Search { nodes, window }
   search.enter(layout.root, Ratio(0), Span.closed(Ratio(0), nodes[layout.root].length))
@@ -56,11 +57,33 @@ pub fn events_in<T: Owned + Copy>(nodes: [Node<T>], window: Span) -> List<Event<
     search.resume(frame)
   }
 
-  spec unsorted = search.found
-  prove identical(values(unsorted), all_caught(nodes, window.value()))
-  search.found.sort_with((a, b) => a.start.compare(b.start) < 0)
-  proof permutation_map(search.found, unsorted, event => event.value())
-  search.found
+  prove identical(values(search.found), all_caught(nodes, window.value()))
+  sorted_by_start(search.found)
+}
+
+fn sorted_by_start<T: Owned + Copy>(take events: List<Event<T>>) -> List<Event<T>> {
+  claim lists(result, values(old events))
+
+  spec unsorted = events
+  prove every a in events {
+    every b in events {
+      every c in events {
+        not starts_before(a, c) or starts_before(a, b) or starts_before(b, c)
+      }
+    }
+  } by {
+    rational.order_is_transitive(a.start.value(), b.start.value(), c.start.value())
+  }
+
+  prove if can_sort(events) {
+    is_strict_weak_order(events, (a, b) => a.start.compare(b.start) < 0)
+  }
+
+  events.sort_with((a, b) => a.start.compare(b.start) < 0)
+  proof permutation_map(events, unsorted, event => event.value())
+  prove if can_sort(events) { can_sort(unsorted) }
+  proof if can_sort(unsorted) { listing.stable_sort_is_by_start(events, unsorted) }
+  events
 }
 
 // Starts to visit a node, of which only what's within `clip` can be seen.

@@ -7,6 +7,7 @@ pub module
 
 import ./event { EventValue, events_of, values }
 import ./layout { Node }
+import ./listing { lists }
 import ./ratio
 import ./rational { Rational, integer, total }
 import ./search
@@ -297,7 +298,7 @@ pub fn Timeline.length_of(self, path: [Int]) -> Ratio? {
 // Lists every event, in order of their starts. Those that start together are in a sequence's order
 // of play, and a parallel group's order of writing.
 pub fn Timeline.events(self) -> List<Event<T>> {
-  claim is_permutation(values(result), @unrolled(@all_time()))
+  claim lists(result, @unrolled(@all_time()))
 
   search.events_in(@nodes, Span.closed(Ratio(0), @length()))
 }
@@ -307,7 +308,7 @@ pub fn Timeline.events(self) -> List<Event<T>> {
 pub fn Timeline.events_in(self, from: Ratio, to: Ratio) -> List<Event<T>> fails Problem {
   claim fails == to.is_below(from)
   claim if succeeds {
-    is_permutation(values(result), @unrolled(SpanValue.half_open(from.value(), to.value())))
+    lists(result, @unrolled(SpanValue.half_open(from.value(), to.value())))
   }
 
   check_order(from, to)
@@ -317,7 +318,7 @@ pub fn Timeline.events_in(self, from: Ratio, to: Ratio) -> List<Event<T>> fails 
 // Returns the leaves that are playing at `time`, in the order of `events()`. An instant on the
 // boundary of two parts belongs to the later one, so nothing is active at the timeline's end.
 pub fn Timeline.at(self, time: Ratio) -> List<Active<T>> {
-  claim is_permutation(values(events_of(result)), @unrolled(SpanValue.instant(time.value())))
+  claim lists(events_of(result), @unrolled(SpanValue.instant(time.value())))
   claim every one in result {
     one.local_time.value() == one.event.value().local_time_at(time.value())
   }
