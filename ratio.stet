@@ -140,7 +140,7 @@ pub fn Ratio.neg(self) -> Ratio {
 
 pub fn Ratio.add(self, other: Ratio) -> Ratio {
   claim result.is_sum_of(self, other)
-  claim result.is_below(self) == (other.top() < 0)
+  claim result.is_below(self) == (other.top() < 0) by { sum_has_value(result, self, other) }
   claim result.value() == @value().plus(other.value()) by { sum_has_value(result, self, other) }
 
   if @form is :small(a) and other.form is :small(b) {
@@ -335,7 +335,11 @@ proof fn has_value(number: Ratio, top: Int, bottom: Int) {
 proof fn sum_has_value(sum: Ratio, a: Ratio, b: Ratio) {
   require sum.is_sum_of(a, b)
   claim sum.value() == a.value().plus(b.value())
+  claim sum.is_below(a) == (b.top() < 0)
 
+  rational.plus_commutes(a.value(), b.value())
+  rational.minus_undoes_plus(b.value(), a.value())
+  rational.difference_has_sign(sum.value(), a.value())
   has_value(sum, a.top() * b.bottom() + b.top() * a.bottom(), a.bottom() * b.bottom())
   rational.adding_fractions(a.top(), a.bottom(), b.top(), b.bottom())
 }
