@@ -205,7 +205,6 @@ pub fn lay_out<T: Owned + Copy>(whole: Part<T>) -> List<Node<T>> {
       still_fits(node, id, lengths, more)
     }
 
-    prove (lengths + more)[lengths.size..lengths.size + more.size] == more
     spec lengths = lengths + more
     nodes.push(Node {
       kind: placed.kind(children),
@@ -215,9 +214,7 @@ pub fn lay_out<T: Owned + Copy>(whole: Part<T>) -> List<Node<T>> {
       child_count: children.size,
     })
 
-    prove nodes[nodes.size - 1].fits(nodes.size - 1, lengths)
     spec (earlier, all) = (waiting.items(), children)
-    prove lengths == nodes.map(node => node.length.value()) + final_lengths(earlier + all)
     for at, child in take children {
       invariant identical(waiting.items(), earlier + all[..at])
 
@@ -369,10 +366,7 @@ fn Placed.kind(self, children: [Placed<T>]) -> Kind<T> {
     :repeat(_, count) => :repeat(count)
     :trim(part, kept) => {
       as_played = if @is_backward { kept.mirrored(part.natural_length) } else { kept }
-      proof {
-        on_own_clock(self)
-        rational.over_undoes_times(@final_length(), @inner_speed())
-      }
+      proof { on_own_clock(self) }
 
       :trim(as_played.at_speed(@speed()))
     }

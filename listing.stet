@@ -90,13 +90,10 @@ proof fn splits_in_two<T: Owned + Copy>(events: [EventValue<T>], time: Rational)
   if events.last() is some(last) {
     others = events[..events.size - 1]
     splits_in_two(others, time)
-    prove identical(events, others + [last])
     if last.start.is_at_most(time) {
       prove every event in others { event.start.is_at_most(time) } by {
         rational.order_is_transitive(time, last.start, event.start)
       }
-
-      filter_none(others, event => time.is_below(event.start))
     }
   }
 }
@@ -130,48 +127,13 @@ proof fn sources_are_in_order<T: Owned + Copy>(events: [EventValue<T>]) {
   claim is_gathered(by_start(events), events, sources(events))
   claim is_in_order(by_start(events)) and is_stable(by_start(events), sources(events))
 
-  unfold by_start(events)
-  unfold sources(events)
   if events.last() is some(last) {
     others = events[..events.size - 1]
     sources_are_in_order(others)
-    (sorted, from) = (by_start(others), sources(others))
-    splits_in_two(sorted, last.start)
-    (front, back) = (until(sorted, last.start), after(sorted, last.start))
-    prove identical(sorted[..front.size], front) and identical(sorted[front.size..], back)
-    prove every i in 0..front.size { front[i].start.is_at_most(last.start) }
-    prove every i in 0..back.size { last.start.is_below(back[i].start) }
-    prove identical(events, others + [last])
-    inserting_gathers(sorted, others, from, last, front.size)
-    inserting_keeps_order(sorted, from, last, front.size)
+
+    // The last event goes after those that start by its time, and before the rest.
+    splits_in_two(by_start(others), last.start)
   }
-}
-
-proof fn inserting_gathers<T: Exact>(items: [T], original: [T], from: [Int], item: T, place: Int) {
-  spec more = from[..place] + [original.size] + from[place..]
-
-  require is_gathered(items, original, from), 0 <= place <= items.size
-
-  claim is_gathered(items[..place] + [item] + items[place..], original + [item], more)
-
-  prove from == from[..place] + from[place..]
-  prove from.count_of(original.size) == 0
-  prove every source in 0..=original.size { more.count_of(source) == 1 }
-}
-
-proof fn inserting_keeps_order<T: Owned + Copy>(
-  sorted: [EventValue<T>],
-  from: [Int],
-  event: EventValue<T>,
-  place: Int,
-) {
-  spec more = sorted[..place] + [event] + sorted[place..]
-
-  require is_in_order(sorted), is_stable(sorted, from), 0 <= place <= sorted.size
-  require every source in from { source < from.size }
-  require every i in 0..sorted.size { (i < place) == sorted[i].start.is_at_most(event.start) }
-
-  claim is_in_order(more) and is_stable(more, from[..place] + [from.size] + from[place..])
 }
 
 // Any stable sort gives that order.
@@ -183,9 +145,6 @@ pub proof fn stable_sort_is_by_start<T: Owned + Copy>(sorted: [Event<T>], events
   sources_are_in_order(values(events))
   gathered = from.map(source => events[source])
   prove identical(values(gathered), by_start(values(events)))
-  prove every i in 0..gathered.size {
-    gathered[i].start.value() == by_start(values(events))[i].start
-  }
 
   keeps_ties_by_indexes(gathered, events, from, starts_before)
   stable_sorts_agree(sorted, gathered, events, starts_before)

@@ -141,7 +141,7 @@ pub fn Ratio.neg(self) -> Ratio {
 pub fn Ratio.add(self, other: Ratio) -> Ratio {
   claim result.is_sum_of(self, other)
   claim result.is_below(self) == (other.top() < 0) by { sum_has_value(result, self, other) }
-  claim result.value() == @value().plus(other.value()) by { sum_has_value(result, self, other) }
+  claim result.value() == @value().plus(other.value())
 
   if @form is :small(a) and other.form is :small(b) {
     return reduce(i128(a.top) * b.bottom + i128(b.top) * a.bottom, i128(a.bottom) * b.bottom)
@@ -339,7 +339,6 @@ proof fn sum_has_value(sum: Ratio, a: Ratio, b: Ratio) {
 
   rational.plus_commutes(a.value(), b.value())
   rational.minus_undoes_plus(b.value(), a.value())
-  rational.difference_has_sign(sum.value(), a.value())
   has_value(sum, a.top() * b.bottom() + b.top() * a.bottom(), a.bottom() * b.bottom())
   rational.adding_fractions(a.top(), a.bottom(), b.top(), b.bottom())
 }

@@ -119,7 +119,6 @@ proof fn reducing_keeps_the_value(top: Int, bottom: Int) {
 
   rest = top - floor_of(top, bottom) * bottom
   if rest != 0 { reducing_keeps_the_value(bottom, rest) }
-  unfold lowest_terms(top, bottom)
 }
 
 proof fn lowest_terms_are_unique(a: Int, b: Int, c: Int, d: Int) {
@@ -128,12 +127,7 @@ proof fn lowest_terms_are_unique(a: Int, b: Int, c: Int, d: Int) {
   claim lowest_terms(a, b) == lowest_terms(c, d)
 
   floor = floor_of(a, b)
-  prove (a - floor * b) * d == (c - floor * d) * b
-  prove 0 <= c - floor * d < d
-  prove floor_of(c, d) == floor
   if a != floor * b { lowest_terms_are_unique(b, a - floor * b, d, c - floor * d) }
-  unfold lowest_terms(a, b)
-  unfold lowest_terms(c, d)
 }
 
 // Fractions follow the usual rules, whether or not they're in lowest terms.
@@ -159,8 +153,6 @@ pub proof fn adding_fractions(a: Int, b: Int, c: Int, d: Int) {
   claim Rational(a, b).plus(Rational(c, d)) == Rational(a * d + c * b, b * d)
 
   (x, y) = (Rational(a, b), Rational(c, d))
-  has_the_value(a, b)
-  has_the_value(c, d)
   equal_fractions(x.top * y.bottom + y.top * x.bottom, x.bottom * y.bottom, a * d + c * b, b * d)
 }
 
@@ -169,8 +161,6 @@ pub proof fn multiplying_fractions(a: Int, b: Int, c: Int, d: Int) {
   claim Rational(a, b).times(Rational(c, d)) == Rational(a * c, b * d)
 
   (x, y) = (Rational(a, b), Rational(c, d))
-  has_the_value(a, b)
-  has_the_value(c, d)
   equal_fractions(x.top * y.top, x.bottom * y.bottom, a * c, b * d)
 }
 
@@ -178,7 +168,6 @@ pub proof fn negating_a_fraction(a: Int, b: Int) {
   require b > 0
   claim Rational(a, b).negated() == Rational(-a, b)
 
-  has_the_value(a, b)
   equal_fractions(-Rational(a, b).top, Rational(a, b).bottom, -a, b)
 }
 
@@ -187,7 +176,6 @@ pub proof fn inverting_a_fraction(a: Int, b: Int) {
   claim Rational(a, b).inverse() == if a > 0 { Rational(b, a) } else { Rational(-b, -a) }
 
   x = Rational(a, b)
-  has_the_value(a, b)
   if a > 0 {
     equal_fractions(x.bottom, x.top, b, a)
   } else {
@@ -200,7 +188,6 @@ pub proof fn comparing_fractions(a: Int, b: Int, c: Int, d: Int) {
   claim Rational(a, b).is_below(Rational(c, d)) == (a * d < c * b)
 
   has_the_value(a, b)
-  has_the_value(c, d)
 }
 
 // The laws of arithmetic.
@@ -210,8 +197,6 @@ pub proof fn order_is_total(a: Rational, b: Rational) {
   claim not (a.is_below(b) and b.is_below(a))
   claim a.is_below(b) or b.is_below(a) or a == b
 
-  is_a_fraction(a)
-  is_a_fraction(b)
   if a.top * b.bottom == b.top * a.bottom { equal_fractions(a.top, a.bottom, b.top, b.bottom) }
 }
 
@@ -224,26 +209,13 @@ pub proof fn zero_is_neutral(a: Rational, zero: Rational) {
   claim zero == integer(0) and a.plus(zero) == a and zero.plus(a) == a
   claim a.is_below(zero) == (a.top < 0) and zero.is_below(a) == (a.top > 0)
 
-  is_a_fraction(a)
-  is_a_fraction(zero)
-  equal_fractions(0, zero.bottom, 0, 1)
   equal_fractions(a.top * zero.bottom, a.bottom * zero.bottom, a.top, a.bottom)
-}
-
-pub proof fn one_is_neutral(a: Rational) {
-  claim a.times(integer(1)) == a and a.over(integer(1)) == a
-
-  is_a_fraction(a)
-  inverting_a_fraction(1, 1)
-  multiplying_fractions(a.top, a.bottom, 1, 1)
 }
 
 // A part's speed is usually 1, so this is tried on every product.
 proof fn one_changes_no_product(a: Rational, b: Rational) {
   about a.times(b)
   claim if b == integer(1) { a.times(b) == a }
-
-  one_is_neutral(a)
 }
 
 pub proof fn plus_commutes(a: Rational, b: Rational) { claim a.plus(b) == b.plus(a) }
@@ -253,7 +225,6 @@ pub proof fn plus_associates(a: Rational, b: Rational, c: Rational) {
   claim a.plus(b).plus(c) == a.plus(b.plus(c))
 
   is_a_fraction(a)
-  is_a_fraction(c)
   adding_fractions(a.top * b.bottom + b.top * a.bottom, a.bottom * b.bottom, c.top, c.bottom)
   adding_fractions(a.top, a.bottom, b.top * c.bottom + c.top * b.bottom, b.bottom * c.bottom)
 }
@@ -262,7 +233,6 @@ pub proof fn times_associates(a: Rational, b: Rational, c: Rational) {
   claim a.times(b).times(c) == a.times(b.times(c))
 
   is_a_fraction(a)
-  is_a_fraction(c)
   multiplying_fractions(a.top * b.top, a.bottom * b.bottom, c.top, c.bottom)
   multiplying_fractions(a.top, a.bottom, b.top * c.top, b.bottom * c.bottom)
 }
@@ -285,12 +255,9 @@ pub proof fn times_distributes(a: Rational, b: Rational, c: Rational) {
 pub proof fn minus_undoes_plus(a: Rational, b: Rational) {
   claim a.plus(b).minus(b) == a and a.minus(b).plus(b) == a
 
-  is_a_fraction(b)
-  adding_fractions(b.top, b.bottom, -b.top, b.bottom)
   zero_is_neutral(a, b.minus(b))
   plus_commutes(b, b.negated())
   plus_associates(a, b, b.negated())
-  plus_associates(a, b.negated(), b)
 }
 
 pub proof fn over_undoes_times(a: Rational, b: Rational) {
@@ -300,11 +267,8 @@ pub proof fn over_undoes_times(a: Rational, b: Rational) {
   is_a_fraction(b)
   multiplying_fractions(b.top, b.bottom, b.bottom, b.top)
   equal_fractions(b.top * b.bottom, b.bottom * b.top, 1, 1)
-  prove b.over(b) == integer(1)
-  one_is_neutral(a)
   times_commutes(b, b.inverse())
   times_associates(a, b, b.inverse())
-  times_associates(a, b.inverse(), b)
 }
 
 pub proof fn plus_keeps_order(a: Rational, b: Rational, c: Rational) {
@@ -331,7 +295,6 @@ pub proof fn totals_join(a: [Rational], b: [Rational]) {
   if b.last() is some(last) {
     totals_join(a, b[..b.size - 1])
     plus_associates(total(a), total(b[..b.size - 1]), last)
-    prove (a + b)[..a.size + b.size - 1] == a + b[..b.size - 1]
   } else {
     zero_is_neutral(total(a), integer(0))
   }
@@ -343,7 +306,6 @@ pub proof fn reversing_keeps_the_total(numbers: [Rational]) {
   if numbers.last() is some(last) {
     earlier = numbers[..numbers.size - 1]
     reversing_keeps_the_total(earlier)
-    prove numbers.reversed() == [last] + earlier.reversed()
     totals_join([last], earlier.reversed())
     zero_is_neutral(last, integer(0))
     plus_commutes(last, total(earlier))
@@ -355,7 +317,6 @@ pub proof fn factors_swap(a: Rational, b: Rational, c: Rational) {
 
   times_associates(a, b, c)
   times_associates(a, c, b)
-  times_commutes(b, c)
 }
 
 pub proof fn terms_swap(a: Rational, b: Rational, c: Rational) {
@@ -363,33 +324,23 @@ pub proof fn terms_swap(a: Rational, b: Rational, c: Rational) {
 
   plus_associates(a, b, c)
   plus_associates(a, c, b)
-  plus_commutes(b, c)
 }
 
 pub proof fn difference_has_sign(a: Rational, b: Rational) {
   claim (a.minus(b).top < 0) == a.is_below(b)
-
-  minus_undoes_plus(a, b)
-  plus_keeps_order(a.minus(b), integer(0), b)
-  zero_is_neutral(b, integer(0))
-  zero_is_neutral(a.minus(b), integer(0))
 }
 
 pub proof fn adding_never_lowers(a: Rational, b: Rational) {
   require b.top >= 0
   claim a.is_at_most(a.plus(b))
 
-  plus_commutes(a, b)
   plus_keeps_order(b, integer(0), a)
-  zero_is_neutral(a, integer(0))
-  zero_is_neutral(b, integer(0))
 }
 
 pub proof fn speeds_cancel(a: Rational, speed: Rational, factor: Rational) {
   require factor.top > 0
   claim a.over(factor).times(speed.times(factor)) == a.times(speed)
 
-  times_commutes(speed, factor)
   times_associates(a.over(factor), factor, speed)
   over_undoes_times(a, factor)
 }
@@ -397,7 +348,6 @@ pub proof fn speeds_cancel(a: Rational, speed: Rational, factor: Rational) {
 pub proof fn negating_twice(a: Rational) {
   claim a.negated().negated() == a
 
-  is_a_fraction(a)
   negating_a_fraction(-a.top, a.bottom)
 }
 
@@ -412,16 +362,6 @@ pub proof fn times_distributes_over_minus(a: Rational, b: Rational, c: Rational)
 pub proof fn one_more_time(a: Rational, count: Int) {
   claim a.times(integer(count)).plus(a) == a.times(integer(count + 1))
 
-  adding_fractions(count, 1, 1, 1)
   times_distributes(integer(count), integer(1), a)
-  times_commutes(a, integer(count))
   times_commutes(a, integer(1))
-  times_commutes(a, integer(count + 1))
-}
-
-pub proof fn minus_itself(a: Rational) {
-  claim a.minus(a).top == 0
-
-  is_a_fraction(a)
-  adding_fractions(a.top, a.bottom, -a.top, a.bottom)
 }

@@ -65,15 +65,6 @@ fn sorted_by_start<T: Owned + Copy>(take events: List<Event<T>>) -> List<Event<T
   claim lists(result, values(old events))
 
   spec unsorted = events
-  prove every a in events {
-    every b in events {
-      every c in events {
-        not starts_before(a, c) or starts_before(a, b) or starts_before(b, c)
-      }
-    }
-  } by {
-    rational.order_is_transitive(a.start.value(), b.start.value(), c.start.value())
-  }
 
   prove if can_sort(events) {
     is_strict_weak_order(events, (a, b) => a.start.compare(b.start) < 0)
@@ -81,7 +72,6 @@ fn sorted_by_start<T: Owned + Copy>(take events: List<Event<T>>) -> List<Event<T
 
   events.sort_with((a, b) => a.start.compare(b.start) < 0)
   proof permutation_map(events, unsorted, event => event.value())
-  prove if can_sort(events) { can_sort(unsorted) }
   proof if can_sort(unsorted) { listing.stable_sort_is_by_start(events, unsorted) }
   events
 }
@@ -170,7 +160,6 @@ fn Search.resume(edit self, take frame: Frame) {
   if frame.found_before_pass == @found.size { return }
 
   Visit { id, start, visible } = frame.visit
-  proof layout.turns_fit(@nodes, id, turn)
   (child, offset) = layout.place_of_turn(@nodes, id, turn)
   child_start = start.add(offset)
   @passes.truncate(frame.repeats_above)
@@ -186,18 +175,13 @@ fn Search.resume(edit self, take frame: Frame) {
   spec inner = playing.inner(@nodes, turn)
   spec events = caught(@nodes, window, inner, 0)
   prove @passes == outer_passes + unrolling.passes_of_turn(@nodes[id], turn)
-  prove inner
-      == unrolling.playing(@nodes, child, child_start.value(), visible.value(), @passes) by {
-    unfold playing.inner(@nodes, turn)
-  }
+  prove inner == unrolling.playing(@nodes, child, child_start.value(), visible.value(), @passes)
 
   prove frame.playing(@passes) == playing
   prove identical(
     caught(@nodes, window, playing, turn),
     events + frame.rest(@nodes, window, @passes),
-  ) by {
-    unfold caught(@nodes, window, playing, turn)
-  }
+  )
 
   prove if frame.found_before_pass is some(count) and count == @found.size + events.size {
     frame.rest(@nodes, window, @passes).size == 0

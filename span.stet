@@ -182,7 +182,6 @@ fn count_until(times: [Ratio], limit: Ratio, includes_limit: Bool) -> Int {
   var low = 0, high = times.size
   while low < high {
     invariant (high - low) << Ratio.compare.calls.size <= times.size
-    invariant 1 << Ratio.compare.calls.size <= max(2 * times.size, 1)
     invariant low == 0 or is_until(times[low - 1], limit, includes_limit)
     invariant high == times.size or not is_until(times[high], limit, includes_limit)
 
@@ -227,9 +226,6 @@ pub fn Span.passes_touched(self, period: Ratio, count: Int) -> Positions {
         .touches(period.value().times(integer(pass)), period.value().times(integer(pass + 1))) {
       result.has(pass)
     }
-  } by {
-    pass_edges_by_value(@first, period, pass + 1)
-    pass_edges_by_value(@last, period, pass)
   }
 
   if period.sign() == 0 { return Positions { start: 0, stop: count } }
@@ -290,7 +286,6 @@ proof fn mirroring_keeps_the_length(span: Span, length: Rational) {
   if first.top >= 0 { rational.adding_never_lowers(length.minus(first), first) }
   rational.minus_undoes_plus(length, last)
   rational.plus_associates(length.minus(last), last, first.negated())
-  rational.plus_commutes(length.minus(last), last.minus(first))
   rational.minus_undoes_plus(last.minus(first), length.minus(last))
 }
 
@@ -314,11 +309,5 @@ pub proof fn pass_edges_by_value(point: Point, period: Ratio, pass: Int) {
     point.time.bottom(),
     period.top() * pass,
     period.bottom(),
-  )
-  rational.comparing_fractions(
-    period.top() * pass,
-    period.bottom(),
-    point.time.top(),
-    point.time.bottom(),
   )
 }

@@ -84,7 +84,6 @@ pub proof fn shifting_keeps_order(a: PointValue, b: PointValue, offset: Rational
   claim a.shifted(offset).precedes(b.shifted(offset)) == a.precedes(b)
 
   rational.plus_keeps_order(a.time, b.time, offset)
-  rational.plus_keeps_order(b.time, a.time, offset)
 }
 
 pub proof fn intersection_is_covered(a: SpanValue, b: SpanValue) {
@@ -92,28 +91,15 @@ pub proof fn intersection_is_covered(a: SpanValue, b: SpanValue) {
   claim a.covers(a.intersection(b)) and b.covers(a.intersection(b))
 }
 
-pub proof fn intersection_is_greatest(a: SpanValue, b: SpanValue, inner: SpanValue) {
-  require a.covers(inner), b.covers(inner)
-  claim a.intersection(b).covers(inner)
-}
-
 pub proof fn covering_is_transitive(a: SpanValue, b: SpanValue, c: SpanValue) {
   require a.covers(b), b.covers(c)
   claim a.covers(c)
-
-  order_is_transitive(c.first, b.first, a.first)
-  order_is_transitive(a.last, b.last, c.last)
 }
 
 pub proof fn cover_is_not_empty(outer: SpanValue, inner: SpanValue) {
   require outer.covers(inner), not inner.is_empty()
   claim not outer.is_empty()
-
-  order_is_transitive(outer.last, inner.last, outer.first)
-  order_is_transitive(inner.last, inner.first, outer.first)
 }
-
-pub proof fn meeting_goes_both_ways(a: SpanValue, b: SpanValue) { claim a.meets(b) == b.meets(a) }
 
 // Wider spans have a wider intersection.
 pub proof fn intersection_grows(
@@ -127,9 +113,6 @@ pub proof fn intersection_grows(
   claim if small_a.meets(small_b) { a.meets(b) }
 
   small = small_a.intersection(small_b)
-  covering_is_transitive(a, small_a, small)
-  covering_is_transitive(b, small_b, small)
-  intersection_is_greatest(a, b, small)
   if not small.is_empty() { cover_is_not_empty(a.intersection(b), small) }
 }
 
@@ -139,24 +122,12 @@ pub proof fn shifting_keeps_spans_alike(a: SpanValue, b: SpanValue, offset: Rati
   claim a.shifted(offset).is_empty() == a.is_empty()
 
   shifting_keeps_order(b.first, a.first, offset)
-  shifting_keeps_order(a.first, b.first, offset)
-  shifting_keeps_order(a.last, b.last, offset)
-  shifting_keeps_order(b.last, a.last, offset)
-  shifting_keeps_order(a.last, a.first, offset)
 }
 
 pub proof fn shifts_add_up(span: SpanValue, a: Rational, b: Rational) {
   claim span.shifted(a).shifted(b) == span.shifted(a.plus(b))
 
   rational.plus_associates(span.first.time, a, b)
-  rational.plus_associates(span.last.time, a, b)
-}
-
-pub proof fn shifting_back(span: SpanValue, offset: Rational) {
-  claim span.shifted(offset).shifted(offset.negated()) == span
-
-  rational.minus_undoes_plus(span.first.time, offset)
-  rational.minus_undoes_plus(span.last.time, offset)
 }
 
 // Two spans touch if they have some point in common.
@@ -171,8 +142,6 @@ pub proof fn sharing_is_touching(span: SpanValue, from: Rational, to: Rational, 
 pub proof fn what_an_instant_catches(time: Rational, start: Rational, end: Rational) {
   claim SpanValue.instant(time).catches(start, end)
     == (start.is_at_most(time) and time.is_below(end))
-
-  rational.order_is_transitive(end, time, start)
 }
 
 pub proof fn what_a_window_catches(from: Rational, to: Rational, start: Rational, end: Rational) {
@@ -186,13 +155,6 @@ pub proof fn what_a_window_catches(from: Rational, to: Rational, start: Rational
   taken = SpanValue.of_event(start, end)
   if SpanValue.half_open(from, to).meets(taken) {
     cover_is_not_empty(taken, SpanValue.half_open(from, to).intersection(taken))
-    cover_is_not_empty(
-      SpanValue.half_open(from, to),
-      SpanValue.half_open(from, to).intersection(taken),
-    )
     rational.order_is_transitive(start, from, end)
-    rational.order_is_transitive(start, to, end)
-    rational.order_is_transitive(from, start, to)
-    rational.order_is_transitive(from, end, to)
   }
 }

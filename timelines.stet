@@ -327,16 +327,10 @@ pub fn Timeline.at(self, time: Ratio) -> List<Active<T>> {
   covering = search.events_in(@nodes, Span.instant(time))
   spec (all, instant) = (covering, SpanValue.instant(time.value()))
   proof a_window_filters(self, instant)
-  proof permutation_all(
-    values(all),
-    @unrolled(instant),
-    event => instant.catches(event.start, event.end),
-  )
   prove every found in all { instant.catches(found.start.value(), found.end.value()) }
   for at, found in take covering {
     invariant identical(events_of(active), all[..at])
 
-    prove instant.catches(values(all)[at].start, values(all)[at].end)
     proof span_value.what_an_instant_catches(time.value(), found.start.value(), found.end.value())
 
     // allow(slow-guard): it's two comparisons, which check that the event covers the instant.

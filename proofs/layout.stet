@@ -28,12 +28,6 @@ pub proof fn node_fits<T: Owned + Copy>(nodes: [Node<T>], id: Int) {
 
   lengths = nodes.map(each => each.length.value())
   prove node.fits(id, lengths)
-  unfold node.fits(id, lengths)
-  unfold node.kind.fills(
-    node.length.value(),
-    node.is_backward,
-    lengths[node.first_child..node.first_child + node.child_count],
-  )
 }
 
 // Each turn is a later node's, and in a sequence or a repeat it ends just as the next one starts.
@@ -52,12 +46,6 @@ pub proof fn turns_fit<T: Owned + Copy>(nodes: [Node<T>], id: Int, turn: Int) {
   node_fits(nodes, id)
   lengths = nodes.map(each => each.length.value())
   prove node.fits(id, lengths)
-  unfold node.fits(id, lengths)
-  unfold node.kind.fills(
-    node.length.value(),
-    node.is_backward,
-    lengths[node.first_child..node.first_child + node.child_count],
-  )
   rational.one_more_time(child.length.value(), turn)
 }
 
@@ -67,12 +55,10 @@ pub proof fn extent_is_within<T: Owned + Copy>(nodes: [Node<T>], id: Int, start:
     .covers(nodes[id].extent_at(start))
 
   node_fits(nodes, id)
-  unfold nodes[id].extent_at(start)
   if nodes[id].kind is :trim(kept) {
     (first, last) = (kept.first.time.value(), kept.last.time.value())
     rational.plus_commutes(first, start.minus(first))
     rational.minus_undoes_plus(start, first)
-    rational.plus_commutes(last, start.minus(first))
     rational.terms_swap(start, first.negated(), last)
     rational.plus_associates(start, last, first.negated())
   }
@@ -81,11 +67,8 @@ pub proof fn extent_is_within<T: Owned + Copy>(nodes: [Node<T>], id: Int, start:
 pub proof fn extent_moves<T: Owned + Copy>(node: Node<T>, start: Rational, delay: Rational) {
   claim node.extent_at(start.plus(delay)) == node.extent_at(start).shifted(delay)
 
-  unfold node.extent_at(start)
-  unfold node.extent_at(start.plus(delay))
   rational.terms_swap(start, node.length.value(), delay)
   if node.kind is :trim(kept) {
-    rational.terms_swap(start, delay, kept.first.time.value().negated())
     span_value.shifts_add_up(kept.value(), start.minus(kept.first.time.value()), delay)
   }
 }
@@ -98,9 +81,6 @@ proof fn still_fits<T: Owned + Copy>(
 ) {
   require id >= 0, node.fits(id, lengths)
   claim node.fits(id, lengths + more)
-
-  stop = node.first_child + node.child_count
-  prove (lengths + more)[node.first_child..stop] == lengths[node.first_child..stop]
 }
 
 // A part that has no weight, or is given no spare time, is only changed by the speeds around it.
@@ -113,7 +93,6 @@ proof fn unstretched<T: Owned + Copy>(placed: Placed<T>) {
   claim if placed.outer_speed.value() == integer(1) { placed.final_length() == natural }
 
   rational.zero_is_neutral(natural, placed.stretch.value().times(placed.part.weight.value()))
-  rational.one_is_neutral(natural)
 }
 
 proof fn never_squeezed<T: Owned + Copy>(placed: Placed<T>) {
@@ -150,7 +129,6 @@ proof fn on_own_clock<T: Owned + Copy>(placed: Placed<T>) {
   claim if weight.top == 0 { own == natural.times(speed) }
   claim if placed.final_length().top == 0 { placed.final_length() == integer(0) }
 
-  rational.times_commutes(speed, placed.outer_speed.value())
   rational.speeds_cancel(
     stretched(natural, weight, placed.stretch.value()),
     speed,
@@ -164,8 +142,6 @@ proof fn on_own_clock<T: Owned + Copy>(placed: Placed<T>) {
       placed.stretch.value().times(weight.times(speed)),
     )
   }
-
-  if placed.final_length().top == 0 { rational.zero_is_neutral(speed, placed.final_length()) }
 }
 
 spec fn Placed.is_inside(self, parent: Placed<T>) -> Bool {
@@ -241,9 +217,6 @@ proof fn stretching_adds(
 
   (a_extra, b_extra) = (stretch.times(a_weight), stretch.times(b_weight))
   rational.times_distributes(a_weight, b_weight, stretch)
-  rational.times_commutes(stretch, a_weight)
-  rational.times_commutes(stretch, b_weight)
-  rational.times_commutes(stretch, a_weight.plus(b_weight))
   rational.plus_associates(a.plus(a_extra), b, b_extra)
   rational.terms_swap(a, a_extra, b)
   rational.plus_associates(a.plus(b), a_extra, b_extra)
@@ -281,7 +254,6 @@ proof fn has_room<T: Owned + Copy>(parent: Placed<T>, part: Part<T>) {
     own,
     parent.stretch.value().times(parent.part.weight.value().times(parent.part.speed.value())),
   )
-  rational.order_is_transitive(parent.available(), own, part.natural_length.value())
 }
 
 proof fn stretch_fills(length: Rational, weight: Rational, available: Rational) {
@@ -293,9 +265,7 @@ proof fn stretch_fills(length: Rational, weight: Rational, available: Rational) 
   claim if length.is_at_most(available) { stretch.top >= 0 }
 
   rational.over_undoes_times(available.minus(length), weight)
-  rational.plus_commutes(length, available.minus(length))
   rational.minus_undoes_plus(available, length)
-  rational.difference_has_sign(available, length)
 }
 
 proof fn track_is_filled<T: Owned + Copy>(parent: Placed<T>, child: Placed<T>) {

@@ -103,10 +103,6 @@ proof fn pushing<T: Owned + Copy>(
   claim are_sound(nodes, window, stack + [top], passes, found)
     == (top.is_sound(nodes, window, passes, found)
       and are_sound(nodes, window, stack, top.outer(passes), found + rest.size))
-
-  prove identical((stack + [top])[..stack.size], stack)
-  unfold pending(nodes, window, stack + [top], passes)
-  unfold are_sound(nodes, window, stack + [top], passes, found)
 }
 
 // The passes that a finished frame leaves behind don't matter to the frames below it.
@@ -122,10 +118,6 @@ proof fn keeps_outer_passes<T: Owned + Copy>(
   claim are_sound(nodes, window, stack, passes, found)
   claim identical(pending(nodes, window, stack, passes), pending(nodes, window, stack, outer))
 
-  unfold are_sound(nodes, window, stack, outer, found)
-  unfold are_sound(nodes, window, stack, passes, found)
-  unfold pending(nodes, window, stack, outer)
-  unfold pending(nodes, window, stack, passes)
   if stack.last() is some(top) { prove top.outer(passes) == top.outer(outer) }
 }
 
@@ -143,10 +135,8 @@ proof fn wanted_is_within<T: Owned + Copy>(nodes: [Node<T>], window: SpanValue, 
   span_value.cover_is_not_empty(playing.visible, common)
   span_value.shifting_keeps_spans_alike(common, common, playing.start.negated())
   unrolling.stays_in_its_time(nodes, playing, common, playing.start)
-  rational.minus_itself(playing.start)
   rational.zero_is_neutral(nodes[playing.id].length.value(), zero)
   rational.zero_is_neutral(wanted.first.time, zero)
-  rational.zero_is_neutral(wanted.last.time, zero)
   rational.order_is_transitive(wanted.last.time, wanted.first.time, zero)
 }
 
@@ -169,5 +159,4 @@ proof fn skips_only_silence<T: Owned + Copy>(
   count = nodes[playing.id].turn_count()
   unrolling.unwanted_turns_are_silent(nodes, window, playing, 0, taken.start)
   unrolling.unwanted_turns_are_silent(nodes, window, playing, taken.stop, count)
-  unfold caught(nodes, window, playing, count)
 }

@@ -47,18 +47,7 @@ proof fn event_is_visible<T: Owned + Copy>(
   claim if window.catches(start, end) { playing.visible.meets(window) }
 
   (taken, length) = (SpanValue.of_event(start, end), nodes[playing.id].length.value())
-  layout.node_fits(nodes, playing.id)
-  if start == end {
-    prove length.top == 0
-    rational.zero_is_neutral(playing.start, length)
-  }
-
-  prove playing.visible.covers(taken) and not taken.is_empty()
-  span_value.intersection_grows(window, playing.visible, window, taken)
-  span_value.meeting_goes_both_ways(window, playing.visible)
-  if window.covers(playing.visible) {
-    span_value.covering_is_transitive(window, playing.visible, taken)
-  }
+  if start == end { rational.zero_is_neutral(playing.start, length) }
 }
 
 // There's nothing to find in a node that the window misses.
@@ -72,7 +61,6 @@ pub proof fn missed_is_silent<T: Owned + Copy>(
   decreases (nodes.size - playing.id, max(nodes[playing.id].turn_count() - turn, 0))
   claim caught(nodes, window, playing, turn).size == 0
 
-  unfold caught(nodes, window, playing, turn)
   if nodes[playing.id].kind is :leaf(leaf) {
     if is_played(leaf, playing.visible) { event_is_visible(nodes, window, playing, leaf) }
   } else {
@@ -122,7 +110,6 @@ pub proof fn stays_in_its_time<T: Owned + Copy>(
   own = SpanValue.closed(playing.start, playing.start.plus(node.length.value()))
   layout.extent_is_within(nodes, playing.id, playing.start)
   span_value.covering_is_transitive(own, node.extent_at(playing.start), playing.visible)
-  span_value.covering_is_transitive(own, playing.visible, seen)
   span_value.shifting_keeps_spans_alike(own, seen, origin.negated())
   rational.terms_swap(playing.start, node.length.value(), origin.negated())
 }
@@ -145,8 +132,6 @@ pub proof fn unwanted_turns_are_silent<T: Owned + Copy>(
 
   if from < to {
     unwanted_turns_are_silent(nodes, window, playing, from + 1, to)
-    unfold caught(nodes, window, playing, from)
-    unfold caught(nodes, window, playing, from + 1)
     if from < nodes[playing.id].turn_count() {
       unwanted_turn_is_missed(nodes, window, playing, from)
       missed_is_silent(nodes, window, playing.inner(nodes, from), 0)
@@ -166,7 +151,6 @@ proof fn unwanted_turn_is_missed<T: Owned + Copy>(
   layout.turns_fit(nodes, playing.id, turn)
   inner = playing.inner(nodes, turn)
   unfold playing.inner(nodes, turn)
-  unfold playing.wants(nodes, window, turn)
   offset = nodes[playing.id].offset_of_turn(nodes[inner.id], turn)
   (wanted, common, back) = (
     playing.visible.intersection(window),
@@ -175,7 +159,6 @@ proof fn unwanted_turn_is_missed<T: Owned + Copy>(
   )
   span_value.intersection_grows(playing.visible, window, inner.visible, window)
   span_value.shifting_keeps_spans_alike(wanted, common, back)
-  span_value.shifting_keeps_spans_alike(common, common, back)
   stays_in_its_time(nodes, inner, common, playing.start)
   rational.plus_commutes(playing.start, offset)
   rational.minus_undoes_plus(offset, playing.start)
@@ -206,20 +189,16 @@ proof fn silence_repeats<T: Owned + Copy>(
   decreases (nodes.size - seen.id, max(nodes[seen.id].turn_count() - turn, 0))
   claim caught(nodes, window, other, turn).size == 0
 
-  unfold caught(nodes, window, seen, turn)
-  unfold caught(nodes, window, other, turn)
   if nodes[seen.id].kind is :leaf(leaf) {
     if is_played(leaf, other.visible) {
       span_value.cover_is_not_empty(seen.visible.shifted(delay), other.visible)
       span_value.shifting_keeps_spans_alike(seen.visible, seen.visible, delay)
-      prove is_played(leaf, seen.visible)
       event_is_visible(nodes, window, seen, leaf)
     }
   } else {
     if turn < nodes[seen.id].turn_count() {
       inner = seen.inner(nodes, turn)
       inner_is_delayed(nodes, seen, other, delay, turn)
-      span_value.covering_is_transitive(window, seen.visible, inner.visible)
       silence_repeats(nodes, window, inner, other.inner(nodes, turn), delay, 0)
       silence_repeats(nodes, window, seen, other, delay, turn + 1)
     }
@@ -243,13 +222,10 @@ proof fn inner_is_delayed<T: Owned + Copy>(
   claim inner.visible.shifted(delay).covers(other_inner.visible)
 
   layout.turns_fit(nodes, seen.id, turn)
-  unfold seen.inner(nodes, turn)
-  unfold other.inner(nodes, turn)
   child = nodes[inner.id]
   extent = child.extent_at(inner.start)
   rational.terms_swap(seen.start, nodes[seen.id].offset_of_turn(child, turn), delay)
   layout.extent_moves(child, inner.start, delay)
-  span_value.shifting_keeps_spans_alike(seen.visible, extent, delay)
   span_value.intersection_grows(
     seen.visible.shifted(delay),
     extent.shifted(delay),
@@ -287,12 +263,9 @@ pub proof fn one_silent_pass_speaks_for_all<T: Owned + Copy>(
   decreases max(nodes[repeat.id].turn_count() - turn, 0)
   claim caught(nodes, window, repeat, turn).size == 0
 
-  unfold caught(nodes, window, repeat, turn)
   if turn < nodes[repeat.id].turn_count() {
     one_silent_pass_speaks_for_all(nodes, window, repeat, silent, turn + 1)
     (seen, other) = (repeat.inner(nodes, silent), repeat.inner(nodes, turn))
-    unfold repeat.inner(nodes, silent)
-    unfold repeat.inner(nodes, turn)
     child = nodes[seen.id]
     (extent, delay) = (child.extent_at(seen.start), other.start.minus(seen.start))
     time = SpanValue.closed(seen.start, seen.start.plus(child.length.value()))
@@ -320,9 +293,5 @@ pub proof fn silence_lasts<T: Owned + Copy>(
   decreases later - from
   claim caught(nodes, window, playing, later).size == 0
 
-  if from < later {
-    unfold caught(nodes, window, playing, from)
-    unfold caught(nodes, window, playing, from + 1)
-    silence_lasts(nodes, window, playing, from + 1, later)
-  }
+  if from < later { silence_lasts(nodes, window, playing, from + 1, later) }
 }
