@@ -65,7 +65,6 @@ fn sorted_by_start<T: Owned + Copy>(take events: List<Event<T>>) -> List<Event<T
   claim lists(result, values(old events))
 
   spec unsorted = events
-
   prove if can_sort(events) {
     is_strict_weak_order(events, (a, b) => a.start.compare(b.start) < 0)
   }
@@ -138,23 +137,11 @@ fn Search.resume(edit self, take frame: Frame) {
     values(old @found) + (old self).pending(old @stack + [frame]),
   )
 
-  spec (window, outer_passes) = (@window.value(), @passes[..min(frame.repeats_above, @passes.size)])
-  spec playing = frame.playing(@passes)
-  proof pushing(@nodes, window, @stack, frame, @passes, @found.size)
-  proof keeps_outer_passes(
-    @nodes,
-    window,
-    @stack,
-    outer_passes,
-    @passes,
-    @found.size + frame.rest(@nodes, window, @passes).size,
-  )
+  spec (before, was) = (self, frame)
+  proof dropping_a_finished_frame(self, frame)
 
   turn = frame.turns_left.start
-  if turn >= frame.turns_left.stop {
-    proof unrolling.silence_lasts(@nodes, window, playing, frame.turns_left.stop, turn)
-    return
-  }
+  if turn >= frame.turns_left.stop { return }
 
   // If a whole pass had no events then nor do the rest, and there may be billions of them.
   if frame.found_before_pass == @found.size { return }
@@ -172,24 +159,9 @@ fn Search.resume(edit self, take frame: Frame) {
   }
 
   frame.turns_left.start += 1
-  spec inner = playing.inner(@nodes, turn)
-  spec events = caught(@nodes, window, inner, 0)
-  prove @passes == outer_passes + unrolling.passes_of_turn(@nodes[id], turn)
-  prove inner == unrolling.playing(@nodes, child, child_start.value(), visible.value(), @passes)
-
-  prove frame.playing(@passes) == playing
-  prove identical(
-    caught(@nodes, window, playing, turn),
-    events + frame.rest(@nodes, window, @passes),
-  )
-
-  prove if frame.found_before_pass is some(count) and count == @found.size + events.size {
-    frame.rest(@nodes, window, @passes).size == 0
-  } by {
-    unrolling.one_silent_pass_speaks_for_all(@nodes, window, playing, turn, turn + 1)
-  }
-
-  proof pushing(@nodes, window, @stack, frame, @passes, @found.size + events.size)
+  prove was.playing(before.passes).inner(@nodes, turn)
+    == unrolling.playing(@nodes, child, child_start.value(), visible.value(), @passes)
+  proof taking_a_turn(before, was, frame, @passes)
   @stack.push(frame)
   @enter(child, child_start, visible)
 }

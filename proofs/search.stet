@@ -160,3 +160,75 @@ proof fn skips_only_silence<T: Owned + Copy>(
   unrolling.unwanted_turns_are_silent(nodes, window, playing, 0, taken.start)
   unrolling.unwanted_turns_are_silent(nodes, window, playing, taken.stop, count)
 }
+
+// Nothing is lost with a frame that has had its last turn, or a whole pass that was silent.
+proof fn dropping_a_finished_frame<T: Owned + Copy>(search: Search<T>, frame: Frame) {
+  spec (nodes, window, stack, passes) =
+    (search.nodes, search.window.value(), search.stack, search.passes)
+
+  require search.is_sound(stack + [frame], 0)
+
+  claim frame.is_sound(nodes, window, passes, search.found.size)
+  claim if frame.turns_left.start >= frame.turns_left.stop
+      or (frame.found_before_pass is some(count) and count == search.found.size) {
+    search.is_sound(stack, 0) and identical(search.pending(stack), search.pending(stack + [frame]))
+  }
+
+  pushing(nodes, window, stack, frame, passes, search.found.size)
+  keeps_outer_passes(
+    nodes,
+    window,
+    stack,
+    frame.outer(passes),
+    passes,
+    search.found.size + frame.rest(nodes, window, passes).size,
+  )
+  if frame.turns_left.start >= frame.turns_left.stop {
+    unrolling.silence_lasts(
+      nodes,
+      window,
+      frame.playing(passes),
+      frame.turns_left.stop,
+      frame.turns_left.start,
+    )
+  }
+}
+
+// When `frame` moves on to `next`, just the events of that turn stop being pending.
+proof fn taking_a_turn<T: Owned + Copy>(
+  search: Search<T>,
+  frame: Frame,
+  next: Frame,
+  passes: [Pass],
+) {
+  spec (nodes, window, stack) = (search.nodes, search.window.value(), search.stack)
+  spec (playing, turn) = (frame.playing(search.passes), frame.turns_left.start)
+  spec events = caught(nodes, window, playing.inner(nodes, turn), 0)
+
+  require search.is_sound(stack + [frame], 0)
+  require frame.is_sound(nodes, window, search.passes, search.found.size),
+    turn < frame.turns_left.stop
+  require identical(next.visit, frame.visit), next.repeats_above == frame.repeats_above
+  require next.turns_left.start == turn + 1, next.turns_left.stop == frame.turns_left.stop
+  require passes == playing.passes + unrolling.passes_of_turn(nodes[playing.id], turn)
+  require if next.found_before_pass is some(count) {
+    nodes[playing.id].kind is :repeat(_)
+      and count == search.found.size
+      and playing.shows_all_of(nodes, window, turn)
+  }
+
+  claim are_sound(nodes, window, stack + [next], passes, search.found.size + events.size)
+  claim identical(
+    search.pending(stack + [frame]),
+    events + pending(nodes, window, stack + [next], passes),
+  )
+
+  prove next.playing(passes) == playing
+  prove identical(caught(nodes, window, playing, turn), events + next.rest(nodes, window, passes))
+  if next.found_before_pass is not none and events.size == 0 {
+    unrolling.one_silent_pass_speaks_for_all(nodes, window, playing, turn, turn + 1)
+  }
+
+  pushing(nodes, window, stack, frame, search.passes, search.found.size)
+  pushing(nodes, window, stack, next, passes, search.found.size + events.size)
+}
