@@ -54,3 +54,21 @@ test "what's printed reads back" (a: Int, b: NonZero) {
   square = Ratio(a, b).mul(Ratio(a, b))
   expect Ratio.parse("{square}") == square and Ratio.parse("{square.neg()}") == square.neg()
 }
+
+test "a number may have 5,000 digits, and no more" {
+  longest = "7".repeat(5000)
+  expect Ratio.parse("{longest}/{longest}") == Ratio(1)
+  expect Ratio.parse(each("7{longest}", "1/7{longest}", "7.{longest}")) is none
+}
+
+// Trims use `==` to tell whether they run to a part's end.
+test "a result is in lowest terms, and small if it fits" (a: Int, b: NonZero, c: NonZero) {
+  large = Ratio(c).mul(Ratio(Int.max_value())).mul(Ratio(Int.min_value()))
+  (x, y) = (Ratio(a, b).mul(each(Ratio(1), large)), Ratio(b, c).div(each(Ratio(1), large)))
+  for number in [x.add(y), x.sub(y), x.mul(y), x.div(y), x.neg()] {
+    (top, bottom) = (number.numerator(), number.denominator())
+    expect top.magnitude.gcd(bottom.magnitude).to_u64() == 1 and bottom.sign() > 0
+    fits = top.abs().to_int() is not none and bottom.to_int() is not none
+    expect (number.form is :small(_)) == fits
+  }
+}
