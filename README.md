@@ -74,23 +74,57 @@ An `Event` has the `payload`, its `start` and `end`, the leaf's own `local_start
 A question divides to find a repeat's pass, and bisects a sequence, so an instant among a million
 events takes about 2 microseconds. It does look at every part of a parallel group that it enters, at
 about 0.1 microseconds each. Resolving takes about a microsecond for each part, counting a part
-again for each place where it's written. There's no limit on depth.
+again for each place where it's written. There's no limit on depth, but a question goes down through
+every level above what it finds. A listing skips the rest of a silent repeat after one whole pass,
+but always looks into a pass that a trim has cut. So silence that's repeated and cut again and again
+takes twice as long for each level, and about 2 seconds at 20.
 
 ## What's proved, and what's tested
-These are proved for calls that return. Where a payload is involved, the proof uses one such as Int.
+The proofs cover calls that return, so they don't rule out a panic or a question that never ends.
+Where a payload is involved, they use one such as Int. Times count as the same if they're the same
+number.
+
+**Proved, of any timeline**
+- An instant has exactly those events of `events()` that have started and not yet ended. So a
+  boundary belongs to the later part. A window has exactly those that share some time with it, and
+  the markers in it.
+- `events()` has what taking every turn of every laid-out part would give, so no shortcut loses or
+  doubles an event. [unrolling.stet](unrolling.stet) defines that list.
+- Events are in order of their starts, and an instant or a window keeps the order of `events()`.
+  This assumes that comparing two of the starts returns, as it does unless they're too large for
+  memory.
+- An active leaf's `local_time` moves evenly from its event's `local_start` to its `local_end`, and
+  `progress()` is that divided by the leaf's whole duration.
+- A part's natural length is the sum of a sequence's parts, the longest of a parallel group's, and
+  so on for each call, and a timeline is as long as the part that it was resolved from.
+- No length that's laid out is negative. A sequence's parts meet exactly, from its start to its end,
+  and so do a repeat's passes. A parallel group's part is never longer than the group, and is just
+  as long if it can stretch. So flexible gaps fill the available time exactly.
+- Apart from speeds, no part is squeezed, and one with no weight isn't stretched.
+- Reversing a part twice gives back the same part, and so the same events.
+
+**Proved, of single steps**
 - A Ratio's `add`, `sub`, `mul`, `div`, `compare` and `floor` are exact. Past 64 bits, that rests on
   a check in every call that a common factor leaves no remainder.
-- A sequence's boundaries are exactly the running totals of the lengths that it's laid out from.
 - Among one sequence's boundaries, or one repeat's passes of some length, an instant finds just the
-  part that has started and not yet ended. So a boundary belongs to the later part.
-- The test that's applied to each event accepts an instant from its start until just before its end,
-  and a window that isn't empty exactly if they overlap.
-- Reversing a part twice gives back the same part, and so the same events.
+  part that has started and not yet ended. A search of n boundaries makes at most 1 + log2(n)
+  comparisons.
 - Only these are refused: a negative length or count, a speed or weight that isn't positive, a
   window or trim that ends before it starts, a trim outside its part, and a fit that's too short.
 
-How those steps combine over a whole tree is only tested. That covers each part's length, flexible
-gaps, speeds, trims, local times, passes, and that instants and windows agree with the full list.
-The tests compare random trees with a plain model that unrolls everything and shares no code with
-the package. That repeats aren't expanded is tested with 2^126 passes. Reading and printing Ratios,
-and keeping them in lowest terms (which `==` relies on), are only tested too.
+**Only tested**
+- That the laid-out tree is the one that you wrote, beyond the lengths above. That covers which
+  payload goes where, directions, where a trim cuts and which markers it keeps, how spare time is
+  split among gaps, and which part a path names. It also covers whether the unrolled list is what
+  this page describes: its times, local times, passes and the order of events that start together.
+  The tests compare all of that, in order, with a plain model that shares no code with the package,
+  on random trees with small times and with times past 64 bits.
+- That a question takes the shortcuts. One test has 2^126 passes, and another asks 40,000 questions
+  of a sequence of 100,000 parts, which a scan couldn't finish. test/large.stet runs a million
+  events.
+- Reading and printing Ratios, and keeping them in lowest terms, which `==` relies on.
+
+A denominator or a divisor of 0 is checked for at run time, and panics.
+
+The rules about several calls are in [proved.stet](proved.stet). Nothing there is ever run, and nor
+is anything in rational.stet, span_value.stet, unrolling.stet, listing.stet or proofs/.
