@@ -118,6 +118,9 @@ pub proof fn a_window_catches_what_overlaps_it(start: Ratio, end: Ratio, from: R
 
 pub proof fn a_window_catches_the_markers_in_it(time: Ratio, from: Ratio, to: Ratio) {
   claim Span.half_open(from, to).catches(time, time) == is_from_until(time, from, to)
+
+  // The proof is slow to find without this.
+  span_value.what_a_window_catches(from.value(), to.value(), time.value(), time.value())
 }
 
 pub proof fn an_instant_finds_its_part(boundaries: [Ratio], time: Ratio, part: Int) {

@@ -156,9 +156,15 @@ pub fn parallel<T: Owned + Copy>(take parts: List<Part<T>>) -> Part<T> {
   claim result.natural_length.top() == 0
     or any part in parts { part.natural_length.value() == result.natural_length.value() }
 
+  // It weighs as much as its heaviest part, so spare time reaches any flexible gap in it.
+  claim every part in parts { not result.weight.is_below(part.weight) }
+  claim result.weight.top() == 0
+    or any part in parts { part.weight.value() == result.weight.value() }
+
   var weight = Ratio(0), natural_length = Ratio(0)
   for at, part in parts {
     invariant every earlier in parts[..at] { not natural_length.is_below(earlier.natural_length) }
+    invariant every earlier in parts[..at] { not weight.is_below(earlier.weight) }
 
     weight = weight.max(part.weight)
     natural_length = natural_length.max(part.natural_length)
