@@ -61,3 +61,12 @@ test "progress is a share of the whole leaf, however it's trimmed" {
   expect fade.trimmed("1", "3").resolve().at("1")[0].progress() == "1/2"
   expect fade.trimmed("0", "2").reversed().resolve().at("1/2")[0].progress() == "3/8"
 }
+
+test "one cue is listed promptly, however often it has been looped and cut" {
+  var part = sequence<Char>([gap("1"), leaf('!', "0"), gap("1")])
+  for _ in 0..40 {
+    part = part.repeated(3).trimmed("3/2", "9/2").at_speed("3/2")
+  }
+
+  expect outline(part.resolve().events()) == "! 1..1"
+}
