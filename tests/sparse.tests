@@ -1,0 +1,90 @@
+// Draws deep trees with billions of passes and at most one event. The model couldn't unroll them,
+// so each tree keeps track of where its event has gone. A search that wanders runs out of time.
+
+import random { Rng }
+import timelines { Part, Ratio, gap, leaf, parallel, sequence }
+
+import ./helpers { outline }
+
+// The event, if there is one, has silence on both sides.
+data Sparse { part: Part<Char>, event: Stretch? }
+data Stretch { start: Ratio, end: Ratio }
+
+fn random_sparse(edit rng: Rng, levels: Int) -> Sparse {
+  duration = Ratio(rng.below(2))
+  cue = sequence<Char>([gap("1"), leaf('a', duration), gap("1")])
+  var sparse = match rng.below(6) {
+    0 => Sparse { part: gap("1"), event: none }
+    1 => Sparse { part: cue.trimmed("0", "1"), event: none }
+    2 => Sparse { part: cue.repeated(0).fitted("1"), event: none }
+    else => Sparse { part: cue, event: Stretch { start: "1", end: duration.add("1") } }
+  }
+
+  for _ in 0..levels { sparse = sparse.looped_and_cut(edit rng).wrapped(edit rng) }
+
+  sparse
+}
+
+// Repeats this, and cuts the repeat in the middle of two passes, with one event at most between
+// them.
+fn Sparse.looped_and_cut(self, edit rng: Rng) -> Sparse {
+  (length, count) = (@part.natural_length, [3, 4, 1_000_000_000][rng.below(3)])
+  looped = @part.repeated(count)
+  event = @event else {
+    (from, to) = (between(edit rng, "0", length), between(edit rng, "0", length))
+    return Sparse { part: looped.trimmed(from, looped.natural_length.sub(to)), event: none }
+  }
+
+  earlier_pass = length.mul(Ratio(rng.below(count - 2)))
+  (from, to) = (between(edit rng, event.end, length), between(edit rng, "0", event.start))
+  Sparse {
+    part: looped.trimmed(earlier_pass.add(from), earlier_pass.add(length.mul("2")).add(to)),
+    event: event.delayed(length.sub(from)),
+  }
+}
+
+fn Sparse.wrapped(self, edit rng: Rng) -> Sparse {
+  length = @part.natural_length
+  match rng.below(5) {
+    0 => Sparse { part: @part.reversed(), event: @event.map(event => event.mirrored(length)) }
+    1 => Sparse { part: @part.at_speed("2"), event: @event.map(event => event.halved()) }
+    2 => Sparse {
+      part: sequence<Char>([gap("1"), @part]),
+      event: @event.map(event => event.delayed("1")),
+    }
+    3 => Sparse { ..self, part: parallel<Char>([gap(length.add("1")), @part]) }
+    else => self
+  }
+}
+
+fn Stretch.delayed(self, delay: Ratio) -> Stretch {
+  Stretch { start: @start.add(delay), end: @end.add(delay) }
+}
+
+fn Stretch.mirrored(self, length: Ratio) -> Stretch {
+  Stretch { start: length.sub(@end), end: length.sub(@start) }
+}
+
+fn Stretch.halved(self) -> Stretch { Stretch { start: @start.div("2"), end: @end.div("2") } }
+
+// Picks a time that's after `low` and before `high`.
+fn between(edit rng: Rng, low: Ratio, high: Ratio) -> Ratio {
+  low.add(high.sub(low).mul(Ratio(1 + rng.below(3), 4)))
+}
+
+fn outline_of(event: Stretch?) -> Text { event.map(one => "a {one.start}..{one.end}") else "" }
+
+test "a deep tree of loops and cuts lists its one event promptly, or none" (seed: u64) {
+  var rng = random.new(seed)
+  Sparse { part, event } = random_sparse(edit rng, levels: 40)
+  timeline = part.resolve()
+  expect outline(timeline.events()) == outline_of(event)
+
+  // Each of these windows cuts the tree once more.
+  silence = event else Stretch { start: timeline.length(), end: "0" }
+  (early, late) =
+    (between(edit rng, "0", silence.start), between(edit rng, silence.end, timeline.length()))
+  expect timeline.events_in("0", early).is_empty()
+  expect timeline.events_in(late, timeline.length()).is_empty()
+  expect outline(timeline.events_in(early.min(late), early.max(late))) == outline_of(event)
+}
