@@ -76,8 +76,8 @@ events takes about 2 microseconds. It does look at every part of a parallel grou
 about 0.1 microseconds each. Resolving takes about a microsecond for each part, counting a part
 again for each place where it's written. There's no limit on depth, but a question goes down through
 every level above what it finds. A listing skips the rest of a silent repeat after one whole pass,
-but always looks into a pass that a trim has cut. So silence that's repeated and cut again and again
-takes twice as long for each level, and about 2 seconds at 20.
+and remembers which stretches of a trim were silent. Where every level loops and cuts the one below,
+those can number the square of the depth, and take about a second at 1,000 levels.
 
 ## What's proved, and what's tested
 The proofs cover calls that return, so they don't rule out a panic or a question that never ends.
@@ -120,8 +120,8 @@ number.
   The tests compare all of that, in order, with a plain model that shares no code with the package,
   on random trees with small times and with times past 64 bits.
 - That a question takes the shortcuts. One test has 2^126 passes, and another asks 40,000 questions
-  of a sequence of 100,000 parts, which a scan couldn't finish. test/large.stet runs a million
-  events.
+  of a sequence of 100,000 parts, which a scan couldn't finish. A third lists random trees with 40
+  levels of loops and cuts. test/large.stet runs a million events.
 - Reading and printing Ratios, and keeping them in lowest terms, which `==` relies on.
 
 A denominator or a divisor of 0 is checked for at run time, and panics.

@@ -20,11 +20,23 @@ type Visit {
   visible: Span,
 }
 
+// Some of a node, counting from its start, so it's the same wherever the node is played.
+data Stretch { id: Int, span: Span }
+
+fn Visit.stretch(self) -> Stretch {
+  claim result.is_of(@playing([]))
+
+  Stretch { id: @id, span: @visible.shifted(@start.neg()) }
+}
+
 // A visit that's under way. Its *turns* are the playings of its children, in order of play.
 type Frame {
   visit: Visit,
   turns_left: Positions,
   repeats_above: Size,
+
+  // How many events had been found when the visit began.
+  found_before: Size,
 
   // If the last turn was a whole pass of a repeat, how many events had been found before it.
   found_before_pass: Size? = none,
@@ -37,6 +49,10 @@ type Search<T: Owned + Copy> {
   stack: List<Frame> = [],
   passes: List<Pass> = [],
   found: List<Event<T>> = [],
+
+  // The stretches of trims that have turned out to have no events. A trim can cut two passes of
+  // a repeat, so without these the work could double with each level of the tree.
+  silences: Set<Stretch> = Set(),
 }
 
 // Returns the events that `window` catches, in order of their starts.
@@ -48,7 +64,7 @@ pub fn events_in<T: Owned + Copy>(nodes: [Node<T>], window: Span) -> List<Event<
   search.enter(layout.root, Ratio(0), Span.closed(Ratio(0), nodes[layout.root].length))
   while search.stack.pop() is some(frame) {
     invariant identical(search.nodes, nodes) and identical(search.window, window)
-    invariant search.is_sound(search.stack, 0)
+    invariant search.is_sound(search.stack, 0) and are_silent(nodes, search.silences)
     invariant identical(
       values(search.found) + search.pending(search.stack),
       all_caught(nodes, window.value()),
@@ -81,7 +97,7 @@ fn Search.enter(edit self, id: Int, start: Ratio, clip: Span) {
   spec events = caught(old @nodes, (old @window).value(), playing, 0)
 
   proved require is_laid_out(@nodes), 0 <= id < @nodes.size
-  proved require @is_sound(@stack, events.size)
+  proved require @is_sound(@stack, events.size), are_silent(@nodes, @silences)
   claim @is_sound(@stack, 0)
   claim identical(
     values(@found) + @pending(@stack),
@@ -97,6 +113,8 @@ fn Search.enter(edit self, id: Int, start: Ratio, clip: Span) {
   }
 
   visit = Visit { id, start, visible }
+  if @is_known_silent(visit) { return }
+
   proof {
     layout.node_fits(@nodes, id)
     unfold caught(@nodes, @window.value(), playing, 0)
@@ -112,7 +130,7 @@ fn Search.enter(edit self, id: Int, start: Ratio, clip: Span) {
       wanted.shifted(start.neg()).passes_touched(@nodes[node.first_child].length, count)
   }
 
-  frame = Frame { visit, turns_left, repeats_above: @passes.size }
+  frame = Frame { visit, turns_left, repeats_above: @passes.size, found_before: @found.size }
   prove every turn in 0..node.turn_count() {
     if playing.wants(@nodes, @window.value(), turn) { turns_left.has(turn) }
   } by {
@@ -130,8 +148,8 @@ fn Search.enter(edit self, id: Int, start: Ratio, clip: Span) {
 
 // Takes a frame's next turn, if it has one.
 fn Search.resume(edit self, take frame: Frame) {
-  proved require is_laid_out(@nodes), @is_sound(@stack + [frame], 0)
-  claim @is_sound(@stack, 0)
+  proved require is_laid_out(@nodes), @is_sound(@stack + [frame], 0), are_silent(@nodes, @silences)
+  claim @is_sound(@stack, 0) and are_silent(@nodes, @silences)
   claim identical(
     values(@found) + @pending(@stack),
     values(old @found) + (old self).pending(old @stack + [frame]),
@@ -141,7 +159,10 @@ fn Search.resume(edit self, take frame: Frame) {
   proof dropping_a_finished_frame(self, frame)
 
   turn = frame.turns_left.start
-  if turn >= frame.turns_left.stop { return }
+  if turn >= frame.turns_left.stop {
+    if frame.found_before == @found.size { @remember_silence(frame) }
+    return
+  }
 
   // If a whole pass had no events then nor do the rest, and there may be billions of them.
   if frame.found_before_pass == @found.size { return }
@@ -164,6 +185,33 @@ fn Search.resume(edit self, take frame: Frame) {
   proof taking_a_turn(before, was, frame, @passes)
   @stack.push(frame)
   @enter(child, child_start, visible)
+}
+
+fn Search.is_known_silent(self, visit: Visit) -> Bool {
+  spec playing = visit.playing(@passes)
+
+  proved require is_laid_out(@nodes), 0 <= visit.id < @nodes.size, are_silent(@nodes, @silences)
+  claim if result { caught(@nodes, @window.value(), playing, 0).size == 0 }
+
+  if @nodes[visit.id].kind is not :trim(_) { return false }
+  stretch = visit.stretch()
+  proof if @silences.has(stretch) { recalling_silence(@nodes, @window.value(), playing, stretch) }
+  @silences.has(stretch)
+}
+
+// Takes note of a visit that found no events, unless the window may have hidden some.
+fn Search.remember_silence(edit self, frame: Frame) {
+  spec playing = frame.playing(old @passes)
+
+  proved require is_laid_out(@nodes), playing.is_in(@nodes), are_silent(@nodes, @silences)
+  proved require caught(@nodes, @window.value(), playing, 0).size == 0
+  claim are_silent(@nodes, @silences)
+
+  if @nodes[frame.visit.id].kind is :trim(_) and @window.covers(frame.visit.visible) {
+    stretch = frame.visit.stretch()
+    proof finding_silence(@nodes, @window.value(), playing, stretch)
+    @silences.add(stretch)
+  }
 }
 
 // Lists a leaf's event, if the window catches it.

@@ -41,6 +41,8 @@ spec fn Frame.is_sound<T: Owned + Copy>(
     and 0 <= @turns_left.start
     and 0 <= @turns_left.stop <= nodes[@visit.id].turn_count()
     and caught(nodes, window, @playing(passes), @turns_left.stop).size == 0
+    and caught(nodes, window, @playing(passes), 0).size
+      == found - @found_before + @rest(nodes, window, passes).size
     and if @found_before_pass is some(count) {
       nodes[@visit.id].kind is :repeat(_)
         and (count != found or @rest(nodes, window, passes).size == 0)
@@ -84,6 +86,72 @@ spec fn Search.pending(self, stack: [Frame]) -> [EventValue<T>] {
 // `coming` is how many more events will be found before the top frame is resumed.
 spec fn Search.is_sound(self, stack: [Frame], coming: Int) -> Bool {
   are_sound(@nodes, @window.value(), stack, @passes, @found.size + coming)
+}
+
+// The stretch, as if its node started at 0.
+spec fn Stretch.playing(self) -> Playing {
+  Playing { id: @id, start: rational.integer(0), visible: @span.value(), passes: [] }
+}
+
+spec fn Stretch.is_silent<T: Owned + Copy>(self, nodes: [Node<T>]) -> Bool {
+  opaque
+
+  is_laid_out(nodes)
+    and @playing().is_in(nodes)
+    and caught(nodes, @span.value(), @playing(), 0).size == 0
+}
+
+spec fn are_silent<T: Owned + Copy>(nodes: [Node<T>], stretches: Set<Stretch>) -> Bool {
+  every stretch in stretches { stretch.is_silent(nodes) }
+}
+
+spec fn Stretch.is_of(self, playing: Playing) -> Bool {
+  @id == playing.id and @span.value() == playing.visible.shifted(playing.start.negated())
+}
+
+// If the window has all of a playing and there are no events in it, its stretch is silent.
+proof fn finding_silence<T: Owned + Copy>(
+  nodes: [Node<T>],
+  window: SpanValue,
+  playing: Playing,
+  stretch: Stretch,
+) {
+  require is_laid_out(nodes), playing.is_in(nodes), stretch.is_of(playing)
+  require window.covers(playing.visible), caught(nodes, window, playing, 0).size == 0
+  claim stretch.is_silent(nodes)
+
+  (node, back) = (nodes[playing.id], playing.start.negated())
+  rational.zero_is_neutral(playing.start, playing.start.plus(back))
+  layout.extent_moves(node, playing.start, back)
+  span_value.shifting_keeps_spans_alike(node.extent_at(playing.start), playing.visible, back)
+  unrolling.silence_repeats(
+    nodes,
+    window,
+    playing,
+    stretch.span.value(),
+    stretch.playing(),
+    back,
+    0,
+  )
+}
+
+// A silent stretch has no events wherever it's played.
+proof fn recalling_silence<T: Owned + Copy>(
+  nodes: [Node<T>],
+  window: SpanValue,
+  playing: Playing,
+  stretch: Stretch,
+) {
+  require stretch.is_silent(nodes), stretch.is_of(playing)
+  claim is_laid_out(nodes) and 0 <= playing.id < nodes.size
+  claim caught(nodes, window, playing, 0).size == 0
+
+  (span, start) = (stretch.span.value(), playing.start)
+  rational.zero_is_neutral(start, rational.integer(0))
+  rational.minus_undoes_plus(playing.visible.first.time, start)
+  rational.minus_undoes_plus(playing.visible.last.time, start)
+  prove span.shifted(start) == playing.visible
+  unrolling.silence_repeats(nodes, span, stretch.playing(), window, playing, start, 0)
 }
 
 proof fn pushing<T: Owned + Copy>(
@@ -174,6 +242,11 @@ proof fn dropping_a_finished_frame<T: Owned + Copy>(search: Search<T>, frame: Fr
     search.is_sound(stack, 0) and identical(search.pending(stack), search.pending(stack + [frame]))
   }
 
+  claim if frame.turns_left.start >= frame.turns_left.stop
+      and frame.found_before == search.found.size {
+    caught(nodes, window, frame.playing(passes), 0).size == 0
+  }
+
   pushing(nodes, window, stack, frame, passes, search.found.size)
   keeps_outer_passes(
     nodes,
@@ -209,6 +282,7 @@ proof fn taking_a_turn<T: Owned + Copy>(
   require frame.is_sound(nodes, window, search.passes, search.found.size),
     turn < frame.turns_left.stop
   require identical(next.visit, frame.visit), next.repeats_above == frame.repeats_above
+  require next.found_before == frame.found_before
   require next.turns_left.start == turn + 1, next.turns_left.stop == frame.turns_left.stop
   require passes == playing.passes + unrolling.passes_of_turn(nodes[playing.id], turn)
   require if next.found_before_pass is some(count) {

@@ -172,12 +172,13 @@ proof fn unwanted_turn_is_missed<T: Owned + Copy>(
   }
 }
 
-// If a playing is all within the window and has no events, then nor has another playing of the same
-// node, `delay` later, of which no more is visible.
-proof fn silence_repeats<T: Owned + Copy>(
+// If a playing is all within the window and has no events, then no window has any of another
+// playing of the same node, `delay` later, of which no more is visible.
+pub proof fn silence_repeats<T: Owned + Copy>(
   nodes: [Node<T>],
   window: SpanValue,
   seen: Playing,
+  other_window: SpanValue,
   other: Playing,
   delay: Rational,
   turn: Int,
@@ -187,7 +188,7 @@ proof fn silence_repeats<T: Owned + Copy>(
   require seen.visible.shifted(delay).covers(other.visible)
   require caught(nodes, window, seen, turn).size == 0
   decreases (nodes.size - seen.id, max(nodes[seen.id].turn_count() - turn, 0))
-  claim caught(nodes, window, other, turn).size == 0
+  claim caught(nodes, other_window, other, turn).size == 0
 
   if nodes[seen.id].kind is :leaf(leaf) {
     if is_played(leaf, other.visible) {
@@ -199,8 +200,8 @@ proof fn silence_repeats<T: Owned + Copy>(
     if turn < nodes[seen.id].turn_count() {
       inner = seen.inner(nodes, turn)
       inner_is_delayed(nodes, seen, other, delay, turn)
-      silence_repeats(nodes, window, inner, other.inner(nodes, turn), delay, 0)
-      silence_repeats(nodes, window, seen, other, delay, turn + 1)
+      silence_repeats(nodes, window, inner, other_window, other.inner(nodes, turn), delay, 0)
+      silence_repeats(nodes, window, seen, other_window, other, delay, turn + 1)
     }
   }
 }
@@ -276,7 +277,7 @@ pub proof fn one_silent_pass_speaks_for_all<T: Owned + Copy>(
     rational.plus_commutes(seen.start, delay)
     rational.minus_undoes_plus(other.start, seen.start)
     layout.extent_moves(child, seen.start, delay)
-    silence_repeats(nodes, window, seen, other, delay, 0)
+    silence_repeats(nodes, window, seen, window, other, delay, 0)
   }
 }
 
