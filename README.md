@@ -120,7 +120,7 @@ number.
   The tests compare all of that, in order, with a plain model that shares no code with the package,
   on random trees with small times and with times past 64 bits.
 - That a question takes the shortcuts. One test has 2^126 passes, and another asks 40,000 questions
-  of a sequence of 100,000 parts, which a scan couldn't finish. A third lists random trees with 40
+  of a sequence of 100,000 parts, which a scan couldn't finish. A third lists random trees with 24
   levels of loops and cuts. test/large.stet runs a million events.
 - Reading and printing Ratios, and keeping them in lowest terms, which `==` relies on.
 

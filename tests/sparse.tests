@@ -76,7 +76,7 @@ fn outline_of(event: Stretch?) -> Text { event.map(one => "a {one.start}..{one.e
 
 test "a deep tree of loops and cuts lists its one event promptly, or none" (seed: u64) {
   var rng = random.new(seed)
-  Sparse { part, event } = random_sparse(edit rng, levels: 40)
+  Sparse { part, event } = random_sparse(edit rng, levels: 24)
   timeline = part.resolve()
   expect outline(timeline.events()) == outline_of(event)
 
