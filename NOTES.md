@@ -32,5 +32,4 @@
 - When spare time is shared, a sequence weighs as much as all its parts, a repeat as all its passes,
   and a parallel group as its heaviest part. A speed divides a weight, as it does a length.
 - A repeat may have 0 passes, and a group no parts. Neither then takes any time.
-- A denominator or a divisor of 0 panics, as it does for an Int. `Ratio.parse` returns none for one,
-  and for a number of more than 5,000 digits.
+- A denominator or a divisor of 0 panics, as it does for an Int. `Ratio.parse` returns none for one.

@@ -36,6 +36,9 @@ A time is a `Ratio`, an exact fraction of any size, in whatever unit you like. W
 literal (`"3"`, `"7/2"` or `"0.125"`), as `Ratio(frame, 60)`, or read it with `Ratio.parse(text)`.
 It has `add`, `sub`, `mul`, `div`, `neg`, `compare`, `min`, `max`, `sign`, `floor` and `to_float`.
 
+`Ratio.parse` returns none for a number of more than 5,000 digits, which a few thousand different
+tempos can reach. To read back a time that you printed, pass `max_digits: system.no_limit`.
+
 ## Building a `Part<T>`
 The payload `T` is any type that can be copied. Each event gets a copy, so put a large one in a
 `Frozen`. A call that makes no sense, such as a negative length, fails with a `Problem`.

@@ -214,25 +214,28 @@ pub fn Ratio.floor(self) -> Int? {
 pub fn Ratio.to_float(self) -> F64? { @numerator().divide_to_float(@denominator()) }
 
 // Reads a whole number, a fraction or a decimal, such as "3", "-7/2" or "0.125". Returns none for
-// anything else, or for a run of more digits than big.max_decimal_digits, which is slow to read.
-pub fn Ratio.parse(text: Str) -> Ratio? {
-  if text.strip_prefix("-") is some(rest) { return (try parse_unsigned(rest)).neg() }
-  parse_unsigned(text.trim_prefix("+"))
+// anything else, or if a numerator, a denominator or a decimal has more than `max_digits` digits,
+// since that's slow to read. For text that you trust, pass `system.no_limit`.
+pub fn Ratio.parse(text: Str, max_digits: Size = big.max_decimal_digits) -> Ratio? {
+  if text.strip_prefix("-") is some(rest) { return (try parse_unsigned(rest, max_digits)).neg() }
+  parse_unsigned(text.trim_prefix("+"), max_digits)
 }
 
-fn parse_unsigned(text: Str) -> Ratio? {
+fn parse_unsigned(text: Str, max_digits: Size) -> Ratio? {
   if text.cut('/') is (top, some(bottom)) {
-    divisor = try parse_digits(bottom)
+    divisor = try parse_digits(bottom, max_digits)
     if divisor.is_zero() { return none }
-    return reduce_large(try parse_digits(top), divisor)
+    return reduce_large(try parse_digits(top, max_digits), divisor)
   }
 
   (whole, after_point) = text.cut('.')
   places = after_point else ""
-  reduce_large(try parse_digits(whole + places), Integer.from_int(10).pow(places.size))
+  reduce_large(try parse_digits(whole + places, max_digits), Integer.from_int(10).pow(places.size))
 }
 
-fn parse_digits(digits: Str) -> Integer? { (try Nat.parse_decimal(digits)).to_integer() }
+fn parse_digits(digits: Str, max_digits: Size) -> Integer? {
+  (try Nat.parse_decimal(digits, max_digits)).to_integer()
+}
 
 pub Ratio is Shown {
   fn text(self) -> Text {

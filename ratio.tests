@@ -1,3 +1,5 @@
+import system
+
 test "thirds and sixths add up exactly" {
   expect Ratio(1, 3).add(Ratio(1, 6)) == Ratio(1, 2)
   expect Ratio(1, 3).sub(Ratio(1, 2)) == Ratio(-1, 6)
@@ -55,10 +57,23 @@ test "what's printed reads back" (a: Int, b: NonZero) {
   expect Ratio.parse("{square}") == square and Ratio.parse("{square.neg()}") == square.neg()
 }
 
-test "a number may have 5,000 digits, and no more" {
+test "by default a number may have 5,000 digits, and no more" {
   longest = "7".repeat(5000)
   expect Ratio.parse("{longest}/{longest}") == Ratio(1)
   expect Ratio.parse(each("7{longest}", "1/7{longest}", "7.{longest}")) is none
+}
+
+test "a caller can choose the limit on digits" {
+  text = each("123", "-123", "+123", "123/7", "7/123", "1.23")
+  expect Ratio.parse(text, max_digits: 3) is not none and Ratio.parse(text, max_digits: 2) is none
+}
+
+test "with no limit, a time of any size reads back" {
+  var time = Ratio(each(2, -2), 3)
+  for _ in 0..14 { time = time.mul(time.max(time.neg())) }
+
+  expect Ratio.parse("{time}") is none
+  expect Ratio.parse("{time}", system.no_limit) == time
 }
 
 // Trims use `==` to tell whether they run to a part's end.
