@@ -47,3 +47,10 @@ test "a pass that's silent within a window doesn't hide the passes after it" {
   timeline = sequence<Char>([leaf('a', "1"), gap("1")]).repeated(3).resolve()
   expect outline(timeline.events_in("3/2", "6")) == "a 2..3, a 4..5"
 }
+
+test "a silent repeat isn't expanded, wherever a window or a trim cuts it" {
+  silence = gap<Char>("1").repeated(Int.max_value())
+  (from, to) = (Ratio(each(0..=3), 2), silence.natural_length.sub(Ratio(each(0..=3), 2)))
+  expect silence.resolve().events_in(from, to).is_empty()
+  expect silence.trimmed(from, to).resolve().events().is_empty()
+}
