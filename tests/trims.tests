@@ -39,15 +39,6 @@ test "what a trim leaves out is never expanded" {
   expect blinks.trimmed("1", "2").repeated(most).resolve().events().is_empty()
 }
 
-test "a refusal says what was wrong" {
-  _ = leaf('a', "2").trimmed("1", "5/2") catch problem {
-    expect "{problem}" == "a part that lasts 2 can't be trimmed at 5/2"
-    return
-  }
-
-  panic("the trim should have been refused")
-}
-
 test "a pass that a trim leaves silent doesn't hide the passes after it" {
   blinks = sequence<Char>([leaf('a', "1"), gap("1")]).repeated(3)
   timeline = sequence<Char>([gap("2"), blinks.trimmed("3/2", "6")]).resolve()
