@@ -52,6 +52,15 @@ test "a literal is a Ratio" {
   expect tenth.to_float() == 0.1
 }
 
+test "a float is rounded once, however long the fraction is" {
+  var huge = Ratio(10)
+  for _ in 0..9 { huge = huge.mul(huge) }
+
+  expect huge.add("1").div(huge.mul("3")).to_float() == 1.0 / 3.0
+  expect Ratio(1).div(huge).to_float() == 0.0
+  expect huge.to_float() is none and huge.neg().to_float() is none
+}
+
 test "what's printed reads back" (a: Int, b: NonZero) {
   square = Ratio(a, b).mul(Ratio(a, b))
   expect Ratio.parse("{square}") == square and Ratio.parse("{square.neg()}") == square.neg()
