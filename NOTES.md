@@ -7,6 +7,13 @@
   length. Where there's neither, a flexible gap takes no time.
 - May a leaf take no time? Here it may. It's listed as an event, but it's never active, because its
   instant belongs to the part after it.
+- Should an empty trim at a part's end keep the markers there? Here it does, as any trim that runs
+  to the end does. So if a part is cut in two at its very end, both pieces play those markers. The
+  alternative is that it keeps none, and then `trimmed(now, length)` has none once `now` is the end.
+- Is a part that's used in several places one node of the tree, or several? Here it's several, and
+  `resolve` lays out each. So a part that's doubled 30 times by `sequence([part, part])` needs a
+  billion nodes, where `repeated(2)` needs 31. Sharing them would take a different layout, since
+  each place can have its own speed, direction and spare time.
 
 ## Rules that must always hold
 1. Times are exact. Nothing is rounded and nothing overflows, however long the timeline is.

@@ -11,11 +11,18 @@ test "a trim cuts the leaves at its edges, which keep their own clocks and passe
   expect timeline.length() == "7/2" and timeline.length_of([0]) == "10"
 }
 
-test "cutting a part in two neither loses a marker nor doubles it" {
+test "cutting a part before its end neither loses a marker nor doubles it" {
   part = sequence<Char>([leaf('x', "0"), gap("1"), leaf('y', "0"), gap("1"), leaf('z', "0")])
   rejoined = sequence([part.trimmed("0", "1"), part.trimmed("1", "2")])
   expect outline(rejoined.resolve().events()) == "x 0..0, y 1..1, z 2..2"
   expect outline(rejoined.reversed().resolve().events()) == "z 0..0, y 1..1, x 2..2"
+}
+
+// NOTES.md asks whether this is what's wanted.
+test "both sides of a cut at a part's very end keep the marker there" {
+  part = sequence([leaf('a', "2"), leaf('z', "0")])
+  rejoined = sequence([part.trimmed("0", "2"), part.trimmed("2", "2")])
+  expect outline(rejoined.resolve().events()) == "a 0..2, z 2..2, z 2..2"
 }
 
 test "a leaf that's trimmed to nothing doesn't become a marker" {
