@@ -75,12 +75,17 @@ An `Event` has the `payload`, its `start` and `end`, the leaf's own `local_start
 `duration`, and `passes`: the `index` (from 0) and `count` of each repeat around it, outermost first.
 
 A question divides to find a repeat's pass, and bisects a sequence, so an instant among a million
-events takes about 2 microseconds. It does look at every part of a parallel group that it enters, at
-about 0.1 microseconds each. Resolving takes about a microsecond for each part, counting a part
-again for each place where it's written. There's no limit on depth, but a question goes down through
-every level above what it finds. A listing skips the rest of a silent repeat after one whole pass,
-and remembers which stretches of a trim were silent. Where every level loops and cuts the one below,
-those can number the square of the depth, and take about a second at 1,000 levels.
+events takes about 2 microseconds. Resolving takes about a microsecond for each part. These cost
+more:
+- A question looks at every part of a parallel group that it enters, at about 0.2 microseconds each.
+- There's no limit on depth, but a question goes down through every level above what it finds.
+- Resolving counts a part again for each place where it's written, so use `repeated` where you can.
+- A listing skips the rest of a silent repeat after one whole pass. But in each pass that has an
+  event, it looks at the gaps too.
+- A listing remembers which stretches of a trim were silent. Where every level loops and cuts the
+  one below, those can number the square of the depth, and take about a second at 1,000 levels.
+- Times grow longer with each different tempo in a sequence. With 3,000 tempos such as 123.456 beats
+  a minute, resolving takes about a second, and listing about 4.
 
 ## What's proved, and what's tested
 The proofs cover calls that return, so they don't rule out a panic or a question that never ends.
@@ -102,7 +107,8 @@ number.
   so on for each call, and a timeline is as long as the part that it was resolved from.
 - No length that's laid out is negative. A sequence's parts meet exactly, from its start to its end,
   and so do a repeat's passes. A parallel group's part is never longer than the group, and is just
-  as long if it can stretch. So flexible gaps fill the available time exactly.
+  as long if it can stretch. So flexible gaps fill a group's time exactly. That `fitted` makes
+  such a group of its part is only tested.
 - Apart from speeds, no part is squeezed, and one with no weight isn't stretched.
 - Reversing a part twice gives back the same part, and so the same events.
 
@@ -110,8 +116,8 @@ number.
 - A Ratio's `add`, `sub`, `mul`, `div`, `compare` and `floor` are exact. Past 64 bits, that rests on
   a check in every call that a common factor leaves no remainder.
 - Among one sequence's boundaries, or one repeat's passes of some length, an instant finds just the
-  part that has started and not yet ended. A search of n boundaries makes at most 1 + log2(n)
-  comparisons.
+  part that has started and not yet ended. Each of the two searches of n boundaries makes at most
+  1 + log2(n) comparisons.
 - Only these are refused: a negative length or count, a speed or weight that isn't positive, a
   window or trim that ends before it starts, a trim outside its part, and a fit that's too short.
 
@@ -125,7 +131,9 @@ number.
 - That a question takes the shortcuts. One test has 2^126 passes, and another asks 40,000 questions
   of a sequence of 100,000 parts, which a scan couldn't finish. A third lists random trees with 24
   levels of loops and cuts. test/large.stet runs a million events.
-- Reading and printing Ratios, and keeping them in lowest terms, which `==` relies on.
+- Reading and printing Ratios, their `min`, `max` and `to_float`, and keeping them in lowest terms,
+  which `==` relies on.
+- Which `Problem` a refusal gives.
 
 A denominator or a divisor of 0 is checked for at run time, and panics.
 
