@@ -68,3 +68,10 @@ test "one cue is listed promptly, however often it has been looped and cut" {
 
   expect outline(part.resolve().events()) == "! 1..1"
 }
+
+test "a trim's silence hides nothing in another trim, or beyond a window's edge" {
+  blink = sequence<Char>([leaf('a', "1"), gap("2")]).trimmed("0", "2")
+  silence = gap<Char>("3").trimmed("0", "2")
+  expect outline(sequence([silence, blink]).resolve().events()) == "a 2..3"
+  expect outline(blink.repeated(3).resolve().events_in("3/2", "6")) == "a 2..3, a 4..5"
+}
