@@ -340,6 +340,7 @@ proof fn sum_has_value(sum: Ratio, a: Ratio, b: Ratio) {
   claim sum.value() == a.value().plus(b.value())
   claim sum.is_below(a) == (b.top() < 0)
 
+  // Taking `a` from the sum leaves `b`.
   rational.plus_commutes(a.value(), b.value())
   rational.minus_undoes_plus(b.value(), a.value())
   has_value(sum, a.top() * b.bottom() + b.top() * a.bottom(), a.bottom() * b.bottom())

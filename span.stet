@@ -182,6 +182,8 @@ fn count_until(times: [Ratio], limit: Ratio, includes_limit: Bool) -> Int {
   var low = 0, high = times.size
   while low < high {
     invariant (high - low) << Ratio.compare.calls.size <= times.size
+
+    // The split is somewhere from `low` to `high`.
     invariant low == 0 or is_until(times[low - 1], limit, includes_limit)
     invariant high == times.size or not is_until(times[high], limit, includes_limit)
 

@@ -335,6 +335,7 @@ pub fn Timeline.at(self, time: Ratio) -> List<Active<T>> {
   proof a_window_filters(self, instant)
   prove every found in all { instant.catches(found.start.value(), found.end.value()) }
   for at, found in take covering {
+    // Each event is kept, in its place.
     invariant identical(events_of(active), all[..at])
 
     proof span_value.what_an_instant_catches(time.value(), found.start.value(), found.end.value())

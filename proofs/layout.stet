@@ -43,7 +43,6 @@ pub proof fn turns_fit<T: Owned + Copy>(nodes: [Node<T>], id: Int, turn: Int) {
       == node.offset_of_turn(child, turn + 1)
   }
 
-  node_fits(nodes, id)
   lengths = nodes.map(each => each.length.value())
   prove node.fits(id, lengths)
   rational.one_more_time(child.length.value(), turn)
@@ -59,7 +58,6 @@ pub proof fn extent_is_within<T: Owned + Copy>(nodes: [Node<T>], id: Int, start:
     (first, last) = (kept.first.time.value(), kept.last.time.value())
     rational.plus_commutes(first, start.minus(first))
     rational.minus_undoes_plus(start, first)
-    rational.terms_swap(start, first.negated(), last)
     rational.plus_associates(start, last, first.negated())
   }
 }

@@ -150,7 +150,6 @@ proof fn recalling_silence<T: Owned + Copy>(
   rational.zero_is_neutral(start, rational.integer(0))
   rational.minus_undoes_plus(playing.visible.first.time, start)
   rational.minus_undoes_plus(playing.visible.last.time, start)
-  prove span.shifted(start) == playing.visible
   unrolling.silence_repeats(nodes, span, stretch.playing(), window, playing, start, 0)
 }
 
@@ -185,8 +184,6 @@ proof fn keeps_outer_passes<T: Owned + Copy>(
   require outer.is_prefix_of(passes), are_sound(nodes, window, stack, outer, found)
   claim are_sound(nodes, window, stack, passes, found)
   claim identical(pending(nodes, window, stack, passes), pending(nodes, window, stack, outer))
-
-  if stack.last() is some(top) { prove top.outer(passes) == top.outer(outer) }
 }
 
 // What's wanted of a node, counting from its start, is between 0 and its length.
@@ -247,7 +244,6 @@ proof fn dropping_a_finished_frame<T: Owned + Copy>(search: Search<T>, frame: Fr
     caught(nodes, window, frame.playing(passes), 0).size == 0
   }
 
-  pushing(nodes, window, stack, frame, passes, search.found.size)
   keeps_outer_passes(
     nodes,
     window,
@@ -302,7 +298,4 @@ proof fn taking_a_turn<T: Owned + Copy>(
   if next.found_before_pass is not none and events.size == 0 {
     unrolling.one_silent_pass_speaks_for_all(nodes, window, playing, turn, turn + 1)
   }
-
-  pushing(nodes, window, stack, frame, search.passes, search.found.size)
-  pushing(nodes, window, stack, next, passes, search.found.size + events.size)
 }

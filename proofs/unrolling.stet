@@ -17,8 +17,6 @@ pub proof fn a_window_filters<T: Owned + Copy>(
     caught(nodes, wide, playing, turn).filter(event => window.catches(event.start, event.end)),
   )
 
-  unfold caught(nodes, window, playing, turn)
-  unfold caught(nodes, wide, playing, turn)
   if nodes[playing.id].kind is :leaf(leaf) {
     if is_played(leaf, playing.visible) { event_is_visible(nodes, wide, playing, leaf) }
   } else {
@@ -160,7 +158,6 @@ proof fn unwanted_turn_is_missed<T: Owned + Copy>(
   span_value.intersection_grows(playing.visible, window, inner.visible, window)
   span_value.shifting_keeps_spans_alike(wanted, common, back)
   stays_in_its_time(nodes, inner, common, playing.start)
-  rational.plus_commutes(playing.start, offset)
   rational.minus_undoes_plus(offset, playing.start)
   if not common.is_empty() {
     span_value.sharing_is_touching(
