@@ -1,19 +1,9 @@
 # Notes
 
 ## Open questions
-- What's a leaf's "repeat count"? Here it's an index from 0 and a count, for each repeat around the
-  leaf. In a reversed repeat the index counts down, as the local time does.
-- Where does "the available time" come from? Here it's from `fitted`, or from a parallel group's
-  length. Where there's neither, a flexible gap takes no time.
-- May a leaf take no time? Here it may. It's listed as an event, but it's never active, because its
-  instant belongs to the part after it.
 - Should an empty trim at a part's end keep the markers there? Here it does, as any trim that runs
   to the end does. So if a part is cut in two at its very end, both pieces play those markers. The
   alternative is that it keeps none, and then `trimmed(now, length)` has none once `now` is the end.
-- Is a part that's used in several places one node of the tree, or several? Here it's several, and
-  `resolve` lays out each. So a part that's doubled 30 times by `sequence([part, part])` needs a
-  billion nodes, where `repeated(2)` needs 31. Sharing them would take a different layout, since
-  each place can have its own speed, direction and spare time.
 
 ## Rules that must always hold
 1. Times are exact. Nothing is rounded and nothing overflows, however long the timeline is.
@@ -27,6 +17,11 @@
 ## Other rules
 - "Later" means later as it's played. So a reversed leaf's local time starts at its duration, and
   the leaf has ended by the time that would reach 0.
+- A pass has an index from 0 and a count, and the index counts down in reverse.
+- Spare time comes from a fit or a parallel group. Where there's neither, a flexible gap takes no
+  time.
+- A leaf may take no time. It's listed as an event, but it's never active.
+- A part that's used in several places is laid out once for each.
 - Nothing is active before 0, or from the timeline's end on.
 - Events that start together are in a sequence's order of play, and a parallel group's order of
   writing.
