@@ -1,4 +1,4 @@
-import timelines { gap, leaf, sequence }
+import timelines { Part, Ratio, gap, leaf, sequence }
 
 import ./helpers { outline, playing }
 
@@ -18,11 +18,34 @@ test "cutting a part before its end neither loses a marker nor doubles it" {
   expect outline(rejoined.reversed().resolve().events()) == "z 0..0, y 1..1, x 2..2"
 }
 
-// NOTES.md asks whether this is what's wanted.
-test "both sides of a cut at a part's very end keep the marker there" {
-  part = sequence([leaf('a', "2"), leaf('z', "0")])
-  rejoined = sequence([part.trimmed("0", "2"), part.trimmed("2", "2")])
-  expect outline(rejoined.resolve().events()) == "a 0..2, z 2..2, z 2..2"
+fn song() -> Part<Char> { sequence([leaf('a', "2"), leaf('z', "0")]) }
+
+fn song_with_pause(cut: Ratio) -> Part<Char> {
+  sequence<Char>([song().trimmed("0", cut), gap("5"), song().trimmed(cut, "2")])
+}
+
+test "a pause at a part's very end doesn't play its closing marker again" {
+  paused = song_with_pause("2")
+  expect paused.resolve().length() == "7"
+  expect outline(paused.resolve().events()) == "a 0..2, z 2..2"
+  expect outline(paused.reversed().resolve().events()) == "z 5..5, a 5..7"
+}
+
+test "an earlier pause delays the closing marker" {
+  expect outline(song_with_pause("1").resolve().events()) == "a 0..1, a 6..7, z 7..7"
+  expect outline(song_with_pause("0").resolve().events()) == "a 5..7, z 7..7"
+}
+
+test "a trim that starts where it ends keeps nothing, even at its part's end" {
+  expect song().repeated(3).trimmed("6", "6").resolve().events().is_empty()
+
+  nothing = song().trimmed("2", "2").repeated(1_000_000_000).resolve()
+  expect nothing.length() == "0" and nothing.events().is_empty()
+}
+
+test "the only trim of a part that takes no time keeps all its markers" {
+  markers = sequence([leaf('x', "0"), leaf('y', "0")])
+  expect outline(markers.trimmed("0", "0").resolve().events()) == "x 0..0, y 0..0"
 }
 
 test "a leaf that's trimmed to nothing doesn't become a marker" {
