@@ -17,6 +17,21 @@ pub proof fn reversing_twice_changes_nothing(part: Part<Int>) {
   claim part.reversed().reversed().resolve().events() == part.resolve().events()
 }
 
+// Whether `piece` is a trim that keeps a marker at `time` in the part that it was cut from.
+spec fn keeps_marker(piece: Part<Int>, time: Rational) -> Bool {
+  piece.shape is :trim(_, kept) and kept.value().catches(time, time)
+}
+
+pub proof fn a_cut_leaves_each_marker_in_one_piece(part: Part<Int>, cut: Ratio, time: Rational) {
+  spec length = part.natural_length
+
+  require length.top() > 0, time.top >= 0, time.is_at_most(length.value())
+
+  claim if part.trimmed(Ratio(0), cut) returns early and part.trimmed(cut, length) returns late {
+    keeps_marker(early, time) != keeps_marker(late, time)
+  }
+}
+
 // An event is active from its start until just before its end.
 spec fn is_active(event: EventValue<Int>, time: Rational) -> Bool {
   event.start.is_at_most(time) and time.is_below(event.end)
