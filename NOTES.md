@@ -1,9 +1,7 @@
 # Notes
 
 ## Open questions
-- Should an empty trim at a part's end keep the markers there? Here it does, as any trim that runs
-  to the end does. So if a part is cut in two at its very end, both pieces play those markers. The
-  alternative is that it keeps none, and then `trimmed(now, length)` has none once `now` is the end.
+None.
 
 ## Rules that must always hold
 1. Times are exact. Nothing is rounded and nothing overflows, however long the timeline is.
@@ -13,6 +11,8 @@
    as quickly as the first.
 5. Reversing a timeline twice gives the same events as before.
 6. Flexible gaps fill the available time exactly, and nothing else is stretched or squeezed.
+7. If a part that takes some time is cut in two, anywhere from its start to its end, the two pieces
+   between them play each of its markers exactly once.
 
 ## Other rules
 - "Later" means later as it's played. So a reversed leaf's local time starts at its duration, and
@@ -27,7 +27,7 @@
   writing.
 - A window that starts where it ends has no events.
 - A marker at the end of a window or a trim is left out, so that the next one has it. But a trim
-  that runs to its part's end keeps the markers there.
+  that runs to its part's end from some earlier time keeps the markers there.
 - A leaf that's trimmed to nothing has no event.
 - `length_of` is on the timeline's clock. It gives one pass of what's in a repeat, and the whole of
   what's in a trim.

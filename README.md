@@ -56,6 +56,11 @@ The payload `T` is any type that can be copied. Each event gets a copy, so put a
 | `part.trimmed(from, to)` | The part from `from` until just before `to`, which have to be within it. |
 | `part.fitted(length)` | The part in exactly `length`. Its flexible gaps stretch, or else silence follows it. It fails if the part is longer. |
 
+To cut a part in two, trim it from 0 to the cut, and from the cut to its end. Each marker is then in
+just one piece, since a trim that starts where it ends keeps nothing. But a part whose natural
+length is 0 can't be cut in two: its only trim, from 0 to 0, is the whole of it, with all its
+markers.
+
 Spare time comes from `fitted`, or from a parallel group, which offers its whole length to each of
 its parts. It reaches flexible gaps at any depth, except inside a part that's already fitted or
 trimmed. `part.natural_length` is the length with no spare time.
@@ -118,6 +123,8 @@ number.
 - Among one sequence's boundaries, or one repeat's passes of some length, an instant finds just the
   part that has started and not yet ended. Each of the two searches of n boundaries makes at most
   1 + log2(n) comparisons.
+- If a part that takes some time is cut in two, each time from its start to its end is kept by
+  exactly one of the two trims. That the pieces then play each marker once is only tested.
 - Only these are refused: a negative length or count, a speed or weight that isn't positive, a
   window or trim that ends before it starts, a trim outside its part, and a fit that's too short.
 

@@ -30,6 +30,21 @@ pub proof fn a_cut_leaves_each_marker_in_one_piece(part: Part<Int>, cut: Ratio, 
   claim if part.trimmed(Ratio(0), cut) returns early and part.trimmed(cut, length) returns late {
     keeps_marker(early, time) != keeps_marker(late, time)
   }
+
+  if part.trimmed(Ratio(0), cut) returns early and part.trimmed(cut, length) returns late {
+    rational.zero_is_neutral(time, Ratio(0).value())
+    rational.zero_is_neutral(cut.value(), Ratio(0).value())
+    span_value.what_a_window_catches(Ratio(0).value(), cut.value(), time, time)
+    span_value.what_a_window_catches(cut.value(), length.value(), time, time)
+    span_value.markers_in_a_closed_span(Ratio(0).value(), cut.value(), time)
+    span_value.markers_in_a_closed_span(cut.value(), length.value(), time)
+    if cut.value() == length.value() {
+      prove keeps_marker(early, time) and not keeps_marker(late, time)
+    } else {
+      prove keeps_marker(early, time) == time.is_below(cut.value())
+      prove keeps_marker(late, time) == cut.value().is_at_most(time)
+    }
+  }
 }
 
 // An event is active from its start until just before its end.

@@ -158,3 +158,8 @@ pub proof fn what_a_window_catches(from: Rational, to: Rational, start: Rational
     rational.order_is_transitive(start, from, end)
   }
 }
+
+pub proof fn markers_in_a_closed_span(from: Rational, to: Rational, time: Rational) {
+  claim SpanValue.closed(from, to).catches(time, time)
+    == (from.is_at_most(time) and time.is_at_most(to))
+}

@@ -189,7 +189,9 @@ pub fn Part.repeated(self, count: Int) -> Part<T> fails Problem {
 }
 
 // Plays only what's from `from` until just before `to`. A marker at `to` is left for the trim that
-// starts there, unless that's the part's end. It's cut at its natural length, and won't stretch.
+// starts there, unless that's the part's end. A trim that starts where it ends keeps nothing,
+// unless it's the whole of a part that takes no time. It's cut at its natural length, and won't
+// stretch.
 pub fn Part.trimmed(self, from: Ratio, to: Ratio) -> Part<T> fails Problem {
   claim fails == (from.top() < 0 or to.is_below(from) or @natural_length.is_below(to))
   claim if succeeds {
@@ -200,7 +202,8 @@ pub fn Part.trimmed(self, from: Ratio, to: Ratio) -> Part<T> fails Problem {
   if from.sign() < 0 { fail :outside_part(from, @natural_length) }
   if to.compare(@natural_length) > 0 { fail :outside_part(to, @natural_length) }
 
-  kept = if to == @natural_length { Span.closed(from, to) } else { Span.half_open(from, to) }
+  keeps_end = to.compare(@natural_length) == 0 and (from.compare(to) < 0 or to.sign() == 0)
+  kept = if keeps_end { Span.closed(from, to) } else { Span.half_open(from, to) }
   Part { shape: Frozen.of(:trim(self, kept)), natural_length: to.sub(from) }
 }
 

@@ -84,6 +84,8 @@ fn Played.mirrored(self, length: Fraction) -> Played {
 }
 
 fn Played.cut(self, from: Fraction, to: Fraction, length: Fraction) -> Played? {
+  if from == to and length != Fraction(0) { return none }
+
   is_final_marker = @start == length and to == length
   if not @is_within(from, to) and not is_final_marker { return none }
 
