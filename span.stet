@@ -73,6 +73,14 @@ pub fn Span.intersection(self, other: Span) -> Span {
   }
 }
 
+// Returns the least span that covers both.
+pub fn Span.hull(self, other: Span) -> Span {
+  Span {
+    first: if other.first.is_before(@first) { other.first } else { @first },
+    last: if @last.is_before(other.last) { other.last } else { @last },
+  }
+}
+
 pub fn Span.meets(self, other: Span) -> Bool { not @intersection(other).is_empty() }
 
 pub fn Span.covers(self, other: Span) -> Bool {
@@ -118,11 +126,16 @@ pub fn Span.at_speed(self, speed: Ratio) -> Span {
   between(@first.time.div(speed), @first.side, @last.time.div(speed), @last.side)
 }
 
+// The time that an event takes up. It includes its edges only if it's a marker.
+pub fn Span.of_event(start: Ratio, end: Ratio) -> Span {
+  if start.compare(end) == 0 { Span.closed(start, end) } else { Span.open(start, end) }
+}
+
 // Whether this has any of an event. Touching its edge isn't enough, unless the event is a marker.
 pub fn Span.catches(self, start: Ratio, end: Ratio) -> Bool {
   claim result == @value().catches(start.value(), end.value())
 
-  @meets(if start.compare(end) == 0 { Span.closed(start, end) } else { Span.open(start, end) })
+  @meets(Span.of_event(start, end))
 }
 
 // The positions from `start` up to `stop`, which isn't included.
