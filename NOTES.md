@@ -6,13 +6,16 @@ None.
 ## Rules that must always hold
 1. Times are exact. Nothing is rounded and nothing overflows, however long the timeline is.
 2. Consecutive parts meet exactly, and an instant on their boundary belongs to the later one.
-3. Asking about an instant or a window gives just what the full event list has there.
+3. Asking about an instant or a window gives just what the full event list has there, in the
+   same order.
 4. A question never expands the passes that it isn't about: the billionth pass of a repeat is found
    as quickly as the first.
 5. Reversing a timeline twice gives the same events as before.
 6. Flexible gaps fill the available time exactly, and nothing else is stretched or squeezed.
 7. If a part that takes some time is cut in two, anywhere from its start to its end, the two pieces
    between them play each of its markers exactly once.
+8. A question doesn't slow down for the parts of a parallel group that aren't playing then. A part
+   isn't playing during the gaps at its start or its end.
 
 ## Other rules
 - "Later" means later as it's played. So a reversed leaf's local time starts at its duration, and

@@ -7,6 +7,7 @@ import ./layout { Leaf, Node, is_laid_out }
 import ./listing { can_sort, lists, starts_before }
 import ./ratio { Ratio }
 import ./rational
+import ./sounding { Indexes }
 import ./span { Positions, Span }
 import ./span_value { SpanValue }
 import ./unrolling { Playing, all_caught, caught, leaf_events }
@@ -33,6 +34,9 @@ fn Visit.stretch(self) -> Stretch {
 type Frame {
   visit: Visit,
   turns_left: Positions,
+
+  // In a group that has an index, the turns to skip to after those, with the next one last.
+  later_turns: List<Int>,
   repeats_above: Size,
 
   // How many events had been found when the visit began.
@@ -45,6 +49,7 @@ type Frame {
 // The stack is a list, and not a recursion, so that a tree can have any depth.
 type Search<T: Owned + Copy> {
   nodes: [Node<T>],
+  indexes: read Indexes,
   window: Span,
   stack: List<Frame> = [],
   passes: List<Pass> = [],
@@ -56,11 +61,15 @@ type Search<T: Owned + Copy> {
 }
 
 // Returns the events that `window` catches, in order of their starts.
-pub fn events_in<T: Owned + Copy>(nodes: [Node<T>], window: Span) -> List<Event<T>> {
+pub fn events_in<T: Owned + Copy>(
+  nodes: [Node<T>],
+  indexes: Indexes,
+  window: Span,
+) -> List<Event<T>> {
   proved require is_laid_out(nodes), nodes.size > 0
   claim lists(result, all_caught(nodes, window.value()))
 
-  var search = Search { nodes, window }
+  var search = Search { nodes, indexes, window }
   search.enter(layout.root, Ratio(0), Span.closed(Ratio(0), nodes[layout.root].length))
   while search.stack.pop() is some(frame) {
     invariant identical(search.nodes, nodes) and identical(search.window, window)
@@ -121,16 +130,29 @@ fn Search.enter(edit self, id: Int, start: Ratio, clip: Span) {
   }
 
   proof wanted_is_within(@nodes, @window.value(), playing)
+  var later_turns = List<Int>()
   turns_left = match node.kind {
     :leaf(leaf) => return @offer(leaf, visit)
     :gap => return
     :sequence(boundaries) => wanted.shifted(start.neg()).parts_touched(boundaries)
+    :parallel if @indexes.get(id) is some(index) => {
+      later_turns = index.find(wanted.shifted(start.neg()))
+      later_turns.reverse()
+      Positions { start: 0, stop: 0 }
+    }
     :parallel | :trim(_) => Positions { start: 0, stop: node.child_count }
     :repeat(count) =>
       wanted.shifted(start.neg()).passes_touched(@nodes[node.first_child].length, count)
   }
 
-  frame = Frame { visit, turns_left, repeats_above: @passes.size, found_before: @found.size }
+  frame = Frame {
+    visit,
+    turns_left,
+    later_turns,
+    repeats_above: @passes.size,
+    found_before: @found.size,
+  }
+
   prove every turn in 0..node.turn_count() {
     if playing.wants(@nodes, @window.value(), turn) { turns_left.has(turn) }
   } by {
@@ -157,6 +179,10 @@ fn Search.resume(edit self, take frame: Frame) {
 
   spec (before, was) = (self, frame)
   proof dropping_a_finished_frame(self, frame)
+
+  if frame.turns_left.start >= frame.turns_left.stop and frame.later_turns.pop() is some(next) {
+    frame.turns_left = Positions { start: next, stop: next + 1 }
+  }
 
   turn = frame.turns_left.start
   if turn >= frame.turns_left.stop {

@@ -4,18 +4,54 @@
 import ./layout { Node }
 import ./ratio { Ratio }
 import ./span { Positions, Span }
+import ./span_index { SpanIndex }
 
 // A trim may cut into a gap, so it's followed this many levels down, to see where the events that
 // it keeps begin and end. Any deeper gap counts as sound, which only makes a question slower. With
 // no limit, resolving trims within trims would take the square of their depth, or worse.
 const cut_depth = 8
 
-// For each node, the span that has all its events, counting from its start. It's none if the node
-// has no events.
-pub type Sounding<T: Owned + Copy> { nodes: [Node<T>], spans: List<Span?> }
+// Up to this many parts side by side are quicker to look at one by one than to index.
+const scan_width = 16
 
-pub fn Sounding.new(nodes: [Node<T>]) -> Sounding<T> {
-  is_needed = inside_groups(nodes)
+// For the node of each wide group, an index of when its turns sound, counting from its start.
+pub type Indexes = Map<Int, SpanIndex>
+
+pub fn index_groups<T: Owned + Copy>(nodes: [Node<T>]) -> Indexes {
+  var indexes = Indexes()
+  groups = wide_groups(nodes)
+  if groups.is_empty() { return indexes }
+
+  sounding = Sounding(nodes, groups)
+  for id in groups {
+    turns = List.filled_by(nodes[id].child_count, turn => sounding.of_turn(id, turn))
+    indexes[id] = SpanIndex(turns)
+  }
+
+  indexes
+}
+
+// Finds the parallel groups that are too wide to scan. The parts of the groups inside one count
+// too, or a tree of small groups would be scanned in full.
+fn wide_groups<T: Owned + Copy>(nodes: [Node<T>]) -> List<Int> {
+  var groups = List<Int>(), widths = List.filled(nodes.size, 1)
+  for id, node in reverse nodes {
+    inside = widths[node.first_child..node.first_child + node.child_count]
+    is_group = node.kind is :parallel and node.child_count > 1
+    widths[id] = if is_group { inside.sum() } else { inside.max() else 1 }
+    if is_group and widths[id] > scan_width { groups.push(id) }
+  }
+
+  groups
+}
+
+// For each node, a span that has all its events, counting from its start. A node that's known to
+// have no events has none.
+type Sounding<T: Owned + Copy> { nodes: [Node<T>], spans: List<Span?> }
+
+// It only looks into the nodes that are inside `groups`. The others get their whole length.
+fn Sounding.new(nodes: [Node<T>], groups: [Int]) -> Sounding<T> {
+  is_needed = nodes_inside(nodes, groups)
   var sounding = Sounding { nodes, spans: List.filled(nodes.size, none) }
 
   // A node's children come after it.
@@ -30,16 +66,12 @@ pub fn Sounding.new(nodes: [Node<T>]) -> Sounding<T> {
   sounding
 }
 
-// Whether a node is a parallel group with a choice of parts, which a fit isn't.
-pub fn is_group<T: Owned + Copy>(node: Node<T>) -> Bool {
-  node.kind is :parallel and node.child_count > 1
-}
-
-// Says of each node whether it's somewhere inside a group.
-fn inside_groups<T: Owned + Copy>(nodes: [Node<T>]) -> List<Bool> {
+// Says of each node whether it's one of `groups`, or is somewhere inside one.
+fn nodes_inside<T: Owned + Copy>(nodes: [Node<T>], groups: [Int]) -> List<Bool> {
   var is_inside = List.filled(nodes.size, false)
+  for id in groups { is_inside[id] = true }
   for id, node in nodes {
-    if not is_inside[id] and not is_group(node) { continue }
+    if not is_inside[id] { continue }
     for child in node.first_child..node.first_child + node.child_count { is_inside[child] = true }
   }
 
@@ -47,7 +79,7 @@ fn inside_groups<T: Owned + Copy>(nodes: [Node<T>]) -> List<Bool> {
 }
 
 // Returns when one of a node's turns sounds, counting from the node's start.
-pub fn Sounding.of_turn(self, id: Int, turn: Int) -> Span? {
+fn Sounding.of_turn(self, id: Int, turn: Int) -> Span? {
   (child, offset) = layout.place_of_turn(@nodes, id, turn)
   (try @spans[child]).shifted(offset)
 }

@@ -6,7 +6,7 @@ import ./timelines { Part, gap, leaf, parallel, sequence }
 // When a part sounds, as the first of a group that's no longer than it is.
 fn sounding_of(part: Part<Int>) -> Span? {
   nodes = layout.lay_out(parallel<Int>([part, gap("0")]))
-  Sounding(nodes).of_turn(layout.root, 0)
+  Sounding(nodes, [layout.root]).of_turn(layout.root, 0)
 }
 
 test "a part sounds from its first event to its last, and at an edge only for a marker" {

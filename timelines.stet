@@ -11,6 +11,7 @@ import ./listing { lists }
 import ./ratio
 import ./rational { Rational, integer, total }
 import ./search
+import ./sounding { Indexes }
 import ./span { Span }
 import ./span_value { SpanValue }
 import ./unrolling
@@ -255,7 +256,7 @@ fn check_order(from: Ratio, to: Ratio) fails Problem {
 }
 
 // A tree whose parts all have their final lengths and places. It starts at time 0.
-pub type Timeline<T: Owned + Copy> { nodes: List<Node<T>> }
+pub type Timeline<T: Owned + Copy> { nodes: List<Node<T>>, indexes: Indexes }
   claim @nodes.size > 0 and layout.is_laid_out(@nodes)
 
 // The events that `window` catches when everything is unrolled, before they're sorted.
@@ -287,7 +288,9 @@ internal proof fn a_window_filters<T: Owned + Copy>(timeline: Timeline<T>, windo
 pub fn Part.resolve(self) -> Timeline<T> {
   claim result.length().value() == @natural_length.value()
 
-  Timeline { nodes: layout.lay_out(self) }
+  nodes = layout.lay_out(self)
+  indexes = sounding.index_groups(nodes)
+  Timeline { nodes, indexes }
 }
 
 pub fn Timeline.length(self) -> Ratio { @nodes[layout.root].length }
@@ -309,7 +312,7 @@ pub fn Timeline.length_of(self, path: [Int]) -> Ratio? {
 pub fn Timeline.events(self) -> List<Event<T>> {
   claim lists(result, @unrolled(@all_time()))
 
-  search.events_in(@nodes, Span.closed(Ratio(0), @length()))
+  search.events_in(@nodes, @indexes, Span.closed(Ratio(0), @length()))
 }
 
 // Lists those of `events()` that play at some time from `from` until just before `to`. They aren't
@@ -321,7 +324,7 @@ pub fn Timeline.events_in(self, from: Ratio, to: Ratio) -> List<Event<T>> fails 
   }
 
   check_order(from, to)
-  search.events_in(@nodes, Span.half_open(from, to))
+  search.events_in(@nodes, @indexes, Span.half_open(from, to))
 }
 
 // Returns the leaves that are playing at `time`, in the order of `events()`. An instant on the
@@ -333,7 +336,7 @@ pub fn Timeline.at(self, time: Ratio) -> List<Active<T>> {
   }
 
   var active = List<Active<T>>()
-  covering = search.events_in(@nodes, Span.instant(time))
+  covering = search.events_in(@nodes, @indexes, Span.instant(time))
   spec (all, instant) = (covering, SpanValue.instant(time.value()))
   proof a_window_filters(self, instant)
   prove every found in all { instant.catches(found.start.value(), found.end.value()) }

@@ -1,4 +1,5 @@
-// Times large timelines of several shapes, and panics if an answer has the wrong size.
+// Times large timelines of several shapes, and panics if an answer has the wrong size, or if a cue
+// sheet is too slow to play.
 
 import timelines { Part, Ratio, gap, leaf, parallel, sequence }
 
@@ -40,6 +41,33 @@ fn measure(name: Str, part: Part<Int>, event_count: Size, instants: Int) {
   Console.print("{name}, {event_count.with_commas()} events: {timings}")
 }
 
+// Asks about 10,000 instants and 10,000 windows, which may each take a second in all.
+fn play(name: Str, sheet: Part<Int>) {
+  timeline = sheet.resolve()
+  times = List.filled_by(10_000, step => timeline.length().mul(Ratio(step, 10_000)))
+  start = Clock.monotonic()
+  if times.any(time => timeline.at(time).is_empty()) { panic("a cue should be active") }
+
+  middle = Clock.monotonic()
+  for time in times {
+    if timeline.events_in(time, time.add("1")).is_empty() { panic("a cue should be playing") }
+  }
+
+  (instants, windows) = (middle - start, Clock.monotonic() - middle)
+  Console.print("{name}: 10,000 instants {instants}, 10,000 windows {windows}")
+  if instants >= 1s or windows >= 1s { panic("the sheet is too slow to play") }
+}
+
+fn play_sheets() {
+  cues = List.filled_by(100_000, at => sequence<Int>([gap(Ratio(at)), leaf(at, "3")]))
+  play("cue sheet", parallel(cues))
+  play("reversed and repeated", parallel(cues).reversed().repeated(1000))
+
+  var last_first = cues.reversed()
+  last_first.insert(50_000, leaf(-1, "100002"))
+  play("last first, with house lights", parallel(last_first))
+}
+
 fn main() {
   measure(
     "nested repeats",
@@ -49,6 +77,7 @@ fn main() {
   )
   measure("long sequence", long_sequence(1_000_000), 1_000_000, 100_000)
   measure("deep sequence", deep_sequence(1_000_000), 1_000_000, 3)
-  measure("staggered group", staggered_group(100_000), 100_000, 20)
+  measure("staggered group", staggered_group(100_000), 100_000, 100_000)
   measure("accelerando", accelerando(1000), 1000, 100)
+  play_sheets()
 }

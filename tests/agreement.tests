@@ -5,7 +5,7 @@ import timelines { Active, Event, Ratio }
 
 import ./model { Played, Tree }
 import ./plain_fraction { Fraction, earlier, later }
-import ./random_trees { Numbers, build, random_scale, random_tree, to_ratio }
+import ./random_trees { Numbers, build, random_scale, random_sheet, random_tree, to_ratio }
 
 fn describe(event: Event<Int>) -> Text {
   local = "{event.local_start}..{event.local_end} of {event.duration}"
@@ -69,6 +69,22 @@ test "an instant has the events that cover it, at their local times" (seed: u64)
     active = timeline.at(to_ratio(time))
     expected = all.filter(played => played.is_active(time))
     expect active.map(describe_active) == expected.map(one => describe_played_at(one, time))
+  }
+}
+
+test "a wide group has the model's events, in full, in a window and at an instant" (seed: u64) {
+  numbers = each(Numbers.all)
+  var rng = random.new(seed)
+  tree = random_sheet(edit rng, numbers)
+  (timeline, all) = (build(tree).resolve(), tree.events())
+  expect timeline.events().map(describe) == all.map(describe_played)
+  for _ in 0..5 {
+    (a, b) = (random_time(edit rng, numbers, all), random_time(edit rng, numbers, all))
+    (from, to) = (earlier(a, b), later(a, b))
+    expect timeline.events_in(to_ratio(from), to_ratio(to)).map(describe)
+      == all.filter(played => played.is_within(from, to)).map(describe_played)
+    expect timeline.at(to_ratio(a)).map(describe_active)
+      == all.filter(played => played.is_active(a)).map(played => describe_played_at(played, a))
   }
 }
 

@@ -25,6 +25,29 @@ pub fn random_tree(edit rng: Rng, numbers: Numbers, depth: Int = 4) -> Tree {
   }
 }
 
+// A group that's wide enough to have an index, whose parts mostly start with a gap. It's inside a
+// few calls that move it, turn it or cut it.
+pub fn random_sheet(edit rng: Rng, numbers: Numbers) -> Tree {
+  cues = List.filled_by(17 + rng.below(8), _ => {
+    wait = random_length(edit rng, numbers).times(Fraction(rng.below(4)))
+    Tree.sequence([:gap(wait), random_tree(edit rng, numbers, rng.below(4))])
+  })
+
+  var tree: Tree = :parallel(cues)
+  for _ in 0..rng.below(4) {
+    tree = match rng.below(6) {
+      0 => :repeat(tree, 2)
+      1 => :speed(tree, random_factor(edit rng, numbers))
+      2 => :reverse(tree)
+      3 => random_trim(edit rng, tree)
+      4 => :sequence(random_trees(edit rng, numbers, 1) + [tree])
+      else => :parallel(random_trees(edit rng, numbers, 2) + [tree])
+    }
+  }
+
+  tree
+}
+
 fn random_end(edit rng: Rng, numbers: Numbers) -> Tree {
   length = random_length(edit rng, numbers)
   match rng.below(8) {
