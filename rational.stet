@@ -365,3 +365,14 @@ pub proof fn one_more_time(a: Rational, count: Int) {
   times_distributes(integer(count), integer(1), a)
   times_commutes(a, integer(1))
 }
+
+pub proof fn subtracting_a_sum(a: Rational, b: Rational, c: Rational) {
+  claim a.minus(b.plus(c)) == a.minus(b).minus(c)
+
+  rest = a.minus(b).minus(c)
+  minus_undoes_plus(a.minus(b), c)
+  minus_undoes_plus(a, b)
+  plus_associates(rest, c, b)
+  plus_commutes(b, c)
+  minus_undoes_plus(rest, b.plus(c))
+}

@@ -7,7 +7,7 @@ import ./layout { Leaf, Node, is_laid_out }
 import ./listing { can_sort, lists, starts_before }
 import ./ratio { Ratio }
 import ./rational
-import ./sounding { Indexes }
+import ./sounding { Indexes, are_indexes }
 import ./span { Positions, Span }
 import ./span_value { SpanValue }
 import ./unrolling { Playing, all_caught, caught, leaf_events }
@@ -66,13 +66,14 @@ pub fn events_in<T: Owned + Copy>(
   indexes: Indexes,
   window: Span,
 ) -> List<Event<T>> {
-  proved require is_laid_out(nodes), nodes.size > 0
+  proved require is_laid_out(nodes), nodes.size > 0, are_indexes(nodes, indexes)
   claim lists(result, all_caught(nodes, window.value()))
 
   var search = Search { nodes, indexes, window }
   search.enter(layout.root, Ratio(0), Span.closed(Ratio(0), nodes[layout.root].length))
   while search.stack.pop() is some(frame) {
     invariant identical(search.nodes, nodes) and identical(search.window, window)
+    invariant identical(search.indexes, indexes)
     invariant search.is_sound(search.stack, 0) and are_silent(nodes, search.silences)
     invariant identical(
       values(search.found) + search.pending(search.stack),
@@ -105,7 +106,7 @@ fn Search.enter(edit self, id: Int, start: Ratio, clip: Span) {
   spec playing = unrolling.playing(old @nodes, id, start.value(), clip.value(), old @passes)
   spec events = caught(old @nodes, (old @window).value(), playing, 0)
 
-  proved require is_laid_out(@nodes), 0 <= id < @nodes.size
+  proved require is_laid_out(@nodes), are_indexes(@nodes, @indexes), 0 <= id < @nodes.size
   proved require @is_sound(@stack, events.size), are_silent(@nodes, @silences)
   claim @is_sound(@stack, 0)
   claim identical(
@@ -137,6 +138,7 @@ fn Search.enter(edit self, id: Int, start: Ratio, clip: Span) {
     :sequence(boundaries) => wanted.shifted(start.neg()).parts_touched(boundaries)
     :parallel if @indexes.get(id) is some(index) => {
       later_turns = index.find(wanted.shifted(start.neg()))
+      proof skips_to_found_turns(@nodes, @indexes, @window.value(), playing, later_turns)
       later_turns.reverse()
       Positions { start: 0, stop: 0 }
     }
@@ -153,36 +155,40 @@ fn Search.enter(edit self, id: Int, start: Ratio, clip: Span) {
     found_before: @found.size,
   }
 
-  prove every turn in 0..node.turn_count() {
-    if playing.wants(@nodes, @window.value(), turn) { turns_left.has(turn) }
-  } by {
-    layout.turns_fit(@nodes, id, turn)
-    unfold playing.wants(@nodes, @window.value(), turn)
+  proof if node.kind is not :parallel or not @indexes.has(id) {
+    prove every turn in 0..node.turn_count() {
+      if playing.wants(@nodes, @window.value(), turn) { turns_left.has(turn) }
+    } by {
+      layout.turns_fit(@nodes, id, turn)
+      unfold playing.wants(@nodes, @window.value(), turn)
+    }
+
+    skips_only_silence(@nodes, @window.value(), playing, turns_left)
   }
 
-  proof {
-    skips_only_silence(@nodes, @window.value(), playing, turns_left)
-    pushing(@nodes, @window.value(), @stack, frame, @passes, @found.size)
-  }
+  proof pushing(@nodes, @window.value(), @stack, frame, @passes, @found.size)
 
   @stack.push(frame)
 }
 
 // Takes a frame's next turn, if it has one.
 fn Search.resume(edit self, take frame: Frame) {
-  proved require is_laid_out(@nodes), @is_sound(@stack + [frame], 0), are_silent(@nodes, @silences)
+  proved require is_laid_out(@nodes), are_indexes(@nodes, @indexes)
+  proved require @is_sound(@stack + [frame], 0), are_silent(@nodes, @silences)
   claim @is_sound(@stack, 0) and are_silent(@nodes, @silences)
   claim identical(
     values(@found) + @pending(@stack),
     values(old @found) + (old self).pending(old @stack + [frame]),
   )
 
-  spec (before, was) = (self, frame)
-  proof dropping_a_finished_frame(self, frame)
-
+  spec resumed = frame
   if frame.turns_left.start >= frame.turns_left.stop and frame.later_turns.pop() is some(next) {
     frame.turns_left = Positions { start: next, stop: next + 1 }
+    proof skipping_to_a_turn(self, resumed, frame)
   }
+
+  spec (before, was) = (self, frame)
+  proof dropping_a_finished_frame(self, frame)
 
   turn = frame.turns_left.start
   if turn >= frame.turns_left.stop {

@@ -75,13 +75,21 @@ pub fn Span.intersection(self, other: Span) -> Span {
 
 // Returns the least span that covers both.
 pub fn Span.hull(self, other: Span) -> Span {
+  claim result.value().covers(@value()) and result.value().covers(other.value())
+  claim result.value().first == @value().first or result.value().first == other.value().first
+  claim result.value().last == @value().last or result.value().last == other.value().last
+
   Span {
     first: if other.first.is_before(@first) { other.first } else { @first },
     last: if @last.is_before(other.last) { other.last } else { @last },
   }
 }
 
-pub fn Span.meets(self, other: Span) -> Bool { not @intersection(other).is_empty() }
+pub fn Span.meets(self, other: Span) -> Bool {
+  claim result == @value().meets(other.value())
+
+  not @intersection(other).is_empty()
+}
 
 pub fn Span.covers(self, other: Span) -> Bool {
   claim result == @value().covers(other.value())
@@ -128,6 +136,8 @@ pub fn Span.at_speed(self, speed: Ratio) -> Span {
 
 // The time that an event takes up. It includes its edges only if it's a marker.
 pub fn Span.of_event(start: Ratio, end: Ratio) -> Span {
+  claim result.value() == SpanValue.of_event(start.value(), end.value())
+
   if start.compare(end) == 0 { Span.closed(start, end) } else { Span.open(start, end) }
 }
 

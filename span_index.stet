@@ -1,22 +1,66 @@
 // Finds which of many spans meet another, in time that depends on how many do.
 
-import ./span { Span }
+part proofs/span_index
 
-data Entry { position: Int, span: Span }
+import ./span { Span }
+import ./span_value { SpanValue }
+
+pub data Entry { position: Int, span: Span }
 
 // The entries are sorted by their starts, and read as a tree: the middle one is its root, and those
 // on each side are its branches. Each has the hull of its own tree, so a search can skip all of it.
-pub type SpanIndex { entries: List<Entry>, hulls: List<Span> }
+pub type SpanIndex { pub readonly entries: List<Entry>, hulls: List<Span> }
+  claim @entries.all_distinct(entry => entry.position) and are_hulls(@hulls, spans_of(@entries))
+
+spec fn spans_of(entries: [Entry]) -> [Span] { entries.map(entry => entry.span) }
+
+spec fn are_hulls(hulls: [Span], spans: [Span]) -> Bool {
+  opaque
+
+  decreases spans.size
+
+  if hulls.size != spans.size { return false }
+  if spans.size == 0 { return true }
+
+  middle = spans.size / 2
+  covers_all(hulls[middle], spans)
+    and are_hulls(hulls[..middle], spans[..middle])
+    and are_hulls(hulls[middle + 1..], spans[middle + 1..])
+}
+
+spec fn covers_all(hull: Span, spans: [Span]) -> Bool {
+  every span in spans { hull.value().covers(span.value()) }
+}
 
 // A position that has no span is never found.
 pub fn SpanIndex.new(spans: [Span?]) -> SpanIndex {
+  claim every entry in result.entries {
+    0 <= entry.position < spans.size and identical(spans[entry.position], some(entry.span))
+  }
+
+  claim every position, maybe in spans {
+    maybe is none or any entry in result.entries { entry.position == position }
+  }
+
   var entries = List<Entry>()
   entries.reserve(spans.size)
   for position, maybe in spans {
+    invariant entries.all_distinct(entry => entry.position)
+    invariant every entry in entries {
+      0 <= entry.position < position and identical(spans[entry.position], some(entry.span))
+    }
+
+    invariant every earlier in 0..position {
+      spans[earlier] is none or any entry in entries { entry.position == earlier }
+    }
+
     if maybe is some(span) { entries.push(Entry { position, span }) }
   }
 
+  spec unsorted = entries
   entries.sort_with((a, b) => a.span.first.is_before(b.span.first))
+  proof permutation_distinct(entries, unsorted, entry => entry.position)
+  proof permutation_has_same_items(entries, unsorted)
   var hulls = entries.map(entry => entry.span)
   _ = widen_to_hulls(edit hulls)
   SpanIndex { entries, hulls }
@@ -24,27 +68,60 @@ pub fn SpanIndex.new(spans: [Span?]) -> SpanIndex {
 
 // Returns the positions of the spans that meet `wanted`, in rising order.
 pub fn SpanIndex.find(self, wanted: Span) -> List<Int> {
+  claim result.strictly_sorted((a, b) => a < b)
+  claim every position in result {
+    any entry in @entries { entry.position == position }
+  }
+
+  claim every entry in @entries {
+    result.has(entry.position) == entry.span.value().meets(wanted.value())
+  }
+
   var found = List<Int>()
   gather(@entries, @hulls, wanted, edit found)
   found.sort()
+  proof {
+    meeting_is_exact(@entries, wanted.value())
+    permutation_distinct(found, meeting(@entries, wanted.value()), position => position)
+    permutation_has_same_items(found, meeting(@entries, wanted.value()))
+  }
+
   found
 }
 
 // Replaces each span with the hull of its tree, and returns the root's.
 // allow(may-not-terminate): each call gets half of the spans.
 fn widen_to_hulls(edit spans: [Span]) -> Span? {
+  claim are_hulls(spans, old spans)
+  claim if result is some(hull) { covers_all(hull, old spans) } else { spans.size == 0 }
+
   if spans.is_empty() { return none }
 
   middle = spans.size / 2
-  var hull = spans[middle]
-  if widen_to_hulls(edit spans[..middle]) is some(early) { hull = hull.hull(early) }
-  if widen_to_hulls(edit spans[middle + 1..]) is some(late) { hull = hull.hull(late) }
+  own = spans[middle]
+  early = widen_to_hulls(edit spans[..middle]) else own
+  late = widen_to_hulls(edit spans[middle + 1..]) else own
+  sides = early.hull(late)
+  hull = own.hull(sides)
+  spec widened = spans
   spans[middle] = hull
+  prove identical(spans[..middle], widened[..middle])
+  prove identical(spans[middle + 1..], widened[middle + 1..])
+  prove are_hulls(spans[..middle], (old spans)[..middle])
+  prove are_hulls(spans[middle + 1..], (old spans)[middle + 1..])
+  proof covering_more(hull, sides, early, (old spans)[..middle])
+  proof covering_more(hull, sides, late, (old spans)[middle + 1..])
+  prove covers_all(hull, old spans)
+  proof { unfold are_hulls(spans, old spans) }
   hull
 }
 
 // allow(may-not-terminate): each call gets half of the entries.
 fn gather(entries: [Entry], hulls: [Span], wanted: Span, edit found: List<Int>) {
+  proved require are_hulls(hulls, spans_of(entries))
+  claim found == old found + meeting(entries, wanted.value())
+
+  proof splitting(entries, hulls, wanted.value())
   middle = entries.size / 2
   if entries.is_empty() or not hulls[middle].meets(wanted) { return }
 

@@ -41,6 +41,10 @@ pub spec fn SpanValue.of_event(start: Rational, end: Rational) -> SpanValue {
 
 pub spec fn SpanValue.is_empty(self) -> Bool { @last.precedes(@first) }
 
+pub spec fn SpanValue.has(self, point: PointValue) -> Bool {
+  not point.precedes(@first) and not @last.precedes(point)
+}
+
 pub spec fn SpanValue.intersection(self, other: SpanValue) -> SpanValue {
   opaque
 
@@ -162,4 +166,63 @@ pub proof fn what_a_window_catches(from: Rational, to: Rational, start: Rational
 pub proof fn markers_in_a_closed_span(from: Rational, to: Rational, time: Rational) {
   claim SpanValue.closed(from, to).catches(time, time)
     == (from.is_at_most(time) and time.is_at_most(to))
+}
+
+pub proof fn having_a_point(a: SpanValue, b: SpanValue, point: PointValue) {
+  claim a.intersection(b).has(point) == (a.has(point) and b.has(point))
+  claim if a.covers(b) and b.has(point) { a.has(point) }
+  claim if a.has(point) { not a.is_empty() }
+  claim if a.has(point) and b.has(point) { a.meets(b) }
+
+  order_is_transitive(point, a.first, b.first)
+  order_is_transitive(point, b.first, a.first)
+  order_is_transitive(a.last, b.last, point)
+  order_is_transitive(b.last, a.last, point)
+  order_is_transitive(a.last, point, a.first)
+  order_is_transitive(a.intersection(b).last, point, a.intersection(b).first)
+}
+
+pub proof fn shifting_moves_points(span: SpanValue, point: PointValue, offset: Rational) {
+  claim span.shifted(offset).has(point.shifted(offset)) == span.has(point)
+  claim span.shifted(offset).has(point) == span.has(point.shifted(offset.negated()))
+
+  back = point.shifted(offset.negated())
+  rational.minus_undoes_plus(point.time, offset)
+  shifting_keeps_order(point, span.first, offset)
+  shifting_keeps_order(span.last, point, offset)
+  shifting_keeps_order(back, span.first, offset)
+  shifting_keeps_order(span.last, back, offset)
+}
+
+// What's visible of a leaf takes up no more than the leaf does.
+pub proof fn event_within_its_leaf(start: Rational, end: Rational, visible: SpanValue) {
+  spec taken = SpanValue.of_event(visible.first.time, visible.last.time)
+
+  require SpanValue.closed(start, end).covers(visible), not visible.is_empty()
+  require start == end or visible.first.time != visible.last.time
+
+  claim visible.covers(taken) and SpanValue.of_event(start, end).covers(taken)
+
+  rational.order_is_transitive(visible.first.time, start, visible.last.time)
+  rational.order_is_transitive(start, end, visible.last.time)
+}
+
+// A span that has some of an earlier span and some of a later one has all of any between them.
+pub proof fn covering_what_lies_between(
+  outer: SpanValue,
+  first: SpanValue,
+  early: SpanValue,
+  middle: SpanValue,
+  late: SpanValue,
+  last: SpanValue,
+) {
+  require outer.covers(first), early.covers(first), not first.is_empty()
+  require outer.covers(last), late.covers(last), not last.is_empty()
+  require not middle.first.precedes(early.last), not late.first.precedes(middle.last)
+  claim outer.covers(middle)
+
+  cover_is_not_empty(SpanValue { first: outer.first, last: early.last }, first)
+  order_is_transitive(middle.first, early.last, outer.first)
+  cover_is_not_empty(SpanValue { first: late.first, last: outer.last }, last)
+  order_is_transitive(outer.last, late.first, middle.last)
 }

@@ -257,7 +257,7 @@ fn check_order(from: Ratio, to: Ratio) fails Problem {
 
 // A tree whose parts all have their final lengths and places. It starts at time 0.
 pub type Timeline<T: Owned + Copy> { nodes: List<Node<T>>, indexes: Indexes }
-  claim @nodes.size > 0 and layout.is_laid_out(@nodes)
+  claim @nodes.size > 0 and layout.is_laid_out(@nodes) and sounding.are_indexes(@nodes, @indexes)
 
 // The events that `window` catches when everything is unrolled, before they're sorted.
 internal spec fn Timeline.unrolled(self, window: SpanValue) -> [EventValue<T>] {

@@ -6,7 +6,7 @@ part proofs/unrolling
 import ./event { EventValue, Pass }
 import ./layout { Leaf, Node, is_laid_out }
 import ./rational { Rational, integer }
-import ./span_value { SpanValue }
+import ./span_value { PointValue, SpanValue }
 
 // One playing of a node, of which the trims around it leave what's `visible`.
 pub spec data Playing { id: Int, start: Rational, visible: SpanValue, passes: List<Pass> }
@@ -103,4 +103,35 @@ pub spec fn leaf_events<T: Owned + Copy>(
 // A leaf that's trimmed to an instant isn't played, unless it was a marker all along.
 pub spec fn is_played<T: Owned + Copy>(leaf: Leaf<T>, visible: SpanValue) -> Bool {
   not visible.is_empty() and (visible.first.time != visible.last.time or leaf.duration.top() <= 0)
+}
+
+// Whether some event of a node takes up a point, counting from the node's start.
+pub spec fn sounds<T: Owned + Copy>(nodes: [Node<T>], id: Int, point: PointValue) -> Bool {
+  opaque
+
+  decreases (max(nodes.size - id, 0), 1)
+
+  if not (0 <= id < nodes.size and nodes[id].extent_at(integer(0)).has(point)) { return false }
+  if nodes[id].kind is :leaf(_) {
+    return SpanValue.of_event(integer(0), nodes[id].length.value()).has(point)
+  }
+
+  any turn in 0..nodes[id].turn_count() { turn_sounds(nodes, id, turn, point) }
+}
+
+// The same, for the events of one of its turns.
+pub spec fn turn_sounds<T: Owned + Copy>(
+  nodes: [Node<T>],
+  id: Int,
+  turn: Int,
+  point: PointValue,
+) -> Bool {
+  opaque
+
+  require 0 <= id < nodes.size
+  decreases (max(nodes.size - id, 0), 0)
+
+  child = nodes[id].child_of_turn(turn)
+  id < child < nodes.size
+    and sounds(nodes, child, point.shifted(nodes[id].offset_of_turn(nodes[child], turn).negated()))
 }

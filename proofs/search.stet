@@ -26,6 +26,25 @@ spec fn Frame.rest<T: Owned + Copy>(
   caught(nodes, window, @playing(passes), @turns_left.start)
 }
 
+// Whether the only turns from `from` on that can have events are `turns`, which has the next last.
+spec fn are_enough<T: Owned + Copy>(
+  nodes: [Node<T>],
+  window: SpanValue,
+  playing: Playing,
+  from: Int,
+  turns: [Int],
+) -> Bool {
+  opaque
+
+  require is_laid_out(nodes), 0 <= playing.id < nodes.size, from >= 0
+  decreases turns.size
+
+  next = turns.last() else return caught(nodes, window, playing, from).size == 0
+  from <= next < nodes[playing.id].turn_count()
+    and identical(caught(nodes, window, playing, from), caught(nodes, window, playing, next))
+    and are_enough(nodes, window, playing, next + 1, turns[..turns.size - 1])
+}
+
 // Whether `resume` may take this frame's word for what's left, once `found` events have been found.
 spec fn Frame.is_sound<T: Owned + Copy>(
   self,
@@ -40,7 +59,8 @@ spec fn Frame.is_sound<T: Owned + Copy>(
     and nodes[@visit.id].kind is not :leaf(_)
     and 0 <= @turns_left.start
     and 0 <= @turns_left.stop <= nodes[@visit.id].turn_count()
-    and caught(nodes, window, @playing(passes), @turns_left.stop).size == 0
+    and are_enough(nodes, window, @playing(passes), @turns_left.stop, @later_turns)
+    and (@later_turns.size == 0 or @turns_left.start <= @turns_left.stop)
     and caught(nodes, window, @playing(passes), 0).size
       == found - @found_before + @rest(nodes, window, passes).size
     and if @found_before_pass is some(count) {
@@ -219,11 +239,97 @@ proof fn skips_only_silence<T: Owned + Copy>(
   }
 
   claim identical(caught(nodes, window, playing, taken.start), caught(nodes, window, playing, 0))
-  claim caught(nodes, window, playing, taken.stop).size == 0
+  claim are_enough(nodes, window, playing, taken.stop, [])
 
   count = nodes[playing.id].turn_count()
   unrolling.unwanted_turns_are_silent(nodes, window, playing, 0, taken.start)
   unrolling.unwanted_turns_are_silent(nodes, window, playing, taken.stop, count)
+}
+
+// It's enough to take the turns that a group's index finds.
+proof fn skips_to_found_turns<T: Owned + Copy>(
+  nodes: [Node<T>],
+  indexes: Indexes,
+  window: SpanValue,
+  playing: Playing,
+  found: [Int],
+) {
+  spec wanted = playing.visible.intersection(window).shifted(playing.start.negated())
+
+  require is_laid_out(nodes), playing.is_in(nodes), nodes[playing.id].kind is :parallel
+  require are_indexes(nodes, indexes), found.strictly_sorted((a, b) => a < b)
+  require indexes.get(playing.id) is some(index)
+    and (every turn in found {
+      any entry in index.entries { entry.position == turn }
+    })
+    and every entry in index.entries {
+      found.has(entry.position) == entry.span.value().meets(wanted)
+    }
+
+  claim are_enough(nodes, window, playing, 0, found.reversed())
+
+  if indexes.get(playing.id) is some(index) {
+    sounding.unfound_turns_are_silent(nodes, window, playing, index, found)
+    layout.node_fits(nodes, playing.id)
+    others_are_skipped(nodes, window, playing, 0, found.reversed())
+  }
+}
+
+proof fn others_are_skipped<T: Owned + Copy>(
+  nodes: [Node<T>],
+  window: SpanValue,
+  playing: Playing,
+  from: Int,
+  turns: [Int],
+) {
+  spec count = nodes[playing.id].turn_count()
+
+  require is_laid_out(nodes), playing.is_in(nodes), nodes[playing.id].kind is :parallel
+  require 0 <= from <= count, every turn in turns { from <= turn < count }
+  require turns.strictly_sorted((a, b) => a > b)
+  require every turn in from..count {
+    turns.has(turn) or caught(nodes, window, playing.inner(nodes, turn), 0).size == 0
+  }
+
+  decreases count - from
+
+  claim are_enough(nodes, window, playing, from, turns)
+
+  unfold caught(nodes, window, playing, from)
+  unfold are_enough(nodes, window, playing, from, turns)
+  if turns.last() is some(next) and next == from {
+    others_are_skipped(nodes, window, playing, from + 1, turns[..turns.size - 1])
+  } else if from < count {
+    prove not turns.has(from)
+    others_are_skipped(nodes, window, playing, from + 1, turns)
+    unfold are_enough(nodes, window, playing, from + 1, turns)
+  }
+}
+
+// Nothing is lost when `frame` skips ahead, and becomes `next`.
+proof fn skipping_to_a_turn<T: Owned + Copy>(search: Search<T>, frame: Frame, next: Frame) {
+  spec (nodes, window, stack, passes) =
+    (search.nodes, search.window.value(), search.stack, search.passes)
+
+  require search.is_sound(stack + [frame], 0), frame.turns_left.start >= frame.turns_left.stop
+  require identical(next, Frame {
+    ..frame,
+    turns_left: next.turns_left,
+    later_turns: next.later_turns,
+  })
+
+  require frame.later_turns == next.later_turns + [next.turns_left.start]
+  require next.turns_left.stop == next.turns_left.start + 1
+
+  claim search.is_sound(stack + [next], 0)
+  claim identical(search.pending(stack + [next]), search.pending(stack + [frame]))
+
+  pushing(nodes, window, stack, frame, passes, search.found.size)
+  pushing(nodes, window, stack, next, passes, search.found.size)
+  prove frame.later_turns[..frame.later_turns.size - 1] == next.later_turns
+  unfold are_enough(nodes, window, frame.playing(passes), frame.turns_left.stop, frame.later_turns)
+  prove next.playing(passes) == frame.playing(passes)
+  prove identical(next.rest(nodes, window, passes), frame.rest(nodes, window, passes))
 }
 
 // Nothing is lost with a frame that has had its last turn, or a whole pass that was silent.
@@ -232,6 +338,7 @@ proof fn dropping_a_finished_frame<T: Owned + Copy>(search: Search<T>, frame: Fr
     (search.nodes, search.window.value(), search.stack, search.passes)
 
   require search.is_sound(stack + [frame], 0)
+  require frame.turns_left.start < frame.turns_left.stop or frame.later_turns.size == 0
 
   claim frame.is_sound(nodes, window, passes, search.found.size)
   claim if frame.turns_left.start >= frame.turns_left.stop
@@ -278,7 +385,7 @@ proof fn taking_a_turn<T: Owned + Copy>(
   require frame.is_sound(nodes, window, search.passes, search.found.size),
     turn < frame.turns_left.stop
   require identical(next.visit, frame.visit), next.repeats_above == frame.repeats_above
-  require next.found_before == frame.found_before
+  require next.found_before == frame.found_before, identical(next.later_turns, frame.later_turns)
   require next.turns_left.start == turn + 1, next.turns_left.stop == frame.turns_left.stop
   require passes == playing.passes + unrolling.passes_of_turn(nodes[playing.id], turn)
   require if next.found_before_pass is some(count) {

@@ -293,3 +293,160 @@ pub proof fn silence_lasts<T: Owned + Copy>(
 
   if from < later { silence_lasts(nodes, window, playing, from + 1, later) }
 }
+
+// There's nothing to find in a playing that doesn't sound anywhere in the window.
+proof fn soundless_is_silent<T: Owned + Copy>(
+  nodes: [Node<T>],
+  window: SpanValue,
+  playing: Playing,
+  turn: Int,
+) {
+  require is_laid_out(nodes), playing.is_in(nodes), turn >= 0, playing.is_soundless(nodes, window)
+  decreases (nodes.size - playing.id, max(nodes[playing.id].turn_count() - turn, 0))
+  claim caught(nodes, window, playing, turn).size == 0
+
+  if nodes[playing.id].kind is :leaf(leaf) {
+    if leaf_events(leaf, window, playing).size > 0 {
+      caught_leaf_sounds(nodes, window, playing, leaf)
+    }
+  } else {
+    if turn < nodes[playing.id].turn_count() {
+      inner = playing.inner(nodes, turn)
+      prove every point: PointValue { not inner.is_heard_at(nodes, window, point) } by {
+        hearing_a_turn(nodes, window, playing, turn, point)
+      }
+
+      soundless_is_silent(nodes, window, inner, 0)
+      soundless_is_silent(nodes, window, playing, turn + 1)
+    }
+  }
+}
+
+spec fn Playing.is_heard_at<T: Owned + Copy>(
+  self,
+  nodes: [Node<T>],
+  window: SpanValue,
+  point: PointValue,
+) -> Bool {
+  opaque
+
+  @visible.has(point) and window.has(point) and sounds(nodes, @id, point.shifted(@start.negated()))
+}
+
+spec fn Playing.is_soundless<T: Owned + Copy>(self, nodes: [Node<T>], window: SpanValue) -> Bool {
+  every point: PointValue { not @is_heard_at(nodes, window, point) }
+}
+
+// What's visible of a playing is in its node's extent, counting from its start.
+proof fn visible_from_its_start<T: Owned + Copy>(
+  nodes: [Node<T>],
+  playing: Playing,
+  point: PointValue,
+) {
+  require playing.is_in(nodes), playing.visible.has(point)
+  claim nodes[playing.id].extent_at(integer(0)).has(point.shifted(playing.start.negated()))
+
+  node = nodes[playing.id]
+  span_value.having_a_point(node.extent_at(playing.start), playing.visible, point)
+  rational.zero_is_neutral(playing.start, integer(0))
+  layout.extent_moves(node, integer(0), playing.start)
+  span_value.shifting_moves_points(node.extent_at(integer(0)), point, playing.start)
+}
+
+proof fn caught_leaf_sounds<T: Owned + Copy>(
+  nodes: [Node<T>],
+  window: SpanValue,
+  playing: Playing,
+  leaf: Leaf<T>,
+) {
+  spec taken = SpanValue.of_event(playing.visible.first.time, playing.visible.last.time)
+
+  require is_laid_out(nodes), playing.is_in(nodes), is_played(leaf, playing.visible)
+  require nodes[playing.id].kind is :leaf(own) and identical(own, leaf), window.meets(taken)
+
+  claim playing.is_heard_at(nodes, window, window.intersection(taken).first)
+
+  (point, length) = (window.intersection(taken).first, nodes[playing.id].length.value())
+  (start, end) = (playing.start, playing.start.plus(length))
+  layout.node_fits(nodes, playing.id)
+  span_value.having_a_point(window, taken, point)
+  rational.zero_is_neutral(start, integer(0))
+  rational.zero_is_neutral(length, integer(0))
+  rational.plus_commutes(start, length)
+  rational.plus_keeps_order(integer(0), length, start)
+  if length.top == 0 { rational.zero_is_neutral(start, length) }
+  prove SpanValue.closed(start, end).covers(playing.visible)
+  prove (start == end) == (leaf.duration.top() <= 0)
+  span_value.event_within_its_leaf(start, end, playing.visible)
+  span_value.having_a_point(playing.visible, taken, point)
+  span_value.having_a_point(SpanValue.of_event(start, end), taken, point)
+  prove SpanValue.of_event(integer(0), length).shifted(start) == SpanValue.of_event(start, end)
+  span_value.shifting_moves_points(SpanValue.of_event(integer(0), length), point, start)
+  visible_from_its_start(nodes, playing, point)
+  unfold sounds(nodes, playing.id, point.shifted(start.negated()))
+}
+
+// What's heard in a turn is heard in the playing around it.
+proof fn hearing_a_turn<T: Owned + Copy>(
+  nodes: [Node<T>],
+  window: SpanValue,
+  playing: Playing,
+  turn: Int,
+  point: PointValue,
+) {
+  spec own = point.shifted(playing.start.negated())
+
+  require is_laid_out(nodes), playing.is_in(nodes), 0 <= turn < nodes[playing.id].turn_count()
+
+  claim if playing.inner(nodes, turn).is_heard_at(nodes, window, point) {
+    playing.is_heard_at(nodes, window, point)
+      and turn_sounds(nodes, playing.id, turn, own)
+      and playing.visible.intersection(window).shifted(playing.start.negated()).has(own)
+  }
+
+  layout.turns_fit(nodes, playing.id, turn)
+  inner = playing.inner(nodes, turn)
+  unfold playing.inner(nodes, turn)
+  if inner.is_heard_at(nodes, window, point) {
+    offset = nodes[playing.id].offset_of_turn(nodes[inner.id], turn)
+    rational.subtracting_a_sum(point.time, playing.start, offset)
+    prove own.shifted(offset.negated()) == point.shifted(inner.start.negated())
+    prove turn_sounds(nodes, playing.id, turn, own) by {
+      unfold turn_sounds(nodes, playing.id, turn, own)
+    }
+
+    span_value.having_a_point(playing.visible, inner.visible, point)
+    span_value.having_a_point(playing.visible, window, point)
+    span_value.shifting_moves_points(
+      playing.visible.intersection(window),
+      point,
+      playing.start.negated(),
+    )
+    visible_from_its_start(nodes, playing, point)
+    prove sounds(nodes, playing.id, own) by { unfold sounds(nodes, playing.id, own) }
+  }
+}
+
+// There's nothing to find in a turn that doesn't sound in what's wanted of its node.
+pub proof fn soundless_turn_is_silent<T: Owned + Copy>(
+  nodes: [Node<T>],
+  window: SpanValue,
+  playing: Playing,
+  turn: Int,
+) {
+  spec wanted = playing.visible.intersection(window).shifted(playing.start.negated())
+
+  require is_laid_out(nodes), playing.is_in(nodes), 0 <= turn < nodes[playing.id].turn_count()
+  require every point: PointValue {
+    not (turn_sounds(nodes, playing.id, turn, point) and wanted.has(point))
+  }
+
+  claim caught(nodes, window, playing.inner(nodes, turn), 0).size == 0
+
+  inner = playing.inner(nodes, turn)
+  prove every point: PointValue { not inner.is_heard_at(nodes, window, point) } by {
+    hearing_a_turn(nodes, window, playing, turn, point)
+  }
+
+  soundless_is_silent(nodes, window, inner, 0)
+}
