@@ -373,6 +373,5 @@ pub proof fn subtracting_a_sum(a: Rational, b: Rational, c: Rational) {
   minus_undoes_plus(a.minus(b), c)
   minus_undoes_plus(a, b)
   plus_associates(rest, c, b)
-  plus_commutes(b, c)
   minus_undoes_plus(rest, b.plus(c))
 }

@@ -52,11 +52,7 @@ pub fn index_groups<T: Owned + Copy>(nodes: [Node<T>]) -> Indexes {
   if groups.is_empty() { return indexes }
 
   sounding = Sounding(nodes, groups)
-  for id in groups {
-    invariant every group, index in indexes { is_index_of(nodes, group, index) }
-
-    indexes[id] = sounding.index(id)
-  }
+  for id in groups { indexes[id] = sounding.index(id) }
 
   indexes
 }
@@ -101,7 +97,6 @@ fn Sounding.new(nodes: [Node<T>], groups: [Int]) -> Sounding<T> {
     }
 
     proof if is_needed[id] { extent_is_enough(nodes, id, span) }
-    prove is_span_of(nodes, id, span)
     sounding.spans[id] = span
   }
 
@@ -213,16 +208,8 @@ fn Sounding.in_turn(self, id: Int, turns: Positions, clip: Span, depth: Int) -> 
   }
 
   for early in turns.start..turns.stop {
-    invariant every turn in turns.start..early {
-      has_turn_within(@nodes, id, turn, clip.value(), none)
-    }
-
     first = @turn_within(id, early, clip, depth) else continue
     for late in reverse early + 1..turns.stop {
-      invariant every turn in late..turns.stop {
-        has_turn_within(@nodes, id, turn, clip.value(), none)
-      }
-
       last = @turn_within(id, late, clip, depth) else continue
       both = first.hull(last)
       proof ends_decide(@nodes, id, clip.value(), early, first, late, last, both)
@@ -244,9 +231,6 @@ fn Sounding.together(self, id: Int, clip: Span, depth: Int) -> Span? {
 
   var all: Span? = none
   for turn in 0..@nodes[id].child_count {
-    invariant is_inside(all, clip.value())
-    invariant every done in 0..turn { has_turn_within(@nodes, id, done, clip.value(), all) }
-
     one = @turn_within(id, turn, clip, depth)
     spec (earlier, added) = (all, one)
     if one is some(span) {

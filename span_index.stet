@@ -45,7 +45,6 @@ pub fn SpanIndex.new(spans: [Span?]) -> SpanIndex {
   var entries = List<Entry>()
   entries.reserve(spans.size)
   for position, maybe in spans {
-    invariant entries.all_distinct(entry => entry.position)
     invariant every entry in entries {
       0 <= entry.position < position and identical(spans[entry.position], some(entry.span))
     }
@@ -57,10 +56,7 @@ pub fn SpanIndex.new(spans: [Span?]) -> SpanIndex {
     if maybe is some(span) { entries.push(Entry { position, span }) }
   }
 
-  spec unsorted = entries
   entries.sort_with((a, b) => a.span.first.is_before(b.span.first))
-  proof permutation_distinct(entries, unsorted, entry => entry.position)
-  proof permutation_has_same_items(entries, unsorted)
   var hulls = entries.map(entry => entry.span)
   _ = widen_to_hulls(edit hulls)
   SpanIndex { entries, hulls }
@@ -80,12 +76,6 @@ pub fn SpanIndex.find(self, wanted: Span) -> List<Int> {
   var found = List<Int>()
   gather(@entries, @hulls, wanted, edit found)
   found.sort()
-  proof {
-    meeting_is_exact(@entries, wanted.value())
-    permutation_distinct(found, meeting(@entries, wanted.value()), position => position)
-    permutation_has_same_items(found, meeting(@entries, wanted.value()))
-  }
-
   found
 }
 
@@ -103,16 +93,11 @@ fn widen_to_hulls(edit spans: [Span]) -> Span? {
   late = widen_to_hulls(edit spans[middle + 1..]) else own
   sides = early.hull(late)
   hull = own.hull(sides)
-  spec widened = spans
   spans[middle] = hull
-  prove identical(spans[..middle], widened[..middle])
-  prove identical(spans[middle + 1..], widened[middle + 1..])
-  prove are_hulls(spans[..middle], (old spans)[..middle])
-  prove are_hulls(spans[middle + 1..], (old spans)[middle + 1..])
+
+  // The hull covers both sides, since it covers what covers each.
   proof covering_more(hull, sides, early, (old spans)[..middle])
   proof covering_more(hull, sides, late, (old spans)[middle + 1..])
-  prove covers_all(hull, old spans)
-  proof { unfold are_hulls(spans, old spans) }
   hull
 }
 

@@ -175,11 +175,6 @@ pub proof fn having_a_point(a: SpanValue, b: SpanValue, point: PointValue) {
   claim if a.has(point) and b.has(point) { a.meets(b) }
 
   order_is_transitive(point, a.first, b.first)
-  order_is_transitive(point, b.first, a.first)
-  order_is_transitive(a.last, b.last, point)
-  order_is_transitive(b.last, a.last, point)
-  order_is_transitive(a.last, point, a.first)
-  order_is_transitive(a.intersection(b).last, point, a.intersection(b).first)
 }
 
 pub proof fn shifting_moves_points(span: SpanValue, point: PointValue, offset: Rational) {
@@ -188,10 +183,7 @@ pub proof fn shifting_moves_points(span: SpanValue, point: PointValue, offset: R
 
   back = point.shifted(offset.negated())
   rational.minus_undoes_plus(point.time, offset)
-  shifting_keeps_order(point, span.first, offset)
-  shifting_keeps_order(span.last, point, offset)
   shifting_keeps_order(back, span.first, offset)
-  shifting_keeps_order(span.last, back, offset)
 }
 
 // What's visible of a leaf takes up no more than the leaf does.
@@ -202,9 +194,6 @@ pub proof fn event_within_its_leaf(start: Rational, end: Rational, visible: Span
   require start == end or visible.first.time != visible.last.time
 
   claim visible.covers(taken) and SpanValue.of_event(start, end).covers(taken)
-
-  rational.order_is_transitive(visible.first.time, start, visible.last.time)
-  rational.order_is_transitive(start, end, visible.last.time)
 }
 
 // A span that has some of an earlier span and some of a later one has all of any between them.

@@ -270,7 +270,6 @@ proof fn skips_to_found_turns<T: Owned + Copy>(
 
   if indexes.get(playing.id) is some(index) {
     sounding.unfound_turns_are_silent(nodes, window, playing, index, found)
-    layout.node_fits(nodes, playing.id)
     others_are_skipped(nodes, window, playing, 0, found.reversed())
   }
 }
@@ -295,14 +294,10 @@ proof fn others_are_skipped<T: Owned + Copy>(
 
   claim are_enough(nodes, window, playing, from, turns)
 
-  unfold caught(nodes, window, playing, from)
-  unfold are_enough(nodes, window, playing, from, turns)
   if turns.last() is some(next) and next == from {
     others_are_skipped(nodes, window, playing, from + 1, turns[..turns.size - 1])
   } else if from < count {
-    prove not turns.has(from)
     others_are_skipped(nodes, window, playing, from + 1, turns)
-    unfold are_enough(nodes, window, playing, from + 1, turns)
   }
 }
 
@@ -325,11 +320,7 @@ proof fn skipping_to_a_turn<T: Owned + Copy>(search: Search<T>, frame: Frame, ne
   claim identical(search.pending(stack + [next]), search.pending(stack + [frame]))
 
   pushing(nodes, window, stack, frame, passes, search.found.size)
-  pushing(nodes, window, stack, next, passes, search.found.size)
-  prove frame.later_turns[..frame.later_turns.size - 1] == next.later_turns
   unfold are_enough(nodes, window, frame.playing(passes), frame.turns_left.stop, frame.later_turns)
-  prove next.playing(passes) == frame.playing(passes)
-  prove identical(next.rest(nodes, window, passes), frame.rest(nodes, window, passes))
 }
 
 // Nothing is lost with a frame that has had its last turn, or a whole pass that was silent.

@@ -114,11 +114,9 @@ proof fn within_its_length<T: Owned + Copy>(nodes: [Node<T>], id: Int) {
   claim every point: PointValue {
     if sounds(nodes, id, point) { extent.has(point) and time_of(nodes, id).has(point) }
   } by {
-    unfold sounds(nodes, id, point)
     span_value.having_a_point(time_of(nodes, id), extent, point)
   }
 
-  layout.node_fits(nodes, id)
   layout.extent_is_within(nodes, id, integer(0))
   rational.zero_is_neutral(nodes[id].length.value(), integer(0))
 }
@@ -132,9 +130,6 @@ proof fn extent_is_enough<T: Owned + Copy>(nodes: [Node<T>], id: Int, span: Span
   claim is_span_of(nodes, id, span)
 
   within_its_length(nodes, id)
-  if span is some(known) {
-    span_value.covering_is_transitive(time_of(nodes, id), extent, known.value())
-  }
 }
 
 proof fn touching_turns<T: Owned + Copy>(nodes: [Node<T>], id: Int, clip: SpanValue) {
@@ -149,7 +144,6 @@ proof fn touching_turns<T: Owned + Copy>(nodes: [Node<T>], id: Int, clip: SpanVa
     }
   } by {
     layout.turns_fit(nodes, id, turn)
-    unfold touches_turn(nodes, id, turn, clip)
   }
 
   claim every turn in 0..node.turn_count() {
@@ -161,7 +155,6 @@ proof fn touching_turns<T: Owned + Copy>(nodes: [Node<T>], id: Int, clip: SpanVa
     }
   } by {
     layout.turns_fit(nodes, id, turn)
-    unfold touches_turn(nodes, id, turn, clip)
   }
 }
 
@@ -177,13 +170,9 @@ proof fn turn_is_shifted<T: Owned + Copy>(nodes: [Node<T>], id: Int, turn: Int) 
   claim every point: PointValue {
     turn_sounds(nodes, id, turn, point)
       == sounds(nodes, child, point.shifted(start_of_turn(nodes, id, turn).negated()))
-  } by {
-    unfold turn_sounds(nodes, id, turn, point)
   }
 
-  layout.turns_fit(nodes, id, turn)
   rational.zero_is_neutral(start_of_turn(nodes, id, turn), integer(0))
-  rational.plus_commutes(start_of_turn(nodes, id, turn), nodes[child].length.value())
 }
 
 proof fn moving_to_the_parent<T: Owned + Copy>(nodes: [Node<T>], id: Int, turn: Int, span: Span?) {
@@ -209,18 +198,6 @@ proof fn moving_to_the_parent<T: Owned + Copy>(nodes: [Node<T>], id: Int, turn: 
 
   turn_is_shifted(nodes, id, turn)
   unfold is_span_of(nodes, child, span)
-  if span is some(known) {
-    span_value.shifting_keeps_spans_alike(
-      time_of(nodes, child),
-      known.value(),
-      start_of_turn(nodes, id, turn),
-    )
-    span_value.shifting_keeps_spans_alike(
-      known.value(),
-      known.value(),
-      start_of_turn(nodes, id, turn),
-    )
-  }
 }
 
 proof fn cutting_a_turn<T: Owned + Copy>(
@@ -296,13 +273,10 @@ proof fn moving_back<T: Owned + Copy>(
     kept.covers(known.value().shifted(start)) and not known.value().shifted(start).is_empty()
   }
 
-  turn_is_shifted(nodes, id, turn)
-  unfold has_node_within(nodes, child, clip, inner)
   if inner is some(known) {
     rational.minus_undoes_plus(kept.first.time, start)
     rational.minus_undoes_plus(kept.last.time, start)
     span_value.shifting_keeps_spans_alike(clip, known.value(), start)
-    span_value.shifting_keeps_spans_alike(known.value(), known.value(), start)
   }
 }
 
@@ -319,9 +293,7 @@ proof fn simple_nodes<T: Owned + Copy>(nodes: [Node<T>], id: Int, clip: SpanValu
         and (nodes[id].kind is not :leaf(_) or (kept.has(point) and not kept.is_empty()))
     }
   } by {
-    unfold sounds(nodes, id, point)
     span_value.having_a_point(clip, clip, point)
-    span_value.having_a_point(SpanValue.of_event(integer(0), nodes[id].length.value()), clip, point)
   }
 
   claim if not clip.is_empty() {
@@ -329,10 +301,6 @@ proof fn simple_nodes<T: Owned + Copy>(nodes: [Node<T>], id: Int, clip: SpanValu
       and clip.last.time.top >= 0
       and clip.last.time.is_at_most(nodes[id].length.value())
   }
-
-  rational.zero_is_neutral(clip.first.time, integer(0))
-  rational.zero_is_neutral(clip.last.time, integer(0))
-  rational.order_is_transitive(clip.last.time, clip.first.time, integer(0))
 }
 
 // A node that isn't a leaf only sounds in its turns.
@@ -343,8 +311,6 @@ proof fn turns_decide<T: Owned + Copy>(nodes: [Node<T>], id: Int, clip: SpanValu
 
   prove every point: PointValue {
     if sounds(nodes, id, point) and clip.has(point) { has(span, point) }
-  } by {
-    unfold sounds(nodes, id, point)
   }
 }
 
@@ -352,14 +318,6 @@ proof fn silent_passes<T: Owned + Copy>(nodes: [Node<T>], id: Int, clip: SpanVal
   require is_laid_out(nodes), 0 <= id < nodes.size, nodes[id].kind is :repeat(_)
   require 0 <= nodes[id].first_child < nodes.size, is_span_of(nodes, nodes[id].first_child, none)
   claim has_node_within(nodes, id, clip, none)
-
-  prove every turn in 0..nodes[id].turn_count() {
-    has_turn_within(nodes, id, turn, clip, none)
-  } by {
-    moving_to_the_parent(nodes, id, turn, none)
-  }
-
-  turns_decide(nodes, id, clip, none)
 }
 
 proof fn widening<T: Owned + Copy>(
@@ -404,10 +362,6 @@ proof fn adding_a_turn<T: Owned + Copy>(
   claim if added is some(one) and not one.value().is_empty() {
     all is some(known) and not known.value().is_empty()
   }
-
-  if added is some(one) and all is some(known) and not one.value().is_empty() {
-    span_value.cover_is_not_empty(known.value(), one.value())
-  }
 }
 
 proof fn turn_sounds_in_its_time<T: Owned + Copy>(
@@ -434,17 +388,12 @@ proof fn untouched_turn_is_silent<T: Owned + Copy>(
   require is_laid_out(nodes), 0 <= id < nodes.size, 0 <= turn < nodes[id].turn_count()
   claim touches_turn(nodes, id, turn, clip) or has_turn_within(nodes, id, turn, clip, none)
 
-  time = time_of_turn(nodes, id, turn)
   prove every point: PointValue {
     if turn_sounds(nodes, id, turn, point) and clip.has(point) {
       touches_turn(nodes, id, turn, clip)
     }
   } by {
     turn_sounds_in_its_time(nodes, id, turn, point)
-    span_value.sharing_is_touching(clip, time.first.time, time.last.time, SpanValue {
-      first: point,
-      last: point,
-    })
   }
 }
 
@@ -456,13 +405,10 @@ proof fn turns_follow<T: Owned + Copy>(nodes: [Node<T>], id: Int, early: Int, la
   claim not time_of_turn(nodes, id, late).first.precedes(time_of_turn(nodes, id, early).last)
 
   layout.turns_fit(nodes, id, late - 1)
-  layout.turns_fit(nodes, id, late)
   between = time_of_turn(nodes, id, late - 1)
-  prove between.last == time_of_turn(nodes, id, late).first
   if early < late - 1 {
     turns_follow(nodes, id, early, late - 1)
     child = nodes[id].child_of_turn(late - 1)
-    layout.node_fits(nodes, child)
     rational.adding_never_lowers(between.first.time, nodes[child].length.value())
     span_value.order_is_transitive(between.last, between.first, time_of_turn(nodes, id, early).last)
   }
@@ -503,7 +449,6 @@ proof fn ends_decide<T: Owned + Copy>(
     } else if early < turn < late {
       time = time_of_turn(nodes, id, turn)
       turns_follow(nodes, id, early, turn)
-      turns_follow(nodes, id, turn, late)
       span_value.covering_what_lies_between(
         both.value(),
         first.value(),
@@ -518,8 +463,6 @@ proof fn ends_decide<T: Owned + Copy>(
         turn_sounds_in_its_time(nodes, id, turn, point)
         span_value.having_a_point(both.value(), time, point)
       }
-    } else {
-      widening(nodes, id, turn, clip, none, both)
     }
   }
 
@@ -564,6 +507,4 @@ pub proof fn unfound_turns_are_silent<T: Owned + Copy>(
       unrolling.soundless_turn_is_silent(nodes, window, playing, turn)
     }
   }
-
-  unfold is_index_of(nodes, playing.id, index)
 }

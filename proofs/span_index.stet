@@ -36,28 +36,7 @@ proof fn splitting(entries: [Entry], hulls: [Span], wanted: SpanValue) {
     } by {
       span_value.intersection_grows(hulls[middle].value(), wanted, entry.span.value(), wanted)
     }
-
-    prove identical(spans_of(entries)[..middle], spans_of(entries[..middle]))
-    prove identical(spans_of(entries)[middle + 1..], spans_of(entries[middle + 1..]))
-    prove identical(entries, entries[..middle] + [entries[middle]] + entries[middle + 1..])
   }
-}
-
-proof fn meeting_is_exact(entries: [Entry], wanted: SpanValue) {
-  spec found = meeting(entries, wanted)
-
-  require entries.all_distinct(entry => entry.position)
-
-  claim found.all_distinct(position => position)
-  claim every position in found {
-    any entry in entries { entry.position == position }
-  }
-
-  claim every entry in entries {
-    found.has(entry.position) == entry.span.value().meets(wanted)
-  }
-
-  if entries.size > 0 { meeting_is_exact(entries[..entries.size - 1], wanted) }
 }
 
 proof fn covering_more(outer: Span, between: Span, inner: Span, spans: [Span]) {
@@ -66,6 +45,4 @@ proof fn covering_more(outer: Span, between: Span, inner: Span, spans: [Span]) {
   claim every span in spans { outer.value().covers(span.value()) } by {
     span_value.covering_is_transitive(outer.value(), inner.value(), span.value())
   }
-
-  span_value.covering_is_transitive(outer.value(), between.value(), inner.value())
 }

@@ -148,7 +148,6 @@ proof fn unwanted_turn_is_missed<T: Owned + Copy>(
 
   layout.turns_fit(nodes, playing.id, turn)
   inner = playing.inner(nodes, turn)
-  unfold playing.inner(nodes, turn)
   offset = nodes[playing.id].offset_of_turn(nodes[inner.id], turn)
   (wanted, common, back) = (
     playing.visible.intersection(window),
@@ -373,17 +372,10 @@ proof fn caught_leaf_sounds<T: Owned + Copy>(
   rational.zero_is_neutral(start, integer(0))
   rational.zero_is_neutral(length, integer(0))
   rational.plus_commutes(start, length)
-  rational.plus_keeps_order(integer(0), length, start)
-  if length.top == 0 { rational.zero_is_neutral(start, length) }
-  prove SpanValue.closed(start, end).covers(playing.visible)
-  prove (start == end) == (leaf.duration.top() <= 0)
   span_value.event_within_its_leaf(start, end, playing.visible)
-  span_value.having_a_point(playing.visible, taken, point)
   span_value.having_a_point(SpanValue.of_event(start, end), taken, point)
-  prove SpanValue.of_event(integer(0), length).shifted(start) == SpanValue.of_event(start, end)
   span_value.shifting_moves_points(SpanValue.of_event(integer(0), length), point, start)
   visible_from_its_start(nodes, playing, point)
-  unfold sounds(nodes, playing.id, point.shifted(start.negated()))
 }
 
 // What's heard in a turn is heard in the playing around it.
@@ -406,24 +398,18 @@ proof fn hearing_a_turn<T: Owned + Copy>(
 
   layout.turns_fit(nodes, playing.id, turn)
   inner = playing.inner(nodes, turn)
-  unfold playing.inner(nodes, turn)
   if inner.is_heard_at(nodes, window, point) {
     offset = nodes[playing.id].offset_of_turn(nodes[inner.id], turn)
     rational.subtracting_a_sum(point.time, playing.start, offset)
-    prove own.shifted(offset.negated()) == point.shifted(inner.start.negated())
-    prove turn_sounds(nodes, playing.id, turn, own) by {
-      unfold turn_sounds(nodes, playing.id, turn, own)
-    }
+    prove turn_sounds(nodes, playing.id, turn, own)
 
     span_value.having_a_point(playing.visible, inner.visible, point)
-    span_value.having_a_point(playing.visible, window, point)
     span_value.shifting_moves_points(
       playing.visible.intersection(window),
       point,
       playing.start.negated(),
     )
     visible_from_its_start(nodes, playing, point)
-    prove sounds(nodes, playing.id, own) by { unfold sounds(nodes, playing.id, own) }
   }
 }
 
