@@ -12,9 +12,10 @@ import ./span_value { PointValue, SpanValue }
 import ./unrolling { Playing, caught, sounds, turn_sounds }
 
 // A trim may cut into a gap, so it's followed this many levels down, to see where the events that
-// it keeps begin and end. Any deeper gap counts as sound, which only makes a question slower. With
-// no limit, resolving trims within trims would take the square of their depth, or worse.
-const cut_depth = 8
+// it keeps begin and end. Any deeper gap counts as sound, which only makes a question slower. Each
+// trim on the way halves what's left, or resolving trims within trims would take the square of
+// their depth, and more if they cut repeats.
+const cut_depth = 64
 
 // Up to this many parts side by side are quicker to look at one by one than to index.
 const scan_width = 16
@@ -153,7 +154,8 @@ fn Sounding.turn_within(self, id: Int, turn: Int, clip: Span, depth: Int) -> Spa
   proof layout.turns_fit(@nodes, id, turn)
   (child, offset) = layout.place_of_turn(@nodes, id, turn)
   proof moving_to_the_child(@nodes, id, turn, kept.value())
-  inner = @within(child, kept.shifted(offset.neg()), depth - 1)
+  depth_left = if @nodes[child].kind is :trim(_) { depth / 2 } else { depth - 1 }
+  inner = @within(child, kept.shifted(offset.neg()), depth_left)
   proof moving_back(@nodes, id, turn, kept.value(), inner)
   (try inner).shifted(offset)
 }

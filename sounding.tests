@@ -28,6 +28,16 @@ test "a trim doesn't sound in the gaps that it cuts into" {
   expect sounding_of(blinks.trimmed("1", "10")) is none
 }
 
+test "a trim is followed to a gap that's far below it, or inside other trims" {
+  blinks = sequence<Int>([leaf(0, "1"), gap("9")]).repeated(4)
+  var deep = blinks, cut = blinks
+  for _ in 0..60 { deep = sequence([deep]) }
+  for _ in 0..4 { cut = sequence([cut]).trimmed("0", "40") }
+
+  expect sounding_of(deep.trimmed("2", "29")) == Span.open("8", "19")
+  expect sounding_of(cut.trimmed("2", "29")) == Span.open("8", "19")
+}
+
 test "a random part sounds just from its first event to its last" (seed: u64) {
   var rng = random.new(seed)
   part = build(random_tree(edit rng, each(Numbers.all)))
