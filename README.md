@@ -80,9 +80,17 @@ An `Event` has the `payload`, its `start` and `end`, the leaf's own `local_start
 `duration`, and `passes`: the `index` (from 0) and `count` of each repeat around it, outermost first.
 
 A question divides to find a repeat's pass, and bisects a sequence, so an instant among a million
-events takes about 2 microseconds. Resolving takes about a microsecond for each part. These cost
-more:
-- A question looks at every part of a parallel group that it enters, at about 0.2 microseconds each.
+events takes about 2 microseconds. In a parallel group it looks up the parts that are *playing*,
+which a part is from its first event to its last, and not in the gaps at its start or its end. So an
+instant in a sheet of 100,000 cues takes a few microseconds too, in whatever order they're written.
+Resolving takes about a microsecond for each part. These cost more:
+- A parallel group gets an index if it has more than 16 parts side by side, counting those of the
+  groups inside it, and then takes two or three times as long to resolve. In a smaller one, a
+  question looks at every part, at about 0.2 microseconds each.
+- Where a trim cuts into a gap, the index looks for that gap up to 64 levels down, and each other
+  trim on the way halves what's left of those. A deeper gap counts as playing, which changes no
+  answer. A long chain of trims within trims, in a group with an index, takes about 8 times as long
+  to resolve.
 - There's no limit on depth, but a question goes down through every level above what it finds.
 - Resolving counts a part again for each place where it's written, so use `repeated` where you can.
 - A listing skips the rest of a silent repeat after one whole pass. But in each pass that has an
@@ -101,8 +109,8 @@ number.
 - An instant has exactly those events of `events()` that have started and not yet ended. So a
   boundary belongs to the later part. A window has exactly those that share some time with it, and
   the markers in it.
-- `events()` has what taking every turn of every laid-out part would give, so no shortcut loses or
-  doubles an event. [unrolling.stet](unrolling.stet) defines that list.
+- `events()` has what taking every turn of every laid-out part would give, so no shortcut or index
+  loses or doubles an event. [unrolling.stet](unrolling.stet) defines that list.
 - Events are in order of their starts, and an instant or a window keeps the order of `events()`.
   This assumes that comparing two of the starts returns, as it does unless they're too large for
   memory.
@@ -137,7 +145,9 @@ number.
   on random trees with small times and with times past 64 bits.
 - That a question takes the shortcuts. One test has 2^126 passes, and another asks 40,000 questions
   of a sequence of 100,000 parts, which a scan couldn't finish. A third lists random trees with 24
-  levels of loops and cuts. test/large.stet runs a million events.
+  levels of loops and cuts. Others ask 10,000 questions of each of several long cue sheets, and
+  check that a part's gaps don't count as playing. test/large.stet runs a million events, and
+  allows a second for 10,000 questions of a sheet of 100,000 cues.
 - Reading and printing Ratios, their `min`, `max` and `to_float`, and keeping them in lowest terms,
   which `==` relies on.
 - Which `Problem` a refusal gives.
