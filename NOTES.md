@@ -1,7 +1,10 @@
 # Notes
 
 ## Open questions
-None.
+- Does rule 8 have to hold where a trim cuts into a gap that's more than about 64 levels below it,
+  or inside about five more trims? Here such a gap counts as playing. No answer changes, but a sheet
+  of such cues is scanned. Following every trim all the way would make resolving take the square of
+  the depth, or worse.
 
 ## Rules that must always hold
 1. Times are exact. Nothing is rounded and nothing overflows, however long the timeline is.
