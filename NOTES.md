@@ -1,10 +1,7 @@
 # Notes
 
 ## Open questions
-- Does rule 8 have to hold where a trim cuts into a gap that's more than about 64 levels below it,
-  or inside about five more trims? Here such a gap counts as playing. No answer changes, but a sheet
-  of such cues is scanned. Following every trim all the way would make resolving take the square of
-  the depth, or worse.
+None.
 
 ## Rules that must always hold
 1. Times are exact. Nothing is rounded and nothing overflows, however long the timeline is.
@@ -18,7 +15,19 @@
 7. If a part that takes some time is cut in two, anywhere from its start to its end, the two pieces
    between them play each of its markers exactly once.
 8. A question doesn't slow down for the parts of a parallel group that aren't playing then. A part
-   isn't playing during the gaps at its start or its end.
+   isn't playing during the gaps at its start or its end. But where a trim cuts into a gap that's
+   more than about 64 levels below it, or inside about five more trims, that gap may count as
+   playing. This is so for sections too.
+9. An instant, a window or a skip gives just what the full list of playings has, without expanding
+   any repeats.
+10. Whenever a leaf is active, so is every section around it, however they're stretched, reversed,
+    sped up or trimmed.
+11. Naming a part changes no length, event, path or share of spare time.
+12. A skip may look at the parts that are playing at the given time. It doesn't slow down with the
+    distance to its answer, or for the passes, cues and other names in between, even if there's no
+    answer.
+13. Questions about events don't slow down for named silence, nor questions about sections for
+    unnamed leaves.
 
 ## Other rules
 - "Later" means later as it's played. So a reversed leaf's local time starts at its duration, and
@@ -41,3 +50,8 @@
   and a parallel group as its heaviest part. A speed divides a weight, as it does a length.
 - A repeat may have 0 passes, and a group no parts. Neither then takes any time.
 - A denominator or a divisor of 0 panics, as it does for an Int. `Ratio.parse` returns none for one.
+- A section that takes no time follows every rule for markers, and trims cut a playing as they cut
+  an event.
+- Among playings that start together, a section comes before those inside it. So of two names on one
+  part, the one that was given later comes first. Otherwise the order is as for events.
+- The empty text is a name like any other.
