@@ -7,6 +7,7 @@ import ./rational { Rational }
 import ./span { Span, is_rising }
 import ./span_value { SpanValue }
 import ./timelines { Part, Timeline }
+import ./track
 
 spec fn is_from_until(time: Ratio, start: Ratio, end: Ratio) -> Bool {
   not time.is_below(start) and time.is_below(end)
@@ -74,7 +75,7 @@ spec fn agrees(answer: [Event<Int>], all: [Event<Int>], keep: fn(EventValue<Int>
 pub proof fn events_are_in_order_of_their_starts(timeline: Timeline<Int>) {
   claim if timeline.events() returns all and can_sort(all) { listing.is_in_order(values(all)) }
 
-  listing.by_start_is_in_order(timeline.unrolled(timeline.all_time()))
+  listing.by_start_is_in_order(timeline.leaves.unrolled(timeline.leaves.all_time()))
 }
 
 pub proof fn an_instant_agrees_with_the_full_list(timeline: Timeline<Int>, time: Ratio) {
@@ -99,7 +100,7 @@ pub proof fn a_window_agrees_with_the_full_list(timeline: Timeline<Int>, from: R
   }
 
   window = SpanValue.half_open(from.value(), to.value())
-  prove every event in timeline.unrolled(timeline.all_time()) {
+  prove every event in timeline.leaves.unrolled(timeline.leaves.all_time()) {
     window.catches(event.start, event.end) == is_in_window(event, from.value(), to.value())
   } by {
     span_value.what_a_window_catches(from.value(), to.value(), event.start, event.end)
@@ -123,14 +124,14 @@ proof fn answers_agree(
   all: [Event<Int>],
   keep: fn(EventValue<Int>) -> Bool,
 ) {
-  spec unrolled = timeline.unrolled(timeline.all_time())
+  spec unrolled = timeline.leaves.unrolled(timeline.leaves.all_time())
 
-  require lists(all, unrolled), lists(answer, timeline.unrolled(window))
+  require lists(all, unrolled), lists(answer, timeline.leaves.unrolled(window))
   require every event in unrolled { window.catches(event.start, event.end) == keep(event) }
 
   claim agrees(answer, all, keep)
 
-  timelines.a_window_filters(timeline, window)
+  track.a_window_filters(timeline.leaves, window)
 
   // It doesn't matter whether events are left out before they're sorted or after.
   permutation_filter(values(all), unrolled, keep)

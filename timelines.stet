@@ -5,16 +5,14 @@
 
 pub module
 
-import ./event { EventValue, events_of, values }
-import ./layout { Node }
+import ./event { events_of }
+import ./layout
 import ./listing { lists }
 import ./ratio
 import ./rational { Rational, integer, total }
-import ./search
-import ./sounding { Indexes }
 import ./span { Span }
 import ./span_value { SpanValue }
-import ./unrolling
+import ./track { Track }
 
 pub type Ratio = ratio.Ratio
 pub type Event<T: Owned + Copy> = event.Event<T>
@@ -256,44 +254,16 @@ fn check_order(from: Ratio, to: Ratio) fails Problem {
 }
 
 // A tree whose parts all have their final lengths and places. It starts at time 0.
-pub type Timeline<T: Owned + Copy> { nodes: List<Node<T>>, indexes: Indexes }
-  claim @nodes.size > 0 and layout.is_laid_out(@nodes) and sounding.are_indexes(@nodes, @indexes)
-
-// The events that `window` catches when everything is unrolled, before they're sorted.
-internal spec fn Timeline.unrolled(self, window: SpanValue) -> [EventValue<T>] {
-  unrolling.all_caught(@nodes, window)
-}
-
-internal spec fn Timeline.all_time(self) -> SpanValue { unrolling.all_time(@nodes) }
-
-// A narrower window only leaves events out.
-internal proof fn a_window_filters<T: Owned + Copy>(timeline: Timeline<T>, window: SpanValue) {
-  spec (nodes, all_time) = (timeline.nodes, timeline.all_time())
-
-  claim identical(
-    timeline.unrolled(window),
-    timeline.unrolled(all_time).filter(event => window.catches(event.start, event.end)),
-  )
-
-  unrolling.a_window_filters(
-    nodes,
-    window,
-    all_time,
-    unrolling.playing(nodes, layout.root, integer(0), all_time, []),
-    0,
-  )
-}
+pub type Timeline<T: Owned + Copy> { internal readonly leaves: Track<T> }
 
 // Works out where everything goes. It visits each part once for each place where it's used.
 pub fn Part.resolve(self) -> Timeline<T> {
   claim result.length().value() == @natural_length.value()
 
-  nodes = layout.lay_out(self)
-  indexes = sounding.index_groups(nodes)
-  Timeline { nodes, indexes }
+  Timeline { leaves: Track(self) }
 }
 
-pub fn Timeline.length(self) -> Ratio { @nodes[layout.root].length }
+pub fn Timeline.length(self) -> Ratio { @leaves.length() }
 
 // Returns how long a part plays on the timeline's clock, or none if there's no such part. Each step
 // of `path` is a position among a group's parts as they were written, or 0 for what's inside a
@@ -302,17 +272,17 @@ pub fn Timeline.length_of(self, path: [Int]) -> Ratio? {
   claim if result is some(length) { length.top() >= 0 }
 
   var id = layout.root
-  for position in path { id = try @nodes[id].child(position) }
+  for position in path { id = try @leaves.nodes[id].child(position) }
 
-  @nodes[id].length
+  @leaves.nodes[id].length
 }
 
 // Lists every event, in order of their starts. Those that start together are in a sequence's order
 // of play, and a parallel group's order of writing.
 pub fn Timeline.events(self) -> List<Event<T>> {
-  claim lists(result, @unrolled(@all_time()))
+  claim lists(result, @leaves.unrolled(@leaves.all_time()))
 
-  search.events_in(@nodes, @indexes, Span.closed(Ratio(0), @length()))
+  @leaves.events()
 }
 
 // Lists those of `events()` that play at some time from `from` until just before `to`. They aren't
@@ -320,35 +290,20 @@ pub fn Timeline.events(self) -> List<Event<T>> {
 pub fn Timeline.events_in(self, from: Ratio, to: Ratio) -> List<Event<T>> fails Problem {
   claim fails == to.is_below(from)
   claim if succeeds {
-    lists(result, @unrolled(SpanValue.half_open(from.value(), to.value())))
+    lists(result, @leaves.unrolled(SpanValue.half_open(from.value(), to.value())))
   }
 
   check_order(from, to)
-  search.events_in(@nodes, @indexes, Span.half_open(from, to))
+  @leaves.events_in(Span.half_open(from, to))
 }
 
 // Returns the leaves that are playing at `time`, in the order of `events()`. An instant on the
 // boundary of two parts belongs to the later one, so nothing is active at the timeline's end.
 pub fn Timeline.at(self, time: Ratio) -> List<Active<T>> {
-  claim lists(events_of(result), @unrolled(SpanValue.instant(time.value())))
+  claim lists(events_of(result), @leaves.unrolled(SpanValue.instant(time.value())))
   claim every one in result {
     one.local_time.value() == one.event.value().local_time_at(time.value())
   }
 
-  var active = List<Active<T>>()
-  covering = search.events_in(@nodes, @indexes, Span.instant(time))
-  spec (all, instant) = (covering, SpanValue.instant(time.value()))
-  proof a_window_filters(self, instant)
-  prove every found in all { instant.catches(found.start.value(), found.end.value()) }
-  for at, found in take covering {
-    // Each event is kept, in its place.
-    invariant identical(events_of(active), all[..at])
-
-    proof span_value.what_an_instant_catches(time.value(), found.start.value(), found.end.value())
-
-    // allow(slow-guard): it's two comparisons, which check that the event covers the instant.
-    active.push(found.active_at(time))
-  }
-
-  active
+  @leaves.at(time)
 }
