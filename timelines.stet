@@ -1,13 +1,15 @@
 // Nested timelines over any payload, with exact times.
 //
 // Build a tree of Parts, and resolve it once into a Timeline. Then ask that how long each part is,
-// which events fall in a window, or what's active at an instant.
+// which events fall in a window, or what's active at an instant. A part that's given a name is a
+// *section*, and there are the same questions about those.
 
 pub module
 
 import ./event { events_of }
 import ./layout
 import ./listing { lists }
+import ./outline
 import ./ratio
 import ./rational { Rational, integer, total }
 import ./span { Span }
@@ -18,6 +20,9 @@ pub type Ratio = ratio.Ratio
 pub type Event<T: Owned + Copy> = event.Event<T>
 pub type Active<T: Owned + Copy> = event.Active<T>
 pub type Pass = event.Pass
+
+// One time that a section plays. Its payload is the section's name.
+pub type Playing = event.Event<Text>
 
 // Why a part or a question was refused.
 pub type Problem =
@@ -54,6 +59,10 @@ pub type Part<T: Owned + Copy> {
 
   // How long it plays by itself, when nothing gives it spare time.
   pub readonly natural_length: Ratio,
+
+  // The name that it was given last, and whether it or any part in it has one.
+  internal readonly name: Frozen<Name>? = none,
+  internal readonly has_sections: Bool = false,
 }
   claim @speed.top() > 0 and @weight.top() >= 0 and @natural_length.top() >= 0
 
@@ -63,6 +72,10 @@ pub type Part<T: Owned + Copy> {
     @natural_length.value().times(@speed.value()),
     @weight.value().times(@speed.value()),
   )
+
+// A section's clock is that of its part as it was named, so this has the part's speed and direction
+// from then.
+internal data Name { text: Text, speed: Ratio, is_reversed: Bool, earlier: Frozen<Name>? }
 
 internal type Shape<T: Owned + Copy> =
   | leaf(T, Ratio)
@@ -146,7 +159,8 @@ pub fn sequence<T: Owned + Copy>(take parts: List<Part<T>>) -> Part<T> {
     natural_length = natural_length.add(part.natural_length)
   }
 
-  Part { shape: Frozen.of(:sequence(parts)), weight, natural_length }
+  has_sections = parts.any(part => part.has_sections)
+  Part { shape: Frozen.of(:sequence(parts)), weight, natural_length, has_sections }
 }
 
 // Starts the parts together, and lasts as long as the longest.
@@ -169,7 +183,8 @@ pub fn parallel<T: Owned + Copy>(take parts: List<Part<T>>) -> Part<T> {
     natural_length = natural_length.max(part.natural_length)
   }
 
-  Part { shape: Frozen.of(:parallel(parts)), weight, natural_length }
+  has_sections = parts.any(part => part.has_sections)
+  Part { shape: Frozen.of(:parallel(parts)), weight, natural_length, has_sections }
 }
 
 // Plays this `count` times in a row, and takes the same memory for any count.
@@ -184,6 +199,7 @@ pub fn Part.repeated(self, count: Int) -> Part<T> fails Problem {
     shape: Frozen.of(:repeat(self, count)),
     weight: @weight.mul(Ratio(count)),
     natural_length: @natural_length.mul(Ratio(count)),
+    has_sections: @has_sections,
   }
 }
 
@@ -203,7 +219,11 @@ pub fn Part.trimmed(self, from: Ratio, to: Ratio) -> Part<T> fails Problem {
 
   keeps_end = to.compare(@natural_length) == 0 and (from.compare(to) < 0 or to.sign() == 0)
   kept = if keeps_end { Span.closed(from, to) } else { Span.half_open(from, to) }
-  Part { shape: Frozen.of(:trim(self, kept)), natural_length: to.sub(from) }
+  Part {
+    shape: Frozen.of(:trim(self, kept)),
+    natural_length: to.sub(from),
+    has_sections: @has_sections,
+  }
 }
 
 // Makes this last exactly `length`, by stretching its flexible gaps, or else by silence at its end.
@@ -217,7 +237,7 @@ pub fn Part.fitted(self, length: Ratio) -> Part<T> fails Problem {
   if @natural_length.compare(length) > 0 { fail :too_long(@natural_length, length) }
 
   // A parallel group already offers its whole length to each of its parts.
-  Part { shape: Frozen.of(:parallel([self])), natural_length: length }
+  Part { shape: Frozen.of(:parallel([self])), natural_length: length, has_sections: @has_sections }
 }
 
 // Plays this `factor` times as fast, so at 2 it takes half as long. Local times aren't changed.
@@ -245,6 +265,15 @@ pub fn Part.reversed(self) -> Part<T> {
   Part { ..self, is_reversed: not @is_reversed }
 }
 
+// Makes this a section. A name is any text, and needn't be unique. A part can have several, of
+// which the later ones are around the earlier. No length, event or path is changed.
+pub fn Part.named(self, take text: Text) -> Part<T> {
+  claim identical(result, Part { ..self, name: result.name, has_sections: true })
+
+  name = Name { text, speed: @speed, is_reversed: @is_reversed, earlier: @name }
+  Part { ..self, name: Frozen.of(name), has_sections: true }
+}
+
 fn check_length(length: Ratio) fails Problem {
   if length.sign() < 0 { fail :negative_length(length) }
 }
@@ -254,13 +283,20 @@ fn check_order(from: Ratio, to: Ratio) fails Problem {
 }
 
 // A tree whose parts all have their final lengths and places. It starts at time 0.
-pub type Timeline<T: Owned + Copy> { internal readonly leaves: Track<T> }
+pub type Timeline<T: Owned + Copy> {
+  internal readonly leaves: Track<T>,
+
+  // This has a leaf for each section, so its events are the playings.
+  internal readonly sections: Track<Text>,
+}
 
 // Works out where everything goes. It visits each part once for each place where it's used.
 pub fn Part.resolve(self) -> Timeline<T> {
   claim result.length().value() == @natural_length.value()
 
-  Timeline { leaves: Track(self) }
+  leaves = Track(self)
+  sections = Track(outline.of(self, leaves.nodes))
+  Timeline { leaves, sections }
 }
 
 pub fn Timeline.length(self) -> Ratio { @leaves.length() }
@@ -306,4 +342,33 @@ pub fn Timeline.at(self, time: Ratio) -> List<Active<T>> {
   }
 
   @leaves.at(time)
+}
+
+// Lists every playing, in order of their starts. Among those that start together, a section comes
+// before those inside it, and otherwise the order is as for events.
+pub fn Timeline.playings(self) -> List<Playing> {
+  claim lists(result, @sections.unrolled(@sections.all_time()))
+
+  @sections.events()
+}
+
+// Lists those of `playings()` that play at some time from `from` until just before `to`, uncut.
+pub fn Timeline.playings_in(self, from: Ratio, to: Ratio) -> List<Playing> fails Problem {
+  claim fails == to.is_below(from)
+  claim if succeeds {
+    lists(result, @sections.unrolled(SpanValue.half_open(from.value(), to.value())))
+  }
+
+  check_order(from, to)
+  @sections.events_in(Span.half_open(from, to))
+}
+
+// Returns the sections that are playing at `time`, in the order of `playings()`.
+pub fn Timeline.playings_at(self, time: Ratio) -> List<Active<Text>> {
+  claim lists(events_of(result), @sections.unrolled(SpanValue.instant(time.value())))
+  claim every one in result {
+    one.local_time.value() == one.event.value().local_time_at(time.value())
+  }
+
+  @sections.at(time)
 }
