@@ -5,9 +5,11 @@ import timelines { Active, Event, Ratio }
 
 import ./model { Played, Tree }
 import ./plain_fraction { Fraction, earlier, later }
-import ./random_trees { Numbers, build, random_scale, random_sheet, random_tree, to_ratio }
+import ./random_trees {
+  Numbers, build, random_scale, random_sheet, random_tree, to_ratio, with_names,
+}
 
-fn describe(event: Event<Int>) -> Text {
+fn describe<T: Owned + Copy + Shown>(event: Event<T>) -> Text {
   local = "{event.local_start}..{event.local_end} of {event.duration}"
   "{event.payload} {event.start}..{event.end} {local} {event.passes.map(pass => (pass.index, pass.count))}"
 }
@@ -17,7 +19,7 @@ fn describe_played(played: Played) -> Text {
   "{played.label} {played.start}..{played.end} {local} {played.passes}"
 }
 
-fn describe_active(active: Active<Int>) -> Text {
+fn describe_active<T: Owned + Copy + Shown>(active: Active<T>) -> Text {
   "{describe(active.event)} at {active.local_time}, which is {active.progress()}"
 }
 
@@ -123,6 +125,63 @@ test "trims and windows cut a repeat in the model's way, wherever they fall" {
         repeat.events().filter(played => played.is_within(Fraction(from, 2), Fraction(to, 2)))
       expect build(repeat).resolve().events_in(Ratio(from, 2), Ratio(to, 2)).map(describe)
         == within.map(describe_played)
+    }
+  }
+}
+
+type Shape = tree | sheet
+
+fn random_named(edit rng: Rng, shape: Shape, numbers: Numbers, names: Int) -> Tree {
+  tree = match shape {
+    :tree => random_tree(edit rng, numbers)
+    :sheet => random_sheet(edit rng, numbers)
+  }
+
+  with_names(edit rng, tree, names)
+}
+
+test "the playings are the model's, in full, in a window and at an instant" (seed: u64) {
+  numbers = each(Numbers.all)
+  var rng = random.new(seed)
+  tree = random_named(edit rng, each(Shape.all), numbers, names: 60)
+  (timeline, all) = (build(tree).resolve(), tree.playings())
+  expect timeline.playings().map(describe) == all.map(describe_played)
+  for _ in 0..5 {
+    (a, b) = (random_time(edit rng, numbers, all), random_time(edit rng, numbers, all))
+    (from, to) = (earlier(a, b), later(a, b))
+    expect timeline.playings_in(to_ratio(from), to_ratio(to)).map(describe)
+      == all.filter(played => played.is_within(from, to)).map(describe_played)
+    expect timeline.playings_at(to_ratio(a)).map(describe_active)
+      == all.filter(played => played.is_active(a)).map(played => describe_played_at(played, a))
+  }
+}
+
+test "naming changes no event, and no part's path or length" (seed: u64) {
+  var rng = random.new(seed)
+  plain = random_tree(edit rng, each(Numbers.all))
+  tree = with_names(edit rng, plain, names: 60)
+  (timeline, unnamed) = (build(tree).resolve(), build(plain).resolve())
+  expect timeline.events().map(describe) == tree.events().map(describe_played)
+  expect timeline.events().map(event => Event { ..event, payload: 0 })
+    == unnamed.events().map(event => Event { ..event, payload: 0 })
+  for (path, length) in plain.measure(plain.length()) {
+    expect timeline.length_of(path) == to_ratio(length)
+  }
+}
+
+// This doesn't use the model's playings, so it can't share a mistake in them.
+test "whenever a leaf is active, so is every section around it" (seed: u64) {
+  var rng = random.new(seed)
+  timeline = build(random_named(edit rng, :tree, each(Numbers.all), names: 60)).resolve()
+  for event in timeline.events().filter(event => event.start != event.end) {
+    sections = timeline.playings_at(event.start).map(active => active.event)
+    for name in 0..60 {
+      if (event.payload & (1 << name)) == 0 { continue }
+      expect sections.any(
+        section => section.payload == "{name}"
+          and event.end.compare(section.end) <= 0
+          and section.passes == event.passes.first_items(section.passes.size)
+      )
     }
   }
 }

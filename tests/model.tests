@@ -13,9 +13,12 @@ pub type Tree =
   | reverse(Tree)
   | fit(Tree, Fraction)
   | trim(Tree, Fraction, Fraction)
+  | named(Tree, Int)
 
+// An event, or a section's playing, whose label is its name.
 pub data Played {
   label: Int,
+  is_section: Bool = false,
   duration: Fraction,
   start: Fraction,
   end: Fraction,
@@ -27,7 +30,7 @@ pub data Played {
   // An index and a count for each repeat.
   passes: List<(Int, Int)> = [],
 
-  // Its place in each group or repeat around it, from the outermost inward.
+  // Its place in each group, repeat or section around it, from the outermost inward.
   route: List<Place> = [],
 }
 
@@ -107,7 +110,7 @@ pub fn Tree.length(self) -> Fraction {
     :parallel(trees) => greatest(trees.map(tree => tree.length()))
     :repeat(tree, count) => total(List.filled(count, tree.length()))
     :speed(tree, factor) => tree.length().over(factor)
-    :reverse(tree) => tree.length()
+    :reverse(tree) | :named(tree, _) => tree.length()
     :trim(_, from, to) => to.minus(from)
   }
 }
@@ -120,7 +123,7 @@ fn Tree.weight(self) -> Fraction {
     :parallel(trees) => greatest(trees.map(tree => tree.weight()))
     :repeat(tree, count) => total(List.filled(count, tree.weight()))
     :speed(tree, factor) => tree.weight().over(factor)
-    :reverse(tree) => tree.weight()
+    :reverse(tree) | :named(tree, _) => tree.weight()
   }
 }
 
@@ -137,14 +140,17 @@ fn share_out(trees: [Tree], length: Fraction) -> List<Fraction> {
   trees.map(tree => tree.length().plus(spare.times(tree.weight()).over(weight)))
 }
 
-// Returns every event, in the order that the package has to list them in.
-pub fn Tree.events(self) -> List<Played> {
+pub fn Tree.events(self) -> List<Played> { @in_order().filter(played => not played.is_section) }
+pub fn Tree.playings(self) -> List<Played> { @in_order().filter(played => played.is_section) }
+
+// Returns every event and playing, in the order that the package has to list them in.
+fn Tree.in_order(self) -> List<Played> {
   var all = @unroll(@length())
   all.sort_with((a, b) => a.is_listed_before(b))
   all
 }
 
-// Returns every event, in no particular order, when this lasts `length`.
+// Returns every event and playing, in no particular order, when this lasts `length`.
 fn Tree.unroll(self, length: Fraction) -> List<Played> {
   zero = Fraction(0)
   match self {
@@ -160,6 +166,19 @@ fn Tree.unroll(self, length: Fraction) -> List<Played> {
     :reverse(tree) => tree.unroll(length).map(played => played.mirrored(length))
     :trim(tree, from, to) =>
       tree.unroll(tree.length()).filter_map(played => played.cut(from, to, tree.length()))
+    :named(tree, label) => {
+      section = Played {
+        label,
+        is_section: true,
+        duration: length,
+        start: zero,
+        end: length,
+        local_start: zero,
+        rate: Fraction(1),
+      }
+
+      [section] + tree.unroll(length).map(played => played.inside(:track(0)))
+    }
   }
 }
 
@@ -199,7 +218,7 @@ pub fn Tree.measure(self, length: Fraction) -> List<(List<Int>, Fraction)> {
   inside: List<(Tree, Fraction)> = match self {
     :speed(tree, factor) =>
       return tree.measure(length.times(factor)).map(part => (part.0, part.1.over(factor)))
-    :reverse(tree) => return tree.measure(length)
+    :reverse(tree) | :named(tree, _) => return tree.measure(length)
     :leaf(_, _) | :gap(_) | :flexible_gap(_) => []
     :sequence(trees) => List.filled_by(trees.size, at => (trees[at], share_out(trees, length)[at]))
     :parallel(trees) => trees.map(tree => (tree, tree.length_within(length)))

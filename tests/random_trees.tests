@@ -48,6 +48,27 @@ pub fn random_sheet(edit rng: Rng, numbers: Numbers) -> Tree {
   tree
 }
 
+// Names some parts of a tree, with numbers below `names`. Each leaf is labeled anew, with a bit for
+// each name that's around it.
+pub fn with_names(edit rng: Rng, tree: Tree, names: Int, around: Int = 0) -> Tree {
+  if rng.below(4) == 0 {
+    name = rng.below(names)
+    return :named(with_names(edit rng, tree, names, around | (1 << name)), name)
+  }
+
+  match tree {
+    :leaf(_, duration) => :leaf(around, duration)
+    :gap(_) | :flexible_gap(_) | :named(_, _) => tree
+    :sequence(trees) => :sequence(trees.map(inner => with_names(edit rng, inner, names, around)))
+    :parallel(trees) => :parallel(trees.map(inner => with_names(edit rng, inner, names, around)))
+    :repeat(inner, count) => :repeat(with_names(edit rng, inner, names, around), count)
+    :speed(inner, factor) => :speed(with_names(edit rng, inner, names, around), factor)
+    :reverse(inner) => :reverse(with_names(edit rng, inner, names, around))
+    :fit(inner, length) => :fit(with_names(edit rng, inner, names, around), length)
+    :trim(inner, from, to) => :trim(with_names(edit rng, inner, names, around), from, to)
+  }
+}
+
 fn random_end(edit rng: Rng, numbers: Numbers) -> Tree {
   length = random_length(edit rng, numbers)
   match rng.below(8) {
@@ -102,5 +123,6 @@ pub fn build(tree: Tree) -> Part<Int> {
     :reverse(inner) => build(inner).reversed()
     :fit(inner, length) => build(inner).fitted(to_ratio(length))
     :trim(inner, from, to) => build(inner).trimmed(to_ratio(from), to_ratio(to))
+    :named(inner, name) => build(inner).named("{name}")
   }
 }
