@@ -94,6 +94,11 @@ pub fn Leaf.local_time(self, elapsed: Ratio) -> Ratio {
   if @rate.sign() < 0 { @duration.add(moved) } else { moved }
 }
 
+// A leaf that's trimmed to an instant isn't played, unless it was a marker all along.
+pub fn Leaf.is_trimmed_away(self, visible: Span) -> Bool {
+  visible.first.time.compare(visible.last.time) == 0 and @duration.sign() > 0
+}
+
 pub spec fn Node.extent_at(self, start: Rational) -> SpanValue {
   opaque
 

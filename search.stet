@@ -254,8 +254,7 @@ fn Search.offer(edit self, leaf: Leaf<T>, visit: Visit) {
   claim identical(values(@found), values(old @found) + leaf_events(leaf, @window.value(), playing))
 
   (start, end) = (visit.visible.first.time, visit.visible.last.time)
-  is_trimmed_away = start.compare(end) == 0 and leaf.duration.sign() > 0
-  if is_trimmed_away or not @window.catches(start, end) { return }
+  if leaf.is_trimmed_away(visit.visible) or not @window.catches(start, end) { return }
 
   @found.push(Event {
     payload: leaf.payload,

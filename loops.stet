@@ -1,0 +1,118 @@
+// Flattens an outline until only its repeats are left. In one pass of a repeat, each section has a
+// fixed place, whatever groups and trims are around it.
+
+import ./layout { Node }
+import ./ratio { Ratio }
+import ./span { Span }
+
+// Loops refer to each other by their positions in one list, where each is followed by those inside
+// it. The first is the whole timeline, which has one pass.
+pub const whole = 0
+
+// One repeat. Its times count from the start of a pass of the loop around it.
+pub data Loop {
+  start: Ratio,
+  visible: Span,  // As much of it as the trims within that pass leave.
+  period: Ratio,
+  count: Int,
+  is_backward: Bool,
+
+  // The loops that are directly inside it.
+  inner: List<Int> = [],
+}
+
+// A leaf of the outline. Its times count from the start of a pass of its loop.
+pub data Section {
+  id: Int,
+  loop_id: Int,
+  start: Ratio,
+  span: Span,  // The time that it takes up, after the trims within that pass.
+
+  // The innermost loop that has both this and the section of the same name before it.
+  shared_loop: Int,
+}
+
+// The sections of each name are in order of play. Those that a pass never plays are left out.
+pub data Flattened { loops: List<Loop>, sections: Map<Text, List<Section>> }
+
+// A node that's yet to be flattened. `depth` is how many loops it's in.
+data Waiting { id: Int, start: Ratio, clip: Span, depth: Size }
+
+pub fn flatten(nodes: [Node<Text>]) -> Flattened {
+  length = nodes[layout.root].length
+  all_time = Span.closed(Ratio(0), length)
+  timeline = Loop {
+    start: Ratio(0),
+    visible: all_time,
+    period: length,
+    count: 1,
+    is_backward: false,
+  }
+
+  var flat = Flattened { loops: [timeline], sections: Map() }
+  var around: List<Int> = [whole]
+  var stack: List<Waiting> = [
+    Waiting { id: layout.root, start: Ratio(0), clip: all_time, depth: 1 },
+  ]
+  while stack.pop() is some(Waiting { id, start, clip, depth }) {
+    node = nodes[id]
+    visible = clip.intersection(node.extent(start))
+    if visible.is_empty() { continue }
+
+    around.truncate(depth)
+    match node.kind {
+      :gap | :repeat(0) => {}
+      :leaf(leaf) => {
+        if leaf.is_trimmed_away(visible) { continue }
+        flat.add_section(leaf.payload, id, start, visible, around)
+      }
+      :repeat(count) => {
+        period = nodes[node.first_child].length
+        repeat = Loop { start, visible, period, count, is_backward: node.is_backward }
+        around.push(flat.add_loop(repeat, outer: around[depth - 1]))
+        pass = Span.closed(Ratio(0), period)
+        stack.push(Waiting { id: node.first_child, start: Ratio(0), clip: pass, depth: depth + 1 })
+      }
+      :sequence(_) | :parallel | :trim(_) => {
+        for turn in reverse 0..node.child_count {
+          (child, offset) = layout.place_of_turn(nodes, id, turn)
+          stack.push(Waiting { id: child, start: start.add(offset), clip: visible, depth })
+        }
+      }
+    }
+  }
+
+  flat
+}
+
+fn Flattened.add_loop(edit self, take repeat: Loop, outer: Int) -> Int {
+  id = @loops.size
+  @loops.push(repeat)
+  @loops[outer].inner.push(id)
+  id
+}
+
+// `around` has the loops that it's in, from the outermost inward.
+fn Flattened.add_section(
+  edit self,
+  name: Str,
+  id: Int,
+  start: Ratio,
+  visible: Span,
+  around: [Int],
+) {
+  edit namesakes = @sections.get_or_insert(name, [])
+  loop_id = around[around.size - 1]
+  namesakes.push(Section {
+    id,
+    loop_id,
+    start,
+    span: Span.of_event(visible.first.time, visible.last.time),
+    shared_loop: last_until(around, namesakes.last()?.loop_id else loop_id),
+  })
+}
+
+// Returns the loop that's directly inside this one, and is `target` or has it inside.
+pub fn Loop.toward(self, target: Int) -> Int { last_until(@inner, target) }
+
+fn last_until(ids: [Int], limit: Int) -> Int { ids[ids.partition_point(id => id <= limit) - 1] }
