@@ -19,6 +19,12 @@ pub data Loop {
 
   // The loops that are directly inside it.
   inner: List<Int> = [],
+
+  // These add up over this loop and those around it, so a difference takes in any number of levels.
+  // They're the starts of the first and last passes, before trims, and how many loops are trimmed.
+  first_passes: Ratio = Ratio(0),
+  last_passes: Ratio = Ratio(0),
+  cuts: Int = 0,
 }
 
 // A leaf of the outline. Its times count from the start of a pass of its loop.
@@ -86,7 +92,12 @@ pub fn flatten(nodes: [Node<Text>]) -> Flattened {
 }
 
 fn Flattened.add_loop(edit self, take repeat: Loop, outer: Int) -> Int {
-  id = @loops.size
+  (id, above) = (@loops.size, @loops[outer])
+  end = repeat.start.add(repeat.period.mul(Ratio(repeat.count)))
+  is_cut = not repeat.visible.covers(Span.closed(repeat.start, end))
+  repeat.first_passes = above.first_passes.add(repeat.start)
+  repeat.last_passes = above.last_passes.add(end.sub(repeat.period))
+  repeat.cuts = above.cuts + if is_cut { 1 } else { 0 }
   @loops.push(repeat)
   @loops[outer].inner.push(id)
   id

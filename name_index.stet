@@ -1,0 +1,118 @@
+// For each name, a tree of just its sections, in which each branch knows when its playings can be.
+//
+// A name has branches only in the loops where its sections are, or where they part ways. If every
+// loop had one for each name inside it, the index could take the square of the timeline's size.
+
+import ./layout { Node }
+import ./loops { Loop, Section }
+import ./ratio { Ratio }
+import ./span { Span }
+
+pub type NameIndex {
+  pub readonly loops: List<Loop>,
+  pub readonly branches: List<Branch> = [],
+
+  // The branch that has all of a name's sections.
+  pub readonly roots: Map<Text, Int> = Map(),
+}
+
+// Its times count from the start of a pass of its loop.
+pub data Branch { loop_id: Int, kind: Kind, reach: Reach }
+
+pub type Kind =
+  | section(Int, Ratio)  // Its node, and where that starts.
+  | either(Int, Int)
+  | looped(Int)  // A branch of some loop that's inside this one's.
+
+// Where a branch's playings are. A section's *rank* is its place among its namesakes in order of
+// play, which orders those that start together.
+pub data Reach { span: Span, last_start: Ratio, first_rank: Int, last_rank: Int }
+
+fn Reach.hull(self, other: Reach) -> Reach {
+  Reach {
+    span: @span.hull(other.span),
+    last_start: @last_start.max(other.last_start),
+    first_rank: min(@first_rank, other.first_rank),
+    last_rank: max(@last_rank, other.last_rank),
+  }
+}
+
+// The branches of one name that have been found in a loop so far.
+data Group { loop_id: Int, branches: List<Int> = [] }
+
+// `nodes` is a laid-out outline.
+pub fn NameIndex.new(nodes: [Node<Text>]) -> NameIndex {
+  flat = loops.flatten(nodes)
+  var index = NameIndex { loops: take flat.loops }
+  for name, sections in flat.sections {
+    root = index.add_tree(sections)
+    index.roots[name] = root
+  }
+
+  index
+}
+
+fn NameIndex.add_tree(edit self, sections: [Section]) -> Int {
+  // Each of these groups is somewhere inside the one before it.
+  var open = List<Group>()
+  for rank, section in sections {
+    Section { id, loop_id, start, span, shared_loop } = section
+    @close_until(edit open, shared_loop)
+    reach = Reach { span, last_start: span.first.time, first_rank: rank, last_rank: rank }
+    join(edit open, loop_id, @add(Branch { loop_id, kind: :section(id, start), reach }))
+  }
+
+  @close_until(edit open, open[0].loop_id)
+  @close(open.remove(0))
+}
+
+fn join(edit open: List<Group>, loop_id: Int, branch: Int) {
+  if open.last()?.loop_id != loop_id { open.push(Group { loop_id }) }
+  open[open.size - 1].branches.push(branch)
+}
+
+// Makes each group that's inside the loop `outer` a branch of the next one out.
+fn NameIndex.close_until(edit self, edit open: List<Group>, outer: Int) {
+  while open.last() is some(group) and group.loop_id > outer {
+    inner = @close(open.remove(open.size - 1))
+    loop_id = max(open.last()?.loop_id else outer, outer)
+    reach = @reach_in(loop_id, inner)
+    join(edit open, loop_id, @add(Branch { loop_id, kind: :looped(inner), reach }))
+  }
+}
+
+fn NameIndex.close(edit self, take group: Group) -> Int {
+  group.branches.sort_with((a, b) => @first_start(a).compare(@first_start(b)) < 0)
+  @add_halves(group.branches)
+}
+
+fn NameIndex.first_start(self, id: Int) -> Ratio { @branches[id].reach.span.first.time }
+
+// allow(may-not-terminate): each call gets half of the branches.
+fn NameIndex.add_halves(edit self, ids: [Int]) -> Int {
+  if ids is [only] { return only }
+
+  (early, late) = (@add_halves(ids[..ids.size / 2]), @add_halves(ids[ids.size / 2..]))
+  reach = @branches[early].reach.hull(@branches[late].reach)
+  @add(Branch { loop_id: @branches[early].loop_id, kind: :either(early, late), reach })
+}
+
+fn NameIndex.add(edit self, take branch: Branch) -> Int {
+  @branches.push(branch)
+  @branches.size - 1
+}
+
+// Returns where a branch's playings are in a pass of `loop_id`, which is around its own loop.
+fn NameIndex.reach_in(self, loop_id: Int, id: Int) -> Reach {
+  Branch { loop_id: own_loop, reach, .. } = @branches[id]
+  (outer, inner) = (@loops[loop_id], @loops[own_loop])
+  if inner.cuts > outer.cuts {
+    visible = @loops[outer.toward(own_loop)].visible
+    return Reach { ..reach, span: visible, last_start: visible.last.time }
+  }
+
+  early = inner.first_passes.sub(outer.first_passes)
+  late = inner.last_passes.sub(outer.last_passes)
+  span = Span { first: reach.span.shifted(early).first, last: reach.span.shifted(late).last }
+  Reach { ..reach, span, last_start: reach.last_start.add(late) }
+}
