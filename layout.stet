@@ -4,6 +4,7 @@
 
 part proofs/layout
 
+import ./event { Event, Pass }
 import ./ratio { Ratio }
 import ./rational { Rational, integer, total }
 import ./span { Span }
@@ -97,6 +98,20 @@ pub fn Leaf.local_time(self, elapsed: Ratio) -> Ratio {
 // A leaf that's trimmed to an instant isn't played, unless it was a marker all along.
 pub fn Leaf.is_trimmed_away(self, visible: Span) -> Bool {
   visible.first.time.compare(visible.last.time) == 0 and @duration.sign() > 0
+}
+
+// Returns the event of a leaf that starts at `origin`, of which the trims leave what's `visible`.
+pub fn Leaf.event(self, origin: Ratio, visible: Span, passes: [Pass]) -> Event<T> {
+  (start, end) = (visible.first.time, visible.last.time)
+  Event {
+    payload: @payload,
+    start,
+    end,
+    local_start: @local_time(start.sub(origin)),
+    local_end: @local_time(end.sub(origin)),
+    duration: @duration,
+    passes,
+  }
 }
 
 pub spec fn Node.extent_at(self, start: Rational) -> SpanValue {

@@ -28,6 +28,11 @@ pub type Kind =
 // play, which orders those that start together.
 pub data Reach { span: Span, last_start: Ratio, first_rank: Int, last_rank: Int }
 
+// The same sections, if all that's known is that they're within `span`.
+pub fn Reach.anywhere_in(self, span: Span) -> Reach {
+  Reach { ..self, span, last_start: span.last.time }
+}
+
 fn Reach.hull(self, other: Reach) -> Reach {
   Reach {
     span: @span.hull(other.span),
@@ -107,8 +112,7 @@ fn NameIndex.reach_in(self, loop_id: Int, id: Int) -> Reach {
   Branch { loop_id: own_loop, reach, .. } = @branches[id]
   (outer, inner) = (@loops[loop_id], @loops[own_loop])
   if inner.cuts > outer.cuts {
-    visible = @loops[outer.toward(own_loop)].visible
-    return Reach { ..reach, span: visible, last_start: visible.last.time }
+    return reach.anywhere_in(@loops[outer.toward(own_loop)].visible)
   }
 
   early = inner.first_passes.sub(outer.first_passes)

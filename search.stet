@@ -256,13 +256,5 @@ fn Search.offer(edit self, leaf: Leaf<T>, visit: Visit) {
   (start, end) = (visit.visible.first.time, visit.visible.last.time)
   if leaf.is_trimmed_away(visit.visible) or not @window.catches(start, end) { return }
 
-  @found.push(Event {
-    payload: leaf.payload,
-    start,
-    end,
-    local_start: leaf.local_time(start.sub(visit.start)),
-    local_end: leaf.local_time(end.sub(visit.start)),
-    duration: leaf.duration,
-    passes: @passes,
-  })
+  @found.push(leaf.event(visit.start, visit.visible, @passes))
 }

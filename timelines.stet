@@ -9,9 +9,11 @@ pub module
 import ./event { events_of }
 import ./layout
 import ./listing { lists }
+import ./name_index { NameIndex }
 import ./outline
 import ./ratio
 import ./rational { Rational, integer, total }
+import ./skip
 import ./span { Span }
 import ./span_value { SpanValue }
 import ./track { Track }
@@ -288,6 +290,7 @@ pub type Timeline<T: Owned + Copy> {
 
   // This has a leaf for each section, so its events are the playings.
   internal readonly sections: Track<Text>,
+  names: NameIndex,
 }
 
 // Works out where everything goes. It visits each part once for each place where it's used.
@@ -296,7 +299,8 @@ pub fn Part.resolve(self) -> Timeline<T> {
 
   leaves = Track(self)
   sections = Track(outline.of(self, leaves.nodes))
-  Timeline { leaves, sections }
+  names = NameIndex(sections.nodes)
+  Timeline { leaves, sections, names }
 }
 
 pub fn Timeline.length(self) -> Ratio { @leaves.length() }
@@ -371,4 +375,14 @@ pub fn Timeline.playings_at(self, time: Ratio) -> List<Active<Text>> {
   }
 
   @sections.at(time)
+}
+
+// Returns the first of `playings()` that has this name and starts after `time`, if there is one.
+pub fn Timeline.next_playing(self, name: Str, time: Ratio) -> Playing? {
+  skip.find(@sections.nodes, @names, name, :next, time)
+}
+
+// Returns the last of `playings()` that has this name and starts before `time`, if there is one.
+pub fn Timeline.previous_playing(self, name: Str, time: Ratio) -> Playing? {
+  skip.find(@sections.nodes, @names, name, :previous, time)
 }

@@ -1,7 +1,7 @@
 // Compares the package with the model, on random trees.
 
 import random { Rng }
-import timelines { Active, Event, Ratio }
+import timelines { Active, Event, Ratio, Timeline }
 
 import ./model { Played, Tree }
 import ./plain_fraction { Fraction, earlier, later }
@@ -153,6 +153,26 @@ test "the playings are the model's, in full, in a window and at an instant" (see
       == all.filter(played => played.is_within(from, to)).map(describe_played)
     expect timeline.playings_at(to_ratio(a)).map(describe_active)
       == all.filter(played => played.is_active(a)).map(played => describe_played_at(played, a))
+  }
+}
+
+fn expect_skips_agree(timeline: Timeline<Int>, all: [Played], name: Int, time: Fraction) {
+  namesakes = all.filter(played => played.label == name)
+  expect timeline.next_playing("{name}", to_ratio(time)).map(describe)
+    == namesakes.first_where(played => time.is_below(played.start)).map(describe_played)
+  expect timeline.previous_playing("{name}", to_ratio(time)).map(describe)
+    == namesakes.last_where(played => played.start.is_below(time)).map(describe_played)
+}
+
+test "a skip finds the playing that a scan of the model's does" (seed: u64) {
+  numbers = each(Numbers.all)
+  var rng = random.new(seed)
+  names = 1 + rng.below(3)
+  tree = random_named(edit rng, each(Shape.all), numbers, names)
+  (timeline, all) = (build(tree).resolve(), tree.playings())
+  times = List.filled_by(10, _ => random_time(edit rng, numbers, all))
+  for time in times + [Fraction(-1), tree.length().plus(Fraction(1))] {
+    expect_skips_agree(timeline, all, rng.below(names), time)
   }
 }
 

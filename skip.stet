@@ -1,0 +1,190 @@
+// Finds the nearest playing of a name that starts after a time, or before it.
+//
+// It goes down the name's tree, and tries the more hopeful branch first. It leaves out any branch
+// that can't do better than what it has found.
+
+import ./event { Event, Pass }
+import ./layout { Node }
+import ./loops
+import ./name_index { NameIndex }
+import ./ratio { Ratio }
+import ./span { Point, Span }
+
+pub type Direction = next | previous
+
+// A playing's place in the full list. Ranks order those that are in the same passes.
+data Place { start: Ratio, rank: Int }
+
+fn Direction.prefers(self, a: Place, b: Place) -> Bool {
+  order = a.start.compare(b.start)
+  match self {
+    :next => order < 0 or (order == 0 and a.rank < b.rank)
+    :previous => order > 0 or (order == 0 and a.rank > b.rank)
+  }
+}
+
+// Whether a playing that starts at `start` is on the wanted side of `time`.
+fn Direction.wants(self, start: Ratio, time: Ratio) -> Bool {
+  match self {
+    :next => start.compare(time) > 0
+    :previous => start.compare(time) < 0
+  }
+}
+
+// What the trims leave of a pass of a loop, counting from the start of that pass. The loop is the
+// branch's own, or one that's around it.
+data Stretch { branch: Int, loop_id: Int, clip: Span }
+
+// One playing of a stretch, whose pass starts at `origin`.
+data Visit { stretch: Stretch, origin: Ratio, repeats_above: Size, entry: Entry? = none }
+
+// How a visit enters a pass, and how many playings had been found when its loop was reached.
+data Entry { pass: Pass, found_before: Int }
+
+// No playing in the visit has a better place than `hope`.
+data Lead { visit: Visit, hope: Place }
+
+// The stack is a list, and not a recursion, so that repeats can have any depth.
+type Skip {
+  nodes: [Node<Text>],
+  index: read NameIndex,
+  direction: Direction,
+  time: Ratio,
+  stack: List<Lead> = [],
+  passes: List<Pass> = [],
+  best: Place? = none,
+  playing: Event<Text>? = none,
+  found: Int = 0,
+
+  // A stretch can't do better in a pass that's further away. A trim can cut two passes of a repeat,
+  // so without these the work could double with each level of the tree.
+  tried: Set<Stretch> = Set(),
+}
+
+// `index` is that of the outline `nodes`.
+pub fn find(
+  nodes: [Node<Text>],
+  index: NameIndex,
+  name: Str,
+  direction: Direction,
+  time: Ratio,
+) -> Event<Text>? {
+  var skip = Skip { nodes, index, direction, time }
+  skip.run(try index.roots.get(name), loops.whole)
+  skip.playing
+}
+
+// Searches a branch, in a whole pass of `loop_id` that starts at 0.
+fn Skip.run(edit self, branch: Int, loop_id: Int) {
+  clip = Span.closed(Ratio(0), @index.loops[loop_id].period)
+  @add(Visit { stretch: Stretch { branch, loop_id, clip }, origin: Ratio(0), repeats_above: 0 })
+  while @stack.pop() is some(lead) {
+    if @best is some(best) and not @direction.prefers(lead.hope, best) { continue }
+
+    @passes.truncate(lead.visit.repeats_above)
+    if lead.visit.entry is some(entry) {
+      // If the nearer pass had a playing, this one has none that's better.
+      if entry.found_before != @found or @has_tried(lead.visit) { continue }
+      @passes.push(entry.pass)
+    }
+
+    @follow(lead)
+  }
+}
+
+// Takes note of the visit's stretch too, unless the skip's time hides some of it.
+fn Skip.has_tried(edit self, visit: Visit) -> Bool {
+  (clip, time) = (visit.stretch.clip, @time.sub(visit.origin))
+  is_all_wanted = @direction.wants(clip.first.time, time) and @direction.wants(clip.last.time, time)
+  is_all_wanted and not @tried.add(visit.stretch)
+}
+
+fn Skip.follow(edit self, lead: Lead) {
+  visit = Visit { ..lead.visit, repeats_above: @passes.size, entry: none }
+  branch = @index.branches[visit.stretch.branch]
+  if branch.loop_id != visit.stretch.loop_id {
+    return @enter(visit, @index.loops[visit.stretch.loop_id].toward(branch.loop_id))
+  }
+
+  match branch.kind {
+    :section(id, start) => {
+      :leaf(leaf) = @nodes[id].kind else panic("a section is a leaf of the outline")
+      visible = branch.reach.span.intersection(visit.stretch.clip).shifted(visit.origin)
+      if leaf.is_trimmed_away(visible) { return }
+
+      @playing = leaf.event(visit.origin.add(start), visible, @passes)
+      @best = lead.hope
+      @found += 1
+    }
+    :either(early, late) => {
+      below = @stack.size
+      @add(visit.of_branch(early))
+      @add(visit.of_branch(late))
+      if @stack[below..] is [under, top] and @direction.prefers(under.hope, top.hope) {
+        @stack.swap(below, below + 1)
+      }
+    }
+    :looped(inner) => @add(visit.of_branch(inner))
+  }
+}
+
+fn Visit.of_branch(self, branch: Int) -> Visit {
+  Visit { ..self, stretch: Stretch { ..@stretch, branch } }
+}
+
+// Only the two nearest passes of a loop matter. If there's a third then the second is whole, and so
+// has all that any pass has.
+fn Skip.enter(edit self, visit: Visit, loop_id: Int) {
+  repeat = @index.loops[loop_id]
+  start = visit.origin.add(repeat.start)
+  visible = visit.stretch.clip.intersection(repeat.visible).shifted(repeat.start.neg())
+  wanted = visible.intersection(match @direction {
+    :next => Span { ..visible, first: Point { time: @time.sub(start), side: :after } }
+    :previous => Span { ..visible, last: Point { time: @time.sub(start), side: :before } }
+  })
+
+  if wanted.is_empty() { return }
+
+  touched = wanted.passes_touched(repeat.period, repeat.count)
+  for step in reverse 0..min(touched.stop - touched.start, 2) {
+    turn = if @direction is :next { touched.start + step } else { touched.stop - 1 - step }
+    offset = repeat.period.mul(Ratio(turn))
+    clip = visible.shifted(offset.neg()).intersection(Span.closed(Ratio(0), repeat.period))
+    index = if repeat.is_backward { repeat.count - 1 - turn } else { turn }
+    @add(Visit {
+      ..visit,
+      stretch: Stretch { ..visit.stretch, loop_id, clip },
+      origin: start.add(offset),
+      entry: Entry { pass: Pass { index, count: repeat.count }, found_before: @found },
+    })
+  }
+}
+
+// Puts a visit on the stack, unless it plainly has nothing that's wanted.
+fn Skip.add(edit self, take visit: Visit) {
+  if @hope_in(visit) is some(hope) { @stack.push(Lead { visit, hope }) }
+}
+
+// For a single section, this is its exact place.
+fn Skip.hope_in(self, visit: Visit) -> Place? {
+  Stretch { branch: id, loop_id, clip } = visit.stretch
+  branch = @index.branches[id]
+  reach = if branch.loop_id == loop_id { branch.reach } else { branch.reach.anywhere_in(clip) }
+  kept = reach.span.intersection(clip)
+  if kept.is_empty() { return none }
+
+  // A playing that's cut starts at the cut.
+  earliest = visit.origin.add(kept.first.time)
+  latest = visit.origin.add(reach.last_start.max(kept.first.time).min(kept.last.time))
+  match @direction {
+    :next if @direction.wants(latest, @time) => Place {
+      start: earliest.max(@time),
+      rank: reach.first_rank,
+    }
+    :previous if @direction.wants(earliest, @time) => Place {
+      start: latest.min(@time),
+      rank: reach.last_rank,
+    }
+    else => none
+  }
+}
