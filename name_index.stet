@@ -6,6 +6,7 @@
 import ./layout { Node }
 import ./loops { Loop, Section }
 import ./ratio { Ratio }
+import ./skip
 import ./span { Span }
 
 pub type NameIndex {
@@ -50,24 +51,24 @@ pub fn NameIndex.new(nodes: [Node<Text>]) -> NameIndex {
   flat = loops.flatten(nodes)
   var index = NameIndex { loops: take flat.loops }
   for name, sections in flat.sections {
-    root = index.add_tree(sections)
+    root = index.add_tree(nodes, sections)
     index.roots[name] = root
   }
 
   index
 }
 
-fn NameIndex.add_tree(edit self, sections: [Section]) -> Int {
+fn NameIndex.add_tree(edit self, nodes: [Node<Text>], sections: [Section]) -> Int {
   // Each of these groups is somewhere inside the one before it.
   var open = List<Group>()
   for rank, section in sections {
     Section { id, loop_id, start, span, shared_loop } = section
-    @close_until(edit open, shared_loop)
+    @close_until(nodes, edit open, shared_loop)
     reach = Reach { span, last_start: span.first.time, first_rank: rank, last_rank: rank }
     join(edit open, loop_id, @add(Branch { loop_id, kind: :section(id, start), reach }))
   }
 
-  @close_until(edit open, open[0].loop_id)
+  @close_until(nodes, edit open, open[0].loop_id)
   @close(open.remove(0))
 }
 
@@ -77,11 +78,11 @@ fn join(edit open: List<Group>, loop_id: Int, branch: Int) {
 }
 
 // Makes each group that's inside the loop `outer` a branch of the next one out.
-fn NameIndex.close_until(edit self, edit open: List<Group>, outer: Int) {
+fn NameIndex.close_until(edit self, nodes: [Node<Text>], edit open: List<Group>, outer: Int) {
   while open.last() is some(group) and group.loop_id > outer {
     inner = @close(open.remove(open.size - 1))
     loop_id = max(open.last()?.loop_id else outer, outer)
-    reach = @reach_in(loop_id, inner)
+    reach = @reach_in(nodes, loop_id, inner) else continue
     join(edit open, loop_id, @add(Branch { loop_id, kind: :looped(inner), reach }))
   }
 }
@@ -108,15 +109,22 @@ fn NameIndex.add(edit self, take branch: Branch) -> Int {
 }
 
 // Returns where a branch's playings are in a pass of `loop_id`, which is around its own loop.
-fn NameIndex.reach_in(self, loop_id: Int, id: Int) -> Reach {
+// Returns none if the trims between them leave no playing.
+fn NameIndex.reach_in(self, nodes: [Node<Text>], loop_id: Int, id: Int) -> Reach? {
   Branch { loop_id: own_loop, reach, .. } = @branches[id]
   (outer, inner) = (@loops[loop_id], @loops[own_loop])
-  if inner.cuts > outer.cuts {
-    return reach.anywhere_in(@loops[outer.toward(own_loop)].visible)
+  if inner.cuts == outer.cuts {
+    early = inner.first_passes.sub(outer.first_passes)
+    late = inner.last_passes.sub(outer.last_passes)
+    span = Span { first: reach.span.shifted(early).first, last: reach.span.shifted(late).last }
+    return Reach { ..reach, span, last_start: reach.last_start.add(late) }
   }
 
-  early = inner.first_passes.sub(outer.first_passes)
-  late = inner.last_passes.sub(outer.last_passes)
-  span = Span { first: reach.span.shifted(early).first, last: reach.span.shifted(late).last }
-  Reach { ..reach, span, last_start: reach.last_start.add(late) }
+  first_start = try skip.outermost_start(nodes, self, id, loop_id, :next)
+  last_start = try skip.outermost_start(nodes, self, id, loop_id, :previous)
+
+  // No playing is longer than the branch's span.
+  longest = reach.span.last.time.sub(reach.span.first.time)
+  end = last_start.add(longest).min(@loops[outer.toward(own_loop)].visible.last.time)
+  Reach { ..reach, span: Span.closed(first_start, end), last_start }
 }

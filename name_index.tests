@@ -26,3 +26,18 @@ test "a name has no branch in the loops that only lead to its sections" {
   expect index_of(part).branches.size == 100
   expect index_of(sequence([part, part])).branches.size == 500
 }
+
+test "a branch doesn't reach into the gaps that a trim cuts into" {
+  blinks = sequence([blink(), blink()]).repeated(1000)
+  var deep = blinks, cut = blinks
+  for _ in 0..60 { deep = deep.repeated(1) }
+  for _ in 0..4 { cut = cut.repeated(2).trimmed("0", "100") }
+
+  reach = reach_of(each(blinks, deep, cut).trimmed("4", "50"))
+  expect reach.span.first.time == "7" and reach.last_start == "37"
+}
+
+test "a section that a trim hides in every pass isn't in its name's tree" {
+  index = index_of(sequence([blink().repeated(3).trimmed("3", "11"), blink()]))
+  expect index.branches[index.roots["a"]].kind is :section(_, _)
+}

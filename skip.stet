@@ -8,6 +8,7 @@ import ./layout { Node }
 import ./loops
 import ./name_index { NameIndex }
 import ./ratio { Ratio }
+import ./sounding { cut_depth }
 import ./span { Point, Span }
 
 pub type Direction = next | previous
@@ -36,7 +37,15 @@ fn Direction.wants(self, start: Ratio, time: Ratio) -> Bool {
 data Stretch { branch: Int, loop_id: Int, clip: Span }
 
 // One playing of a stretch, whose pass starts at `origin`.
-data Visit { stretch: Stretch, origin: Ratio, repeats_above: Size, entry: Entry? = none }
+data Visit {
+  stretch: Stretch,
+  origin: Ratio,
+  repeats_above: Size = 0,
+  entry: Entry? = none,
+
+  // If a bound on the start is all that's wanted, how many more loops it may go down into.
+  depth_left: Int?,
+}
 
 // How a visit enters a pass, and how many playings had been found when its loop was reached.
 data Entry { pass: Pass, found_before: Int }
@@ -70,14 +79,31 @@ pub fn find(
   time: Ratio,
 ) -> Event<Text>? {
   var skip = Skip { nodes, index, direction, time }
-  skip.run(try index.roots.get(name), loops.whole)
+  skip.run(try index.roots.get(name), loops.whole, depth_left: none)
   skip.playing
 }
 
+// Returns when a branch's first playing starts in a pass of `loop_id`, or with :previous its last.
+// If it has to give up on a trim, the answer is too early for the first, and too late for the last.
+pub fn outermost_start(
+  nodes: [Node<Text>],
+  index: NameIndex,
+  branch: Int,
+  loop_id: Int,
+  direction: Direction,
+) -> Ratio? {
+  outside = if direction is :next { Ratio(-1) } else { index.loops[loop_id].period.add(Ratio(1)) }
+  var skip = Skip { nodes, index, direction, time: outside }
+
+  // The first loop that's cut halves this.
+  skip.run(branch, loop_id, depth_left: 2 * cut_depth)
+  skip.best?.start
+}
+
 // Searches a branch, in a whole pass of `loop_id` that starts at 0.
-fn Skip.run(edit self, branch: Int, loop_id: Int) {
+fn Skip.run(edit self, branch: Int, loop_id: Int, depth_left: Int?) {
   clip = Span.closed(Ratio(0), @index.loops[loop_id].period)
-  @add(Visit { stretch: Stretch { branch, loop_id, clip }, origin: Ratio(0), repeats_above: 0 })
+  @add(Visit { stretch: Stretch { branch, loop_id, clip }, origin: Ratio(0), depth_left })
   while @stack.pop() is some(lead) {
     if @best is some(best) and not @direction.prefers(lead.hope, best) { continue }
 
@@ -101,6 +127,8 @@ fn Skip.has_tried(edit self, visit: Visit) -> Bool {
 
 fn Skip.follow(edit self, lead: Lead) {
   visit = Visit { ..lead.visit, repeats_above: @passes.size, entry: none }
+  if @is_deep_enough(visit) { return @accept(lead.hope) }
+
   branch = @index.branches[visit.stretch.branch]
   if branch.loop_id != visit.stretch.loop_id {
     return @enter(visit, @index.loops[visit.stretch.loop_id].toward(branch.loop_id))
@@ -113,8 +141,7 @@ fn Skip.follow(edit self, lead: Lead) {
       if leaf.is_trimmed_away(visible) { return }
 
       @playing = leaf.event(visit.origin.add(start), visible, @passes)
-      @best = lead.hope
-      @found += 1
+      @accept(lead.hope)
     }
     :either(early, late) => {
       below = @stack.size
@@ -126,6 +153,19 @@ fn Skip.follow(edit self, lead: Lead) {
     }
     :looped(inner) => @add(visit.of_branch(inner))
   }
+}
+
+// Whether a bound will do, and it's no use going further down, or it's not allowed.
+fn Skip.is_deep_enough(self, visit: Visit) -> Bool {
+  depth_left = visit.depth_left else return false
+  Stretch { branch: id, loop_id, clip } = visit.stretch
+  branch = @index.branches[id]
+  depth_left == 0 or (branch.loop_id == loop_id and clip.covers(branch.reach.span))
+}
+
+fn Skip.accept(edit self, take place: Place) {
+  @best = place
+  @found += 1
 }
 
 fn Visit.of_branch(self, branch: Int) -> Visit {
@@ -145,6 +185,8 @@ fn Skip.enter(edit self, visit: Visit, loop_id: Int) {
 
   if wanted.is_empty() { return }
 
+  is_cut = repeat.cuts > @index.loops[visit.stretch.loop_id].cuts
+  depth_left = visit.depth_left.map(depth => if is_cut { depth / 2 } else { depth - 1 })
   touched = wanted.passes_touched(repeat.period, repeat.count)
   for step in reverse 0..min(touched.stop - touched.start, 2) {
     turn = if @direction is :next { touched.start + step } else { touched.stop - 1 - step }
@@ -156,6 +198,7 @@ fn Skip.enter(edit self, visit: Visit, loop_id: Int) {
       stretch: Stretch { ..visit.stretch, loop_id, clip },
       origin: start.add(offset),
       entry: Entry { pass: Pass { index, count: repeat.count }, found_before: @found },
+      depth_left,
     })
   }
 }

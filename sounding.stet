@@ -15,7 +15,7 @@ import ./unrolling { Playing, caught, sounds, turn_sounds }
 // it keeps begin and end. Any deeper gap counts as sound, which only makes a question slower. Each
 // trim on the way halves what's left, or resolving trims within trims would take the square of
 // their depth, and more if they cut repeats.
-const cut_depth = 64
+pub const cut_depth = 64
 
 // Up to this many parts side by side are quicker to look at one by one than to index.
 const scan_width = 16

@@ -1,3 +1,4 @@
+import random { Rng }
 import timelines { Part, Playing, Ratio, gap, leaf, parallel, sequence }
 
 import ./helpers { plan }
@@ -64,4 +65,39 @@ test "a skip reaches the last of 2^126 passes" {
   expect last.passes.map(pass => pass.index) == [most - 1, most - 1]
   expect timeline.next_playing("x", last.start.sub("1")) == last
   expect timeline.next_playing("x", last.start) is none
+}
+
+// Draws repeats within trims within repeats. The model would unroll every pass of every level, so
+// these are compared with the package's own full list, which is compared with the model elsewhere.
+fn random_loops(edit rng: Rng, depth: Int) -> Part<Char> {
+  var parts = List.filled_by(1 + rng.below(3), _ => {
+    part = gap<Char>(Ratio(rng.below(3))).repeated(1 + rng.below(2))
+    if rng.below(3) == 0 { part } else { part.named(["x", "y"][rng.below(2)]) }
+  })
+
+  if depth == 0 { return sequence(parts) }
+  parts.push(random_loops(edit rng, depth - 1))
+  if depth > 1 and rng.below(2) == 0 { parts.push(random_loops(edit rng, 1)) }
+
+  rng.shuffle(edit parts)
+  pass = if rng.below(2) == 0 { sequence(parts) } else { parallel(parts) }
+  looped = (if rng.below(3) == 0 { pass.reversed() } else { pass }).repeated(1 + rng.below(4))
+  if depth <= 2 and rng.below(2) == 0 { return looped }
+
+  length = looped.natural_length.floor() else panic("it's a small number")
+  from = rng.below(length + 1)
+  looped.trimmed(Ratio(from), Ratio(min(from + 1 + rng.below(12), length)))
+}
+
+test "a skip agrees with the full list, under more loops and cuts than are followed" (seed: u64) {
+  var rng = random.new(seed)
+  timeline = random_loops(edit rng, depth: rng.below(14)).resolve()
+  name = ["x", "y"][rng.below(2)]
+  all = timeline.playings().filter(playing => playing.payload == name)
+  for halves in -1..26 {
+    time = Ratio(halves, 2)
+    expect timeline.next_playing(name, time) == all.first_where(one => one.start.compare(time) > 0)
+    expect timeline.previous_playing(name, time)
+      == all.last_where(one => one.start.compare(time) < 0)
+  }
 }
