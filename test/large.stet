@@ -68,6 +68,41 @@ fn play_sheets() {
   play("last first, with house lights", parallel(last_first))
 }
 
+// Asks 10,000 questions, spread over `size` cues, which may take a second in all.
+fn ask(questions: Str, size: Size, is_right: fn(Int) -> Bool) {
+  start = Clock.monotonic()
+  for at in 2..size by size / 10_000 {
+    if not is_right(at) { panic("an answer about sections is wrong") }
+  }
+
+  elapsed = Clock.monotonic() - start
+  Console.print("  10,000 {questions} {elapsed}")
+  if elapsed >= 1s { panic("the sections are too slow to play") }
+}
+
+// Cue number `at` has to start at `at`, and be named both "cue" and "cue {at}".
+fn play_sections(name: Str, part: Part<Int>, size: Size) {
+  start = Clock.monotonic()
+  timeline = part.resolve()
+  Console.print("{name}: resolve {Clock.monotonic() - start}")
+  ask("instants", size, at => not timeline.playings_at(Ratio(at)).is_empty())
+  ask("skips on", size, at => timeline.next_playing("cue", Ratio(at))?.start == Ratio(at + 1))
+  ask("skips back", size, at => timeline.previous_playing("cue", Ratio(at))?.start == Ratio(at - 1))
+  ask("skips by name", size, at => timeline.next_playing("cue {at}", "0")?.start == Ratio(at))
+}
+
+fn named_cue(at: Int, length: Ratio) -> Part<Int> {
+  leaf(at, length).named("cue {at}").named("cue")
+}
+
+fn play_named_cues() {
+  cues = List.filled_by(100_000, at => sequence<Int>([gap(Ratio(at)), named_cue(at, "3")]))
+  play_sections("named sheet, last first", parallel(cues.reversed()), 100_000)
+
+  in_turn = sequence(List.filled_by(100_000, at => named_cue(at, "1")))
+  play_sections("named sequence, repeated", in_turn.repeated(1_000_000_000), 100_000)
+}
+
 fn main() {
   measure(
     "nested repeats",
@@ -80,4 +115,5 @@ fn main() {
   measure("staggered group", staggered_group(100_000), 100_000, 100_000)
   measure("accelerando", accelerando(1000), 1000, 100)
   play_sheets()
+  play_named_cues()
 }

@@ -4,15 +4,16 @@
 import random { Rng }
 import timelines { Part, Ratio, gap, leaf, parallel, sequence }
 
-import ./helpers { outline }
+import ./helpers { outline, spans }
 
 // The event, if there is one, has silence on both sides.
 data Sparse { part: Part<Char>, event: Stretch? }
 data Stretch { start: Ratio, end: Ratio }
 
-fn random_sparse(edit rng: Rng, levels: Int) -> Sparse {
+fn random_sparse(edit rng: Rng, levels: Int, is_named: Bool = false) -> Sparse {
   duration = Ratio(rng.below(2))
-  cue = sequence<Char>([gap("1"), leaf('a', duration), gap("1")])
+  only = if is_named { leaf('a', duration).named("a") } else { leaf('a', duration) }
+  cue = sequence<Char>([gap("1"), only, gap("1")])
   var sparse = match rng.below(6) {
     0 => Sparse { part: gap("1"), event: none }
     1 => Sparse { part: cue.trimmed("0", "1"), event: none }
@@ -87,4 +88,18 @@ test "a deep tree of loops and cuts lists its one event promptly, or none" (seed
   expect timeline.events_in("0", early).is_empty()
   expect timeline.events_in(late, timeline.length()).is_empty()
   expect outline(timeline.events_in(early.min(late), early.max(late))) == outline_of(event)
+}
+
+test "a deep tree of loops and cuts finds its one playing promptly, or none" (seed: u64) {
+  var rng = random.new(seed)
+  Sparse { part, event } = random_sparse(edit rng, levels: 24, is_named: true)
+  timeline = part.resolve()
+  playings = timeline.playings()
+  expect spans(playings) == outline_of(event)
+  expect timeline.next_playing("a", "0") == playings.first()
+  expect timeline.previous_playing("a", timeline.length()) == playings.first()
+  if event is some(only) {
+    expect timeline.next_playing("a", only.start) is none
+    expect timeline.previous_playing("a", only.start) is none
+  }
 }
