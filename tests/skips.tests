@@ -101,3 +101,26 @@ test "a skip agrees with the full list, under more loops and cuts than are follo
       == all.last_where(one => one.start.compare(time) < 0)
   }
 }
+
+test "a skip finds a cue among its namesakes, however often it has been looped and cut" {
+  x = leaf('!', "0").named("x")
+  var part = sequence<Char>([gap("1"), x, gap("1")])
+  for _ in 0..40 {
+    part = part.repeated(3).trimmed("3/2", "9/2").at_speed("3/2")
+  }
+
+  timeline = sequence([x, part, part.trimmed("0", "1"), x]).resolve()
+  expect start_of(timeline.next_playing("x", "0")) == "1"
+  expect start_of(timeline.next_playing("x", "1")) == "3"
+  expect start_of(timeline.previous_playing("x", "3")) == "1"
+  expect start_of(timeline.previous_playing("x", "1")) == "0"
+}
+
+test "a skip doesn't find a section that trims have cut to an instant" {
+  x = leaf('a', "2").named("x")
+
+  // Reversed, this trim keeps its end, which is in the middle of the section.
+  half = each(x, x.repeated(1)).trimmed("1", "2").reversed()
+  timeline = sequence([half, leaf('b', "1")]).trimmed("1", "2").resolve()
+  expect timeline.playings().is_empty() and timeline.next_playing("x", "-1") is none
+}
