@@ -16,10 +16,15 @@ test "the workout's rests fill its 20 minutes" {
       song #1, at 90 of 215
       jog, at 0 of 120
     At 445 s:
+      Round 3
       song #3, at 45 of 215
       squat #3 #4, at 5/14 of 5/2
+    At 545 s:
+      Round 3, rest, 145/7 s left
+      song #3, at 145 of 215
     At 1100 s:
       song #6, at 55 of 215
       jog, at 90 of 120
+    From 545 s, the next round starts at 3960/7 s.
     """
 }
