@@ -7,7 +7,7 @@ import ./rational { Rational }
 import ./span { Span, is_rising }
 import ./span_value { SpanValue }
 import ./timelines { Part, Timeline }
-import ./track
+import ./track { Track }
 
 spec fn is_from_until(time: Ratio, start: Ratio, end: Ratio) -> Bool {
   not time.is_below(start) and time.is_below(end)
@@ -49,12 +49,12 @@ pub proof fn a_cut_leaves_each_marker_in_one_piece(part: Part<Int>, cut: Ratio, 
 }
 
 // An event is active from its start until just before its end.
-spec fn is_active(event: EventValue<Int>, time: Rational) -> Bool {
+spec fn is_active<T: Owned + Copy>(event: EventValue<T>, time: Rational) -> Bool {
   event.start.is_at_most(time) and time.is_below(event.end)
 }
 
 // A window has the events that share some time with it, and the markers that are in it.
-spec fn is_in_window(event: EventValue<Int>, from: Rational, to: Rational) -> Bool {
+spec fn is_in_window<T: Owned + Copy>(event: EventValue<T>, from: Rational, to: Rational) -> Bool {
   if event.start == event.end {
     return from.is_at_most(event.start) and event.start.is_below(to)
   }
@@ -66,7 +66,11 @@ spec fn is_in_window(event: EventValue<Int>, from: Rational, to: Rational) -> Bo
 }
 
 // Whether `answer` has just the events of `all` that `keep` accepts, and in the same order.
-spec fn agrees(answer: [Event<Int>], all: [Event<Int>], keep: fn(EventValue<Int>) -> Bool) -> Bool {
+spec fn agrees<T: Owned + Copy>(
+  answer: [Event<T>],
+  all: [Event<T>],
+  keep: fn(EventValue<T>) -> Bool,
+) -> Bool {
   expected = values(all).filter(keep)
   is_permutation(values(answer), expected)
     and (not (can_sort(answer) and can_sort(all)) or identical(values(answer), expected))
@@ -85,7 +89,7 @@ pub proof fn an_instant_agrees_with_the_full_list(timeline: Timeline<Int>, time:
 
   if timeline.events() returns all and timeline.at(time) returns active {
     answers_agree(
-      timeline,
+      timeline.leaves,
       SpanValue.instant(time.value()),
       events_of(active),
       all,
@@ -108,7 +112,7 @@ pub proof fn a_window_agrees_with_the_full_list(timeline: Timeline<Int>, from: R
 
   if timeline.events() returns all and timeline.events_in(from, to) returns within {
     answers_agree(
-      timeline,
+      timeline.leaves,
       window,
       within,
       all,
@@ -117,21 +121,70 @@ pub proof fn a_window_agrees_with_the_full_list(timeline: Timeline<Int>, from: R
   }
 }
 
-proof fn answers_agree(
-  timeline: Timeline<Int>,
-  window: SpanValue,
-  answer: [Event<Int>],
-  all: [Event<Int>],
-  keep: fn(EventValue<Int>) -> Bool,
-) {
-  spec unrolled = timeline.leaves.unrolled(timeline.leaves.all_time())
+pub proof fn playings_are_in_order_of_their_starts(timeline: Timeline<Int>) {
+  claim if timeline.playings() returns all and can_sort(all) { listing.is_in_order(values(all)) }
 
-  require lists(all, unrolled), lists(answer, timeline.leaves.unrolled(window))
+  listing.by_start_is_in_order(timeline.sections.unrolled(timeline.sections.all_time()))
+}
+
+pub proof fn an_instant_agrees_with_all_the_playings(timeline: Timeline<Int>, time: Ratio) {
+  claim if timeline.playings() returns all and timeline.playings_at(time) returns active {
+    agrees(events_of(active), all, event => is_active(event, time.value()))
+  }
+
+  if timeline.playings() returns all and timeline.playings_at(time) returns active {
+    answers_agree(
+      timeline.sections,
+      SpanValue.instant(time.value()),
+      events_of(active),
+      all,
+      event => is_active(event, time.value()),
+    )
+  }
+}
+
+pub proof fn a_window_agrees_with_all_the_playings(
+  timeline: Timeline<Int>,
+  from: Ratio,
+  to: Ratio,
+) {
+  claim if timeline.playings() returns all and timeline.playings_in(from, to) returns within {
+    agrees(within, all, event => is_in_window(event, from.value(), to.value()))
+  }
+
+  window = SpanValue.half_open(from.value(), to.value())
+  prove every event in timeline.sections.unrolled(timeline.sections.all_time()) {
+    window.catches(event.start, event.end) == is_in_window(event, from.value(), to.value())
+  } by {
+    span_value.what_a_window_catches(from.value(), to.value(), event.start, event.end)
+  }
+
+  if timeline.playings() returns all and timeline.playings_in(from, to) returns within {
+    answers_agree(
+      timeline.sections,
+      window,
+      within,
+      all,
+      event => is_in_window(event, from.value(), to.value()),
+    )
+  }
+}
+
+proof fn answers_agree<T: Owned + Copy>(
+  searched: Track<T>,
+  window: SpanValue,
+  answer: [Event<T>],
+  all: [Event<T>],
+  keep: fn(EventValue<T>) -> Bool,
+) {
+  spec unrolled = searched.unrolled(searched.all_time())
+
+  require lists(all, unrolled), lists(answer, searched.unrolled(window))
   require every event in unrolled { window.catches(event.start, event.end) == keep(event) }
 
   claim agrees(answer, all, keep)
 
-  track.a_window_filters(timeline.leaves, window)
+  track.a_window_filters(searched, window)
 
   // It doesn't matter whether events are left out before they're sorted or after.
   permutation_filter(values(all), unrolled, keep)
