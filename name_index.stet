@@ -18,7 +18,8 @@ pub type NameIndex {
 }
 
 // Its times count from the start of a pass of its loop.
-pub data Branch { loop_id: Int, kind: Kind, reach: Reach }
+pub type Branch { pub readonly loop_id: Int, pub readonly kind: Kind, pub readonly reach: Reach }
+  claim if @kind is :section(_, _) { @reach.last_start.value() == @reach.span.first.time.value() }
 
 pub type Kind =
   | section(Int, Ratio)  // Its node, and where that starts.

@@ -6,8 +6,9 @@
 import ./event { Event, Pass }
 import ./layout { Node }
 import ./loops
-import ./name_index { NameIndex }
+import ./name_index { Branch, NameIndex }
 import ./ratio { Ratio }
+import ./rational { Rational }
 import ./sounding { cut_depth }
 import ./span { Point, Span }
 
@@ -25,7 +26,13 @@ fn Direction.prefers(self, a: Place, b: Place) -> Bool {
 }
 
 // Whether a playing that starts at `start` is on the wanted side of `time`.
+pub spec fn Direction.leads_to(self, start: Rational, time: Rational) -> Bool {
+  if self is :next { time.is_below(start) } else { start.is_below(time) }
+}
+
 fn Direction.wants(self, start: Ratio, time: Ratio) -> Bool {
+  claim result == @leads_to(start.value(), time.value())
+
   match self {
     :next => start.compare(time) > 0
     :previous => start.compare(time) < 0
@@ -69,6 +76,17 @@ type Skip {
   // so without these the work could double with each level of the tree.
   tried: Set<Stretch> = Set(),
 }
+  claim if @playing is some(playing) { @direction.leads_to(playing.start.value(), @time.value()) }
+  claim every lead in @stack { lead.visit.is_wanted(@index.branches, @direction, @time) }
+
+// If this is a visit to a single section, whether that starts on the wanted side of `time`.
+spec fn Visit.is_wanted(self, branches: [Branch], direction: Direction, time: Ratio) -> Bool {
+  branch = branches.get(@stretch.branch) else return true
+  if branch.kind is not :section(_, _) or branch.loop_id != @stretch.loop_id { return true }
+
+  kept = branch.reach.span.value().intersection(@stretch.clip.value())
+  direction.leads_to(kept.first.time.plus(@origin.value()), time.value())
+}
 
 // `index` is that of the outline `nodes`.
 pub fn find(
@@ -78,6 +96,8 @@ pub fn find(
   direction: Direction,
   time: Ratio,
 ) -> Event<Text>? {
+  claim if result is some(playing) { direction.leads_to(playing.start.value(), time.value()) }
+
   var skip = Skip { nodes, index, direction, time }
   skip.run(try index.roots.get(name), loops.whole, depth_left: none)
   skip.playing
@@ -126,6 +146,8 @@ fn Skip.has_tried(edit self, visit: Visit) -> Bool {
 }
 
 fn Skip.follow(edit self, lead: Lead) {
+  proved require lead.visit.is_wanted(@index.branches, @direction, @time)
+
   visit = Visit { ..lead.visit, repeats_above: @passes.size, entry: none }
   if @is_deep_enough(visit) { return @accept(lead.hope) }
 
@@ -210,6 +232,8 @@ fn Skip.add(edit self, take visit: Visit) {
 
 // For a single section, this is its exact place.
 fn Skip.hope_in(self, visit: Visit) -> Place? {
+  claim result is none or visit.is_wanted(@index.branches, @direction, @time)
+
   Stretch { branch: id, loop_id, clip } = visit.stretch
   branch = @index.branches[id]
   reach = if branch.loop_id == loop_id { branch.reach } else { branch.reach.anywhere_in(clip) }
@@ -219,6 +243,7 @@ fn Skip.hope_in(self, visit: Visit) -> Place? {
   // A playing that's cut starts at the cut.
   earliest = visit.origin.add(kept.first.time)
   latest = visit.origin.add(reach.last_start.max(kept.first.time).min(kept.last.time))
+  proof rational.plus_commutes(visit.origin.value(), kept.first.time.value())
   match @direction {
     :next if @direction.wants(latest, @time) => Place {
       start: earliest.max(@time),

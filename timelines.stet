@@ -379,10 +379,14 @@ pub fn Timeline.playings_at(self, time: Ratio) -> List<Active<Text>> {
 
 // Returns the first of `playings()` that has this name and starts after `time`, if there is one.
 pub fn Timeline.next_playing(self, name: Str, time: Ratio) -> Playing? {
+  claim if result is some(playing) { time.is_below(playing.start) }
+
   skip.find(@sections.nodes, @names, name, :next, time)
 }
 
 // Returns the last of `playings()` that has this name and starts before `time`, if there is one.
 pub fn Timeline.previous_playing(self, name: Str, time: Ratio) -> Playing? {
+  claim if result is some(playing) { playing.start.is_below(time) }
+
   skip.find(@sections.nodes, @names, name, :previous, time)
 }
