@@ -1,7 +1,10 @@
 # Notes
 
 ## Open questions
-None.
+- Does rule 12 let a skip look at the parts that are playing at a trim's cut? Here it does, in one
+  case: the trim cuts through a pass of a repeat, and other repeats of that name in the pass play on
+  both sides of the cut. No answer changes, but with 100,000 such repeats side by side, a skip to
+  the cut takes as long as one from among them, about 0.1 s.
 
 ## Rules that must always hold
 1. Times are exact. Nothing is rounded and nothing overflows, however long the timeline is.
@@ -50,8 +53,4 @@ None.
   and a parallel group as its heaviest part. A speed divides a weight, as it does a length.
 - A repeat may have 0 passes, and a group no parts. Neither then takes any time.
 - A denominator or a divisor of 0 panics, as it does for an Int. `Ratio.parse` returns none for one.
-- A section that takes no time follows every rule for markers, and trims cut a playing as they cut
-  an event.
-- Among playings that start together, a section comes before those inside it. So of two names on one
-  part, the one that was given later comes first. Otherwise the order is as for events.
 - The empty text is a name like any other.

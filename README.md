@@ -3,6 +3,7 @@
 A Stet package for animations, lighting cues and workout plans. It resolves a tree of sequences,
 parallel groups, repeats, reversals, trims, speed changes and flexible gaps into exact times. It
 then lists the events in any window, or finds what's active at an instant, without unrolling it.
+Parts can be named, so that a timer can show its round, or a desk can skip to Act 2.
 
 Add it with `stet add PATH/TO/THIS/FOLDER local/timelines`, and then:
 
@@ -55,6 +56,7 @@ The payload `T` is any type that can be copied. Each event gets a copy, so put a
 | `part.at_speed(factor)` | The part, `factor` times as fast. |
 | `part.trimmed(from, to)` | The part from `from` until just before `to`, which have to be within it. |
 | `part.fitted(length)` | The part in exactly `length`. Its flexible gaps stretch, or else silence follows it. It fails if the part is longer. |
+| `part.named(name)` | The same, as a *section*. No length, event, path or share of spare time is changed. |
 
 To cut a part in two, trim it from 0 to the cut, and from the cut to its end. Each marker is then in
 just one piece, since a trim that starts where it ends keeps nothing. But a part whose natural
@@ -71,7 +73,7 @@ trimmed. `part.natural_length` is the length with no spare time.
 | Call | What it returns |
 |-|-|
 | `length()` | The whole length. |
-| `length_of(path)` | The length of one part, such as `[2, 0]` for the first part of the third. A repeat, a trim or a fit has one part, and a reversal or a speed adds no step. |
+| `length_of(path)` | The length of one part, such as `[2, 0]` for the first part of the third. A repeat, a trim or a fit has one part, and a reversal, a speed or a name adds no step. |
 | `events()` | Every event, in order of their starts. They all have to fit in memory. |
 | `events_in(from, to)` | The events that play from `from` until just before `to`, uncut. |
 | `at(time)` | Each active leaf's `event`, with its `local_time` and its `progress()` from 0 to 1. |
@@ -100,10 +102,65 @@ Resolving takes about a microsecond for each part. These cost more:
 - Times grow longer with each different tempo in a sequence. With 3,000 tempos such as 123.456 beats
   a minute, resolving takes about a second, and listing about 4.
 
+## Sections
+Any part, even a gap, can be named. A name is any text, and is compared exactly. Sections may nest
+and share a name, and a part that's named twice has the later name around the earlier.
+
+```stet
+import local/timelines { flexible_gap, leaf, sequence }
+
+fn main() {
+  round = sequence<Text>([leaf("squat", "30"), flexible_gap<Text>().named("rest")]).named("round")
+  workout = round.repeated(3).fitted("150").resolve()
+
+  // Prints "round until 100" and "rest until 100".
+  for active in workout.playings_at("85") {
+    Console.print("{active.event.payload} until {active.event.end}")
+  }
+
+  // Prints "the next round is at 100".
+  if workout.next_playing("round", "85") is some(next) {
+    Console.print("the next round is at {next.start}")
+  }
+}
+```
+
+Each time that a section plays is a `Playing`, which is an `Event` with the name for its payload.
+Playings are never among a timeline's events.
+
+| Call | What it returns |
+|-|-|
+| `playings()` | Every playing, in order of their starts. Among those that start together, a section comes before those inside it, and otherwise the order is as for events. |
+| `playings_in(from, to)` | The playings in a window, as `events_in` has events. |
+| `playings_at(time)` | Each active playing, with its `local_time` and its `progress()`. |
+| `next_playing(name, time)` | The first of `playings()` that has the name and starts after `time`, or none. |
+| `previous_playing(name, time)` | The last that has the name and starts before `time`, or none. |
+
+- A playing covers its whole part, with its gaps and its spare time. In a parallel group, that may
+  be less than the group.
+- Its clock and its `duration` are those of the part as it was named. So a speed or a reversal
+  outside the name acts as on a leaf, and one inside it leaves the clock running forward at the
+  ordinary rate.
+- Trims cut a playing as they cut an event, and a section that takes no time is like a marker.
+- The last two calls are *skips*. They go by starts after trims, and `time` can be outside the
+  timeline.
+
+Sections are kept apart from leaves, so neither slows down questions about the other. An instant or
+a window costs what it does for events, with the same exceptions. Each name has its own index, so a
+skip among 100,000 cues takes about 6 microseconds, however far away its answer is. These cost more:
+- With names on most parts, resolving takes three to seven times as long. A chain of thousands of
+  repeats within repeats, each with a name, takes up to 25 microseconds a level, which is 20 to 70
+  times as long.
+- A skip goes down through every repeat around its answer. It also looks at each repeat that plays
+  the name both before and after the given time, or both before and after a trim's cut through an
+  outer repeat that it skips to.
+- Where trims cut repeats, a name's index follows about seven of them, one inside another. Below
+  that, a section that's trimmed away counts as playing, which changes no answer.
+
 ## What's proved, and what's tested
 The proofs cover calls that return, so they don't rule out a panic or a question that never ends.
-Where a payload is involved, they use one such as Int. Times count as the same if they're the same
-number.
+Where a payload is involved, they use one such as Int or Text. Times count as the same if they're
+the same number.
 
 **Proved, of any timeline**
 - An instant has exactly those events of `events()` that have started and not yet ended. So a
@@ -124,8 +181,14 @@ number.
   such a group of its part is only tested.
 - Apart from speeds, no part is squeezed, and one with no weight isn't stretched.
 - Reversing a part twice gives back the same part, and so the same events.
+- What the first four points say of events also holds for playings. There the laid-out tree is the
+  timeline's *outline*, which has a leaf for each section.
+- If a skip finds a playing, it starts strictly after the given time, or for the previous one,
+  strictly before it. That it's the right playing is only tested.
 
 **Proved, of single steps**
+- Naming a part changes nothing in it but its names. That resolving then gives the same events is
+  only tested.
 - A Ratio's `add`, `sub`, `mul`, `div`, `compare` and `floor` are exact. Past 64 bits, that rests on
   a check in every call that a common factor leaves no remainder.
 - Among one sequence's boundaries, or one repeat's passes of some length, an instant finds just the
@@ -143,11 +206,17 @@ number.
   this page describes: its times, local times, passes and the order of events that start together.
   The tests compare all of that, in order, with a plain model that shares no code with the package,
   on random trees with small times and with times past 64 bits.
+- That the outline has the sections that you named, with their times, clocks, passes and order, and
+  that names change no event or length. The model covers these too. A test that doesn't use it
+  checks that whenever a leaf is active, so is every section around it.
+- That a skip finds just what a scan of all the playings would. It's compared with the model, and
+  with `playings()` on random trees of up to 13 levels of loops and cuts.
 - That a question takes the shortcuts. One test has 2^126 passes, and another asks 40,000 questions
   of a sequence of 100,000 parts, which a scan couldn't finish. A third lists random trees with 24
   levels of loops and cuts. Others ask 10,000 questions of each of several long cue sheets, and
   check that a part's gaps don't count as playing. test/large.stet runs a million events, and
-  allows a second for 10,000 questions of a sheet of 100,000 cues.
+  allows a second for 10,000 questions of a sheet of 100,000 cues. Instants, windows and skips about
+  sections have tests of the same kinds.
 - Reading and printing Ratios, their `min`, `max` and `to_float`, and keeping them in lowest terms,
   which `==` relies on.
 - Which `Problem` a refusal gives.
