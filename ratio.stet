@@ -342,7 +342,7 @@ proof fn sum_has_value(sum: Ratio, a: Ratio, b: Ratio) {
 
   // Taking `a` from the sum leaves `b`.
   rational.plus_commutes(a.value(), b.value())
-  rational.minus_undoes_plus(b.value(), a.value())
+  rational.minus_undoes_plus(b.value(), a.value())  // (b + a) - a is b.
   has_value(sum, a.top() * b.bottom() + b.top() * a.bottom(), a.bottom() * b.bottom())
   rational.adding_fractions(a.top(), a.bottom(), b.top(), b.bottom())
 }

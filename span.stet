@@ -208,6 +208,8 @@ fn count_until(times: [Ratio], limit: Ratio, includes_limit: Bool) -> Int {
 
     // The split is somewhere from `low` to `high`.
     invariant low == 0 or is_until(times[low - 1], limit, includes_limit)
+
+    // And nothing from `high` on is before it.
     invariant high == times.size or not is_until(times[high], limit, includes_limit)
 
     middle = (low + high) / 2

@@ -49,6 +49,7 @@ pub fn SpanIndex.new(spans: [Span?]) -> SpanIndex {
       0 <= entry.position < position and identical(spans[entry.position], some(entry.span))
     }
 
+    // No span is left out.
     invariant every earlier in 0..position {
       spans[earlier] is none or any entry in entries { entry.position == earlier }
     }

@@ -118,7 +118,6 @@ proof fn within_its_length<T: Owned + Copy>(nodes: [Node<T>], id: Int) {
   }
 
   layout.extent_is_within(nodes, id, integer(0))
-  rational.zero_is_neutral(nodes[id].length.value(), integer(0))
 }
 
 proof fn extent_is_enough<T: Owned + Copy>(nodes: [Node<T>], id: Int, span: Span?) {
@@ -171,8 +170,6 @@ proof fn turn_is_shifted<T: Owned + Copy>(nodes: [Node<T>], id: Int, turn: Int) 
     turn_sounds(nodes, id, turn, point)
       == sounds(nodes, child, point.shifted(start_of_turn(nodes, id, turn).negated()))
   }
-
-  rational.zero_is_neutral(start_of_turn(nodes, id, turn), integer(0))
 }
 
 proof fn moving_to_the_parent<T: Owned + Copy>(nodes: [Node<T>], id: Int, turn: Int, span: Span?) {
@@ -276,7 +273,6 @@ proof fn moving_back<T: Owned + Copy>(
   if inner is some(known) {
     rational.minus_undoes_plus(kept.first.time, start)
     rational.minus_undoes_plus(kept.last.time, start)
-    span_value.shifting_keeps_spans_alike(clip, known.value(), start)
   }
 }
 
@@ -445,6 +441,7 @@ proof fn ends_decide<T: Owned + Copy>(
     if turn == early {
       widening(nodes, id, turn, clip, first, both)
     } else if turn == late {
+      // The last turn is covered just as the first is.
       widening(nodes, id, turn, clip, last, both)
     } else if early < turn < late {
       time = time_of_turn(nodes, id, turn)
