@@ -1,10 +1,7 @@
 # Notes
 
 ## Open questions
-- Does rule 12 let a skip look at the parts that are playing at a trim's cut? Here it does, in one
-  case: the trim cuts through a pass of a repeat, and other repeats of that name in the pass play on
-  both sides of the cut. No answer changes, but with 100,000 such repeats side by side, a skip to
-  the cut takes as long as one from among them, about 0.1 s.
+None.
 
 ## Rules that must always hold
 1. Times are exact. Nothing is rounded and nothing overflows, however long the timeline is.
@@ -26,31 +23,37 @@
 10. Whenever a leaf is active, so is every section around it, however they're stretched, reversed,
     sped up or trimmed.
 11. Naming a part changes no length, event, path or share of spare time.
-12. A skip may look at the parts that are playing at the given time. It doesn't slow down with the
+12. A skip may look at the parts that are playing at the given time, and a skip to a trim's cut at
+    the repeats of that name that play on both sides of the cut. It doesn't slow down with the
     distance to its answer, or for the passes, cues and other names in between, even if there's no
     answer.
 13. Questions about events don't slow down for named silence, nor questions about sections for
     unnamed leaves.
+14. In a repeat with a break, there's just one break between each pass and the next, and none before
+    the first or after the last.
+15. Every pass of a repeat with a break plays whole, the last like the others.
 
 ## Other rules
 - "Later" means later as it's played. So a reversed leaf's local time starts at its duration, and
   the leaf has ended by the time that would reach 0.
-- A pass has an index from 0 and a count, and the index counts down in reverse.
+- A pass has an index from 0 and a count, and the index counts down in reverse. What's in a break
+  has the index of the pass that's written before it, and keeps that index in reverse.
 - Spare time comes from a fit or a parallel group. Where there's neither, a flexible gap takes no
   time.
 - A leaf may take no time. It's listed as an event, but it's never active.
 - A part that's used in several places is laid out once for each.
 - Nothing is active before 0, or from the timeline's end on.
 - Events that start together are in a sequence's order of play, and a parallel group's order of
-  writing.
+  writing. A repeat's passes and breaks are in order of play.
 - A window that starts where it ends has no events.
 - A marker at the end of a window or a trim is left out, so that the next one has it. But a trim
   that runs to its part's end from some earlier time keeps the markers there.
 - A leaf that's trimmed to nothing has no event.
-- `length_of` is on the timeline's clock. It gives one pass of what's in a repeat, and the whole of
-  what's in a trim.
-- When spare time is shared, a sequence weighs as much as all its parts, a repeat as all its passes,
-  and a parallel group as its heaviest part. A speed divides a weight, as it does a length.
+- `length_of` is on the timeline's clock. It gives one pass or one break of a repeat, and the whole
+  of what's in a trim. A pass or a break that never plays gets no spare time.
+- When spare time is shared, a sequence weighs as much as all its parts, a repeat as all its passes
+  and breaks, and a parallel group as its heaviest part. A speed divides a weight, as it does a
+  length.
 - A repeat may have 0 passes, and a group no parts. Neither then takes any time.
 - A denominator or a divisor of 0 panics, as it does for an Int. `Ratio.parse` returns none for one.
 - The empty text is a name like any other.
