@@ -7,7 +7,7 @@ part proofs/layout
 import ./event { Event, Pass }
 import ./ratio { Ratio }
 import ./rational { Rational, integer, total }
-import ./span { Span }
+import ./span { Position, Span }
 import ./span_value { SpanValue }
 import ./timelines { Part, lengths_of, weights_of }
 
@@ -164,7 +164,7 @@ pub spec fn Node.offset_of_turn(self, child: Node<T>, turn: Int) -> Rational {
 }
 
 // Returns which child plays in a node's `turn`th turn, and how long after the node it starts.
-pub fn place_of_turn<T: Owned + Copy>(nodes: [Node<T>], id: Int, turn: Int) -> (Int, Ratio) {
+pub fn place_of_turn<T: Owned + Copy>(nodes: [Node<T>], id: Int, turn: Position) -> (Int, Ratio) {
   claim 0 <= id < nodes.size and result.0 == nodes[id].child_of_turn(turn)
   claim if 0 <= result.0 < nodes.size {
     result.1.value() == nodes[id].offset_of_turn(nodes[result.0], turn)
@@ -175,13 +175,13 @@ pub fn place_of_turn<T: Owned + Copy>(nodes: [Node<T>], id: Int, turn: Int) -> (
     :leaf(_) | :gap => panic("a node without children has no turns")
     :sequence(times) => {
       position = if node.is_backward { node.child_count - 1 - turn } else { turn }
-      (node.first_child + position, times[turn])
+      (node.first_child + Int(position), times[Int(turn)])
     }
     :parallel => {
-      child = node.first_child + turn
+      child = node.first_child + Int(turn)
       (child, if node.is_backward { node.length.sub(nodes[child].length) } else { Ratio(0) })
     }
-    :repeat(_) => (node.first_child, nodes[node.first_child].length.mul(Ratio(turn)))
+    :repeat(_) => (node.first_child, nodes[node.first_child].length.mul(Ratio(Int(turn))))
     :trim(kept) => (node.first_child, kept.first.time.neg())
   }
 }

@@ -205,7 +205,7 @@ fn Search.resume(edit self, take frame: Frame) {
   @passes.truncate(frame.repeats_above)
   if @nodes[id].kind is :repeat(count) {
     index = if @nodes[id].is_backward { count - 1 - turn } else { turn }
-    @passes.push(Pass { index, count })
+    @passes.push(Pass { index: Int(index), count })
     pass = Span.closed(child_start, child_start.add(@nodes[child].length))
     is_whole = visible.covers(pass) and @window.covers(pass)
     frame.found_before_pass = if is_whole { @found.size } else { none }

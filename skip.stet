@@ -211,7 +211,7 @@ fn Skip.enter(edit self, visit: Visit, loop_id: Int) {
   depth_left = visit.depth_left.map(depth => if is_cut { depth / 2 } else { depth - 1 })
   touched = wanted.passes_touched(repeat.period, repeat.count)
   for step in reverse 0..min(touched.stop - touched.start, 2) {
-    turn = if @direction is :next { touched.start + step } else { touched.stop - 1 - step }
+    turn = Int(if @direction is :next { touched.start + step } else { touched.stop - 1 - step })
     offset = repeat.period.mul(Ratio(turn))
     clip = visible.shifted(offset.neg()).intersection(Span.closed(Ratio(0), repeat.period))
     index = if repeat.is_backward { repeat.count - 1 - turn } else { turn }

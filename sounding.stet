@@ -6,7 +6,7 @@ part proofs/sounding
 import ./layout { Node, is_laid_out }
 import ./ratio { Ratio }
 import ./rational { Rational, integer }
-import ./span { Positions, Span }
+import ./span { Position, Positions, Span }
 import ./span_index { SpanIndex }
 import ./span_value { PointValue, SpanValue }
 import ./unrolling { Playing, caught, sounds, turn_sounds }
@@ -126,7 +126,7 @@ fn Sounding.index(self, id: Int) -> SpanIndex {
 }
 
 // Returns when one of a node's turns sounds, counting from the node's start.
-fn Sounding.of_turn(self, id: Int, turn: Int) -> Span? {
+fn Sounding.of_turn(self, id: Int, turn: Position) -> Span? {
   proved require 0 <= id < @nodes.size, @is_right_from(id + 1), 0 <= turn < @nodes[id].turn_count()
   claim has_turn(@nodes, id, turn, result) and is_inside(result, time_of_turn(@nodes, id, turn))
 
@@ -138,7 +138,7 @@ fn Sounding.of_turn(self, id: Int, turn: Int) -> Span? {
 
 // The same, but only for what's within `clip`. If that cuts the turn, it looks `depth` levels in.
 // allow(may-not-terminate): `depth` falls with each level, from `cut_depth`.
-fn Sounding.turn_within(self, id: Int, turn: Int, clip: Span, depth: Int) -> Span? {
+fn Sounding.turn_within(self, id: Int, turn: Position, clip: Span, depth: Int) -> Span? {
   proved require 0 <= id < @nodes.size, @is_right_from(id + 1), 0 <= turn < @nodes[id].turn_count()
   claim has_turn_within(@nodes, id, turn, clip.value(), result)
   claim is_inside(result, clip.value()) and is_inside(result, time_of_turn(@nodes, id, turn))

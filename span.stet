@@ -148,8 +148,11 @@ pub fn Span.catches(self, start: Ratio, end: Ratio) -> Bool {
   @meets(Span.of_event(start, end))
 }
 
+// A repeat can have as many passes as an Int can count, and with breaks it has twice as many turns.
+pub type Position = i128
+
 // The positions from `start` up to `stop`, which isn't included.
-pub data Positions { start: Int, stop: Int }
+pub data Positions { start: Position, stop: Position }
 
 pub spec fn Positions.has(self, position: Int) -> Bool { @start <= position < @stop }
 
