@@ -54,7 +54,8 @@ internal spec fn values<T: Owned + Copy>(events: [Event<T>]) -> [EventValue<T>] 
   events.map(event => event.value())
 }
 
-// One time through a repeat of `count` passes. The first has index 0.
+// One time through a repeat of `count` passes. The first has index 0, and so has the break that's
+// written after it.
 pub data Pass { index: Int, count: Int }
 
 // A leaf that's playing at some instant, and what its own clock shows then.

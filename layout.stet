@@ -4,6 +4,7 @@
 
 part proofs/layout
 
+import ./alternation { Alternation, total_of }
 import ./event { Event, Pass }
 import ./ratio { Ratio }
 import ./rational { Rational, integer, total }
@@ -30,7 +31,8 @@ pub type Kind<T: Owned + Copy> =
   | sequence(List<Ratio>)  // Where in the node each turn starts, and then where the last ends.
   | parallel
   | repeat(Int)
-  | trim(Span)  // What's kept, counting from the child's start.
+  | alternation(Alternation)  // Its children are the part that's repeated, and then the break.
+  | trim(Span)                // What's kept, counting from the child's start.
 
 // `rate` is how fast the leaf's own clock runs against the timeline's. In reverse it's negative.
 pub data Leaf<T: Owned + Copy> { payload: T, duration: Ratio, rate: Ratio }
@@ -65,6 +67,11 @@ pub spec fn Kind.fills(self, length: Rational, is_backward: Bool, inside: [Ratio
       and times[inside.size].value() == length
     :parallel => every child in inside { child.is_at_most(length) }
     :repeat(count) => inside.size == 1 and count >= 0 and inside[0].times(integer(count)) == length
+    :alternation(turns) => inside.size == 2
+      and turns.count >= 0
+      and turns.pass_length.value() == inside[0]
+      and turns.period.value() == inside[0].plus(inside[1])
+      and total_of(turns.count, inside[0], inside[1]) == length
     :trim(kept) => inside.size == 1 and kept.lies_within(inside[0]) and kept.length() == length
   }
 }
@@ -142,6 +149,7 @@ pub spec fn Node.turn_count(self) -> Int {
     :leaf(_) | :gap => 0
     :sequence(_) | :parallel | :trim(_) => @child_count
     :repeat(count) => count
+    :alternation(turns) => turns.turn_count()
   }
 }
 
@@ -149,6 +157,7 @@ pub spec fn Node.child_of_turn(self, turn: Int) -> Int {
   match @kind {
     :sequence(_) if @is_backward => @first_child + @child_count - 1 - turn
     :sequence(_) | :parallel => @first_child + turn
+    :alternation(_) => @first_child + turn % 2
     else => @first_child
   }
 }
@@ -158,6 +167,7 @@ pub spec fn Node.offset_of_turn(self, child: Node<T>, turn: Int) -> Rational {
     :sequence(times) if 0 <= turn < times.size => times[turn].value()
     :parallel if @is_backward => @length.value().minus(child.length.value())
     :repeat(_) => child.length.value().times(integer(turn))
+    :alternation(turns) => turns.offset_of_turn(turn)
     :trim(kept) => kept.first.time.value().negated()
     else => integer(0)
   }
@@ -182,7 +192,21 @@ pub fn place_of_turn<T: Owned + Copy>(nodes: [Node<T>], id: Int, turn: Position)
       (child, if node.is_backward { node.length.sub(nodes[child].length) } else { Ratio(0) })
     }
     :repeat(_) => (node.first_child, nodes[node.first_child].length.mul(Ratio(Int(turn))))
+    :alternation(turns) => (node.first_child + Int(turn % 2), turns.start_of(turn))
     :trim(kept) => (node.first_child, kept.first.time.neg())
+  }
+}
+
+// Returns the pass that a turn belongs to, if this is a repeat.
+pub fn Node.pass_of_turn(self, turn: Position) -> Pass? {
+  match @kind {
+    :repeat(count) => Pass { index: Int(if @is_backward { count - 1 - turn } else { turn }), count }
+    :alternation(Alternation { count, .. }) => {
+      // In reverse, a break plays before the pass whose index it has.
+      index = if @is_backward { count - 1 - (turn + 1) / 2 } else { turn / 2 }
+      Pass { index: Int(index), count }
+    }
+    else => none
   }
 }
 
@@ -274,6 +298,8 @@ spec fn Placed.is_filled_by(self, children: [Placed<T>]) -> Bool {
     :parallel(_) => every child in children { child.fills_group(length) }
     :repeat(_, count) =>
       children.size == 1 and children[0].final_length().times(integer(count)) == length
+    :alternation(_, _, count) => children.size == 2
+      and total_of(count, children[0].final_length(), children[1].final_length()) == length
     :trim(part, _) => children.size == 1
       and children[0].final_length() == part.natural_length.value().over(@inner_speed())
   }
@@ -346,6 +372,12 @@ fn Placed.children(self) -> List<Placed<T>> {
       proof repeat_is_filled(self, child, count)
       [child]
     }
+    :alternation(part, between, count) => {
+      // What never plays gets no spare time.
+      pass = @child(part, if count > 0 { @stretch } else { Ratio(0) })
+      pause = @child(between, if count > 1 { @stretch } else { Ratio(0) })
+      [pass, pause]
+    }
   }
 }
 
@@ -384,6 +416,11 @@ fn Placed.kind(self, children: [Placed<T>]) -> Kind<T> {
     }
     :parallel(_) => :parallel
     :repeat(_, count) => :repeat(count)
+    :alternation(_, _, count) => {
+      pass_length = children[0].length()
+      period = pass_length.add(children[1].length())
+      :alternation(Alternation { count, pass_length, period })
+    }
     :trim(part, kept) => {
       as_played = if @is_backward { kept.mirrored(part.natural_length) } else { kept }
       proof { on_own_clock(self) }

@@ -68,6 +68,7 @@ pub fn flatten(nodes: [Node<Text>]) -> Flattened {
     around.truncate(depth)
     match node.kind {
       :gap | :repeat(0) => {}
+      :alternation(_) => {}  // Skips don't look inside these yet.
       :leaf(leaf) => {
         if leaf.is_trimmed_away(visible) { continue }
         flat.add_section(leaf.payload, id, start, visible, around)

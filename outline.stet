@@ -46,6 +46,10 @@ fn sources_in<T: Owned + Copy>(whole: Part<T>, nodes: [Node<T>]) -> List<Source<
         for position, inner in parts { add_source(edit sources, inner, first + position, speed) }
       }
       :repeat(inner, _) | :trim(inner, _) => add_source(edit sources, inner, first, speed)
+      :alternation(inner, between, _) => {
+        add_source(edit sources, inner, first, speed)
+        add_source(edit sources, between, first + 1, speed)
+      }
     }
 
     done += 1
@@ -72,6 +76,7 @@ fn Source.outline(self, length: Ratio, children: [Node<T>], inside: [Outline?]) 
     :sequence(_) => in_turn(children, inside)
     :parallel(_) => together(length, inside)
     :repeat(_, count) => inside[0].map(pass => Outline { part: pass.padded().repeated(count) })
+    :alternation(_, _, count) => alternating(count, children, inside)
     :trim(_, kept) => inside[0].map(whole => Outline {
       part: whole.padded().trimmed(kept.first.time.div(@speed), kept.last.time.div(@speed)),
     })
@@ -129,6 +134,14 @@ fn together(length: Ratio, inside: [Outline?]) -> Outline? {
   }
 
   Outline { ..group, after: length.sub(group.before).sub(group.part.natural_length) }
+}
+
+fn alternating<T: Owned + Copy>(count: Int, children: [Node<T>], inside: [Outline?]) -> Outline? {
+  if inside.all(outline => outline is none) { return none }
+
+  pass = inside[0]?.padded() else gap<Text>(children[0].length)
+  between = inside[1]?.padded() else gap<Text>(children[1].length)
+  Outline { part: pass.repeated_with_break(count, between) }
 }
 
 fn Outline.reversed(self) -> Outline {

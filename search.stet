@@ -42,8 +42,11 @@ type Frame {
   // How many events had been found when the visit began.
   found_before: Size,
 
-  // If the last turn was a whole pass of a repeat, how many events had been found before it.
-  found_before_pass: Size? = none,
+  // If the last turn was a whole pass or break, how many events had been found before it.
+  found_before_turn: Size? = none,
+
+  // Whether the turn before that was a whole one, and had no events.
+  follows_silence: Bool = false,
 }
 
 // The stack is a list, and not a recursion, so that a tree can have any depth.
@@ -145,6 +148,7 @@ fn Search.enter(edit self, id: Int, start: Ratio, clip: Span) {
     :parallel | :trim(_) => Positions { start: 0, stop: node.child_count }
     :repeat(count) =>
       wanted.shifted(start.neg()).passes_touched(@nodes[node.first_child].length, count)
+    :alternation(turns) => turns.turns_near(wanted.shifted(start.neg()))
   }
 
   frame = Frame {
@@ -196,19 +200,21 @@ fn Search.resume(edit self, take frame: Frame) {
     return
   }
 
-  // If a whole pass had no events then nor do the rest, and there may be billions of them.
-  if frame.found_before_pass == @found.size { return }
-
+  // If a whole pass had no events, and nor had a whole break if there are any, then nor do the
+  // rest, and there may be billions of them.
   Visit { id, start, visible } = frame.visit
+  was_silent = frame.found_before_turn == @found.size
+  if was_silent and (frame.follows_silence or @nodes[id].kind is :repeat(_)) { return }
+  frame.follows_silence = was_silent
+
   (child, offset) = layout.place_of_turn(@nodes, id, turn)
   child_start = start.add(offset)
   @passes.truncate(frame.repeats_above)
-  if @nodes[id].kind is :repeat(count) {
-    index = if @nodes[id].is_backward { count - 1 - turn } else { turn }
-    @passes.push(Pass { index: Int(index), count })
-    pass = Span.closed(child_start, child_start.add(@nodes[child].length))
-    is_whole = visible.covers(pass) and @window.covers(pass)
-    frame.found_before_pass = if is_whole { @found.size } else { none }
+  if @nodes[id].pass_of_turn(turn) is some(pass) {
+    @passes.push(pass)
+    time = Span.closed(child_start, child_start.add(@nodes[child].length))
+    is_whole = visible.covers(time) and @window.covers(time)
+    frame.found_before_turn = if is_whole { @found.size } else { none }
   }
 
   frame.turns_left.start += 1

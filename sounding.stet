@@ -189,13 +189,21 @@ fn Sounding.within(self, id: Int, clip: Span, depth: Int) -> Span? {
 
       @in_turn(id, clip.passes_touched(@nodes[node.first_child].length, count), clip, depth)
     }
+    :alternation(turns) => {
+      if @spans[node.first_child] is none and @spans[node.first_child + 1] is none {
+        proof silent_passes(@nodes, id, clip.value())
+        return none
+      }
+
+      @in_turn(id, turns.turns_near(clip), clip, depth)
+    }
   }
 }
 
 // Of turns that follow one another, only the first and the last that sound matter.
 fn Sounding.in_turn(self, id: Int, turns: Positions, clip: Span, depth: Int) -> Span? {
   proved require 0 <= id < @nodes.size, @is_right_from(id + 1)
-  proved require @nodes[id].kind is :sequence(_) | :repeat(_)
+  proved require @nodes[id].kind is :sequence(_) | :repeat(_) | :alternation(_)
   proved require 0 <= turns.start, turns.stop <= @nodes[id].turn_count()
   proved require every turn in 0..@nodes[id].turn_count() {
     turns.has(turn) or not touches_turn(@nodes, id, turn, clip.value())

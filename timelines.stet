@@ -6,6 +6,7 @@
 
 pub module
 
+import ./alternation { total_of }
 import ./event { events_of }
 import ./layout
 import ./listing { lists }
@@ -85,6 +86,7 @@ internal type Shape<T: Owned + Copy> =
   | sequence(List<Part<T>>)
   | parallel(List<Part<T>>)
   | repeat(Part<T>, Int)
+  | alternation(Part<T>, Frozen<Part<T>>, Int)  // The break is boxed, or every shape would grow.
   | trim(Part<T>, Span)
 
 internal spec fn measures<T: Owned + Copy>(
@@ -100,6 +102,9 @@ internal spec fn measures<T: Owned + Copy>(
     :repeat(part, count) => count >= 0
       and length == part.natural_length.value().times(integer(count))
       and weight == part.weight.value().times(integer(count))
+    :alternation(part, between, count) => count >= 0
+      and length == total_of(count, part.natural_length.value(), between.natural_length.value())
+      and weight == total_of(count, part.weight.value(), between.weight.value())
     :trim(part, kept) =>
       kept.lies_within(part.natural_length.value()) and length == kept.length() and weight.top == 0
   }
@@ -205,6 +210,25 @@ pub fn Part.repeated(self, count: Int) -> Part<T> fails Problem {
   }
 }
 
+// Plays this `count` times, with the *break* `between` after each pass but the last. What's in a
+// break has the index of the pass that's written before it.
+pub fn Part.repeated_with_break(self, count: Int, between: Part<T>) -> Part<T> fails Problem {
+  claim fails == (count < 0)
+  claim if succeeds {
+    result.natural_length.value()
+      == total_of(count, @natural_length.value(), between.natural_length.value())
+  }
+
+  if count < 0 { fail :negative_count(count) }
+  (passes, breaks) = (Ratio(count), Ratio(max(count - 1, 0)))
+  Part {
+    shape: Frozen.of(:alternation(self, Frozen.of(between), count)),
+    weight: @weight.mul(passes).add(between.weight.mul(breaks)),
+    natural_length: @natural_length.mul(passes).add(between.natural_length.mul(breaks)),
+    has_sections: @has_sections or between.has_sections,
+  }
+}
+
 // Plays only what's from `from` until just before `to`. A marker at `to` is left for the trim that
 // starts there, unless that's the part's end. A trim that starts where it ends keeps nothing,
 // unless it's the whole of a part that takes no time. It's cut at its natural length, and won't
@@ -307,7 +331,8 @@ pub fn Timeline.length(self) -> Ratio { @leaves.length() }
 
 // Returns how long a part plays on the timeline's clock, or none if there's no such part. Each step
 // of `path` is a position among a group's parts as they were written, or 0 for what's inside a
-// repeat, a trim or a fit. Trims around the part don't shorten the answer.
+// repeat, a trim or a fit, or 1 for a repeat's break. Trims around the part don't shorten the
+// answer.
 pub fn Timeline.length_of(self, path: [Int]) -> Ratio? {
   claim if result is some(length) { length.top() >= 0 }
 

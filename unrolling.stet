@@ -50,8 +50,12 @@ pub spec fn Playing.inner<T: Owned + Copy>(self, nodes: [Node<T>], turn: Int) ->
 pub spec fn passes_of_turn<T: Owned + Copy>(node: Node<T>, turn: Int) -> [Pass] {
   require 0 <= turn < node.turn_count()
 
-  :repeat(count) = node.kind else return []
-  [Pass { index: if node.is_backward { count - 1 - turn } else { turn }, count }]
+  written = if node.is_backward { node.turn_count() - 1 - turn } else { turn }
+  match node.kind {
+    :repeat(count) => [Pass { index: written, count }]
+    :alternation(turns) => [Pass { index: written / 2, count: turns.count }]
+    else => []
+  }
 }
 
 // The events of a playing that `window` catches, from its `turn`th turn on.

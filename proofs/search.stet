@@ -63,7 +63,7 @@ spec fn Frame.is_sound<T: Owned + Copy>(
     and (@later_turns.size == 0 or @turns_left.start <= @turns_left.stop)
     and caught(nodes, window, @playing(passes), 0).size
       == found - @found_before + @rest(nodes, window, passes).size
-    and if @found_before_pass is some(count) {
+    and if @found_before_turn is some(count) {
       nodes[@visit.id].kind is :repeat(_)
         and (count != found or @rest(nodes, window, passes).size == 0)
     } else {
@@ -333,7 +333,7 @@ proof fn dropping_a_finished_frame<T: Owned + Copy>(search: Search<T>, frame: Fr
 
   claim frame.is_sound(nodes, window, passes, search.found.size)
   claim if frame.turns_left.start >= frame.turns_left.stop
-      or (frame.found_before_pass is some(count) and count == search.found.size) {
+      or (frame.found_before_turn is some(count) and count == search.found.size) {
     search.is_sound(stack, 0) and identical(search.pending(stack), search.pending(stack + [frame]))
   }
 
@@ -379,7 +379,7 @@ proof fn taking_a_turn<T: Owned + Copy>(
   require next.found_before == frame.found_before, identical(next.later_turns, frame.later_turns)
   require next.turns_left.start == turn + 1, next.turns_left.stop == frame.turns_left.stop
   require passes == playing.passes + unrolling.passes_of_turn(nodes[playing.id], turn)
-  require if next.found_before_pass is some(count) {
+  require if next.found_before_turn is some(count) {
     nodes[playing.id].kind is :repeat(_)
       and count == search.found.size
       and playing.shows_all_of(nodes, window, turn)
@@ -393,7 +393,7 @@ proof fn taking_a_turn<T: Owned + Copy>(
 
   prove next.playing(passes) == playing
   prove identical(caught(nodes, window, playing, turn), events + next.rest(nodes, window, passes))
-  if next.found_before_pass is not none and events.size == 0 {
+  if next.found_before_turn is not none and events.size == 0 {
     unrolling.one_silent_pass_speaks_for_all(nodes, window, playing, turn, turn + 1)
   }
 }

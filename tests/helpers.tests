@@ -1,4 +1,4 @@
-import timelines { Event, Part, Playing, Ratio, Timeline, flexible_gap, leaf, sequence }
+import timelines { Event, Part, Playing, Ratio, Timeline, flexible_gap, gap, leaf, sequence }
 
 pub fn outline(events: [Event<Char>]) -> Text {
   events.map(event => "{event.payload} {event.start}..{event.end}").join(", ")
@@ -10,6 +10,11 @@ pub fn playing(timeline: Timeline<Char>, time: Ratio) -> Text {
 
 pub fn spans(playings: [Playing]) -> Text {
   playings.map(one => "{one.payload} {one.start}..{one.end}").join(", ")
+}
+
+// Three sets of 30, with a rest of 10 between them.
+pub fn exercise(count: Int = 3) -> Part<Text> {
+  leaf<Text>("squat", "30").named("set").repeated_with_break(count, gap<Text>("10").named("rest"))
 }
 
 fn round() -> Part<Text> {

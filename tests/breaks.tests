@@ -1,0 +1,93 @@
+import timelines { Event, Pass, Ratio, flexible_gap, gap, leaf, sequence }
+
+import ./helpers { exercise, outline, spans }
+
+fn indexed<T: Owned + Copy + Shown>(events: [Event<T>]) -> List<Text> {
+  events.map(one => "{one.payload} {one.start}..{one.end} {one.passes.map(pass => pass.index)}")
+}
+
+fn clock(event: Event<Text>) -> Text { "{event.local_start}..{event.local_end}" }
+
+test "a break plays between each pass and the next, and is step 1 of a path" {
+  timeline = exercise().resolve()
+  expect timeline.length() == "110"
+  expect indexed(timeline.events()) == ["squat 0..30 [0]", "squat 40..70 [1]", "squat 80..110 [2]"]
+  expect timeline.events().all(event => event.passes[0].count == 3)
+  expect timeline.length_of([0]) == "30" and timeline.length_of([1]) == "10"
+  expect timeline.length_of([2]) is none
+}
+
+test "an instant in a break has the index of the pass before it" {
+  timeline = exercise().resolve()
+  expect timeline.at("35").is_empty()
+  expect timeline.playings_at("35")
+      .map(one => (one.event.payload, one.local_time, one.event.passes))
+    == [("rest", "5", [Pass { index: 0, count: 3 }])]
+  expect timeline.playings_at("40")
+      .map(one => (one.event.payload, one.local_time, one.event.passes))
+    == [("set", "0", [Pass { index: 1, count: 3 }])]
+}
+
+test "a break keeps its index in reverse" {
+  playings = exercise().reversed().at_speed("2").resolve().playings()
+  expect indexed(playings)
+    == ["set 0..15 [2]", "rest 15..20 [1]", "set 20..35 [1]", "rest 35..40 [0]", "set 40..55 [0]"]
+  expect playings.filter(one => one.payload == "rest").map(clock) == ["10..0", "10..0"]
+}
+
+test "a trim cuts a break as it does a pass" {
+  playings = exercise().trimmed("35", "85").resolve().playings()
+  expect indexed(playings)
+    == ["rest 0..5 [0]", "set 5..35 [1]", "rest 35..45 [1]", "set 45..50 [2]"]
+  expect playings.map(clock) == ["5..10", "0..30", "0..10", "0..5"]
+}
+
+test "one pass has no break, and with no passes nothing plays" {
+  once = exercise(1).resolve()
+  expect once.length() == "30" and spans(once.playings()) == "set 0..30"
+  expect once.playings()[0].passes == [Pass { index: 0, count: 1 }]
+  expect once.length_of([1]) == "10"
+
+  nothing = exercise(0).resolve()
+  expect nothing.length() == "0" and nothing.events().is_empty() and nothing.playings().is_empty()
+  expect nothing.length_of([0]) == "30" and nothing.length_of([1]) == "10"
+  expect exercise(-1) fails :negative_count(-1)
+}
+
+test "the last pass keeps its final marker, and doesn't get the break's first" {
+  part = sequence<Text>([leaf("lift", "2"), leaf("done", "0")])
+  between = sequence<Text>([leaf("bell", "0"), leaf("walk", "1")])
+  expect indexed(part.repeated_with_break(2, between).resolve().events()) == [
+    "lift 0..2 [0]", "done 2..2 [0]", "bell 2..2 [0]", "walk 2..3 [0]", "lift 3..5 [1]",
+    "done 5..5 [1]",
+  ]
+}
+
+test "each repeat with a break adds one pass to what's inside it" {
+  inner = leaf('a', "2").repeated_with_break(2, leaf('b', "1"))
+  timeline = inner.repeated_with_break(2, leaf('c', "4")).resolve()
+  expect timeline.length() == "14"
+  expect indexed(timeline.events()) == [
+    "a 0..2 [0, 0]", "b 2..3 [0, 0]", "a 3..5 [0, 1]", "c 5..9 [0]", "a 9..11 [1, 0]",
+    "b 11..12 [1, 0]", "a 12..14 [1, 1]",
+  ]
+}
+
+test "passes and breaks that take no time are in order of play" {
+  part = leaf('a', "0").repeated_with_break(2, leaf('b', "0"))
+  expect indexed(part.resolve().events()) == ["a 0..0 [0]", "b 0..0 [0]", "a 0..0 [1]"]
+  expect indexed(part.reversed().resolve().events()) == ["a 0..0 [1]", "b 0..0 [0]", "a 0..0 [0]"]
+}
+
+test "spare time is shared among the passes and the breaks that play" {
+  spread = leaf('a', "1").repeated_with_break(3, flexible_gap())
+  expect outline(spread.fitted("9").resolve().events()) == "a 0..1, a 4..5, a 8..9"
+
+  late = sequence([flexible_gap(), leaf('a', "1")])
+  both = late.repeated_with_break(2, flexible_gap("2")).fitted("6").resolve()
+  expect outline(both.events()) == "a 1..2, a 5..6"
+
+  once =
+    late.repeated_with_break(1, sequence<Char>([gap("1"), flexible_gap()])).fitted("6").resolve()
+  expect outline(once.events()) == "a 5..6" and once.length_of([0, 1]) == "1"
+}
