@@ -29,15 +29,23 @@ test "a name has no branch in the loops that only lead to its sections" {
 
 test "a branch doesn't reach into the gaps that a trim cuts into" {
   blinks = sequence([blink(), blink()]).repeated(1000)
-  var deep = blinks, cut = blinks
+  var deep = blinks, cut = blinks, with_breaks = blinks
   for _ in 0..60 { deep = deep.repeated(1) }
+  for _ in 0..60 { with_breaks = with_breaks.repeated_with_break(2, blink()) }
   for _ in 0..4 { cut = cut.repeated(2).trimmed("0", "100") }
 
-  reach = reach_of(each(blinks, deep, cut).trimmed("4", "50"))
+  reach = reach_of(each(blinks, deep, cut, with_breaks).trimmed("4", "50"))
   expect reach.span.first.time == "7" and reach.last_start == "37"
 }
 
 test "a section that a trim hides in every pass isn't in its name's tree" {
   index = index_of(sequence([blink().repeated(3).trimmed("3", "11"), blink()]))
   expect index.branches[index.roots["a"]].kind is :section(_, _)
+}
+
+test "a branch reaches just to the last break, through any number of repeats with breaks" {
+  var part = gap<Text>("100").repeated_with_break(3, blink())
+  for _ in 0..each(0, 500) { part = part.repeated_with_break(1, blink()) }
+
+  expect reach_of(part).span == Span.open("101", "213") and reach_of(part).last_start == "211"
 }

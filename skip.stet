@@ -55,7 +55,7 @@ data Visit {
 }
 
 // How a visit enters a pass, and how many playings had been found when its loop was reached.
-data Entry { pass: Pass, found_before: Int }
+data Entry { turn: Int, found_before: Int }
 
 // No playing in the visit has a better place than `hope`.
 data Lead { visit: Visit, hope: Place }
@@ -112,7 +112,12 @@ pub fn outermost_start(
   loop_id: Int,
   direction: Direction,
 ) -> Ratio? {
-  outside = if direction is :next { Ratio(-1) } else { index.loops[loop_id].period.add(Ratio(1)) }
+  outside = if direction is :next {
+    Ratio(-1)
+  } else {
+    index.loops[loop_id].pass_length.add(Ratio(1))
+  }
+
   var skip = Skip { nodes, index, direction, time: outside }
 
   // The first loop that's cut halves this.
@@ -122,7 +127,7 @@ pub fn outermost_start(
 
 // Searches a branch, in a whole pass of `loop_id` that starts at 0.
 fn Skip.run(edit self, branch: Int, loop_id: Int, depth_left: Int?) {
-  clip = Span.closed(Ratio(0), @index.loops[loop_id].period)
+  clip = Span.closed(Ratio(0), @index.loops[loop_id].pass_length)
   @add(Visit { stretch: Stretch { branch, loop_id, clip }, origin: Ratio(0), depth_left })
   while @stack.pop() is some(lead) {
     if @best is some(best) and not @direction.prefers(lead.hope, best) { continue }
@@ -131,7 +136,8 @@ fn Skip.run(edit self, branch: Int, loop_id: Int, depth_left: Int?) {
     if lead.visit.entry is some(entry) {
       // If the nearer pass had a playing, this one has none that's better.
       if entry.found_before != @found or @has_tried(lead.visit) { continue }
-      @passes.push(entry.pass)
+      repeat = @index.loops[lead.visit.stretch.loop_id]
+      if repeat.pass_of_turn(entry.turn) is some(pass) { @passes.push(pass) }
     }
 
     @follow(lead)
@@ -165,6 +171,8 @@ fn Skip.follow(edit self, lead: Lead) {
       @playing = leaf.event(visit.origin.add(start), visible, @passes)
       @accept(lead.hope)
     }
+    :either(early, late) if @index.loops[branch.loop_id].role is :alternation =>
+      @enter_in_turn(visit, [early, late])
     :either(early, late) => {
       below = @stack.size
       @add(visit.of_branch(early))
@@ -190,6 +198,8 @@ fn Skip.accept(edit self, take place: Place) {
   @found += 1
 }
 
+fn Visit.turn(self) -> Int { @entry?.turn else panic("the visit enters a pass") }
+
 fn Visit.of_branch(self, branch: Int) -> Visit {
   Visit { ..self, stretch: Stretch { ..@stretch, branch } }
 }
@@ -207,22 +217,39 @@ fn Skip.enter(edit self, visit: Visit, loop_id: Int) {
 
   if wanted.is_empty() { return }
 
-  is_cut = repeat.cuts > @index.loops[visit.stretch.loop_id].cuts
-  depth_left = visit.depth_left.map(depth => if is_cut { depth / 2 } else { depth - 1 })
+  // A repeat with a break counts as one level, like any other.
+  outer = @index.loops[visit.stretch.loop_id]
+  levels = if outer.role is :alternation { 0 } else { 1 }
+  is_cut = repeat.cuts > outer.cuts
+  depth_left = visit.depth_left.map(depth => if is_cut { depth / 2 } else { depth - levels })
   touched = wanted.passes_touched(repeat.period, repeat.count)
   for step in reverse 0..min(touched.stop - touched.start, 2) {
     turn = Int(if @direction is :next { touched.start + step } else { touched.stop - 1 - step })
     offset = repeat.period.mul(Ratio(turn))
-    clip = visible.shifted(offset.neg()).intersection(Span.closed(Ratio(0), repeat.period))
-    index = if repeat.is_backward { repeat.count - 1 - turn } else { turn }
+    clip = visible.shifted(offset.neg()).intersection(Span.closed(Ratio(0), repeat.pass_length))
     @add(Visit {
       ..visit,
       stretch: Stretch { ..visit.stretch, loop_id, clip },
       origin: start.add(offset),
-      entry: Entry { pass: Pass { index, count: repeat.count }, found_before: @found },
+      entry: Entry { turn, found_before: @found },
       depth_left,
     })
   }
+}
+
+// Enters both the passes and the breaks of a repeat, and takes them in order of play. Ranks can't
+// order these, since a break comes after one pass but before the next.
+fn Skip.enter_in_turn(edit self, visit: Visit, sides: [Int]) {
+  below = @stack.size
+  for side in sides {
+    :looped(inner) = @index.branches[side].kind else panic("an alternation holds only loops")
+    staggered = @index.loops[visit.stretch.loop_id].toward(@index.branches[inner].loop_id)
+    @enter(visit.of_branch(inner), staggered)
+  }
+
+  // The loop of passes has the lower id, so a pass comes before the break of the same turn.
+  @stack[below..].sort_by(lead => (lead.visit.turn(), lead.visit.stretch.loop_id))
+  if @direction is :next { @stack[below..].reverse() }
 }
 
 // Puts a visit on the stack, unless it plainly has nothing that's wanted.

@@ -1,7 +1,7 @@
 import random { Rng }
 import timelines { Part, Playing, Ratio, gap, leaf, parallel, sequence }
 
-import ./helpers { plan }
+import ./helpers { exercise, plan }
 
 fn start_of(playing: Playing?) -> Ratio? { playing?.start }
 
@@ -123,4 +123,32 @@ test "a skip doesn't find a section that trims have cut to an instant" {
   half = each(x, x.repeated(1)).trimmed("1", "2").reversed()
   timeline = sequence([half, leaf('b', "1")]).trimmed("1", "2").resolve()
   expect timeline.playings().is_empty() and timeline.next_playing("x", "-1") is none
+}
+
+test "a skip finds a break, but none after the last pass" {
+  timeline = exercise().resolve()
+  expect start_of(timeline.next_playing("rest", "30")) == "70"
+  expect timeline.next_playing("rest", "70") is none
+  expect timeline.previous_playing("rest", "1000") == timeline.playings()[3]
+  expect start_of(timeline.previous_playing("rest", "1000")) == "70"
+  expect exercise(each(0, 1)).resolve().next_playing("rest", "-1") is none
+}
+
+// Takes `length`, and has playings of "x" at each end, which their passes tell apart.
+fn bracketed(length: Int) -> Part<Char> {
+  x = gap<Char>("0").named("x")
+  sequence([x, gap(Ratio(length)), x.repeated(2)])
+}
+
+test "namesakes that start together in a pass and a break are in order of play" {
+  forward =
+    bracketed(each(0, 1)).repeated_with_break(each(1..=4), bracketed(each(0, 1)).repeated(1))
+  timeline = each(forward, forward.reversed()).resolve()
+  all = timeline.playings().filter(playing => playing.payload == "x")
+  for halves in -1..16 {
+    time = Ratio(halves, 2)
+    expect timeline.next_playing("x", time) == all.first_where(one => one.start.compare(time) > 0)
+    expect timeline.previous_playing("x", time)
+      == all.last_where(one => one.start.compare(time) < 0)
+  }
 }
