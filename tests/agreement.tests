@@ -205,3 +205,26 @@ test "whenever a leaf is active, so is every section around it" (seed: u64) {
     }
   }
 }
+
+// Takes `length`, and has a marker at each end. All three of its leaves are named 0.
+fn edged(label: Int, length: Int) -> Tree {
+  lengths = [0, length, 0]
+  :sequence(List.filled_by(3, at => Tree.named(:leaf(label + at, Fraction(lengths[at])), 0)))
+}
+
+test "trims cut passes and breaks in the model's way, wherever they fall" {
+  forward: Tree = :repeat_with_break(edged(10, each(0, 1)), each(1..=3), edged(20, each(0, 1)))
+  repeat = each(forward, :reverse(forward))
+  halves = repeat.length().times(Fraction(2)).top.to_int() else panic("it's a small number")
+  for from in 0..=halves {
+    for to in from..=halves {
+      tree: Tree = :repeat(:trim(repeat, Fraction(from, 2), Fraction(to, 2)), 2)
+      (timeline, all) = (build(tree).resolve(), tree.playings())
+      expect timeline.events().map(describe) == tree.events().map(describe_played)
+      expect timeline.playings().map(describe) == all.map(describe_played)
+      for time in -1..=2 * (to - from) + 1 {
+        expect_skips_agree(timeline, all, 0, Fraction(time, 2))
+      }
+    }
+  }
+}

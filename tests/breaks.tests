@@ -1,6 +1,8 @@
+import random
 import timelines { Event, Pass, Ratio, flexible_gap, gap, leaf, sequence }
 
 import ./helpers { exercise, outline, spans }
+import ./random_trees { Numbers, build, random_tree }
 
 fn indexed<T: Owned + Copy + Shown>(events: [Event<T>]) -> List<Text> {
   events.map(one => "{one.payload} {one.start}..{one.end} {one.passes.map(pass => pass.index)}")
@@ -90,4 +92,31 @@ test "spare time is shared among the passes and the breaks that play" {
   once =
     late.repeated_with_break(1, sequence<Char>([gap("1"), flexible_gap()])).fitted("6").resolve()
   expect outline(once.events()) == "a 5..6" and once.length_of([0, 1]) == "1"
+}
+
+// This doesn't use the model, so it can't share a mistake in it.
+test "each pass and each break plays whole, and they take turns with nothing between" (seed: u64) {
+  var rng = random.new(seed)
+  numbers = each(Numbers.all)
+  sides = List.filled_by(2, _ => build(random_tree(edit rng, numbers, depth: 3)))
+  count = 1 + rng.below(4)
+  timeline = sides[0].named("0").repeated_with_break(count, sides[1].named("1")).resolve()
+  turns = timeline.playings()
+  expect turns.map(turn => turn.payload).join("") == "0" + "10".repeat(count - 1)
+
+  var expected = List<Event<Int>>(), now = Ratio(0)
+  for at, turn in turns {
+    alone = sides[at % 2].resolve()
+    expect turn.start == now and turn.end == now.add(alone.length())
+    expected += alone.events().map(event => Event {
+      ..event,
+      start: event.start.add(now),
+      end: event.end.add(now),
+      passes: [Pass { index: at / 2, count }] + event.passes,
+    })
+
+    now = turn.end
+  }
+
+  expect timeline.events() == expected and timeline.length() == now
 }

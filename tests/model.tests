@@ -9,6 +9,7 @@ pub type Tree =
   | sequence(List<Tree>)
   | parallel(List<Tree>)
   | repeat(Tree, Size)
+  | repeat_with_break(Tree, Size, Tree)
   | speed(Tree, Fraction)
   | reverse(Tree)
   | fit(Tree, Fraction)
@@ -101,6 +102,17 @@ fn Played.cut(self, from: Fraction, to: Fraction, length: Fraction) -> Played? {
   }
 }
 
+// Writes out `count` passes, with a break between each and the next.
+fn written_out(pass: Tree, count: Size, between: Tree) -> List<Tree> {
+  var trees = List<Tree>()
+  for _ in 0..count {
+    if not trees.is_empty() { trees.push(between) }
+    trees.push(pass)
+  }
+
+  trees
+}
+
 // How long it plays by itself.
 pub fn Tree.length(self) -> Fraction {
   match self {
@@ -109,6 +121,8 @@ pub fn Tree.length(self) -> Fraction {
     :sequence(trees) => total(trees.map(tree => tree.length()))
     :parallel(trees) => greatest(trees.map(tree => tree.length()))
     :repeat(tree, count) => total(List.filled(count, tree.length()))
+    :repeat_with_break(tree, count, between) =>
+      Tree.sequence(written_out(tree, count, between)).length()
     :speed(tree, factor) => tree.length().over(factor)
     :reverse(tree) | :named(tree, _) => tree.length()
     :trim(_, from, to) => to.minus(from)
@@ -122,6 +136,8 @@ fn Tree.weight(self) -> Fraction {
     :sequence(trees) => total(trees.map(tree => tree.weight()))
     :parallel(trees) => greatest(trees.map(tree => tree.weight()))
     :repeat(tree, count) => total(List.filled(count, tree.weight()))
+    :repeat_with_break(tree, count, between) =>
+      Tree.sequence(written_out(tree, count, between)).weight()
     :speed(tree, factor) => tree.weight().over(factor)
     :reverse(tree) | :named(tree, _) => tree.weight()
   }
@@ -162,6 +178,11 @@ fn Tree.unroll(self, length: Fraction) -> List<Played> {
     :parallel(trees) => unroll_together(trees, length)
     :fit(tree, _) => tree.unroll(tree.length_within(length))
     :repeat(tree, count) => numbered(unroll_in_turn(List.filled(count, tree), length))
+    :repeat_with_break(tree, count, between) => {
+      // A break goes with the pass that's written before it.
+      turns = unroll_in_turn(written_out(tree, count, between), length)
+      numbered(turns.chunks(2).map(pair => pair.flat_map(events => events)))
+    }
     :speed(tree, factor) => tree.unroll(length.times(factor)).map(played => played.sped_up(factor))
     :reverse(tree) => tree.unroll(length).map(played => played.mirrored(length))
     :trim(tree, from, to) =>
@@ -225,6 +246,10 @@ pub fn Tree.measure(self, length: Fraction) -> List<(List<Int>, Fraction)> {
     :fit(tree, _) => [(tree, tree.length_within(length))]
     :repeat(tree, 0) | :trim(tree, _, _) => [(tree, tree.length())]
     :repeat(tree, count) => [(tree, length.over(Fraction(count)))]
+    :repeat_with_break(tree, count, between) => {
+      shares = share_out(written_out(tree, count, between), length)
+      [(tree, shares.get(0) else tree.length()), (between, shares.get(1) else between.length())]
+    }
   }
 
   var all: List<(List<Int>, Fraction)> = [([], length)]

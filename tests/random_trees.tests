@@ -11,7 +11,7 @@ pub type Numbers = small | past_64_bits
 
 pub fn random_tree(edit rng: Rng, numbers: Numbers, depth: Int = 4) -> Tree {
   if depth == 0 or rng.below(8) == 0 { return random_end(edit rng, numbers) }
-  match rng.below(10) {
+  match rng.below(11) {
     0 => :repeat(random_tree(edit rng, numbers, depth - 1), rng.below(5))
     1 => :speed(random_tree(edit rng, numbers, depth - 1), random_factor(edit rng, numbers))
     2 => :reverse(random_tree(edit rng, numbers, depth - 1))
@@ -20,7 +20,12 @@ pub fn random_tree(edit rng: Rng, numbers: Numbers, depth: Int = 4) -> Tree {
       tree = random_tree(edit rng, numbers, depth - 1)
       :fit(tree, tree.length().plus(random_length(edit rng, numbers)))
     }
-    5..=7 => :sequence(random_trees(edit rng, numbers, depth - 1))
+    5 => :repeat_with_break(
+      random_tree(edit rng, numbers, depth - 1),
+      rng.below(5),
+      random_tree(edit rng, numbers, depth - 1),
+    )
+    6..=8 => :sequence(random_trees(edit rng, numbers, depth - 1))
     else => :parallel(random_trees(edit rng, numbers, depth - 1))
   }
 }
@@ -35,12 +40,13 @@ pub fn random_sheet(edit rng: Rng, numbers: Numbers) -> Tree {
 
   var tree: Tree = :parallel(cues)
   for _ in 0..rng.below(4) {
-    tree = match rng.below(6) {
+    tree = match rng.below(7) {
       0 => :repeat(tree, 2)
       1 => :speed(tree, random_factor(edit rng, numbers))
       2 => :reverse(tree)
       3 => random_trim(edit rng, tree)
       4 => :sequence(random_trees(edit rng, numbers, 1) + [tree])
+      5 => :repeat_with_break(random_tree(edit rng, numbers, 1), 2, tree)
       else => :parallel(random_trees(edit rng, numbers, 2) + [tree])
     }
   }
@@ -62,6 +68,11 @@ pub fn with_names(edit rng: Rng, tree: Tree, names: Int, around: Int = 0) -> Tre
     :sequence(trees) => :sequence(trees.map(inner => with_names(edit rng, inner, names, around)))
     :parallel(trees) => :parallel(trees.map(inner => with_names(edit rng, inner, names, around)))
     :repeat(inner, count) => :repeat(with_names(edit rng, inner, names, around), count)
+    :repeat_with_break(inner, count, between) => :repeat_with_break(
+      with_names(edit rng, inner, names, around),
+      count,
+      with_names(edit rng, between, names, around),
+    )
     :speed(inner, factor) => :speed(with_names(edit rng, inner, names, around), factor)
     :reverse(inner) => :reverse(with_names(edit rng, inner, names, around))
     :fit(inner, length) => :fit(with_names(edit rng, inner, names, around), length)
@@ -119,6 +130,8 @@ pub fn build(tree: Tree) -> Part<Int> {
     :sequence(trees) => timelines.sequence(trees.map(build))
     :parallel(trees) => timelines.parallel(trees.map(build))
     :repeat(inner, count) => build(inner).repeated(count)
+    :repeat_with_break(inner, count, between) =>
+      build(inner).repeated_with_break(count, build(between))
     :speed(inner, factor) => build(inner).at_speed(to_ratio(factor))
     :reverse(inner) => build(inner).reversed()
     :fit(inner, length) => build(inner).fitted(to_ratio(length))

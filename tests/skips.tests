@@ -81,12 +81,22 @@ fn random_loops(edit rng: Rng, depth: Int) -> Part<Char> {
 
   rng.shuffle(edit parts)
   pass = if rng.below(2) == 0 { sequence(parts) } else { parallel(parts) }
-  looped = (if rng.below(3) == 0 { pass.reversed() } else { pass }).repeated(1 + rng.below(4))
+  looped = random_repeat(edit rng, if rng.below(3) == 0 { pass.reversed() } else { pass })
   if depth <= 2 and rng.below(2) == 0 { return looped }
 
   length = looped.natural_length.floor() else panic("it's a small number")
   from = rng.below(length + 1)
   looped.trimmed(Ratio(from), Ratio(min(from + 1 + rng.below(12), length)))
+}
+
+// Half of these have a break, and `part` may be either the pass or the break.
+fn random_repeat(edit rng: Rng, part: Part<Char>) -> Part<Char> {
+  count = 1 + rng.below(4)
+  match rng.below(4) {
+    0 => part.repeated_with_break(count, random_loops(edit rng, 0))
+    1 => random_loops(edit rng, 0).repeated_with_break(count + 1, part).reversed()
+    else => part.repeated(count)
+  }
 }
 
 test "a skip agrees with the full list, under more loops and cuts than are followed" (seed: u64) {
