@@ -51,3 +51,13 @@ test "a random part sounds just from its first event to its last" (seed: u64) {
   expect times.any(time => time.first.time == span.first.time)
   expect times.any(time => time.last.time == span.last.time)
 }
+
+test "a repeat doesn't sound in silent passes at its ends, or for a break that never plays" {
+  (sound, silence, most) = (leaf(0, "1"), gap<Int>("9"), Int.max_value())
+  expect sounding_of(silence.repeated_with_break(1_000_000_000, sound))
+    == Span.open("9", "9999999990")
+  expect sounding_of(sound.repeated_with_break(most, silence).trimmed("2", "29"))
+    == Span.open("8", "19")
+  expect sounding_of(silence.repeated_with_break(1, sound)) is none
+  expect sounding_of(silence.repeated_with_break(most, silence)) is none
+}

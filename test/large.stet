@@ -18,6 +18,11 @@ fn staggered_group(size: Size) -> Part<Int> {
   parallel(List.filled_by(size, at => sequence<Int>([gap(Ratio(at)), leaf(at, "1")])))
 }
 
+fn nested_breaks() -> Part<Int> {
+  inner = leaf(0, "1/3").repeated_with_break(500, leaf(1, "1/7"))
+  inner.reversed().repeated_with_break(1000, leaf(2, "1"))
+}
+
 // Each beat has its own tempo, so the times have hundreds of digits.
 fn accelerando(size: Size) -> Part<Int> {
   sequence(List.filled_by(size, at => leaf(at, "1").at_speed(Ratio(60 + at, 60))))
@@ -101,6 +106,9 @@ fn play_named_cues() {
 
   in_turn = sequence(List.filled_by(100_000, at => named_cue(at, "1")))
   play_sections("named sequence, repeated", in_turn.repeated(1_000_000_000), 100_000)
+
+  with_breaks = in_turn.repeated_with_break(Int.max_value(), in_turn)
+  play_sections("named sequence, as its own break", with_breaks, 100_000)
 }
 
 fn main() {
@@ -110,6 +118,7 @@ fn main() {
     1_000_000,
     100_000,
   )
+  measure("nested repeats with breaks", nested_breaks(), 999_999, 100_000)
   measure("long sequence", long_sequence(1_000_000), 1_000_000, 100_000)
   measure("deep sequence", deep_sequence(1_000_000), 1_000_000, 3)
   measure("staggered group", staggered_group(100_000), 100_000, 100_000)

@@ -120,3 +120,60 @@ test "each pass and each break plays whole, and they take turns with nothing bet
 
   expect timeline.events() == expected and timeline.length() == now
 }
+
+test "the last pass and the last break of the largest count are found without expanding the rest" {
+  most = Int.max_value()
+  forward = leaf('a', "2").named("a").repeated_with_break(most, leaf('b', "1").named("b"))
+  is_reversed = each(false, true)
+  timeline = (if is_reversed { forward.reversed() } else { forward }).resolve()
+  end = timeline.length()
+  expect end == Ratio(most).mul("3").sub("1")
+
+  last = timeline.events_in(end.sub("3"), end.add("9"))
+  indexes = if is_reversed { [0, 0] } else { [most - 2, most - 1] }
+  expect last.map(event => (event.payload, event.passes[0].index))
+    == [('b', indexes[0]), ('a', indexes[1])]
+  expect timeline.at(end.sub("1")).map(active => active.event) == last[1..]
+  expect timeline.previous_playing("b", end)?.passes == last[0].passes
+  expect timeline.next_playing("a", end.sub("3"))?.passes == last[1].passes
+  expect timeline.next_playing("b", end.sub("3")) is none
+}
+
+test "silent passes and breaks aren't expanded, wherever a window or a trim cuts them" {
+  var silence = gap<Char>(Ratio(each(0, 1)))
+  (count, between) = (each(2, Int.max_value()), gap<Char>(Ratio(each(0, 1))))
+  for _ in 0..40 { silence = silence.repeated_with_break(count, between) }
+
+  cut = Ratio(each(0..=3), 2).min(silence.natural_length.div("2"))
+  (from, to) = (cut, silence.natural_length.sub(cut))
+  expect silence.resolve().events_in(from, to).is_empty()
+  expect silence.trimmed(from, to).resolve().events().is_empty()
+}
+
+test "silent passes don't hide the breaks, nor silent breaks the passes" {
+  (sound, silence) = (leaf('a', "1"), gap<Char>("1"))
+  expect outline(silence.repeated_with_break(4, sound).resolve().events())
+    == "a 1..2, a 3..4, a 5..6"
+  expect outline(sound.repeated_with_break(3, silence).resolve().events())
+    == "a 0..1, a 2..3, a 4..5"
+}
+
+test "a pile of markers with breaks isn't expanded by a question that leaves them out" {
+  marker = leaf('!', "0").named("!")
+  pile = marker.repeated_with_break(Int.max_value(), marker)
+  timeline = sequence([leaf('a', "1"), pile, leaf('b', "1")]).resolve()
+  expect outline(timeline.events_in("0", "1")) == "a 0..1" and timeline.at("1").size == 1
+  expect timeline.next_playing("!", "0").map(one => one.passes[0].index) == 0
+  expect timeline.previous_playing("!", "2").map(one => one.passes[0].index) == Int.max_value() - 1
+}
+
+test "repeats with breaks can be nested to any depth" {
+  (x, depth) = (leaf('a', "1").named("x"), 2000)
+  var part = x
+  for _ in 0..depth { part = x.repeated_with_break(2, part).reversed() }
+
+  timeline = part.resolve()
+  expect timeline.at(Ratio(depth)).map(active => active.event.passes.size) == [depth]
+  expect timeline.next_playing("x", Ratio(depth - 1))?.start == Ratio(depth)
+  expect timeline.previous_playing("x", Ratio(depth + 1))?.start == Ratio(depth)
+}

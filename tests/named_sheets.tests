@@ -49,7 +49,7 @@ test "questions about sections don't look at the unnamed leaves around them" {
   }
 }
 
-type Between = other_names | trimmed_away | never_repeated | cut_from_a_repeat
+type Between = other_names | trimmed_away | never_repeated | cut_from_a_repeat | unplayed_break
 
 // Takes 1, and has no playing of "x".
 fn filler(between: Between) -> Part<Int> {
@@ -59,6 +59,7 @@ fn filler(between: Between) -> Part<Int> {
     :trimmed_away => pair.trimmed("1", "2")
     :never_repeated => pair.repeated(0).fitted("1")
     :cut_from_a_repeat => pair.repeated(3).trimmed("3", "4")
+    :unplayed_break => leaf(0, "1").named("y").repeated_with_break(1, pair)
   }
 }
 
@@ -111,4 +112,15 @@ test "a skip is prompt under any number of repeats, each with a name of its own"
 
   timeline = sequence([part, part]).resolve()
   expect timeline.next_playing("x", "0").map(one => (one.start, one.passes.size)) == ("1", size)
+}
+
+test "a skip doesn't look at repeats for a break after their last pass" {
+  between = sequence<Int>([leaf(0, "1").named("x"), gap(Ratio(size)), leaf(0, "1").named("x")])
+  part = leaf(0, "1").named("x").repeated_with_break(2, between).repeated_with_break(2, between)
+  sheet = parallel(List.filled_by(size, at => sequence<Int>([gap(Ratio(at)), part]))).resolve()
+  last = sheet.length().sub("1")
+  for _ in 0..size / 2 {
+    expect sheet.next_playing("x", last) is none
+    expect sheet.previous_playing("x", sheet.length().mul("2"))?.start == last
+  }
 }

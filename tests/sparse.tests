@@ -26,21 +26,32 @@ fn random_sparse(edit rng: Rng, levels: Int, is_named: Bool = false) -> Sparse {
   sparse
 }
 
-// Repeats this, and cuts the repeat in the middle of two passes, with one event at most between
-// them.
+// Plays `part` `count` times. Returns that, when it first starts, and how long until it starts
+// again.
+fn random_repeat(edit rng: Rng, part: Part<Char>, count: Int) -> (Part<Char>, Ratio, Ratio) {
+  (length, pause) = (part.natural_length, Ratio(rng.below(2)))
+  match rng.below(4) {
+    0 => (part.repeated_with_break(count, gap(pause)), Ratio(0), length.add(pause))
+    1 => (gap<Char>(pause).repeated_with_break(count + 1, part), pause, length.add(pause))
+    else => (part.repeated(count), Ratio(0), length)
+  }
+}
+
+// Repeats this, and cuts the repeat in the middle of two passes or breaks, with one event at most
+// between them.
 fn Sparse.looped_and_cut(self, edit rng: Rng) -> Sparse {
   (length, count) = (@part.natural_length, [3, 4, 1_000_000_000][rng.below(3)])
-  looped = @part.repeated(count)
+  (looped, first, period) = random_repeat(edit rng, @part, count)
   event = @event else {
     (from, to) = (between(edit rng, "0", length), between(edit rng, "0", length))
     return Sparse { part: looped.trimmed(from, looped.natural_length.sub(to)), event: none }
   }
 
-  earlier_pass = length.mul(Ratio(rng.below(count - 2)))
+  earlier_pass = first.add(period.mul(Ratio(rng.below(count - 2))))
   (from, to) = (between(edit rng, event.end, length), between(edit rng, "0", event.start))
   Sparse {
-    part: looped.trimmed(earlier_pass.add(from), earlier_pass.add(length.mul("2")).add(to)),
-    event: event.delayed(length.sub(from)),
+    part: looped.trimmed(earlier_pass.add(from), earlier_pass.add(period.mul("2")).add(to)),
+    event: event.delayed(period.sub(from)),
   }
 }
 
