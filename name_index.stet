@@ -27,8 +27,8 @@ pub type Kind =
   | looped(Int)  // A branch of some loop that's inside this one's.
 
 // Where a branch's playings are. A section's *rank* is its place among its namesakes in order of
-// play, which orders those that start together.
-pub data Reach { span: Span, last_start: Ratio, first_rank: Int, last_rank: Int }
+// play, which orders those that start together. No playing takes more time than `longest`.
+pub data Reach { span: Span, last_start: Ratio, longest: Ratio, first_rank: Int, last_rank: Int }
 
 // The same sections, if all that's known is that they're within `span`.
 pub fn Reach.anywhere_in(self, span: Span) -> Reach {
@@ -39,6 +39,7 @@ fn Reach.hull(self, other: Reach) -> Reach {
   Reach {
     span: @span.hull(other.span),
     last_start: @last_start.max(other.last_start),
+    longest: @longest.max(other.longest),
     first_rank: min(@first_rank, other.first_rank),
     last_rank: max(@last_rank, other.last_rank),
   }
@@ -65,7 +66,8 @@ fn NameIndex.add_tree(edit self, nodes: [Node<Text>], sections: [Section]) -> In
   for rank, section in sections {
     Section { id, loop_id, start, span, shared_loop } = section
     @close_until(nodes, edit open, shared_loop)
-    reach = Reach { span, last_start: span.first.time, first_rank: rank, last_rank: rank }
+    longest = span.last.time.sub(span.first.time)
+    reach = Reach { span, last_start: span.first.time, longest, first_rank: rank, last_rank: rank }
     join(edit open, loop_id, @add(Branch { loop_id, kind: :section(id, start), reach }))
   }
 
@@ -123,9 +125,6 @@ fn NameIndex.reach_in(self, nodes: [Node<Text>], loop_id: Int, id: Int) -> Reach
 
   first_start = try skip.outermost_start(nodes, self, id, loop_id, :next)
   last_start = try skip.outermost_start(nodes, self, id, loop_id, :previous)
-
-  // No playing is longer than the branch's span.
-  longest = reach.span.last.time.sub(reach.span.first.time)
-  end = last_start.add(longest).min(@loops[outer.toward(own_loop)].visible.last.time)
+  end = last_start.add(reach.longest).min(@loops[outer.toward(own_loop)].visible.last.time)
   Reach { ..reach, span: Span.closed(first_start, end), last_start }
 }

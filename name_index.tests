@@ -49,3 +49,8 @@ test "a branch reaches just to the last break, through any number of repeats wit
 
   expect reach_of(part).span == Span.open("101", "213") and reach_of(part).last_start == "211"
 }
+
+test "a branch doesn't reach into the gap where a trim cuts a repeat with a break" {
+  reach = reach_of(blink().repeated_with_break(1000, blink()).trimmed("4", "49"))
+  expect reach.span == Span.closed("7", "39")
+}
