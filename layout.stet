@@ -11,6 +11,7 @@ import ./rational { Rational, integer, total }
 import ./span { Position, Span }
 import ./span_value { SpanValue }
 import ./timelines { Part, lengths_of, weights_of }
+import ./unrolling
 
 // Nodes refer to each other by their positions in one list, which starts with the root.
 pub const root = 0
@@ -67,11 +68,7 @@ pub spec fn Kind.fills(self, length: Rational, is_backward: Bool, inside: [Ratio
       and times[inside.size].value() == length
     :parallel => every child in inside { child.is_at_most(length) }
     :repeat(count) => inside.size == 1 and count >= 0 and inside[0].times(integer(count)) == length
-    :alternation(turns) => inside.size == 2
-      and turns.count >= 0
-      and turns.pass_length.value() == inside[0]
-      and turns.period.value() == inside[0].plus(inside[1])
-      and total_of(turns.count, inside[0], inside[1]) == length
+    :alternation(turns) => inside.size == 2 and turns.is_made_of(inside[0], inside[1], length)
     :trim(kept) => inside.size == 1 and kept.lies_within(inside[0]) and kept.length() == length
   }
 }
@@ -199,6 +196,9 @@ pub fn place_of_turn<T: Owned + Copy>(nodes: [Node<T>], id: Int, turn: Position)
 
 // Returns the pass that a turn belongs to, if this is a repeat.
 pub fn Node.pass_of_turn(self, turn: Position) -> Pass? {
+  proved require 0 <= turn < @turn_count()
+  claim unrolling.passes_of_turn(self, turn) == if result is some(pass) { [pass] } else { [] }
+
   match @kind {
     :repeat(count) => Pass { index: Int(if @is_backward { count - 1 - turn } else { turn }), count }
     :alternation(Alternation { count, .. }) => {
@@ -376,6 +376,7 @@ fn Placed.children(self) -> List<Placed<T>> {
       // What never plays gets no spare time.
       pass = @child(part, if count > 0 { @stretch } else { Ratio(0) })
       pause = @child(between, if count > 1 { @stretch } else { Ratio(0) })
+      proof alternation_is_filled(self, pass, pause, count)
       [pass, pause]
     }
   }

@@ -191,7 +191,7 @@ fn Sounding.within(self, id: Int, clip: Span, depth: Int) -> Span? {
     }
     :alternation(turns) => {
       if @spans[node.first_child] is none and @spans[node.first_child + 1] is none {
-        proof silent_passes(@nodes, id, clip.value())
+        proof silent_passes_and_breaks(@nodes, id, clip.value())
         return none
       }
 

@@ -20,6 +20,16 @@ pub proof fn node_fits<T: Owned + Copy>(nodes: [Node<T>], id: Int) {
       and nodes[node.first_child].length.value().times(integer(count)) == node.length.value()
   }
 
+  claim if node.kind is :alternation(turns) {
+    node.child_count == 2
+      and turns.has_room()
+      and turns.is_made_of(
+        nodes[node.first_child].length.value(),
+        nodes[node.first_child + 1].length.value(),
+        node.length.value(),
+      )
+  }
+
   claim if node.kind is :trim(kept) {
     node.child_count == 1
       and kept.length() == node.length.value()
@@ -28,6 +38,11 @@ pub proof fn node_fits<T: Owned + Copy>(nodes: [Node<T>], id: Int) {
 
   lengths = nodes.map(each => each.length.value())
   prove node.fits(id, lengths)
+  if node.kind is :alternation(_) {
+    (pass, between) = (node.first_child, node.first_child + 1)
+    prove nodes[pass].fits(pass, lengths) and nodes[between].fits(between, lengths)
+    rational.adding_never_lowers(lengths[pass], lengths[between])
+  }
 }
 
 // Each turn is a later node's, and in a sequence or a repeat it ends just as the next one starts.
@@ -38,7 +53,7 @@ pub proof fn turns_fit<T: Owned + Copy>(nodes: [Node<T>], id: Int, turn: Int) {
   require is_laid_out(nodes), 0 <= id < nodes.size, 0 <= turn < node.turn_count()
 
   claim id < node.child_of_turn(turn) < nodes.size
-  claim if node.kind is :sequence(_) | :repeat(_) {
+  claim if node.kind is :sequence(_) | :repeat(_) | :alternation(_) {
     node.offset_of_turn(child, turn).plus(child.length.value())
       == node.offset_of_turn(child, turn + 1)
   }
@@ -46,6 +61,10 @@ pub proof fn turns_fit<T: Owned + Copy>(nodes: [Node<T>], id: Int, turn: Int) {
   lengths = nodes.map(each => each.length.value())
   prove node.fits(id, lengths)
   rational.one_more_time(child.length.value(), turn)
+  if node.kind is :alternation(turns) {
+    node_fits(nodes, id)
+    alternation.turns_meet(turns, nodes[node.first_child + 1].length.value(), turn)
+  }
 }
 
 pub proof fn extent_is_within<T: Owned + Copy>(nodes: [Node<T>], id: Int, start: Rational) {
@@ -226,15 +245,61 @@ proof fn repeat_is_filled<T: Owned + Copy>(parent: Placed<T>, child: Placed<T>, 
     and child.is_turn_of(parent, part)
   claim child.final_length().times(integer(count)) == parent.final_length()
 
-  (natural, weight, stretch) =
-    (child.part.natural_length.value(), child.part.weight.value(), child.stretch.value())
   on_own_clock(parent)
-  stretching_scales(natural, weight, stretch, integer(count))
-  rational.factors_swap(
-    stretched(natural, weight, stretch),
-    integer(count),
-    parent.inner_speed().inverse(),
-  )
+  playing_many_times(parent, child, child.part, count)
+}
+
+proof fn alternation_is_filled<T: Owned + Copy>(
+  parent: Placed<T>,
+  pass: Placed<T>,
+  pause: Placed<T>,
+  count: Int,
+) {
+  require parent.part.shape is :alternation(part, between, passes)
+    and passes == count
+    and (count == 0 or pass.is_turn_of(parent, part))
+    and (count <= 1 or pause.is_turn_of(parent, between))
+  claim total_of(count, pass.final_length(), pause.final_length()) == parent.final_length()
+
+  if parent.part.shape is :alternation(part, between, _) {
+    (passes, breaks, stretch) = (integer(count), integer(max(count - 1, 0)), parent.stretch.value())
+    (a, a_weight) = (part.natural_length.value().times(passes), part.weight.value().times(passes))
+    (b, b_weight) =
+      (between.natural_length.value().times(breaks), between.weight.value().times(breaks))
+    on_own_clock(parent)
+    playing_many_times(parent, pass, part, count)
+    playing_many_times(parent, pause, between, max(count - 1, 0))
+    stretching_adds(a, a_weight, b, b_weight, stretch)
+    rational.times_distributes(
+      stretched(a, a_weight, stretch),
+      stretched(b, b_weight, stretch),
+      parent.inner_speed().inverse(),
+    )
+  }
+}
+
+// How long `count` turns of a child take. If there are none, its stretch doesn't matter.
+proof fn playing_many_times<T: Owned + Copy>(
+  parent: Placed<T>,
+  child: Placed<T>,
+  part: Part<T>,
+  count: Int,
+) {
+  spec (natural, weight) = (part.natural_length.value(), part.weight.value())
+  spec (times, stretch) = (integer(count), parent.stretch.value())
+
+  require count == 0 or child.is_turn_of(parent, part)
+
+  claim child.final_length().times(times)
+    == stretched(natural.times(times), weight.times(times), stretch).over(parent.inner_speed())
+
+  own = stretched(natural, weight, stretch)
+  stretching_scales(natural, weight, stretch, times)
+  rational.factors_swap(own, times, parent.inner_speed().inverse())
+  if count == 0 {
+    rational.zero_is_neutral(own, child.final_length().times(times))
+    rational.zero_is_neutral(own, own.times(times).over(parent.inner_speed()))
+  }
 }
 
 // A parallel group's length on its own clock is all that it has to offer.

@@ -61,11 +61,14 @@ spec fn Frame.is_sound<T: Owned + Copy>(
     and 0 <= @turns_left.stop <= nodes[@visit.id].turn_count()
     and are_enough(nodes, window, @playing(passes), @turns_left.stop, @later_turns)
     and (@later_turns.size == 0 or @turns_left.start <= @turns_left.stop)
+    and (@later_turns.size == 0 or nodes[@visit.id].kind is :parallel)
     and caught(nodes, window, @playing(passes), 0).size
       == found - @found_before + @rest(nodes, window, passes).size
+    and (not @follows_silence
+      or @playing(passes).is_silent_in(nodes, window, @turns_left.start - 2))
     and if @found_before_turn is some(count) {
-      nodes[@visit.id].kind is :repeat(_)
-        and (count != found or @rest(nodes, window, passes).size == 0)
+      nodes[@visit.id].kind is :repeat(_) | :alternation(_)
+        and (count != found or @playing(passes).is_silent_in(nodes, window, @turns_left.start - 1))
     } else {
       true
     }
@@ -323,17 +326,20 @@ proof fn skipping_to_a_turn<T: Owned + Copy>(search: Search<T>, frame: Frame, ne
   unfold are_enough(nodes, window, frame.playing(passes), frame.turns_left.stop, frame.later_turns)
 }
 
-// Nothing is lost with a frame that has had its last turn, or a whole pass that was silent.
+// Nothing is lost with a frame that has had its last turn, or whose last turns were whole and
+// silent.
 proof fn dropping_a_finished_frame<T: Owned + Copy>(search: Search<T>, frame: Frame) {
   spec (nodes, window, stack, passes) =
     (search.nodes, search.window.value(), search.stack, search.passes)
+  spec is_all_silent = frame.found_before_turn is some(count)
+    and count == search.found.size
+    and (frame.follows_silence or nodes[frame.visit.id].kind is :repeat(_))
 
   require search.is_sound(stack + [frame], 0)
   require frame.turns_left.start < frame.turns_left.stop or frame.later_turns.size == 0
 
   claim frame.is_sound(nodes, window, passes, search.found.size)
-  claim if frame.turns_left.start >= frame.turns_left.stop
-      or (frame.found_before_turn is some(count) and count == search.found.size) {
+  claim if frame.turns_left.start >= frame.turns_left.stop or is_all_silent {
     search.is_sound(stack, 0) and identical(search.pending(stack), search.pending(stack + [frame]))
   }
 
@@ -358,6 +364,9 @@ proof fn dropping_a_finished_frame<T: Owned + Copy>(search: Search<T>, frame: Fr
       frame.turns_left.stop,
       frame.turns_left.start,
     )
+  } else if is_all_silent {
+    turn = frame.turns_left.start
+    unrolling.silent_turns_speak_for_all(nodes, window, frame.playing(passes), turn - 1, turn)
   }
 }
 
@@ -379,8 +388,12 @@ proof fn taking_a_turn<T: Owned + Copy>(
   require next.found_before == frame.found_before, identical(next.later_turns, frame.later_turns)
   require next.turns_left.start == turn + 1, next.turns_left.stop == frame.turns_left.stop
   require passes == playing.passes + unrolling.passes_of_turn(nodes[playing.id], turn)
+  require if next.follows_silence {
+    frame.found_before_turn is some(count) and count == search.found.size
+  }
+
   require if next.found_before_turn is some(count) {
-    nodes[playing.id].kind is :repeat(_)
+    nodes[playing.id].kind is :repeat(_) | :alternation(_)
       and count == search.found.size
       and playing.shows_all_of(nodes, window, turn)
   }
@@ -394,6 +407,6 @@ proof fn taking_a_turn<T: Owned + Copy>(
   prove next.playing(passes) == playing
   prove identical(caught(nodes, window, playing, turn), events + next.rest(nodes, window, passes))
   if next.found_before_turn is not none and events.size == 0 {
-    unrolling.one_silent_pass_speaks_for_all(nodes, window, playing, turn, turn + 1)
+    prove playing.is_silent_in(nodes, window, turn)
   }
 }

@@ -155,6 +155,15 @@ proof fn touching_turns<T: Owned + Copy>(nodes: [Node<T>], id: Int, clip: SpanVa
   } by {
     layout.turns_fit(nodes, id, turn)
   }
+
+  claim every turn in 0..node.turn_count() {
+    if node.kind is :alternation(turns) {
+      touches_turn(nodes, id, turn, clip)
+        == clip.touches(turns.offset_of_turn(turn), turns.offset_of_turn(turn + 1))
+    }
+  } by {
+    layout.turns_fit(nodes, id, turn)
+  }
 }
 
 // A turn's time is its child's, moved to where it starts.
@@ -316,6 +325,17 @@ proof fn silent_passes<T: Owned + Copy>(nodes: [Node<T>], id: Int, clip: SpanVal
   claim has_node_within(nodes, id, clip, none)
 }
 
+proof fn silent_passes_and_breaks<T: Owned + Copy>(nodes: [Node<T>], id: Int, clip: SpanValue) {
+  spec first = nodes[id].first_child
+
+  require is_laid_out(nodes), 0 <= id < nodes.size, nodes[id].kind is :alternation(_)
+  require 0 <= first < nodes.size - 1,
+    is_span_of(nodes, first, none),
+    is_span_of(nodes, first + 1, none)
+
+  claim has_node_within(nodes, id, clip, none)
+}
+
 proof fn widening<T: Owned + Copy>(
   nodes: [Node<T>],
   id: Int,
@@ -395,7 +415,9 @@ proof fn untouched_turn_is_silent<T: Owned + Copy>(
 
 // In a sequence or a repeat, a later turn starts no sooner than an earlier one ends.
 proof fn turns_follow<T: Owned + Copy>(nodes: [Node<T>], id: Int, early: Int, late: Int) {
-  require is_laid_out(nodes), 0 <= id < nodes.size, nodes[id].kind is :sequence(_) | :repeat(_)
+  require is_laid_out(nodes),
+    0 <= id < nodes.size,
+    nodes[id].kind is :sequence(_) | :repeat(_) | :alternation(_)
   require 0 <= early < late < nodes[id].turn_count()
   decreases late
   claim not time_of_turn(nodes, id, late).first.precedes(time_of_turn(nodes, id, early).last)
@@ -421,7 +443,9 @@ proof fn ends_decide<T: Owned + Copy>(
   last: Span,
   both: Span,
 ) {
-  require is_laid_out(nodes), 0 <= id < nodes.size, nodes[id].kind is :sequence(_) | :repeat(_)
+  require is_laid_out(nodes),
+    0 <= id < nodes.size,
+    nodes[id].kind is :sequence(_) | :repeat(_) | :alternation(_)
   require 0 <= early <= late < nodes[id].turn_count()
   require has_turn_within(nodes, id, early, clip, first),
     is_inside(first, time_of_turn(nodes, id, early))

@@ -245,36 +245,72 @@ pub spec fn Playing.shows_all_of<T: Owned + Copy>(
   @visible.covers(time) and window.covers(time)
 }
 
-// If a whole pass of a repeat has no events, then nor have any of its passes.
-pub proof fn one_silent_pass_speaks_for_all<T: Owned + Copy>(
+// Whether a turn is a whole pass or break of a repeat, and has no events.
+pub spec fn Playing.is_silent_in<T: Owned + Copy>(
+  self,
+  nodes: [Node<T>],
+  window: SpanValue,
+  turn: Int,
+) -> Bool {
+  opaque
+
+  require is_laid_out(nodes), 0 <= @id < nodes.size
+  claim if result { nodes[@id].kind is :repeat(_) | :alternation(_) }
+
+  nodes[@id].kind is :repeat(_) | :alternation(_)
+    and 0 <= turn < nodes[@id].turn_count()
+    and @shows_all_of(nodes, window, turn)
+    and caught(nodes, window, @inner(nodes, turn), 0).size == 0
+}
+
+// If a whole pass of a repeat has no events, and nor has a whole break beside it if there are
+// breaks, then nor have any of its turns.
+pub proof fn silent_turns_speak_for_all<T: Owned + Copy>(
   nodes: [Node<T>],
   window: SpanValue,
   repeat: Playing,
   silent: Int,
   turn: Int,
 ) {
-  require is_laid_out(nodes), repeat.is_in(nodes), nodes[repeat.id].kind is :repeat(_)
-  require 0 <= silent < nodes[repeat.id].turn_count(), turn >= 0
-  require repeat.shows_all_of(nodes, window, silent)
-  require caught(nodes, window, repeat.inner(nodes, silent), 0).size == 0
+  require is_laid_out(nodes), repeat.is_in(nodes), turn >= 0
+  require repeat.is_silent_in(nodes, window, silent)
+  require nodes[repeat.id].kind is :repeat(_) or repeat.is_silent_in(nodes, window, silent - 1)
   decreases max(nodes[repeat.id].turn_count() - turn, 0)
   claim caught(nodes, window, repeat, turn).size == 0
 
-  if turn < nodes[repeat.id].turn_count() {
-    one_silent_pass_speaks_for_all(nodes, window, repeat, silent, turn + 1)
-    (seen, other) = (repeat.inner(nodes, silent), repeat.inner(nodes, turn))
-    child = nodes[seen.id]
-    (extent, delay) = (child.extent_at(seen.start), other.start.minus(seen.start))
-    time = SpanValue.closed(seen.start, seen.start.plus(child.length.value()))
-    layout.extent_is_within(nodes, seen.id, seen.start)
-    span_value.covering_is_transitive(repeat.visible, time, extent)
-    span_value.covering_is_transitive(window, time, extent)
-    prove seen.visible == extent
-    rational.plus_commutes(seen.start, delay)
-    rational.minus_undoes_plus(other.start, seen.start)
-    layout.extent_moves(child, seen.start, delay)
-    silence_repeats(nodes, window, seen, window, other, delay, 0)
+  node = nodes[repeat.id]
+  if turn < node.turn_count() {
+    silent_turns_speak_for_all(nodes, window, repeat, silent, turn + 1)
+    alike = if node.child_of_turn(silent) == node.child_of_turn(turn) { silent } else { silent - 1 }
+    a_silent_turn_speaks_for_its_child(nodes, window, repeat, alike, turn)
   }
+}
+
+proof fn a_silent_turn_speaks_for_its_child<T: Owned + Copy>(
+  nodes: [Node<T>],
+  window: SpanValue,
+  repeat: Playing,
+  silent: Int,
+  turn: Int,
+) {
+  require is_laid_out(nodes), repeat.is_in(nodes), repeat.is_silent_in(nodes, window, silent)
+  require 0 <= turn < nodes[repeat.id].turn_count()
+  require nodes[repeat.id].child_of_turn(turn) == nodes[repeat.id].child_of_turn(silent)
+  claim caught(nodes, window, repeat.inner(nodes, turn), 0).size == 0
+
+  unfold repeat.is_silent_in(nodes, window, silent)
+  (seen, other) = (repeat.inner(nodes, silent), repeat.inner(nodes, turn))
+  child = nodes[seen.id]
+  (extent, delay) = (child.extent_at(seen.start), other.start.minus(seen.start))
+  time = SpanValue.closed(seen.start, seen.start.plus(child.length.value()))
+  layout.extent_is_within(nodes, seen.id, seen.start)
+  span_value.covering_is_transitive(repeat.visible, time, extent)
+  span_value.covering_is_transitive(window, time, extent)
+  prove seen.visible == extent
+  rational.plus_commutes(seen.start, delay)
+  rational.minus_undoes_plus(other.start, seen.start)
+  layout.extent_moves(child, seen.start, delay)
+  silence_repeats(nodes, window, seen, window, other, delay, 0)
 }
 
 // If there's nothing from one turn on, there's nothing from a later one on.
