@@ -104,3 +104,39 @@ proof fn touching_a_turn(turns: Alternation, span: SpanValue, turn: Int) {
     span_value.order_is_transitive(span.last, PointValue.on(from), PointValue.on(start))
   }
 }
+
+// The first turn starts at 0, and the last one ends when all the passes and breaks have been
+// played.
+pub proof fn turns_fill(turns: Alternation, between: Rational, length: Rational) {
+  spec pass = turns.pass_length.value()
+
+  require turns.is_made_of(pass, between, length), turns.count > 0
+
+  claim turns.offset_of_turn(0) == integer(0)
+  claim turns.offset_of_turn(turns.turn_count()) == length
+
+  breaks = integer(turns.count - 1)
+  rational.zero_is_neutral(pass, turns.period.value().times(integer(0)))
+  rational.times_distributes(pass, between, breaks)
+  rational.terms_swap(pass.times(breaks), between.times(breaks), pass)
+  rational.one_more_time(pass, turns.count - 1)
+}
+
+// A later turn never starts before an earlier one.
+pub proof fn turns_rise(turns: Alternation, between: Rational, early: Int, late: Int) {
+  spec pass = turns.pass_length.value()
+
+  require turns.period.value() == pass.plus(between), pass.top >= 0, between.top >= 0
+  require 0 <= early <= late
+  decreases late
+
+  claim turns.offset_of_turn(early).is_at_most(turns.offset_of_turn(late))
+
+  if early < late {
+    previous = turns.offset_of_turn(late - 1)
+    turns_rise(turns, between, early, late - 1)
+    turns_meet(turns, between, late - 1)
+    rational.adding_never_lowers(previous, if (late - 1) % 2 == 0 { pass } else { between })
+    rational.order_is_transitive(turns.offset_of_turn(late), previous, turns.offset_of_turn(early))
+  }
+}

@@ -1,13 +1,16 @@
 // Laws about several calls. This file is only here for its proofs.
 
+import ./alternation
 import ./event { Event, EventValue, events_of, values }
+import ./layout { Node, is_laid_out }
 import ./listing { can_sort, lists }
 import ./ratio { Ratio, order_is_transitive }
-import ./rational { Rational }
+import ./rational { Rational, integer }
 import ./span { Span, is_rising }
 import ./span_value { SpanValue }
 import ./timelines { Part, Timeline }
 import ./track { Track }
+import ./unrolling { Playing }
 
 spec fn is_from_until(time: Ratio, start: Ratio, end: Ratio) -> Bool {
   not time.is_below(start) and time.is_below(end)
@@ -45,6 +48,66 @@ pub proof fn a_cut_leaves_each_marker_in_one_piece(part: Part<Int>, cut: Ratio, 
       prove keeps_marker(early, time) == time.is_below(cut.value())
       prove keeps_marker(late, time) == cut.value().is_at_most(time)
     }
+  }
+}
+
+// In a path, step 0 of a repeat is its part, and step 1 is its break.
+spec fn plays_step(repeat: Node<Int>, turn: Int, step: Int) -> Bool {
+  repeat.child_of_turn(turn) == repeat.first_child + step
+}
+
+pub proof fn there_is_just_one_break_between_passes(repeat: Node<Int>, count: Int) {
+  spec last = repeat.turn_count() - 1
+
+  require count > 0, repeat.kind is :alternation(turns) and turns.count == count
+
+  claim last + 1 == count + (count - 1)
+  claim plays_step(repeat, 0, 0) and plays_step(repeat, last, 0)
+  claim every turn in 0..last {
+    (plays_step(repeat, turn, 0) and plays_step(repeat, turn + 1, 1))
+      or (plays_step(repeat, turn, 1) and plays_step(repeat, turn + 1, 0))
+  }
+}
+
+// Where no trim cuts a repeat with a break, nothing cuts any of its passes or breaks. They meet
+// exactly, from the repeat's start to its end.
+pub proof fn every_pass_plays_whole(nodes: [Node<Int>], repeat: Playing, turn: Int) {
+  spec (node, inner) = (nodes[repeat.id], repeat.inner(nodes, turn))
+  spec end = inner.start.plus(nodes[inner.id].length.value())
+
+  require is_laid_out(nodes), 0 <= repeat.id < nodes.size, node.kind is :alternation(_)
+  require 0 <= turn < node.turn_count(), repeat.visible == node.extent_at(repeat.start)
+
+  claim inner.visible == nodes[inner.id].extent_at(inner.start)
+  claim if turn == 0 { inner.start == repeat.start }
+  claim end
+    == if turn + 1 < node.turn_count() {
+      repeat.inner(nodes, turn + 1).start
+    } else {
+      repeat.start.plus(node.length.value())
+    }
+
+  layout.node_fits(nodes, repeat.id)
+  layout.turns_fit(nodes, repeat.id, turn)
+  if node.kind is :alternation(turns) {
+    (between, length) = (nodes[node.first_child + 1].length.value(), node.length.value())
+    (from, to) = (turns.offset_of_turn(turn), turns.offset_of_turn(turn + 1))
+    layout.node_fits(nodes, node.first_child + 1)
+    alternation.turns_fill(turns, between, length)
+    alternation.turns_rise(turns, between, 0, turn)
+    alternation.turns_rise(turns, between, turn + 1, node.turn_count())
+    rational.zero_is_neutral(repeat.start, integer(0))
+    rational.zero_is_neutral(from, integer(0))
+    rational.plus_associates(repeat.start, from, nodes[inner.id].length.value())
+    prove inner.start == repeat.start.plus(from) and end == repeat.start.plus(to)
+    rational.adding_never_lowers(repeat.start, from)
+    rational.plus_keeps_order(length, to, repeat.start)
+    rational.plus_commutes(repeat.start, to)
+    rational.plus_commutes(repeat.start, length)
+    time = SpanValue.closed(inner.start, end)
+    prove repeat.visible.covers(time)
+    layout.extent_is_within(nodes, inner.id, inner.start)
+    span_value.covering_is_transitive(repeat.visible, time, nodes[inner.id].extent_at(inner.start))
   }
 }
 
