@@ -52,6 +52,7 @@ The payload `T` is any type that can be copied. Each event gets a copy, so put a
 | `sequence(parts)` | The parts, one after another. |
 | `parallel(parts)` | The parts, starting together, for as long as the longest. |
 | `part.repeated(count)` | The part, `count` times. Each is a *pass*. |
+| `part.repeated_with_break(count, between)` | The same, with the *break* `between` after each pass but the last. |
 | `part.reversed()` | The part backward. Local times and passes count down. |
 | `part.at_speed(factor)` | The part, `factor` times as fast. |
 | `part.trimmed(from, to)` | The part from `from` until just before `to`, which have to be within it. |
@@ -73,7 +74,7 @@ trimmed. `part.natural_length` is the length with no spare time.
 | Call | What it returns |
 |-|-|
 | `length()` | The whole length. |
-| `length_of(path)` | The length of one part, such as `[2, 0]` for the first part of the third. A repeat, a trim or a fit has one part, and a reversal, a speed or a name adds no step. |
+| `length_of(path)` | The length of one part, such as `[2, 0]` for the first part of the third. A repeat, a trim or a fit has one part, but a repeat's break is its second. A reversal, a speed or a name adds no step. |
 | `events()` | Every event, in order of their starts. They all have to fit in memory. |
 | `events_in(from, to)` | The events that play from `from` until just before `to`, uncut. |
 | `at(time)` | Each active leaf's `event`, with its `local_time` and its `progress()` from 0 to 1. |
@@ -95,8 +96,8 @@ Resolving takes about a microsecond for each part. These cost more:
   to resolve.
 - There's no limit on depth, but a question goes down through every level above what it finds.
 - Resolving counts a part again for each place where it's written, so use `repeated` where you can.
-- A listing skips the rest of a silent repeat after one whole pass. But in each pass that has an
-  event, it looks at the gaps too.
+- A listing skips the rest of a silent repeat after one whole pass, and one whole break if it has
+  them. But if the repeat has events, it looks at the gaps in each pass and break too.
 - A listing remembers which stretches of a trim were silent. Where every level loops and cuts the
   one below, those can number the square of the depth, and take about a second at 1,000 levels.
 - Times grow longer with each different tempo in a sequence. With 3,000 tempos such as 123.456 beats
@@ -157,6 +158,38 @@ skip among 100,000 cues takes about 6 microseconds, however far away its answer 
 - Where trims cut repeats, a name's index follows about seven of them, one inside another. Below
   that, a section that's trimmed away counts as playing, which changes no answer.
 
+## Breaks
+A repeat can have a *break*, which is a part of any kind that plays between each pass and the next.
+
+```stet
+import local/timelines { gap, leaf }
+
+fn main() {
+  // 3 sets, with 10 seconds between them, so it lasts 110.
+  set = leaf<Text>("squat", "30").named("set")
+  rest = gap<Text>("10").named("rest")
+  exercise = set.repeated_with_break(3, rest).resolve()
+
+  // Prints "set 1 of 3 at 0", "rest 1 of 3 at 30", "set 2 of 3 at 40", "rest 2 of 3 at 70" and
+  // "set 3 of 3 at 80".
+  for playing in exercise.playings() {
+    pass = playing.passes[0]
+    Console.print("{playing.payload} {pass.index + 1} of {pass.count} at {playing.start}")
+  }
+}
+```
+
+- A count of n plays n passes and n - 1 breaks. With 1 only the part plays, and with 0 nothing does.
+- It's one repeat, so it adds one pass, with count n, to each event and playing inside it. What's in
+  a break has the index of the pass that's written before it, and keeps that index in reverse.
+- Events that start together are in order of play, as in a sequence.
+- Spare time is shared among the passes and breaks that play, so a flexible gap as the break spreads
+  the passes out evenly.
+- In a path, step 0 is the part and step 1 is the break. Each gives the length of a single one. If
+  it never plays, that's its length with no spare time.
+- No question expands it, whatever its count. A skip to a name that's in both the part and the break
+  looks in both, and takes a few times as long.
+
 ## What's proved, and what's tested
 The proofs cover calls that return, so they don't rule out a panic or a question that never ends.
 Where a payload is involved, they use one such as Int or Text. Times count as the same if they're
@@ -179,6 +212,9 @@ the same number.
   and so do a repeat's passes. A parallel group's part is never longer than the group, and is just
   as long if it can stretch. So flexible gaps fill a group's time exactly. That `fitted` makes
   such a group of its part is only tested.
+- A laid-out repeat with a break has n passes and n - 1 breaks. It starts and ends with a pass, and
+  has just one break between each pass and the next. Unless a trim cuts the repeat, they meet
+  exactly from its start to its end, and each plays whole, the last pass like the others.
 - Apart from speeds, no part is squeezed, and one with no weight isn't stretched.
 - Reversing a part twice gives back the same part, and so the same events.
 - What the first four points say of events also holds for playings. There the laid-out tree is the
@@ -206,6 +242,9 @@ the same number.
   this page describes: its times, local times, passes and the order of events that start together.
   The tests compare all of that, in order, with a plain model that shares no code with the package,
   on random trees with small times and with times past 64 bits.
+- That a repeat with a break is laid out with the part, the break and the count that you gave it.
+  The model covers this, and a test that doesn't use it compares each pass and break with its part
+  played alone.
 - That the outline has the sections that you named, with their times, clocks, passes and order, and
   that names change no event or length. The model covers these too. A test that doesn't use it
   checks that whenever a leaf is active, so is every section around it.
