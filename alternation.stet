@@ -97,10 +97,9 @@ proof fn touching_a_turn(turns: Alternation, span: SpanValue, turn: Int) {
     rational.one_more_time(period, turn / 2)
     rational.adding_never_lowers(start, pass)
     rational.plus_keeps_order(period, pass, start)
-    rational.plus_commutes(start, pass)
-    rational.plus_commutes(start, period)
+
+    // The turn lies within its period.
     prove start.is_at_most(from) and to.is_at_most(end)
-    span_value.order_is_transitive(PointValue.on(end), PointValue.on(to), span.first)
     span_value.order_is_transitive(span.last, PointValue.on(from), PointValue.on(start))
   }
 }
@@ -137,6 +136,5 @@ pub proof fn turns_rise(turns: Alternation, between: Rational, early: Int, late:
     turns_rise(turns, between, early, late - 1)
     turns_meet(turns, between, late - 1)
     rational.adding_never_lowers(previous, if (late - 1) % 2 == 0 { pass } else { between })
-    rational.order_is_transitive(turns.offset_of_turn(late), previous, turns.offset_of_turn(early))
   }
 }

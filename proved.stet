@@ -94,10 +94,11 @@ pub proof fn every_pass_plays_whole(nodes: [Node<Int>], repeat: Playing, turn: I
     (from, to) = (turns.offset_of_turn(turn), turns.offset_of_turn(turn + 1))
     layout.node_fits(nodes, node.first_child + 1)
     alternation.turns_fill(turns, between, length)
+
+    // The turn starts no sooner than the first, and ends no later than the last.
     alternation.turns_rise(turns, between, 0, turn)
     alternation.turns_rise(turns, between, turn + 1, node.turn_count())
     rational.zero_is_neutral(repeat.start, integer(0))
-    rational.zero_is_neutral(from, integer(0))
     rational.plus_associates(repeat.start, from, nodes[inner.id].length.value())
     prove inner.start == repeat.start.plus(from) and end == repeat.start.plus(to)
     rational.adding_never_lowers(repeat.start, from)

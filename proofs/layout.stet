@@ -40,7 +40,6 @@ pub proof fn node_fits<T: Owned + Copy>(nodes: [Node<T>], id: Int) {
   prove node.fits(id, lengths)
   if node.kind is :alternation(_) {
     (pass, between) = (node.first_child, node.first_child + 1)
-    prove nodes[pass].fits(pass, lengths) and nodes[between].fits(between, lengths)
     rational.adding_never_lowers(lengths[pass], lengths[between])
   }
 }

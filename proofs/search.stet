@@ -323,7 +323,6 @@ proof fn skipping_to_a_turn<T: Owned + Copy>(search: Search<T>, frame: Frame, ne
   claim identical(search.pending(stack + [next]), search.pending(stack + [frame]))
 
   pushing(nodes, window, stack, frame, passes, search.found.size)
-  unfold are_enough(nodes, window, frame.playing(passes), frame.turns_left.stop, frame.later_turns)
 }
 
 // Nothing is lost with a frame that has had its last turn, or whose last turns were whole and
@@ -406,6 +405,8 @@ proof fn taking_a_turn<T: Owned + Copy>(
 
   prove next.playing(passes) == playing
   prove identical(caught(nodes, window, playing, turn), events + next.rest(nodes, window, passes))
+
+  // If nothing has been found by the time that the frame is resumed, this turn was silent.
   if next.found_before_turn is not none and events.size == 0 {
     prove playing.is_silent_in(nodes, window, turn)
   }

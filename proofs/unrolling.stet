@@ -298,7 +298,6 @@ proof fn a_silent_turn_speaks_for_its_child<T: Owned + Copy>(
   require nodes[repeat.id].child_of_turn(turn) == nodes[repeat.id].child_of_turn(silent)
   claim caught(nodes, window, repeat.inner(nodes, turn), 0).size == 0
 
-  unfold repeat.is_silent_in(nodes, window, silent)
   (seen, other) = (repeat.inner(nodes, silent), repeat.inner(nodes, turn))
   child = nodes[seen.id]
   (extent, delay) = (child.extent_at(seen.start), other.start.minus(seen.start))
