@@ -195,32 +195,38 @@ The proofs cover calls that return, so they don't rule out a panic or a question
 Where a payload is involved, they use one such as Int or Text. Times count as the same if they're
 the same number.
 
+Resolving *lays out* your tree: it gives each part its final length and place. Most of the proofs
+are about that laid-out tree. That it's the tree that you wrote, with your payloads, counts,
+directions, cuts and names, is only tested.
+
 **Proved, of any timeline**
 - An instant has exactly those events of `events()` that have started and not yet ended. So a
   boundary belongs to the later part. A window has exactly those that share some time with it, and
   the markers in it.
-- `events()` has what taking every turn of every laid-out part would give, so no shortcut or index
-  loses or doubles an event. [unrolling.stet](unrolling.stet) defines that list.
+- `events()` has just what playing every laid-out part, pass by pass, would give. So no shortcut or
+  index loses or doubles an event. [unrolling.stet](unrolling.stet) defines that *unrolled* list.
 - Events are in order of their starts, and an instant or a window keeps the order of `events()`.
   This assumes that comparing two of the starts returns, as it does unless they're too large for
   memory.
 - An active leaf's `local_time` moves evenly from its event's `local_start` to its `local_end`, and
   `progress()` is that divided by the leaf's whole duration.
+- Those four points also hold for playings.
 - A part's natural length is the sum of a sequence's parts, the longest of a parallel group's, and
   so on for each call, and a timeline is as long as the part that it was resolved from.
 - No length that's laid out is negative. A sequence's parts meet exactly, from its start to its end,
-  and so do a repeat's passes. A parallel group's part is never longer than the group, and is just
-  as long if it can stretch. So flexible gaps fill a group's time exactly. That `fitted` makes
-  such a group of its part is only tested.
-- A laid-out repeat with a break has n passes and n - 1 breaks. It starts and ends with a pass, and
-  has just one break between each pass and the next. Unless a trim cuts the repeat, they meet
-  exactly from its start to its end, and each plays whole, the last pass like the others.
-- Apart from speeds, no part is squeezed, and one with no weight isn't stretched.
+  and so do a repeat's passes.
+- A part that can stretch fills its parallel group exactly, and no part is longer than its group.
+  Apart from speeds, no part is squeezed, and one that can't stretch keeps its natural length. It's
+  only tested that the parts that can stretch are those with a flexible gap that spare time reaches,
+  and that `fitted` passes its spare time on.
+- A repeat with a break has n passes and n - 1 breaks. It starts and ends with a pass, and has just
+  one break between each pass and the next. They meet exactly, and each plays whole, unless a trim
+  cuts into the repeat or falls on one of its ends. A trim there can leave out a marker, such as one
+  that closes the last pass.
 - Reversing a part twice gives back the same part, and so the same events.
-- What the first four points say of events also holds for playings. There the laid-out tree is the
-  timeline's *outline*, which has a leaf for each section.
 - If a skip finds a playing, it starts strictly after the given time, or for the previous one,
-  strictly before it. That it's the right playing is only tested.
+  strictly before it. That it's the nearest playing of that name, and that one is found whenever
+  there is one, are only tested.
 
 **Proved, of single steps**
 - Naming a part changes nothing in it but its names. That resolving then gives the same events is
@@ -228,8 +234,8 @@ the same number.
 - A Ratio's `add`, `sub`, `mul`, `div`, `compare` and `floor` are exact. Past 64 bits, that rests on
   a check in every call that a common factor leaves no remainder.
 - Among one sequence's boundaries, or one repeat's passes of some length, an instant finds just the
-  part that has started and not yet ended. Each of the two searches of n boundaries makes at most
-  1 + log2(n) comparisons.
+  part that has started and not yet ended. In a sequence of n parts, that takes two searches of at
+  most 1 + log2(n) comparisons each.
 - If a part that takes some time is cut in two, each time from its start to its end is kept by
   exactly one of the two trims. That the pieces then play each marker once is only tested.
 - Only these are refused: a negative length or count, a speed or weight that isn't positive, a
@@ -245,7 +251,7 @@ the same number.
 - That a repeat with a break is laid out with the part, the break and the count that you gave it.
   The model covers this, and a test that doesn't use it compares each pass and break with its part
   played alone.
-- That the outline has the sections that you named, with their times, clocks, passes and order, and
+- That the playings are the sections that you named, with their times, clocks, passes and order, and
   that names change no event or length. The model covers these too. A test that doesn't use it
   checks that whenever a leaf is active, so is every section around it.
 - That a skip finds just what a scan of all the playings would. It's compared with the model, and
