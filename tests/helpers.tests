@@ -24,3 +24,12 @@ fn round() -> Part<Text> {
 pub fn plan() -> Part<Text> {
   sequence([leaf<Text>("jog", "60").named("warm-up"), round().repeated(3)]).fitted("210")
 }
+
+// Cuts a part in two at `time`, and puts `clip` between the pieces.
+pub fn inserted(part: Part<Int>, time: Ratio, clip: Part<Int>) -> Part<Int> {
+  sequence([part.trimmed("0", time), clip, part.trimmed(time, part.natural_length)])
+}
+
+pub fn removed(part: Part<Int>, from: Ratio, to: Ratio) -> Part<Int> {
+  sequence([part.trimmed("0", from), part.trimmed(to, part.natural_length)])
+}
