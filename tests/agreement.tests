@@ -6,7 +6,7 @@ import timelines { Active, Event, Ratio, Timeline }
 import ./model { Played, Tree }
 import ./plain_fraction { Fraction, earlier, later }
 import ./random_trees {
-  Numbers, build, random_scale, random_sheet, random_tree, to_ratio, with_names,
+  Numbers, build, random_edits, random_scale, random_sheet, random_tree, to_ratio, with_names,
 }
 
 fn describe<T: Owned + Copy + Shown>(event: Event<T>) -> Text {
@@ -100,6 +100,16 @@ test "every part has the model's length" (seed: u64) {
   }
 }
 
+test "a tree that's edited by cuts has the model's events and lengths" (seed: u64) {
+  var rng = random.new(seed)
+  tree = random_edits(edit rng, each(Numbers.all))
+  timeline = build(tree).resolve()
+  expect timeline.events().map(describe) == tree.events().map(describe_played)
+  for (path, length) in tree.measure(tree.length()) {
+    expect timeline.length_of(path) == to_ratio(length)
+  }
+}
+
 test "random trees do have times past 64 bits" {
   var rng = random.new(1)
   starts = List
@@ -129,12 +139,13 @@ test "trims and windows cut a repeat in the model's way, wherever they fall" {
   }
 }
 
-type Shape = tree | sheet
+type Shape = tree | sheet | edits
 
 fn random_named(edit rng: Rng, shape: Shape, numbers: Numbers, names: Int) -> Tree {
   tree = match shape {
     :tree => random_tree(edit rng, numbers)
     :sheet => random_sheet(edit rng, numbers)
+    :edits => random_edits(edit rng, numbers)
   }
 
   with_names(edit rng, tree, names)

@@ -1,7 +1,8 @@
 // Edits a clip by cuts, each time using the result of the edit before. If an edit doubled the cost
 // of resolving, these would run out of time or memory.
 
-import timelines { Event, Ratio, leaf }
+import random { Rng }
+import timelines { Event, Part, Ratio, flexible_gap, gap, leaf, parallel, sequence }
 
 import ./helpers { inserted, removed }
 
@@ -33,4 +34,74 @@ test "a named clip can have hundreds of removals" {
   expect timeline.length() == "9700" and timeline.events().size == 301 and playings.size == 301
   expect timeline.next_playing("film", "1234").map(times) == "1240..1250, locally 1364..1374"
   expect times(playings[300]) == "3000..9700, locally 3300..10000"
+}
+
+// One unit of time from a leaf. Halfway through it, the leaf's clock shows `index` and a half.
+data Frame { label: Int, index: Int }
+
+// A part, beside a plain list of what it should show in each unit of time.
+data Film { part: Part<Int>, frames: List<Frame?> }
+
+fn shot(label: Int, length: Size) -> Film {
+  Film {
+    part: leaf(label, Ratio(length)),
+    frames: List.filled_by(length, index => some(Frame { label, index })),
+  }
+}
+
+// Inserts or removes a little, anywhere from the film's start to its end.
+fn Film.edited(self, edit rng: Rng, label: Int) -> Film {
+  at = rng.below(@frames.size + 1)
+  if rng.below(2) == 0 {
+    clip = shot(label, rng.below(3))
+    frames = @frames[..at] + clip.frames + @frames[at..]
+    return Film { part: inserted(@part, Ratio(at), clip.part), frames }
+  }
+
+  to = min(at + rng.below(3), @frames.size)
+  Film { part: removed(@part, Ratio(at), Ratio(to)), frames: @frames[..at] + @frames[to..] }
+}
+
+// What's done to a film between one edit and the next. None of these plays a frame twice.
+type Between = nothing | name | reversal | speed | fit | group | rotation | as_a_break
+
+fn Film.after(self, between: Between, edit rng: Rng) -> Film {
+  length = @part.natural_length
+  match between {
+    :nothing => self
+    :name => Film { ..self, part: @part.named("take") }
+    :reversal => Film { part: @part.reversed(), frames: @frames.reversed() }
+    :speed => Film { ..self, part: sequence([@part.at_speed("3")]).at_speed("1/3") }
+    :fit => Film {
+      part: sequence<Int>([flexible_gap(), @part]).fitted(length.add("1")),
+      frames: List<Frame?>.filled(1, none) + @frames,
+    }
+    :group => Film { ..self, part: parallel<Int>([gap("1"), @part]) }
+    :rotation => {
+      at = rng.below(@frames.size)
+      part = @part.repeated(1000).trimmed(Ratio(at), length.add(Ratio(at)))
+      Film { part, frames: @frames[at..] + @frames[..at] }
+    }
+    :as_a_break => Film { ..self, part: gap<Int>("0").repeated_with_break(2, @part) }
+  }
+}
+
+test "after any hundred edits, a film shows the frames that a list of them has" (seed: u64) {
+  set_time_limit(120s)
+  var rng = random.new(seed), film = shot(0, 300)
+  usual = Between.all[rng.below(Between.all.size)]
+  for label in 1..=100 {
+    between = if rng.below(4) == 0 { Between.all[rng.below(Between.all.size)] } else { usual }
+    film = film.edited(edit rng, label).after(between, edit rng)
+  }
+
+  timeline = film.part.resolve()
+  expect timeline.length() == Ratio(film.frames.size)
+  for _ in 0..10 {
+    at = rng.below(film.frames.size)
+    shown = timeline.at(Ratio(2 * at + 1, 2)).map(one => (one.event.payload, one.local_time))
+    expect shown == film.frames[at..=at]
+      .filter_map(frame => frame)
+      .map(frame => { (frame.label, Ratio(2 * frame.index + 1, 2)) })
+  }
 }

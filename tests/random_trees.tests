@@ -54,6 +54,35 @@ pub fn random_sheet(edit rng: Rng, numbers: Numbers) -> Tree {
   tree
 }
 
+// A tree that's cut in two a few times. Something may be put between the pieces, or left out, and
+// the result may be moved, turned, stretched or repeated before the next cut.
+pub fn random_edits(edit rng: Rng, numbers: Numbers) -> Tree {
+  var tree: Tree = :sequence(List.filled_by(3, _ => random_tree(edit rng, numbers, 2)))
+  for _ in 0..2 + rng.below(2) {
+    (length, slices) = (tree.length(), 1 + rng.below(6))
+    early = rng.below(slices + 1)
+    late = if rng.below(2) == 0 { early } else { early + rng.below(slices + 1 - early) }
+    tree = :sequence([
+      :trim(tree, Fraction(0), length.times(Fraction(early, slices))),
+      random_tree(edit rng, numbers, rng.below(2)),
+      :trim(tree, length.times(Fraction(late, slices)), length),
+    ])
+
+    tree = match rng.below(10) {
+      0 => random_trim(edit rng, :repeat(tree, 2))
+      1 => :speed(tree, random_factor(edit rng, numbers))
+      2 => :reverse(tree)
+      3 => :fit(tree, tree.length().plus(random_length(edit rng, numbers)))
+      4 => :repeat_with_break(tree, rng.below(3), random_tree(edit rng, numbers, 1))
+      5 => :repeat_with_break(random_tree(edit rng, numbers, 1), rng.below(3), tree)
+      6 => :parallel(random_trees(edit rng, numbers, 1) + [tree])
+      else => tree
+    }
+  }
+
+  tree
+}
+
 // Names some parts of a tree, with numbers below `names`. Each leaf is labeled anew, with a bit for
 // each name that's around it.
 pub fn with_names(edit rng: Rng, tree: Tree, names: Int, around: Int = 0) -> Tree {
