@@ -31,7 +31,11 @@ None.
     unnamed leaves.
 14. In a repeat with a break, there's just one break between each pass and the next, and none before
     the first or after the last.
-15. Every pass of a repeat with a break plays whole, the last like the others.
+15. Every pass of a repeat with a break plays whole, the last like the others, unless a trim cuts
+    into the repeat or falls on one of its ends. A trim there can leave out a marker, such as one
+    that closes the last pass.
+16. One more edit by cuts never doubles the cost of a timeline. Only a part that really plays in
+    several places may cost once for each.
 
 ## Other rules
 - "Later" means later as it's played. So a reversed leaf's local time starts at its duration, and
@@ -41,7 +45,6 @@ None.
 - Spare time comes from a fit or a parallel group. Where there's neither, a flexible gap takes no
   time.
 - A leaf may take no time. It's listed as an event, but it's never active.
-- A part that's used in several places is laid out once for each.
 - Nothing is active before 0, or from the timeline's end on.
 - Events that start together are in a sequence's order of play, and a parallel group's order of
   writing. A repeat's passes and breaks are in order of play.
@@ -50,7 +53,8 @@ None.
   that runs to its part's end from some earlier time keeps the markers there.
 - A leaf that's trimmed to nothing has no event.
 - `length_of` is on the timeline's clock. It gives one pass or one break of a repeat, and the whole
-  of what's in a trim. A pass or a break that never plays gets no spare time.
+  of what's in a trim, even if none of that is kept. A pass or a break that never plays gets no
+  spare time.
 - When spare time is shared, a sequence weighs as much as all its parts, a repeat as all its passes
   and breaks, and a parallel group as its heaviest part. A speed divides a weight, as it does a
   length.

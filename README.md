@@ -64,6 +64,10 @@ just one piece, since a trim that starts where it ends keeps nothing. But a part
 length is 0 can't be cut in two: its only trim, from 0 to 0, is the whole of it, with all its
 markers.
 
+To edit a clip, make a sequence of its pieces, leaving some out or putting others between them, and
+then do the same to the result. Resolving leaves out what the trims hide, so 1,000 such *edits* take
+about 0.2 seconds and a few megabytes.
+
 Spare time comes from `fitted`, or from a parallel group, which offers its whole length to each of
 its parts. It reaches flexible gaps at any depth, except inside a part that's already fitted or
 trimmed. `part.natural_length` is the length with no spare time.
@@ -95,11 +99,21 @@ Resolving takes about a microsecond for each part. These cost more:
   answer. A long chain of trims within trims, in a group with an index, takes about 8 times as long
   to resolve.
 - There's no limit on depth, but a question goes down through every level above what it finds.
-- Resolving counts a part again for each place where it's written, so use `repeated` where you can.
+- Resolving counts a part again for each place where it plays, so use `repeated` where you can. A
+  piece of a repeat is such a place, and may cost as much as a whole pass. So if you repeat the
+  result of each edit, and keep all its passes, each edit does double the cost.
+- Each piece of an edited clip is followed down through the earlier edits, so the time grows with
+  the square of their number, and 3,000 take a second or two. Each piece also glances at the parts
+  of any group that it's cut from, so 300 edits take half a second in a sequence of 100,000 parts,
+  and 2 or 3 in a sheet of 100,000 cues.
+- If the result of every edit is named or repeated, the memory grows with that square too, since
+  each piece is inside all the earlier ones. Then 300 edits take up to a second and 400 MB, and 900
+  named ones, which have 400,000 playings, take 5 seconds and 1.7 GB.
 - A listing skips the rest of a silent repeat after one whole pass, and one whole break if it has
   them. But if the repeat has events, it looks at the gaps in each pass and break too.
 - A listing remembers which stretches of a trim were silent. Where every level loops and cuts the
-  one below, those can number the square of the depth, and take about a second at 1,000 levels.
+  one below, those can number the square of the depth, and take about a second at 1,000 levels. The
+  first review measured a minute when each level also changes speed.
 - Times grow longer with each different tempo in a sequence. With 3,000 tempos such as 123.456 beats
   a minute, resolving takes about a second, and listing about 4.
 

@@ -222,17 +222,16 @@ type Placed<T: Owned + Copy> {
 }
   claim @outer_speed.top() > 0 and @stretch.top() >= 0
 
+fn Placed.at_root(whole: Part<T>) -> Placed<T> {
+  Placed { part: whole, outer_speed: Ratio(1), is_backward: whole.is_reversed, stretch: Ratio(0) }
+}
+
 pub fn lay_out<T: Owned + Copy>(whole: Part<T>) -> List<Node<T>> {
   claim is_laid_out(result)
   claim result.size > 0 and result[root].length.value() == whole.natural_length.value()
 
   var nodes = List<Node<T>>(), waiting = Deque<Placed<T>>()
-  waiting.push_back(Placed {
-    part: whole,
-    outer_speed: Ratio(1),
-    is_backward: whole.is_reversed,
-    stretch: Ratio(0),
-  })
+  waiting.push_back(Placed.at_root(whole))
 
   // The length of each node, followed by those of the parts that are waiting.
   spec var lengths: [Rational] = [whole.natural_length.value()]
@@ -267,6 +266,17 @@ pub fn lay_out<T: Owned + Copy>(whole: Part<T>) -> List<Node<T>> {
   }
 
   nodes
+}
+
+// Returns the length that `lay_out` would give the part at the end of a path, without laying out
+// any that's beside the path.
+pub fn length_at<T: Owned + Copy>(whole: Part<T>, path: [Int]) -> Ratio? {
+  claim if result is some(length) { length.top() >= 0 }
+
+  var placed = Placed.at_root(whole)
+  for position in path { placed = try placed.child_at(position) }
+
+  placed.length()
 }
 
 spec fn stretched(length: Rational, weight: Rational, stretch: Rational) -> Rational {
@@ -382,7 +392,19 @@ fn Placed.children(self) -> List<Placed<T>> {
   }
 }
 
-fn stretch_to_fill<T: Owned + Copy>(part: Part<T>, available: Ratio) -> Ratio {
+fn Placed.child_at(self, position: Int) -> Placed<T>? {
+  match @part.shape {
+    :sequence(parts) => @child(try parts.get(position), @stretch)
+    :parallel(parts) => {
+      part = try parts.get(position)
+      proof has_room(self, part)
+      @child(part, stretch_to_fill(part, @length().mul(@speed())))
+    }
+    else => @children().get(position)
+  }
+}
+
+pub fn stretch_to_fill<T: Owned + Copy>(part: Part<T>, available: Ratio) -> Ratio {
   claim if not available.is_below(part.natural_length) { result.top() >= 0 }
   claim part.weight.top() == 0
     or stretched(part.natural_length.value(), part.weight.value(), result.value())

@@ -77,9 +77,8 @@ fn Source.outline(self, length: Ratio, children: [Node<T>], inside: [Outline?]) 
     :parallel(_) => together(length, inside)
     :repeat(_, count) => inside[0].map(pass => Outline { part: pass.padded().repeated(count) })
     :alternation(_, _, count) => alternating(count, children, inside)
-    :trim(_, kept) => inside[0].map(whole => Outline {
-      part: whole.padded().trimmed(kept.first.time.div(@speed), kept.last.time.div(@speed)),
-    })
+    :trim(_, kept) =>
+      inside[0].map(whole => Outline { part: whole.padded().cut_to(kept.at_speed(@speed)) })
   }
 
   // A parallel group lists its parts as they're written, so each section precedes what's in it.

@@ -7,11 +7,13 @@
 pub module
 
 import ./alternation { total_of }
+import ./bulk { Bulk }
 import ./event { events_of }
 import ./layout
 import ./listing { lists }
 import ./name_index { NameIndex }
 import ./outline
+import ./pruning
 import ./ratio
 import ./rational { Rational, integer, total }
 import ./skip
@@ -66,6 +68,7 @@ pub type Part<T: Owned + Copy> {
   // The name that it was given last, and whether it or any part in it has one.
   internal readonly name: Frozen<Name>? = none,
   internal readonly has_sections: Bool = false,
+  internal readonly bulk: Bulk = Bulk(),
 }
   claim @speed.top() > 0 and @weight.top() >= 0 and @natural_length.top() >= 0
 
@@ -167,7 +170,8 @@ pub fn sequence<T: Owned + Copy>(take parts: List<Part<T>>) -> Part<T> {
   }
 
   has_sections = parts.any(part => part.has_sections)
-  Part { shape: Frozen.of(:sequence(parts)), weight, natural_length, has_sections }
+  bulk = bulk_around(parts)
+  Part { shape: Frozen.of(:sequence(parts)), weight, natural_length, has_sections, bulk }
 }
 
 // Starts the parts together, and lasts as long as the longest.
@@ -191,7 +195,15 @@ pub fn parallel<T: Owned + Copy>(take parts: List<Part<T>>) -> Part<T> {
   }
 
   has_sections = parts.any(part => part.has_sections)
-  Part { shape: Frozen.of(:parallel(parts)), weight, natural_length, has_sections }
+  bulk = bulk_around(parts)
+  Part { shape: Frozen.of(:parallel(parts)), weight, natural_length, has_sections, bulk }
+}
+
+fn bulk_around<T: Owned + Copy>(parts: [Part<T>]) -> Bulk {
+  var bulk = Bulk()
+  for part in parts { bulk = bulk.plus(part.bulk) }
+
+  bulk
 }
 
 // Plays this `count` times in a row, and takes the same memory for any count.
@@ -207,6 +219,7 @@ pub fn Part.repeated(self, count: Int) -> Part<T> fails Problem {
     weight: @weight.mul(Ratio(count)),
     natural_length: @natural_length.mul(Ratio(count)),
     has_sections: @has_sections,
+    bulk: Bulk().plus(@bulk),
   }
 }
 
@@ -226,6 +239,7 @@ pub fn Part.repeated_with_break(self, count: Int, between: Part<T>) -> Part<T> f
     weight: @weight.mul(passes).add(between.weight.mul(breaks)),
     natural_length: @natural_length.mul(passes).add(between.natural_length.mul(breaks)),
     has_sections: @has_sections or between.has_sections,
+    bulk: Bulk().plus(@bulk).plus(between.bulk),
   }
 }
 
@@ -244,11 +258,20 @@ pub fn Part.trimmed(self, from: Ratio, to: Ratio) -> Part<T> fails Problem {
   if to.compare(@natural_length) > 0 { fail :outside_part(to, @natural_length) }
 
   keeps_end = to.compare(@natural_length) == 0 and (from.compare(to) < 0 or to.sign() == 0)
-  kept = if keeps_end { Span.closed(from, to) } else { Span.half_open(from, to) }
+  @cut_to(if keeps_end { Span.closed(from, to) } else { Span.half_open(from, to) })
+}
+
+// Plays just what's in `kept`, which says for itself whether it has the markers at its edges.
+internal fn Part.cut_to(self, kept: Span) -> Part<T> {
+  require kept.first.time.sign() >= 0, kept.last.time.compare(@natural_length) <= 0
+  require kept.first.time.compare(kept.last.time) <= 0
+  require kept.first.side is not :before, kept.last.side is not :after
+
   Part {
     shape: Frozen.of(:trim(self, kept)),
-    natural_length: to.sub(from),
+    natural_length: kept.last.time.sub(kept.first.time),
     has_sections: @has_sections,
+    bulk: @bulk.trimmed(),
   }
 }
 
@@ -263,7 +286,12 @@ pub fn Part.fitted(self, length: Ratio) -> Part<T> fails Problem {
   if @natural_length.compare(length) > 0 { fail :too_long(@natural_length, length) }
 
   // A parallel group already offers its whole length to each of its parts.
-  Part { shape: Frozen.of(:parallel([self])), natural_length: length, has_sections: @has_sections }
+  Part {
+    shape: Frozen.of(:parallel([self])),
+    natural_length: length,
+    has_sections: @has_sections,
+    bulk: Bulk().plus(@bulk),
+  }
 }
 
 // Plays this `factor` times as fast, so at 2 it takes half as long. Local times aren't changed.
@@ -300,6 +328,16 @@ pub fn Part.named(self, take text: Text) -> Part<T> {
   Part { ..self, name: Frozen.of(name), has_sections: true }
 }
 
+// Gives this the speed, the direction and the names of `other`. It mustn't have any of its own.
+internal fn Part.played_as(self, other: Part<T>) -> Part<T> {
+  Part {
+    ..@at_speed(other.speed),
+    is_reversed: other.is_reversed,
+    name: other.name,
+    has_sections: @has_sections or other.name is not none,
+  }
+}
+
 fn check_length(length: Ratio) fails Problem {
   if length.sign() < 0 { fail :negative_length(length) }
 }
@@ -315,16 +353,21 @@ pub type Timeline<T: Owned + Copy> {
   // This has a leaf for each section, so its events are the playings.
   internal readonly sections: Track<Text>,
   names: NameIndex,
+
+  // If the tree was pruned, paths lead through this, which is the tree as it was written.
+  unpruned: Part<T>?,
 }
 
-// Works out where everything goes. It visits each part once for each place where it's used.
+// Works out where everything goes. It visits each part once for each place where it plays.
 pub fn Part.resolve(self) -> Timeline<T> {
   claim result.length().value() == @natural_length.value()
 
-  leaves = Track(self)
-  sections = Track(outline.of(self, leaves.nodes))
+  needs_pruning = @bulk.is_spliced()
+  played = if needs_pruning { pruning.pruned(self) } else { self }
+  leaves = Track(played)
+  sections = Track(outline.of(played, leaves.nodes))
   names = NameIndex(sections.nodes)
-  Timeline { leaves, sections, names }
+  Timeline { leaves, sections, names, unpruned: if needs_pruning { self } else { none } }
 }
 
 pub fn Timeline.length(self) -> Ratio { @leaves.length() }
@@ -335,6 +378,8 @@ pub fn Timeline.length(self) -> Ratio { @leaves.length() }
 // answer.
 pub fn Timeline.length_of(self, path: [Int]) -> Ratio? {
   claim if result is some(length) { length.top() >= 0 }
+
+  if @unpruned is some(whole) { return layout.length_at(whole, path) }
 
   var id = layout.root
   for position in path { id = try @leaves.nodes[id].child(position) }

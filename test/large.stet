@@ -111,6 +111,32 @@ fn play_named_cues() {
   play_sections("named sequence, as its own break", with_breaks, 100_000)
 }
 
+// Inserts and removes by turns, all over a clip that lasts at least 100,000.
+fn edit_by_cuts(name: Str, clip: Part<Int>, edits: Size, limit: Duration) {
+  var part = clip
+  for k in 0..edits {
+    (cut, end) = (Ratio(k * 38_371 % 90_000), part.natural_length)
+    part = if k % 2 == 0 {
+      sequence([part.trimmed("0", cut), leaf(k, "1").named("insert"), part.trimmed(cut, end)])
+    } else {
+      sequence([part.trimmed("0", cut), part.trimmed(cut.add("1"), end)])
+    }
+  }
+
+  start = Clock.monotonic()
+  timeline = part.resolve()
+  elapsed = Clock.monotonic() - start
+  Console.print("{name}, {edits} edits: resolve {elapsed}")
+  if timeline.at("95000").is_empty() { panic("the clip should be playing") }
+  if elapsed >= limit { panic("the edits are too slow to resolve") }
+}
+
+fn edit_clips() {
+  edit_by_cuts("film", leaf(0, "100000").named("film"), 1000, 1s)
+  edit_by_cuts("repeated bar", long_sequence(12).repeated(40_000), 1000, 2s)
+  edit_by_cuts("staggered group", staggered_group(100_000), 100, 5s)
+}
+
 fn main() {
   measure(
     "nested repeats",
@@ -125,4 +151,5 @@ fn main() {
   measure("accelerando", accelerando(1000), 1000, 100)
   play_sheets()
   play_named_cues()
+  edit_clips()
 }
