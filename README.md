@@ -38,7 +38,8 @@ literal (`"3"`, `"7/2"` or `"0.125"`), as `Ratio(frame, 60)`, or read it with `R
 It has `add`, `sub`, `mul`, `div`, `neg`, `compare`, `min`, `max`, `sign`, `floor` and `to_float`.
 
 `Ratio.parse` returns none for a number of more than 5,000 digits, which a few thousand different
-tempos can reach. To read back a time that you printed, pass `max_digits: system.no_limit`.
+tempos can reach. To read back a time that you printed, pass `max_digits: system.no_limit`. A
+literal can be any text that `Ratio.parse(text)` reads, and other text is refused when you build.
 
 ## Building a `Part<T>`
 The payload `T` is any type that can be copied. Each event gets a copy, so put a large one in a

@@ -13,7 +13,8 @@ pub type Ratio { form: Form }
 
 Ratio is Equal
 
-type Form = small(Small) | large(Frozen<Large>)
+// A literal is a constant, and a constant can't hold a Frozen.
+type Form = small(Small) | large(Box<Large>)
 
 // The least Int is left to Large, because it can't be negated.
 data Small { top: Int, bottom: Int } where top > Int.min_value() and bottom > 0
@@ -297,7 +298,7 @@ fn from_lowest_terms(take top: Integer, take bottom: Integer) -> Ratio {
     return Ratio { form: :small(Small { top: small_top, bottom: small_bottom }) }
   }
 
-  Ratio { form: :large(Frozen.of(Large { top, bottom })) }
+  Ratio { form: :large(Box.of(Large { top, bottom })) }
 }
 
 pub spec fn sign_of(number: Int) -> Int {
