@@ -1,0 +1,61 @@
+// Skips among 100,000 parts that have finished or not yet begun, and panics if an answer is wrong,
+// or if 10,000 of one skip take a second.
+
+import random
+import timelines { Part, Playing, Ratio, Timeline, gap, leaf, parallel, sequence }
+
+const n = 50_000
+
+fn beat(length: Int) -> Part<Int> { leaf(0, Ratio(length)).named("cue") }
+fn cue(at: Int, length: Int) -> Part<Int> { sequence<Int>([gap(Ratio(at)), beat(length)]) }
+
+fn track(at: Int, beats: Int) -> Part<Int> {
+  sequence<Int>([gap(Ratio(at)), beat(1).repeated(beats)])
+}
+
+fn describe(playing: Playing) -> Text {
+  passes = playing.passes.map(pass => ", pass {pass.index} of {pass.count}").join("")
+  "{playing.start}..{playing.end}, locally {playing.local_start}..{playing.local_end}{passes}"
+}
+
+fn time_skip(name: Str, expected: Str, skip: fn() -> Playing?) {
+  answer = skip().map(describe) else "none"
+  if answer != expected { panic("{name} gives {answer}") }
+
+  start = Clock.monotonic()
+  for _ in 0..10_000 {
+    _ = skip()
+    if Clock.monotonic() - start >= 1s { panic("{name} is too slow") }
+  }
+
+  Console.print("{name}: 10,000 skips {Clock.monotonic() - start}")
+}
+
+fn next(name: Str, timeline: Timeline<Int>, time: Ratio, expected: Str) {
+  time_skip("{name}, next", expected, () => timeline.next_playing("cue", time))
+}
+
+fn previous(name: Str, timeline: Timeline<Int>, time: Ratio, expected: Str) {
+  time_skip("{name}, previous", expected, () => timeline.previous_playing("cue", time))
+}
+
+fn shuffled_cues() {
+  var cues = List.filled_by(2 * n, at => cue(at, 3)), rng = random.new(1)
+  rng.shuffle(edit cues)
+  sheet = parallel(cues).resolve()
+  next("shuffled cues", sheet, "50000", "50001..50004, locally 0..3")
+  previous("shuffled cues", sheet, "50000", "49999..50002, locally 0..3")
+}
+
+fn tracks_that_end_together() {
+  long = List.filled_by(n, at => track(at, 2 * n - at))
+  short = List.filled_by(n, at => track(at, 2))
+  last_beat = "99999..100000, locally 0..1, pass 50000 of 50001"
+  previous("long tracks first", parallel(long + short).resolve(), "100001", last_beat)
+  previous("short tracks first", parallel(short + long).resolve(), "100001", last_beat)
+}
+
+fn main() {
+  shuffled_cues()
+  tracks_that_end_together()
+}
