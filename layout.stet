@@ -341,7 +341,8 @@ fn Placed.speed(self) -> Ratio { @outer_speed.mul(@part.speed) }
 fn Placed.child(self, part: Part<T>, stretch: Ratio) -> Placed<T> {
   proved require stretch.top() >= 0
 
-  Placed { part, outer_speed: @speed(), is_backward: @is_backward != part.is_reversed, stretch }
+  is_backward = @is_backward != part.is_reversed
+  Placed { part: copy part, outer_speed: @speed(), is_backward, stretch: copy stretch }
 }
 
 fn Placed.children(self) -> List<Placed<T>> {

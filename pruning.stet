@@ -266,7 +266,7 @@ fn folded(wanted: [Span], period: Ratio, count: Int) -> List<Span> {
   var merged = List<Span>()
   for span in spans {
     if edit merged.last() is some(earlier) and span.first.time.compare(earlier.last.time) <= 0 {
-      earlier = earlier.hull(span)
+      if earlier.last.is_before(span.last) { earlier.last = span.last }
     } else {
       merged.push(span)
     }

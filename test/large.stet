@@ -116,11 +116,13 @@ fn edit_by_cuts(name: Str, clip: Part<Int>, edits: Size, limit: Duration) {
   var part = clip
   for k in 0..edits {
     (cut, end) = (Ratio(k * 38_371 % 90_000), part.natural_length)
-    part = if k % 2 == 0 {
-      sequence([part.trimmed("0", cut), leaf(k, "1").named("insert"), part.trimmed(cut, end)])
+    pieces: List<Part<Int>> = if k % 2 == 0 {
+      [part.trimmed("0", cut), leaf(k, "1").named("insert"), part.trimmed(cut, end)]
     } else {
-      sequence([part.trimmed("0", cut), part.trimmed(cut.add("1"), end)])
+      [part.trimmed("0", cut), part.trimmed(cut.add("1"), end)]
     }
+
+    part = sequence(pieces)
   }
 
   start = Clock.monotonic()
