@@ -127,21 +127,30 @@ pub fn outermost_start(
 
 // Searches a branch, in a whole pass of `loop_id` that starts at 0.
 fn Skip.run(edit self, branch: Int, loop_id: Int, depth_left: Int?) {
+  @start(branch, loop_id, depth_left)
+  while @stack.pop() is some(lead) { @take_up(lead) }
+}
+
+fn Skip.start(edit self, branch: Int, loop_id: Int, depth_left: Int?) {
   clip = Span.closed(Ratio(0), @index.loops[loop_id].pass_length)
   @add(Visit { stretch: Stretch { branch, loop_id, clip }, origin: Ratio(0), depth_left })
-  while @stack.pop() is some(lead) {
-    if @best is some(best) and not @direction.prefers(lead.hope, best) { continue }
+}
 
-    @passes.truncate(lead.visit.repeats_above)
-    if lead.visit.entry is some(entry) {
-      // If the nearer pass had a playing, this one has none that's better.
-      if entry.found_before != @found or @has_tried(lead.visit) { continue }
-      repeat = @index.loops[lead.visit.stretch.loop_id]
-      if repeat.pass_of_turn(entry.turn) is some(pass) { @passes.push(pass) }
-    }
+// Follows a lead, unless it can't do better than what has been found.
+fn Skip.take_up(edit self, lead: Lead) {
+  proved require lead.visit.is_wanted(@index.branches, @direction, @time)
 
-    @follow(lead)
+  if @best is some(best) and not @direction.prefers(lead.hope, best) { return }
+
+  @passes.truncate(lead.visit.repeats_above)
+  if lead.visit.entry is some(entry) {
+    // If the nearer pass had a playing, this one has none that's better.
+    if entry.found_before != @found or @has_tried(lead.visit) { return }
+    repeat = @index.loops[lead.visit.stretch.loop_id]
+    if repeat.pass_of_turn(entry.turn) is some(pass) { @passes.push(pass) }
   }
+
+  @follow(lead)
 }
 
 // Takes note of the visit's stretch too, unless the skip's time hides some of it.

@@ -1,0 +1,83 @@
+// Counts a skip's steps in random sheets, which are full of ties. No repeat has playings that start
+// on both sides of the time that's asked about, so a skip has nothing to look at but its answer.
+
+import random { Rng }
+
+import ./timelines { Part, Timeline, gap, leaf, parallel, sequence }
+
+const sheet_size = 1000
+
+// A name's tree then has 10 levels. A skip may walk down once from each of them, with two steps for
+// each level on the way, and a few for the loops at the bottom.
+const most_steps = 170
+
+// A sheet is divided into zones of this length, and each repeat plays in just one.
+const zone = 100
+const zones = 4
+
+// A part of a sheet, whose first playing starts at `from`, and whose last ends at `to`.
+data Line { from: Int, to: Int, part: Part<Int> }
+
+fn beat(length: Int) -> Part<Int> { leaf(0, Ratio(length)).named("x") }
+
+// Picks a time from `low` to `high`, which is often one of those.
+fn random_time(edit rng: Rng, low: Int, high: Int) -> Int {
+  [low, high, low + rng.below(high - low + 1), low + rng.below(high - low + 1)][rng.below(4)]
+}
+
+type Kind = cue | beats | with_breaks
+
+fn random_line(edit rng: Rng, kind: Kind) -> Line {
+  low = if kind is :cue { 0 } else { zone * rng.below(zones) }
+  high = if kind is :cue { zone * zones } else { low + zone }
+  from = random_time(edit rng, low, high - 2)
+  to = random_time(edit rng, from + 2, high)
+  part = match kind {
+    :cue => beat(to - from)
+    :beats => beat(1).repeated(to - from)
+    :with_breaks => beat(1).repeated_with_break(2, gap(Ratio(to - from - 2)))
+  }
+
+  Line { from, to, part }
+}
+
+// It has one or two kinds of line, which are written in order of some time or length, or in none.
+fn random_sheet(edit rng: Rng) -> Part<Int> {
+  kinds = List.filled_by(2, _ => Kind.all[rng.below(Kind.all.size)])
+  var lines = List.filled_by(sheet_size, at => random_line(edit rng, kinds[at % 2]))
+  order = rng.below(5)
+  lines.sort_by(line => [0, line.from, line.to, line.to - line.from, line.to % zone][order])
+  if rng.below(2) == 0 { lines.reverse() }
+
+  sheet = parallel(lines.map(line => sequence<Int>([gap(Ratio(line.from)), line.part])))
+  sheet.fitted(Ratio(2 * zone * zones))
+}
+
+fn steps_of(timeline: Timeline<Int>, index: NameIndex, direction: Direction, time: Ratio) -> Int {
+  var skip = Skip { nodes: timeline.sections.nodes, index, direction, time }, steps = 0
+  skip.start(index.roots.get("x") else return 0, loops.whole, depth_left: none)
+  while skip.stack.pop() is some(lead) {
+    skip.take_up(lead)
+    steps += 1
+  }
+
+  steps
+}
+
+fn expect_few_steps(part: Part<Int>) {
+  timeline = part.resolve()
+  index = NameIndex(timeline.sections.nodes)
+  for edge in -1..=2 * zones + 1 {
+    time = Ratio(edge * zone).sub("1/2")
+    for direction in Direction.all {
+      expect steps_of(timeline, index, direction, time) <= most_steps
+    }
+  }
+}
+
+test "a skip takes few steps, however the parts that aren't playing are written" (seed: u64) {
+  set_time_limit(120s)
+  var rng = random.new(seed)
+  sheet = random_sheet(edit rng)
+  expect_few_steps(if rng.below(2) == 0 { sheet } else { sheet.reversed() })
+}
