@@ -28,17 +28,36 @@ pub type Kind =
 
 // Where a branch's playings are. A section's *rank* is its place among its namesakes in order of
 // play, which orders those that start together. No playing takes more time than `longest`.
-pub data Reach { span: Span, last_start: Ratio, longest: Ratio, first_rank: Int, last_rank: Int }
+pub data Reach {
+  span: Span,
+  last_start: Ratio,
+  longest: Ratio,
+  first_rank: Int,
+  last_rank: Int,
+
+  // The last rank among those that start at `last_start`. A loop's ranks are consecutive, so
+  // outside it any of them will do.
+  last_start_rank: Int,
+}
 
 // The same sections, if all that's known is that they're within `span`.
 pub fn Reach.anywhere_in(self, span: Span) -> Reach {
   Reach { ..self, span, last_start: span.last.time }
 }
 
+// No playing that starts last within `clip` has a later rank than this. A cut can make others tie.
+pub fn Reach.last_rank_within(self, clip: Span) -> Int {
+  is_uncut = clip.first.time.compare(@last_start) < 0 and @last_start.compare(clip.last.time) <= 0
+  if is_uncut { @last_start_rank } else { @last_rank }
+}
+
 fn Reach.hull(self, other: Reach) -> Reach {
+  order = @last_start.compare(other.last_start)
+  is_last = order > 0 or (order == 0 and @last_start_rank > other.last_start_rank)
   Reach {
     span: @span.hull(other.span),
-    last_start: @last_start.max(other.last_start),
+    last_start: if is_last { @last_start } else { other.last_start },
+    last_start_rank: if is_last { @last_start_rank } else { other.last_start_rank },
     longest: @longest.max(other.longest),
     first_rank: min(@first_rank, other.first_rank),
     last_rank: max(@last_rank, other.last_rank),
@@ -67,7 +86,15 @@ fn NameIndex.add_tree(edit self, nodes: [Node<Text>], sections: [Section]) -> In
     Section { id, loop_id, start, span, shared_loop } = section
     @close_until(nodes, edit open, shared_loop)
     longest = span.last.time.sub(span.first.time)
-    reach = Reach { span, last_start: span.first.time, longest, first_rank: rank, last_rank: rank }
+    reach = Reach {
+      span,
+      last_start: span.first.time,
+      longest,
+      first_rank: rank,
+      last_rank: rank,
+      last_start_rank: rank,
+    }
+
     join(edit open, loop_id, @add(Branch { loop_id, kind: :section(id, start), reach }))
   }
 

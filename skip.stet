@@ -287,7 +287,7 @@ fn Skip.hope_in(self, visit: Visit) -> Place? {
     }
     :previous if @direction.wants(earliest, @time) => Place {
       start: latest.min(@time),
-      rank: reach.last_rank,
+      rank: reach.last_rank_within(kept),
     }
     else => none
   }
