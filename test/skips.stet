@@ -55,7 +55,21 @@ fn tracks_that_end_together() {
   previous("short tracks first", parallel(short + long).resolve(), "100001", last_beat)
 }
 
+fn cues_at_a_cut(name: Str, cues: [Part<Int>]) {
+  timeline = parallel(cues).repeated(2).trimmed("50001", "100000").resolve()
+  next(name, timeline, "-1", "0..49999, locally 50001..100000, pass 0 of 2")
+  previous(name, timeline, "49999", "0..49999, locally 2..50001, pass 0 of 2")
+}
+
+fn short_and_long_cues() {
+  short = List.filled_by(n, at => cue(at, 1))
+  long = List.filled_by(n, at => cue(at, 2 * n - at))
+  cues_at_a_cut("short cues first", short + long)
+  cues_at_a_cut("long cues first", long + short)
+}
+
 fn main() {
   shuffled_cues()
   tracks_that_end_together()
+  short_and_long_cues()
 }
