@@ -1,5 +1,6 @@
 // Counts a skip's steps in random sheets, which are full of ties. No repeat has playings that start
-// on both sides of the time that's asked about, so a skip has nothing to look at but its answer.
+// on both sides of the time that's asked about, and none plays on both sides of a cut. So a skip
+// has nothing to look at but its answer.
 
 import random { Rng }
 
@@ -27,10 +28,11 @@ fn random_time(edit rng: Rng, low: Int, high: Int) -> Int {
 
 type Kind = cue | beats | with_breaks
 
-fn random_line(edit rng: Rng, kind: Kind) -> Line {
-  low = if kind is :cue { 0 } else { zone * rng.below(zones) }
+// It starts in one of the first `busy_zones`.
+fn random_line(edit rng: Rng, kind: Kind, busy_zones: Int) -> Line {
+  low = zone * rng.below(busy_zones)
   high = if kind is :cue { zone * zones } else { low + zone }
-  from = random_time(edit rng, low, high - 2)
+  from = random_time(edit rng, low, low + zone - 2)
   to = random_time(edit rng, from + 2, high)
   part = match kind {
     :cue => beat(to - from)
@@ -44,13 +46,18 @@ fn random_line(edit rng: Rng, kind: Kind) -> Line {
 // It has one or two kinds of line, which are written in order of some time or length, or in none.
 fn random_sheet(edit rng: Rng) -> Part<Int> {
   kinds = List.filled_by(2, _ => Kind.all[rng.below(Kind.all.size)])
-  var lines = List.filled_by(sheet_size, at => random_line(edit rng, kinds[at % 2]))
+  busy_zones = 1 + rng.below(zones)
+  var lines = List.filled_by(sheet_size, at => random_line(edit rng, kinds[at % 2], busy_zones))
   order = rng.below(5)
   lines.sort_by(line => [0, line.from, line.to, line.to - line.from, line.to % zone][order])
   if rng.below(2) == 0 { lines.reverse() }
 
   sheet = parallel(lines.map(line => sequence<Int>([gap(Ratio(line.from)), line.part])))
   sheet.fitted(Ratio(2 * zone * zones))
+}
+
+fn either_way(edit rng: Rng, part: Part<Int>) -> Part<Int> {
+  if rng.below(2) == 0 { part } else { part.reversed() }
 }
 
 fn steps_of(timeline: Timeline<Int>, index: NameIndex, direction: Direction, time: Ratio) -> Int {
@@ -78,6 +85,19 @@ fn expect_few_steps(part: Part<Int>) {
 test "a skip takes few steps, however the parts that aren't playing are written" (seed: u64) {
   set_time_limit(120s)
   var rng = random.new(seed)
-  sheet = random_sheet(edit rng)
-  expect_few_steps(if rng.below(2) == 0 { sheet } else { sheet.reversed() })
+  expect_few_steps(either_way(edit rng, random_sheet(edit rng)))
+}
+
+test "a skip takes few steps at a cut, however the parts around it are written" (seed: u64) {
+  set_time_limit(120s)
+  var rng = random.new(seed)
+  from = rng.below(zones + 1)
+  to = from + 1 + rng.below(2 * zones)
+  looped = random_sheet(edit rng).repeated(2)
+  cut = either_way(edit rng, looped.trimmed(Ratio(from * zone), Ratio(to * zone)))
+
+  // If the cut is reversed then it keeps its end, and this keeps only that instant of it.
+  end = cut.natural_length
+  instant = sequence<Int>([cut, gap("1")]).trimmed(end, end.add("1"))
+  expect_few_steps(if rng.below(5) == 0 { instant } else { cut })
 }

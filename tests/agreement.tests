@@ -6,7 +6,8 @@ import timelines { Active, Event, Ratio, Timeline }
 import ./model { Played, Tree }
 import ./plain_fraction { Fraction, earlier, later }
 import ./random_trees {
-  Numbers, build, random_edits, random_scale, random_sheet, random_tree, to_ratio, with_names,
+  Numbers, build, random_edits, random_scale, random_sheet, random_tree, random_trim, to_ratio,
+  with_names,
 }
 
 fn describe<T: Owned + Copy + Shown>(event: Event<T>) -> Text {
@@ -184,6 +185,17 @@ test "a skip finds the playing that a scan of the model's does" (seed: u64) {
   times = List.filled_by(10, _ => random_time(edit rng, numbers, all))
   for time in times + [Fraction(-1), tree.length().plus(Fraction(1))] {
     expect_skips_agree(timeline, all, rng.below(names), time)
+  }
+}
+
+test "a skip to a cut through a repeated sheet finds the model's playing" (seed: u64) {
+  numbers = each(Numbers.all)
+  var rng = random.new(seed)
+  sheet = with_names(edit rng, random_sheet(edit rng, numbers), names: 1)
+  tree = random_trim(edit rng, :repeat(sheet, 2))
+  (timeline, all) = (build(tree).resolve(), tree.playings())
+  for time in [Fraction(-1), tree.length()] + all.first_items(20).map(played => played.start) {
+    expect_skips_agree(timeline, all, 0, time)
   }
 }
 

@@ -118,7 +118,7 @@ fn random_end(edit rng: Rng, numbers: Numbers) -> Tree {
   }
 }
 
-fn random_trim(edit rng: Rng, tree: Tree) -> Tree {
+pub fn random_trim(edit rng: Rng, tree: Tree) -> Tree {
   slices = 1 + rng.below(6)
   (a, b) = (rng.below(slices + 1), rng.below(slices + 1))
   length = tree.length()
