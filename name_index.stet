@@ -3,11 +3,16 @@
 // A name has branches only in the loops where its sections are, or where they part ways. If every
 // loop had one for each name inside it, the index could take the square of the timeline's size.
 
+import ./cut_index { CutIndex }
 import ./layout { Node }
 import ./loops { Loop, Section }
 import ./ratio { Ratio }
 import ./skip
 import ./span { Span }
+import ./span_index { Entry }
+
+// Up to this many sections in a loop are quicker to look at one by one than to index for cuts.
+const scan_width = 8
 
 pub type NameIndex {
   pub readonly loops: List<Loop>,
@@ -18,13 +23,23 @@ pub type NameIndex {
 }
 
 // Its times count from the start of a pass of its loop.
-pub type Branch { pub readonly loop_id: Int, pub readonly kind: Kind, pub readonly reach: Reach }
+pub type Branch {
+  pub readonly loop_id: Int,
+  pub readonly kind: Kind,
+  pub readonly reach: Reach,
+
+  // Whether this is a fork in a sheet's tree, and so needn't find what starts before a cut.
+  pub readonly is_in_sheet: Bool = false,
+}
   claim if @kind is :section(_, _) { @reach.last_start.value() == @reach.span.first.time.value() }
 
 pub type Kind =
   | section(Int, Ratio)  // Its node, and where that starts.
   | either(Int, Int)
   | looped(Int)  // A branch of some loop that's inside this one's.
+
+  // Many sections in a loop that's cut. It has an index of their branches, and then their tree.
+  | sheet(Box<CutIndex>, Int)
 
 // Where a branch's playings are. A section's *rank* is its place among its namesakes in order of
 // play, which orders those that start together. No playing takes more time than `longest`.
@@ -119,18 +134,36 @@ fn NameIndex.close_until(edit self, nodes: [Node<Text>], edit open: List<Group>,
 
 fn NameIndex.close(edit self, take group: Group) -> Int {
   group.branches.sort_with((a, b) => @first_start(a).compare(@first_start(b)) < 0)
-  @add_halves(group.branches)
+  sections = group.branches.filter(id => @branches[id].kind is :section(_, _))
+  if sections.size <= scan_width or @loops[group.loop_id].cuts == 0 {
+    return @add_halves(group.branches)
+  }
+
+  var sides: List<Int> = [@add_sheet(sections)]
+  looped = group.branches.filter(id => @branches[id].kind is :looped(_))
+  if not looped.is_empty() { sides.push(@add_halves(looped)) }
+
+  @add_halves(sides)
+}
+
+// The sections' branches were added in order of rank, so the index can go by their ids.
+fn NameIndex.add_sheet(edit self, sections: [Int]) -> Int {
+  cuts = CutIndex(sections.map(id => Entry { position: id, span: @branches[id].reach.span }))
+  tree = @add_halves(sections, is_in_sheet: true)
+  Branch { loop_id, reach, .. } = @branches[tree]
+  @add(Branch { loop_id, kind: :sheet(Box.of(cuts), tree), reach })
 }
 
 fn NameIndex.first_start(self, id: Int) -> Ratio { @branches[id].reach.span.first.time }
 
 // allow(may-not-terminate): each call gets half of the branches.
-fn NameIndex.add_halves(edit self, ids: [Int]) -> Int {
+fn NameIndex.add_halves(edit self, ids: [Int], is_in_sheet: Bool = false) -> Int {
   if ids is [only] { return only }
 
-  (early, late) = (@add_halves(ids[..ids.size / 2]), @add_halves(ids[ids.size / 2..]))
+  early = @add_halves(ids[..ids.size / 2], is_in_sheet)
+  late = @add_halves(ids[ids.size / 2..], is_in_sheet)
   reach = @branches[early].reach.hull(@branches[late].reach)
-  @add(Branch { loop_id: @branches[early].loop_id, kind: :either(early, late), reach })
+  @add(Branch { loop_id: @branches[early].loop_id, kind: :either(early, late), reach, is_in_sheet })
 }
 
 fn NameIndex.add(edit self, take branch: Branch) -> Int {

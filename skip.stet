@@ -182,15 +182,22 @@ fn Skip.follow(edit self, lead: Lead) {
     }
     :either(early, late) if @index.loops[branch.loop_id].role is :alternation =>
       @enter_in_turn(visit, [early, late])
-    :either(early, late) => {
-      below = @stack.size
-      @add(visit.of_branch(early))
-      @add(visit.of_branch(late))
-      if @stack[below..] is [under, top] and @direction.prefers(under.hope, top.hope) {
-        @stack.swap(below, below + 1)
-      }
-    }
+    :either(early, late) => @add_both(visit, early, late)
     :looped(inner) => @add(visit.of_branch(inner))
+    :sheet(cuts, tree) => match cuts.find(visit.stretch.clip.first.time) {
+      some((first, last)) => @add_both(visit, tree, if @direction is :next { first } else { last })
+      none => @add(visit.of_branch(tree))
+    }
+  }
+}
+
+// Adds a visit to each of two branches, so that the more hopeful one is followed first.
+fn Skip.add_both(edit self, visit: Visit, a: Int, b: Int) {
+  below = @stack.size
+  @add(visit.of_branch(a))
+  @add(visit.of_branch(b))
+  if @stack[below..] is [under, top] and @direction.prefers(under.hope, top.hope) {
+    @stack.swap(below, below + 1)
   }
 }
 
@@ -275,6 +282,7 @@ fn Skip.hope_in(self, visit: Visit) -> Place? {
   reach = if branch.loop_id == loop_id { branch.reach } else { branch.reach.anywhere_in(clip) }
   kept = reach.span.intersection(clip)
   if kept.is_empty() { return none }
+  if branch.is_in_sheet and reach.last_start.compare(clip.first.time) < 0 { return none }
 
   // A playing that's cut starts at the cut.
   earliest = visit.origin.add(kept.first.time)
