@@ -68,8 +68,22 @@ fn short_and_long_cues() {
   cues_at_a_cut("long cues first", long + short)
 }
 
+fn finished_before_a_cut(name: Str, finished: Part<Int>) {
+  sheet = parallel(List.filled(n, finished) + [cue(25, 1)])
+  timeline = sheet.repeated(2).trimmed("12", "26").resolve()
+  next(name, timeline, "-1", "13..14, locally 0..1, pass 0 of 2")
+  previous(name, timeline, "1", "none")
+}
+
+fn trimmed_repeats() {
+  finished_before_a_cut("trimmed beats", beat(1).repeated(20).trimmed("0", "12"))
+  uneven = sequence<Int>([beat(8), beat(1), gap("11")])
+  finished_before_a_cut("trimmed uneven beats", uneven.repeated(2).trimmed("0", "19"))
+}
+
 fn main() {
   shuffled_cues()
   tracks_that_end_together()
   short_and_long_cues()
+  trimmed_repeats()
 }
