@@ -1,3 +1,6 @@
+import random
+
+import ./tests/random_trees { Numbers, build, random_tree, random_trim, with_names }
 import ./timelines { Part, gap, leaf, sequence }
 
 fn index_of(outline: Part<Text>) -> NameIndex { NameIndex(layout.lay_out(outline)) }
@@ -53,4 +56,28 @@ test "a branch reaches just to the last break, through any number of repeats wit
 test "a branch doesn't reach into the gap where a trim cuts a repeat with a break" {
   reach = reach_of(blink().repeated_with_break(1000, blink()).trimmed("4", "49"))
   expect reach.span == Span.closed("7", "39")
+}
+
+test "a branch reaches just from its first playing to its last, however it's cut" (seed: u64) {
+  var rng = random.new(seed)
+  pass = with_names(edit rng, random_tree(edit rng, each(Numbers.all), 3), names: 1)
+  looped = build(random_trim(edit rng, :repeat(pass, 1 + rng.below(3))))
+
+  // The marker is a namesake outside the loop, and the gap keeps it apart from the others.
+  turned = if rng.below(2) == 0 { looped } else { looped.reversed() }
+  timeline = sequence<Int>([gap<Int>("0").named("0"), gap("1"), turned]).resolve()
+  index = NameIndex(timeline.sections.nodes)
+  playings = timeline.playings()[1..]
+  :either(_, late) = index.branches[index.roots["0"]].kind else {
+    expect playings.is_empty()
+    return
+  }
+
+  var times = Span.of_event(playings[0].start, playings[0].end)
+  for playing in playings {
+    times = times.hull(Span.of_event(playing.start, playing.end))
+  }
+
+  reach = index.branches[late].reach
+  expect reach.span == times and reach.last_start == playings[playings.size - 1].start
 }

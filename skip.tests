@@ -26,7 +26,7 @@ fn random_time(edit rng: Rng, low: Int, high: Int) -> Int {
   [low, high, low + rng.below(high - low + 1), low + rng.below(high - low + 1)][rng.below(4)]
 }
 
-type Kind = cue | beats | with_breaks
+type Kind = cue | beats | with_breaks | trimmed | trimmed_in_a_gap | trimmed_in_a_beat
 
 // It starts in one of the first `busy_zones`.
 fn random_line(edit rng: Rng, kind: Kind, busy_zones: Int) -> Line {
@@ -38,6 +38,11 @@ fn random_line(edit rng: Rng, kind: Kind, busy_zones: Int) -> Line {
     :cue => beat(to - from)
     :beats => beat(1).repeated(to - from)
     :with_breaks => beat(1).repeated_with_break(2, gap(Ratio(to - from - 2)))
+    :trimmed => beat(1).repeated(1000).trimmed("0", Ratio(to - from))
+    :trimmed_in_a_gap => sequence<Int>([beat(to - from - 1), beat(1), gap(Ratio(zone))])
+      .repeated(2)
+      .trimmed("0", Ratio(to - from + zone / 2))
+    :trimmed_in_a_beat => beat(2 * zone).repeated(3).trimmed("1", Ratio(to - from + 1)).reversed()
   }
 
   Line { from, to, part }
