@@ -42,11 +42,10 @@ pub type Kind =
   | sheet(Box<CutIndex>, Int)
 
 // Where a branch's playings are. A section's *rank* is its place among its namesakes in order of
-// play, which orders those that start together. No playing takes more time than `longest`.
+// play, which orders those that start together.
 pub data Reach {
   span: Span,
   last_start: Ratio,
-  longest: Ratio,
   first_rank: Int,
   last_rank: Int,
 
@@ -73,7 +72,6 @@ fn Reach.hull(self, other: Reach) -> Reach {
     span: @span.hull(other.span),
     last_start: if is_last { @last_start } else { other.last_start },
     last_start_rank: if is_last { @last_start_rank } else { other.last_start_rank },
-    longest: @longest.max(other.longest),
     first_rank: min(@first_rank, other.first_rank),
     last_rank: max(@last_rank, other.last_rank),
   }
@@ -100,11 +98,9 @@ fn NameIndex.add_tree(edit self, nodes: [Node<Text>], sections: [Section]) -> In
   for rank, section in sections {
     Section { id, loop_id, start, span, shared_loop } = section
     @close_until(nodes, edit open, shared_loop)
-    longest = span.last.time.sub(span.first.time)
     reach = Reach {
       span,
       last_start: span.first.time,
-      longest,
       first_rank: rank,
       last_rank: rank,
       last_start_rank: rank,
@@ -183,8 +179,6 @@ fn NameIndex.reach_in(self, nodes: [Node<Text>], loop_id: Int, id: Int) -> Reach
     return Reach { ..reach, span, last_start: reach.last_start.add(late) }
   }
 
-  first_start = try skip.outermost_start(nodes, self, id, loop_id, :next)
-  last_start = try skip.outermost_start(nodes, self, id, loop_id, :previous)
-  end = last_start.add(reach.longest).min(@loops[outer.toward(own_loop)].visible.last.time)
-  Reach { ..reach, span: Span.closed(first_start, end), last_start }
+  (span, last_start) = try skip.bounds(nodes, self, id, loop_id)
+  Reach { ..reach, span, last_start }
 }

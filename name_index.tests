@@ -55,7 +55,7 @@ test "a branch reaches just to the last break, through any number of repeats wit
 
 test "a branch doesn't reach into the gap where a trim cuts a repeat with a break" {
   reach = reach_of(blink().repeated_with_break(1000, blink()).trimmed("4", "49"))
-  expect reach.span == Span.closed("7", "39")
+  expect reach.span == Span.open("7", "39")
 }
 
 test "a branch reaches just from its first playing to its last, however it's cut" (seed: u64) {

@@ -10,15 +10,21 @@ import ./name_index { Branch, NameIndex }
 import ./ratio { Ratio }
 import ./rational { Rational }
 import ./sounding { cut_depth }
-import ./span { Point, Span }
+import ./span { Point, Side, Span }
 
 pub type Direction = next | previous
 
-// A playing's place in the full list. Ranks order those that are in the same passes.
-data Place { start: Ratio, rank: Int }
+// What playings are compared by. An `edge` is a playing's first point, or with :previous its last.
+type Goal = start | edge
+
+// A playing's place in the full list, which is its start and its rank. Ranks order those that are
+// in the same passes. If the goal is an edge, they're that point's time and side.
+data Place { time: Ratio, rank: Int }
+
+fn Place.point(self) -> Point { Point { time: @time, side: Side.all[@rank] } }
 
 fn Direction.prefers(self, a: Place, b: Place) -> Bool {
-  order = a.start.compare(b.start)
+  order = a.time.compare(b.time)
   match self {
     :next => order < 0 or (order == 0 and a.rank < b.rank)
     :previous => order > 0 or (order == 0 and a.rank > b.rank)
@@ -65,6 +71,7 @@ type Skip {
   nodes: [Node<Text>],
   index: read NameIndex,
   direction: Direction,
+  goal: Goal = :start,
   time: Ratio,
   stack: List<Lead> = [],
   passes: List<Pass> = [],
@@ -103,26 +110,34 @@ pub fn find(
   skip.playing
 }
 
-// Returns when a branch's first playing starts in a pass of `loop_id`, or with :previous its last.
-// If it has to give up on a trim, the answer is too early for the first, and too late for the last.
-pub fn outermost_start(
+// Returns the time that a branch's playings take up in a pass of `loop_id`, and when the last one
+// starts. If it has to give up on a trim, the span is too wide, and the start is too late.
+pub fn bounds(nodes: [Node<Text>], index: NameIndex, branch: Int, loop_id: Int) -> (Span, Ratio)? {
+  first = try outermost(nodes, index, branch, loop_id, :next, :edge)
+  last = try outermost(nodes, index, branch, loop_id, :previous, :edge)
+  last_start = try outermost(nodes, index, branch, loop_id, :previous, :start)
+  (Span { first: first.point(), last: last.point() }, last_start.time)
+}
+
+fn outermost(
   nodes: [Node<Text>],
   index: NameIndex,
   branch: Int,
   loop_id: Int,
   direction: Direction,
-) -> Ratio? {
+  goal: Goal,
+) -> Place? {
   outside = if direction is :next {
     Ratio(-1)
   } else {
     index.loops[loop_id].pass_length.add(Ratio(1))
   }
 
-  var skip = Skip { nodes, index, direction, time: outside }
+  var skip = Skip { nodes, index, direction, goal, time: outside }
 
   // The first loop that's cut halves this.
   skip.run(branch, loop_id, depth_left: 2 * cut_depth)
-  skip.best?.start
+  skip.best
 }
 
 // Searches a branch, in a whole pass of `loop_id` that starts at 0.
@@ -282,21 +297,30 @@ fn Skip.hope_in(self, visit: Visit) -> Place? {
   reach = if branch.loop_id == loop_id { branch.reach } else { branch.reach.anywhere_in(clip) }
   kept = reach.span.intersection(clip)
   if kept.is_empty() { return none }
-  if branch.is_in_sheet and reach.last_start.compare(clip.first.time) < 0 { return none }
+
+  // A sheet's index finds the sections that a cut falls in, but doesn't know which ends last.
+  is_for_end = @goal is :edge and @direction is :previous
+  if branch.is_in_sheet and not is_for_end and reach.last_start.compare(clip.first.time) < 0 {
+    return none
+  }
 
   // A playing that's cut starts at the cut.
   earliest = visit.origin.add(kept.first.time)
   latest = visit.origin.add(reach.last_start.max(kept.first.time).min(kept.last.time))
   proof rational.plus_commutes(visit.origin.value(), kept.first.time.value())
+  if not @direction.wants(if @direction is :next { latest } else { earliest }, @time) {
+    return none
+  }
+
+  if @goal is :edge {
+    is_exact = branch.kind is :section(_, _) and branch.loop_id == loop_id
+    taken = if is_exact { Span.of_event(kept.first.time, kept.last.time) } else { kept }
+    edge = if is_for_end { taken.last } else { taken.first }
+    return Place { time: visit.origin.add(edge.time), rank: Int(edge.side) }
+  }
+
   match @direction {
-    :next if @direction.wants(latest, @time) => Place {
-      start: earliest.max(@time),
-      rank: reach.first_rank,
-    }
-    :previous if @direction.wants(earliest, @time) => Place {
-      start: latest.min(@time),
-      rank: reach.last_rank_within(kept),
-    }
-    else => none
+    :next => Place { time: earliest.max(@time), rank: reach.first_rank }
+    :previous => Place { time: latest.min(@time), rank: reach.last_rank_within(kept) }
   }
 }
