@@ -254,9 +254,9 @@ fn within(spans: [Span], limit: Span) -> List<Span> {
 fn folded(wanted: [Span], period: Ratio, count: Int) -> List<Span> {
   var spans = List<Span>()
   for span in wanted {
-    // If there's a third period then the second is whole.
+    // If there's a third period then the second is whole, so the rest add nothing.
     touched = span.passes_touched(period, count)
-    for pass in touched.start..min(touched.stop, touched.start + 3) {
+    for pass in touched.start..min(touched.stop, touched.start + 2) {
       in_pass = span.shifted(period.mul(Ratio(Int(pass))).neg())
       spans.push(in_pass.intersection(Span.closed(Ratio(0), period)))
     }

@@ -10,6 +10,13 @@ fn times<T: Owned + Copy>(event: Event<T>) -> Text {
   "{event.start}..{event.end}, locally {event.local_start}..{event.local_end}"
 }
 
+fn total_time<T: Owned + Copy>(events: [Event<T>]) -> Ratio {
+  var total = Ratio(0)
+  for event in events { total = total.add(event.end.sub(event.start)) }
+
+  total
+}
+
 test "a clip can have dozens of inserts, and a path into what's trimmed away has its length" {
   var part = leaf(0, "600")
   for k in 1..=50 { part = inserted(part, Ratio(10 * k), leaf(k, "1")) }
@@ -34,6 +41,23 @@ test "a named clip can have hundreds of removals" {
   expect timeline.length() == "9700" and timeline.events().size == 301 and playings.size == 301
   expect timeline.next_playing("film", "1234").map(times) == "1240..1250, locally 1364..1374"
   expect times(playings[300]) == "3000..9700, locally 3300..10000"
+}
+
+test "an edit in a sheet keeps the cues near its cut, however they're written" {
+  waiting = sequence<Int>([gap("6"), leaf(1, "0"), leaf(2, "1")])
+  cue = each(waiting, waiting.reversed(), waiting.at_speed("2"), waiting.named("cue"))
+  sheet = parallel(List.filled(10, cue))
+  whole = sheet.resolve()
+  length = sheet.natural_length
+  for time in 0..=7 {
+    // Reversed, the first piece keeps its end, and so has a marker that's just at the cut.
+    cut = Ratio(time).min(length)
+    rejoined = inserted(sheet.reversed(), cut, gap("0")).reversed().resolve()
+    markers = rejoined.events().filter(event => event.payload == 1)
+    expect markers == whole.events().filter(event => event.payload == 1)
+    expect total_time(rejoined.events()) == total_time(whole.events())
+    expect total_time(rejoined.playings()) == total_time(whole.playings())
+  }
 }
 
 // One unit of time from a leaf. Halfway through it, the leaf's clock shows `index` and a half.
