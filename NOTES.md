@@ -1,7 +1,11 @@
 # Notes
 
 ## Open questions
-None.
+- Should a skip to a trim's cut still be allowed to look at every repeat that plays on both sides of
+  it? The ticket on cuts and ties says that a skip doesn't slow down for parts that have finished,
+  but none of its cases has such repeats. They're taken to be playing at the cut, as rule 12 had it.
+  So thousands of tracks that all run through one cut of an outer repeat can still take
+  milliseconds.
 
 ## Rules that must always hold
 1. Times are exact. Nothing is rounded and nothing overflows, however long the timeline is.
@@ -26,7 +30,8 @@ None.
 12. A skip may look at the parts that are playing at the given time, and a skip to a trim's cut at
     the repeats of that name that play on both sides of the cut. It doesn't slow down with the
     distance to its answer, or for the passes, cues and other names in between, even if there's no
-    answer.
+    answer. Nor does it slow down for parts that have finished or not yet begun, in whatever order
+    they're written.
 13. Questions about events don't slow down for named silence, nor questions about sections for
     unnamed leaves.
 14. In a repeat with a break, there's just one break between each pass and the next, and none before
@@ -36,6 +41,8 @@ None.
     that closes the last pass.
 16. One more edit by cuts never doubles the cost of a timeline. Only a part that really plays in
     several places may cost once for each.
+17. A literal is a Ratio just when `Ratio.parse` reads its text, and is the same number. Any other
+    text is refused when the program is built.
 
 ## Other rules
 - "Later" means later as it's played. So a reversed leaf's local time starts at its duration, and

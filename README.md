@@ -100,9 +100,9 @@ Resolving takes about a microsecond for each part. These cost more:
   answer. A long chain of trims within trims, in a group with an index, takes about 8 times as long
   to resolve.
 - There's no limit on depth, but a question goes down through every level above what it finds.
-- Resolving counts a part again for each place where it plays, so use `repeated` where you can. A
-  piece of a repeat is such a place, and may cost as much as a whole pass. So if you repeat the
-  result of each edit, and keep all its passes, each edit does double the cost.
+- Resolving counts a part again for each place where it plays, so use `repeated` where you can.
+  Each piece of a repeat is such a place, and may cost as much as a whole pass. So a clip that's
+  repeated before every edit, and keeps all its passes, plays in twice as many places each time.
 - Each piece of an edited clip is followed down through the earlier edits, so the time grows with
   the square of their number, and 3,000 take a second or two. Each piece also glances at the parts
   of any group that it's cut from, so 300 edits take half a second in a sequence of 100,000 parts,
@@ -163,7 +163,8 @@ Playings are never among a timeline's events.
 
 Sections are kept apart from leaves, so neither slows down questions about the other. An instant or
 a window costs what it does for events, with the same exceptions. Each name has its own index, so a
-skip among 100,000 cues takes about 6 microseconds, however far away its answer is. These cost more:
+skip among 100,000 cues takes about 6 microseconds, however far away its answer is, and in whatever
+order they're written. These cost more:
 - With names on most parts, resolving takes three to seven times as long. A chain of thousands of
   repeats within repeats, each with a name, takes up to 25 microseconds a level, which is 20 to 70
   times as long.
@@ -171,7 +172,8 @@ skip among 100,000 cues takes about 6 microseconds, however far away its answer 
   the name both before and after the given time, or both before and after a trim's cut through an
   outer repeat that it skips to.
 - Where trims cut repeats, a name's index follows about seven of them, one inside another. Below
-  that, a section that's trimmed away counts as playing, which changes no answer.
+  that, a section that's trimmed away counts as playing, which changes no answer. In a timeline
+  with edits, one trim may count once for each repeat that it cuts.
 
 ## Breaks
 A repeat can have a *break*, which is a part of any kind that plays between each pass and the next.
@@ -212,7 +214,9 @@ the same number.
 
 Resolving *lays out* your tree: it gives each part its final length and place. Most of the proofs
 are about that laid-out tree. That it's the tree that you wrote, with your payloads, counts,
-directions, cuts and names, is only tested.
+directions, cuts and names, is only tested. If it has trims of large parts side by side, as edits
+do, it's first *pruned* to the pieces that play, and the proofs about layout are about what's left.
+Pruning is only tested, and so are its sharing of spare time and the paths in such a timeline.
 
 **Proved, of any timeline**
 - An instant has exactly those events of `events()` that have started and not yet ended. So a
@@ -263,6 +267,8 @@ directions, cuts and names, is only tested.
   this page describes: its times, local times, passes and the order of events that start together.
   The tests compare all of that, in order, with a plain model that shares no code with the package,
   on random trees with small times and with times past 64 bits.
+- That pruning changes no answer. The model covers trees with a few edits, and a test that doesn't
+  use it makes a hundred edits, and compares the result with a list of frames.
 - That a repeat with a break is laid out with the part, the break and the count that you gave it.
   The model covers this, and a test that doesn't use it compares each pass and break with its part
   played alone.
@@ -276,9 +282,12 @@ directions, cuts and names, is only tested.
   levels of loops and cuts. Others ask 10,000 questions of each of several long cue sheets, and
   check that a part's gaps don't count as playing. test/large.stet runs a million events, and
   allows a second for 10,000 questions of a sheet of 100,000 cues. Instants, windows and skips about
-  sections have tests of the same kinds.
+  sections have tests of the same kinds. Others count a skip's steps in random sheets that are full
+  of ties, and the nodes that each edit adds. test/skips.stet allows a second for 10,000 skips among
+  100,000 parts that tie or are cut, and test/large.stet a second for 1,000 edits.
 - Reading and printing Ratios, their `min`, `max` and `to_float`, and keeping them in lowest terms,
-  which `==` relies on.
+  which `==` relies on. test/literals.sh checks that a literal builds just when its text can be
+  read.
 - Which `Problem` a refusal gives.
 
 A denominator or a divisor of 0 is checked for at run time, and panics.
