@@ -45,6 +45,7 @@ pub fn SpanIndex.new(spans: [Span?]) -> SpanIndex {
   var entries = List<Entry>()
   entries.reserve(spans.size)
   for position, maybe in spans {
+    // Each entry is one of the spans so far.
     invariant every entry in entries {
       0 <= entry.position < position and identical(spans[entry.position], some(entry.span))
     }

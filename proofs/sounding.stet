@@ -269,7 +269,6 @@ proof fn moving_back<T: Owned + Copy>(
       inner is some(known) and known.value().shifted(start).has(point)
     }
   } by {
-    span_value.shifting_moves_points(kept, point, start.negated())
     if inner is some(known) {
       span_value.shifting_moves_points(known.value(), point, start)
     }
@@ -463,6 +462,7 @@ proof fn ends_decide<T: Owned + Copy>(
     has_turn_within(nodes, id, turn, clip, both)
   } by {
     if turn == early {
+      // The hull covers the first turn's own span.
       widening(nodes, id, turn, clip, first, both)
     } else if turn == late {
       // The last turn is covered just as the first is.
