@@ -18,9 +18,13 @@ fn describe(playing: Playing) -> Text {
   "{playing.start}..{playing.end}, locally {playing.local_start}..{playing.local_end}{passes}"
 }
 
-fn time_skip(name: Str, expected: Str, skip: fn() -> Playing?) {
+fn time_skip(name: Str, timeline: Timeline<Int>, expected: Str, skip: fn() -> Playing?) {
   answer = skip().map(describe) else "none"
   if answer != expected { panic("{name} gives {answer}") }
+  if skip() is some(found)
+      and not timeline.playings_at(found.start).any(one => one.event == found) {
+    panic("{name} finds something that isn't playing")
+  }
 
   start = Clock.monotonic()
   for _ in 0..10_000 {
@@ -32,11 +36,11 @@ fn time_skip(name: Str, expected: Str, skip: fn() -> Playing?) {
 }
 
 fn next(name: Str, timeline: Timeline<Int>, time: Ratio, expected: Str) {
-  time_skip("{name}, next", expected, () => timeline.next_playing("cue", time))
+  time_skip("{name}, next", timeline, expected, () => timeline.next_playing("cue", time))
 }
 
 fn previous(name: Str, timeline: Timeline<Int>, time: Ratio, expected: Str) {
-  time_skip("{name}, previous", expected, () => timeline.previous_playing("cue", time))
+  time_skip("{name}, previous", timeline, expected, () => timeline.previous_playing("cue", time))
 }
 
 fn shuffled_cues() {
