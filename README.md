@@ -71,7 +71,8 @@ about 0.2 seconds and a few megabytes.
 
 Spare time comes from `fitted`, or from a parallel group, which offers its whole length to each of
 its parts. It reaches flexible gaps at any depth, except inside a part that's already fitted or
-trimmed. `part.natural_length` is the length with no spare time.
+trimmed. A flexible gap that it doesn't reach takes no time. `part.natural_length` is the length
+with no spare time.
 
 ## Asking a `Timeline<T>`
 `part.resolve()` returns one.
@@ -86,6 +87,8 @@ trimmed. `part.natural_length` is the length with no spare time.
 
 An `Event` has the `payload`, its `start` and `end`, the leaf's own `local_start`, `local_end` and
 `duration`, and `passes`: the `index` (from 0) and `count` of each repeat around it, outermost first.
+Events that start together are in a sequence's or a repeat's order of play, and in a parallel
+group's order of writing.
 
 A question divides to find a repeat's pass, and bisects a sequence, so an instant among a million
 events takes about 2 microseconds. In a parallel group it looks up the parts that are *playing*,
@@ -119,8 +122,9 @@ Resolving takes about a microsecond for each part. These cost more:
   a minute, resolving takes about a second, and listing about 4.
 
 ## Sections
-Any part, even a gap, can be named. A name is any text, and is compared exactly. Sections may nest
-and share a name, and a part that's named twice has the later name around the earlier.
+Any part, even a gap, can be named. A name is any text, even an empty one, and is compared exactly.
+Sections may nest and share a name, and a part that's named twice has the later name around the
+earlier.
 
 ```stet
 import local/timelines { flexible_gap, leaf, sequence }
@@ -290,7 +294,8 @@ Pruning is only tested, and so are its sharing of spare time and the paths in su
   read.
 - Which `Problem` a refusal gives.
 
-A denominator or a divisor of 0 is checked for at run time, and panics.
+A denominator or a divisor of 0 is checked for at run time, and panics. `Ratio.parse` returns none
+for one.
 
 The rules about several calls are in [proved.stet](proved.stet). Nothing there is ever run, and nor
 is anything in rational.stet, span_value.stet, unrolling.stet, listing.stet or proofs/.
