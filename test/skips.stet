@@ -4,6 +4,8 @@
 import random
 import timelines { Part, Playing, Ratio, Timeline, gap, leaf, parallel, sequence }
 
+import /tests/printing { in_full }
+
 const n = 50_000
 
 fn beat(length: Int) -> Part<Int> { leaf(0, Ratio(length)).named("cue") }
@@ -13,13 +15,8 @@ fn track(at: Int, beats: Int) -> Part<Int> {
   sequence<Int>([gap(Ratio(at)), beat(1).repeated(beats)])
 }
 
-fn describe(playing: Playing) -> Text {
-  passes = playing.passes.map(pass => ", pass {pass.index} of {pass.count}").join("")
-  "{playing.start}..{playing.end}, locally {playing.local_start}..{playing.local_end}{passes}"
-}
-
 fn time_skip(name: Str, timeline: Timeline<Int>, expected: Str, skip: fn() -> Playing?) {
-  answer = skip().map(describe) else "none"
+  answer = skip().map(in_full) else "none"
   if answer != expected { panic("{name} gives {answer}") }
   if skip() is some(found)
       and not timeline.playings_at(found.start).any(one => one.event == found) {
@@ -47,22 +44,22 @@ fn shuffled_cues() {
   var cues = List.filled_by(2 * n, at => cue(at, 3)), rng = random.new(1)
   rng.shuffle(edit cues)
   sheet = parallel(cues).resolve()
-  next("shuffled cues", sheet, "50000", "50001..50004, locally 0..3")
-  previous("shuffled cues", sheet, "50000", "49999..50002, locally 0..3")
+  next("shuffled cues", sheet, "50000", "cue 50001..50004, locally 0..3 of 3")
+  previous("shuffled cues", sheet, "50000", "cue 49999..50002, locally 0..3 of 3")
 }
 
 fn tracks_that_end_together() {
   long = List.filled_by(n, at => track(at, 2 * n - at))
   short = List.filled_by(n, at => track(at, 2))
-  last_beat = "99999..100000, locally 0..1, pass 50000 of 50001"
+  last_beat = "cue 99999..100000, locally 0..1 of 1, pass 50000 of 50001"
   previous("long tracks first", parallel(long + short).resolve(), "100001", last_beat)
   previous("short tracks first", parallel(short + long).resolve(), "100001", last_beat)
 }
 
 fn cues_at_a_cut(name: Str, cues: [Part<Int>]) {
   timeline = parallel(cues).repeated(2).trimmed("50001", "100000").resolve()
-  next(name, timeline, "-1", "0..49999, locally 50001..100000, pass 0 of 2")
-  previous(name, timeline, "49999", "0..49999, locally 2..50001, pass 0 of 2")
+  next(name, timeline, "-1", "cue 0..49999, locally 50001..100000 of 100000, pass 0 of 2")
+  previous(name, timeline, "49999", "cue 0..49999, locally 2..50001 of 50001, pass 0 of 2")
 }
 
 fn short_and_long_cues() {
@@ -75,7 +72,7 @@ fn short_and_long_cues() {
 fn finished_before_a_cut(name: Str, finished: Part<Int>) {
   sheet = parallel(List.filled(n, finished) + [cue(25, 1)])
   timeline = sheet.repeated(2).trimmed("12", "26").resolve()
-  next(name, timeline, "-1", "13..14, locally 0..1, pass 0 of 2")
+  next(name, timeline, "-1", "cue 13..14, locally 0..1 of 1, pass 0 of 2")
   previous(name, timeline, "1", "none")
 }
 

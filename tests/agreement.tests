@@ -5,28 +5,26 @@ import timelines { Active, Event, Ratio, Timeline }
 
 import ./model { Played, Tree }
 import ./plain_fraction { Fraction, earlier, later }
+import ./printing { in_full }
 import ./random_trees {
   Numbers, build, random_edits, random_scale, random_sheet, random_tree, random_trim, to_ratio,
   with_names,
 }
 
-fn describe<T: Owned + Copy + Shown>(event: Event<T>) -> Text {
-  local = "{event.local_start}..{event.local_end} of {event.duration}"
-  "{event.payload} {event.start}..{event.end} {local} {event.passes.map(pass => (pass.index, pass.count))}"
+// Prints one of the model's events as `in_full` does one of the package's.
+fn played_in_full(played: Played) -> Text {
+  clock = "{played.local_start}..{played.local_time(played.end)} of {played.duration}"
+  passes = played.passes.map(((index, count)) => ", pass {index} of {count}").join("")
+  "{played.label} {played.start}..{played.end}, locally {clock}{passes}"
 }
 
-fn describe_played(played: Played) -> Text {
-  local = "{played.local_start}..{played.local_time(played.end)} of {played.duration}"
-  "{played.label} {played.start}..{played.end} {local} {played.passes}"
+fn active_in_full<T: Owned + Copy + Shown>(active: Active<T>) -> Text {
+  "{in_full(active.event)} at {active.local_time}, which is {active.progress()}"
 }
 
-fn describe_active<T: Owned + Copy + Shown>(active: Active<T>) -> Text {
-  "{describe(active.event)} at {active.local_time}, which is {active.progress()}"
-}
-
-fn describe_played_at(played: Played, time: Fraction) -> Text {
+fn played_in_full_at(played: Played, time: Fraction) -> Text {
   local_time = played.local_time(time)
-  "{describe_played(played)} at {local_time}, which is {local_time.over(played.duration)}"
+  "{played_in_full(played)} at {local_time}, which is {local_time.over(played.duration)}"
 }
 
 // Picks a time that's on an event's edge, or near one.
@@ -44,7 +42,7 @@ test "the full list has the model's events, in the same order" (seed: u64) {
   timeline = build(tree).resolve()
   events = timeline.events()
   expect timeline.length() == to_ratio(tree.length())
-  expect events.map(describe) == tree.events().map(describe_played)
+  expect events.map(in_full) == tree.events().map(played_in_full)
   for at in 1..events.size { expect events[at - 1].start.compare(events[at].start) <= 0 }
 }
 
@@ -58,7 +56,7 @@ test "a window has the events that overlap it" (seed: u64) {
     (from, to) = (earlier(a, b), later(a, b))
     events = timeline.events_in(to_ratio(from), to_ratio(to))
     expected = all.filter(played => played.is_within(from, to))
-    expect events.map(describe) == expected.map(describe_played)
+    expect events.map(in_full) == expected.map(played_in_full)
   }
 }
 
@@ -71,7 +69,7 @@ test "an instant has the events that cover it, at their local times" (seed: u64)
     time = random_time(edit rng, numbers, all)
     active = timeline.at(to_ratio(time))
     expected = all.filter(played => played.is_active(time))
-    expect active.map(describe_active) == expected.map(one => describe_played_at(one, time))
+    expect active.map(active_in_full) == expected.map(one => played_in_full_at(one, time))
   }
 }
 
@@ -80,14 +78,14 @@ test "a wide group has the model's events, in full, in a window and at an instan
   var rng = random.new(seed)
   tree = random_sheet(edit rng, numbers)
   (timeline, all) = (build(tree).resolve(), tree.events())
-  expect timeline.events().map(describe) == all.map(describe_played)
+  expect timeline.events().map(in_full) == all.map(played_in_full)
   for _ in 0..5 {
     (a, b) = (random_time(edit rng, numbers, all), random_time(edit rng, numbers, all))
     (from, to) = (earlier(a, b), later(a, b))
-    expect timeline.events_in(to_ratio(from), to_ratio(to)).map(describe)
-      == all.filter(played => played.is_within(from, to)).map(describe_played)
-    expect timeline.at(to_ratio(a)).map(describe_active)
-      == all.filter(played => played.is_active(a)).map(played => describe_played_at(played, a))
+    expect timeline.events_in(to_ratio(from), to_ratio(to)).map(in_full)
+      == all.filter(played => played.is_within(from, to)).map(played_in_full)
+    expect timeline.at(to_ratio(a)).map(active_in_full)
+      == all.filter(played => played.is_active(a)).map(played => played_in_full_at(played, a))
   }
 }
 
@@ -105,7 +103,7 @@ test "a tree that's edited by cuts has the model's events and lengths" (seed: u6
   var rng = random.new(seed)
   tree = random_edits(edit rng, each(Numbers.all))
   timeline = build(tree).resolve()
-  expect timeline.events().map(describe) == tree.events().map(describe_played)
+  expect timeline.events().map(in_full) == tree.events().map(played_in_full)
   for (path, length) in tree.measure(tree.length()) {
     expect timeline.length_of(path) == to_ratio(length)
   }
@@ -130,12 +128,12 @@ test "trims and windows cut a repeat in the model's way, wherever they fall" {
       // The gaps keep the ends of the timeline from cutting the passes as the trim does.
       trim: Tree = :trim(repeat, Fraction(from, 2), Fraction(to, 2))
       tree: Tree = :sequence([:gap(Fraction(2)), trim, :gap(Fraction(2))])
-      expect build(tree).resolve().events().map(describe) == tree.events().map(describe_played)
+      expect build(tree).resolve().events().map(in_full) == tree.events().map(played_in_full)
 
       within =
         repeat.events().filter(played => played.is_within(Fraction(from, 2), Fraction(to, 2)))
-      expect build(repeat).resolve().events_in(Ratio(from, 2), Ratio(to, 2)).map(describe)
-        == within.map(describe_played)
+      expect build(repeat).resolve().events_in(Ratio(from, 2), Ratio(to, 2)).map(in_full)
+        == within.map(played_in_full)
     }
   }
 }
@@ -157,23 +155,23 @@ test "the playings are the model's, in full, in a window and at an instant" (see
   var rng = random.new(seed)
   tree = random_named(edit rng, each(Shape.all), numbers, names: 60)
   (timeline, all) = (build(tree).resolve(), tree.playings())
-  expect timeline.playings().map(describe) == all.map(describe_played)
+  expect timeline.playings().map(in_full) == all.map(played_in_full)
   for _ in 0..5 {
     (a, b) = (random_time(edit rng, numbers, all), random_time(edit rng, numbers, all))
     (from, to) = (earlier(a, b), later(a, b))
-    expect timeline.playings_in(to_ratio(from), to_ratio(to)).map(describe)
-      == all.filter(played => played.is_within(from, to)).map(describe_played)
-    expect timeline.playings_at(to_ratio(a)).map(describe_active)
-      == all.filter(played => played.is_active(a)).map(played => describe_played_at(played, a))
+    expect timeline.playings_in(to_ratio(from), to_ratio(to)).map(in_full)
+      == all.filter(played => played.is_within(from, to)).map(played_in_full)
+    expect timeline.playings_at(to_ratio(a)).map(active_in_full)
+      == all.filter(played => played.is_active(a)).map(played => played_in_full_at(played, a))
   }
 }
 
 fn expect_skips_agree(timeline: Timeline<Int>, all: [Played], name: Int, time: Fraction) {
   namesakes = all.filter(played => played.label == name)
-  expect timeline.next_playing("{name}", to_ratio(time)).map(describe)
-    == namesakes.first_where(played => time.is_below(played.start)).map(describe_played)
-  expect timeline.previous_playing("{name}", to_ratio(time)).map(describe)
-    == namesakes.last_where(played => played.start.is_below(time)).map(describe_played)
+  expect timeline.next_playing("{name}", to_ratio(time)).map(in_full)
+    == namesakes.first_where(played => time.is_below(played.start)).map(played_in_full)
+  expect timeline.previous_playing("{name}", to_ratio(time)).map(in_full)
+    == namesakes.last_where(played => played.start.is_below(time)).map(played_in_full)
 }
 
 test "a skip finds the playing that a scan of the model's does" (seed: u64) {
@@ -204,7 +202,7 @@ test "naming changes no event, and no part's path or length" (seed: u64) {
   plain = random_tree(edit rng, each(Numbers.all))
   tree = with_names(edit rng, plain, names: 60)
   (timeline, unnamed) = (build(tree).resolve(), build(plain).resolve())
-  expect timeline.events().map(describe) == tree.events().map(describe_played)
+  expect timeline.events().map(in_full) == tree.events().map(played_in_full)
   expect timeline.events().map(event => Event { ..event, payload: 0 })
     == unnamed.events().map(event => Event { ..event, payload: 0 })
   for (path, length) in plain.measure(plain.length()) {
@@ -243,8 +241,8 @@ test "trims cut passes and breaks in the model's way, wherever they fall" {
     for to in from..=halves {
       tree: Tree = :repeat(:trim(repeat, Fraction(from, 2), Fraction(to, 2)), 2)
       (timeline, all) = (build(tree).resolve(), tree.playings())
-      expect timeline.events().map(describe) == tree.events().map(describe_played)
-      expect timeline.playings().map(describe) == all.map(describe_played)
+      expect timeline.events().map(in_full) == tree.events().map(played_in_full)
+      expect timeline.playings().map(in_full) == all.map(played_in_full)
       for time in -1..=2 * (to - from) + 1 {
         expect_skips_agree(timeline, all, 0, Fraction(time, 2))
       }

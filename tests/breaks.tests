@@ -1,20 +1,18 @@
 import random
 import timelines { Event, Pass, Ratio, flexible_gap, gap, leaf, sequence }
 
-import ./helpers { exercise, outline, spans }
+import ./helpers { exercise }
+import ./printing { in_brief, in_full }
 import ./random_trees { Numbers, build, random_tree }
-
-fn indexed<T: Owned + Copy + Shown>(events: [Event<T>]) -> List<Text> {
-  events.map(one => "{one.payload} {one.start}..{one.end} {one.passes.map(pass => pass.index)}")
-}
-
-fn clock(event: Event<Text>) -> Text { "{event.local_start}..{event.local_end}" }
 
 test "a break plays between each pass and the next, and is step 1 of a path" {
   timeline = exercise().resolve()
   expect timeline.length() == "110"
-  expect indexed(timeline.events()) == ["squat 0..30 [0]", "squat 40..70 [1]", "squat 80..110 [2]"]
-  expect timeline.events().all(event => event.passes[0].count == 3)
+  expect timeline.events().map(in_full) == [
+    "squat 0..30, locally 0..30 of 30, pass 0 of 3",
+    "squat 40..70, locally 0..30 of 30, pass 1 of 3",
+    "squat 80..110, locally 0..30 of 30, pass 2 of 3",
+  ]
   expect timeline.length_of([0]) == "30" and timeline.length_of([1]) == "10"
   expect timeline.length_of([2]) is none
 }
@@ -32,21 +30,28 @@ test "an instant in a break has the index of the pass before it" {
 
 test "a break keeps its index in reverse" {
   playings = exercise().reversed().at_speed("2").resolve().playings()
-  expect indexed(playings)
-    == ["set 0..15 [2]", "rest 15..20 [1]", "set 20..35 [1]", "rest 35..40 [0]", "set 40..55 [0]"]
-  expect playings.filter(one => one.payload == "rest").map(clock) == ["10..0", "10..0"]
+  expect playings.map(in_full) == [
+    "set 0..15, locally 30..0 of 30, pass 2 of 3",
+    "rest 15..20, locally 10..0 of 10, pass 1 of 3",
+    "set 20..35, locally 30..0 of 30, pass 1 of 3",
+    "rest 35..40, locally 10..0 of 10, pass 0 of 3",
+    "set 40..55, locally 30..0 of 30, pass 0 of 3",
+  ]
 }
 
 test "a trim cuts a break as it does a pass" {
   playings = exercise().trimmed("35", "85").resolve().playings()
-  expect indexed(playings)
-    == ["rest 0..5 [0]", "set 5..35 [1]", "rest 35..45 [1]", "set 45..50 [2]"]
-  expect playings.map(clock) == ["5..10", "0..30", "0..10", "0..5"]
+  expect playings.map(in_full) == [
+    "rest 0..5, locally 5..10 of 10, pass 0 of 3",
+    "set 5..35, locally 0..30 of 30, pass 1 of 3",
+    "rest 35..45, locally 0..10 of 10, pass 1 of 3",
+    "set 45..50, locally 0..5 of 30, pass 2 of 3",
+  ]
 }
 
 test "one pass has no break, and with no passes nothing plays" {
   once = exercise(1).resolve()
-  expect once.length() == "30" and spans(once.playings()) == "set 0..30"
+  expect once.length() == "30" and in_brief(once.playings()) == "set 0..30"
   expect once.playings()[0].passes == [Pass { index: 0, count: 1 }]
   expect once.length_of([1]) == "10"
 
@@ -59,9 +64,13 @@ test "one pass has no break, and with no passes nothing plays" {
 test "the last pass keeps its final marker, and doesn't get the break's first" {
   part = sequence<Text>([leaf("lift", "2"), leaf("done", "0")])
   between = sequence<Text>([leaf("bell", "0"), leaf("walk", "1")])
-  expect indexed(part.repeated_with_break(2, between).resolve().events()) == [
-    "lift 0..2 [0]", "done 2..2 [0]", "bell 2..2 [0]", "walk 2..3 [0]", "lift 3..5 [1]",
-    "done 5..5 [1]",
+  expect part.repeated_with_break(2, between).resolve().events().map(in_full) == [
+    "lift 0..2, locally 0..2 of 2, pass 0 of 2",
+    "done 2..2, locally 0..0 of 0, pass 0 of 2",
+    "bell 2..2, locally 0..0 of 0, pass 0 of 2",
+    "walk 2..3, locally 0..1 of 1, pass 0 of 2",
+    "lift 3..5, locally 0..2 of 2, pass 1 of 2",
+    "done 5..5, locally 0..0 of 0, pass 1 of 2",
   ]
 }
 
@@ -69,29 +78,42 @@ test "each repeat with a break adds one pass to what's inside it" {
   inner = leaf('a', "2").repeated_with_break(2, leaf('b', "1"))
   timeline = inner.repeated_with_break(2, leaf('c', "4")).resolve()
   expect timeline.length() == "14"
-  expect indexed(timeline.events()) == [
-    "a 0..2 [0, 0]", "b 2..3 [0, 0]", "a 3..5 [0, 1]", "c 5..9 [0]", "a 9..11 [1, 0]",
-    "b 11..12 [1, 0]", "a 12..14 [1, 1]",
+  expect timeline.events().map(in_full) == [
+    "a 0..2, locally 0..2 of 2, pass 0 of 2, pass 0 of 2",
+    "b 2..3, locally 0..1 of 1, pass 0 of 2, pass 0 of 2",
+    "a 3..5, locally 0..2 of 2, pass 0 of 2, pass 1 of 2",
+    "c 5..9, locally 0..4 of 4, pass 0 of 2",
+    "a 9..11, locally 0..2 of 2, pass 1 of 2, pass 0 of 2",
+    "b 11..12, locally 0..1 of 1, pass 1 of 2, pass 0 of 2",
+    "a 12..14, locally 0..2 of 2, pass 1 of 2, pass 1 of 2",
   ]
 }
 
 test "passes and breaks that take no time are in order of play" {
   part = leaf('a', "0").repeated_with_break(2, leaf('b', "0"))
-  expect indexed(part.resolve().events()) == ["a 0..0 [0]", "b 0..0 [0]", "a 0..0 [1]"]
-  expect indexed(part.reversed().resolve().events()) == ["a 0..0 [1]", "b 0..0 [0]", "a 0..0 [0]"]
+  expect part.resolve().events().map(in_full) == [
+    "a 0..0, locally 0..0 of 0, pass 0 of 2",
+    "b 0..0, locally 0..0 of 0, pass 0 of 2",
+    "a 0..0, locally 0..0 of 0, pass 1 of 2",
+  ]
+  expect part.reversed().resolve().events().map(in_full) == [
+    "a 0..0, locally 0..0 of 0, pass 1 of 2",
+    "b 0..0, locally 0..0 of 0, pass 0 of 2",
+    "a 0..0, locally 0..0 of 0, pass 0 of 2",
+  ]
 }
 
 test "spare time is shared among the passes and the breaks that play" {
   spread = leaf('a', "1").repeated_with_break(3, flexible_gap())
-  expect outline(spread.fitted("9").resolve().events()) == "a 0..1, a 4..5, a 8..9"
+  expect in_brief(spread.fitted("9").resolve().events()) == "a 0..1, a 4..5, a 8..9"
 
   late = sequence([flexible_gap(), leaf('a', "1")])
   both = late.repeated_with_break(2, flexible_gap("2")).fitted("6").resolve()
-  expect outline(both.events()) == "a 1..2, a 5..6"
+  expect in_brief(both.events()) == "a 1..2, a 5..6"
 
   once =
     late.repeated_with_break(1, sequence<Char>([gap("1"), flexible_gap()])).fitted("6").resolve()
-  expect outline(once.events()) == "a 5..6" and once.length_of([0, 1]) == "1"
+  expect in_brief(once.events()) == "a 5..6" and once.length_of([0, 1]) == "1"
 }
 
 // This doesn't use the model, so it can't share a mistake in it.
@@ -152,9 +174,9 @@ test "silent passes and breaks aren't expanded, wherever a window or a trim cuts
 
 test "silent passes don't hide the breaks, nor silent breaks the passes" {
   (sound, silence) = (leaf('a', "1"), gap<Char>("1"))
-  expect outline(silence.repeated_with_break(4, sound).resolve().events())
+  expect in_brief(silence.repeated_with_break(4, sound).resolve().events())
     == "a 1..2, a 3..4, a 5..6"
-  expect outline(sound.repeated_with_break(3, silence).resolve().events())
+  expect in_brief(sound.repeated_with_break(3, silence).resolve().events())
     == "a 0..1, a 2..3, a 4..5"
 }
 
@@ -162,7 +184,7 @@ test "a pile of markers with breaks isn't expanded by a question that leaves the
   marker = leaf('!', "0").named("!")
   pile = marker.repeated_with_break(Int.max_value(), marker)
   timeline = sequence([leaf('a', "1"), pile, leaf('b', "1")]).resolve()
-  expect outline(timeline.events_in("0", "1")) == "a 0..1" and timeline.at("1").size == 1
+  expect in_brief(timeline.events_in("0", "1")) == "a 0..1" and timeline.at("1").size == 1
   expect timeline.next_playing("!", "0").map(one => one.passes[0].index) == 0
   expect timeline.previous_playing("!", "2").map(one => one.passes[0].index) == Int.max_value() - 1
 }

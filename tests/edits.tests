@@ -5,10 +5,7 @@ import random { Rng }
 import timelines { Event, Part, Ratio, flexible_gap, gap, leaf, parallel, sequence }
 
 import ./helpers { inserted, removed }
-
-fn times<T: Owned + Copy>(event: Event<T>) -> Text {
-  "{event.start}..{event.end}, locally {event.local_start}..{event.local_end}"
-}
+import ./printing { in_full }
 
 fn total_time<T: Owned + Copy>(events: [Event<T>]) -> Ratio {
   var total = Ratio(0)
@@ -24,9 +21,9 @@ test "a clip can have dozens of inserts, and a path into what's trimmed away has
   timeline = part.resolve()
   events = timeline.events()
   expect timeline.length() == "650" and events.size == 101
-  expect timeline.at("255").map(one => (one.event.payload, one.local_time, times(one.event)))
-    == [(0, "230", "251..260, locally 226..235")]
-  expect times(events[100]) == "501..650, locally 451..600"
+  expect timeline.at("255").map(one => (one.local_time, in_full(one.event)))
+    == [("230", "0 251..260, locally 226..235 of 600")]
+  expect in_full(events[100]) == "0 501..650, locally 451..600 of 600"
   expect timeline.length_of([0]) == "500" and timeline.length_of([2]) == "149"
   expect timeline.length_of([2, 0, 0]) == "490" and timeline.length_of([2, 0, 0, 0]) == "648"
   expect timeline.length_of([2, 0, 3]) is none
@@ -39,8 +36,9 @@ test "a named clip can have hundreds of removals" {
   timeline = part.resolve()
   playings = timeline.playings()
   expect timeline.length() == "9700" and timeline.events().size == 301 and playings.size == 301
-  expect timeline.next_playing("film", "1234").map(times) == "1240..1250, locally 1364..1374"
-  expect times(playings[300]) == "3000..9700, locally 3300..10000"
+  expect timeline.next_playing("film", "1234").map(in_full)
+    == "film 1240..1250, locally 1364..1374 of 10000"
+  expect in_full(playings[300]) == "film 3000..9700, locally 3300..10000 of 10000"
 }
 
 test "an edit in a sheet keeps the cues near its cut, however they're written" {

@@ -1,5 +1,5 @@
 import timelines { Ratio, gap, leaf, parallel, sequence }
-import ./helpers { outline, playing }
+import ./printing { active_at, in_brief }
 
 test "a sequence adds up its parts, and a parallel group lasts as long as its longest" {
   chord = parallel([leaf('b', "1/2"), leaf('c', "2")])
@@ -30,13 +30,13 @@ test "a negative length is refused" {
 test "events are listed by their starts, and then as they were written" {
   melody = sequence<Char>([leaf('a', "1/3"), gap("1/6"), leaf('b', "1/2")])
   timeline = parallel([melody, leaf('c', "2")]).resolve()
-  expect outline(timeline.events()) == "a 0..1/3, c 0..2, b 1/2..1"
+  expect in_brief(timeline.events()) == "a 0..1/3, c 0..2, b 1/2..1"
 }
 
 test "a window lists whole events, and not those that only touch it" {
   timeline = sequence([leaf('a', "1"), leaf('b', "1"), leaf('c', "1")]).resolve()
-  expect outline(timeline.events_in("1", "2")) == "b 1..2"
-  expect outline(timeline.events_in("-5", "3/2")) == "a 0..1, b 1..2"
+  expect in_brief(timeline.events_in("1", "2")) == "b 1..2"
+  expect in_brief(timeline.events_in("-5", "3/2")) == "a 0..1, b 1..2"
   expect timeline.events_in("3", "9").is_empty()
   expect timeline.events_in("1/2", "1/2").is_empty()
   expect timeline.events_in("2", "1") fails :ends_before_start(_, _)
@@ -44,16 +44,16 @@ test "a window lists whole events, and not those that only touch it" {
 
 test "a marker on the boundary of two windows is in the later one" {
   timeline = sequence([leaf('a', "1"), leaf('!', "0")]).resolve()
-  expect outline(timeline.events()) == "a 0..1, ! 1..1"
-  expect outline(timeline.events_in("0", "1")) == "a 0..1"
-  expect outline(timeline.events_in("1", "2")) == "! 1..1"
+  expect in_brief(timeline.events()) == "a 0..1, ! 1..1"
+  expect in_brief(timeline.events_in("0", "1")) == "a 0..1"
+  expect in_brief(timeline.events_in("1", "2")) == "! 1..1"
 }
 
 test "a tree can be as deep as it is long" {
   var part = leaf('a', "1")
   for _ in 0..100_000 { part = sequence<Char>([gap("1"), part]) }
 
-  expect outline(part.resolve().events()) == "a 100000..100001"
+  expect in_brief(part.resolve().events()) == "a 100000..100001"
 }
 
 test "an instant finds each active leaf, with its own local time" {
@@ -66,10 +66,10 @@ test "an instant finds each active leaf, with its own local time" {
 test "an instant on a boundary belongs to the later part" {
   timeline =
     sequence([leaf('a', "0.1"), leaf('b', "0.2"), leaf('!', "0"), leaf('c', "1")]).resolve()
-  expect playing(timeline, "0") == "a at 0"
-  expect playing(timeline, "0.299") == "b at 199/1000"
-  expect playing(timeline, "0.3") == "c at 0"
-  expect playing(timeline, "1.3") == "" and playing(timeline, "-0.001") == ""
+  expect active_at(timeline, "0") == "a at 0"
+  expect active_at(timeline, "0.299") == "b at 199/1000"
+  expect active_at(timeline, "0.3") == "c at 0"
+  expect active_at(timeline, "1.3") == "" and active_at(timeline, "-0.001") == ""
 }
 
 // Bisecting takes well under a second. Scanning would look at billions of parts, even to find the

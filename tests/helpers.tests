@@ -1,16 +1,4 @@
-import timelines { Event, Part, Playing, Ratio, Timeline, flexible_gap, gap, leaf, sequence }
-
-pub fn outline(events: [Event<Char>]) -> Text {
-  events.map(event => "{event.payload} {event.start}..{event.end}").join(", ")
-}
-
-pub fn playing(timeline: Timeline<Char>, time: Ratio) -> Text {
-  timeline.at(time).map(active => "{active.event.payload} at {active.local_time}").join(", ")
-}
-
-pub fn spans(playings: [Playing]) -> Text {
-  playings.map(one => "{one.payload} {one.start}..{one.end}").join(", ")
-}
+import timelines { Part, Ratio, flexible_gap, gap, leaf, sequence }
 
 // Three sets of 30, with a rest of 10 between them.
 pub fn exercise(count: Int = 3) -> Part<Text> {

@@ -3,7 +3,7 @@
 
 import timelines { Part, Ratio, Timeline, gap, leaf, parallel, sequence }
 
-import ./helpers { spans }
+import ./printing { in_brief }
 
 const size = 10_000
 
@@ -45,7 +45,7 @@ test "questions about sections don't look at the unnamed leaves around them" {
   flat = sequence([first] + List.filled_by(size, at => leaf(at, "1")))
   timeline = sequence([each(flat, folded), last]).resolve()
   for _ in 0..size {
-    expect spans(timeline.playings_in("0", "20000")) == "first 0..1, last 10001..10002"
+    expect in_brief(timeline.playings_in("0", "20000")) == "first 0..1, last 10001..10002"
   }
 }
 

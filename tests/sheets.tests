@@ -3,7 +3,7 @@
 
 import timelines { Part, Ratio, Timeline, flexible_gap, gap, leaf, parallel, sequence }
 
-import ./helpers { outline, playing }
+import ./printing { active_at, in_brief }
 
 const size = 100_000
 
@@ -109,9 +109,9 @@ test "cues that start together are in the order that they were written, in a gro
     sequence<Char>([gap("2"), leaf('c', "2")]),
   ]
   group = parallel(parts + List.filled(each(0, 100), gap<Char>("1"))).resolve()
-  expect playing(group, "2") == "b at 0, c at 0"
-  expect playing(group, "3") == "c at 1, e at 0"
-  expect outline(group.events_in("2", "3")) == "b 2..3, m 2..2, c 2..4"
+  expect active_at(group, "2") == "b at 0, c at 0"
+  expect active_at(group, "3") == "c at 1, e at 0"
+  expect in_brief(group.events_in("2", "3")) == "b 2..3, m 2..2, c 2..4"
 }
 
 test "a cue in a sheet is found however deep it is, and however often it has been looped and cut" {
@@ -122,5 +122,5 @@ test "a cue in a sheet is found however deep it is, and however often it has bee
   }
 
   sheet = parallel([cue] + List.filled(100, gap<Char>("1"))).resolve()
-  expect outline(sheet.events()) == "! 20001..20001"
+  expect in_brief(sheet.events()) == "! 20001..20001"
 }

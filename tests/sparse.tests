@@ -4,7 +4,7 @@
 import random { Rng }
 import timelines { Part, Ratio, gap, leaf, parallel, sequence }
 
-import ./helpers { outline, spans }
+import ./printing { in_brief }
 
 // The event, if there is one, has silence on both sides.
 data Sparse { part: Part<Char>, event: Stretch? }
@@ -84,13 +84,13 @@ fn between(edit rng: Rng, low: Ratio, high: Ratio) -> Ratio {
   low.add(high.sub(low).mul(Ratio(1 + rng.below(3), 4)))
 }
 
-fn outline_of(event: Stretch?) -> Text { event.map(one => "a {one.start}..{one.end}") else "" }
+fn expected_brief(event: Stretch?) -> Text { event.map(one => "a {one.start}..{one.end}") else "" }
 
 test "a deep tree of loops and cuts lists its one event promptly, or none" (seed: u64) {
   var rng = random.new(seed)
   Sparse { part, event } = random_sparse(edit rng, levels: 24)
   timeline = part.resolve()
-  expect outline(timeline.events()) == outline_of(event)
+  expect in_brief(timeline.events()) == expected_brief(event)
 
   // Each of these windows cuts the tree once more.
   silence = event else Stretch { start: timeline.length(), end: "0" }
@@ -98,7 +98,7 @@ test "a deep tree of loops and cuts lists its one event promptly, or none" (seed
     (between(edit rng, "0", silence.start), between(edit rng, silence.end, timeline.length()))
   expect timeline.events_in("0", early).is_empty()
   expect timeline.events_in(late, timeline.length()).is_empty()
-  expect outline(timeline.events_in(early.min(late), early.max(late))) == outline_of(event)
+  expect in_brief(timeline.events_in(early.min(late), early.max(late))) == expected_brief(event)
 }
 
 test "a deep tree of loops and cuts finds its one playing promptly, or none" (seed: u64) {
@@ -106,7 +106,7 @@ test "a deep tree of loops and cuts finds its one playing promptly, or none" (se
   Sparse { part, event } = random_sparse(edit rng, levels: 24, is_named: true)
   timeline = part.resolve()
   playings = timeline.playings()
-  expect spans(playings) == outline_of(event)
+  expect in_brief(playings) == expected_brief(event)
   expect timeline.next_playing("a", "0") == playings.first()
   expect timeline.previous_playing("a", timeline.length()) == playings.first()
   if event is some(only) {

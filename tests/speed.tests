@@ -1,11 +1,11 @@
 import timelines { Ratio, leaf, sequence }
 
-import ./helpers { outline, playing }
+import ./printing { active_at, in_brief }
 
 test "speeds multiply, and a leaf's own clock still covers its whole duration" {
   timeline = sequence([leaf('a', "6").at_speed("3"), leaf('b', "1")]).at_speed("1/2").resolve()
-  expect outline(timeline.events()) == "a 0..4, b 4..6"
-  expect playing(timeline, "2") == "a at 3"
+  expect in_brief(timeline.events()) == "a 0..4, b 4..6"
+  expect active_at(timeline, "2") == "a at 3"
   expect timeline.length_of([0]) == "4"
 }
 
