@@ -1,3 +1,4 @@
+import ./tests/cue_parts { staggered_cues }
 import ./tests/helpers { inserted }
 import ./timelines { leaf }
 
@@ -20,7 +21,7 @@ test "each insert adds just a few nodes, even if the result is turned and sped u
 }
 
 test "slices of a long sequence or a sheet are laid out without the rest of it" {
-  sheet = parallel(List.filled_by(1000, at => sequence<Int>([gap(Ratio(at)), leaf(at, "1")])))
+  sheet = parallel(staggered_cues(1000, "1"))
   clip = each(beats(1000), sheet)
   slices = List.filled_by(100, at => clip.trimmed(Ratio(10 * at), Ratio(10 * at + 10)))
   expect node_count(sequence(slices.reversed())) <= 4000

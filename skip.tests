@@ -4,7 +4,8 @@
 
 import random { Rng }
 
-import ./timelines { Part, Timeline, gap, leaf, parallel, sequence }
+import ./tests/cue_parts { after_gap, beat }
+import ./timelines { Part, Timeline, gap, parallel, sequence }
 
 const sheet_size = 1000
 
@@ -18,8 +19,6 @@ const zones = 4
 
 // A part of a sheet, whose first playing starts at `from`, and whose last ends at `to`.
 data Line { from: Int, to: Int, part: Part<Int> }
-
-fn beat(length: Int) -> Part<Int> { leaf(0, Ratio(length)).named("x") }
 
 // Picks a time from `low` to `high`, which is often one of those.
 fn random_time(edit rng: Rng, low: Int, high: Int) -> Int {
@@ -57,7 +56,7 @@ fn random_sheet(edit rng: Rng) -> Part<Int> {
   lines.sort_by(line => [0, line.from, line.to, line.to - line.from, line.to % zone][order])
   if rng.below(2) == 0 { lines.reverse() }
 
-  sheet = parallel(lines.map(line => sequence<Int>([gap(Ratio(line.from)), line.part])))
+  sheet = parallel(lines.map(line => after_gap(line.from, line.part)))
   sheet.fitted(Ratio(2 * zone * zones))
 }
 
@@ -67,7 +66,7 @@ fn either_way(edit rng: Rng, part: Part<Int>) -> Part<Int> {
 
 fn steps_of(timeline: Timeline<Int>, index: NameIndex, direction: Direction, time: Ratio) -> Int {
   var skip = Skip { nodes: timeline.sections.nodes, index, direction, time }, steps = 0
-  skip.start(index.roots.get("x") else return 0, loops.whole, depth_left: none)
+  skip.start(index.roots.get("cue") else return 0, loops.whole, depth_left: none)
   while skip.stack.pop() is some(lead) {
     skip.take_up(lead)
     steps += 1

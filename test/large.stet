@@ -1,7 +1,9 @@
 // Times large timelines of several shapes, and panics if an answer has the wrong size, or if a cue
 // sheet is too slow to play.
 
-import timelines { Part, Ratio, gap, leaf, parallel, sequence }
+import timelines { Part, Ratio, leaf, parallel, sequence }
+
+import /tests/cue_parts { after_gap, numbered_cue, staggered_cues }
 
 fn long_sequence(size: Size) -> Part<Int> {
   sequence(List.filled_by(size, at => leaf(at, Ratio(1, 1 + at % 12))))
@@ -14,9 +16,7 @@ fn deep_sequence(size: Size) -> Part<Int> {
   part
 }
 
-fn staggered_group(size: Size) -> Part<Int> {
-  parallel(List.filled_by(size, at => sequence<Int>([gap(Ratio(at)), leaf(at, "1")])))
-}
+fn staggered_group(size: Size) -> Part<Int> { parallel(staggered_cues(size, "1")) }
 
 fn nested_breaks() -> Part<Int> {
   inner = leaf(0, "1/3").repeated_with_break(500, leaf(1, "1/7"))
@@ -64,7 +64,7 @@ fn play(name: Str, sheet: Part<Int>) {
 }
 
 fn play_sheets() {
-  cues = List.filled_by(100_000, at => sequence<Int>([gap(Ratio(at)), leaf(at, "3")]))
+  cues = staggered_cues(100_000, "3")
   play("cue sheet", parallel(cues))
   play("reversed and repeated", parallel(cues).reversed().repeated(1000))
 
@@ -96,15 +96,11 @@ fn play_sections(name: Str, part: Part<Int>, size: Size) {
   ask("skips by name", size, at => timeline.next_playing("cue {at}", "0")?.start == Ratio(at))
 }
 
-fn named_cue(at: Int, length: Ratio) -> Part<Int> {
-  leaf(at, length).named("cue {at}").named("cue")
-}
-
 fn play_named_cues() {
-  cues = List.filled_by(100_000, at => sequence<Int>([gap(Ratio(at)), named_cue(at, "3")]))
+  cues = List.filled_by(100_000, at => after_gap(at, numbered_cue(at, "3")))
   play_sections("named sheet, last first", parallel(cues.reversed()), 100_000)
 
-  in_turn = sequence(List.filled_by(100_000, at => named_cue(at, "1")))
+  in_turn = sequence(List.filled_by(100_000, at => numbered_cue(at, "1")))
   play_sections("named sequence, repeated", in_turn.repeated(1_000_000_000), 100_000)
 
   with_breaks = in_turn.repeated_with_break(Int.max_value(), in_turn)

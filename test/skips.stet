@@ -4,16 +4,10 @@
 import random
 import timelines { Part, Playing, Ratio, Timeline, gap, leaf, parallel, sequence }
 
+import /tests/cue_parts { after_gap, beat }
 import /tests/printing { in_full }
 
 const n = 50_000
-
-fn beat(length: Int) -> Part<Int> { leaf(0, Ratio(length)).named("cue") }
-fn cue(at: Int, length: Int) -> Part<Int> { sequence<Int>([gap(Ratio(at)), beat(length)]) }
-
-fn track(at: Int, beats: Int) -> Part<Int> {
-  sequence<Int>([gap(Ratio(at)), beat(1).repeated(beats)])
-}
 
 fn time_skip(name: Str, timeline: Timeline<Int>, expected: Str, skip: fn() -> Playing?) {
   answer = skip().map(in_full) else "none"
@@ -41,19 +35,19 @@ fn previous(name: Str, timeline: Timeline<Int>, time: Ratio, expected: Str) {
 }
 
 fn shuffled_cues() {
-  var cues = List.filled_by(2 * n, at => cue(at, 3)), rng = random.new(1)
+  var cues = List.filled_by(2 * n, at => after_gap(at, beat(3))), rng = random.new(1)
   rng.shuffle(edit cues)
   sheet = parallel(cues).resolve()
   next("shuffled cues", sheet, "50000", "cue 50001..50004, locally 0..3 of 3")
   previous("shuffled cues", sheet, "50000", "cue 49999..50002, locally 0..3 of 3")
 }
 
-fn tracks_that_end_together() {
-  long = List.filled_by(n, at => track(at, 2 * n - at))
-  short = List.filled_by(n, at => track(at, 2))
+fn repeats_that_end_together() {
+  long = List.filled_by(n, at => after_gap(at, beat(1).repeated(2 * n - at)))
+  short = List.filled_by(n, at => after_gap(at, beat(1).repeated(2)))
   last_beat = "cue 99999..100000, locally 0..1 of 1, pass 50000 of 50001"
-  previous("long tracks first", parallel(long + short).resolve(), "100001", last_beat)
-  previous("short tracks first", parallel(short + long).resolve(), "100001", last_beat)
+  previous("long repeats first", parallel(long + short).resolve(), "100001", last_beat)
+  previous("short repeats first", parallel(short + long).resolve(), "100001", last_beat)
 }
 
 fn cues_at_a_cut(name: Str, cues: [Part<Int>]) {
@@ -63,14 +57,14 @@ fn cues_at_a_cut(name: Str, cues: [Part<Int>]) {
 }
 
 fn short_and_long_cues() {
-  short = List.filled_by(n, at => cue(at, 1))
-  long = List.filled_by(n, at => cue(at, 2 * n - at))
+  short = List.filled_by(n, at => after_gap(at, beat(1)))
+  long = List.filled_by(n, at => after_gap(at, beat(2 * n - at)))
   cues_at_a_cut("short cues first", short + long)
   cues_at_a_cut("long cues first", long + short)
 }
 
 fn finished_before_a_cut(name: Str, finished: Part<Int>) {
-  sheet = parallel(List.filled(n, finished) + [cue(25, 1)])
+  sheet = parallel(List.filled(n, finished) + [after_gap(25, beat(1))])
   timeline = sheet.repeated(2).trimmed("12", "26").resolve()
   next(name, timeline, "-1", "cue 13..14, locally 0..1 of 1, pass 0 of 2")
   previous(name, timeline, "1", "none")
@@ -84,7 +78,7 @@ fn trimmed_repeats() {
 
 fn main() {
   shuffled_cues()
-  tracks_that_end_together()
+  repeats_that_end_together()
   short_and_long_cues()
   trimmed_repeats()
 }

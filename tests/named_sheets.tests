@@ -3,13 +3,10 @@
 
 import timelines { Part, Ratio, Timeline, gap, leaf, parallel, sequence }
 
+import ./cue_parts { after_gap, numbered_cue }
 import ./printing { in_brief }
 
 const size = 10_000
-
-fn cue(at: Int) -> Part<Int> {
-  sequence<Int>([gap(Ratio(at)), leaf(at, "3").named("cue {at}").named("cue")])
-}
 
 fn active(timeline: Timeline<Int>, time: Int) -> List<Text> {
   timeline.playings_at(Ratio(time)).map(one => one.event.payload)
@@ -25,7 +22,8 @@ fn previous(timeline: Timeline<Int>, name: Str, time: Int) -> Ratio? {
 
 test "a long sheet that's written last first is quick to play and to skip in" {
   set_time_limit(120s)
-  sheet = parallel(List.filled_by(100_000, cue).reversed()).resolve()
+  cues = List.filled_by(100_000, at => after_gap(at, numbered_cue(at, "3")))
+  sheet = parallel(cues.reversed()).resolve()
   expect active(sheet, 50_000) == ["cue", "cue 49998", "cue", "cue 49999", "cue", "cue 50000"]
   expect next(sheet, "cue 70000", 0) == "70000" and next(sheet, "cue", 50_000) == "50001"
   for at in 2..100_000 by 10 {
@@ -67,7 +65,7 @@ test "a skip doesn't look at what's in between, even if there's no answer" {
   set_time_limit(120s)
   (part, x) = (filler(each(Between.all)), leaf(0, "1").named("x"))
   in_turn = sequence(List.filled(size, part))
-  together = parallel(List.filled_by(size, at => sequence<Int>([gap(Ratio(at)), part])))
+  together = parallel(List.filled_by(size, at => after_gap(at, part)))
   timeline = sequence([in_turn, x, together]).resolve()
   for at in 0..size by 2 {
     expect next(timeline, "x", at) == Ratio(size) and previous(timeline, "x", at) is none
@@ -117,7 +115,7 @@ test "a skip is prompt under any number of repeats, each with a name of its own"
 test "a skip doesn't look at repeats for a break after their last pass" {
   between = sequence<Int>([leaf(0, "1").named("x"), gap(Ratio(size)), leaf(0, "1").named("x")])
   part = leaf(0, "1").named("x").repeated_with_break(2, between).repeated_with_break(2, between)
-  sheet = parallel(List.filled_by(size, at => sequence<Int>([gap(Ratio(at)), part]))).resolve()
+  sheet = parallel(List.filled_by(size, at => after_gap(at, part))).resolve()
   last = sheet.length().sub("1")
   for _ in 0..size / 2 {
     expect sheet.next_playing("x", last) is none

@@ -1,15 +1,14 @@
-// A *sheet* is a parallel group in which each part is a gap and then its cue. Where a test asks
-// thousands of questions, looking at every part for each would run out of time.
+// Asks about the events of long cue sheets. Where a test asks thousands of questions, looking at
+// every part for each would run out of time.
 
 import timelines { Part, Ratio, Timeline, flexible_gap, gap, leaf, parallel, sequence }
 
+import ./cue_parts { after_gap, staggered_cues }
 import ./printing { active_at, in_brief }
 
 const size = 100_000
 
-fn cues() -> List<Part<Int>> {
-  List.filled_by(size, at => sequence<Int>([gap(Ratio(at)), leaf(at, "3")]))
-}
+fn cues() -> List<Part<Int>> { staggered_cues(size, "3") }
 
 fn active(timeline: Timeline<Int>, time: Ratio) -> List<Int> {
   timeline.at(time).map(one => one.event.payload)
@@ -80,11 +79,11 @@ fn padded(padding: Padding, at: Int, length: Int) -> Part<Int> {
   match padding {
     :gaps => sequence<Int>([gap(before), cue, gap(after)])
     :flexible_gaps => sequence<Int>([flexible_gap(before), cue, flexible_gap(after)])
-    :fit => sequence<Int>([gap(before), cue]).fitted(Ratio(length))
+    :fit => after_gap(at, cue).fitted(Ratio(length))
     :reversal => sequence<Int>([gap(after), cue, gap(before)]).reversed()
     :repeat =>
       sequence<Int>([gap<Int>("1").repeated(at), leaf(at, "1/1000000").repeated(1_000_000)])
-    :group => parallel<Int>([gap(Ratio(length)), sequence<Int>([gap(before), cue])])
+    :group => parallel<Int>([gap(Ratio(length)), after_gap(at, cue)])
     :silent_parts =>
       sequence<Int>([cue.repeated(0).fitted(before), cue, gap<Int>("1").fitted(after)])
     :cut_gaps => sequence<Int>([cue, gap(Ratio(length))])
@@ -102,11 +101,11 @@ test "a cue isn't looked at in the gaps at its start or its end, however they're
 
 test "cues that start together are in the order that they were written, in a group of any size" {
   parts: List<Part<Char>> = [
-    sequence<Char>([gap("2"), leaf('b', "1")]),
-    sequence<Char>([gap("2"), leaf('m', "0")]),
+    after_gap(2, leaf('b', "1")),
+    after_gap(2, leaf('m', "0")),
     sequence<Char>([flexible_gap(), leaf('e', "1")]),
     leaf('a', "2"),
-    sequence<Char>([gap("2"), leaf('c', "2")]),
+    after_gap(2, leaf('c', "2")),
   ]
   group = parallel(parts + List.filled(each(0, 100), gap<Char>("1"))).resolve()
   expect active_at(group, "2") == "b at 0, c at 0"
