@@ -4,6 +4,7 @@
 import timelines { Part, Ratio, leaf, parallel, sequence }
 
 import /tests/cue_parts { after_gap, numbered_cue, staggered_cues }
+import /tests/timing { question_count, time_questions }
 
 fn long_sequence(size: Size) -> Part<Int> {
   sequence(List.filled_by(size, at => leaf(at, Ratio(1, 1 + at % 12))))
@@ -46,21 +47,14 @@ fn measure(name: Str, part: Part<Int>, event_count: Size, instants: Int) {
   Console.print("{name}, {event_count.with_commas()} events: {timings}")
 }
 
-// Asks about 10,000 instants and 10,000 windows, which may each take a second in all.
+// Times instants and windows that are spread over the whole sheet. A cue has to be playing in each.
 fn play(name: Str, sheet: Part<Int>) {
   timeline = sheet.resolve()
-  times = List.filled_by(10_000, step => timeline.length().mul(Ratio(step, 10_000)))
-  start = Clock.monotonic()
-  if times.any(time => timeline.at(time).is_empty()) { panic("a cue should be active") }
-
-  middle = Clock.monotonic()
-  for time in times {
-    if timeline.events_in(time, time.add("1")).is_empty() { panic("a cue should be playing") }
-  }
-
-  (instants, windows) = (middle - start, Clock.monotonic() - middle)
-  Console.print("{name}: 10,000 instants {instants}, 10,000 windows {windows}")
-  if instants >= 1s or windows >= 1s { panic("the sheet is too slow to play") }
+  times = List.filled_by(question_count, at => timeline.length().mul(Ratio(at, question_count)))
+  time_questions("{name}, instants", at => not timeline.at(times[at]).is_empty())
+  time_questions("{name}, windows", at => {
+    not timeline.events_in(times[at], times[at].add("1")).is_empty()
+  })
 }
 
 fn play_sheets() {
@@ -73,27 +67,25 @@ fn play_sheets() {
   play("last first, with house lights", parallel(last_first))
 }
 
-// Asks 10,000 questions, spread over `size` cues, which may take a second in all.
-fn ask(questions: Str, size: Size, is_right: fn(Int) -> Bool) {
-  start = Clock.monotonic()
-  for at in 2..size by size / 10_000 {
-    if not is_right(at) { panic("an answer about sections is wrong") }
-  }
-
-  elapsed = Clock.monotonic() - start
-  Console.print("  10,000 {questions} {elapsed}")
-  if elapsed >= 1s { panic("the sections are too slow to play") }
-}
-
 // Cue number `at` has to start at `at`, and be named both "cue" and "cue {at}".
 fn play_sections(name: Str, part: Part<Int>, size: Size) {
   start = Clock.monotonic()
   timeline = part.resolve()
   Console.print("{name}: resolve {Clock.monotonic() - start}")
-  ask("instants", size, at => not timeline.playings_at(Ratio(at)).is_empty())
-  ask("skips on", size, at => timeline.next_playing("cue", Ratio(at))?.start == Ratio(at + 1))
-  ask("skips back", size, at => timeline.previous_playing("cue", Ratio(at))?.start == Ratio(at - 1))
-  ask("skips by name", size, at => timeline.next_playing("cue {at}", "0")?.start == Ratio(at))
+
+  cues = List.filled_by(question_count, at => Ratio(2 + at * size / question_count))
+  time_questions("  instants", at => not timeline.playings_at(cues[at]).is_empty())
+  time_questions("  skips on", at => {
+    timeline.next_playing("cue", cues[at])?.start == cues[at].add("1")
+  })
+
+  time_questions("  skips back", at => {
+    timeline.previous_playing("cue", cues[at])?.start == cues[at].sub("1")
+  })
+
+  time_questions("  skips by name", at => {
+    timeline.next_playing("cue {cues[at]}", "0")?.start == cues[at]
+  })
 }
 
 fn play_named_cues() {

@@ -6,32 +6,28 @@ import timelines { Part, Playing, Ratio, Timeline, gap, leaf, parallel, sequence
 
 import /tests/cue_parts { after_gap, beat }
 import /tests/printing { in_full }
+import /tests/timing { time_questions }
 
 const n = 50_000
 
-fn time_skip(name: Str, timeline: Timeline<Int>, expected: Str, skip: fn() -> Playing?) {
-  answer = skip().map(in_full) else "none"
-  if answer != expected { panic("{name} gives {answer}") }
-  if skip() is some(found)
+fn check_skip(name: Str, timeline: Timeline<Int>, expected: Str, skip: fn() -> Playing?) {
+  answer = skip()
+  printed = answer.map(in_full) else "none"
+  if printed != expected { panic("{name} gives {printed}") }
+  if answer is some(found)
       and not timeline.playings_at(found.start).any(one => one.event == found) {
     panic("{name} finds something that isn't playing")
   }
 
-  start = Clock.monotonic()
-  for _ in 0..10_000 {
-    _ = skip()
-    if Clock.monotonic() - start >= 1s { panic("{name} is too slow") }
-  }
-
-  Console.print("{name}: 10,000 skips {Clock.monotonic() - start}")
+  time_questions(name, _ => skip() == answer)
 }
 
 fn next(name: Str, timeline: Timeline<Int>, time: Ratio, expected: Str) {
-  time_skip("{name}, next", timeline, expected, () => timeline.next_playing("cue", time))
+  check_skip("{name}, next", timeline, expected, () => timeline.next_playing("cue", time))
 }
 
 fn previous(name: Str, timeline: Timeline<Int>, time: Ratio, expected: Str) {
-  time_skip("{name}, previous", timeline, expected, () => timeline.previous_playing("cue", time))
+  check_skip("{name}, previous", timeline, expected, () => timeline.previous_playing("cue", time))
 }
 
 fn shuffled_cues() {
