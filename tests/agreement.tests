@@ -1,7 +1,7 @@
 // Compares the package with the model, on random trees.
 
 import random { Rng }
-import timelines { Active, Event, Ratio, Timeline }
+import timelines { Active, Event, Problem, Ratio, Timeline }
 
 import ./model { Played, Tree }
 import ./plain_fraction { Fraction, earlier, later }
@@ -46,47 +46,50 @@ test "the full list has the model's events, in the same order" (seed: u64) {
   for at in 1..events.size { expect events[at - 1].start.compare(events[at].start) <= 0 }
 }
 
-test "a window has the events that overlap it" (seed: u64) {
-  numbers = each(Numbers.all)
-  var rng = random.new(seed)
-  tree = random_tree(edit rng, numbers)
-  (timeline, all) = (build(tree).resolve(), tree.events())
-  for _ in 0..10 {
+// Compares windows and instants with the model's list, `all`, which may be of events or playings.
+fn expect_questions_agree<T: Owned + Copy + Shown>(
+  edit rng: Rng,
+  numbers: Numbers,
+  all: [Played],
+  window: fn(Ratio, Ratio) -> List<Event<T>> fails Problem,
+  instant: fn(Ratio) -> List<Active<T>>,
+  tries: Int,
+) {
+  for _ in 0..tries {
     (a, b) = (random_time(edit rng, numbers, all), random_time(edit rng, numbers, all))
     (from, to) = (earlier(a, b), later(a, b))
-    events = timeline.events_in(to_ratio(from), to_ratio(to))
-    expected = all.filter(played => played.is_within(from, to))
-    expect events.map(in_full) == expected.map(played_in_full)
+    expect window(to_ratio(from), to_ratio(to)).map(in_full)
+      == all.filter(played => played.is_within(from, to)).map(played_in_full)
+    expect instant(to_ratio(a)).map(active_in_full)
+      == all.filter(played => played.is_active(a)).map(played => played_in_full_at(played, a))
   }
 }
 
-test "an instant has the events that cover it, at their local times" (seed: u64) {
+fn expect_events_agree(edit rng: Rng, numbers: Numbers, tree: Tree, tries: Int) {
+  (timeline, all) = (build(tree).resolve(), tree.events())
+  expect timeline.events().map(in_full) == all.map(played_in_full)
+  expect_questions_agree(
+    edit rng,
+    numbers,
+    all,
+    (from, to) => timeline.events_in(from, to),
+    time => timeline.at(time),
+    tries,
+  )
+}
+
+test "a window has the events that overlap it, and an instant those that cover it" (seed: u64) {
   numbers = each(Numbers.all)
   var rng = random.new(seed)
   tree = random_tree(edit rng, numbers)
-  (timeline, all) = (build(tree).resolve(), tree.events())
-  for _ in 0..10 {
-    time = random_time(edit rng, numbers, all)
-    active = timeline.at(to_ratio(time))
-    expected = all.filter(played => played.is_active(time))
-    expect active.map(active_in_full) == expected.map(one => played_in_full_at(one, time))
-  }
+  expect_events_agree(edit rng, numbers, tree, tries: 10)
 }
 
 test "a wide group has the model's events, in full, in a window and at an instant" (seed: u64) {
   numbers = each(Numbers.all)
   var rng = random.new(seed)
   tree = random_sheet(edit rng, numbers)
-  (timeline, all) = (build(tree).resolve(), tree.events())
-  expect timeline.events().map(in_full) == all.map(played_in_full)
-  for _ in 0..5 {
-    (a, b) = (random_time(edit rng, numbers, all), random_time(edit rng, numbers, all))
-    (from, to) = (earlier(a, b), later(a, b))
-    expect timeline.events_in(to_ratio(from), to_ratio(to)).map(in_full)
-      == all.filter(played => played.is_within(from, to)).map(played_in_full)
-    expect timeline.at(to_ratio(a)).map(active_in_full)
-      == all.filter(played => played.is_active(a)).map(played => played_in_full_at(played, a))
-  }
+  expect_events_agree(edit rng, numbers, tree, tries: 5)
 }
 
 test "every part has the model's length" (seed: u64) {
@@ -156,14 +159,14 @@ test "the playings are the model's, in full, in a window and at an instant" (see
   tree = random_named(edit rng, each(Shape.all), numbers, names: 60)
   (timeline, all) = (build(tree).resolve(), tree.playings())
   expect timeline.playings().map(in_full) == all.map(played_in_full)
-  for _ in 0..5 {
-    (a, b) = (random_time(edit rng, numbers, all), random_time(edit rng, numbers, all))
-    (from, to) = (earlier(a, b), later(a, b))
-    expect timeline.playings_in(to_ratio(from), to_ratio(to)).map(in_full)
-      == all.filter(played => played.is_within(from, to)).map(played_in_full)
-    expect timeline.playings_at(to_ratio(a)).map(active_in_full)
-      == all.filter(played => played.is_active(a)).map(played => played_in_full_at(played, a))
-  }
+  expect_questions_agree(
+    edit rng,
+    numbers,
+    all,
+    (from, to) => timeline.playings_in(from, to),
+    time => timeline.playings_at(time),
+    tries: 5,
+  )
 }
 
 fn expect_skips_agree(timeline: Timeline<Int>, all: [Played], name: Int, time: Fraction) {

@@ -1,5 +1,5 @@
 import random { Rng }
-import timelines { Part, Playing, Ratio, gap, leaf, parallel, sequence }
+import timelines { Part, Playing, Ratio, Timeline, gap, leaf, parallel, sequence }
 
 import ./helpers { exercise, plan }
 
@@ -99,17 +99,21 @@ fn random_repeat(edit rng: Rng, part: Part<Char>) -> Part<Char> {
   }
 }
 
-test "a skip agrees with the full list, under more loops and cuts than are followed" (seed: u64) {
-  var rng = random.new(seed)
-  timeline = random_loops(edit rng, depth: rng.below(14)).resolve()
-  name = ["x", "y"][rng.below(2)]
+// Skips both ways from -1/2, and from every half after that until just before `stop`.
+fn expect_skips_match_a_scan(timeline: Timeline<Char>, name: Str, stop: Int) {
   all = timeline.playings().filter(playing => playing.payload == name)
-  for halves in -1..26 {
+  for halves in -1..2 * stop {
     time = Ratio(halves, 2)
     expect timeline.next_playing(name, time) == all.first_where(one => one.start.compare(time) > 0)
     expect timeline.previous_playing(name, time)
       == all.last_where(one => one.start.compare(time) < 0)
   }
+}
+
+test "a skip agrees with the full list, under more loops and cuts than are followed" (seed: u64) {
+  var rng = random.new(seed)
+  timeline = random_loops(edit rng, depth: rng.below(14)).resolve()
+  expect_skips_match_a_scan(timeline, ["x", "y"][rng.below(2)], stop: 13)
 }
 
 test "a skip finds a cue among its namesakes, however often it has been looped and cut" {
@@ -153,12 +157,5 @@ fn bracketed(length: Int) -> Part<Char> {
 test "namesakes that start together in a pass and a break are in order of play" {
   forward =
     bracketed(each(0, 1)).repeated_with_break(each(1..=4), bracketed(each(0, 1)).repeated(1))
-  timeline = each(forward, forward.reversed()).resolve()
-  all = timeline.playings().filter(playing => playing.payload == "x")
-  for halves in -1..16 {
-    time = Ratio(halves, 2)
-    expect timeline.next_playing("x", time) == all.first_where(one => one.start.compare(time) > 0)
-    expect timeline.previous_playing("x", time)
-      == all.last_where(one => one.start.compare(time) < 0)
-  }
+  expect_skips_match_a_scan(each(forward, forward.reversed()).resolve(), "x", stop: 8)
 }
