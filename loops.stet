@@ -165,6 +165,13 @@ pub fn Loop.pass_of_turn(self, turn: Int) -> Pass? {
   }
 }
 
+pub fn Loop.whole_pass(self) -> Span { Span.closed(Ratio(0), @pass_length) }
+
+// Returns what's seen of this within a clip of the pass around it, counting from its own start.
+pub fn Loop.seen_within(self, clip: Span) -> Span {
+  clip.intersection(@visible).shifted(@start.neg())
+}
+
 // Returns the loop that's directly inside this one, and is `target` or has it inside.
 pub fn Loop.toward(self, target: Int) -> Int { last_until(@inner, target) }
 

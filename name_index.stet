@@ -6,6 +6,7 @@
 import ./cut_index { CutIndex }
 import ./layout { Node }
 import ./loops { Loop, Section }
+import ./name_tree { Branch, Kind, Reach }
 import ./ratio { Ratio }
 import ./skip
 import ./span { Span }
@@ -20,61 +21,6 @@ pub type NameIndex {
 
   // The branch that has all of a name's sections.
   pub readonly roots: Map<Text, Int> = Map(),
-}
-
-// Its times count from the start of a pass of its loop.
-pub type Branch {
-  pub readonly loop_id: Int,
-  pub readonly kind: Kind,
-  pub readonly reach: Reach,
-
-  // Whether this is a fork in a sheet's tree, and so needn't find what starts before a cut.
-  pub readonly is_in_sheet: Bool = false,
-}
-  claim if @kind is :section(_, _) { @reach.last_start.value() == @reach.span.first.time.value() }
-
-pub type Kind =
-  | section(Int, Ratio)  // Its node, and where that starts.
-  | either(Int, Int)
-  | looped(Int)  // A branch of some loop that's inside this one's.
-
-  // Many sections in a loop that's cut. It has an index of their branches, and then their tree.
-  | sheet(Box<CutIndex>, Int)
-
-// Where a branch's playings are. A section's *rank* is its place among its namesakes in order of
-// play, which orders those that start together.
-pub data Reach {
-  span: Span,
-  last_start: Ratio,
-  first_rank: Int,
-  last_rank: Int,
-
-  // The last rank among those that start at `last_start`. A loop's ranks are consecutive, so
-  // outside it any of them will do.
-  last_start_rank: Int,
-}
-
-// The same sections, if all that's known is that they're within `span`.
-pub fn Reach.anywhere_in(self, span: Span) -> Reach {
-  Reach { ..self, span, last_start: span.last.time }
-}
-
-// No playing that starts last within `clip` has a later rank than this. A cut can make others tie.
-pub fn Reach.last_rank_within(self, clip: Span) -> Int {
-  is_uncut = clip.first.time.compare(@last_start) < 0 and @last_start.compare(clip.last.time) <= 0
-  if is_uncut { @last_start_rank } else { @last_rank }
-}
-
-fn Reach.hull(self, other: Reach) -> Reach {
-  order = @last_start.compare(other.last_start)
-  is_last = order > 0 or (order == 0 and @last_start_rank > other.last_start_rank)
-  Reach {
-    span: @span.hull(other.span),
-    last_start: if is_last { @last_start } else { other.last_start },
-    last_start_rank: if is_last { @last_start_rank } else { other.last_start_rank },
-    first_rank: min(@first_rank, other.first_rank),
-    last_rank: max(@last_rank, other.last_rank),
-  }
 }
 
 // The branches of one name that have been found in a loop so far.
@@ -96,17 +42,8 @@ fn NameIndex.add_tree(edit self, nodes: [Node<Text>], sections: [Section]) -> In
   // Each of these groups is somewhere inside the one before it.
   var open = List<Group>()
   for rank, section in sections {
-    Section { id, loop_id, start, span, shared_loop } = section
-    @close_until(nodes, edit open, shared_loop)
-    reach = Reach {
-      span,
-      last_start: span.first.time,
-      first_rank: rank,
-      last_rank: rank,
-      last_start_rank: rank,
-    }
-
-    join(edit open, loop_id, @add(Branch { loop_id, kind: :section(id, start), reach }))
+    @close_until(nodes, edit open, section.shared_loop)
+    join(edit open, section.loop_id, @add(Branch.of_section(section, rank)))
   }
 
   @close_until(nodes, edit open, open[0].loop_id)
@@ -124,42 +61,51 @@ fn NameIndex.close_until(edit self, nodes: [Node<Text>], edit open: List<Group>,
     inner = @close(open.remove(open.size - 1))
     loop_id = max(open.last()?.loop_id else outer, outer)
     reach = @reach_in(nodes, loop_id, inner) else continue
-    join(edit open, loop_id, @add(Branch { loop_id, kind: :looped(inner), reach }))
+    join(edit open, loop_id, @add(Branch(loop_id, :looped(inner), reach)))
   }
 }
 
 fn NameIndex.close(edit self, take group: Group) -> Int {
   group.branches.sort_with((a, b) => @first_start(a).compare(@first_start(b)) < 0)
+  if @loops[group.loop_id].role is :alternation {
+    return @add_halves(group.branches, (a, b) => :passes_and_breaks(a, b))
+  }
+
   sections = group.branches.filter(id => @branches[id].kind is :section(_, _))
   if sections.size <= scan_width or @loops[group.loop_id].cuts == 0 {
-    return @add_halves(group.branches)
+    return @add_forks(group.branches)
   }
 
   var sides: List<Int> = [@add_sheet(sections)]
   looped = group.branches.filter(id => @branches[id].kind is :looped(_))
-  if not looped.is_empty() { sides.push(@add_halves(looped)) }
+  if not looped.is_empty() { sides.push(@add_forks(looped)) }
 
-  @add_halves(sides)
+  @add_forks(sides)
 }
 
 // The sections' branches were added in order of rank, so the index can go by their ids.
 fn NameIndex.add_sheet(edit self, sections: [Int]) -> Int {
   cuts = CutIndex(sections.map(id => Entry { position: id, span: @branches[id].reach.span }))
-  tree = @add_halves(sections, is_in_sheet: true)
+  tree = @add_halves(sections, (early, late) => :sheet_fork(early, late))
   Branch { loop_id, reach, .. } = @branches[tree]
-  @add(Branch { loop_id, kind: :sheet(Box.of(cuts), tree), reach })
+  @add(Branch(loop_id, :sheet(Box.of(cuts), tree), reach))
 }
 
 fn NameIndex.first_start(self, id: Int) -> Ratio { @branches[id].reach.span.first.time }
 
+fn NameIndex.add_forks(edit self, ids: [Int]) -> Int {
+  @add_halves(ids, (early, late) => :fork(early, late))
+}
+
+// Makes a balanced tree of these branches, and returns its top.
 // allow(may-not-terminate): each call gets half of the branches.
-fn NameIndex.add_halves(edit self, ids: [Int], is_in_sheet: Bool = false) -> Int {
+fn NameIndex.add_halves(edit self, ids: [Int], fork: fn(Int, Int) -> Kind) -> Int {
   if ids is [only] { return only }
 
-  early = @add_halves(ids[..ids.size / 2], is_in_sheet)
-  late = @add_halves(ids[ids.size / 2..], is_in_sheet)
+  early = @add_halves(ids[..ids.size / 2], fork)
+  late = @add_halves(ids[ids.size / 2..], fork)
   reach = @branches[early].reach.hull(@branches[late].reach)
-  @add(Branch { loop_id: @branches[early].loop_id, kind: :either(early, late), reach, is_in_sheet })
+  @add(Branch(@branches[early].loop_id, fork(early, late), reach))
 }
 
 fn NameIndex.add(edit self, take branch: Branch) -> Int {

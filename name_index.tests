@@ -8,7 +8,7 @@ fn index_of(outline: Part<Text>) -> NameIndex { NameIndex(layout.lay_out(outline
 // Where "a" can be in this part, if it follows another "a" at 0.
 fn reach_of(part: Part<Text>) -> Reach {
   index = index_of(sequence([leaf<Text>("a", "0"), part]))
-  :either(_, late) = index.branches[index.roots["a"]].kind else panic("there are two")
+  :fork(_, late) = index.branches[index.roots["a"]].kind else panic("there are two")
   index.branches[late].reach
 }
 
@@ -68,7 +68,7 @@ test "a branch reaches just from its first playing to its last, however it's cut
   timeline = sequence<Int>([gap<Int>("0").named("0"), gap("1"), turned]).resolve()
   index = NameIndex(timeline.sections.nodes)
   playings = timeline.playings()[1..]
-  :either(_, late) = index.branches[index.roots["0"]].kind else {
+  :fork(_, late) = index.branches[index.roots["0"]].kind else {
     expect playings.is_empty()
     return
   }

@@ -6,13 +6,13 @@
 import ./event { Event, Pass }
 import ./layout { Node }
 import ./loops
-import ./name_index { Branch, NameIndex }
+import ./name_index { NameIndex }
+import ./name_tree { Branch }
 import ./ratio { Ratio }
 import ./rational { Rational }
 import ./sounding { cut_depth }
 import ./span { Point, Side, Span }
-
-pub type Direction = next | previous
+import ./descent { Direction, View, enter_near_passes }
 
 // What playings are compared by. An `edge` is a playing's first point, or with :previous its last.
 type Goal = start | edge
@@ -23,35 +23,31 @@ data Place { time: Ratio, rank: Int }
 
 fn Place.point(self) -> Point { Point { time: @time, side: Side.all[@rank] } }
 
-fn Direction.prefers(self, a: Place, b: Place) -> Bool {
+fn Skip.prefers(self, a: Place, b: Place) -> Bool {
   order = a.time.compare(b.time)
-  match self {
+  match @direction {
     :next => order < 0 or (order == 0 and a.rank < b.rank)
     :previous => order > 0 or (order == 0 and a.rank > b.rank)
   }
 }
 
 // Whether a playing that starts at `start` is on the wanted side of `time`.
-pub spec fn Direction.leads_to(self, start: Rational, time: Rational) -> Bool {
-  if self is :next { time.is_below(start) } else { start.is_below(time) }
+pub spec fn leads_to(direction: Direction, start: Rational, time: Rational) -> Bool {
+  if direction is :next { time.is_below(start) } else { start.is_below(time) }
 }
 
-fn Direction.wants(self, start: Ratio, time: Ratio) -> Bool {
-  claim result == @leads_to(start.value(), time.value())
+fn Skip.wants(self, start: Ratio, time: Ratio) -> Bool {
+  claim result == leads_to(@direction, start.value(), time.value())
 
-  match self {
+  match @direction {
     :next => start.compare(time) > 0
     :previous => start.compare(time) < 0
   }
 }
 
-// What the trims leave of a pass of a loop, counting from the start of that pass. The loop is the
-// branch's own, or one that's around it.
-data Stretch { branch: Int, loop_id: Int, clip: Span }
-
-// One playing of a stretch, whose pass starts at `origin`.
+// A view, in a pass that starts at `origin`.
 data Visit {
-  stretch: Stretch,
+  view: View,
   origin: Ratio,
   repeats_above: Size = 0,
   entry: Entry? = none,
@@ -79,20 +75,20 @@ type Skip {
   playing: Event<Text>? = none,
   found: Int = 0,
 
-  // A stretch can't do better in a pass that's further away. A trim can cut two passes of a repeat,
+  // A view can't do better in a pass that's further away. A trim can cut two passes of a repeat,
   // so without these the work could double with each level of the tree.
-  tried: Set<Stretch> = Set(),
+  tried: Set<View> = Set(),
 }
-  claim if @playing is some(playing) { @direction.leads_to(playing.start.value(), @time.value()) }
+  claim if @playing is some(playing) { leads_to(@direction, playing.start.value(), @time.value()) }
   claim every lead in @stack { lead.visit.is_wanted(@index.branches, @direction, @time) }
 
 // If this is a visit to a single section, whether that starts on the wanted side of `time`.
 spec fn Visit.is_wanted(self, branches: [Branch], direction: Direction, time: Ratio) -> Bool {
-  branch = branches.get(@stretch.branch) else return true
-  if branch.kind is not :section(_, _) or branch.loop_id != @stretch.loop_id { return true }
+  branch = branches.get(@view.branch) else return true
+  if branch.kind is not :section(_, _) or branch.loop_id != @view.loop_id { return true }
 
-  kept = branch.reach.span.value().intersection(@stretch.clip.value())
-  direction.leads_to(kept.first.time.plus(@origin.value()), time.value())
+  kept = branch.reach.span.value().intersection(@view.clip.value())
+  leads_to(direction, kept.first.time.plus(@origin.value()), time.value())
 }
 
 // `index` is that of the outline `nodes`.
@@ -103,7 +99,7 @@ pub fn find(
   direction: Direction,
   time: Ratio,
 ) -> Event<Text>? {
-  claim if result is some(playing) { direction.leads_to(playing.start.value(), time.value()) }
+  claim if result is some(playing) { leads_to(direction, playing.start.value(), time.value()) }
 
   var skip = Skip { nodes, index, direction, time }
   skip.run(try index.roots.get(name), loops.whole, depth_left: none)
@@ -147,32 +143,32 @@ fn Skip.run(edit self, branch: Int, loop_id: Int, depth_left: Int?) {
 }
 
 fn Skip.start(edit self, branch: Int, loop_id: Int, depth_left: Int?) {
-  clip = Span.closed(Ratio(0), @index.loops[loop_id].pass_length)
-  @add(Visit { stretch: Stretch { branch, loop_id, clip }, origin: Ratio(0), depth_left })
+  clip = @index.loops[loop_id].whole_pass()
+  @add(Visit { view: View { branch, loop_id, clip }, origin: Ratio(0), depth_left })
 }
 
 // Follows a lead, unless it can't do better than what has been found.
 fn Skip.take_up(edit self, lead: Lead) {
   proved require lead.visit.is_wanted(@index.branches, @direction, @time)
 
-  if @best is some(best) and not @direction.prefers(lead.hope, best) { return }
+  if @best is some(best) and not @prefers(lead.hope, best) { return }
 
   @passes.truncate(lead.visit.repeats_above)
   if lead.visit.entry is some(entry) {
     // If the nearer pass had a playing, this one has none that's better.
     if entry.found_before != @found or @has_tried(lead.visit) { return }
-    repeat = @index.loops[lead.visit.stretch.loop_id]
+    repeat = @index.loops[lead.visit.view.loop_id]
     if repeat.pass_of_turn(entry.turn) is some(pass) { @passes.push(pass) }
   }
 
   @follow(lead)
 }
 
-// Takes note of the visit's stretch too, unless the skip's time hides some of it.
+// Takes note of the visit's view too, unless the skip's time hides some of it.
 fn Skip.has_tried(edit self, visit: Visit) -> Bool {
-  (clip, time) = (visit.stretch.clip, @time.sub(visit.origin))
-  is_all_wanted = @direction.wants(clip.first.time, time) and @direction.wants(clip.last.time, time)
-  is_all_wanted and not @tried.add(visit.stretch)
+  (clip, time) = (visit.view.clip, @time.sub(visit.origin))
+  is_all_wanted = @wants(clip.first.time, time) and @wants(clip.last.time, time)
+  is_all_wanted and not @tried.add(visit.view)
 }
 
 fn Skip.follow(edit self, lead: Lead) {
@@ -181,37 +177,42 @@ fn Skip.follow(edit self, lead: Lead) {
   visit = Visit { ..lead.visit, repeats_above: @passes.size, entry: none }
   if @is_deep_enough(visit) { return @accept(lead.hope) }
 
-  branch = @index.branches[visit.stretch.branch]
-  if branch.loop_id != visit.stretch.loop_id {
-    return @enter(visit, @index.loops[visit.stretch.loop_id].toward(branch.loop_id))
+  branch = @index.branches[visit.view.branch]
+  if branch.loop_id != visit.view.loop_id {
+    return @enter(visit, @index.loops[visit.view.loop_id].toward(branch.loop_id))
   }
 
+  is_for_end = @goal is :edge and @direction is :previous
   match branch.kind {
     :section(id, start) => {
       :leaf(leaf) = @nodes[id].kind else panic("a section is a leaf of the outline")
-      visible = branch.reach.span.intersection(visit.stretch.clip).shifted(visit.origin)
+      visible = branch.reach.span.intersection(visit.view.clip).shifted(visit.origin)
       if leaf.is_trimmed_away(visible) { return }
 
       @playing = leaf.event(visit.origin.add(start), visible, @passes)
       @accept(lead.hope)
     }
-    :either(early, late) if @index.loops[branch.loop_id].role is :alternation =>
-      @enter_in_turn(visit, [early, late])
-    :either(early, late) => @add_both(visit, early, late)
+    :fork(early, late) => @add_both(visit, early, late)
     :looped(inner) => @add(visit.of_branch(inner))
-    :sheet(cuts, tree) => match cuts.find(visit.stretch.clip.first.time) {
-      some((first, last)) => @add_both(visit, tree, if @direction is :next { first } else { last })
-      none => @add(visit.of_branch(tree))
+    :passes_and_breaks(a, b) => @enter_in_turn(visit, [a, b])
+
+    // A sheet's index finds the sections that a cut falls in, but doesn't know which ends last.
+    :sheet(_, tree) if is_for_end => @add(visit.of_branch(tree))
+    :sheet_fork(early, late) if is_for_end => @add_both(visit, early, late)
+    :sheet(cuts, tree) => {
+      at_cut = visit.view.nearest_at_cut(cuts, @direction)
+      @add_both(visit, visit.view.past_cut(@index.branches, tree), at_cut)
     }
+    :sheet_fork(early, late) => @add_both(visit, visit.view.past_cut(@index.branches, early), late)
   }
 }
 
-// Adds a visit to each of two branches, so that the more hopeful one is followed first.
-fn Skip.add_both(edit self, visit: Visit, a: Int, b: Int) {
+// Adds a visit to each of up to two branches, so that the more hopeful one is followed first.
+fn Skip.add_both(edit self, visit: Visit, a: Int?, b: Int?) {
   below = @stack.size
-  @add(visit.of_branch(a))
-  @add(visit.of_branch(b))
-  if @stack[below..] is [under, top] and @direction.prefers(under.hope, top.hope) {
+  if a is some(branch) { @add(visit.of_branch(branch)) }
+  if b is some(branch) { @add(visit.of_branch(branch)) }
+  if @stack[below..] is [under, top] and @prefers(under.hope, top.hope) {
     @stack.swap(below, below + 1)
   }
 }
@@ -219,7 +220,7 @@ fn Skip.add_both(edit self, visit: Visit, a: Int, b: Int) {
 // Whether a bound will do, and it's no use going further down, or it's not allowed.
 fn Skip.is_deep_enough(self, visit: Visit) -> Bool {
   depth_left = visit.depth_left else return false
-  Stretch { branch: id, loop_id, clip } = visit.stretch
+  View { branch: id, loop_id, clip } = visit.view
   branch = @index.branches[id]
   depth_left == 0 or (branch.loop_id == loop_id and clip.covers(branch.reach.span))
 }
@@ -231,41 +232,32 @@ fn Skip.accept(edit self, take place: Place) {
 
 fn Visit.turn(self) -> Int { @entry?.turn else panic("the visit enters a pass") }
 
-fn Visit.of_branch(self, branch: Int) -> Visit {
-  Visit { ..self, stretch: Stretch { ..@stretch, branch } }
-}
+fn Visit.of_branch(self, branch: Int) -> Visit { Visit { ..self, view: View { ..@view, branch } } }
 
-// Only the two nearest passes of a loop matter. If there's a third then the second is whole, and so
-// has all that any pass has.
+// Goes into the nearest passes of a loop that's directly inside the visit's.
 fn Skip.enter(edit self, visit: Visit, loop_id: Int) {
   repeat = @index.loops[loop_id]
   start = visit.origin.add(repeat.start)
-  visible = visit.stretch.clip.intersection(repeat.visible).shifted(repeat.start.neg())
+  visible = repeat.seen_within(visit.view.clip)
   wanted = visible.intersection(match @direction {
     :next => Span { ..visible, first: Point { time: @time.sub(start), side: :after } }
     :previous => Span { ..visible, last: Point { time: @time.sub(start), side: :before } }
   })
 
-  if wanted.is_empty() { return }
-
   // A repeat with a break counts as one level, like any other.
-  outer = @index.loops[visit.stretch.loop_id]
+  outer = @index.loops[visit.view.loop_id]
   levels = if outer.role is :alternation { 0 } else { 1 }
   is_cut = repeat.cuts > outer.cuts
   depth_left = visit.depth_left.map(depth => if is_cut { depth / 2 } else { depth - levels })
-  touched = wanted.passes_touched(repeat.period, repeat.count)
-  for step in reverse 0..min(touched.stop - touched.start, 2) {
-    turn = Int(if @direction is :next { touched.start + step } else { touched.stop - 1 - step })
-    offset = repeat.period.mul(Ratio(turn))
-    clip = visible.shifted(offset.neg()).intersection(Span.closed(Ratio(0), repeat.pass_length))
+  enter_near_passes(repeat, visible, wanted, @direction, pass => {
     @add(Visit {
       ..visit,
-      stretch: Stretch { ..visit.stretch, loop_id, clip },
-      origin: start.add(offset),
-      entry: Entry { turn, found_before: @found },
+      view: View { branch: visit.view.branch, loop_id, clip: pass.clip },
+      origin: start.add(pass.offset),
+      entry: Entry { turn: pass.nth, found_before: @found },
       depth_left,
     })
-  }
+  })
 }
 
 // Enters both the passes and the breaks of a repeat, and takes them in order of play. Ranks can't
@@ -274,12 +266,12 @@ fn Skip.enter_in_turn(edit self, visit: Visit, sides: [Int]) {
   below = @stack.size
   for side in sides {
     :looped(inner) = @index.branches[side].kind else panic("an alternation holds only loops")
-    staggered = @index.loops[visit.stretch.loop_id].toward(@index.branches[inner].loop_id)
+    staggered = @index.loops[visit.view.loop_id].toward(@index.branches[inner].loop_id)
     @enter(visit.of_branch(inner), staggered)
   }
 
   // The loop of passes has the lower id, so a pass comes before the break of the same turn.
-  @stack[below..].sort_by(lead => (lead.visit.turn(), lead.visit.stretch.loop_id))
+  @stack[below..].sort_by(lead => (lead.visit.turn(), lead.visit.view.loop_id))
   if @direction is :next { @stack[below..].reverse() }
 }
 
@@ -292,30 +284,22 @@ fn Skip.add(edit self, take visit: Visit) {
 fn Skip.hope_in(self, visit: Visit) -> Place? {
   claim result is none or visit.is_wanted(@index.branches, @direction, @time)
 
-  Stretch { branch: id, loop_id, clip } = visit.stretch
+  View { branch: id, loop_id, clip } = visit.view
   branch = @index.branches[id]
-  reach = if branch.loop_id == loop_id { branch.reach } else { branch.reach.anywhere_in(clip) }
+  reach = visit.view.reach(branch)
   kept = reach.span.intersection(clip)
   if kept.is_empty() { return none }
-
-  // A sheet's index finds the sections that a cut falls in, but doesn't know which ends last.
-  is_for_end = @goal is :edge and @direction is :previous
-  if branch.is_in_sheet and not is_for_end and reach.last_start.compare(clip.first.time) < 0 {
-    return none
-  }
 
   // A playing that's cut starts at the cut.
   earliest = visit.origin.add(kept.first.time)
   latest = visit.origin.add(reach.last_start.max(kept.first.time).min(kept.last.time))
   proof rational.plus_commutes(visit.origin.value(), kept.first.time.value())
-  if not @direction.wants(if @direction is :next { latest } else { earliest }, @time) {
-    return none
-  }
+  if not @wants(if @direction is :next { latest } else { earliest }, @time) { return none }
 
   if @goal is :edge {
     is_exact = branch.kind is :section(_, _) and branch.loop_id == loop_id
     taken = if is_exact { Span.of_event(kept.first.time, kept.last.time) } else { kept }
-    edge = if is_for_end { taken.last } else { taken.first }
+    edge = if @direction is :previous { taken.last } else { taken.first }
     return Place { time: visit.origin.add(edge.time), rank: Int(edge.side) }
   }
 
