@@ -1,4 +1,4 @@
-// The steps by which a search goes down a name's tree.
+// The steps by which skip.stet and bounds.stet both go down a name's tree.
 
 import ./cut_index { CutIndex }
 import ./loops { Loop }

@@ -3,12 +3,12 @@
 // A name has branches only in the loops where its sections are, or where they part ways. If every
 // loop had one for each name inside it, the index could take the square of the timeline's size.
 
+import ./bounds
 import ./cut_index { CutIndex }
 import ./layout { Node }
 import ./loops { Loop, Section }
 import ./name_tree { Branch, Kind, Reach }
 import ./ratio { Ratio }
-import ./skip
 import ./span { Span }
 import ./span_index { Entry }
 
@@ -125,6 +125,5 @@ fn NameIndex.reach_in(self, nodes: [Node<Text>], loop_id: Int, id: Int) -> Reach
     return Reach { ..reach, span, last_start: reach.last_start.add(late) }
   }
 
-  (span, last_start) = try skip.bounds(nodes, self, id, loop_id)
-  Reach { ..reach, span, last_start }
+  bounds.reach_in(nodes, @loops, @branches, loop_id, id)
 }

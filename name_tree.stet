@@ -60,6 +60,11 @@ pub fn Reach.anywhere_in(self, span: Span) -> Reach {
   Reach { ..self, span, last_start: span.last.time }
 }
 
+// No playing starts later than this within `clip`. One that's cut starts at the cut.
+pub fn Reach.last_start_within(self, clip: Span) -> Ratio {
+  @last_start.max(clip.first.time).min(clip.last.time)
+}
+
 // No playing that starts last within `clip` has a later rank than this. A cut can make others tie.
 pub fn Reach.last_rank_within(self, clip: Span) -> Int {
   is_uncut = clip.first.time.compare(@last_start) < 0 and @last_start.compare(clip.last.time) <= 0

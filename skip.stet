@@ -3,6 +3,7 @@
 // It goes down the name's tree, and tries the more hopeful branch first. It leaves out any branch
 // that can't do better than what it has found.
 
+import ./descent { Direction, View, enter_near_passes }
 import ./event { Event, Pass }
 import ./layout { Node }
 import ./loops
@@ -10,51 +11,19 @@ import ./name_index { NameIndex }
 import ./name_tree { Branch }
 import ./ratio { Ratio }
 import ./rational { Rational }
-import ./sounding { cut_depth }
-import ./span { Point, Side, Span }
-import ./descent { Direction, View, enter_near_passes }
-
-// What playings are compared by. An `edge` is a playing's first point, or with :previous its last.
-type Goal = start | edge
+import ./span { Point, Span }
 
 // A playing's place in the full list, which is its start and its rank. Ranks order those that are
-// in the same passes. If the goal is an edge, they're that point's time and side.
+// in the same passes.
 data Place { time: Ratio, rank: Int }
-
-fn Place.point(self) -> Point { Point { time: @time, side: Side.all[@rank] } }
-
-fn Skip.prefers(self, a: Place, b: Place) -> Bool {
-  order = a.time.compare(b.time)
-  match @direction {
-    :next => order < 0 or (order == 0 and a.rank < b.rank)
-    :previous => order > 0 or (order == 0 and a.rank > b.rank)
-  }
-}
 
 // Whether a playing that starts at `start` is on the wanted side of `time`.
 pub spec fn leads_to(direction: Direction, start: Rational, time: Rational) -> Bool {
   if direction is :next { time.is_below(start) } else { start.is_below(time) }
 }
 
-fn Skip.wants(self, start: Ratio, time: Ratio) -> Bool {
-  claim result == leads_to(@direction, start.value(), time.value())
-
-  match @direction {
-    :next => start.compare(time) > 0
-    :previous => start.compare(time) < 0
-  }
-}
-
 // A view, in a pass that starts at `origin`.
-data Visit {
-  view: View,
-  origin: Ratio,
-  repeats_above: Size = 0,
-  entry: Entry? = none,
-
-  // If a bound on the start is all that's wanted, how many more loops it may go down into.
-  depth_left: Int?,
-}
+data Visit { view: View, origin: Ratio, repeats_above: Size = 0, entry: Entry? = none }
 
 // How a visit enters a pass, and how many playings had been found when its loop was reached.
 data Entry { turn: Int, found_before: Int }
@@ -63,11 +32,10 @@ data Entry { turn: Int, found_before: Int }
 data Lead { visit: Visit, hope: Place }
 
 // The stack is a list, and not a recursion, so that repeats can have any depth.
-type Skip {
+pub type Skip {
   nodes: [Node<Text>],
   index: read NameIndex,
   direction: Direction,
-  goal: Goal = :start,
   time: Ratio,
   stack: List<Lead> = [],
   passes: List<Pass> = [],
@@ -101,50 +69,48 @@ pub fn find(
 ) -> Event<Text>? {
   claim if result is some(playing) { leads_to(direction, playing.start.value(), time.value()) }
 
-  var skip = Skip { nodes, index, direction, time }
-  skip.run(try index.roots.get(name), loops.whole, depth_left: none)
+  var skip = Skip(nodes, index, try index.roots.get(name), direction, time)
+  while skip.step() {}
+
   skip.playing
 }
 
-// Returns the time that a branch's playings take up in a pass of `loop_id`, and when the last one
-// starts. If it has to give up on a trim, the span is too wide, and the start is too late.
-pub fn bounds(nodes: [Node<Text>], index: NameIndex, branch: Int, loop_id: Int) -> (Span, Ratio)? {
-  first = try outermost(nodes, index, branch, loop_id, :next, :edge)
-  last = try outermost(nodes, index, branch, loop_id, :previous, :edge)
-  last_start = try outermost(nodes, index, branch, loop_id, :previous, :start)
-  (Span { first: first.point(), last: last.point() }, last_start.time)
-}
-
-fn outermost(
+// Starts a skip at `root`, which is the top of a name's tree.
+pub fn Skip.new(
   nodes: [Node<Text>],
   index: NameIndex,
-  branch: Int,
-  loop_id: Int,
+  root: Int,
   direction: Direction,
-  goal: Goal,
-) -> Place? {
-  outside = if direction is :next {
-    Ratio(-1)
-  } else {
-    index.loops[loop_id].pass_length.add(Ratio(1))
+  time: Ratio,
+) -> Skip {
+  var skip = Skip { nodes, index, direction, time }
+  view = View { branch: root, loop_id: loops.whole, clip: index.loops[loops.whole].whole_pass() }
+  skip.add(Visit { view, origin: Ratio(0) })
+  skip
+}
+
+// Takes up the next lead, or returns false if there are no more.
+pub fn Skip.step(edit self) -> Bool {
+  lead = @stack.pop() else return false
+  @take_up(lead)
+  true
+}
+
+fn Skip.prefers(self, a: Place, b: Place) -> Bool {
+  order = a.time.compare(b.time)
+  match @direction {
+    :next => order < 0 or (order == 0 and a.rank < b.rank)
+    :previous => order > 0 or (order == 0 and a.rank > b.rank)
   }
-
-  var skip = Skip { nodes, index, direction, goal, time: outside }
-
-  // The first loop that's cut halves this.
-  skip.run(branch, loop_id, depth_left: 2 * cut_depth)
-  skip.best
 }
 
-// Searches a branch, in a whole pass of `loop_id` that starts at 0.
-fn Skip.run(edit self, branch: Int, loop_id: Int, depth_left: Int?) {
-  @start(branch, loop_id, depth_left)
-  while @stack.pop() is some(lead) { @take_up(lead) }
-}
+fn Skip.wants(self, start: Ratio, time: Ratio) -> Bool {
+  claim result == leads_to(@direction, start.value(), time.value())
 
-fn Skip.start(edit self, branch: Int, loop_id: Int, depth_left: Int?) {
-  clip = @index.loops[loop_id].whole_pass()
-  @add(Visit { view: View { branch, loop_id, clip }, origin: Ratio(0), depth_left })
+  match @direction {
+    :next => start.compare(time) > 0
+    :previous => start.compare(time) < 0
+  }
 }
 
 // Follows a lead, unless it can't do better than what has been found.
@@ -175,14 +141,11 @@ fn Skip.follow(edit self, lead: Lead) {
   proved require lead.visit.is_wanted(@index.branches, @direction, @time)
 
   visit = Visit { ..lead.visit, repeats_above: @passes.size, entry: none }
-  if @is_deep_enough(visit) { return @accept(lead.hope) }
-
   branch = @index.branches[visit.view.branch]
   if branch.loop_id != visit.view.loop_id {
     return @enter(visit, @index.loops[visit.view.loop_id].toward(branch.loop_id))
   }
 
-  is_for_end = @goal is :edge and @direction is :previous
   match branch.kind {
     :section(id, start) => {
       :leaf(leaf) = @nodes[id].kind else panic("a section is a leaf of the outline")
@@ -190,44 +153,29 @@ fn Skip.follow(edit self, lead: Lead) {
       if leaf.is_trimmed_away(visible) { return }
 
       @playing = leaf.event(visit.origin.add(start), visible, @passes)
-      @accept(lead.hope)
+      @best = lead.hope
+      @found += 1
     }
-    :fork(early, late) => @add_both(visit, early, late)
+    :fork(early, late) => @add_branches(visit, early, late)
     :looped(inner) => @add(visit.of_branch(inner))
     :passes_and_breaks(a, b) => @enter_in_turn(visit, [a, b])
-
-    // A sheet's index finds the sections that a cut falls in, but doesn't know which ends last.
-    :sheet(_, tree) if is_for_end => @add(visit.of_branch(tree))
-    :sheet_fork(early, late) if is_for_end => @add_both(visit, early, late)
     :sheet(cuts, tree) => {
       at_cut = visit.view.nearest_at_cut(cuts, @direction)
-      @add_both(visit, visit.view.past_cut(@index.branches, tree), at_cut)
+      @add_branches(visit, visit.view.past_cut(@index.branches, tree), at_cut)
     }
-    :sheet_fork(early, late) => @add_both(visit, visit.view.past_cut(@index.branches, early), late)
+    :sheet_fork(early, late) =>
+      @add_branches(visit, visit.view.past_cut(@index.branches, early), late)
   }
 }
 
 // Adds a visit to each of up to two branches, so that the more hopeful one is followed first.
-fn Skip.add_both(edit self, visit: Visit, a: Int?, b: Int?) {
+fn Skip.add_branches(edit self, visit: Visit, a: Int?, b: Int?) {
   below = @stack.size
   if a is some(branch) { @add(visit.of_branch(branch)) }
   if b is some(branch) { @add(visit.of_branch(branch)) }
   if @stack[below..] is [under, top] and @prefers(under.hope, top.hope) {
     @stack.swap(below, below + 1)
   }
-}
-
-// Whether a bound will do, and it's no use going further down, or it's not allowed.
-fn Skip.is_deep_enough(self, visit: Visit) -> Bool {
-  depth_left = visit.depth_left else return false
-  View { branch: id, loop_id, clip } = visit.view
-  branch = @index.branches[id]
-  depth_left == 0 or (branch.loop_id == loop_id and clip.covers(branch.reach.span))
-}
-
-fn Skip.accept(edit self, take place: Place) {
-  @best = place
-  @found += 1
 }
 
 fn Visit.turn(self) -> Int { @entry?.turn else panic("the visit enters a pass") }
@@ -244,18 +192,12 @@ fn Skip.enter(edit self, visit: Visit, loop_id: Int) {
     :previous => Span { ..visible, last: Point { time: @time.sub(start), side: :before } }
   })
 
-  // A repeat with a break counts as one level, like any other.
-  outer = @index.loops[visit.view.loop_id]
-  levels = if outer.role is :alternation { 0 } else { 1 }
-  is_cut = repeat.cuts > outer.cuts
-  depth_left = visit.depth_left.map(depth => if is_cut { depth / 2 } else { depth - levels })
   enter_near_passes(repeat, visible, wanted, @direction, pass => {
     @add(Visit {
       ..visit,
       view: View { branch: visit.view.branch, loop_id, clip: pass.clip },
       origin: start.add(pass.offset),
       entry: Entry { turn: pass.nth, found_before: @found },
-      depth_left,
     })
   })
 }
@@ -284,24 +226,14 @@ fn Skip.add(edit self, take visit: Visit) {
 fn Skip.hope_in(self, visit: Visit) -> Place? {
   claim result is none or visit.is_wanted(@index.branches, @direction, @time)
 
-  View { branch: id, loop_id, clip } = visit.view
-  branch = @index.branches[id]
-  reach = visit.view.reach(branch)
-  kept = reach.span.intersection(clip)
+  reach = visit.view.reach(@index.branches[visit.view.branch])
+  kept = reach.span.intersection(visit.view.clip)
   if kept.is_empty() { return none }
 
-  // A playing that's cut starts at the cut.
   earliest = visit.origin.add(kept.first.time)
-  latest = visit.origin.add(reach.last_start.max(kept.first.time).min(kept.last.time))
+  latest = visit.origin.add(reach.last_start_within(kept))
   proof rational.plus_commutes(visit.origin.value(), kept.first.time.value())
   if not @wants(if @direction is :next { latest } else { earliest }, @time) { return none }
-
-  if @goal is :edge {
-    is_exact = branch.kind is :section(_, _) and branch.loop_id == loop_id
-    taken = if is_exact { Span.of_event(kept.first.time, kept.last.time) } else { kept }
-    edge = if @direction is :previous { taken.last } else { taken.first }
-    return Place { time: visit.origin.add(edge.time), rank: Int(edge.side) }
-  }
 
   match @direction {
     :next => Place { time: earliest.max(@time), rank: reach.first_rank }

@@ -65,12 +65,9 @@ fn either_way(edit rng: Rng, part: Part<Int>) -> Part<Int> {
 }
 
 fn steps_of(timeline: Timeline<Int>, index: NameIndex, direction: Direction, time: Ratio) -> Int {
-  var skip = Skip { nodes: timeline.sections.nodes, index, direction, time }, steps = 0
-  skip.start(index.roots.get("cue") else return 0, loops.whole, depth_left: none)
-  while skip.stack.pop() is some(lead) {
-    skip.take_up(lead)
-    steps += 1
-  }
+  root = index.roots.get("cue") else return 0
+  var search = Skip(timeline.sections.nodes, index, root, direction, time), steps = 0
+  while search.step() { steps += 1 }
 
   steps
 }
