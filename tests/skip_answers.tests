@@ -1,3 +1,6 @@
+// Checks which playing a skip finds. skip_steps.tests counts its steps, and test/skip_timing.stet
+// times it.
+
 import random { Rng }
 import timelines { Part, Playing, Ratio, Timeline, gap, leaf, parallel, sequence }
 

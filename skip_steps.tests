@@ -4,6 +4,10 @@
 
 import random { Rng }
 
+import ./descent { Direction }
+import ./name_index { NameIndex }
+import ./ratio { Ratio }
+import ./skip { Skip }
 import ./tests/cue_parts { after_gap, beat }
 import ./timelines { Part, Timeline, gap, parallel, sequence }
 
@@ -66,8 +70,8 @@ fn either_way(edit rng: Rng, part: Part<Int>) -> Part<Int> {
 
 fn steps_of(timeline: Timeline<Int>, index: NameIndex, direction: Direction, time: Ratio) -> Int {
   root = index.roots.get("cue") else return 0
-  var search = Skip(timeline.sections.nodes, index, root, direction, time), steps = 0
-  while search.step() { steps += 1 }
+  var skip = Skip(timeline.sections.nodes, index, root, direction, time), steps = 0
+  while skip.step() { steps += 1 }
 
   steps
 }
