@@ -196,8 +196,9 @@ pub fn place_of_turn<T: Owned + Copy>(nodes: [Node<T>], id: Int, turn: Position)
 
 // Returns the pass that a turn belongs to, if this is a repeat.
 pub fn Node.pass_of_turn(self, turn: Position) -> Pass? {
-  proved require 0 <= turn < @turn_count()
-  claim unrolling.passes_of_turn(self, turn) == if result is some(pass) { [pass] } else { [] }
+  claim if 0 <= turn < @turn_count() {
+    unrolling.passes_of_turn(self, turn) == if result is some(pass) { [pass] } else { [] }
+  }
 
   match @kind {
     :repeat(count) => Pass { index: Int(if @is_backward { count - 1 - turn } else { turn }), count }

@@ -2,10 +2,9 @@
 // fixed place, whatever groups and trims are around it.
 
 import ./alternation { Alternation }
-import ./event { Pass }
 import ./layout { Node }
 import ./ratio { Ratio }
-import ./span { Span }
+import ./span { Position, Span }
 
 // Loops refer to each other by their positions in one list, where each is followed by those inside
 // it. The first is the whole timeline, which has one pass.
@@ -13,17 +12,30 @@ pub const whole = 0
 
 // A repeat with a break is three loops. The `alternation` has one pass, which holds only the other
 // two: a loop of the repeat's `passes`, and staggered with it, one of its `breaks`.
-pub type Role = repeat | alternation | passes | breaks
+pub type Role = timeline | repeat | alternation | passes | breaks
+
+// Whether a loop's passes are turns of its node. The other loops only hold things together.
+pub fn Role.takes_turns(self) -> Bool { self is :repeat | :passes | :breaks }
+
+// Returns which turn of its node a loop's `nth` pass is.
+pub fn Role.turn_of(self, nth: Int) -> Position {
+  match self {
+    :repeat => nth
+    :passes => 2 * i128(nth)
+    :breaks => 2 * i128(nth) + 1
+    :timeline | :alternation => panic("the loop takes turns")
+  }
+}
 
 // One repeat. Its times count from the start of a pass of the loop around it.
 pub data Loop {
-  role: Role = :repeat,
+  role: Role,
+  node_id: Int,
   start: Ratio,
   visible: Span,  // As much of it as the trims within that pass leave.
   pass_length: Ratio,
   period: Ratio,  // From the start of one pass to the start of the next.
   count: Int,
-  is_backward: Bool,
 
   // The loops that are directly inside it.
   inner: List<Int> = [],
@@ -49,78 +61,102 @@ pub data Section {
 // The sections of each name are in order of play. Those that a pass never plays are left out.
 pub data Flattened { loops: List<Loop>, sections: Map<Text, List<Section>> }
 
-// A node that's yet to be flattened. `depth` is how many loops it's in. A repeat with a break waits
-// once for each of its loops, and `role` says which.
-data Waiting { id: Int, start: Ratio, clip: Span, depth: Size, role: Role = :alternation }
+// What's yet to be flattened.
+type Work =
+  | node(Int, Ratio, Span)  // Where it starts, and what the trims around it leave.
+  | breaks(Int)             // Those of this node, whose passes have been flattened.
 
-// The whole of a node, as a pass of the loop that's `depth` deep.
-fn pass_of(nodes: [Node<Text>], id: Int, depth: Size) -> Waiting {
-  Waiting { id, start: Ratio(0), clip: Span.closed(Ratio(0), nodes[id].length), depth }
+// `depth` is how many loops the work is in.
+data Waiting { work: Work, depth: Size }
+
+type Flattening {
+  nodes: [Node<Text>],
+  flat: Flattened,
+  stack: List<Waiting> = [],
+
+  // The loops that the current work is in, from the outermost inward.
+  around: List<Int> = [whole],
 }
 
 pub fn flatten(nodes: [Node<Text>]) -> Flattened {
   length = nodes[layout.root].length
-  timeline = Loop.once(Ratio(0), Span.closed(Ratio(0), length), length)
-  var flat = Flattened { loops: [timeline], sections: Map() }
-  var around: List<Int> = [whole]
-  var stack: List<Waiting> = [pass_of(nodes, layout.root, depth: 1)]
-  while stack.pop() is some(Waiting { id, start, clip, depth, role }) {
-    node = nodes[id]
-    visible = clip.intersection(node.extent(start))
-    if visible.is_empty() { continue }
-
-    around.truncate(depth)
-    match node.kind {
-      :gap | :repeat(0) | :alternation(Alternation { count: 0, .. }) => {}
-      :leaf(leaf) => {
-        if leaf.is_trimmed_away(visible) { continue }
-        flat.add_section(leaf.payload, id, start, visible, around)
-      }
-      :repeat(count) => {
-        period = nodes[node.first_child].length
-        repeat = Loop { ..Loop.once(start, visible, period), count, is_backward: node.is_backward }
-        around.push(flat.add_loop(repeat, outer: around[depth - 1]))
-        stack.push(pass_of(nodes, node.first_child, depth + 1))
-      }
-      :alternation(turns) if role is :alternation => {
-        both = Loop { ..Loop.once(start, visible, node.length), role }
-        around.push(flat.add_loop(both, outer: around[depth - 1]))
-        if turns.count > 1 {
-          stack.push(Waiting { ..pass_of(nodes, id, depth + 1), role: :breaks })
-        }
-
-        stack.push(Waiting { ..pass_of(nodes, id, depth + 1), role: :passes })
-      }
-      :alternation(turns) => {
-        first_turn = if role is :passes { 0 } else { 1 }
-        (child, offset) = layout.place_of_turn(nodes, id, first_turn)
-        staggered = Loop {
-          role,
-          start: offset,
-          visible: Span.closed(offset, node.length.sub(offset)),
-          pass_length: nodes[child].length,
-          period: turns.period,
-          count: turns.count - first_turn,
-          is_backward: node.is_backward,
-        }
-
-        around.push(flat.add_loop(staggered, outer: around[depth - 1]))
-        stack.push(pass_of(nodes, child, depth + 1))
-      }
-      :sequence(_) | :parallel | :trim(_) => {
-        for turn in reverse 0..node.child_count {
-          (child, offset) = layout.place_of_turn(nodes, id, turn)
-          stack.push(Waiting { id: child, start: start.add(offset), clip: visible, depth })
-        }
-      }
+  timeline = Loop.once(:timeline, layout.root, Ratio(0), Span.closed(Ratio(0), length), length)
+  var flattening = Flattening { nodes, flat: Flattened { loops: [timeline], sections: Map() } }
+  flattening.add_pass(layout.root)
+  while flattening.stack.pop() is some(Waiting { work, depth }) {
+    flattening.around.truncate(depth)
+    match work {
+      :node(id, start, clip) => flattening.visit(id, start, clip)
+      :breaks(id) => flattening.open_side(id, :breaks)
     }
   }
 
-  flat
+  flattening.flat
 }
 
-fn Loop.once(start: Ratio, visible: Span, length: Ratio) -> Loop {
-  Loop { start, visible, pass_length: length, period: length, count: 1, is_backward: false }
+fn Flattening.add(edit self, take work: Work) { @stack.push(Waiting { work, depth: @around.size }) }
+
+// Plans to flatten the whole of a node, as a pass of the innermost loop.
+fn Flattening.add_pass(edit self, id: Int) {
+  @add(:node(id, Ratio(0), Span.closed(Ratio(0), @nodes[id].length)))
+}
+
+fn Flattening.visit(edit self, id: Int, start: Ratio, clip: Span) {
+  node = @nodes[id]
+  visible = clip.intersection(node.extent(start))
+  if visible.is_empty() { return }
+
+  match node.kind {
+    :gap | :repeat(0) | :alternation(Alternation { count: 0, .. }) => {}
+    :leaf(leaf) => {
+      if leaf.is_trimmed_away(visible) { return }
+      @flat.add_section(leaf.payload, id, start, visible, @around)
+    }
+    :repeat(count) => {
+      period = @nodes[node.first_child].length
+      @open(Loop { ..Loop.once(:repeat, id, start, visible, period), count })
+      @add_pass(node.first_child)
+    }
+    :alternation(turns) => {
+      @open(Loop.once(:alternation, id, start, visible, node.length))
+      if turns.count > 1 { @add(:breaks(id)) }
+      @open_side(id, :passes)
+    }
+    :sequence(_) | :parallel | :trim(_) => {
+      for turn in reverse 0..node.child_count {
+        (child, offset) = layout.place_of_turn(@nodes, id, turn)
+        @add(:node(child, start.add(offset), visible))
+      }
+    }
+  }
+}
+
+// Adds a loop inside the innermost one, and goes into it.
+fn Flattening.open(edit self, take repeat: Loop) {
+  id = @flat.add_loop(repeat, outer: @around[@around.size - 1])
+  @around.push(id)
+}
+
+// Opens the loop of an alternation's passes, or of its breaks.
+fn Flattening.open_side(edit self, id: Int, role: Role) {
+  node = @nodes[id]
+  :alternation(turns) = node.kind else panic("only an alternation has passes and breaks")
+  (child, offset) = layout.place_of_turn(@nodes, id, role.turn_of(0))
+  @open(Loop {
+    role,
+    node_id: id,
+    start: offset,
+    visible: Span.closed(offset, node.length.sub(offset)),
+    pass_length: @nodes[child].length,
+    period: turns.period,
+    count: if role is :breaks { turns.count - 1 } else { turns.count },
+  })
+
+  @add_pass(child)
+}
+
+fn Loop.once(role: Role, node_id: Int, start: Ratio, visible: Span, length: Ratio) -> Loop {
+  Loop { role, node_id, start, visible, pass_length: length, period: length, count: 1 }
 }
 
 fn Flattened.add_loop(edit self, take repeat: Loop, outer: Int) -> Int {
@@ -153,16 +189,6 @@ fn Flattened.add_section(
     span: Span.of_event(visible.first.time, visible.last.time),
     shared_loop: last_until(around, namesakes.last()?.loop_id else loop_id),
   })
-}
-
-// Returns what a playing in this loop's `turn`th pass has for it among its `passes`, if anything.
-pub fn Loop.pass_of_turn(self, turn: Int) -> Pass? {
-  index = if @is_backward { @count - 1 - turn } else { turn }
-  match @role {
-    :repeat | :passes => Pass { index, count: @count }
-    :breaks => Pass { index, count: @count + 1 }
-    :alternation => none
-  }
 }
 
 pub fn Loop.whole_pass(self) -> Span { Span.closed(Ratio(0), @pass_length) }

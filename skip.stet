@@ -6,12 +6,12 @@
 import ./descent { Direction, View, enter_near_passes }
 import ./event { Event, Pass }
 import ./layout { Node }
-import ./loops
+import ./loops { Loop }
 import ./name_index { NameIndex }
 import ./name_tree { Branch }
 import ./ratio { Ratio }
 import ./rational { Rational }
-import ./span { Point, Span }
+import ./span { Point, Position, Span }
 
 // A playing's place in the full list, which is its start and its rank. Ranks order those that are
 // in the same passes.
@@ -25,8 +25,8 @@ pub spec fn leads_to(direction: Direction, start: Rational, time: Rational) -> B
 // A view, in a pass that starts at `origin`.
 data Visit { view: View, origin: Ratio, repeats_above: Size = 0, entry: Entry? = none }
 
-// How a visit enters a pass, and how many playings had been found when its loop was reached.
-data Entry { turn: Int, found_before: Int }
+// Which pass a visit enters, and how many playings had been found when its loop was reached.
+data Entry { nth: Int, found_before: Int }
 
 // No playing in the visit has a better place than `hope`.
 data Lead { visit: Visit, hope: Place }
@@ -124,7 +124,10 @@ fn Skip.take_up(edit self, lead: Lead) {
     // If the nearer pass had a playing, this one has none that's better.
     if entry.found_before != @found or @has_tried(lead.visit) { return }
     repeat = @index.loops[lead.visit.view.loop_id]
-    if repeat.pass_of_turn(entry.turn) is some(pass) { @passes.push(pass) }
+    if repeat.role.takes_turns() {
+      pass = @nodes[repeat.node_id].pass_of_turn(repeat.role.turn_of(entry.nth))
+      @passes.push(pass else panic("a loop that takes turns is a repeat's"))
+    }
   }
 
   @follow(lead)
@@ -178,7 +181,11 @@ fn Skip.add_branches(edit self, visit: Visit, a: Int?, b: Int?) {
   }
 }
 
-fn Visit.turn(self) -> Int { @entry?.turn else panic("the visit enters a pass") }
+// Returns the turn that this visit enters, among those of its loop's node.
+fn Visit.turn(self, all_loops: [Loop]) -> Position {
+  entry = @entry else panic("the visit enters a pass")
+  all_loops[@view.loop_id].role.turn_of(entry.nth)
+}
 
 fn Visit.of_branch(self, branch: Int) -> Visit { Visit { ..self, view: View { ..@view, branch } } }
 
@@ -197,7 +204,7 @@ fn Skip.enter(edit self, visit: Visit, loop_id: Int) {
       ..visit,
       view: View { branch: visit.view.branch, loop_id, clip: pass.clip },
       origin: start.add(pass.offset),
-      entry: Entry { turn: pass.nth, found_before: @found },
+      entry: Entry { nth: pass.nth, found_before: @found },
     })
   })
 }
@@ -212,8 +219,7 @@ fn Skip.enter_in_turn(edit self, visit: Visit, sides: [Int]) {
     @enter(visit.of_branch(inner), staggered)
   }
 
-  // The loop of passes has the lower id, so a pass comes before the break of the same turn.
-  @stack[below..].sort_by(lead => (lead.visit.turn(), lead.visit.view.loop_id))
+  @stack[below..].sort_by(lead => lead.visit.turn(@index.loops))
   if @direction is :next { @stack[below..].reverse() }
 }
 
