@@ -41,12 +41,16 @@ type Frame {
 
   // How many events had been found when the visit began.
   found_before: Size,
+  silent_run: SilentRun = SilentRun {},
+}
 
-  // If the last turn was a whole pass or break, how many events had been found before it.
-  found_before_turn: Size? = none,
+// A repeat's latest turns, each of which was seen whole. They're all silent, unless an event has
+// been found since there were `found_before`.
+data SilentRun { turns: Size = 0, found_before: Size = 0 }
 
-  // Whether the turn before that was a whole one, and had no events.
-  follows_silence: Bool = false,
+// Returns how many silent turns there have been in a row, now that `found` events have been found.
+fn SilentRun.length(self, found: Size) -> Size {
+  if found == @found_before { @turns } else { 0 }
 }
 
 // The stack is a list, and not a recursion, so that a tree can have any depth.
@@ -200,12 +204,11 @@ fn Search.resume(edit self, take frame: Frame) {
     return
   }
 
-  // If a whole pass had no events, and nor had a whole break if there are any, then nor do the
-  // rest, and there may be billions of them.
+  // Once each of a repeat's children has had a whole turn with no events, the other turns have none
+  // either, and there may be billions of them.
   Visit { id, start, visible } = frame.visit
-  was_silent = frame.found_before_turn == @found.size
-  if was_silent and (frame.follows_silence or @nodes[id].kind is :repeat(_)) { return }
-  frame.follows_silence = was_silent
+  silent_turns = frame.silent_run.length(@found.size)
+  if silent_turns >= @nodes[id].child_count { return }
 
   (child, offset) = layout.place_of_turn(@nodes, id, turn)
   child_start = start.add(offset)
@@ -214,7 +217,8 @@ fn Search.resume(edit self, take frame: Frame) {
     @passes.push(pass)
     time = Span.closed(child_start, child_start.add(@nodes[child].length))
     is_whole = visible.covers(time) and @window.covers(time)
-    frame.found_before_turn = if is_whole { @found.size } else { none }
+    turns = if is_whole { silent_turns + 1 } else { 0 }
+    frame.silent_run = SilentRun { turns, found_before: @found.size }
   }
 
   frame.turns_left.start += 1

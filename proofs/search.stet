@@ -64,14 +64,12 @@ spec fn Frame.is_sound<T: Owned + Copy>(
     and (@later_turns.size == 0 or nodes[@visit.id].kind is :parallel)
     and caught(nodes, window, @playing(passes), 0).size
       == found - @found_before + @rest(nodes, window, passes).size
-    and (not @follows_silence
+    and (@silent_run.turns == 0 or nodes[@visit.id].kind is :repeat(_) | :alternation(_))
+    and (@silent_run.turns < 1
+      or @silent_run.found_before != found
+      or @playing(passes).is_silent_in(nodes, window, @turns_left.start - 1))
+    and (@silent_run.turns < 2
       or @playing(passes).is_silent_in(nodes, window, @turns_left.start - 2))
-    and if @found_before_turn is some(count) {
-      nodes[@visit.id].kind is :repeat(_) | :alternation(_)
-        and (count != found or @playing(passes).is_silent_in(nodes, window, @turns_left.start - 1))
-    } else {
-      true
-    }
 }
 
 spec fn pending<T: Owned + Copy>(
@@ -330,14 +328,14 @@ proof fn skipping_to_a_turn<T: Owned + Copy>(search: Search<T>, frame: Frame, ne
 proof fn dropping_a_finished_frame<T: Owned + Copy>(search: Search<T>, frame: Frame) {
   spec (nodes, window, stack, passes) =
     (search.nodes, search.window.value(), search.stack, search.passes)
-  spec is_all_silent = frame.found_before_turn is some(count)
-    and count == search.found.size
-    and (frame.follows_silence or nodes[frame.visit.id].kind is :repeat(_))
+  spec is_all_silent = frame.silent_run.found_before == search.found.size
+    and frame.silent_run.turns >= nodes[frame.visit.id].child_count
 
   require search.is_sound(stack + [frame], 0)
   require frame.turns_left.start < frame.turns_left.stop or frame.later_turns.size == 0
 
   claim frame.is_sound(nodes, window, passes, search.found.size)
+  claim if frame.turns_left.start < frame.turns_left.stop { nodes[frame.visit.id].child_count > 0 }
   claim if frame.turns_left.start >= frame.turns_left.stop or is_all_silent {
     search.is_sound(stack, 0) and identical(search.pending(stack), search.pending(stack + [frame]))
   }
@@ -347,6 +345,7 @@ proof fn dropping_a_finished_frame<T: Owned + Copy>(search: Search<T>, frame: Fr
     caught(nodes, window, frame.playing(passes), 0).size == 0
   }
 
+  layout.node_fits(nodes, frame.visit.id)
   keeps_outer_passes(
     nodes,
     window,
@@ -387,13 +386,13 @@ proof fn taking_a_turn<T: Owned + Copy>(
   require next.found_before == frame.found_before, identical(next.later_turns, frame.later_turns)
   require next.turns_left.start == turn + 1, next.turns_left.stop == frame.turns_left.stop
   require passes == playing.passes + unrolling.passes_of_turn(nodes[playing.id], turn)
-  require if next.follows_silence {
-    frame.found_before_turn is some(count) and count == search.found.size
+  require if next.silent_run.turns > 1 {
+    frame.silent_run.turns > 0 and frame.silent_run.found_before == search.found.size
   }
 
-  require if next.found_before_turn is some(count) {
+  require if next.silent_run.turns > 0 {
     nodes[playing.id].kind is :repeat(_) | :alternation(_)
-      and count == search.found.size
+      and next.silent_run.found_before == search.found.size
       and playing.shows_all_of(nodes, window, turn)
   }
 
@@ -407,7 +406,7 @@ proof fn taking_a_turn<T: Owned + Copy>(
   prove identical(caught(nodes, window, playing, turn), events + next.rest(nodes, window, passes))
 
   // If nothing has been found by the time that the frame is resumed, this turn was silent.
-  if next.found_before_turn is not none and events.size == 0 {
+  if next.silent_run.turns > 0 and events.size == 0 {
     prove playing.is_silent_in(nodes, window, turn)
   }
 }
