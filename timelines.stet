@@ -67,8 +67,8 @@ pub type Part<T: Owned + Copy> {
 
   // The name that it was given last, and whether it or any part in it has one.
   internal readonly name: Frozen<Name>? = none,
-  internal readonly has_sections: Bool = false,
-  internal readonly bulk: Bulk = Bulk(),
+  internal readonly has_sections: Bool,
+  internal readonly bulk: Bulk,
 }
   claim @speed.top() > 0 and @weight.top() >= 0 and @natural_length.top() >= 0
 
@@ -91,6 +91,27 @@ internal type Shape<T: Owned + Copy> =
   | repeat(Part<T>, Int)
   | alternation(Part<T>, Frozen<Part<T>>, Int)  // The break is boxed, or every shape would grow.
   | trim(Part<T>, Span)
+
+// Its *children* are the parts that are directly inside it, in the order of a path's steps.
+internal fn Shape.child_count(self) -> Size {
+  match self {
+    :leaf(_, _) | :gap => 0
+    :sequence(parts) | :parallel(parts) => parts.size
+    :repeat(_, _) | :trim(_, _) => 1
+    :alternation(_, _, _) => 2
+  }
+}
+
+internal fn Shape.child(self, position: Int) -> read Part<T> {
+  proved require 0 <= position < @child_count()
+
+  match self {
+    :leaf(_, _) | :gap => panic("it has a child")
+    :sequence(parts) | :parallel(parts) => parts[position]
+    :alternation(_, between, _) if position == 1 => between
+    :repeat(part, _) | :trim(part, _) | :alternation(part, _, _) => part
+  }
+}
 
 internal spec fn measures<T: Owned + Copy>(
   shape: Shape<T>,
@@ -121,6 +142,26 @@ internal spec fn weights_of<T: Owned + Copy>(parts: [Part<T>]) -> [Rational] {
   parts.map(part => part.weight.value())
 }
 
+// Makes a part that has no speed, direction or name of its own. Without `inline`, building a tree
+// takes up to a quarter longer.
+inline fn part_of<T: Owned + Copy>(
+  take shape: Shape<T>,
+  take natural_length: Ratio,
+  take weight: Ratio = Ratio(0),
+) -> Part<T> {
+  proved require natural_length.top() >= 0, weight.top() >= 0
+  proved require measures(shape, natural_length.value(), weight.value())
+
+  var has_sections = false, bulk = Bulk()
+  for position in 0..shape.child_count() {
+    child = shape.child(position)
+    has_sections = has_sections or child.has_sections
+    bulk = if shape is :trim(_, _) { child.bulk.trimmed() } else { bulk.plus(child.bulk) }
+  }
+
+  Part { shape: Frozen.of(shape), weight, natural_length, has_sections, bulk }
+}
+
 // Plays `payload` for `duration`. If that's 0, it's a *marker*, such as a click or a snap cue,
 // which is listed among the events but is never active.
 pub fn leaf<T: Owned + Copy>(take payload: T, duration: Ratio) -> Part<T> fails Problem {
@@ -130,7 +171,7 @@ pub fn leaf<T: Owned + Copy>(take payload: T, duration: Ratio) -> Part<T> fails 
   }
 
   check_length(duration)
-  Part { shape: Frozen.of(:leaf(payload, duration)), natural_length: duration }
+  part_of<T>(:leaf(payload, duration), duration)
 }
 
 // Plays nothing for `length`.
@@ -141,7 +182,7 @@ pub fn gap<T: Owned + Copy>(length: Ratio) -> Part<T> fails Problem {
   }
 
   check_length(length)
-  Part { shape: Frozen.of(:gap), natural_length: length }
+  part_of<T>(:gap, length)
 }
 
 // Plays nothing, and stretches to fill the time that `fitted` or a parallel group makes available.
@@ -153,7 +194,7 @@ pub fn flexible_gap<T: Owned + Copy>(weight: Ratio = Ratio(1)) -> Part<T> fails 
   }
 
   if weight.sign() <= 0 { fail :weight_not_positive(weight) }
-  Part { shape: Frozen.of(:gap), weight, natural_length: Ratio(0) }
+  part_of<T>(:gap, Ratio(0), weight)
 }
 
 // Plays the parts one after another.
@@ -169,9 +210,7 @@ pub fn sequence<T: Owned + Copy>(take parts: List<Part<T>>) -> Part<T> {
     natural_length = natural_length.add(part.natural_length)
   }
 
-  has_sections = parts.any(part => part.has_sections)
-  bulk = bulk_around(parts)
-  Part { shape: Frozen.of(:sequence(parts)), weight, natural_length, has_sections, bulk }
+  part_of<T>(:sequence(parts), natural_length, weight)
 }
 
 // Starts the parts together, and lasts as long as the longest.
@@ -194,16 +233,7 @@ pub fn parallel<T: Owned + Copy>(take parts: List<Part<T>>) -> Part<T> {
     natural_length = natural_length.max(part.natural_length)
   }
 
-  has_sections = parts.any(part => part.has_sections)
-  bulk = bulk_around(parts)
-  Part { shape: Frozen.of(:parallel(parts)), weight, natural_length, has_sections, bulk }
-}
-
-fn bulk_around<T: Owned + Copy>(parts: [Part<T>]) -> Bulk {
-  var bulk = Bulk()
-  for part in parts { bulk = bulk.plus(part.bulk) }
-
-  bulk
+  part_of<T>(:parallel(parts), natural_length, weight)
 }
 
 // Plays this `count` times in a row, and takes the same memory for any count.
@@ -214,13 +244,7 @@ pub fn Part.repeated(self, count: Int) -> Part<T> fails Problem {
   }
 
   if count < 0 { fail :negative_count(count) }
-  Part {
-    shape: Frozen.of(:repeat(self, count)),
-    weight: @weight.mul(Ratio(count)),
-    natural_length: @natural_length.mul(Ratio(count)),
-    has_sections: @has_sections,
-    bulk: Bulk().plus(@bulk),
-  }
+  part_of<T>(:repeat(self, count), @natural_length.mul(Ratio(count)), @weight.mul(Ratio(count)))
 }
 
 // Plays this `count` times, with the *break* `between` after each pass but the last. What's in a
@@ -234,13 +258,9 @@ pub fn Part.repeated_with_break(self, count: Int, between: Part<T>) -> Part<T> f
 
   if count < 0 { fail :negative_count(count) }
   (passes, breaks) = (Ratio(count), Ratio(max(count - 1, 0)))
-  Part {
-    shape: Frozen.of(:alternation(self, Frozen.of(between), count)),
-    weight: @weight.mul(passes).add(between.weight.mul(breaks)),
-    natural_length: @natural_length.mul(passes).add(between.natural_length.mul(breaks)),
-    has_sections: @has_sections or between.has_sections,
-    bulk: Bulk().plus(@bulk).plus(between.bulk),
-  }
+  length = @natural_length.mul(passes).add(between.natural_length.mul(breaks))
+  weight = @weight.mul(passes).add(between.weight.mul(breaks))
+  part_of<T>(:alternation(self, Frozen.of(between), count), length, weight)
 }
 
 // Plays only what's from `from` until just before `to`. A marker at `to` is left for the trim that
@@ -267,12 +287,7 @@ internal fn Part.cut_to(self, kept: Span) -> Part<T> {
   require kept.first.time.compare(kept.last.time) <= 0
   require kept.first.side is not :before, kept.last.side is not :after
 
-  Part {
-    shape: Frozen.of(:trim(self, kept)),
-    natural_length: kept.last.time.sub(kept.first.time),
-    has_sections: @has_sections,
-    bulk: @bulk.trimmed(),
-  }
+  part_of<T>(:trim(self, kept), kept.last.time.sub(kept.first.time))
 }
 
 // Makes this last exactly `length`, by stretching its flexible gaps, or else by silence at its end.
@@ -286,12 +301,7 @@ pub fn Part.fitted(self, length: Ratio) -> Part<T> fails Problem {
   if @natural_length.compare(length) > 0 { fail :too_long(@natural_length, length) }
 
   // A parallel group already offers its whole length to each of its parts.
-  Part {
-    shape: Frozen.of(:parallel([self])),
-    natural_length: length,
-    has_sections: @has_sections,
-    bulk: Bulk().plus(@bulk),
-  }
+  part_of<T>(:parallel([self]), length)
 }
 
 // Plays this `factor` times as fast, so at 2 it takes half as long. Local times aren't changed.
