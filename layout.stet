@@ -8,6 +8,7 @@ import ./alternation { Alternation, total_of }
 import ./event { Event, Pass }
 import ./ratio { Ratio }
 import ./rational { Rational, integer, total }
+import ./spare_time { Sharing, sharing_of, stretched, stretched_length }
 import ./span { Position, Span }
 import ./span_value { SpanValue }
 import ./timelines { Part, lengths_of, weights_of }
@@ -216,9 +217,6 @@ type Placed<T: Owned + Copy> {
   part: Part<T>,
   outer_speed: Ratio,
   is_backward: Bool,
-
-  // The spare time for each unit of weight. A speed scales times and weights alike, so this is the
-  // same on every clock.
   stretch: Ratio,
 }
   claim @outer_speed.top() > 0 and @stretch.top() >= 0
@@ -275,13 +273,12 @@ pub fn length_at<T: Owned + Copy>(whole: Part<T>, path: [Int]) -> Ratio? {
   claim if result is some(length) { length.top() >= 0 }
 
   var placed = Placed.at_root(whole)
-  for position in path { placed = try placed.child_at(position) }
+  for position in path {
+    if not (0 <= position < placed.part.shape.child_count()) { return none }
+    placed = placed.child(placed.sharing(), position)
+  }
 
   placed.length()
-}
-
-spec fn stretched(length: Rational, weight: Rational, stretch: Rational) -> Rational {
-  length.plus(stretch.times(weight))
 }
 
 // How long the part plays, on the timeline's clock.
@@ -334,87 +331,48 @@ fn Placed.length(self) -> Ratio {
   claim natural.is_at_most(result.value()) by { never_squeezed(self) }
   claim if @part.weight.top() == 0 { result.value() == natural } by { unstretched(self) }
 
-  @part.natural_length.add(@stretch.mul(@part.weight)).div(@outer_speed)
+  stretched_length(@part, @stretch).div(@outer_speed)
 }
 
 fn Placed.speed(self) -> Ratio { @outer_speed.mul(@part.speed) }
 
-fn Placed.child(self, part: Part<T>, stretch: Ratio) -> Placed<T> {
-  proved require stretch.top() >= 0
+// `sharing` is this part's. It's passed in so that it's worked out once for all the children.
+fn Placed.child(self, sharing: Sharing, position: Int) -> Placed<T> {
+  proved require 0 <= position < @part.shape.child_count(), @shares_by(sharing)
+  claim result.is_child_of(self, position)
 
-  is_backward = @is_backward != part.is_reversed
-  Placed { part: copy part, outer_speed: @speed(), is_backward, stretch: copy stretch }
+  part = @part.shape.child(position)
+  proof if @part.shape is :parallel(_) { has_room(self, part) }
+  child = Placed {
+    part: copy part,
+    outer_speed: @speed(),
+    is_backward: @is_backward != part.is_reversed,
+    stretch: sharing.stretch_of(part, position),
+  }
+
+  proof if @part.shape is :parallel(_) { group_is_filled(self, child) }
+  child
+}
+
+fn Placed.sharing(self) -> Sharing {
+  claim @shares_by(result)
+
+  proof rational.speeds_cancel(
+    stretched(@part.natural_length.value(), @part.weight.value(), @stretch.value()),
+    @part.speed.value(),
+    @outer_speed.value(),
+  )
+  sharing_of(@part, @stretch)
 }
 
 fn Placed.children(self) -> List<Placed<T>> {
   claim @is_filled_by(result)
   claim every child in result { child.outer_speed.value() == @inner_speed() }
 
-  match @part.shape {
-    :leaf(_, _) | :gap => []
-    :sequence(parts) => {
-      children = parts.map(part => @child(part, @stretch))
-      proof sequence_is_filled(self, parts, children)
-      children
-    }
-    :parallel(parts) => {
-      available = @length().mul(@speed())
-      prove every part in parts { not available.is_below(part.natural_length) } by {
-        has_room(self, part)
-      }
-
-      children = parts.map(part => @child(part, stretch_to_fill(part, available)))
-      prove every child in children { child.fills_group(@final_length()) } by {
-        track_is_filled(self, child)
-      }
-
-      children
-    }
-    :repeat(part, 0) | :trim(part, _) => {
-      child = @child(part, Ratio(0))
-      proof {
-        unstretched(child)
-        on_own_clock(self)
-      }
-
-      [child]
-    }
-    :repeat(part, count) => {
-      child = @child(part, @stretch)
-      proof repeat_is_filled(self, child, count)
-      [child]
-    }
-    :alternation(part, between, count) => {
-      // What never plays gets no spare time.
-      pass = @child(part, if count > 0 { @stretch } else { Ratio(0) })
-      pause = @child(between, if count > 1 { @stretch } else { Ratio(0) })
-      proof alternation_is_filled(self, pass, pause, count)
-      [pass, pause]
-    }
-  }
-}
-
-fn Placed.child_at(self, position: Int) -> Placed<T>? {
-  match @part.shape {
-    :sequence(parts) => @child(try parts.get(position), @stretch)
-    :parallel(parts) => {
-      part = try parts.get(position)
-      proof has_room(self, part)
-      @child(part, stretch_to_fill(part, @length().mul(@speed())))
-    }
-    else => @children().get(position)
-  }
-}
-
-pub fn stretch_to_fill<T: Owned + Copy>(part: Part<T>, available: Ratio) -> Ratio {
-  claim if not available.is_below(part.natural_length) { result.top() >= 0 }
-  claim part.weight.top() == 0
-    or stretched(part.natural_length.value(), part.weight.value(), result.value())
-      == available.value()
-
-  if part.weight.sign() == 0 { return Ratio(0) }
-  proof stretch_fills(part.natural_length.value(), part.weight.value(), available.value())
-  available.sub(part.natural_length).div(part.weight)
+  sharing = @sharing()
+  children = List.filled_by(@part.shape.child_count(), position => @child(sharing, position))
+  proof children_fill(self, children)
+  children
 }
 
 fn Placed.kind(self, children: [Placed<T>]) -> Kind<T> {

@@ -7,20 +7,21 @@
 // part is a *frame*, which is built again around the pieces that are found in it. No piece can
 // stretch, since each has been given its spare time. As in the layout, nothing here recurses.
 
-import ./layout { stretch_to_fill }
 import ./ratio { Ratio }
 import ./span { Span }
+import ./spare_time { Sharing, sharing_of, stretched_length }
 import ./timelines { Part, gap, parallel, sequence }
 
 // A part and its place in the frame around it, on the clock of what's inside that frame. Each part
 // of a parallel group has its own `track`, and so have a repeat's pass and its break.
 data Piece<T: Owned + Copy> { part: Part<T>, start: Ratio, end: Ratio, track: Int }
 
-const pass_track = 0
-const break_track = 1
+// A repeat's children.
+const pass_position = 0
+const break_position = 1
 
-// A piece that's yet to be pruned. `stretch` is its spare time for each unit of weight. Only what's
-// in `wanted` can be seen. Those spans are within the piece and in order, and there's at least one.
+// A piece that's yet to be pruned. Only what's in `wanted` can be seen. Those spans are within the
+// piece and in order, and there's at least one.
 data Visit<T: Owned + Copy> { piece: Piece<T>, stretch: Ratio, wanted: List<Span> }
 
 type Step<T: Owned + Copy> =
@@ -83,42 +84,44 @@ fn Pruning.enter(edit self, take visit: Visit<T>) {
 fn Pruning.open(edit self, visit: Visit<T>) {
   Visit { piece: outer, stretch, wanted } = visit
   (hull, below) = (hull_of(wanted), @steps.size)
+  sharing = sharing_of(outer.part, stretch)
   match outer.part.shape {
     :leaf(_, _) | :gap => {}
     :sequence(parts) => {
       var start = outer.start
-      for part in parts {
-        if start.compare(hull.last.time) > 0 { break }
-        end = start.add(stretched_length(part, stretch))
+      for position, part in parts {
+        share = sharing.stretch_of(part, position)
+        end = start.add(stretched_length(part, share))
         if end.compare(hull.first.time) >= 0 {
-          @offer(Piece { part, start, end, track: outer.track }, stretch, wanted)
+          @offer(Piece { part, start, end, track: outer.track }, share, wanted)
+          if end.compare(hull.last.time) > 0 { break }
         }
 
         start = end
       }
     }
     :parallel(parts) => {
-      (length, near) = (outer.length(), hull.shifted(outer.start.neg()))
+      near = hull.shifted(outer.start.neg())
       for position, part in parts {
         if plainly_misses(part, near) { continue }
-        share = stretch_to_fill(part, length)
-        @offer(placed(part, outer.start, share, outer.track + position), share, wanted)
+        (piece, share) = outer.child(sharing, position, outer.start)
+        @offer(piece, share, wanted)
       }
     }
-    :repeat(part, count) => {
-      pass = placed(part, Ratio(0), stretch, pass_track)
-      @offer(pass, stretch, folded(wanted, pass.end, count))
+    :repeat(_, count) => {
+      (pass, share) = outer.child(sharing, pass_position, Ratio(0))
+      @offer(pass, share, folded(wanted, pass.end, count))
     }
-    :alternation(part, between, count) => {
-      pass = placed(part, Ratio(0), stretch, pass_track)
-      pause = placed(between, Ratio(0), stretch, break_track)
+    :alternation(_, _, count) => {
+      (pass, pass_share) = outer.child(sharing, pass_position, Ratio(0))
+      (pause, pause_share) = outer.child(sharing, break_position, Ratio(0))
       in_period = folded(wanted, pass.end.add(pause.end), count)
-      @offer(pass, stretch, in_period)
-      @offer(pause, stretch, in_period.map(span => span.shifted(pass.end.neg())))
+      @offer(pass, pass_share, in_period)
+      @offer(pause, pause_share, in_period.map(span => span.shifted(pass.end.neg())))
     }
-    :trim(part, kept) => {
-      whole = placed(part, outer.start.sub(kept.first.time), Ratio(0), outer.track)
-      @offer(whole, Ratio(0), within(wanted, kept.shifted(whole.start)))
+    :trim(_, kept) => {
+      (whole, share) = outer.child(sharing, 0, outer.start.sub(kept.first.time))
+      @offer(whole, share, within(wanted, kept.shifted(whole.start)))
     }
   }
 
@@ -127,7 +130,7 @@ fn Pruning.open(edit self, visit: Visit<T>) {
 
 // Makes one piece of those that were found in a frame.
 fn Pruning.leave(edit self, frame: Visit<T>, pieces: [Piece<T>]) {
-  (outer, stretch) = (frame.piece.part, frame.stretch)
+  outer = frame.piece.part
   if outer.name is none {
     if pieces.is_empty() { return }
     if pieces is [only] and outer.shape is not :repeat(_, _) | :alternation(_, _, _) {
@@ -136,11 +139,11 @@ fn Pruning.leave(edit self, frame: Visit<T>, pieces: [Piece<T>]) {
   }
 
   inside = match outer.shape {
-    :repeat(part, count) => together(pieces, stretched_length(part, stretch)).repeated(count)
-    :alternation(part, between, count) => {
-      split = pieces.partition_point(piece => piece.track == pass_track)
-      pass = together(pieces[..split], stretched_length(part, stretch))
-      pass.repeated_with_break(count, together(pieces[split..], stretched_length(between, stretch)))
+    :repeat(_, count) => together(pieces, frame.child_length(pass_position)).repeated(count)
+    :alternation(_, _, count) => {
+      split = pieces.partition_point(piece => piece.track == pass_position)
+      pass = together(pieces[..split], frame.child_length(pass_position))
+      pass.repeated_with_break(count, together(pieces[split..], frame.child_length(break_position)))
     }
     else => together(pieces, frame.piece.length().mul(outer.speed))
   }
@@ -162,6 +165,13 @@ fn Pruning.keep(edit self, part: Part<T>, visit: Visit<T>) {
 
 fn Visit.is_whole(self) -> Bool { hull_of(@wanted).covers(@piece.time()) }
 
+fn Visit.child_length(self, position: Int) -> Ratio {
+  proved require 0 <= position < @piece.part.shape.child_count()
+
+  child = @piece.part.shape.child(position)
+  stretched_length(child, sharing_of(@piece.part, @stretch).stretch_of(child, position))
+}
+
 // The same visit, as it's seen from inside the part's speed and direction.
 fn Visit.on_own_clock(self) -> Visit<T> {
   (part, length) = (@piece.part, @piece.length())
@@ -176,12 +186,18 @@ fn Visit.on_own_clock(self) -> Visit<T> {
   Visit { piece, stretch: @stretch, wanted }
 }
 
-fn placed<T: Owned + Copy>(part: Part<T>, start: Ratio, stretch: Ratio, track: Int) -> Piece<T> {
-  Piece { part, start, end: start.add(stretched_length(part, stretch)), track }
-}
-
 fn Piece.time(self) -> Span { Span.closed(@start, @end) }
 fn Piece.length(self) -> Ratio { @end.sub(@start) }
+
+// Returns one of this part's children, in a track of its own from `start`, and then its stretch.
+fn Piece.child(self, sharing: Sharing, position: Int, start: Ratio) -> (Piece<T>, Ratio) {
+  proved require 0 <= position < @part.shape.child_count()
+
+  part = @part.shape.child(position)
+  stretch = sharing.stretch_of(part, position)
+  end = start.add(stretched_length(part, stretch))
+  (Piece { part, start, end, track: @track + position }, stretch)
+}
 
 // A lone piece can take on its frame's speed and direction, and do without the frame.
 fn Piece.out_of(self, frame: Piece<T>) -> Piece<T> {
@@ -211,11 +227,6 @@ fn in_turn<T: Owned + Copy>(pieces: [Piece<T>]) -> Part<T> {
   }
 
   if parts is [only] { only } else { sequence(parts) }
-}
-
-fn stretched_length<T: Owned + Copy>(part: Part<T>, stretch: Ratio) -> Ratio {
-  if part.weight.sign() == 0 { return part.natural_length }
-  part.natural_length.add(stretch.mul(part.weight))
 }
 
 fn is_plain<T: Owned + Copy>(part: Part<T>) -> Bool {

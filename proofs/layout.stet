@@ -172,6 +172,44 @@ spec fn Placed.is_turn_of(self, parent: Placed<T>, part: Part<T>) -> Bool {
     and @part.weight.value() == part.weight.value()
 }
 
+// Whether this way of sharing passes on all the part's spare time.
+spec fn Placed.shares_by(self, sharing: Sharing) -> Bool {
+  match @part.shape {
+    :leaf(_, _) | :gap | :trim(_, _) => sharing is :nothing
+    :sequence(parts) => identical(sharing, :by_weight(@stretch, parts.size))
+    :parallel(_) => sharing is :to_fill(length) and length.value() == @available()
+    :repeat(_, count) | :alternation(_, _, count) => identical(sharing, :by_weight(@stretch, count))
+  }
+}
+
+// Whether this has its share of the parent's spare time, as the child at `position`.
+spec fn Placed.is_child_of(self, parent: Placed<T>, position: Int) -> Bool {
+  @is_inside(parent) and match parent.part.shape {
+    :leaf(_, _) | :gap => false
+    :sequence(parts) => 0 <= position < parts.size and @is_turn_of(parent, parts[position])
+    :parallel(_) => @fills_group(parent.final_length())
+    :repeat(part, count) => count == 0 or @is_turn_of(parent, part)
+    :alternation(part, _, count) if position == 0 => count == 0 or @is_turn_of(parent, part)
+    :alternation(_, between, count) => count <= 1 or @is_turn_of(parent, between)
+    :trim(part, _) =>
+      @stretch.top() == 0 and @part.natural_length.value() == part.natural_length.value()
+  }
+}
+
+proof fn children_fill<T: Owned + Copy>(parent: Placed<T>, children: [Placed<T>]) {
+  require children.size == parent.part.shape.child_count()
+  require every position, child in children { child.is_child_of(parent, position) }
+  claim parent.is_filled_by(children)
+
+  match parent.part.shape {
+    :leaf(_, _) | :gap | :parallel(_) => {}
+    :sequence(parts) => sequence_is_filled(parent, parts, children)
+    :repeat(_, count) => repeat_is_filled(parent, children[0], count)
+    :alternation(_, _, count) => alternation_is_filled(parent, children[0], children[1], count)
+    :trim(_, _) => unstretched(children[0])
+  }
+}
+
 proof fn sequence_is_filled<T: Owned + Copy>(
   parent: Placed<T>,
   parts: [Part<T>],
@@ -241,7 +279,7 @@ proof fn stretching_adds(
 proof fn repeat_is_filled<T: Owned + Copy>(parent: Placed<T>, child: Placed<T>, count: Int) {
   require parent.part.shape is :repeat(part, passes)
     and passes == count
-    and child.is_turn_of(parent, part)
+    and (count == 0 or child.is_turn_of(parent, part))
   claim child.final_length().times(integer(count)) == parent.final_length()
 
   on_own_clock(parent)
@@ -318,19 +356,7 @@ proof fn has_room<T: Owned + Copy>(parent: Placed<T>, part: Part<T>) {
   )
 }
 
-proof fn stretch_fills(length: Rational, weight: Rational, available: Rational) {
-  spec stretch = available.minus(length).over(weight)
-
-  require weight.top > 0
-
-  claim stretched(length, weight, stretch) == available
-  claim if length.is_at_most(available) { stretch.top >= 0 }
-
-  rational.over_undoes_times(available.minus(length), weight)
-  rational.minus_undoes_plus(available, length)
-}
-
-proof fn track_is_filled<T: Owned + Copy>(parent: Placed<T>, child: Placed<T>) {
+proof fn group_is_filled<T: Owned + Copy>(parent: Placed<T>, child: Placed<T>) {
   spec (natural, weight) = (child.part.natural_length.value(), child.part.weight.value())
 
   require child.is_inside(parent), natural.is_at_most(parent.available())
