@@ -13,6 +13,7 @@ import ./layout
 import ./listing { lists }
 import ./name_index { NameIndex }
 import ./outline
+import ./paths { WrittenTree }
 import ./pruning
 import ./ratio
 import ./rational { Rational, integer, total }
@@ -363,9 +364,7 @@ pub type Timeline<T: Owned + Copy> {
   // This has a leaf for each section, so its events are the playings.
   internal readonly sections: Track<Text>,
   names: NameIndex,
-
-  // If the tree was pruned, paths lead through this, which is the tree as it was written.
-  unpruned: Part<T>?,
+  written: WrittenTree<T>,
 }
 
 // Works out where everything goes. It visits each part once for each place where it plays.
@@ -377,7 +376,12 @@ pub fn Part.resolve(self) -> Timeline<T> {
   leaves = Track(played)
   sections = Track(outline.of(played, leaves.nodes))
   names = NameIndex(sections.nodes)
-  Timeline { leaves, sections, names, unpruned: if needs_pruning { self } else { none } }
+  Timeline {
+    leaves,
+    sections,
+    names,
+    written: if needs_pruning { :parts(self) } else { :laid_out },
+  }
 }
 
 pub fn Timeline.length(self) -> Ratio { @leaves.length() }
@@ -389,12 +393,7 @@ pub fn Timeline.length(self) -> Ratio { @leaves.length() }
 pub fn Timeline.length_of(self, path: [Int]) -> Ratio? {
   claim if result is some(length) { length.top() >= 0 }
 
-  if @unpruned is some(whole) { return layout.length_at(whole, path) }
-
-  var id = layout.root
-  for position in path { id = try @leaves.nodes[id].child(position) }
-
-  @leaves.nodes[id].length
+  @written.length_of(@leaves, path)
 }
 
 // Lists every event, in order of their starts. Those that start together are in a sequence's order
