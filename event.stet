@@ -3,7 +3,7 @@
 import ./ratio { Ratio }
 import ./rational { Rational }
 
-// One playing of a leaf. It's active from `start` until just before `end`.
+// One time that a leaf plays. It's active from `start` until just before `end`.
 pub data Event<T: Owned + Copy> {
   payload: T,
 

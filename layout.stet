@@ -141,7 +141,7 @@ pub fn Node.child(self, position: Int) -> Int? {
   if 0 <= position < @child_count { @first_child + position } else { none }
 }
 
-// A node's *turns* are the playings of its children, in order of play.
+// A node's *turns* are the times that its children play, in order of play.
 pub spec fn Node.turn_count(self) -> Int {
   match @kind {
     :leaf(_) | :gap => 0

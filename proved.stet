@@ -10,7 +10,7 @@ import ./span { Span, is_rising }
 import ./span_value { SpanValue }
 import ./timelines { Part, Timeline }
 import ./track { Track }
-import ./unrolling { Playing }
+import ./unrolling { VisitValue }
 
 spec fn is_from_until(time: Ratio, start: Ratio, end: Ratio) -> Bool {
   not time.is_below(start) and time.is_below(end)
@@ -71,7 +71,7 @@ pub proof fn there_is_just_one_break_between_passes(repeat: Node<Int>, count: In
 
 // Where no trim cuts a repeat with a break, nothing cuts any of its passes or breaks. They meet
 // exactly, from the repeat's start to its end.
-pub proof fn every_pass_plays_whole(nodes: [Node<Int>], repeat: Playing, turn: Int) {
+pub proof fn every_pass_plays_whole(nodes: [Node<Int>], repeat: VisitValue, turn: Int) {
   spec (node, inner) = (nodes[repeat.id], repeat.inner(nodes, turn))
   spec end = inner.start.plus(nodes[inner.id].length.value())
 

@@ -10,9 +10,9 @@ import ./rational
 import ./sounding { Indexes, are_indexes }
 import ./span { Positions, Span }
 import ./span_value { SpanValue }
-import ./unrolling { Playing, all_caught, caught, leaf_events }
+import ./unrolling { VisitValue, all_caught, caught, leaf_events }
 
-// One playing of a node.
+// One time that a node plays.
 type Visit {
   id: Int,
   start: Ratio,
@@ -25,12 +25,12 @@ type Visit {
 data Stretch { id: Int, span: Span }
 
 fn Visit.stretch(self) -> Stretch {
-  claim result.is_of(@playing([]))
+  claim result.is_of(@value([]))
 
   Stretch { id: @id, span: @visible.shifted(@start.neg()) }
 }
 
-// A visit that's under way. Its *turns* are the playings of its children, in order of play.
+// A visit that's under way, and the turns that it has yet to take.
 type Frame {
   visit: Visit,
   turns_left: Positions,
@@ -110,8 +110,8 @@ fn sorted_by_start<T: Owned + Copy>(take events: List<Event<T>>) -> List<Event<T
 
 // Starts to visit a node, of which only what's within `clip` can be seen.
 fn Search.enter(edit self, id: Int, start: Ratio, clip: Span) {
-  spec playing = unrolling.playing(old @nodes, id, start.value(), clip.value(), old @passes)
-  spec events = caught(old @nodes, (old @window).value(), playing, 0)
+  spec visit_value = unrolling.visit_to(old @nodes, id, start.value(), clip.value(), old @passes)
+  spec events = caught(old @nodes, (old @window).value(), visit_value, 0)
 
   proved require is_laid_out(@nodes), are_indexes(@nodes, @indexes), 0 <= id < @nodes.size
   proved require @is_sound(@stack, events.size), are_silent(@nodes, @silences)
@@ -125,7 +125,7 @@ fn Search.enter(edit self, id: Int, start: Ratio, clip: Span) {
   visible = clip.intersection(node.extent(start))
   wanted = visible.intersection(@window)
   if wanted.is_empty() {
-    proof unrolling.missed_is_silent(@nodes, @window.value(), playing, 0)
+    proof unrolling.missed_is_silent(@nodes, @window.value(), visit_value, 0)
     return
   }
 
@@ -134,10 +134,10 @@ fn Search.enter(edit self, id: Int, start: Ratio, clip: Span) {
 
   proof {
     layout.node_fits(@nodes, id)
-    unfold caught(@nodes, @window.value(), playing, 0)
+    unfold caught(@nodes, @window.value(), visit_value, 0)
   }
 
-  proof wanted_is_within(@nodes, @window.value(), playing)
+  proof wanted_is_within(@nodes, @window.value(), visit_value)
   var later_turns = List<Int>()
   turns_left = match node.kind {
     :leaf(leaf) => return @offer(leaf, visit)
@@ -145,7 +145,7 @@ fn Search.enter(edit self, id: Int, start: Ratio, clip: Span) {
     :sequence(boundaries) => wanted.shifted(start.neg()).parts_touched(boundaries)
     :parallel if @indexes.get(id) is some(index) => {
       later_turns = index.find(wanted.shifted(start.neg()))
-      proof skips_to_found_turns(@nodes, @indexes, @window.value(), playing, later_turns)
+      proof skips_to_found_turns(@nodes, @indexes, @window.value(), visit_value, later_turns)
       later_turns.reverse()
       Positions { start: 0, stop: 0 }
     }
@@ -165,13 +165,13 @@ fn Search.enter(edit self, id: Int, start: Ratio, clip: Span) {
 
   proof if node.kind is not :parallel or not @indexes.has(id) {
     prove every turn in 0..node.turn_count() {
-      if playing.wants(@nodes, @window.value(), turn) { turns_left.has(turn) }
+      if visit_value.wants(@nodes, @window.value(), turn) { turns_left.has(turn) }
     } by {
       layout.turns_fit(@nodes, id, turn)
-      unfold playing.wants(@nodes, @window.value(), turn)
+      unfold visit_value.wants(@nodes, @window.value(), turn)
     }
 
-    skips_only_silence(@nodes, @window.value(), playing, turns_left)
+    skips_only_silence(@nodes, @window.value(), visit_value, turns_left)
   }
 
   proof pushing(@nodes, @window.value(), @stack, frame, @passes, @found.size)
@@ -222,46 +222,52 @@ fn Search.resume(edit self, take frame: Frame) {
   }
 
   frame.turns_left.start += 1
-  prove was.playing(before.passes).inner(@nodes, turn)
-    == unrolling.playing(@nodes, child, child_start.value(), visible.value(), @passes)
+  prove was.as_visit(before.passes).inner(@nodes, turn)
+    == unrolling.visit_to(@nodes, child, child_start.value(), visible.value(), @passes)
   proof taking_a_turn(before, was, frame, @passes)
   @stack.push(frame)
   @enter(child, child_start, visible)
 }
 
 fn Search.is_known_silent(self, visit: Visit) -> Bool {
-  spec playing = visit.playing(@passes)
+  spec visit_value = visit.value(@passes)
 
   proved require is_laid_out(@nodes), 0 <= visit.id < @nodes.size, are_silent(@nodes, @silences)
-  claim if result { caught(@nodes, @window.value(), playing, 0).size == 0 }
+  claim if result { caught(@nodes, @window.value(), visit_value, 0).size == 0 }
 
   if @nodes[visit.id].kind is not :trim(_) { return false }
   stretch = visit.stretch()
-  proof if @silences.has(stretch) { recalling_silence(@nodes, @window.value(), playing, stretch) }
+  proof if @silences.has(stretch) {
+    recalling_silence(@nodes, @window.value(), visit_value, stretch)
+  }
+
   @silences.has(stretch)
 }
 
 // Takes note of a visit that found no events, unless the window may have hidden some.
 fn Search.remember_silence(edit self, frame: Frame) {
-  spec playing = frame.playing(old @passes)
+  spec visit_value = frame.as_visit(old @passes)
 
-  proved require is_laid_out(@nodes), playing.is_in(@nodes), are_silent(@nodes, @silences)
-  proved require caught(@nodes, @window.value(), playing, 0).size == 0
+  proved require is_laid_out(@nodes), visit_value.is_in(@nodes), are_silent(@nodes, @silences)
+  proved require caught(@nodes, @window.value(), visit_value, 0).size == 0
   claim are_silent(@nodes, @silences)
 
   if @nodes[frame.visit.id].kind is :trim(_) and @window.covers(frame.visit.visible) {
     stretch = frame.visit.stretch()
-    proof finding_silence(@nodes, @window.value(), playing, stretch)
+    proof finding_silence(@nodes, @window.value(), visit_value, stretch)
     @silences.add(stretch)
   }
 }
 
 // Lists a leaf's event, if the window catches it.
 fn Search.offer(edit self, leaf: Leaf<T>, visit: Visit) {
-  spec playing = visit.playing(old @passes)
+  spec visit_value = visit.value(old @passes)
 
   proved require not visit.visible.value().is_empty()
-  claim identical(values(@found), values(old @found) + leaf_events(leaf, @window.value(), playing))
+  claim identical(
+    values(@found),
+    values(old @found) + leaf_events(leaf, @window.value(), visit_value),
+  )
 
   (start, end) = (visit.visible.first.time, visit.visible.last.time)
   if leaf.is_trimmed_away(visit.visible) or not @window.catches(start, end) { return }

@@ -9,7 +9,7 @@ import ./rational { Rational, integer }
 import ./span { Position, Positions, Span }
 import ./span_index { SpanIndex }
 import ./span_value { PointValue, SpanValue }
-import ./unrolling { Playing, caught, sounds, turn_sounds }
+import ./unrolling { VisitValue, caught, sounds, turn_sounds }
 
 // A trim may cut into a gap, so it's followed this many levels down, to see where the events that
 // it keeps begin and end. Any deeper gap counts as sound, which only makes a question slower. Each

@@ -35,7 +35,7 @@ pub proof fn a_window_filters<T: Owned + Copy>(track: Track<T>, window: SpanValu
     nodes,
     window,
     all_time,
-    unrolling.playing(nodes, layout.root, integer(0), all_time, []),
+    unrolling.visit_to(nodes, layout.root, integer(0), all_time, []),
     0,
   )
 }

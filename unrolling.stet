@@ -8,19 +8,20 @@ import ./layout { Leaf, Node, is_laid_out }
 import ./rational { Rational, integer }
 import ./span_value { PointValue, SpanValue }
 
-// One playing of a node, of which the trims around it leave what's `visible`.
-pub spec data Playing { id: Int, start: Rational, visible: SpanValue, passes: List<Pass> }
+// A *visit* is one time that a node plays, of which the trims around it leave what's `visible`.
+// This is a search's Visit as claims see it.
+pub spec data VisitValue { id: Int, start: Rational, visible: SpanValue, passes: List<Pass> }
 
-pub spec fn playing<T: Owned + Copy>(
+pub spec fn visit_to<T: Owned + Copy>(
   nodes: [Node<T>],
   id: Int,
   start: Rational,
   clip: SpanValue,
   passes: [Pass],
-) -> Playing {
+) -> VisitValue {
   require 0 <= id < nodes.size
 
-  Playing { id, start, visible: clip.intersection(nodes[id].extent_at(start)), passes }
+  VisitValue { id, start, visible: clip.intersection(nodes[id].extent_at(start)), passes }
 }
 
 // All the time from a timeline's start to its end.
@@ -30,12 +31,12 @@ pub spec fn all_time<T: Owned + Copy>(nodes: [Node<T>]) -> SpanValue {
   SpanValue.closed(integer(0), nodes[layout.root].length.value())
 }
 
-pub spec fn Playing.is_in<T: Owned + Copy>(self, nodes: [Node<T>]) -> Bool {
+pub spec fn VisitValue.is_in<T: Owned + Copy>(self, nodes: [Node<T>]) -> Bool {
   0 <= @id < nodes.size and nodes[@id].extent_at(@start).covers(@visible)
 }
 
-// The playing of the child whose turn it is.
-pub spec fn Playing.inner<T: Owned + Copy>(self, nodes: [Node<T>], turn: Int) -> Playing {
+// The visit to the child whose turn it is.
+pub spec fn VisitValue.inner<T: Owned + Copy>(self, nodes: [Node<T>], turn: Int) -> VisitValue {
   opaque
 
   require is_laid_out(nodes), 0 <= @id < nodes.size, 0 <= turn < nodes[@id].turn_count()
@@ -44,7 +45,7 @@ pub spec fn Playing.inner<T: Owned + Copy>(self, nodes: [Node<T>], turn: Int) ->
   node = nodes[@id]
   layout.turns_fit(nodes, @id, turn)
   start = @start.plus(node.offset_of_turn(nodes[node.child_of_turn(turn)], turn))
-  playing(nodes, node.child_of_turn(turn), start, @visible, @passes + passes_of_turn(node, turn))
+  visit_to(nodes, node.child_of_turn(turn), start, @visible, @passes + passes_of_turn(node, turn))
 }
 
 pub spec fn passes_of_turn<T: Owned + Copy>(node: Node<T>, turn: Int) -> [Pass] {
@@ -58,48 +59,48 @@ pub spec fn passes_of_turn<T: Owned + Copy>(node: Node<T>, turn: Int) -> [Pass] 
   }
 }
 
-// The events of a playing that `window` catches, from its `turn`th turn on.
+// The events of a visit that `window` catches, from its `turn`th turn on.
 pub spec fn caught<T: Owned + Copy>(
   nodes: [Node<T>],
   window: SpanValue,
-  playing: Playing,
+  visit: VisitValue,
   turn: Int,
 ) -> [EventValue<T>] {
   opaque
 
-  require is_laid_out(nodes), 0 <= playing.id < nodes.size, turn >= 0
-  decreases (nodes.size - playing.id, max(nodes[playing.id].turn_count() - turn, 0))
+  require is_laid_out(nodes), 0 <= visit.id < nodes.size, turn >= 0
+  decreases (nodes.size - visit.id, max(nodes[visit.id].turn_count() - turn, 0))
 
-  node = nodes[playing.id]
-  if node.kind is :leaf(leaf) { return leaf_events(leaf, window, playing) }
+  node = nodes[visit.id]
+  if node.kind is :leaf(leaf) { return leaf_events(leaf, window, visit) }
   if turn >= node.turn_count() { return [] }
-  caught(nodes, window, playing.inner(nodes, turn), 0) + caught(nodes, window, playing, turn + 1)
+  caught(nodes, window, visit.inner(nodes, turn), 0) + caught(nodes, window, visit, turn + 1)
 }
 
 // The same, for a whole timeline.
 pub spec fn all_caught<T: Owned + Copy>(nodes: [Node<T>], window: SpanValue) -> [EventValue<T>] {
   require is_laid_out(nodes), nodes.size > 0
 
-  caught(nodes, window, playing(nodes, layout.root, integer(0), all_time(nodes), []), 0)
+  caught(nodes, window, visit_to(nodes, layout.root, integer(0), all_time(nodes), []), 0)
 }
 
 pub spec fn leaf_events<T: Owned + Copy>(
   leaf: Leaf<T>,
   window: SpanValue,
-  playing: Playing,
+  visit: VisitValue,
 ) -> [EventValue<T>] {
-  (start, end) = (playing.visible.first.time, playing.visible.last.time)
-  if not is_played(leaf, playing.visible) or not window.catches(start, end) { return [] }
+  (start, end) = (visit.visible.first.time, visit.visible.last.time)
+  if not is_played(leaf, visit.visible) or not window.catches(start, end) { return [] }
 
   [
     EventValue {
       payload: leaf.payload,
       start,
       end,
-      local_start: leaf.local_time_at(start.minus(playing.start)),
-      local_end: leaf.local_time_at(end.minus(playing.start)),
+      local_start: leaf.local_time_at(start.minus(visit.start)),
+      local_end: leaf.local_time_at(end.minus(visit.start)),
       duration: leaf.duration.value(),
-      passes: playing.passes,
+      passes: visit.passes,
     },
   ]
 }

@@ -283,7 +283,7 @@ proof fn repeat_is_filled<T: Owned + Copy>(parent: Placed<T>, child: Placed<T>, 
   claim child.final_length().times(integer(count)) == parent.final_length()
 
   on_own_clock(parent)
-  playing_many_times(parent, child, child.part, count)
+  turns_add_up(parent, child, child.part, count)
 }
 
 proof fn alternation_is_filled<T: Owned + Copy>(
@@ -304,8 +304,8 @@ proof fn alternation_is_filled<T: Owned + Copy>(
     (b, b_weight) =
       (between.natural_length.value().times(breaks), between.weight.value().times(breaks))
     on_own_clock(parent)
-    playing_many_times(parent, pass, part, count)
-    playing_many_times(parent, pause, between, max(count - 1, 0))
+    turns_add_up(parent, pass, part, count)
+    turns_add_up(parent, pause, between, max(count - 1, 0))
     stretching_adds(a, a_weight, b, b_weight, stretch)
     rational.times_distributes(
       stretched(a, a_weight, stretch),
@@ -316,7 +316,7 @@ proof fn alternation_is_filled<T: Owned + Copy>(
 }
 
 // How long `count` turns of a child take. If there are none, its stretch doesn't matter.
-proof fn playing_many_times<T: Owned + Copy>(
+proof fn turns_add_up<T: Owned + Copy>(
   parent: Placed<T>,
   child: Placed<T>,
   part: Part<T>,

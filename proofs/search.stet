@@ -3,14 +3,14 @@
 
 part of search
 
-spec fn Visit.playing(self, passes: [Pass]) -> Playing {
-  Playing { id: @id, start: @start.value(), visible: @visible.value(), passes }
+spec fn Visit.value(self, passes: [Pass]) -> VisitValue {
+  VisitValue { id: @id, start: @start.value(), visible: @visible.value(), passes }
 }
 
 // Of a search's `passes`, a frame has only those of the repeats above it.
 spec fn Frame.outer(self, passes: [Pass]) -> [Pass] { passes[..min(@repeats_above, passes.size)] }
 
-spec fn Frame.playing(self, passes: [Pass]) -> Playing { @visit.playing(@outer(passes)) }
+spec fn Frame.as_visit(self, passes: [Pass]) -> VisitValue { @visit.value(@outer(passes)) }
 
 // The events of the turns that a frame hasn't taken yet.
 spec fn Frame.rest<T: Owned + Copy>(
@@ -23,26 +23,26 @@ spec fn Frame.rest<T: Owned + Copy>(
     return []
   }
 
-  caught(nodes, window, @playing(passes), @turns_left.start)
+  caught(nodes, window, @as_visit(passes), @turns_left.start)
 }
 
 // Whether the only turns from `from` on that can have events are `turns`, which has the next last.
 spec fn are_enough<T: Owned + Copy>(
   nodes: [Node<T>],
   window: SpanValue,
-  playing: Playing,
+  visit: VisitValue,
   from: Int,
   turns: [Int],
 ) -> Bool {
   opaque
 
-  require is_laid_out(nodes), 0 <= playing.id < nodes.size, from >= 0
+  require is_laid_out(nodes), 0 <= visit.id < nodes.size, from >= 0
   decreases turns.size
 
-  next = turns.last() else return caught(nodes, window, playing, from).size == 0
-  from <= next < nodes[playing.id].turn_count()
-    and identical(caught(nodes, window, playing, from), caught(nodes, window, playing, next))
-    and are_enough(nodes, window, playing, next + 1, turns[..turns.size - 1])
+  next = turns.last() else return caught(nodes, window, visit, from).size == 0
+  from <= next < nodes[visit.id].turn_count()
+    and identical(caught(nodes, window, visit, from), caught(nodes, window, visit, next))
+    and are_enough(nodes, window, visit, next + 1, turns[..turns.size - 1])
 }
 
 // Whether `resume` may take this frame's word for what's left, once `found` events have been found.
@@ -55,21 +55,21 @@ spec fn Frame.is_sound<T: Owned + Copy>(
 ) -> Bool {
   is_laid_out(nodes)
     and @repeats_above <= passes.size
-    and @playing(passes).is_in(nodes)
+    and @as_visit(passes).is_in(nodes)
     and nodes[@visit.id].kind is not :leaf(_)
     and 0 <= @turns_left.start
     and 0 <= @turns_left.stop <= nodes[@visit.id].turn_count()
-    and are_enough(nodes, window, @playing(passes), @turns_left.stop, @later_turns)
+    and are_enough(nodes, window, @as_visit(passes), @turns_left.stop, @later_turns)
     and (@later_turns.size == 0 or @turns_left.start <= @turns_left.stop)
     and (@later_turns.size == 0 or nodes[@visit.id].kind is :parallel)
-    and caught(nodes, window, @playing(passes), 0).size
+    and caught(nodes, window, @as_visit(passes), 0).size
       == found - @found_before + @rest(nodes, window, passes).size
     and (@silent_run.turns == 0 or nodes[@visit.id].kind is :repeat(_) | :alternation(_))
     and (@silent_run.turns < 1
       or @silent_run.found_before != found
-      or @playing(passes).is_silent_in(nodes, window, @turns_left.start - 1))
+      or @as_visit(passes).is_silent_in(nodes, window, @turns_left.start - 1))
     and (@silent_run.turns < 2
-      or @playing(passes).is_silent_in(nodes, window, @turns_left.start - 2))
+      or @as_visit(passes).is_silent_in(nodes, window, @turns_left.start - 2))
 }
 
 spec fn pending<T: Owned + Copy>(
@@ -110,68 +110,60 @@ spec fn Search.is_sound(self, stack: [Frame], coming: Int) -> Bool {
 }
 
 // The stretch, as if its node started at 0.
-spec fn Stretch.playing(self) -> Playing {
-  Playing { id: @id, start: rational.integer(0), visible: @span.value(), passes: [] }
+spec fn Stretch.as_visit(self) -> VisitValue {
+  VisitValue { id: @id, start: rational.integer(0), visible: @span.value(), passes: [] }
 }
 
 spec fn Stretch.is_silent<T: Owned + Copy>(self, nodes: [Node<T>]) -> Bool {
   opaque
 
   is_laid_out(nodes)
-    and @playing().is_in(nodes)
-    and caught(nodes, @span.value(), @playing(), 0).size == 0
+    and @as_visit().is_in(nodes)
+    and caught(nodes, @span.value(), @as_visit(), 0).size == 0
 }
 
 spec fn are_silent<T: Owned + Copy>(nodes: [Node<T>], stretches: Set<Stretch>) -> Bool {
   every stretch in stretches { stretch.is_silent(nodes) }
 }
 
-spec fn Stretch.is_of(self, playing: Playing) -> Bool {
-  @id == playing.id and @span.value() == playing.visible.shifted(playing.start.negated())
+spec fn Stretch.is_of(self, visit: VisitValue) -> Bool {
+  @id == visit.id and @span.value() == visit.visible.shifted(visit.start.negated())
 }
 
-// If the window has all of a playing and there are no events in it, its stretch is silent.
+// If the window has all of a visit and there are no events in it, its stretch is silent.
 proof fn finding_silence<T: Owned + Copy>(
   nodes: [Node<T>],
   window: SpanValue,
-  playing: Playing,
+  visit: VisitValue,
   stretch: Stretch,
 ) {
-  require is_laid_out(nodes), playing.is_in(nodes), stretch.is_of(playing)
-  require window.covers(playing.visible), caught(nodes, window, playing, 0).size == 0
+  require is_laid_out(nodes), visit.is_in(nodes), stretch.is_of(visit)
+  require window.covers(visit.visible), caught(nodes, window, visit, 0).size == 0
   claim stretch.is_silent(nodes)
 
-  (node, back) = (nodes[playing.id], playing.start.negated())
-  rational.zero_is_neutral(playing.start, playing.start.plus(back))
-  layout.extent_moves(node, playing.start, back)
-  span_value.shifting_keeps_spans_alike(node.extent_at(playing.start), playing.visible, back)
-  unrolling.silence_repeats(
-    nodes,
-    window,
-    playing,
-    stretch.span.value(),
-    stretch.playing(),
-    back,
-    0,
-  )
+  (node, back) = (nodes[visit.id], visit.start.negated())
+  rational.zero_is_neutral(visit.start, visit.start.plus(back))
+  layout.extent_moves(node, visit.start, back)
+  span_value.shifting_keeps_spans_alike(node.extent_at(visit.start), visit.visible, back)
+  unrolling.silence_repeats(nodes, window, visit, stretch.span.value(), stretch.as_visit(), back, 0)
 }
 
 // A silent stretch has no events wherever it's played.
 proof fn recalling_silence<T: Owned + Copy>(
   nodes: [Node<T>],
   window: SpanValue,
-  playing: Playing,
+  visit: VisitValue,
   stretch: Stretch,
 ) {
-  require stretch.is_silent(nodes), stretch.is_of(playing)
-  claim is_laid_out(nodes) and 0 <= playing.id < nodes.size
-  claim caught(nodes, window, playing, 0).size == 0
+  require stretch.is_silent(nodes), stretch.is_of(visit)
+  claim is_laid_out(nodes) and 0 <= visit.id < nodes.size
+  claim caught(nodes, window, visit, 0).size == 0
 
-  (span, start) = (stretch.span.value(), playing.start)
+  (span, start) = (stretch.span.value(), visit.start)
   rational.zero_is_neutral(start, rational.integer(0))
-  rational.minus_undoes_plus(playing.visible.first.time, start)
-  rational.minus_undoes_plus(playing.visible.last.time, start)
-  unrolling.silence_repeats(nodes, span, stretch.playing(), window, playing, start, 0)
+  rational.minus_undoes_plus(visit.visible.first.time, start)
+  rational.minus_undoes_plus(visit.visible.last.time, start)
+  unrolling.silence_repeats(nodes, span, stretch.as_visit(), window, visit, start, 0)
 }
 
 proof fn pushing<T: Owned + Copy>(
@@ -208,20 +200,20 @@ proof fn keeps_outer_passes<T: Owned + Copy>(
 }
 
 // What's wanted of a node, counting from its start, is between 0 and its length.
-proof fn wanted_is_within<T: Owned + Copy>(nodes: [Node<T>], window: SpanValue, playing: Playing) {
-  spec wanted = playing.visible.intersection(window).shifted(playing.start.negated())
+proof fn wanted_is_within<T: Owned + Copy>(nodes: [Node<T>], window: SpanValue, visit: VisitValue) {
+  spec wanted = visit.visible.intersection(window).shifted(visit.start.negated())
 
-  require is_laid_out(nodes), playing.is_in(nodes), playing.visible.meets(window)
+  require is_laid_out(nodes), visit.is_in(nodes), visit.visible.meets(window)
 
-  claim not playing.visible.is_empty()
+  claim not visit.visible.is_empty()
   claim wanted.first.time.top >= 0 and wanted.last.time.top >= 0
-  claim wanted.last.time.is_at_most(nodes[playing.id].length.value())
+  claim wanted.last.time.is_at_most(nodes[visit.id].length.value())
 
-  (common, zero) = (playing.visible.intersection(window), playing.start.minus(playing.start))
-  span_value.cover_is_not_empty(playing.visible, common)
-  span_value.shifting_keeps_spans_alike(common, common, playing.start.negated())
-  unrolling.stays_in_its_time(nodes, playing, common, playing.start)
-  rational.zero_is_neutral(nodes[playing.id].length.value(), zero)
+  (common, zero) = (visit.visible.intersection(window), visit.start.minus(visit.start))
+  span_value.cover_is_not_empty(visit.visible, common)
+  span_value.shifting_keeps_spans_alike(common, common, visit.start.negated())
+  unrolling.stays_in_its_time(nodes, visit, common, visit.start)
+  rational.zero_is_neutral(nodes[visit.id].length.value(), zero)
   rational.zero_is_neutral(wanted.first.time, zero)
   rational.order_is_transitive(wanted.last.time, wanted.first.time, zero)
 }
@@ -230,21 +222,21 @@ proof fn wanted_is_within<T: Owned + Copy>(nodes: [Node<T>], window: SpanValue, 
 proof fn skips_only_silence<T: Owned + Copy>(
   nodes: [Node<T>],
   window: SpanValue,
-  playing: Playing,
+  visit: VisitValue,
   taken: Positions,
 ) {
-  require is_laid_out(nodes), playing.is_in(nodes), nodes[playing.id].kind is not :leaf(_)
-  require 0 <= taken.start, 0 <= taken.stop <= nodes[playing.id].turn_count()
-  require every turn in 0..nodes[playing.id].turn_count() {
-    if playing.wants(nodes, window, turn) { taken.has(turn) }
+  require is_laid_out(nodes), visit.is_in(nodes), nodes[visit.id].kind is not :leaf(_)
+  require 0 <= taken.start, 0 <= taken.stop <= nodes[visit.id].turn_count()
+  require every turn in 0..nodes[visit.id].turn_count() {
+    if visit.wants(nodes, window, turn) { taken.has(turn) }
   }
 
-  claim identical(caught(nodes, window, playing, taken.start), caught(nodes, window, playing, 0))
-  claim are_enough(nodes, window, playing, taken.stop, [])
+  claim identical(caught(nodes, window, visit, taken.start), caught(nodes, window, visit, 0))
+  claim are_enough(nodes, window, visit, taken.stop, [])
 
-  count = nodes[playing.id].turn_count()
-  unrolling.unwanted_turns_are_silent(nodes, window, playing, 0, taken.start)
-  unrolling.unwanted_turns_are_silent(nodes, window, playing, taken.stop, count)
+  count = nodes[visit.id].turn_count()
+  unrolling.unwanted_turns_are_silent(nodes, window, visit, 0, taken.start)
+  unrolling.unwanted_turns_are_silent(nodes, window, visit, taken.stop, count)
 }
 
 // It's enough to take the turns that a group's index finds.
@@ -252,14 +244,14 @@ proof fn skips_to_found_turns<T: Owned + Copy>(
   nodes: [Node<T>],
   indexes: Indexes,
   window: SpanValue,
-  playing: Playing,
+  visit: VisitValue,
   found: [Int],
 ) {
-  spec wanted = playing.visible.intersection(window).shifted(playing.start.negated())
+  spec wanted = visit.visible.intersection(window).shifted(visit.start.negated())
 
-  require is_laid_out(nodes), playing.is_in(nodes), nodes[playing.id].kind is :parallel
+  require is_laid_out(nodes), visit.is_in(nodes), nodes[visit.id].kind is :parallel
   require are_indexes(nodes, indexes), found.strictly_sorted((a, b) => a < b)
-  require indexes.get(playing.id) is some(index)
+  require indexes.get(visit.id) is some(index)
     and (every turn in found {
       any entry in index.entries { entry.position == turn }
     })
@@ -267,38 +259,38 @@ proof fn skips_to_found_turns<T: Owned + Copy>(
       found.has(entry.position) == entry.span.value().meets(wanted)
     }
 
-  claim are_enough(nodes, window, playing, 0, found.reversed())
+  claim are_enough(nodes, window, visit, 0, found.reversed())
 
-  if indexes.get(playing.id) is some(index) {
-    sounding.unfound_turns_are_silent(nodes, window, playing, index, found)
-    others_are_skipped(nodes, window, playing, 0, found.reversed())
+  if indexes.get(visit.id) is some(index) {
+    sounding.unfound_turns_are_silent(nodes, window, visit, index, found)
+    others_are_skipped(nodes, window, visit, 0, found.reversed())
   }
 }
 
 proof fn others_are_skipped<T: Owned + Copy>(
   nodes: [Node<T>],
   window: SpanValue,
-  playing: Playing,
+  visit: VisitValue,
   from: Int,
   turns: [Int],
 ) {
-  spec count = nodes[playing.id].turn_count()
+  spec count = nodes[visit.id].turn_count()
 
-  require is_laid_out(nodes), playing.is_in(nodes), nodes[playing.id].kind is :parallel
+  require is_laid_out(nodes), visit.is_in(nodes), nodes[visit.id].kind is :parallel
   require 0 <= from <= count, every turn in turns { from <= turn < count }
   require turns.strictly_sorted((a, b) => a > b)
   require every turn in from..count {
-    turns.has(turn) or caught(nodes, window, playing.inner(nodes, turn), 0).size == 0
+    turns.has(turn) or caught(nodes, window, visit.inner(nodes, turn), 0).size == 0
   }
 
   decreases count - from
 
-  claim are_enough(nodes, window, playing, from, turns)
+  claim are_enough(nodes, window, visit, from, turns)
 
   if turns.last() is some(next) and next == from {
-    others_are_skipped(nodes, window, playing, from + 1, turns[..turns.size - 1])
+    others_are_skipped(nodes, window, visit, from + 1, turns[..turns.size - 1])
   } else if from < count {
-    others_are_skipped(nodes, window, playing, from + 1, turns)
+    others_are_skipped(nodes, window, visit, from + 1, turns)
   }
 }
 
@@ -342,7 +334,7 @@ proof fn dropping_a_finished_frame<T: Owned + Copy>(search: Search<T>, frame: Fr
 
   claim if frame.turns_left.start >= frame.turns_left.stop
       and frame.found_before == search.found.size {
-    caught(nodes, window, frame.playing(passes), 0).size == 0
+    caught(nodes, window, frame.as_visit(passes), 0).size == 0
   }
 
   layout.node_fits(nodes, frame.visit.id)
@@ -358,13 +350,13 @@ proof fn dropping_a_finished_frame<T: Owned + Copy>(search: Search<T>, frame: Fr
     unrolling.silence_lasts(
       nodes,
       window,
-      frame.playing(passes),
+      frame.as_visit(passes),
       frame.turns_left.stop,
       frame.turns_left.start,
     )
   } else if is_all_silent {
     turn = frame.turns_left.start
-    unrolling.silent_turns_speak_for_all(nodes, window, frame.playing(passes), turn - 1, turn)
+    unrolling.silent_turns_speak_for_all(nodes, window, frame.as_visit(passes), turn - 1, turn)
   }
 }
 
@@ -376,8 +368,8 @@ proof fn taking_a_turn<T: Owned + Copy>(
   passes: [Pass],
 ) {
   spec (nodes, window, stack) = (search.nodes, search.window.value(), search.stack)
-  spec (playing, turn) = (frame.playing(search.passes), frame.turns_left.start)
-  spec events = caught(nodes, window, playing.inner(nodes, turn), 0)
+  spec (visit, turn) = (frame.as_visit(search.passes), frame.turns_left.start)
+  spec events = caught(nodes, window, visit.inner(nodes, turn), 0)
 
   require search.is_sound(stack + [frame], 0)
   require frame.is_sound(nodes, window, search.passes, search.found.size),
@@ -385,15 +377,15 @@ proof fn taking_a_turn<T: Owned + Copy>(
   require identical(next.visit, frame.visit), next.repeats_above == frame.repeats_above
   require next.found_before == frame.found_before, identical(next.later_turns, frame.later_turns)
   require next.turns_left.start == turn + 1, next.turns_left.stop == frame.turns_left.stop
-  require passes == playing.passes + unrolling.passes_of_turn(nodes[playing.id], turn)
+  require passes == visit.passes + unrolling.passes_of_turn(nodes[visit.id], turn)
   require if next.silent_run.turns > 1 {
     frame.silent_run.turns > 0 and frame.silent_run.found_before == search.found.size
   }
 
   require if next.silent_run.turns > 0 {
-    nodes[playing.id].kind is :repeat(_) | :alternation(_)
+    nodes[visit.id].kind is :repeat(_) | :alternation(_)
       and next.silent_run.found_before == search.found.size
-      and playing.shows_all_of(nodes, window, turn)
+      and visit.shows_all_of(nodes, window, turn)
   }
 
   claim are_sound(nodes, window, stack + [next], passes, search.found.size + events.size)
@@ -402,11 +394,11 @@ proof fn taking_a_turn<T: Owned + Copy>(
     events + pending(nodes, window, stack + [next], passes),
   )
 
-  prove next.playing(passes) == playing
-  prove identical(caught(nodes, window, playing, turn), events + next.rest(nodes, window, passes))
+  prove next.as_visit(passes) == visit
+  prove identical(caught(nodes, window, visit, turn), events + next.rest(nodes, window, passes))
 
   // If nothing has been found by the time that the frame is resumed, this turn was silent.
   if next.silent_run.turns > 0 and events.size == 0 {
-    prove playing.is_silent_in(nodes, window, turn)
+    prove visit.is_silent_in(nodes, window, turn)
   }
 }

@@ -494,14 +494,14 @@ proof fn ends_decide<T: Owned + Copy>(
 pub proof fn unfound_turns_are_silent<T: Owned + Copy>(
   nodes: [Node<T>],
   window: SpanValue,
-  playing: Playing,
+  visit: VisitValue,
   index: SpanIndex,
   found: [Int],
 ) {
-  spec wanted = playing.visible.intersection(window).shifted(playing.start.negated())
-  spec count = nodes[playing.id].turn_count()
+  spec wanted = visit.visible.intersection(window).shifted(visit.start.negated())
+  spec count = nodes[visit.id].turn_count()
 
-  require is_laid_out(nodes), playing.is_in(nodes), is_index_of(nodes, playing.id, index)
+  require is_laid_out(nodes), visit.is_in(nodes), is_index_of(nodes, visit.id, index)
   require every turn in found {
     any entry in index.entries { entry.position == turn }
   }
@@ -512,11 +512,11 @@ pub proof fn unfound_turns_are_silent<T: Owned + Copy>(
 
   claim every turn in found { 0 <= turn < count }
   claim every turn in 0..count {
-    found.has(turn) or caught(nodes, window, playing.inner(nodes, turn), 0).size == 0
+    found.has(turn) or caught(nodes, window, visit.inner(nodes, turn), 0).size == 0
   } by {
     if not found.has(turn) {
       prove every point: PointValue {
-        not (turn_sounds(nodes, playing.id, turn, point) and wanted.has(point))
+        not (turn_sounds(nodes, visit.id, turn, point) and wanted.has(point))
       } by {
         prove every entry in index.entries {
           if entry.span.value().has(point) and wanted.has(point) { found.has(entry.position) }
@@ -525,7 +525,7 @@ pub proof fn unfound_turns_are_silent<T: Owned + Copy>(
         }
       }
 
-      unrolling.soundless_turn_is_silent(nodes, window, playing, turn)
+      unrolling.soundless_turn_is_silent(nodes, window, visit, turn)
     }
   }
 }

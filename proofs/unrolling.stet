@@ -7,24 +7,24 @@ pub proof fn a_window_filters<T: Owned + Copy>(
   nodes: [Node<T>],
   window: SpanValue,
   wide: SpanValue,
-  playing: Playing,
+  visit: VisitValue,
   turn: Int,
 ) {
-  require is_laid_out(nodes), playing.is_in(nodes), turn >= 0, wide.covers(playing.visible)
-  decreases (nodes.size - playing.id, max(nodes[playing.id].turn_count() - turn, 0))
+  require is_laid_out(nodes), visit.is_in(nodes), turn >= 0, wide.covers(visit.visible)
+  decreases (nodes.size - visit.id, max(nodes[visit.id].turn_count() - turn, 0))
   claim identical(
-    caught(nodes, window, playing, turn),
-    caught(nodes, wide, playing, turn).filter(event => window.catches(event.start, event.end)),
+    caught(nodes, window, visit, turn),
+    caught(nodes, wide, visit, turn).filter(event => window.catches(event.start, event.end)),
   )
 
-  if nodes[playing.id].kind is :leaf(leaf) {
-    if is_played(leaf, playing.visible) { event_is_visible(nodes, wide, playing, leaf) }
+  if nodes[visit.id].kind is :leaf(leaf) {
+    if is_played(leaf, visit.visible) { event_is_visible(nodes, wide, visit, leaf) }
   } else {
-    if turn < nodes[playing.id].turn_count() {
-      inner = playing.inner(nodes, turn)
-      span_value.covering_is_transitive(wide, playing.visible, inner.visible)
+    if turn < nodes[visit.id].turn_count() {
+      inner = visit.inner(nodes, turn)
+      span_value.covering_is_transitive(wide, visit.visible, inner.visible)
       a_window_filters(nodes, window, wide, inner, 0)
-      a_window_filters(nodes, window, wide, playing, turn + 1)
+      a_window_filters(nodes, window, wide, visit, turn + 1)
     }
   }
 }
@@ -33,46 +33,46 @@ pub proof fn a_window_filters<T: Owned + Copy>(
 proof fn event_is_visible<T: Owned + Copy>(
   nodes: [Node<T>],
   window: SpanValue,
-  playing: Playing,
+  visit: VisitValue,
   leaf: Leaf<T>,
 ) {
-  spec (start, end) = (playing.visible.first.time, playing.visible.last.time)
+  spec (start, end) = (visit.visible.first.time, visit.visible.last.time)
 
-  require is_laid_out(nodes), playing.is_in(nodes), is_played(leaf, playing.visible)
-  require nodes[playing.id].kind is :leaf(own) and identical(own, leaf)
+  require is_laid_out(nodes), visit.is_in(nodes), is_played(leaf, visit.visible)
+  require nodes[visit.id].kind is :leaf(own) and identical(own, leaf)
 
-  claim if window.covers(playing.visible) { window.catches(start, end) }
-  claim if window.catches(start, end) { playing.visible.meets(window) }
+  claim if window.covers(visit.visible) { window.catches(start, end) }
+  claim if window.catches(start, end) { visit.visible.meets(window) }
 
-  (taken, length) = (SpanValue.of_event(start, end), nodes[playing.id].length.value())
-  if start == end { rational.zero_is_neutral(playing.start, length) }
+  (taken, length) = (SpanValue.of_event(start, end), nodes[visit.id].length.value())
+  if start == end { rational.zero_is_neutral(visit.start, length) }
 }
 
 // There's nothing to find in a node that the window misses.
 pub proof fn missed_is_silent<T: Owned + Copy>(
   nodes: [Node<T>],
   window: SpanValue,
-  playing: Playing,
+  visit: VisitValue,
   turn: Int,
 ) {
-  require is_laid_out(nodes), playing.is_in(nodes), turn >= 0, not playing.visible.meets(window)
-  decreases (nodes.size - playing.id, max(nodes[playing.id].turn_count() - turn, 0))
-  claim caught(nodes, window, playing, turn).size == 0
+  require is_laid_out(nodes), visit.is_in(nodes), turn >= 0, not visit.visible.meets(window)
+  decreases (nodes.size - visit.id, max(nodes[visit.id].turn_count() - turn, 0))
+  claim caught(nodes, window, visit, turn).size == 0
 
-  if nodes[playing.id].kind is :leaf(leaf) {
-    if is_played(leaf, playing.visible) { event_is_visible(nodes, window, playing, leaf) }
+  if nodes[visit.id].kind is :leaf(leaf) {
+    if is_played(leaf, visit.visible) { event_is_visible(nodes, window, visit, leaf) }
   } else {
-    if turn < nodes[playing.id].turn_count() {
-      inner = playing.inner(nodes, turn)
-      span_value.intersection_grows(playing.visible, window, inner.visible, window)
+    if turn < nodes[visit.id].turn_count() {
+      inner = visit.inner(nodes, turn)
+      span_value.intersection_grows(visit.visible, window, inner.visible, window)
       missed_is_silent(nodes, window, inner, 0)
-      missed_is_silent(nodes, window, playing, turn + 1)
+      missed_is_silent(nodes, window, visit, turn + 1)
     }
   }
 }
 
 // Whether the part of the window that's visible touches a turn.
-pub spec fn Playing.wants<T: Owned + Copy>(
+pub spec fn VisitValue.wants<T: Owned + Copy>(
   self,
   nodes: [Node<T>],
   window: SpanValue,
@@ -90,49 +90,49 @@ pub spec fn Playing.wants<T: Owned + Copy>(
     .touches(offset, offset.plus(child.length.value()))
 }
 
-// A playing's visible time, counting from `origin`, is between its start and its end.
+// A visit's visible time, counting from `origin`, is between its start and its end.
 pub proof fn stays_in_its_time<T: Owned + Copy>(
   nodes: [Node<T>],
-  playing: Playing,
+  visit: VisitValue,
   seen: SpanValue,
   origin: Rational,
 ) {
-  spec from = playing.start.minus(origin)
+  spec from = visit.start.minus(origin)
 
-  require is_laid_out(nodes), playing.is_in(nodes), playing.visible.covers(seen)
+  require is_laid_out(nodes), visit.is_in(nodes), visit.visible.covers(seen)
 
-  claim SpanValue.closed(from, from.plus(nodes[playing.id].length.value()))
+  claim SpanValue.closed(from, from.plus(nodes[visit.id].length.value()))
     .covers(seen.shifted(origin.negated()))
 
-  node = nodes[playing.id]
-  own = SpanValue.closed(playing.start, playing.start.plus(node.length.value()))
-  layout.extent_is_within(nodes, playing.id, playing.start)
-  span_value.covering_is_transitive(own, node.extent_at(playing.start), playing.visible)
+  node = nodes[visit.id]
+  own = SpanValue.closed(visit.start, visit.start.plus(node.length.value()))
+  layout.extent_is_within(nodes, visit.id, visit.start)
+  span_value.covering_is_transitive(own, node.extent_at(visit.start), visit.visible)
   span_value.shifting_keeps_spans_alike(own, seen, origin.negated())
-  rational.terms_swap(playing.start, node.length.value(), origin.negated())
+  rational.terms_swap(visit.start, node.length.value(), origin.negated())
 }
 
 // There's nothing to find in turns that aren't wanted.
 pub proof fn unwanted_turns_are_silent<T: Owned + Copy>(
   nodes: [Node<T>],
   window: SpanValue,
-  playing: Playing,
+  visit: VisitValue,
   from: Int,
   to: Int,
 ) {
-  require is_laid_out(nodes), playing.is_in(nodes), 0 <= from <= to
-  require every turn in from..min(to, nodes[playing.id].turn_count()) {
-    not playing.wants(nodes, window, turn)
+  require is_laid_out(nodes), visit.is_in(nodes), 0 <= from <= to
+  require every turn in from..min(to, nodes[visit.id].turn_count()) {
+    not visit.wants(nodes, window, turn)
   }
 
   decreases to - from
-  claim identical(caught(nodes, window, playing, from), caught(nodes, window, playing, to))
+  claim identical(caught(nodes, window, visit, from), caught(nodes, window, visit, to))
 
   if from < to {
-    unwanted_turns_are_silent(nodes, window, playing, from + 1, to)
-    if from < nodes[playing.id].turn_count() {
-      unwanted_turn_is_missed(nodes, window, playing, from)
-      missed_is_silent(nodes, window, playing.inner(nodes, from), 0)
+    unwanted_turns_are_silent(nodes, window, visit, from + 1, to)
+    if from < nodes[visit.id].turn_count() {
+      unwanted_turn_is_missed(nodes, window, visit, from)
+      missed_is_silent(nodes, window, visit.inner(nodes, from), 0)
     }
   }
 }
@@ -140,24 +140,21 @@ pub proof fn unwanted_turns_are_silent<T: Owned + Copy>(
 proof fn unwanted_turn_is_missed<T: Owned + Copy>(
   nodes: [Node<T>],
   window: SpanValue,
-  playing: Playing,
+  visit: VisitValue,
   turn: Int,
 ) {
-  require is_laid_out(nodes), playing.is_in(nodes), 0 <= turn < nodes[playing.id].turn_count()
-  claim if playing.inner(nodes, turn).visible.meets(window) { playing.wants(nodes, window, turn) }
+  require is_laid_out(nodes), visit.is_in(nodes), 0 <= turn < nodes[visit.id].turn_count()
+  claim if visit.inner(nodes, turn).visible.meets(window) { visit.wants(nodes, window, turn) }
 
-  layout.turns_fit(nodes, playing.id, turn)
-  inner = playing.inner(nodes, turn)
-  offset = nodes[playing.id].offset_of_turn(nodes[inner.id], turn)
-  (wanted, common, back) = (
-    playing.visible.intersection(window),
-    inner.visible.intersection(window),
-    playing.start.negated(),
-  )
-  span_value.intersection_grows(playing.visible, window, inner.visible, window)
+  layout.turns_fit(nodes, visit.id, turn)
+  inner = visit.inner(nodes, turn)
+  offset = nodes[visit.id].offset_of_turn(nodes[inner.id], turn)
+  (wanted, common, back) =
+    (visit.visible.intersection(window), inner.visible.intersection(window), visit.start.negated())
+  span_value.intersection_grows(visit.visible, window, inner.visible, window)
   span_value.shifting_keeps_spans_alike(wanted, common, back)
-  stays_in_its_time(nodes, inner, common, playing.start)
-  rational.minus_undoes_plus(offset, playing.start)
+  stays_in_its_time(nodes, inner, common, visit.start)
+  rational.minus_undoes_plus(offset, visit.start)
   if not common.is_empty() {
     span_value.sharing_is_touching(
       wanted.shifted(back),
@@ -168,14 +165,14 @@ proof fn unwanted_turn_is_missed<T: Owned + Copy>(
   }
 }
 
-// If a playing is all within the window and has no events, then no window has any of another
-// playing of the same node, `delay` later, of which no more is visible.
+// If a visit is all within the window and has no events, then no window has any of another
+// visit to the same node, `delay` later, of which no more is visible.
 pub proof fn silence_repeats<T: Owned + Copy>(
   nodes: [Node<T>],
   window: SpanValue,
-  seen: Playing,
+  seen: VisitValue,
   other_window: SpanValue,
-  other: Playing,
+  other: VisitValue,
   delay: Rational,
   turn: Int,
 ) {
@@ -204,8 +201,8 @@ pub proof fn silence_repeats<T: Owned + Copy>(
 
 proof fn inner_is_delayed<T: Owned + Copy>(
   nodes: [Node<T>],
-  seen: Playing,
-  other: Playing,
+  seen: VisitValue,
+  other: VisitValue,
   delay: Rational,
   turn: Int,
 ) {
@@ -232,7 +229,7 @@ proof fn inner_is_delayed<T: Owned + Copy>(
 }
 
 // Whether a turn is neither trimmed nor cut by the window.
-pub spec fn Playing.shows_all_of<T: Owned + Copy>(
+pub spec fn VisitValue.shows_all_of<T: Owned + Copy>(
   self,
   nodes: [Node<T>],
   window: SpanValue,
@@ -246,7 +243,7 @@ pub spec fn Playing.shows_all_of<T: Owned + Copy>(
 }
 
 // Whether a turn is a whole pass or break of a repeat, and has no events.
-pub spec fn Playing.is_silent_in<T: Owned + Copy>(
+pub spec fn VisitValue.is_silent_in<T: Owned + Copy>(
   self,
   nodes: [Node<T>],
   window: SpanValue,
@@ -268,7 +265,7 @@ pub spec fn Playing.is_silent_in<T: Owned + Copy>(
 pub proof fn silent_turns_speak_for_all<T: Owned + Copy>(
   nodes: [Node<T>],
   window: SpanValue,
-  repeat: Playing,
+  repeat: VisitValue,
   silent: Int,
   turn: Int,
 ) {
@@ -289,7 +286,7 @@ pub proof fn silent_turns_speak_for_all<T: Owned + Copy>(
 proof fn a_silent_turn_speaks_for_its_child<T: Owned + Copy>(
   nodes: [Node<T>],
   window: SpanValue,
-  repeat: Playing,
+  repeat: VisitValue,
   silent: Int,
   turn: Int,
 ) {
@@ -316,47 +313,45 @@ proof fn a_silent_turn_speaks_for_its_child<T: Owned + Copy>(
 pub proof fn silence_lasts<T: Owned + Copy>(
   nodes: [Node<T>],
   window: SpanValue,
-  playing: Playing,
+  visit: VisitValue,
   from: Int,
   later: Int,
 ) {
-  require is_laid_out(nodes), playing.is_in(nodes), 0 <= from <= later
-  require caught(nodes, window, playing, from).size == 0
+  require is_laid_out(nodes), visit.is_in(nodes), 0 <= from <= later
+  require caught(nodes, window, visit, from).size == 0
   decreases later - from
-  claim caught(nodes, window, playing, later).size == 0
+  claim caught(nodes, window, visit, later).size == 0
 
-  if from < later { silence_lasts(nodes, window, playing, from + 1, later) }
+  if from < later { silence_lasts(nodes, window, visit, from + 1, later) }
 }
 
-// There's nothing to find in a playing that doesn't sound anywhere in the window.
+// There's nothing to find in a visit that doesn't sound anywhere in the window.
 proof fn soundless_is_silent<T: Owned + Copy>(
   nodes: [Node<T>],
   window: SpanValue,
-  playing: Playing,
+  visit: VisitValue,
   turn: Int,
 ) {
-  require is_laid_out(nodes), playing.is_in(nodes), turn >= 0, playing.is_soundless(nodes, window)
-  decreases (nodes.size - playing.id, max(nodes[playing.id].turn_count() - turn, 0))
-  claim caught(nodes, window, playing, turn).size == 0
+  require is_laid_out(nodes), visit.is_in(nodes), turn >= 0, visit.is_soundless(nodes, window)
+  decreases (nodes.size - visit.id, max(nodes[visit.id].turn_count() - turn, 0))
+  claim caught(nodes, window, visit, turn).size == 0
 
-  if nodes[playing.id].kind is :leaf(leaf) {
-    if leaf_events(leaf, window, playing).size > 0 {
-      caught_leaf_sounds(nodes, window, playing, leaf)
-    }
+  if nodes[visit.id].kind is :leaf(leaf) {
+    if leaf_events(leaf, window, visit).size > 0 { caught_leaf_sounds(nodes, window, visit, leaf) }
   } else {
-    if turn < nodes[playing.id].turn_count() {
-      inner = playing.inner(nodes, turn)
+    if turn < nodes[visit.id].turn_count() {
+      inner = visit.inner(nodes, turn)
       prove every point: PointValue { not inner.is_heard_at(nodes, window, point) } by {
-        hearing_a_turn(nodes, window, playing, turn, point)
+        hearing_a_turn(nodes, window, visit, turn, point)
       }
 
       soundless_is_silent(nodes, window, inner, 0)
-      soundless_is_silent(nodes, window, playing, turn + 1)
+      soundless_is_silent(nodes, window, visit, turn + 1)
     }
   }
 }
 
-spec fn Playing.is_heard_at<T: Owned + Copy>(
+spec fn VisitValue.is_heard_at<T: Owned + Copy>(
   self,
   nodes: [Node<T>],
   window: SpanValue,
@@ -367,84 +362,88 @@ spec fn Playing.is_heard_at<T: Owned + Copy>(
   @visible.has(point) and window.has(point) and sounds(nodes, @id, point.shifted(@start.negated()))
 }
 
-spec fn Playing.is_soundless<T: Owned + Copy>(self, nodes: [Node<T>], window: SpanValue) -> Bool {
+spec fn VisitValue.is_soundless<T: Owned + Copy>(
+  self,
+  nodes: [Node<T>],
+  window: SpanValue,
+) -> Bool {
   every point: PointValue { not @is_heard_at(nodes, window, point) }
 }
 
-// What's visible of a playing is in its node's extent, counting from its start.
+// What's visible of a visit is in its node's extent, counting from its start.
 proof fn visible_from_its_start<T: Owned + Copy>(
   nodes: [Node<T>],
-  playing: Playing,
+  visit: VisitValue,
   point: PointValue,
 ) {
-  require playing.is_in(nodes), playing.visible.has(point)
-  claim nodes[playing.id].extent_at(integer(0)).has(point.shifted(playing.start.negated()))
+  require visit.is_in(nodes), visit.visible.has(point)
+  claim nodes[visit.id].extent_at(integer(0)).has(point.shifted(visit.start.negated()))
 
-  node = nodes[playing.id]
-  span_value.having_a_point(node.extent_at(playing.start), playing.visible, point)
-  rational.zero_is_neutral(playing.start, integer(0))
-  layout.extent_moves(node, integer(0), playing.start)
-  span_value.shifting_moves_points(node.extent_at(integer(0)), point, playing.start)
+  node = nodes[visit.id]
+  span_value.having_a_point(node.extent_at(visit.start), visit.visible, point)
+  rational.zero_is_neutral(visit.start, integer(0))
+  layout.extent_moves(node, integer(0), visit.start)
+  span_value.shifting_moves_points(node.extent_at(integer(0)), point, visit.start)
 }
 
 proof fn caught_leaf_sounds<T: Owned + Copy>(
   nodes: [Node<T>],
   window: SpanValue,
-  playing: Playing,
+  visit: VisitValue,
   leaf: Leaf<T>,
 ) {
-  spec taken = SpanValue.of_event(playing.visible.first.time, playing.visible.last.time)
+  spec taken = SpanValue.of_event(visit.visible.first.time, visit.visible.last.time)
 
-  require is_laid_out(nodes), playing.is_in(nodes), is_played(leaf, playing.visible)
-  require nodes[playing.id].kind is :leaf(own) and identical(own, leaf), window.meets(taken)
+  require is_laid_out(nodes), visit.is_in(nodes), is_played(leaf, visit.visible)
+  require nodes[visit.id].kind is :leaf(own) and identical(own, leaf), window.meets(taken)
 
-  claim playing.is_heard_at(nodes, window, window.intersection(taken).first)
+  claim visit.is_heard_at(nodes, window, window.intersection(taken).first)
 
-  (point, length) = (window.intersection(taken).first, nodes[playing.id].length.value())
-  (start, end) = (playing.start, playing.start.plus(length))
-  layout.node_fits(nodes, playing.id)
+  (point, length) = (window.intersection(taken).first, nodes[visit.id].length.value())
+  (start, end) = (visit.start, visit.start.plus(length))
+  layout.node_fits(nodes, visit.id)
   span_value.having_a_point(window, taken, point)
   rational.zero_is_neutral(start, integer(0))
   rational.zero_is_neutral(length, integer(0))
   rational.plus_commutes(start, length)
-  span_value.event_within_its_leaf(start, end, playing.visible)
+  span_value.event_within_its_leaf(start, end, visit.visible)
   span_value.having_a_point(SpanValue.of_event(start, end), taken, point)
   span_value.shifting_moves_points(SpanValue.of_event(integer(0), length), point, start)
-  visible_from_its_start(nodes, playing, point)
+  visible_from_its_start(nodes, visit, point)
 }
 
-// What's heard in a turn is heard in the playing around it.
+// What's heard in a turn is heard in the visit around it.
 proof fn hearing_a_turn<T: Owned + Copy>(
   nodes: [Node<T>],
   window: SpanValue,
-  playing: Playing,
+  visit: VisitValue,
   turn: Int,
   point: PointValue,
 ) {
-  spec own = point.shifted(playing.start.negated())
+  spec own = point.shifted(visit.start.negated())
 
-  require is_laid_out(nodes), playing.is_in(nodes), 0 <= turn < nodes[playing.id].turn_count()
+  require is_laid_out(nodes), visit.is_in(nodes), 0 <= turn < nodes[visit.id].turn_count()
 
-  claim if playing.inner(nodes, turn).is_heard_at(nodes, window, point) {
-    playing.is_heard_at(nodes, window, point)
-      and turn_sounds(nodes, playing.id, turn, own)
-      and playing.visible.intersection(window).shifted(playing.start.negated()).has(own)
+  claim if visit.inner(nodes, turn).is_heard_at(nodes, window, point) {
+    visit.is_heard_at(nodes, window, point)
+      and turn_sounds(nodes, visit.id, turn, own)
+      and visit.visible.intersection(window).shifted(visit.start.negated()).has(own)
   }
 
-  layout.turns_fit(nodes, playing.id, turn)
-  inner = playing.inner(nodes, turn)
+  layout.turns_fit(nodes, visit.id, turn)
+  inner = visit.inner(nodes, turn)
   if inner.is_heard_at(nodes, window, point) {
-    offset = nodes[playing.id].offset_of_turn(nodes[inner.id], turn)
-    rational.subtracting_a_sum(point.time, playing.start, offset)
-    prove turn_sounds(nodes, playing.id, turn, own)
+    offset = nodes[visit.id].offset_of_turn(nodes[inner.id], turn)
+    rational.subtracting_a_sum(point.time, visit.start, offset)
+    prove turn_sounds(nodes, visit.id, turn, own)
 
-    span_value.having_a_point(playing.visible, inner.visible, point)
+    span_value.having_a_point(visit.visible, inner.visible, point)
     span_value.shifting_moves_points(
-      playing.visible.intersection(window),
+      visit.visible.intersection(window),
       point,
-      playing.start.negated(),
+      visit.start.negated(),
     )
-    visible_from_its_start(nodes, playing, point)
+    visible_from_its_start(nodes, visit, point)
   }
 }
 
@@ -452,21 +451,21 @@ proof fn hearing_a_turn<T: Owned + Copy>(
 pub proof fn soundless_turn_is_silent<T: Owned + Copy>(
   nodes: [Node<T>],
   window: SpanValue,
-  playing: Playing,
+  visit: VisitValue,
   turn: Int,
 ) {
-  spec wanted = playing.visible.intersection(window).shifted(playing.start.negated())
+  spec wanted = visit.visible.intersection(window).shifted(visit.start.negated())
 
-  require is_laid_out(nodes), playing.is_in(nodes), 0 <= turn < nodes[playing.id].turn_count()
+  require is_laid_out(nodes), visit.is_in(nodes), 0 <= turn < nodes[visit.id].turn_count()
   require every point: PointValue {
-    not (turn_sounds(nodes, playing.id, turn, point) and wanted.has(point))
+    not (turn_sounds(nodes, visit.id, turn, point) and wanted.has(point))
   }
 
-  claim caught(nodes, window, playing.inner(nodes, turn), 0).size == 0
+  claim caught(nodes, window, visit.inner(nodes, turn), 0).size == 0
 
-  inner = playing.inner(nodes, turn)
+  inner = visit.inner(nodes, turn)
   prove every point: PointValue { not inner.is_heard_at(nodes, window, point) } by {
-    hearing_a_turn(nodes, window, playing, turn, point)
+    hearing_a_turn(nodes, window, visit, turn, point)
   }
 
   soundless_is_silent(nodes, window, inner, 0)
