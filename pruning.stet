@@ -13,8 +13,8 @@ import ./spare_time { Sharing, sharing_of, stretched_length }
 import ./timelines { Part, gap, parallel, sequence }
 
 // A part and its place in the frame around it, on the clock of what's inside that frame. Each part
-// of a parallel group has its own `track`, and so have a repeat's pass and its break.
-data Piece<T: Owned + Copy> { part: Part<T>, start: Ratio, end: Ratio, track: Int }
+// of a parallel group has its own `lane`, and so have a repeat's pass and its break.
+data Piece<T: Owned + Copy> { part: Part<T>, start: Ratio, end: Ratio, lane: Int }
 
 // A repeat's children.
 const pass_position = 0
@@ -34,7 +34,7 @@ pub fn pruned<T: Owned + Copy>(whole: Part<T>) -> Part<T> {
   claim result.natural_length.value() == whole.natural_length.value()
 
   var pruning = Pruning<T> {}
-  root = Piece { part: whole, start: Ratio(0), end: whole.natural_length, track: 0 }
+  root = Piece { part: whole, start: Ratio(0), end: whole.natural_length, lane: 0 }
   pruning.offer(root, Ratio(0), [root.time()])
   pruning.run(whole.natural_length) catch problem { panic("pieces fit their part, but {problem}") }
 }
@@ -59,7 +59,7 @@ fn Pruning.offer(edit self, take piece: Piece<T>, stretch: Ratio, wanted: [Span]
   var inside = within(wanted, piece.time())
   if inside.is_empty() { return }
 
-  // Each repeat can split a span, and only edits make it worth keeping track of them all.
+  // Each repeat can split a span, and only edits make it worth keeping them all apart.
   if inside.size > 1 and not piece.part.bulk.is_spliced() { inside = [hull_of(inside)] }
   @steps.push(:enter(Visit { piece, stretch, wanted: inside }))
 }
@@ -93,7 +93,7 @@ fn Pruning.open(edit self, visit: Visit<T>) {
         share = sharing.stretch_of(part, position)
         end = start.add(stretched_length(part, share))
         if end.compare(hull.first.time) >= 0 {
-          @offer(Piece { part, start, end, track: outer.track }, share, wanted)
+          @offer(Piece { part, start, end, lane: outer.lane }, share, wanted)
           if end.compare(hull.last.time) > 0 { break }
         }
 
@@ -141,7 +141,7 @@ fn Pruning.leave(edit self, frame: Visit<T>, pieces: [Piece<T>]) {
   inside = match outer.shape {
     :repeat(_, count) => together(pieces, frame.child_length(pass_position)).repeated(count)
     :alternation(_, _, count) => {
-      split = pieces.partition_point(piece => piece.track == pass_position)
+      split = pieces.partition_point(piece => piece.lane == pass_position)
       pass = together(pieces[..split], frame.child_length(pass_position))
       pass.repeated_with_break(count, together(pieces[split..], frame.child_length(break_position)))
     }
@@ -159,7 +159,7 @@ fn Pruning.keep(edit self, part: Part<T>, visit: Visit<T>) {
     part: if visit.is_whole() { part } else { part.cut_to(hull.shifted(visit.piece.start.neg())) },
     start: hull.first.time,
     end: hull.last.time,
-    track: visit.piece.track,
+    lane: visit.piece.lane,
   })
 }
 
@@ -182,21 +182,21 @@ fn Visit.on_own_clock(self) -> Visit<T> {
   })
 
   if part.is_reversed { wanted.reverse() }
-  piece = Piece { part, start: Ratio(0), end: length.mul(part.speed), track: 0 }
+  piece = Piece { part, start: Ratio(0), end: length.mul(part.speed), lane: 0 }
   Visit { piece, stretch: @stretch, wanted }
 }
 
 fn Piece.time(self) -> Span { Span.closed(@start, @end) }
 fn Piece.length(self) -> Ratio { @end.sub(@start) }
 
-// Returns one of this part's children, in a track of its own from `start`, and then its stretch.
+// Returns one of this part's children, in a lane of its own from `start`, and then its stretch.
 fn Piece.child(self, sharing: Sharing, position: Int, start: Ratio) -> (Piece<T>, Ratio) {
   proved require 0 <= position < @part.shape.child_count()
 
   part = @part.shape.child(position)
   stretch = sharing.stretch_of(part, position)
   end = start.add(stretched_length(part, stretch))
-  (Piece { part, start, end, track: @track + position }, stretch)
+  (Piece { part, start, end, lane: @lane + position }, stretch)
 }
 
 // A lone piece can take on its frame's speed and direction, and do without the frame.
@@ -214,8 +214,8 @@ fn Piece.out_of(self, frame: Piece<T>) -> Piece<T> {
 fn together<T: Owned + Copy>(pieces: [Piece<T>], length: Ratio) -> Part<T> {
   claim if succeeds { result.natural_length.value() == length.value() }
 
-  tracks = pieces.chunks_by(piece => piece.track).map(track => in_turn(track))
-  (if tracks is [only] { only } else { parallel(tracks) }).fitted(length)
+  lanes = pieces.chunks_by(piece => piece.lane).map(lane => in_turn(lane))
+  (if lanes is [only] { only } else { parallel(lanes) }).fitted(length)
 }
 
 fn in_turn<T: Owned + Copy>(pieces: [Piece<T>]) -> Part<T> {

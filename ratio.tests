@@ -85,7 +85,7 @@ test "with no limit, a time of any size reads back" {
   expect Ratio.parse("{time}", system.no_limit) == time
 }
 
-// Trims use `==` to tell whether they run to a part's end.
+// `==` compares forms, so it's only right if each number has just one.
 test "a result is in lowest terms, and small if it fits" (a: Int, b: NonZero, c: NonZero) {
   large = Ratio(c).mul(Ratio(Int.max_value())).mul(Ratio(Int.min_value()))
   (x, y) = (Ratio(a, b).mul(each(Ratio(1), large)), Ratio(b, c).div(each(Ratio(1), large)))

@@ -22,12 +22,12 @@ type Visit {
 }
 
 // Some of a node, counting from its start, so it's the same wherever the node is played.
-data Stretch { id: Int, span: Span }
+data Excerpt { id: Int, span: Span }
 
-fn Visit.stretch(self) -> Stretch {
+fn Visit.excerpt(self) -> Excerpt {
   claim result.is_of(@value([]))
 
-  Stretch { id: @id, span: @visible.shifted(@start.neg()) }
+  Excerpt { id: @id, span: @visible.shifted(@start.neg()) }
 }
 
 // A visit that's under way, and the turns that it has yet to take.
@@ -62,9 +62,9 @@ type Search<T: Owned + Copy> {
   passes: List<Pass> = [],
   found: List<Event<T>> = [],
 
-  // The stretches of trims that have turned out to have no events. A trim can cut two passes of
+  // The excerpts of trims that have turned out to have no events. A trim can cut two passes of
   // a repeat, so without these the work could double with each level of the tree.
-  silences: Set<Stretch> = Set(),
+  silences: Set<Excerpt> = Set(),
 }
 
 // Returns the events that `window` catches, in order of their starts.
@@ -236,12 +236,12 @@ fn Search.is_known_silent(self, visit: Visit) -> Bool {
   claim if result { caught(@nodes, @window.value(), visit_value, 0).size == 0 }
 
   if @nodes[visit.id].kind is not :trim(_) { return false }
-  stretch = visit.stretch()
-  proof if @silences.has(stretch) {
-    recalling_silence(@nodes, @window.value(), visit_value, stretch)
+  excerpt = visit.excerpt()
+  proof if @silences.has(excerpt) {
+    recalling_silence(@nodes, @window.value(), visit_value, excerpt)
   }
 
-  @silences.has(stretch)
+  @silences.has(excerpt)
 }
 
 // Takes note of a visit that found no events, unless the window may have hidden some.
@@ -253,9 +253,9 @@ fn Search.remember_silence(edit self, frame: Frame) {
   claim are_silent(@nodes, @silences)
 
   if @nodes[frame.visit.id].kind is :trim(_) and @window.covers(frame.visit.visible) {
-    stretch = frame.visit.stretch()
-    proof finding_silence(@nodes, @window.value(), visit_value, stretch)
-    @silences.add(stretch)
+    excerpt = frame.visit.excerpt()
+    proof finding_silence(@nodes, @window.value(), visit_value, excerpt)
+    @silences.add(excerpt)
   }
 }
 

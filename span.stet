@@ -1,5 +1,7 @@
-// Stretches of time that know which of their edges they include. Every decision about a boundary is
-// made here, so windows and instants can't disagree about one.
+// Spans of time that know which of their edges they include. Windows and instants both go by
+// `catches`, so they can't disagree about a boundary. Other code makes decisions of its own:
+// `Part.trimmed` chooses the edges that a trim keeps, and pruning.stet and cut_index.stet compare
+// plain times.
 
 import ./ratio { Ratio }
 import ./rational { Rational, integer }

@@ -109,12 +109,12 @@ spec fn Search.is_sound(self, stack: [Frame], coming: Int) -> Bool {
   are_sound(@nodes, @window.value(), stack, @passes, @found.size + coming)
 }
 
-// The stretch, as if its node started at 0.
-spec fn Stretch.as_visit(self) -> VisitValue {
+// The excerpt, as if its node started at 0.
+spec fn Excerpt.as_visit(self) -> VisitValue {
   VisitValue { id: @id, start: rational.integer(0), visible: @span.value(), passes: [] }
 }
 
-spec fn Stretch.is_silent<T: Owned + Copy>(self, nodes: [Node<T>]) -> Bool {
+spec fn Excerpt.is_silent<T: Owned + Copy>(self, nodes: [Node<T>]) -> Bool {
   opaque
 
   is_laid_out(nodes)
@@ -122,48 +122,48 @@ spec fn Stretch.is_silent<T: Owned + Copy>(self, nodes: [Node<T>]) -> Bool {
     and caught(nodes, @span.value(), @as_visit(), 0).size == 0
 }
 
-spec fn are_silent<T: Owned + Copy>(nodes: [Node<T>], stretches: Set<Stretch>) -> Bool {
-  every stretch in stretches { stretch.is_silent(nodes) }
+spec fn are_silent<T: Owned + Copy>(nodes: [Node<T>], excerpts: Set<Excerpt>) -> Bool {
+  every excerpt in excerpts { excerpt.is_silent(nodes) }
 }
 
-spec fn Stretch.is_of(self, visit: VisitValue) -> Bool {
+spec fn Excerpt.is_of(self, visit: VisitValue) -> Bool {
   @id == visit.id and @span.value() == visit.visible.shifted(visit.start.negated())
 }
 
-// If the window has all of a visit and there are no events in it, its stretch is silent.
+// If the window has all of a visit and there are no events in it, its excerpt is silent.
 proof fn finding_silence<T: Owned + Copy>(
   nodes: [Node<T>],
   window: SpanValue,
   visit: VisitValue,
-  stretch: Stretch,
+  excerpt: Excerpt,
 ) {
-  require is_laid_out(nodes), visit.is_in(nodes), stretch.is_of(visit)
+  require is_laid_out(nodes), visit.is_in(nodes), excerpt.is_of(visit)
   require window.covers(visit.visible), caught(nodes, window, visit, 0).size == 0
-  claim stretch.is_silent(nodes)
+  claim excerpt.is_silent(nodes)
 
   (node, back) = (nodes[visit.id], visit.start.negated())
   rational.zero_is_neutral(visit.start, visit.start.plus(back))
   layout.extent_moves(node, visit.start, back)
   span_value.shifting_keeps_spans_alike(node.extent_at(visit.start), visit.visible, back)
-  unrolling.silence_repeats(nodes, window, visit, stretch.span.value(), stretch.as_visit(), back, 0)
+  unrolling.silence_repeats(nodes, window, visit, excerpt.span.value(), excerpt.as_visit(), back, 0)
 }
 
-// A silent stretch has no events wherever it's played.
+// A silent excerpt has no events wherever it's played.
 proof fn recalling_silence<T: Owned + Copy>(
   nodes: [Node<T>],
   window: SpanValue,
   visit: VisitValue,
-  stretch: Stretch,
+  excerpt: Excerpt,
 ) {
-  require stretch.is_silent(nodes), stretch.is_of(visit)
+  require excerpt.is_silent(nodes), excerpt.is_of(visit)
   claim is_laid_out(nodes) and 0 <= visit.id < nodes.size
   claim caught(nodes, window, visit, 0).size == 0
 
-  (span, start) = (stretch.span.value(), visit.start)
+  (span, start) = (excerpt.span.value(), visit.start)
   rational.zero_is_neutral(start, rational.integer(0))
   rational.minus_undoes_plus(visit.visible.first.time, start)
   rational.minus_undoes_plus(visit.visible.last.time, start)
-  unrolling.silence_repeats(nodes, span, stretch.as_visit(), window, visit, start, 0)
+  unrolling.silence_repeats(nodes, span, excerpt.as_visit(), window, visit, start, 0)
 }
 
 proof fn pushing<T: Owned + Copy>(

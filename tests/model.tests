@@ -35,8 +35,8 @@ pub data Played {
   route: List<Place> = [],
 }
 
-// Reversal changes the order of turns, but not that of a parallel group's tracks.
-pub type Place = turn(Int) | track(Int)
+// Reversal changes the order of turns, but not that of a parallel group's lanes.
+pub type Place = turn(Int) | lane(Int)
 
 fn Place.mirrored(self) -> Place {
   if self is :turn(rank) { :turn(-rank) } else { self }
@@ -44,7 +44,7 @@ fn Place.mirrored(self) -> Place {
 
 fn Place.rank(self) -> Int {
   match self {
-    :turn(rank) | :track(rank) => rank
+    :turn(rank) | :lane(rank) => rank
   }
 }
 
@@ -198,7 +198,7 @@ fn Tree.unroll(self, length: Fraction) -> List<Played> {
         rate: Fraction(1),
       }
 
-      [section] + tree.unroll(length).map(played => played.inside(:track(0)))
+      [section] + tree.unroll(length).map(played => played.inside(:lane(0)))
     }
   }
 }
@@ -217,7 +217,7 @@ fn unroll_in_turn(trees: [Tree], length: Fraction) -> List<List<Played>> {
 fn unroll_together(trees: [Tree], length: Fraction) -> List<Played> {
   var all = List<Played>()
   for at, tree in trees {
-    all += tree.unroll(tree.length_within(length)).map(played => played.inside(:track(at)))
+    all += tree.unroll(tree.length_within(length)).map(played => played.inside(:lane(at)))
   }
 
   all

@@ -7,8 +7,8 @@ import timelines { Part, Ratio, gap, leaf, parallel, sequence }
 import ./printing { in_brief }
 
 // The event, if there is one, has silence on both sides.
-data Sparse { part: Part<Char>, event: Stretch? }
-data Stretch { start: Ratio, end: Ratio }
+data Sparse { part: Part<Char>, event: Interval? }
+data Interval { start: Ratio, end: Ratio }
 
 fn random_sparse(edit rng: Rng, levels: Int, is_named: Bool = false) -> Sparse {
   duration = Ratio(rng.below(2))
@@ -18,7 +18,7 @@ fn random_sparse(edit rng: Rng, levels: Int, is_named: Bool = false) -> Sparse {
     0 => Sparse { part: gap("1"), event: none }
     1 => Sparse { part: cue.trimmed("0", "1"), event: none }
     2 => Sparse { part: cue.repeated(0).fitted("1"), event: none }
-    else => Sparse { part: cue, event: Stretch { start: "1", end: duration.add("1") } }
+    else => Sparse { part: cue, event: Interval { start: "1", end: duration.add("1") } }
   }
 
   for _ in 0..levels { sparse = sparse.looped_and_cut(edit rng).wrapped(edit rng) }
@@ -69,22 +69,22 @@ fn Sparse.wrapped(self, edit rng: Rng) -> Sparse {
   }
 }
 
-fn Stretch.delayed(self, delay: Ratio) -> Stretch {
-  Stretch { start: @start.add(delay), end: @end.add(delay) }
+fn Interval.delayed(self, delay: Ratio) -> Interval {
+  Interval { start: @start.add(delay), end: @end.add(delay) }
 }
 
-fn Stretch.mirrored(self, length: Ratio) -> Stretch {
-  Stretch { start: length.sub(@end), end: length.sub(@start) }
+fn Interval.mirrored(self, length: Ratio) -> Interval {
+  Interval { start: length.sub(@end), end: length.sub(@start) }
 }
 
-fn Stretch.halved(self) -> Stretch { Stretch { start: @start.div("2"), end: @end.div("2") } }
+fn Interval.halved(self) -> Interval { Interval { start: @start.div("2"), end: @end.div("2") } }
 
 // Picks a time that's after `low` and before `high`.
 fn between(edit rng: Rng, low: Ratio, high: Ratio) -> Ratio {
   low.add(high.sub(low).mul(Ratio(1 + rng.below(3), 4)))
 }
 
-fn expected_brief(event: Stretch?) -> Text { event.map(one => "a {one.start}..{one.end}") else "" }
+fn expected_brief(event: Interval?) -> Text { event.map(one => "a {one.start}..{one.end}") else "" }
 
 test "a deep tree of loops and cuts lists its one event promptly, or none" (seed: u64) {
   var rng = random.new(seed)
@@ -93,7 +93,7 @@ test "a deep tree of loops and cuts lists its one event promptly, or none" (seed
   expect in_brief(timeline.events()) == expected_brief(event)
 
   // Each of these windows cuts the tree once more.
-  silence = event else Stretch { start: timeline.length(), end: "0" }
+  silence = event else Interval { start: timeline.length(), end: "0" }
   (early, late) =
     (between(edit rng, "0", silence.start), between(edit rng, silence.end, timeline.length()))
   expect timeline.events_in("0", early).is_empty()
