@@ -417,8 +417,6 @@ spec fn values(ratios: [Ratio]) -> [Rational] { ratios.map(each => each.value())
 
 // Lays these lengths end to end, from 0.
 fn boundaries(lengths: [Ratio]) -> List<Ratio> {
-  claim result.size == lengths.size + 1 and result[0].top() == 0
-  claim every at, length in lengths { result[at + 1].is_sum_of(result[at], length) }
   claim if every length in lengths { length.top() >= 0 } { span.is_rising(result) }
   claim are_end_to_end(result, values(lengths))
   claim result[lengths.size].value() == total(values(lengths))

@@ -4,7 +4,7 @@ import ./alternation
 import ./event { Event, EventValue, events_of, values }
 import ./layout { Node, is_laid_out }
 import ./listing { can_sort, lists }
-import ./ratio { Ratio, order_is_transitive }
+import ./ratio { Ratio }
 import ./rational { Rational, integer }
 import ./span { Span, is_rising }
 import ./span_value { SpanValue }
@@ -253,22 +253,6 @@ proof fn answers_agree<T: Owned + Copy>(
   // It doesn't matter whether events are left out before they're sorted or after.
   permutation_filter(values(all), unrolled, keep)
   listing.filtering_keeps_the_order(unrolled, keep)
-}
-
-pub proof fn an_event_owns_its_start_but_not_its_end(start: Ratio, end: Ratio, time: Ratio) {
-  claim Span.instant(time).catches(start, end) == is_from_until(time, start, end)
-}
-
-pub proof fn a_window_catches_what_overlaps_it(start: Ratio, end: Ratio, from: Ratio, to: Ratio) {
-  require start.is_below(end), from.is_below(to)
-  claim Span.half_open(from, to).catches(start, end) == (start.is_below(to) and from.is_below(end))
-}
-
-pub proof fn a_window_catches_the_markers_in_it(time: Ratio, from: Ratio, to: Ratio) {
-  claim Span.half_open(from, to).catches(time, time) == is_from_until(time, from, to)
-
-  // The proof is slow to find without this.
-  span_value.what_a_window_catches(from.value(), to.value(), time.value(), time.value())
 }
 
 pub proof fn an_instant_finds_its_part(boundaries: [Ratio], time: Ratio, part: Int) {

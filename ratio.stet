@@ -310,12 +310,6 @@ pub proof fn order_is_one_way(a: Ratio, b: Ratio) {
   claim not (a.is_below(b) and b.is_below(a))
 }
 
-pub proof fn order_is_transitive(a: Ratio, b: Ratio, c: Ratio) {
-  claim if not b.is_below(a) and not c.is_below(b) { not c.is_below(a) }
-  claim if a.is_below(b) and not c.is_below(b) { a.is_below(c) }
-  claim if not b.is_below(a) and b.is_below(c) { a.is_below(c) }
-}
-
 // A fraction compares with a whole number in the same way, whether or not it's in lowest terms.
 pub proof fn reducing_keeps_order(reduced: Ratio, top: Int, bottom: Int, whole: Int) {
   require bottom > 0, reduced.is_exactly(top, bottom)

@@ -20,14 +20,7 @@ pub data Point { time: Ratio, side: Side }
 
 pub spec fn Point.value(self) -> PointValue { PointValue { time: @time.value(), side: @side } }
 
-spec fn Point.on(time: Ratio) -> Point { Point { time, side: :on } }
-
-pub spec fn Point.precedes(self, other: Point) -> Bool {
-  @time.is_below(other.time) or (not other.time.is_below(@time) and Int(@side) < Int(other.side))
-}
-
 pub fn Point.is_before(self, other: Point) -> Bool {
-  claim result == @precedes(other)
   claim result == @value().precedes(other.value())
 
   order = @time.compare(other.time)
@@ -59,10 +52,18 @@ pub fn Span.closed(from: Ratio, to: Ratio) -> Span { between(from, :on, to, :on)
 pub fn Span.open(from: Ratio, to: Ratio) -> Span { between(from, :after, to, :before) }
 
 // Includes `from`, but not `to`.
-pub fn Span.half_open(from: Ratio, to: Ratio) -> Span { between(from, :on, to, :before) }
+pub fn Span.half_open(from: Ratio, to: Ratio) -> Span {
+  claim result.value() == SpanValue.half_open(from.value(), to.value())
+
+  between(from, :on, to, :before)
+}
 
 // An instant belongs to whatever plays just after it, which on a boundary is the later part.
-pub fn Span.instant(time: Ratio) -> Span { between(time, :after, time, :after) }
+pub fn Span.instant(time: Ratio) -> Span {
+  claim result.value() == SpanValue.instant(time.value())
+
+  between(time, :after, time, :after)
+}
 
 pub fn Span.is_empty(self) -> Bool { @last.is_before(@first) }
 
@@ -162,21 +163,11 @@ pub spec fn is_rising(times: [Ratio]) -> Bool {
   every i in 1..times.size { not times[i].is_below(times[i - 1]) }
 }
 
-pub spec fn Span.touches(self, start: Ratio, end: Ratio) -> Bool {
-  not Point.on(end).precedes(@first) and not @last.precedes(Point.on(start))
-}
-
 // Finds the parts of a sequence that this touches, where part i runs from boundary i to the next.
 // A part's edges count, since it may have a marker on either.
 pub fn Span.parts_touched(self, boundaries: [Ratio]) -> Positions {
   require not boundaries.is_empty()
   claim 0 <= result.start and 0 <= result.stop < boundaries.size
-  claim if is_rising(boundaries) {
-    every i in 0..boundaries.size - 1 {
-      result.has(i) == @touches(boundaries[i], boundaries[i + 1])
-    }
-  }
-
   claim if is_rising(boundaries) {
     every i in 0..boundaries.size - 1 {
       result.has(i) == @value().touches(boundaries[i].value(), boundaries[i + 1].value())
@@ -319,11 +310,6 @@ proof fn mirroring_keeps_the_length(span: Span, length: Rational) {
   rational.minus_undoes_plus(length, last)
   rational.plus_associates(length.minus(last), last, first.negated())
   rational.minus_undoes_plus(last.minus(first), length.minus(last))
-}
-
-pub proof fn touching_is_by_value(span: Span, start: Ratio, end: Ratio) {
-  about span.touches(start, end)
-  claim span.touches(start, end) == span.value().touches(start.value(), end.value())
 }
 
 pub proof fn pass_edges_by_value(point: Point, period: Ratio, pass: Int) {
