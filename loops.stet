@@ -23,7 +23,7 @@ pub fn Role.turn_of(self, nth: Int) -> Position {
     :repeat => nth
     :passes => 2 * i128(nth)
     :breaks => 2 * i128(nth) + 1
-    :timeline | :alternation => panic("the loop takes turns")
+    :timeline | :alternation => panic("only a loop that takes turns is asked for one")
   }
 }
 

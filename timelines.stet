@@ -107,7 +107,7 @@ internal fn Shape.child(self, position: Int) -> read Part<T> {
   proved require 0 <= position < @child_count()
 
   match self {
-    :leaf(_, _) | :gap => panic("it has a child")
+    :leaf(_, _) | :gap => panic("a shape without children isn't asked for one")
     :sequence(parts) | :parallel(parts) => parts[position]
     :alternation(_, between, _) if position == 1 => between
     :repeat(part, _) | :trim(part, _) | :alternation(part, _, _) => part
