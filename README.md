@@ -1,11 +1,18 @@
 # timelines
 
-A Stet package for animations, lighting cues and workout plans. It resolves a tree of sequences,
-parallel groups, repeats, reversals, trims, speed changes and flexible gaps into exact times. It
-then lists the events in any window, or finds what's active at an instant, without unrolling it.
-Parts can be named, so that a timer can show its round, or a desk can skip to Act 2.
+This is a Stet package for things that are built from parts that play one after another or together,
+such as animations, lighting cues and workout plans. You describe a tree of sequences, parallel
+groups, repeats, reversals, trims, speed changes and flexible gaps, and the package works out the
+exact times. You can then list the events in any window, or ask what's active at an instant, and it
+answers without unrolling the repeats. Parts can be named, so that a timer can show its round, or a
+lighting desk can skip to Act 2.
 
-Add it with `stet add PATH/TO/THIS/FOLDER local/timelines`, and then:
+This page shows how to use it, then gives its [speed and limits](#speed-and-limits), and ends with
+[what's proved](#whats-proved) and [what's only tested](#whats-only-tested).
+
+## Getting started
+In your own project, run `stet add PATH/TO/THIS/FOLDER local/timelines`. Then save this program as
+src/main.stet. It builds a part, resolves that into a timeline, and asks two questions.
 
 ```stet
 import local/timelines { flexible_gap, leaf, sequence }
@@ -16,17 +23,23 @@ fn main() {
   pulse = sequence<Text>([fade, fade.reversed().at_speed("2"), flexible_gap()]).fitted("5")
   show = pulse.repeated(1_000_000_000).resolve()
 
-  // Prints "fade from 5 to 13/2" and "fade from 13/2 to 29/4".
   for event in show.events_in("5", "10") {
     Console.print("{event.payload} from {event.start} to {event.end}")
   }
 
-  // Prints "fade at 1/2, in pass 800000000".
   for active in show.at("4000000002") {
     pass = active.event.passes[0]
     Console.print("{active.event.payload} at {active.local_time}, in pass {pass.index}")
   }
 }
+```
+
+`stet run src/main.stet` prints:
+
+```text
+fade from 5 to 13/2
+fade from 13/2 to 29/4
+fade at 1/2, in pass 800000000
 ```
 
 A gap has no payload to infer a type from, so name the type on the group around it, as in
@@ -36,14 +49,11 @@ A gap has no payload to infer a type from, so name the type on the group around 
 A time is a `Ratio`, an exact fraction of any size, in whatever unit you like. Write one as a
 literal (`"3"`, `"7/2"` or `"0.125"`), as `Ratio(frame, 60)`, or read it with `Ratio.parse(text)`.
 It has `add`, `sub`, `mul`, `div`, `neg`, `compare`, `min`, `max`, `sign`, `floor` and `to_float`.
-
-`Ratio.parse` returns none for a number of more than 5,000 digits, which a few thousand different
-tempos can reach. To read back a time that you printed, pass `max_digits: system.no_limit`. A
-literal can be any text that `Ratio.parse(text)` reads, and other text is refused when you build.
+A literal can be any text that `Ratio.parse(text)` reads, and other text is refused when you build.
 
 ## Building a `Part<T>`
-The payload `T` is any type that can be copied. Each event gets a copy, so put a large one in a
-`Frozen`. A call that makes no sense, such as a negative length, fails with a `Problem`.
+The payload `T` is any type that can be copied. A call that makes no sense, such as a negative
+length, fails with a `Problem`.
 
 | Call | What it plays |
 |-|-|
@@ -65,9 +75,8 @@ just one piece, since a trim that starts where it ends keeps nothing. But a part
 length is 0 can't be cut in two: its only trim, from 0 to 0, is the whole of it, with all its
 markers.
 
-To edit a clip, make a sequence of its pieces, leaving some out or putting others between them, and
-then do the same to the result. Resolving leaves out what the trims hide, so 1,000 such *edits* take
-about 0.2 seconds and a few megabytes.
+To *edit* a clip, make a sequence of its pieces, leaving some out or putting others between them, and
+then do the same to the result.
 
 Spare time comes from `fitted`, or from a parallel group, which offers its whole length to each of
 its parts. It reaches flexible gaps at any depth, except inside a part that's already fitted or
@@ -75,13 +84,13 @@ trimmed. A flexible gap that it doesn't reach takes no time. `part.natural_lengt
 with no spare time.
 
 ## Asking a `Timeline<T>`
-`part.resolve()` returns one.
+`part.resolve()` returns a timeline, which starts at time 0 and answers these questions.
 
 | Call | What it returns |
 |-|-|
 | `length()` | The whole length. |
 | `length_of(path)` | The length of one part, such as `[2, 0]` for the first part of the third. A repeat, a trim or a fit has one part, but a repeat's break is its second. A reversal, a speed or a name adds no step. |
-| `events()` | Every event, in order of their starts. They all have to fit in memory. |
+| `events()` | Every event, in order of their starts. |
 | `events_in(from, to)` | The events that play from `from` until just before `to`, uncut. |
 | `at(time)` | Each active leaf's `event`, with its `local_time` and its `progress()` from 0 to 1. |
 
@@ -89,37 +98,6 @@ An `Event` has the `payload`, its `start` and `end`, the leaf's own `local_start
 `duration`, and `passes`: the `index` (from 0) and `count` of each repeat around it, outermost first.
 Events that start together are in a sequence's or a repeat's order of play, and in a parallel
 group's order of writing.
-
-A question divides to find a repeat's pass, and bisects a sequence, so an instant among a million
-events takes about 2 microseconds. In a parallel group it looks up the parts that are *playing*,
-which a part is from its first event to its last, and not in the gaps at its start or its end. So an
-instant in a sheet of 100,000 cues takes a few microseconds too, in whatever order they're written.
-Resolving takes about a microsecond for each part. These cost more:
-- A parallel group gets an index if it has more than 16 parts side by side, counting those of the
-  groups inside it, and then takes two or three times as long to resolve. In a smaller one, a
-  question looks at every part, at about 0.2 microseconds each.
-- Where a trim cuts into a gap, the index looks for that gap up to 64 levels down, and each other
-  trim on the way halves what's left of those. A deeper gap counts as playing, which changes no
-  answer. A long chain of trims within trims, in a group with an index, takes about 8 times as long
-  to resolve.
-- There's no limit on depth, but a question goes down through every level above what it finds.
-- Resolving counts a part again for each place where it plays, so use `repeated` where you can.
-  Each piece of a repeat is such a place, and may cost as much as a whole pass. So a clip that's
-  repeated before every edit, and keeps all its passes, plays in twice as many places each time.
-- Each piece of an edited clip is followed down through the earlier edits, so the time grows with
-  the square of their number, and 3,000 take a second or two. Each piece also glances at the parts
-  of any group that it's cut from, so 300 edits take half a second in a sequence of 100,000 parts,
-  and 2 or 3 in a sheet of 100,000 cues.
-- If the result of every edit is named or repeated, the memory grows with that square too, since
-  each piece is inside all the earlier ones. Then 300 edits take up to a second and 400 MB, and 900
-  named ones, which have 400,000 playings, take 5 seconds and 1.7 GB.
-- A listing skips the rest of a silent repeat after one whole pass, and one whole break if it has
-  them. But if the repeat has events, it looks at the gaps in each pass and break too.
-- A listing remembers which stretches of a trim were silent. Where every level loops and cuts the
-  one below, those can number the square of the depth, and take about a second at 1,000 levels. The
-  first review measured a minute when each level also changes speed.
-- Times grow longer with each different tempo in a sequence. With 3,000 tempos such as 123.456 beats
-  a minute, resolving takes about a second, and listing about 4.
 
 ## Sections
 Any part, even a gap, can be named. A name is any text, even an empty one, and is compared exactly.
@@ -165,20 +143,6 @@ Playings are never among a timeline's events.
 - The last two calls are *skips*. They go by starts after trims, and `time` can be outside the
   timeline.
 
-Sections are kept apart from leaves, so neither slows down questions about the other. An instant or
-a window costs what it does for events, with the same exceptions. Each name has its own index, so a
-skip among 100,000 cues takes about 6 microseconds, however far away its answer is, and in whatever
-order they're written. These cost more:
-- With names on most parts, resolving takes three to seven times as long. A chain of thousands of
-  repeats within repeats, each with a name, takes up to 25 microseconds a level, which is 20 to 70
-  times as long.
-- A skip goes down through every repeat around its answer. It also looks at each repeat that plays
-  the name both before and after the given time, or both before and after a trim's cut through an
-  outer repeat that it skips to.
-- Where trims cut repeats, a name's index follows about seven of them, one inside another. Below
-  that, a section that's trimmed away counts as playing, which changes no answer. In a timeline
-  with edits, one trim may count once for each repeat that it cuts.
-
 ## Breaks
 A repeat can have a *break*, which is a part of any kind that plays between each pass and the next.
 
@@ -203,26 +167,92 @@ fn main() {
 - A count of n plays n passes and n - 1 breaks. With 1 only the part plays, and with 0 nothing does.
 - It's one repeat, so it adds one pass, with count n, to each event and playing inside it. What's in
   a break has the index of the pass that's written before it, and keeps that index in reverse.
-- Events that start together are in order of play, as in a sequence.
 - Spare time is shared among the passes and breaks that play, so a flexible gap as the break spreads
   the passes out evenly.
 - In a path, step 0 is the part and step 1 is the break. Each gives the length of a single one. If
   it never plays, that's its length with no spare time.
-- No question expands it, whatever its count. A skip to a name that's in both the part and the break
-  looks in both, and takes a few times as long.
 
-## What's proved, and what's tested
+## Speed and limits
+No question expands a repeat to reach the passes that it's about, whatever the count, and whether or
+not it has a break. A question divides to find a repeat's pass, and bisects a sequence. In a
+parallel group it looks up the parts that are playing, which a part is from its first event to its
+last, and not in the gaps at its start or its end. Sections are kept apart from leaves, so neither
+slows down questions about the other, and each name has its own index.
+
+| Job | Usual time |
+|-|-|
+| Resolving | About a microsecond for each part |
+| Resolving 1,000 edits, which leaves out what the trims hide | About 0.2 seconds, in a few megabytes |
+| An instant among a million events | About 2 microseconds |
+| An instant in a *sheet* of 100,000 cues side by side, written in any order | A few microseconds |
+| An instant or a window of sections | The same as for events, with the same limits |
+| A skip among 100,000 cues, written in any order, however far it goes | About 6 microseconds |
+
+The rest of this section has all the known limits, and the cases that cost more.
+
+**Numbers and payloads**
+- A denominator or a divisor of 0 panics, and `Ratio.parse` returns none for one.
+- `Ratio.parse` returns none for a number of more than 5,000 digits, which a few thousand different
+  tempos can reach. To read back a time that you printed, pass `max_digits: system.no_limit`.
+- Times grow longer with each different tempo in a sequence. With 3,000 tempos such as 123.456 beats
+  a minute, resolving takes about a second, and listing takes about 4.
+- Each event gets a copy of its payload, so put a large one in a `Frozen`. All the events of an
+  answer have to fit in memory.
+
+**Resolving**
+- Resolving counts a part again for each place where it plays, so use `repeated` where you can.
+- A parallel group gets an index if it has more than 16 parts side by side, counting those of the
+  groups inside it, and then takes two or three times as long to resolve. A long chain of trims
+  within trims, in such a group, takes about 8 times as long.
+- With names on most parts, resolving takes three to seven times as long. A chain of thousands of
+  repeats within repeats, each with a name, takes up to 25 microseconds a level, which is 20 to 70
+  times as long.
+
+**Edits**
+- Each piece of an edited clip is followed down through the earlier edits, so the time grows with
+  the square of their number, and 3,000 take a second or two.
+- Each piece also glances at the parts of any group that it's cut from. So 300 edits take half a
+  second in a sequence of 100,000 parts, and 2 or 3 seconds in a sheet of 100,000 cues.
+- If the result of every edit is named or repeated, the memory grows with the square too, since each
+  piece is inside all the earlier ones. Then 300 edits take up to a second and 400 MB, and 900 named
+  ones, which have 400,000 playings, take 5 seconds and 1.7 GB.
+- Each piece of a repeat is another place where it plays, and may cost as much as a whole pass. So a
+  clip that's repeated before every edit, and keeps all its passes, costs twice as much each time.
+
+**Instants, windows and full lists**
+- There's no limit on depth, but a question goes down through every level above what it finds.
+- In a parallel group that's too small for an index, a question looks at every part, which takes
+  about 0.2 microseconds for each.
+- Where a trim cuts into a gap, a group's index looks for that gap up to 64 levels down, and each
+  other trim on the way halves what's left of those. A deeper gap counts as playing, which changes
+  no answer.
+- A listing passes over the rest of a silent repeat after one whole pass, and one whole break if it
+  has them. But if the repeat has events, it looks at the gaps in each pass and break too.
+- A listing remembers which spans of a trim were silent. Where every level loops and cuts the one
+  below, those can number the square of the depth. At 1,000 levels that takes about a second, or
+  about a minute if each level also changes speed.
+
+**Skips**
+- A skip goes down through every repeat around its answer. It also looks at each repeat that plays
+  the name both before and after the given time. A skip to a trim's cut through an outer repeat may
+  look at every repeat that plays the name on both sides of that cut, so thousands of those can take
+  milliseconds.
+- A skip to a name that's in both a repeat's part and its break looks in both, and takes a few times
+  as long.
+- Where trims cut repeats, a name's index follows about seven of them, one inside another. Below
+  that, a section that's trimmed away counts as playing, which changes no answer. In a timeline
+  with edits, one trim may count once for each repeat that it cuts.
+
+## What's proved
 The proofs cover calls that return, so they don't rule out a panic or a question that never ends.
 Where a payload is involved, they use one such as Int or Text. Times count as the same if they're
 the same number.
 
-Resolving *lays out* your tree: it gives each part its final length and place. Most of the proofs
-are about that laid-out tree. That it's the tree that you wrote, with your payloads, counts,
-directions, cuts and names, is only tested. If it has trims of large parts side by side, as edits
-do, it's first *pruned* to the pieces that play, and the proofs about layout are about what's left.
-Pruning is only tested, and so are its sharing of spare time and the paths in such a timeline.
+Resolving *lays out* your tree, which gives each part its final length and place. If the tree has
+trims of large parts side by side, as edits do, it's first *pruned* to the pieces that play. The
+proofs about questions and places are about the laid-out tree that results.
 
-**Proved, of any timeline**
+**Questions**
 - An instant has exactly those events of `events()` that have started and not yet ended. So a
   boundary belongs to the later part. A window has exactly those that share some time with it, and
   the markers in it.
@@ -234,68 +264,67 @@ Pruning is only tested, and so are its sharing of spare time and the paths in su
 - An active leaf's `local_time` moves evenly from its event's `local_start` to its `local_end`, and
   `progress()` is that divided by the leaf's whole duration.
 - Those four points also hold for playings.
+- If a skip finds a playing, it starts strictly after the given time, or for the previous one,
+  strictly before it.
+- Among one sequence's boundaries, or one repeat's passes of some length, an instant finds just the
+  part that has started and not yet ended. In a sequence of n parts, that takes two searches of at
+  most 1 + log2(n) comparisons each.
+
+**Lengths and places**
 - A part's natural length is the sum of a sequence's parts, the longest of a parallel group's, and
   so on for each call, and a timeline is as long as the part that it was resolved from.
 - No length that's laid out is negative. A sequence's parts meet exactly, from its start to its end,
   and so do a repeat's passes.
 - A part that can stretch fills its parallel group exactly, and no part is longer than its group.
-  Apart from speeds, no part is squeezed, and one that can't stretch keeps its natural length. It's
-  only tested that the parts that can stretch are those with a flexible gap that spare time reaches,
-  and that `fitted` passes its spare time on.
+  Apart from speeds, no part is squeezed, and one that can't stretch keeps its natural length.
 - A repeat with a break has n passes and n - 1 breaks. It starts and ends with a pass, and has just
   one break between each pass and the next. They meet exactly, and each plays whole, unless a trim
   cuts into the repeat or falls on one of its ends. A trim there can leave out a marker, such as one
   that closes the last pass.
-- Reversing a part twice gives back the same part, and so the same events.
-- If a skip finds a playing, it starts strictly after the given time, or for the previous one,
-  strictly before it. That it's the nearest playing of that name, and that one is found whenever
-  there is one, are only tested.
 
-**Proved, of single steps**
-- Naming a part changes nothing in it but its names. That resolving then gives the same events is
-  only tested.
-- A Ratio's `add`, `sub`, `mul`, `div`, `compare` and `floor` are exact. Past 64 bits, that rests on
-  a check in every call that a common factor leaves no remainder.
-- Among one sequence's boundaries, or one repeat's passes of some length, an instant finds just the
-  part that has started and not yet ended. In a sequence of n parts, that takes two searches of at
-  most 1 + log2(n) comparisons each.
+**Parts and numbers**
+- Reversing a part twice gives back the same part, and so the same events.
+- Naming a part changes nothing in it but its names.
 - If a part that takes some time is cut in two, each time from its start to its end is kept by
-  exactly one of the two trims. That the pieces then play each marker once is only tested.
+  exactly one of the two trims.
 - Only these are refused: a negative length or count, a speed or weight that isn't positive, a
   window or trim that ends before it starts, a trim outside its part, and a fit that's too short.
+- A Ratio's `add`, `sub`, `mul`, `div`, `compare` and `floor` are exact. Past 64 bits, that rests on
+  a check in every call that a common factor leaves no remainder.
 
-**Only tested**
-- That the laid-out tree is the one that you wrote, beyond the lengths above. That covers which
-  payload goes where, directions, where a trim cuts and which markers it keeps, how spare time is
-  split among gaps, and which part a path names. It also covers whether the unrolled list is what
-  this page describes: its times, local times, passes and the order of events that start together.
-  The tests compare all of that, in order, with a plain model that shares no code with the package,
-  on random trees with small times and with times past 64 bits.
-- That pruning changes no answer. The model covers trees with a few edits, and a test that doesn't
-  use it makes a hundred edits, and compares the result with a list of frames.
-- That a repeat with a break is laid out with the part, the break and the count that you gave it.
-  The model covers this, and a test that doesn't use it compares each pass and break with its part
-  played alone.
-- That the playings are the sections that you named, with their times, clocks, passes and order, and
-  that names change no event or length. The model covers these too. A test that doesn't use it
-  checks that whenever a leaf is active, so is every section around it.
-- That a skip finds just what a scan of all the playings would. It's compared with the model, and
-  with `playings()` on random trees of up to 13 levels of loops and cuts.
-- That a question takes the shortcuts. One test has 2^126 passes, and another asks 40,000 questions
-  of a sequence of 100,000 parts, which a scan couldn't finish. A third lists random trees with 24
-  levels of loops and cuts. Others ask 10,000 questions of each of several long cue sheets, and
-  check that a part's gaps don't count as playing. test/large.stet runs a million events, and
-  allows a second for 10,000 questions of a sheet of 100,000 cues. Instants, windows and skips about
-  sections have tests of the same kinds. Others count a skip's steps in random sheets that are full
-  of ties, and the nodes that each edit adds. test/skips.stet allows a second for 10,000 skips among
-  100,000 parts that tie or are cut, and test/large.stet a second for 1,000 edits.
-- Reading and printing Ratios, their `min`, `max` and `to_float`, and keeping them in lowest terms,
-  which `==` relies on. test/literals.sh checks that a literal builds just when its text can be
-  read.
-- Which `Problem` a refusal gives.
+## What's only tested
+Most of this is compared with a plain *model* that shares no code with the package, on random trees
+with small times and with times past 64 bits.
 
-A denominator or a divisor of 0 is checked for at run time, and panics. `Ratio.parse` returns none
-for one.
+- The laid-out tree is the one that you wrote. The model checks which payload goes where, counts,
+  directions, where a trim cuts and which markers it keeps, and which part a path names.
+- The unrolled list is what this page describes. The model checks its times, local times and passes,
+  and the order of events that start together.
+- Spare time is split among gaps by their weights, `fitted` passes its spare time on, and the parts
+  that can stretch are just those with a flexible gap that it reaches. The model checks these.
+- Pruning changes no answer, no share of spare time and no path's length. The model checks trees
+  with a few edits, and another test compares a hundred edits with a plain list of frames.
+- A repeat with a break has the part, the break and the count that you gave it. The model checks
+  this, and another test compares each pass and break with its part played alone.
+- The two pieces of a cut part play each marker once between them. A test compares them with the
+  whole part.
+- The playings are the sections that you named, with their times, clocks, passes and order, and
+  names change no event or length. The model checks these, and another test checks that whenever a
+  leaf is active, so is every section around it.
+- A skip finds the nearest playing of its name whenever there is one. It's compared with the model,
+  and with a scan of `playings()` on random trees of up to 13 levels of loops and cuts.
+- Questions take their shortcuts. The tests use 2^126 passes, 24 levels of loops and cuts, and
+  sequences and sheets of 100,000 parts, and they count a skip's steps and the nodes that each edit
+  adds. Scripts list a million events, and allow a second for 10,000 questions or skips among
+  100,000 cues, and a second for 1,000 edits. The other times on this page were measured by hand.
+- Ratios are read and printed exactly, and kept in lowest terms, which `==` relies on. Their `min`,
+  `max` and `to_float` are right, and a literal builds just when its text can be read.
+- Each refusal gives the right `Problem`.
 
-The rules about several calls are in [proved.stet](proved.stet). Nothing there is ever run, and nor
+## Working on the package
+`stet prove --thorough` checks the proofs, and `stet test --thorough --scripts` runs the tests and
+the scripts in test/. [NOTES.md](NOTES.md) has the rules that a change must keep. Start reading at
+[timelines.stet](timelines.stet), which has the calls for building parts and asking timelines.
+
+The laws about several calls are in [proved.stet](proved.stet). Nothing there is ever run, and nor
 is anything in rational.stet, span_value.stet, unrolling.stet, listing.stet or proofs/.
