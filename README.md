@@ -243,6 +243,10 @@ The rest of this section has all the known limits, and the cases that cost more.
   that, a section that's trimmed away counts as playing, which changes no answer. In a timeline
   with edits, one trim may count once for each repeat that it cuts.
 
+**Proving a program that uses it**
+- In a project that adds this package, `stet prove` may stop at `Ratio.sign`'s claim, although
+  that's proved in the package's own folder. The program still passes `stet check`, and runs.
+
 ## What's proved
 The proofs cover calls that return, so they don't rule out a panic or a question that never ends.
 Where a payload is involved, they use one such as Int or Text. Times count as the same if they're
