@@ -43,7 +43,9 @@ pub proof fn a_cut_leaves_each_marker_in_one_piece(part: Part<Int>, cut: Ratio, 
     span_value.markers_in_a_closed_span(Ratio(0).value(), cut.value(), time)
     span_value.markers_in_a_closed_span(cut.value(), length.value(), time)
     if cut.value() == length.value() {
-      // The proof is slow to find unless it's told what the later piece keeps.
+      // The proof is slow to find unless it's told what each piece keeps.
+      prove early.shape is :trim(_, kept)
+        and kept.value() == SpanValue.closed(integer(0), cut.value())
       prove late.shape is :trim(_, kept)
         and kept.value() == SpanValue.half_open(cut.value(), length.value())
       prove keeps_marker(early, time) and not keeps_marker(late, time)
